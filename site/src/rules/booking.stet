@@ -1,0 +1,91 @@
+// Class meetings, the bookings that they share, and the people whom a booking brings.
+import ./campus { Place }
+import ./course { Course, Minute, Service, minute_of }
+import ./quote { Quote }
+
+pub type TeamSize = Int where 1 <= it <= 2
+
+// One meeting of a class. It has no date, so days with the same classes are booked alike.
+pub data Meeting {
+  key course_id: Int,
+  name: Text,
+  student: Text,
+  building: Text,
+  place: Place,
+  service: Service,
+  start: Minute,
+  end: Minute,
+  people: TeamSize,
+  needs_preparation: Bool,
+} where start < end
+
+pub fn Meeting.of(course: Course, quote: Quote) -> Meeting {
+  spec length = minute_of(course.end) - minute_of(course.start)
+  spec is_long = quote.rates(course.service).pair_over is some(limit) and length > limit
+  claim result.people == if is_long or course.is_always_paired { 2 } else { 1 }
+
+  is_over = quote.rates(course.service).pair_over is some(most) and course.minutes() > most
+  Meeting {
+    course_id: course.id,
+    name: course.name,
+    student: course.student,
+    building: course.building,
+    place: Place(course.building),
+    service: course.service,
+    start: minute_of(course.start),
+    end: minute_of(course.end),
+    people: if is_over or course.is_always_paired { 2 } else { 1 },
+    needs_preparation: course.needs_preparation,
+  }
+}
+
+// One order to the agency, for one or more classes on a day.
+pub data Booking { service: Service, meetings: List<Meeting> }
+
+// One person's part of a booking. They stay from its first class to its last.
+pub data Shift { meetings: List<Meeting> }
+
+pub fn Booking.of(meeting: Meeting) -> Booking {
+  Booking { service: meeting.service, meetings: [meeting] }
+}
+
+// The first person takes every class, and the second takes only those that need two.
+pub fn Booking.shift(self, person: TeamSize) -> Shift {
+  Shift { meetings: @meetings.filter(meeting => meeting.people >= person) }
+}
+
+pub fn Booking.shifts(self) -> List<Shift> {
+  // Each class gets just as many people as it needs.
+  claim every meeting in @meetings {
+    result.count(shift => shift.meetings.has(meeting)) == meeting.people
+  }
+
+  (first, second) = (@shift(1), @shift(2))
+  if second.meetings.is_empty() { [first] } else { [first, second] }
+}
+
+pub fn Shift.start(self) -> Minute {
+  claim every meeting in @meetings { result <= meeting.start }
+  claim if @meetings.is_empty() {
+    result == 0
+  } else {
+    any first in @meetings { result == first.start }
+  }
+
+  @meetings.min_by(meeting => meeting.start)?.start else 0
+}
+
+pub fn Shift.end(self) -> Minute {
+  claim every meeting in @meetings { meeting.end <= result }
+  claim if @meetings.is_empty() {
+    result == 0
+  } else {
+    any last in @meetings { result == last.end }
+  }
+
+  @meetings.max_by(meeting => meeting.end)?.end else 0
+}
+
+pub fn Shift.minutes(self) -> Minute { @end() - @start() }
+
+pub fn Shift.class_minutes(self) -> Int { @meetings.sum(meeting => meeting.end - meeting.start) }

@@ -1,0 +1,52 @@
+// What the agency charges for a booking.
+import ./booking { Booking, Shift }
+import ./money { Money, cost_of }
+import ./quote { Minutes, Quote, Rates, Step }
+
+// What one person's shift costs.
+pub data Charge {
+  billed_minutes: Int = 0,
+  time: Money = 0,
+  preparation_minutes: Int = 0,
+  preparation: Money = 0,
+  travel: Money = 0,
+}
+
+pub fn Charge.total(self) -> Money { @time + @preparation + @travel }
+
+pub fn billed_minutes(booked: Minutes, minimum: Minutes, step: Step) -> Int {
+  claim result >= booked and result >= minimum
+  claim result == minimum or (result % step == 0 and result < booked + step)
+  claim if booked <= minimum { result == minimum }
+
+  if booked <= minimum { minimum } else { booked.ceil_div(step) * step }
+}
+
+pub fn charge(shift: Shift, rates: Rates, step: Step) -> Charge {
+  // However many classes the shift has, the minimum and the trip are each paid once.
+  claim if not shift.meetings.is_empty() {
+    result.billed_minutes == billed_minutes(shift.minutes(), rates.minimum, step)
+      and result.time == cost_of(result.billed_minutes, rates.hourly)
+      and result.travel == cost_of(rates.travel_time, rates.hourly) + rates.travel_fee
+  }
+
+  claim if shift.meetings.is_empty() { result == Charge {} }
+
+  if shift.meetings.is_empty() { return Charge {} }
+  minutes = billed_minutes(shift.minutes(), rates.minimum, step)
+  preparation_minutes =
+    rates.preparation * shift.meetings.count(meeting => meeting.needs_preparation)
+  Charge {
+    billed_minutes: minutes,
+    time: cost_of(minutes, rates.hourly),
+    preparation_minutes,
+    preparation: cost_of(preparation_minutes, rates.hourly),
+    travel: cost_of(rates.travel_time, rates.hourly) + rates.travel_fee,
+  }
+}
+
+// What a booking costs if all of its classes go ahead.
+pub fn price(booking: Booking, quote: Quote) -> Money {
+  rates = quote.rates(booking.service)
+  booking.shifts().sum(shift => charge(shift, rates, quote.step).total())
+}

@@ -1,0 +1,45 @@
+// An agency's terms.
+import json { Json }
+import ./course { Service }
+import ./money { Price }
+import ./term { Name }
+
+pub type Minutes = Int where 0 <= it <= 24 * 60, "Enter whole minutes, from 0 to 1,440."
+pub type Step = Int where 1 <= it <= 60, "Enter whole minutes, from 1 to 60."
+pub type NoticeHours = Int where 0 <= it <= 720, "Enter whole hours, from 0 to 720."
+pub type Percent = Int where 0 <= it <= 100, "Enter a whole number from 0 to 100."
+
+// What one service costs. Each figure is for one person.
+pub data Rates is Json {
+  hourly: Price,
+  minimum: Minutes = 0,
+  // A class that's longer than this needs two people. With none, length never calls for two.
+  pair_over: Minutes? = none,
+  // This is paid for each class meeting, on top of the minimum.
+  preparation: Minutes = 0,
+  // These two are paid once for each booking.
+  travel_time: Minutes = 0,
+  travel_fee: Price = 0,
+}
+
+pub data Quote is Json {
+  key id: Int,
+  agency: Name,
+  interpreting: Rates,
+  captioning: Rates,
+  // Booked time is rounded up to a multiple of this.
+  step: Step = 15,
+  allows_joining: Bool = true,
+  // The longest break between two classes of one booking.
+  longest_wait: Minutes = 60,
+  notice_hours: NoticeHours = 48,
+  notice_skips_weekends: Bool = true,
+  late_percent: Percent = 100,
+}
+
+pub fn Quote.rates(self, service: Service) -> Rates {
+  match service {
+    :interpreting => @interpreting
+    :captioning => @captioning
+  }
+}
