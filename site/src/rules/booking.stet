@@ -50,17 +50,14 @@ pub fn Booking.of(meeting: Meeting) -> Booking {
 }
 
 // The first person takes every class, and the second takes only those that need two.
-pub fn Booking.shift(self, person: TeamSize) -> Shift {
-  Shift { meetings: @meetings.filter(meeting => meeting.people >= person) }
-}
-
 pub fn Booking.shifts(self) -> List<Shift> {
   // Each class gets just as many people as it needs.
   claim every meeting in @meetings {
     result.count(shift => shift.meetings.has(meeting)) == meeting.people
   }
 
-  (first, second) = (@shift(1), @shift(2))
+  first = Shift { meetings: @meetings }
+  second = Shift { meetings: @meetings.filter(meeting => meeting.people == 2) }
   if second.meetings.is_empty() { [first] } else { [first, second] }
 }
 

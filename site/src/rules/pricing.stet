@@ -2,6 +2,7 @@
 import ./booking { Booking, Shift }
 import ./money { Money, cost_of }
 import ./quote { Minutes, Quote, Rates, Step }
+import ./tariff
 
 // What one person's shift costs.
 pub data Charge {
@@ -24,13 +25,9 @@ pub fn billed_minutes(booked: Minutes, minimum: Minutes, step: Step) -> Int {
 
 pub fn charge(shift: Shift, rates: Rates, step: Step) -> Charge {
   // However many classes the shift has, the minimum and the trip are each paid once.
-  claim if not shift.meetings.is_empty() {
-    result.billed_minutes == billed_minutes(shift.minutes(), rates.minimum, step)
-      and result.time == cost_of(result.billed_minutes, rates.hourly)
-      and result.travel == cost_of(rates.travel_time, rates.hourly) + rates.travel_fee
-  }
-
-  claim if shift.meetings.is_empty() { result == Charge {} }
+  claim result.time.units + result.preparation.units == tariff.labor(shift.meetings, rates, step)
+  claim result.travel.units == tariff.trip(shift.meetings, rates)
+  claim result.billed_minutes <= max(rates.minimum, tariff.span(shift.meetings) + step - 1)
 
   if shift.meetings.is_empty() { return Charge {} }
   minutes = billed_minutes(shift.minutes(), rates.minimum, step)
@@ -47,6 +44,8 @@ pub fn charge(shift: Shift, rates: Rates, step: Step) -> Charge {
 
 // What a booking costs if all of its classes go ahead.
 pub fn price(booking: Booking, quote: Quote) -> Money {
+  claim result.units == tariff.full_price(booking, quote)
+
   rates = quote.rates(booking.service)
   booking.shifts().sum(shift => charge(shift, rates, quote.step).total())
 }

@@ -1,0 +1,52 @@
+// The agency's terms as formulas, in cents. Nothing here runs. The claims in the other files say
+// that the code agrees with it.
+import ./booking { Booking, Meeting }
+import ./quote { Quote, Rates, Step }
+
+// The minutes from the start of the earliest class to the end of the latest.
+pub spec fn span(classes: [Meeting]) -> Int {
+  claim result >= 0
+  claim every first in classes {
+    every last in classes { last.end - first.start <= result }
+  }
+
+  claim classes.is_empty() or any first in classes {
+    any last in classes { last.end - first.start == result }
+  }
+
+  earliest = classes.min_by(meeting => meeting.start) else return 0
+  latest = classes.max_by(meeting => meeting.end) else return 0
+  latest.end - earliest.start
+}
+
+pub spec fn cents_for(minutes: Int, rates: Rates) -> Int {
+  (rates.hourly.units * minutes + 30) / 60
+}
+
+// The minimum is compared once with the whole span, and never with a single class.
+pub spec fn billable(minutes: Int, rates: Rates, step: Step) -> Int {
+  if minutes <= rates.minimum { rates.minimum } else { minutes.ceil_div(step) * step }
+}
+
+// One person's time and preparation.
+pub spec fn labor(classes: [Meeting], rates: Rates, step: Step) -> Int {
+  if classes.is_empty() { return 0 }
+  cents_for(billable(span(classes), rates, step), rates)
+    + cents_for(rates.preparation * classes.count(meeting => meeting.needs_preparation), rates)
+}
+
+pub spec fn trip(classes: [Meeting], rates: Rates) -> Int {
+  if classes.is_empty() { 0 } else { cents_for(rates.travel_time, rates) + rates.travel_fee.units }
+}
+
+pub spec fn one_person(classes: [Meeting], rates: Rates, step: Step) -> Int {
+  labor(classes, rates, step) + trip(classes, rates)
+}
+
+// One person is paid for all of a booking's classes, and another for those that need two.
+pub spec fn full_price(booking: Booking, quote: Quote) -> Int {
+  opaque
+  rates = quote.rates(booking.service)
+  one_person(booking.meetings, rates, quote.step)
+    + one_person(booking.meetings.filter(meeting => meeting.people == 2), rates, quote.step)
+}
