@@ -50,3 +50,59 @@ test "there has to be time to walk between any two classes, in case the middle o
   expect groups(classes) == "1+2+3"
   expect groups(classes, campus: campus) == "1+2 3"
 }
+
+test "the best single join is passed over when two others save more" {
+  quote = Quote { ..plain_quote(), step: 1, longest_wait: 90 }
+  classes = [
+    meeting(1, "09:00", "10:00"),
+    meeting(2, "09:00", "10:00", building: "Gym"),
+    meeting(3, "10:10", "11:00", building: "Farm"),
+    meeting(4, "10:05", "11:05"),
+  ]
+
+  // Only the first class's interpreter can reach the fourth in time.
+  expect groups(classes, quote: quote) == "1+4 2+3"
+}
+
+type Upto3 = Int where 0 <= it <= 3
+type Upto15 = Int where 0 <= it <= 15
+
+// A class in a few small numbers, so that generated ones are often neighbors.
+type Sketch { slot: Upto15, length: Upto3, building: Upto3 }
+
+fn sketched(id: Int, sketch: Sketch) -> Meeting {
+  start = 8 * 60 + sketch.slot * 20
+  Meeting {
+    ..meeting(id, "09:00", "10:00", building: "Building {sketch.building}"),
+    start,
+    end: start + 30 + sketch.length * 15,
+    people: if sketch.length == 3 { 2 } else { 1 },
+  }
+}
+
+// Tries every way to add the waiting classes, which are in order of time.
+fn cheapest(made: [Booking], waiting: [Meeting], quote: Quote, campus: Campus) -> Money {
+  next = waiting.first() else return made.sum(booking => price(booking, quote))
+  var best = cheapest(made + [Booking.of(next)], waiting[1..], quote, campus)
+  for position, booking in made {
+    is_too_far =
+      booking.meetings.any(it => next.start - it.end < campus.walk_minutes(it.place, next.place))
+    is_too_late = booking.meetings.all(it => next.start - it.end > quote.longest_wait)
+    if is_too_far or is_too_late { continue }
+    var longer: List<Booking> = copy made
+    longer[position].meetings.push(next)
+    best = min(best, cheapest(longer, waiting[1..], quote, campus))
+  }
+
+  best
+}
+
+test "six classes get the cheapest grouping that there is" (sketches: [Sketch; 6], wait: Upto3) {
+  quote = Quote { ..plain_quote(), longest_wait: wait * 45 }
+  var campus = Campus {}
+  campus.set_walk(Place("Building 0"), Place("Building 1"), 70)
+  classes = List.filled_by(6, id => sketched(id, sketches[id]))
+
+  found = arrange(classes, quote, campus).sum(booking => price(booking, quote))
+  expect found == cheapest([], classes.sorted_by(it => it.start), quote, campus)
+}
