@@ -1,6 +1,7 @@
 // The agency's terms as formulas, in cents. Nothing here runs. The claims in the other files say
 // that the code agrees with it.
 import ./booking { Booking, Meeting }
+import ./notice { Verdicts }
 import ./quote { Quote, Rates, Step }
 
 // The minutes from the start of the earliest class to the end of the latest.
@@ -49,4 +50,24 @@ pub spec fn full_price(booking: Booking, quote: Quote) -> Int {
   rates = quote.rates(booking.service)
   one_person(booking.meetings, rates, quote.step)
     + one_person(booking.meetings.filter(meeting => meeting.people == 2), rates, quote.step)
+}
+
+// A late cancellation is charged a share of the labor that it frees. Nobody travels to it.
+pub spec fn one_person_owed(
+  classes: [Meeting],
+  verdicts: Verdicts,
+  rates: Rates,
+  quote: Quote,
+) -> Int {
+  worked = classes.filter(meeting => verdicts.get(meeting.course_id) != :late)
+  freed = labor(classes, rates, quote.step) - labor(worked, rates, quote.step)
+  one_person(worked, rates, quote.step) + (freed * quote.late_percent + 50) / 100
+}
+
+pub spec fn owed(booking: Booking, verdicts: Verdicts, quote: Quote) -> Int {
+  opaque
+  rates = quote.rates(booking.service)
+  paired = booking.meetings.filter(meeting => meeting.people == 2)
+  one_person_owed(booking.meetings, verdicts, rates, quote)
+    + one_person_owed(paired, verdicts, rates, quote)
 }

@@ -1,0 +1,41 @@
+// What's owed for a booking, once its late cancellations are known.
+import ./booking { Booking, Shift }
+import ./money { Money }
+import ./notice { Verdicts }
+import ./pricing { Charge, charge }
+import ./quote { Quote, Rates }
+import ./tariff
+
+// One person's part of a bill. `worked` is what's left of `booked` after late cancellations, and
+// `freed` is the pay for time and preparation that those took away.
+pub data Pay { booked: Shift, worked: Shift, charge: Charge, freed: Money, late_fee: Money }
+
+pub data Bill { booking: Booking, people: List<Pay>, total: Money }
+
+pub fn Pay.total(self) -> Money { @charge.total() + @late_fee }
+
+pub fn Bill.of(booking: Booking, verdicts: Verdicts, quote: Quote) -> Bill {
+  claim result.booking == booking
+  claim result.total.units == tariff.owed(booking, verdicts, quote)
+  claim every meeting in booking.meetings {
+    result.people.count(pay => pay.booked.meetings.has(meeting)) == meeting.people
+  }
+
+  rates = quote.rates(booking.service)
+  people = booking.shifts().map(shift => Pay.of(shift, verdicts, rates, quote))
+  Bill { booking, total: people.sum(pay => pay.total()), people }
+}
+
+fn Pay.of(booked: Shift, verdicts: Verdicts, rates: Rates, quote: Quote) -> Pay {
+  claim result.booked == booked
+  claim result.total().units == tariff.one_person_owed(booked.meetings, verdicts, rates, quote)
+
+  worked = Shift {
+    meetings: booked.meetings.filter(meeting => verdicts.get(meeting.course_id) != :late),
+  }
+
+  (full, left) = (charge(booked, rates, quote.step), charge(worked, rates, quote.step))
+  freed = full.time + full.preparation - left.time - left.preparation
+  late_fee = Money.units((freed.units * quote.late_percent + 50) / 100)
+  Pay { booked, worked, charge: left, freed, late_fee }
+}

@@ -1,0 +1,54 @@
+import ./helpers { meeting, plain_quote }
+import ./notice { Verdict }
+
+fn totals(
+  meetings: [Meeting],
+  canceled: [(Int, Verdict)],
+  quote: Quote = plain_quote(),
+) -> List<Money> {
+  verdicts = Map.of(canceled, entry => entry)
+  book_day(meetings, verdicts, quote, Campus {}).map(it => Bill.of(it, verdicts, quote).total)
+}
+
+fn half_price() -> Quote { Quote { ..plain_quote(), late_percent: 50 } }
+
+// One booking of three hours, which costs 180 and a trip of 20.
+fn morning() -> List<Meeting> {
+  [meeting(1, "09:00", "10:00"), meeting(2, "10:00", "11:00"), meeting(3, "11:00", "12:00")]
+}
+
+test "a class that's canceled in time leaves its booking, which shrinks or goes" {
+  expect totals(morning(), []) == [200]
+  expect totals(morning(), [(3, :in_time)]) == [140]
+  expect totals(morning(), [(1, :in_time), (2, :in_time), (3, :in_time)]) == []
+}
+
+test "a late cancellation pays its share of the time that it frees" {
+  expect totals(morning(), [(3, :late)]) == [200]
+  expect totals(morning(), [(3, :late)], quote: half_price()) == [170]
+}
+
+test "a late cancellation doesn't bring a second minimum" {
+  expect totals(morning()[..2], [(2, :late)]) == [140]
+}
+
+test "a booking that's wholly canceled late pays a share of each minimum, and no travel" {
+  expect totals([meeting(1, "09:00", "10:15")], [(1, :late)]) == [240]
+  expect totals([meeting(1, "09:00", "10:15")], [(1, :late)], quote: half_price()) == [120]
+}
+
+test "a no-show is paid in full" {
+  expect totals([meeting(1, "09:00", "09:50")], [(1, :no_show)], quote: half_price()) == [140]
+}
+
+test "canceling the class that links two others doesn't split them into two minimums" {
+  impatient = Quote { ..plain_quote(), longest_wait: 15 }
+  expect totals(morning(), [(2, :in_time)], quote: impatient) == [200]
+}
+
+test "nobody is paid to wait through a canceled class if two bookings are cheaper" {
+  var quote = plain_quote()
+  quote.interpreting.minimum = 60
+  expect totals(morning(), [], quote: quote) == [200]
+  expect totals(morning(), [(2, :in_time)], quote: quote) == [80, 80]
+}
