@@ -1,5 +1,5 @@
 // What's owed for a booking, once its late cancellations are known.
-import ./booking { Booking, Shift }
+import ./booking { Booking, Meeting, Shift }
 import ./money { Money }
 import ./notice { Verdicts }
 import ./pricing { Charge, charge }
@@ -17,8 +17,9 @@ pub fn Pay.total(self) -> Money { @charge.total() + @late_fee }
 pub fn Bill.of(booking: Booking, verdicts: Verdicts, quote: Quote) -> Bill {
   claim result.booking == booking
   claim result.total.units == tariff.owed(booking, verdicts, quote)
-  claim every meeting in booking.meetings {
-    result.people.count(pay => pay.booked.meetings.has(meeting)) == meeting.people
+  claim every meeting: Meeting {
+    result.people.count(pay => pay.booked.meetings.has(meeting))
+      == if booking.meetings.has(meeting) { meeting.people } else { 0 }
   }
 
   rates = quote.rates(booking.service)

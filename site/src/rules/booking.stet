@@ -52,8 +52,9 @@ pub fn Booking.of(meeting: Meeting) -> Booking {
 // The first person takes every class, and the second takes only those that need two.
 pub fn Booking.shifts(self) -> List<Shift> {
   // Each class gets just as many people as it needs.
-  claim every meeting in @meetings {
-    result.count(shift => shift.meetings.has(meeting)) == meeting.people
+  claim every meeting: Meeting {
+    result.count(shift => shift.meetings.has(meeting))
+      == if @meetings.has(meeting) { meeting.people } else { 0 }
   }
 
   first = Shift { meetings: @meetings }

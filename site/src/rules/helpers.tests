@@ -2,8 +2,9 @@
 import time
 import ./booking { Meeting }
 import ./course { Course }
+import ./plan { Cancellation, Plan }
 import ./quote { Quote, Rates }
-import ./term { Day, Term }
+import ./term { Day, Holiday, Term }
 
 pub fn day(text: Str) -> Day { time.Date.parse(text) else panic("that isn't a date") }
 
@@ -39,4 +40,24 @@ pub fn plain_quote() -> Quote {
 
 pub fn meeting(id: Int, start: Str, end: Str, building: Str = "Hall") -> Meeting {
   Meeting.of(Course { ..monday_class(id, start, end), building }, plain_quote())
+}
+
+// Three Mondays have one booking of 140 for two classes, and four Thursdays have one of 280 for a
+// pair of interpreters. So January costs 700, and February 840.
+pub fn small_plan() -> Plan {
+  holiday = Holiday { name: "Founders' Day", first: day("2027-01-18") }
+  var plan = Plan(Term { ..short_term(), holidays: [holiday] }, plain_quote())
+  plan.save_course(Course { ..monday_class(1, "09:00", "09:50"), name: "Algebra" })
+  plan.save_course(Course { ..monday_class(2, "10:00", "10:50"), name: "Botany", building: "Barn" })
+  plan.save_course(Course {
+    ..monday_class(3, "13:00", "14:15"),
+    name: "Civics",
+    days: [:thursday],
+  })
+
+  plan
+}
+
+pub fn canceled(course_id: Int, date: Str, told_on: Str, told_at: Str) -> Cancellation {
+  Cancellation { course_id, date: day(date), told_on: day(told_on), told_at: at(told_at) }
 }

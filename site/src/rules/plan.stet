@@ -1,0 +1,85 @@
+// All that the coordinator has entered. This is what's saved.
+import json { Json }
+import time
+import ./campus { Campus }
+import ./course { Course }
+import ./money { Money }
+import ./quote { Quote }
+import ./term { Day, Term }
+
+// One meeting that won't go ahead, and when the agency heard.
+pub data Cancellation is Json { course_id: Int, date: Day, told_on: Day, told_at: time.TimeOfDay }
+
+pub type Invoiced = Money where 0 <= it <= 1_000_000_000, "Enter an amount such as 1250.00."
+
+pub type Plan {
+  pub term: Term,
+  pub readonly quotes: List<Quote>,
+  pub quote_id: Int,
+  pub readonly courses: List<Course> = [],
+  pub campus: Campus = Campus {},
+  pub readonly cancellations: List<Cancellation> = [],
+  pub invoices: Map<time.YearMonth, Invoiced> = Map(),
+}
+  claim not @quotes.is_empty()
+  // allow(slow-guard): a term has a handful of quotes.
+  claim every i in 0..@quotes.size {
+    every j in 0..i { @quotes[i].id != @quotes[j].id }
+  }
+  // allow(slow-guard): classes are entered by hand.
+  claim every i in 0..@courses.size {
+    every j in 0..i { @courses[i].id != @courses[j].id }
+  }
+
+pub Plan is Json
+
+pub fn Plan.new(term: Term, quote: Quote) -> Plan {
+  Plan { term, quotes: [quote], quote_id: quote.id }
+}
+
+// The quote that the estimate uses. If the chosen one has been removed, that's the first.
+pub fn Plan.quote(self) -> Quote {
+  @quotes.first_where(quote => quote.id == @quote_id) else @quotes[0]
+}
+
+pub fn Plan.course(self, id: Int) -> Course? { @courses.first_where(course => course.id == id) }
+
+pub fn Plan.save_course(edit self, course: Course) {
+  match @courses.find_where(saved => saved.id == course.id) {
+    some(position) => @courses[position] = course
+    none => @courses.push(course)
+  }
+}
+
+pub fn Plan.remove_course(edit self, id: Int) {
+  @courses.retain(course => course.id != id)
+  @cancellations.retain(cancellation => cancellation.course_id != id)
+}
+
+pub fn Plan.save_quote(edit self, quote: Quote) {
+  match @quotes.find_where(saved => saved.id == quote.id) {
+    some(position) => @quotes[position] = quote
+    none => @quotes.push(quote)
+  }
+}
+
+// The last quote stays, since nothing can be priced without one.
+pub fn Plan.remove_quote(edit self, id: Int) {
+  if @quotes.any(quote => quote.id != id) { @quotes.retain(quote => quote.id != id) }
+}
+
+pub fn Plan.cancellation(self, course_id: Int, date: time.Date) -> Cancellation? {
+  @cancellations.first_where(it => it.course_id == course_id and it.date == date)
+}
+
+// Canceling a meeting again replaces the earlier record.
+pub fn Plan.cancel(edit self, cancellation: Cancellation) {
+  claim @cancellation(cancellation.course_id, cancellation.date) == cancellation
+
+  @reinstate(cancellation.course_id, cancellation.date)
+  @cancellations.push(cancellation)
+}
+
+pub fn Plan.reinstate(edit self, course_id: Int, date: time.Date) {
+  @cancellations.retain(it => it.course_id != course_id or it.date != date)
+}

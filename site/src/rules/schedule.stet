@@ -1,0 +1,130 @@
+// Expands a plan into a bill for every booking on every day of the term.
+import time
+import ./bill { Bill }
+import ./booking { Meeting }
+import ./campus { Campus }
+import ./course { minute_of }
+import ./joining { times_booked }
+import ./money { Money }
+import ./notice { Verdict, Verdicts, instant, judge }
+import ./plan { Plan }
+import ./promises { has_no_repeats, is_timetable, keeps_rules, people_booked }
+import ./quote { Quote }
+import ./rebooking { book_day, is_needed }
+
+// `meetings` is the timetable, with any classes that were canceled.
+pub data BookedDay {
+  key date: time.Date,
+  meetings: List<Meeting>,
+  verdicts: Verdicts,
+  bills: List<Bill>,
+}
+
+pub fn BookedDay.total(self) -> Money { @bills.sum(bill => bill.total) }
+
+pub fn book_term(plan: Plan, quote: Quote) -> List<BookedDay> {
+  claim result.map(day => day.date) == plan.term.dates()
+  claim every day in result { is_timetable(day.meetings, day.date, plan, quote) }
+  claim every day in result {
+    every meeting in day.meetings {
+      day.verdicts.get(meeting.course_id) == verdict_on(meeting, day.date, plan, quote)
+    }
+  }
+
+  claim every day in result {
+    keeps_rules(day.bills, day.meetings, day.verdicts, quote, plan.campus)
+  }
+
+  // Most weeks are alike, so a timetable with no cancellations is booked only once.
+  var usual = List<BookedDay>(), days = List<BookedDay>()
+  for date in plan.term.dates() {
+    invariant every day in usual {
+      keeps_rules(day.bills, day.meetings, day.verdicts, quote, plan.campus)
+    }
+
+    invariant every day in days {
+      keeps_rules(day.bills, day.meetings, day.verdicts, quote, plan.campus)
+    }
+
+    meetings = timetable(plan, quote, date)
+    verdicts = judge_day(meetings, date, plan, quote)
+    if verdicts.is_empty() and usual.first_where(day => day.meetings == meetings) is some(alike) {
+      days.push(BookedDay { ..alike, date })
+    } else {
+      day = BookedDay {
+        date,
+        meetings,
+        verdicts,
+        bills: bill_day(meetings, verdicts, quote, plan.campus),
+      }
+
+      if verdicts.is_empty() { usual.push(day) }
+      days.push(day)
+    }
+  }
+
+  days
+}
+
+pub fn book_date(plan: Plan, quote: Quote, date: time.Date) -> BookedDay {
+  meetings = timetable(plan, quote, date)
+  verdicts = judge_day(meetings, date, plan, quote)
+  BookedDay { date, bills: bill_day(meetings, verdicts, quote, plan.campus), meetings, verdicts }
+}
+
+pub fn timetable(plan: Plan, quote: Quote, date: time.Date) -> List<Meeting> {
+  claim has_no_repeats(result)
+  claim is_timetable(result, date, plan, quote)
+
+  held = plan.courses.filter(course => course.meets_on(date, plan.term))
+  held.map(course => Meeting.of(course, quote)).sorted_by(meeting => meeting.start)
+}
+
+// Returns none if the meeting wasn't canceled.
+fn verdict_on(meeting: Meeting, date: time.Date, plan: Plan, quote: Quote) -> Verdict? {
+  canceled = try plan.cancellation(meeting.course_id, date)
+  judge(instant(canceled.told_on, minute_of(canceled.told_at)), instant(date, meeting.start), quote)
+}
+
+fn judge_day(meetings: [Meeting], date: time.Date, plan: Plan, quote: Quote) -> Verdicts {
+  proved require has_no_repeats(meetings)
+  claim every meeting in meetings {
+    result.get(meeting.course_id) == verdict_on(meeting, date, plan, quote)
+  }
+
+  var verdicts = Map<Int, Verdict>()
+  for meeting in meetings {
+    if verdict_on(meeting, date, plan, quote) is some(verdict) {
+      verdicts[meeting.course_id] = verdict
+    }
+  }
+
+  verdicts
+}
+
+fn bill_day(meetings: [Meeting], verdicts: Verdicts, quote: Quote, campus: Campus) -> List<Bill> {
+  proved require has_no_repeats(meetings)
+  claim keeps_rules(result, meetings, verdicts, quote, campus)
+
+  bookings = book_day(meetings, verdicts, quote, campus)
+  in_order = bookings.sorted_by(booking => booking.meetings.first()?.start else 0)
+  bills = in_order.map(booking => Bill.of(booking, verdicts, quote))
+
+  prove every meeting in meetings { meetings.count(other => other == meeting) == 1 }
+  prove every meeting in meetings {
+    people_booked(meeting, bills) == if is_needed(meeting, verdicts) { meeting.people } else { 0 }
+  } by {
+    prove times_booked(meeting, in_order) == if is_needed(meeting, verdicts) { 1 } else { 0 }
+    promises.one_booking_brings_one_team(meeting, in_order, bills)
+  }
+
+  prove every booking in in_order {
+    every meeting in booking.meetings { times_booked(meeting, in_order) > 0 }
+  }
+
+  prove every booking in in_order {
+    every meeting in booking.meetings { meetings.has(meeting) and is_needed(meeting, verdicts) }
+  }
+
+  bills
+}

@@ -1,0 +1,27 @@
+import ./helpers { canceled, plain_quote, small_plan }
+
+fn daily_totals(plan: Plan) -> List<Text> {
+  days = book_term(plan, plain_quote()).filter(day => not day.meetings.is_empty())
+  days.map(day => "{day.date.day}: {day.total().units / 100}")
+}
+
+test "every class day of the term is billed" {
+  expect daily_totals(small_plan())
+    == ["21: 280", "25: 140", "28: 280", "1: 140", "4: 280", "8: 140", "11: 280"]
+}
+
+test "a cancellation changes its own date and no other" {
+  var plan = small_plan()
+  plan.cancel(canceled(3, "2027-01-21", "2027-01-19", "13:00"))
+  plan.cancel(canceled(3, "2027-02-04", "2027-02-02", "13:01"))
+  expect daily_totals(plan)
+    == ["21: 0", "25: 140", "28: 280", "1: 140", "4: 240", "8: 140", "11: 280"]
+  expect book_term(plan, plain_quote())
+    == plan.term.dates().map(date => book_date(plan, plain_quote(), date))
+}
+
+test "a late cancellation costs nothing if the class turns out not to meet that day" {
+  var plan = small_plan()
+  plan.cancel(canceled(1, "2027-01-18", "2027-01-18", "08:00"))
+  expect daily_totals(plan) == daily_totals(small_plan())
+}
