@@ -20,6 +20,7 @@ pub type Plan {
   pub campus: Campus = Campus {},
   pub readonly cancellations: List<Cancellation> = [],
   pub invoices: Map<time.YearMonth, Invoiced> = Map(),
+  pub is_example: Bool = false,
 }
   claim not @quotes.is_empty()
   // allow(slow-guard): a term has a handful of quotes.
