@@ -1,0 +1,13 @@
+// What the page's tests share.
+import json
+import test_tabs { BrowserTab, css, open_blank_tab }
+import ../rules/plan { Plan }
+
+pub fn open_with(plan: Plan) -> BrowserTab {
+  tab = open_blank_tab()
+  tab.store(:local, "interpreter-hours", json.encode(plan))
+  tab.visit("/")
+  tab
+}
+
+pub fn term_total(tab: BrowserTab) -> Text { tab.texts(css("#term-total")).join("") }
