@@ -9,6 +9,9 @@
   --band-text: #fbf8f1;
   --band-muted: #b9d6d1;
   --band-accent: #f6cd7c;
+  --interpreting: light-dark(#17756f, #5fb8ad);
+  --captioning: light-dark(#6558b3, #a79ee6);
+  --canceled: light-dark(#c2403c, #ee8580);
 }
 
 h2 { font: 600 1.5rem / 1.25 var(--font-heading); }
@@ -48,3 +51,7 @@ main.flow {
   border-radius: 3px;
   vertical-align: -1px;
 }
+
+.two-lines { display: grid; justify-items: start; overflow-wrap: anywhere; }
+.two-lines small { color: var(--muted-foreground); font-weight: 400; }
+tr:has(.unbilled) { --row-background: var(--muted); }

@@ -3,6 +3,7 @@ import icons { Icon }
 import widgets/tooltips
 import ./state
 import ./views/masthead { Masthead }
+import ./views/months { Months }
 import ./views/summary { Summary }
 
 view Page() {
@@ -14,6 +15,7 @@ view Page() {
   </header>
   <main class="flow">
     <Summary totals={state.estimate.totals}/>
+    <Months/>
   </main>
   <tooltips.Tooltips/>
 }

@@ -11,3 +11,10 @@ pub fn open_with(plan: Plan) -> BrowserTab {
 }
 
 pub fn term_total(tab: BrowserTab) -> Text { tab.texts(css("#term-total")).join("") }
+
+pub fn open_month(tab: BrowserTab, name: Str) { tab.click(css(".month .title strong", text: name)) }
+
+// Some browsers put a narrow space before AM and PM.
+pub fn shown(tab: BrowserTab, selector: Str) -> List<Text> {
+  tab.texts(css(selector)).map(text => text.replace("\u{202f}", " "))
+}

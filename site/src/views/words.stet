@@ -1,7 +1,7 @@
 // How the page writes amounts, times and dates.
 import locale
 import time
-import ../rules/course { Minute }
+import ../rules/course { Minute, Service }
 import ../rules/money { Money }
 
 pub fn dollars(amount: Money) -> Text { locale.money(amount, "USD") }
@@ -31,4 +31,8 @@ pub fn short_day(date: time.Date) -> Text {
 
 pub fn dates(first: time.Date, last: time.Date) -> Text {
   if first == last { short_day(first) } else { "{short_day(first)} – {short_day(last)}" }
+}
+
+pub fn team(people: Int, service: Service) -> Text {
+  people.with_noun(service.person, "{service.person}s")
 }

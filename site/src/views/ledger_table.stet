@@ -1,0 +1,58 @@
+// A month's dates, with a row for each booking.
+import extra/data_table
+import ../rules/ledger { Line }
+import ../rules/money { Money }
+import ./tables { all_rows, number_column, words_column }
+import ./words { dollars, hours, short_day, team, times }
+
+pub view LedgerTable(lines: List<Line>, label: Str) {
+  live columns = [
+    data_table.column("date", "Date", sortable: false),
+    words_column("title", "Booking"),
+    number_column("billed_minutes", "Hours"),
+    number_column("time", "Time"),
+    number_column("preparation", "Preparation"),
+    number_column("travel", "Travel"),
+    number_column("late_fee", "Late fee"),
+    number_column("total", "Total"),
+  ]
+  live table = data_table.table(lines, line => line.id, @columns, all_rows)
+
+  <data_table.Table table={@table} label={label} empty="No classes meet in this month.">
+    view cell(line, field) {
+      match field {
+        "date" => "{short_day(line.date)}"
+        "title" => <Title line={line}/>
+        "billed_minutes" => if line.billed_minutes > 0 {
+          {hours(line.billed_minutes)}
+        } else {
+          <Dash/>
+        }
+        "time" => <Amount amount={line.time}/>
+        "preparation" => <Amount amount={line.preparation}/>
+        "travel" => <Amount amount={line.travel}/>
+        "late_fee" => <Amount amount={line.late_fee}/>
+        else => <strong>{dollars(line.total)}</strong>
+      }
+    }
+  </data_table.Table>
+}
+
+view Title(line: Line) {
+  <div class="two-lines" class.unbilled={line.kind != :booking}>
+    <span>{line.title}</span>
+    if line.service is some(service) {
+      people = if line.people > 0 { team(line.people, service) } else { "" }
+      parts = [times(line.start, line.end), people, line.students]
+      <small>{parts.filter(part => not part.is_empty()).join(" · ")}</small>
+    }
+  </div>
+}
+
+view Amount(amount: Money) {
+  if amount == 0 { <Dash/> } else { {dollars(amount)} }
+}
+
+view Dash() {
+  <span class="muted">"–"</span>
+}
