@@ -38,10 +38,42 @@ h2 { font: 600 1.5rem / 1.25 var(--font-heading); }
   font-weight: 600;
 }
 
-main.flow {
-  max-width: none;
-  padding: 1.75rem var(--gutter) 4rem;
+.tools { display: flex; flex: none; }
+.tools > button { color: var(--band-text); }
+.tools > button:is(:hover, [aria-expanded="true"]) { background: #ffffff24; }
+.tools > :focus-visible, .band [role="tab"]:focus-visible { outline-color: var(--band-accent); }
+
+.band [role="tablist"] { gap: 0.125rem; border: 0; box-shadow: none; }
+
+.band [role="tab"] {
+  margin: 0;
+  padding: 0.625rem 1rem;
+  border: 0;
+  border-radius: 0.5rem 0.5rem 0 0;
+  box-shadow: none;
+  color: var(--band-muted);
 }
+
+.band [role="tab"]:hover { color: var(--band-text); }
+.band [role="tab"][aria-selected="true"] { background: var(--background); color: var(--foreground); }
+
+main { padding: 1.75rem var(--gutter) 4rem; }
+main > .flow { max-width: none; margin: 0; padding: 0; }
+main > .flow > section:first-child { padding-top: 0; border-top: 0; }
+
+dialog.roomy { width: 42rem; max-width: calc(100vw - 1.5rem); }
+
+.pair, .trio {
+  display: grid;
+  grid-template-columns: repeat(auto-fill, minmax(min(100%, var(--least, 14rem)), 1fr));
+  gap: 0.75rem 1rem;
+  align-items: start;
+}
+
+.trio { --least: 10rem; }
+.whole-row { grid-column: 1 / -1; }
+.weekdays { display: flex; flex-flow: row wrap; gap: 0.5rem 1.25rem; }
+.weekdays .field-error { flex-basis: 100%; }
 
 .swatch {
   display: inline-block;

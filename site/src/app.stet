@@ -1,21 +1,41 @@
 // Estimates a term's sign language interpreting and captioning.
-import icons { Icon }
+import widgets/tabs
+import widgets/toasts
 import widgets/tooltips
+import ./navigation { Tab }
 import ./state
+import ./views/classes { Classes }
 import ./views/masthead { Masthead }
 import ./views/months { Months }
 import ./views/summary { Summary }
+import ./views/toolbar { Toolbar }
 
 view Page() {
   <header class="band">
-    <div class="top-row">
-      <p class="product"><Icon name={icons.hand}/>"Interpreter Hours for a Term"</p>
-    </div>
+    <Toolbar/>
     <Masthead/>
+    <tabs.Tabs
+      id="tabs"
+      class="screen-only"
+      aria-label="Parts of the estimate"
+      items={Tab.all}
+      selected={navigation.tab}
+      on.select={navigation.go_to(value)}
+    >
+      view label(tab) { {tab.label} }
+    </tabs.Tabs>
   </header>
-  <main class="flow">
-    <Summary totals={state.estimate.totals}/>
-    <Months/>
+  <main>
+    <tabs.Panel id="tabs" class="flow">
+      match navigation.tab {
+        :estimate => {
+          <Summary totals={state.estimate.totals}/>
+          <Months/>
+        }
+        :classes => <Classes/>
+      }
+    </tabs.Panel>
   </main>
+  <toasts.ToastList/>
   <tooltips.Tooltips/>
 }

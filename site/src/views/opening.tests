@@ -1,6 +1,6 @@
 // What the page's tests share.
 import json
-import test_tabs { BrowserTab, css, open_blank_tab }
+import test_tabs { BrowserTab, css, open_blank_tab, role }
 import ../rules/plan { Plan }
 
 pub fn open_with(plan: Plan) -> BrowserTab {
@@ -17,4 +17,10 @@ pub fn open_month(tab: BrowserTab, name: Str) { tab.click(css(".month .title str
 // Some browsers put a narrow space before AM and PM.
 pub fn shown(tab: BrowserTab, selector: Str) -> List<Text> {
   tab.texts(css(selector)).map(text => text.replace("\u{202f}", " "))
+}
+
+pub fn open_at(name: Str, plan: Plan) -> BrowserTab {
+  tab = open_with(plan)
+  tab.click(role(:tab, name))
+  tab
 }

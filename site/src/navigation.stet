@@ -1,0 +1,10 @@
+// Which tab is showing.
+
+pub table Tab | label: Str {
+  estimate    | "Estimate"
+  classes     | "Classes"
+}
+
+pub var tab = Tab.estimate
+
+pub fn go_to(chosen: Tab) { @tab = chosen }

@@ -1,0 +1,98 @@
+// The form for a class and its meeting pattern.
+import editing { Draft }
+import widgets/dialog
+import ../rules/course { Course, Service, Weekday }
+import ../state
+import ./classes { staffing }
+import ./controls { FormButtons, SuggestingField }
+
+// With no `saved` class, it adds one.
+pub view ClassForm(saved: Course?, on.close) {
+  var id = state.new_id()
+  var draft = Draft.of(saved).preset((edit new) => if saved is none { new.id.set(@id) })
+  live title = if saved is none { "New class" } else { "Edit class" }
+  live courses = state.plan.courses
+
+  fn save(course: Course) {
+    state.change("Saved {course.name}.", plan => plan.save_course(course))
+    on.close()
+  }
+
+  <dialog.AlertDialog aria-label={@title} class="roomy" on.close={on.close()}>
+    <h2>{@title}</h2>
+    <form edits={edit @draft} key={@id} on.submit={save(form)}>
+      <div class="pair">
+        <label>"Class name" <input value={edit @draft.name} autofocus/></label>
+        <SuggestingField
+          label="Building"
+          typed={@draft.building.text()}
+          form-part={edit @draft.building}
+          on.enter={editing.enter(edit @draft.building, value)}
+          known={@courses.map(it => it.building)}
+        />
+        <SuggestingField
+          label="Student (optional)"
+          typed={@draft.student.text()}
+          form-part={edit @draft.student}
+          on.enter={editing.enter(edit @draft.student, value)}
+          known={@courses.map(it => it.student)}
+        />
+        <label>
+          "Service"
+          <select value={edit @draft.service}>
+            for service in Service.all { <option value={service.name}>{service.label}</option> }
+          </select>
+        </label>
+      </div>
+      <fieldset name="days" class="weekdays">
+        <legend>"Meets on"</legend>
+        for day in Weekday.all {
+          <label>
+            <input type="checkbox" value={day.name} checked={edit @draft.days}/>{day.short}
+          </label>
+        }
+      </fieldset>
+      <div class="trio">
+        <label>"Starts" <input type="time" value={edit @draft.start}/></label>
+        <label>"Ends" <input type="time" value={edit @draft.end}/></label>
+        <label>
+          "Repeats"
+          <select value={edit @draft.rhythm}>
+            <option value="weekly">"Every week"</option>
+            <option value="alternate_weeks">"Every other week"</option>
+          </select>
+        </label>
+      </div>
+      <div class="pair">
+        <label>"First date (optional)" <input type="date" value={edit @draft.first}/></label>
+        <label>"Last date (optional)" <input type="date" value={edit @draft.last}/></label>
+        <small class="muted whole-row">
+          "Leave these blank for the whole term. For an exam or another single meeting, give the same date twice."
+        </small>
+      </div>
+      <div class="pair">
+        <label>
+          <input type="checkbox" checked={edit @draft.needs_preparation}/>"Needs preparation"
+        </label>
+        <label>
+          <input type="checkbox" checked={edit @draft.is_always_paired}/>
+          "Needs two people, however short"
+        </label>
+      </div>
+      if @draft.value() is some(course) { <Outcome course={course}/> }
+      <FormButtons save="Save class" on.close={on.close()}/>
+    </form>
+  </dialog.AlertDialog>
+}
+
+view Outcome(course: Course) {
+  live count = course.dates(state.plan.term).size
+
+  <p class="alert" class.warning={@count == 0} role="status">
+    if @count == 0 {
+      "This class never meets in the term. Check its days and dates."
+    } else {
+      "{@count.with_noun("meeting", "meetings")}, with {staffing(course)} at each."
+    }
+  </p>
+}

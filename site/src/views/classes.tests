@@ -1,0 +1,84 @@
+import test_tabs { BrowserTab, css, open_tab, role }
+import ../rules/helpers { canceled, small_plan }
+import ./opening { open_at, shown, term_total }
+
+with test_tabs
+
+fn begin_drama(tab: BrowserTab) {
+  tab.click("Add a class")
+  tab.type("Class name", "Drama")
+  tab.type("Building", "Theater")
+  tab.click("Fri")
+  tab.click("Tue")
+  tab.type("Starts", "15:00")
+  tab.type("Ends", "16:30")
+}
+
+test "a new class is counted, priced, listed and kept" {
+  tab = open_at("Classes", small_plan())
+  begin_drama(tab)
+  tab.type("Student (optional)", "Ana")
+  expect tab.is_checked("Needs preparation")
+  expect tab.is_visible("8 meetings, with 2 interpreters at each.")
+  tab.click("Save class")
+  expect shown(tab, "#classes tbody tr")[3]
+    == "Drama Ana Tue Fri, 3:00 PM – 4:30 PM Theater 2 interpreters 8"
+  expect tab.is_visible("Saved Drama. The total is up $2,240.00.")
+  tab.reload()
+  expect term_total(tab) == "$3,780.00"
+}
+
+test "a class with mistakes isn't saved, and the form says why" {
+  tab = open_at("Classes", small_plan())
+  tab.click("Add a class")
+  tab.click("Save class")
+  expect shown(tab, ".field-error").has("Choose at least one day.")
+  tab.click("Discard")
+
+  begin_drama(tab)
+  tab.type("Ends", "04:30")
+  tab.click("Save class")
+  expect tab.has_text(css("dialog"), "The class has to end after it starts.")
+  tab.type("Ends", "16:30")
+  tab.type("First date (optional)", "2027-09-01")
+  expect tab.is_visible("This class never meets in the term. Check its days and dates.")
+  tab.press("escape")
+  expect tab.count(css("#classes tbody tr")) == 3 and tab.is_disabled("Undo")
+}
+
+test "editing a class replaces it, and a building can be picked from those in use" {
+  tab = open_at("Classes", small_plan())
+  tab.click("Edit Botany")
+  tab.type("Starts", "09:55")
+  tab.click("Save class")
+  expect term_total(tab) == "$1,960.00"
+
+  tab.click("Edit Botany")
+  tab.type("Building", "ha")
+  tab.click(role(:option, "Hall"))
+  tab.click("Save class")
+  expect term_total(tab) == "$1,540.00" and tab.count(css("#classes tbody tr")) == 3
+}
+
+test "removing a class can be undone, with its cancellations, and redone" {
+  var plan = small_plan()
+  plan.cancel(canceled(3, "2027-01-21", "2027-01-01", "09:00"))
+  tab = open_at("Classes", plan)
+  tab.click("Remove Civics")
+  expect term_total(tab) == "$420.00"
+  tab.click("Undo this")
+  expect term_total(tab) == "$1,260.00"
+  tab.click("Redo")
+  expect term_total(tab) == "$420.00"
+}
+
+test "Undo can't erase what another tab has done since" {
+  first = open_at("Classes", small_plan())
+  second = open_tab("/")
+  second.click(role(:tab, "Classes"))
+  begin_drama(second)
+  first.click("Remove Civics")
+  second.click("Save class")
+  expect term_total(first) == "$2,660.00" and term_total(second) == "$2,660.00"
+  expect first.is_disabled("Undo") and not first.is_visible("Undo this")
+}

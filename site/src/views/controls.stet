@@ -1,0 +1,54 @@
+// Small pieces that the forms and lists share.
+import icons { Icon }
+import locale
+import text_search
+import widgets/combobox
+
+pub view IconButton(icon: icons.Drawing, label: Str, ...button) {
+  <button type="button" class="ghost icon" aria-label={label} data-tip={label} ...>
+    <Icon name={icon}/>
+  </button>
+}
+
+pub view FormButtons(save: Str, on.close) {
+  <footer>
+    <button type="button" on.click={on.close()}>"Discard"</button>
+    <button class="primary">{save}</button>
+  </footer>
+}
+
+// A text field that offers what has been entered before, so that names are spelled alike.
+pub view SuggestingField(
+  label: Str,
+  typed: Str,
+  known: [Text],
+  on.enter: Text,
+  ...combobox.Combobox,
+) {
+  live options = suggestions(known, typed)
+
+  <label>
+    {label}
+    <combobox.Combobox
+      aria-label={label}
+      text={typed}
+      options={@options}
+      on.input={on.enter(value)}
+      on.pick={on.enter(value)}
+      ...
+    >
+      view row(option) { {option} }
+    </combobox.Combobox>
+  </label>
+}
+
+fn suggestions(known: [Text], typed: Str) -> List<Text> {
+  var found = List<Text>()
+  for name in known {
+    if name.is_blank() or name == typed or found.has(name) { continue }
+    if text_search.contains(name, typed) { found.push(name) }
+  }
+
+  locale.sort_by(edit found, name => name)
+  found
+}
