@@ -87,3 +87,22 @@ dialog.roomy { width: 42rem; max-width: calc(100vw - 1.5rem); }
 .two-lines { display: grid; justify-items: start; overflow-wrap: anywhere; }
 .two-lines small { color: var(--muted-foreground); font-weight: 400; }
 tr:has(.unbilled) { --row-background: var(--muted); }
+
+dialog.widest { width: 48rem; }
+dialog .alert { max-width: none; }
+.terms-grid { --least: 18rem; gap: 1.25rem 2.5rem; }
+.terms-grid fieldset { gap: 0.375rem; }
+.terms-grid legend { font-weight: 600; }
+
+.measure {
+  display: grid;
+  grid-template-columns: 1fr 7.5rem;
+  gap: 0.75rem;
+  align-items: center;
+}
+
+.measure input { min-width: 0; text-align: end; }
+
+.terms { display: grid; grid-template-columns: auto 1fr; gap: 0.625rem 1rem; margin: 0; }
+.terms dt { font-size: inherit; color: var(--muted-foreground); }
+.terms dd { margin: 0; }

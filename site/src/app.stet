@@ -7,6 +7,7 @@ import ./state
 import ./views/classes { Classes }
 import ./views/masthead { Masthead }
 import ./views/months { Months }
+import ./views/quotes { Quotes }
 import ./views/summary { Summary }
 import ./views/toolbar { Toolbar }
 
@@ -33,6 +34,7 @@ view Page() {
           <Months/>
         }
         :classes => <Classes/>
+        :quotes => <Quotes/>
       }
     </tabs.Panel>
   </main>

@@ -3,6 +3,7 @@
 pub table Tab | label: Str {
   estimate    | "Estimate"
   classes     | "Classes"
+  quotes      | "Agency terms"
 }
 
 pub var tab = Tab.estimate

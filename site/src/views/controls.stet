@@ -52,3 +52,11 @@ fn suggestions(known: [Text], typed: Str) -> List<Text> {
   locale.sort_by(edit found, name => name)
   found
 }
+
+// A short number field, between its label and its unit.
+pub view Measure(label: Str, unit: Str, children: view()) {
+  <label class="measure">
+    <span>{label}</span>
+    <span class="input">children() <span class="muted">{unit}</span></span>
+  </label>
+}
