@@ -106,3 +106,12 @@ dialog .alert { max-width: none; }
 .terms { display: grid; grid-template-columns: auto 1fr; gap: 0.625rem 1rem; margin: 0; }
 .terms dt { font-size: inherit; color: var(--muted-foreground); }
 .terms dd { margin: 0; }
+
+.legend {
+  display: flex;
+  flex-wrap: wrap;
+  gap: 0.25rem 1.25rem;
+  max-width: none;
+  color: var(--muted-foreground);
+  font-size: 0.8125rem;
+}

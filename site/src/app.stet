@@ -4,6 +4,7 @@ import widgets/toasts
 import widgets/tooltips
 import ./navigation { Tab }
 import ./state
+import ./views/calendar { Calendar }
 import ./views/classes { Classes }
 import ./views/masthead { Masthead }
 import ./views/months { Months }
@@ -35,6 +36,7 @@ view Page() {
         }
         :classes => <Classes/>
         :quotes => <Quotes/>
+        :calendar => <Calendar/>
       }
     </tabs.Panel>
   </main>

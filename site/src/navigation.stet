@@ -4,6 +4,7 @@ pub table Tab | label: Str {
   estimate    | "Estimate"
   classes     | "Classes"
   quotes      | "Agency terms"
+  calendar    | "Calendar"
 }
 
 pub var tab = Tab.estimate

@@ -10,7 +10,6 @@ import ./notice { Verdicts }
 import ./plan { Plan }
 import ./rebooking { is_needed }
 import ./schedule { BookedDay }
-import ./term { Holiday, Term }
 
 pub type Kind = booking | canceled | holiday
 
@@ -42,7 +41,7 @@ pub fn lines(days: [BookedDay], plan: Plan) -> List<Line> {
       if not is_needed(meeting, day.verdicts) { all.push(canceled_line(meeting, day)) }
     }
 
-    if holiday_that_skips_classes(day.date, plan) is some(holiday) {
+    if plan.term.holiday_on(day.date) is some(holiday) and plan.usual_meetings_on(day.date) > 0 {
       all.push(Line {
         id: "{day.date}",
         kind: :holiday,
@@ -53,12 +52,6 @@ pub fn lines(days: [BookedDay], plan: Plan) -> List<Line> {
   }
 
   all.sorted_by(line => (line.date, line.start))
-}
-
-fn holiday_that_skips_classes(date: time.Date, plan: Plan) -> Holiday? {
-  holiday = try plan.term.holiday_on(date)
-  without_holidays = Term { ..plan.term, holidays: [] }
-  if plan.courses.any(course => course.meets_on(date, without_holidays)) { holiday } else { none }
 }
 
 fn booking_line(bill: Bill, day: BookedDay) -> Line {

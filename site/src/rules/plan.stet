@@ -5,7 +5,7 @@ import ./campus { Campus }
 import ./course { Course }
 import ./money { Money }
 import ./quote { Quote }
-import ./term { Day, Term }
+import ./term { Day, Holiday, Term }
 
 // One meeting that won't go ahead, and when the agency heard.
 pub data Cancellation is Json { course_id: Int, date: Day, told_on: Day, told_at: time.TimeOfDay }
@@ -83,4 +83,15 @@ pub fn Plan.cancel(edit self, cancellation: Cancellation) {
 
 pub fn Plan.reinstate(edit self, course_id: Int, date: time.Date) {
   @cancellations.retain(it => it.course_id != course_id or it.date != date)
+}
+
+// How many class meetings the holiday takes out of the term.
+pub fn Plan.meetings_skipped_by(self, holiday: Holiday) -> Int {
+  @term.dates().filter(date => holiday.includes(date)).sum(date => @usual_meetings_on(date))
+}
+
+// How many classes would meet on the date if it weren't for holidays.
+pub fn Plan.usual_meetings_on(self, date: time.Date) -> Int {
+  without_holidays = Term { ..@term, holidays: [] }
+  @courses.count(course => course.meets_on(date, without_holidays))
 }

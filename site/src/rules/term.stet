@@ -28,3 +28,8 @@ pub fn Term.holiday_on(self, date: time.Date) -> Holiday? {
 pub fn Term.has_classes_on(self, date: time.Date) -> Bool {
   @includes(date) and not @holidays.any(holiday => holiday.includes(date))
 }
+
+pub fn Term.add_holiday(edit self, holiday: Holiday) {
+  if not @holidays.has(holiday) { @holidays.push(holiday) }
+  @holidays.sort_by(it => it.first)
+}

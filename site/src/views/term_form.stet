@@ -1,0 +1,27 @@
+// The form for a term's name and dates.
+import editing { Draft }
+import widgets/dialog
+import ../rules/term { Term }
+import ./controls { FormButtons }
+
+pub view TermForm(title: Str, term: Term?, note: Str = "", on.save: Term, on.close) {
+  var draft = Draft.of(term)
+
+  fn save(entered: Term) {
+    on.save(entered)
+    on.close()
+  }
+
+  <dialog.AlertDialog aria-label={title} on.close={on.close()}>
+    <h2>{title}</h2>
+    <form edits={edit @draft} key="term" on.submit={save(form)}>
+      <label>"Term name" <input value={edit @draft.name} placeholder="Fall 2027" autofocus/></label>
+      <div class="trio">
+        <label>"First day" <input type="date" value={edit @draft.first}/></label>
+        <label>"Last day" <input type="date" value={edit @draft.last}/></label>
+      </div>
+      <small class="muted">"Include exam week, if you'll be booking people for it. {note}"</small>
+      <FormButtons save="Save term" on.close={on.close()}/>
+    </form>
+  </dialog.AlertDialog>
+}
