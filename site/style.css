@@ -101,7 +101,8 @@ dialog .alert { max-width: none; }
   align-items: center;
 }
 
-.measure input { min-width: 0; text-align: end; }
+.measure input, .short input { min-width: 0; text-align: end; }
+.input.short { width: 7.5rem; }
 
 .terms { display: grid; grid-template-columns: auto 1fr; gap: 0.625rem 1rem; margin: 0; }
 .terms dt { font-size: inherit; color: var(--muted-foreground); }

@@ -11,6 +11,7 @@ import ./views/months { Months }
 import ./views/quotes { Quotes }
 import ./views/summary { Summary }
 import ./views/toolbar { Toolbar }
+import ./views/walks { Walks }
 
 view Page() {
   <header class="band">
@@ -34,7 +35,10 @@ view Page() {
           <Summary totals={state.estimate.totals}/>
           <Months/>
         }
-        :classes => <Classes/>
+        :classes => {
+          <Classes/>
+          <Walks/>
+        }
         :quotes => <Quotes/>
         :calendar => <Calendar/>
       }

@@ -24,3 +24,8 @@ pub fn open_at(name: Str, plan: Plan) -> BrowserTab {
   tab.click(role(:tab, name))
   tab
 }
+
+pub fn enter(tab: BrowserTab, field: Str, text: Str) {
+  tab.type(field, text)
+  tab.press("enter")
+}

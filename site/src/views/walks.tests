@@ -1,0 +1,24 @@
+import test_tabs
+import ../rules/helpers { small_plan }
+import ./opening { enter, open_at, shown, term_total }
+
+with test_tabs
+
+test "a walk that's longer than the break parts two classes, until it's cleared" {
+  tab = open_at("Classes", small_plan())
+  expect shown(tab, "#walks tbody tr") == ["Hall and Barn 10 min min Yes"]
+  enter(tab, "Minutes from Hall to Barn", "11")
+  expect term_total(tab) == "$1,960.00" and tab.is_visible("Too far")
+  enter(tab, "Minutes from Hall to Barn", "")
+  expect term_total(tab) == "$1,540.00"
+}
+
+test "the usual walk applies unless one has been timed, and nonsense is turned down" {
+  tab = open_at("Classes", small_plan())
+  enter(tab, "Usual walk between buildings min", "-3")
+  expect tab.is_disabled("Undo")
+  enter(tab, "Usual walk between buildings min", "15")
+  expect term_total(tab) == "$1,960.00"
+  enter(tab, "Minutes from Hall to Barn", "5")
+  expect term_total(tab) == "$1,540.00"
+}
