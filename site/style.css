@@ -58,8 +58,19 @@ h2 { font: 600 1.5rem / 1.25 var(--font-heading); }
 .band [role="tab"][aria-selected="true"] { background: var(--background); color: var(--foreground); }
 
 main { padding: 1.75rem var(--gutter) 4rem; }
-main > .flow { max-width: none; margin: 0; padding: 0; }
-main > .flow > section:first-child { padding-top: 0; border-top: 0; }
+
+main > .flow {
+  display: flex;
+  flex-direction: column;
+  gap: 2.25rem;
+  max-width: none;
+  margin: 0;
+  padding: 0;
+}
+
+main > .flow > section { gap: 1rem; padding-top: 0; border-top: 0; }
+.columns { --gap: 2rem 3.5rem; --column-width: 21rem; }
+.columns > .wide { flex-basis: 28rem; }
 
 dialog.roomy { width: 42rem; max-width: calc(100vw - 1.5rem); }
 
@@ -101,6 +112,7 @@ dialog .alert { max-width: none; }
   align-items: center;
 }
 
+.measure > span { grid-column: auto; }
 .measure input, .short input { min-width: 0; text-align: end; }
 .input.short { width: 7.5rem; }
 
