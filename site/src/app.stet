@@ -6,6 +6,7 @@ import ./navigation { Tab }
 import ./state
 import ./views/calendar { Calendar }
 import ./views/classes { Classes }
+import ./views/day_sheet { DaySheet }
 import ./views/masthead { Masthead }
 import ./views/months { Months }
 import ./views/quotes { Quotes }
@@ -44,6 +45,9 @@ view Page() {
       }
     </tabs.Panel>
   </main>
+  if navigation.opened_date is some(date) and state.estimate.day(date) is some(day) {
+    <DaySheet day={day} on.close={navigation.open_date(none)}/>
+  }
   <toasts.ToastList/>
   <tooltips.Tooltips/>
 }

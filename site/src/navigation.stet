@@ -1,4 +1,5 @@
-// Which tab is showing.
+// Which tab is showing, and which day is open over it.
+import time
 
 pub table Tab | label: Str {
   estimate    | "Estimate"
@@ -8,5 +9,8 @@ pub table Tab | label: Str {
 }
 
 pub var tab = Tab.estimate
+pub var opened_date: time.Date? = none
 
 pub fn go_to(chosen: Tab) { @tab = chosen }
+
+pub fn open_date(date: time.Date?) { @opened_date = date }

@@ -1,5 +1,6 @@
 // A month's dates, with a row for each booking.
 import extra/data_table
+import ../navigation
 import ../rules/ledger { Line }
 import ../rules/money { Money }
 import ./tables { all_rows, number_column, words_column }
@@ -21,7 +22,9 @@ pub view LedgerTable(lines: List<Line>, label: Str) {
   <data_table.Table table={@table} label={label} empty="No classes meet in this month.">
     view cell(line, field) {
       match field {
-        "date" => "{short_day(line.date)}"
+        "date" => <button class="link" on.click={navigation.open_date(line.date)}>
+          {short_day(line.date)}
+        </button>
         "title" => <Title line={line}/>
         "billed_minutes" => if line.billed_minutes > 0 {
           {hours(line.billed_minutes)}

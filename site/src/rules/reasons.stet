@@ -1,0 +1,32 @@
+// Explains why two bookings weren't joined.
+import ./booking { Booking }
+import ./campus { Campus }
+import ./joining { has_time_to_walk, joined }
+import ./money { Money }
+import ./pricing { price }
+import ./quote { Quote }
+
+pub type Reason =
+  | overlap
+  | too_far(walk: Int, gap: Int)
+  | forbidden
+  | long_wait(gap: Int)
+  | no_cheaper(extra: Money)
+  | already_made
+
+// `first` should be the one that begins sooner.
+pub fn why_apart(first: Booking, second: Booking, quote: Quote, campus: Campus) -> Reason {
+  gap = second.meetings[0].start - first.meetings[first.meetings.size - 1].end
+  if gap < 0 { return :overlap }
+  for from in first.meetings {
+    to = second.meetings.first_where(it => not has_time_to_walk(from, it, campus)) else continue
+    return :too_far(campus.walk_minutes(from.place, to.place), to.start - from.end)
+  }
+
+  if not quote.allows_joining { return :forbidden }
+  if gap > quote.longest_wait { return :long_wait(gap) }
+
+  // A join can only be cheaper on a day whose bookings were left standing after a cancellation.
+  extra = price(joined(first, second), quote) - price(first, quote) - price(second, quote)
+  if extra >= 0 { :no_cheaper(extra) } else { :already_made }
+}
