@@ -5,6 +5,7 @@ import widgets/tooltips
 import ./navigation { Tab }
 import ./state
 import ./views/calendar { Calendar }
+import ./views/cancellations { Cancellations }
 import ./views/classes { Classes }
 import ./views/day_sheet { DaySheet }
 import ./views/masthead { Masthead }
@@ -42,6 +43,7 @@ view Page() {
         }
         :quotes => <Quotes/>
         :calendar => <Calendar/>
+        :cancellations => <Cancellations/>
       }
     </tabs.Panel>
   </main>

@@ -1,11 +1,12 @@
 // Which tab is showing, and which day is open over it.
 import time
 
-pub table Tab | label: Str {
-  estimate    | "Estimate"
-  classes     | "Classes"
-  quotes      | "Agency terms"
-  calendar    | "Calendar"
+pub table Tab   | label: Str {
+  estimate      | "Estimate"
+  classes       | "Classes"
+  quotes        | "Agency terms"
+  calendar      | "Calendar"
+  cancellations | "Cancellations"
 }
 
 pub var tab = Tab.estimate

@@ -2,13 +2,16 @@
 import json { Json }
 import time
 import ./campus { Campus }
-import ./course { Course }
+import ./course { Course, minute_of }
 import ./money { Money }
+import ./notice { Instant, instant }
 import ./quote { Quote }
 import ./term { Day, Holiday, Term }
 
 // One meeting that won't go ahead, and when the agency heard.
 pub data Cancellation is Json { course_id: Int, date: Day, told_on: Day, told_at: time.TimeOfDay }
+
+pub fn Cancellation.told(self) -> Instant { instant(@told_on, minute_of(@told_at)) }
 
 pub type Invoiced = Money where 0 <= it <= 1_000_000_000, "Enter an amount such as 1250.00."
 

@@ -3,7 +3,6 @@ import time
 import ./bill { Bill }
 import ./booking { Meeting }
 import ./campus { Campus }
-import ./course { minute_of }
 import ./joining { times_booked }
 import ./money { Money }
 import ./notice { Verdict, Verdicts, instant, judge }
@@ -83,7 +82,7 @@ pub fn timetable(plan: Plan, quote: Quote, date: time.Date) -> List<Meeting> {
 // Returns none if the meeting wasn't canceled.
 fn verdict_on(meeting: Meeting, date: time.Date, plan: Plan, quote: Quote) -> Verdict? {
   canceled = try plan.cancellation(meeting.course_id, date)
-  judge(instant(canceled.told_on, minute_of(canceled.told_at)), instant(date, meeting.start), quote)
+  judge(canceled.told(), instant(date, meeting.start), quote)
 }
 
 fn judge_day(meetings: [Meeting], date: time.Date, plan: Plan, quote: Quote) -> Verdicts {

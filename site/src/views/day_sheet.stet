@@ -11,11 +11,13 @@ import ../rules/reasons { Reason, why_apart }
 import ../rules/rebooking { is_needed }
 import ../rules/schedule { BookedDay }
 import ../state
+import ./cancel_form { CancelForm }
 import ./controls { IconButton }
 import ./quote_terms { travel_terms }
 import ./words { dollars, length, times }
 
 pub view DaySheet(day: BookedDay, on.close) {
+  var is_canceling = false
   live title = locale.date(day.date, :full)
 
   <dialog.Sheet side={:right} aria-label={@title} class="day-sheet" on.close={on.close()}>
@@ -23,6 +25,9 @@ pub view DaySheet(day: BookedDay, on.close) {
       <hgroup><h2>{@title}</h2><p>"{dollars(day.total())} for the day"</p></hgroup>
       <IconButton icon={icons.x} label="Close" on.click={on.close()}/>
     </div>
+    if state.plan.term.holiday_on(day.date) is some(holiday) {
+      <p>"{holiday.name}, with no classes."</p>
+    }
     for position, bill in day.bills key position {
       <article>
         <Workings bill={bill} day={day}/>
@@ -33,7 +38,13 @@ pub view DaySheet(day: BookedDay, on.close) {
       if is_needed(meeting, day.verdicts) { continue }
       <article><Heading title={ledger.title([meeting], day.verdicts)} amount={0}/></article>
     }
+    if not day.meetings.is_empty() {
+      <footer><button on.click={@is_canceling = true}>"Record a cancellation"</button></footer>
+    }
   </dialog.Sheet>
+  if @is_canceling {
+    <CancelForm date={day.date} on.close={@is_canceling = false}/>
+  }
 }
 
 view Heading(title: Str, amount: Money) {

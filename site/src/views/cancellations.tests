@@ -1,0 +1,82 @@
+import test_tabs { BrowserTab, css }
+import ../rules/helpers { canceled, small_plan }
+import ./opening { open_at, open_month, open_with, shown, term_total }
+
+with test_tabs
+
+// Ticks the date's first class.
+fn begin(tab: BrowserTab, date: Str, told_on: Str, told_at: Str) {
+  tab.click("Record a cancellation")
+  tab.type("Date of the class", date)
+  tab.type("Agency told on", told_on)
+  tab.type("Agency told at", told_at)
+  tab.click(css("legend + div input"))
+}
+
+test "the form prices a cancellation on either side of the deadline" {
+  tab = open_at("Cancellations", small_plan())
+  begin(tab, "2027-01-28", "2027-01-26", "13:01")
+  expect shown(tab, "fieldset .row")
+    == ["Civics, 1:00 PM Free until Tue, Jan 26, 1:00 PM Canceled late"]
+  expect tab.is_visible("The day now costs $280.00. With this, it will cost $240.00.")
+
+  tab.type("Agency told at", "13:00")
+  expect tab.is_visible("The day now costs $280.00. With this, it will cost $0.00.")
+  tab.click("Save cancellation")
+  expect term_total(tab) == "$1,260.00"
+  tab.click("Reinstate Civics on Thu, Jan 28")
+  expect term_total(tab) == "$1,540.00"
+}
+
+test "canceling a meeting twice corrects the first record" {
+  tab = open_at("Cancellations", small_plan())
+  for told_on in ["2027-01-20", "2027-01-28"] {
+    begin(tab, "2027-01-28", told_on, "08:00")
+    tab.click("Save cancellation")
+  }
+
+  expect term_total(tab) == "$1,500.00" and shown(tab, ".badge") == ["Canceled late"]
+}
+
+test "a class that was ticked under another date isn't canceled" {
+  tab = open_at("Cancellations", small_plan())
+  begin(tab, "2027-01-28", "2027-01-01", "08:00")
+  tab.type("Date of the class", "2027-01-18")
+  expect tab.is_visible("No class meets on that date.")
+  tab.type("Date of the class", "2027-01-25")
+  tab.click("Save cancellation")
+  expect tab.is_visible("Tick the class that was canceled.")
+  tab.click("Discard")
+  expect tab.is_disabled("Undo")
+}
+
+test "the list gives each cancellation's notice, and each day's price" {
+  var plan = small_plan()
+  plan.cancel(canceled(3, "2027-02-04", "2027-02-04", "13:20"))
+  plan.cancel(canceled(1, "2027-01-25", "2027-01-21", "09:30"))
+  plan.cancel(canceled(2, "2027-01-25", "2027-01-21", "09:30"))
+  plan.cancel(canceled(1, "2027-01-18", "2027-01-18", "08:00"))
+  tab = open_at("Cancellations", plan)
+  expect shown(tab, ".classes .two-lines") == [
+    "Algebra Doesn't meet that day Agency told Mon, Jan 18, 8:00 AM",
+    "Algebra Canceled late Agency told Thu, Jan 21, 9:30 AM, which counts as 47 h 30 min of notice",
+    "Botany Canceled in time Agency told Thu, Jan 21, 9:30 AM, which counts as 48 h 30 min of notice",
+    "Civics No-show Agency told Thu, Feb 4, 1:20 PM, after the class began, so it's billed in full",
+  ]
+  expect shown(tab, ".price") == [
+    "$0.00 in late fees $0.00 less than planned",
+    "$120.00 in late fees $20.00 less than planned",
+    "$0.00 in late fees $0.00 less than planned",
+  ]
+}
+
+test "a cancellation can be recorded from its date, which then shows it" {
+  tab = open_with(small_plan())
+  open_month(tab, "January 2027")
+  tab.click("Thu, Jan 28")
+  tab.click("Record a cancellation")
+  tab.type("Agency told on", "2027-01-01")
+  tab.click(css("legend + div input"))
+  tab.click("Save cancellation")
+  expect shown(tab, "dialog h3") == ["Civics (canceled in time) $0.00"]
+}
