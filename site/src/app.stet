@@ -14,6 +14,7 @@ import ./views/quotes { Quotes }
 import ./views/summary { Summary }
 import ./views/toolbar { Toolbar }
 import ./views/walks { Walks }
+import ./views/week { Weeks }
 
 view Page() {
   <header class="band">
@@ -37,6 +38,7 @@ view Page() {
           <Summary totals={state.estimate.totals}/>
           <Months/>
         }
+        :weeks => <Weeks/>
         :classes => {
           <Classes/>
           <Walks/>

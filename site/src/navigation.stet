@@ -3,6 +3,7 @@ import time
 
 pub table Tab   | label: Str {
   estimate      | "Estimate"
+  weeks         | "Week by week"
   classes       | "Classes"
   quotes        | "Agency terms"
   calendar      | "Calendar"
