@@ -128,3 +128,25 @@ dialog .alert { max-width: none; }
   color: var(--muted-foreground);
   font-size: 0.8125rem;
 }
+
+.invoice { grid-template-columns: auto 9rem; justify-content: end; }
+
+@media screen {
+  main > .flow > .print-only { display: none; }
+}
+
+@media print {
+  :root {
+    --gutter: 0;
+    --font-size: 12px;
+    --band: none;
+    --band-text: #000;
+    --band-muted: #444;
+    --band-accent: #000;
+    print-color-adjust: exact;
+  }
+
+  .screen-only { display: none !important; }
+  .print-only { break-inside: avoid; }
+  main { padding-block: 0; }
+}

@@ -4,6 +4,7 @@ import widgets/toasts
 import widgets/tooltips
 import ./navigation { Tab }
 import ./state
+import ./views/assumptions { Assumptions }
 import ./views/calendar { Calendar }
 import ./views/cancellations { Cancellations }
 import ./views/classes { Classes }
@@ -37,6 +38,7 @@ view Page() {
         :estimate => {
           <Summary totals={state.estimate.totals}/>
           <Months/>
+          <Assumptions/>
         }
         :weeks => <Weeks/>
         :classes => {

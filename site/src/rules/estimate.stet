@@ -44,6 +44,8 @@ pub fn Estimate.of(plan: Plan, quote: Quote) -> Estimate {
   Estimate { months, totals: Totals.of(days, quote) }
 }
 
+pub fn Estimate.days(self) -> List<BookedDay> { @months.flat_map(month => month.days) }
+
 // Returns none for a date that's outside the term.
 pub fn Estimate.day(self, date: time.Date) -> BookedDay? {
   month = try @months.first_where(it => it.month == date.year_month())

@@ -16,11 +16,16 @@
 .title { flex: 0 1 14rem; }
 .title strong { font-size: 1rem; }
 
-.month-total {
+.figures {
+  display: flex;
+  flex-wrap: wrap-reverse;
+  gap: 0.125rem 1rem;
+  align-items: center;
+  justify-content: end;
   margin-inline-start: auto;
-  font-size: 1.125rem;
-  font-variant-numeric: tabular-nums;
 }
+
+.month-total { font-size: 1.125rem; font-variant-numeric: tabular-nums; }
 
 .bars { position: relative; flex: none; width: 310px; height: 2rem; }
 
@@ -36,3 +41,7 @@
 .bars .idle { background: var(--border); }
 .bars .changed { background: var(--canceled); }
 .dates { padding-block: 0.25rem 1.5rem; }
+
+@media print, (width < 60rem) {
+  .bars { display: none; }
+}

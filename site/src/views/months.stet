@@ -1,11 +1,14 @@
 // The monthly totals, each of which opens into its dates.
+import browser
 import icons { Icon }
 import locale
 import time
 import ../rules/estimate { Month }
 import ../rules/ledger
 import ../rules/money { Money }
+import ../rules/spreadsheet { to_csv }
 import ../state
+import ./invoice { InvoiceBadge, InvoiceField }
 import ./ledger_table { LedgerTable }
 import ./words { dollars, hours, short_day }
 
@@ -23,6 +26,11 @@ fn toggle_all() {
   @opened = if @are_all_open { [] } else { @months.map(month => month.month) }
 }
 
+fn download() {
+  sheet = to_csv(ledger.lines(state.estimate.days(), state.plan))
+  Files.download(File([sheet], "{state.plan.term.name} bookings.csv"))
+}
+
 pub view Months() {
   <section>
     <header>
@@ -31,6 +39,8 @@ pub view Months() {
         <button class="ghost" on.click={toggle_all()}>
           if @are_all_open { "Close all months" } else { "Open all months" }
         </button>
+        <button class="ghost" on.click={download()}><Icon name={icons.download}/>"CSV"</button>
+        <button on.click={Window.print()}><Icon name={icons.printer}/>"Print"</button>
       </div>
     </header>
     <div>
@@ -55,10 +65,14 @@ view MonthRow(month: Month, is_open: Bool) {
         </small>
       </span>
       <DailyBars month={month} tallest={@dearest_day}/>
-      <strong class="month-total">{dollars(month.totals.cost)}</strong>
+      <span class="figures">
+        <InvoiceBadge month={month}/>
+        <strong class="month-total">{dollars(month.totals.cost)}</strong>
+      </span>
     </button>
     if is_open {
       <div class="stack dates">
+        <InvoiceField month={month.month} name={@name}/>
         <LedgerTable lines={ledger.lines(month.days, state.plan)} label="Bookings in {@name}"/>
       </div>
     }
@@ -67,7 +81,7 @@ view MonthRow(month: Month, is_open: Bool) {
 
 // A bar for each day's cost, in which weekends and holidays show as gaps.
 view DailyBars(month: Month, tallest: Money) {
-  <span class="bars wide-only" aria-hidden="true">
+  <span class="bars" aria-hidden="true">
     for day in month.days {
       <span
         style.left="{(Int(day.date.day) - 1) * 10}px"

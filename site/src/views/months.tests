@@ -1,6 +1,8 @@
+import csv
 import test_tabs { css }
+import ../rules/course { Course }
 import ../rules/helpers { canceled, small_plan }
-import ./opening { open_month, open_with, shown }
+import ./opening { enter, open_month, open_with, shown }
 
 with test_tabs
 
@@ -38,4 +40,45 @@ test "each day's bar is as tall as its cost, and stands at its date" {
   bars = tab.bounding_boxes(css(".bars span:not(.idle)"))
   expect bars.map(bar => bar.height) == [32.0, 16.0, 32.0, 16.0, 32.0, 16.0, 32.0]
   expect bars.map(bar => (bar.x - left) / 10.0 + 1.0) == [21.0, 25.0, 28.0, 1.0, 4.0, 8.0, 11.0]
+}
+
+test "an invoice is compared with its own month" {
+  tab = open_with(small_plan())
+  open_month(tab, "February 2027")
+  field = "Invoiced for February 2027 $"
+  enter(tab, field, "1,000.50")
+  expect shown(tab, ".figures") == ["$700.00", "Invoice is $160.50 over $840.00"]
+  enter(tab, field, "839.99")
+  expect shown(tab, ".badge") == ["Invoice is $0.01 under"]
+  enter(tab, field, "840")
+  expect shown(tab, ".badge") == ["Invoice matches"]
+  enter(tab, field, "")
+  expect shown(tab, ".badge") == []
+}
+
+test "the spreadsheet has every line, and can't run a name as a formula" {
+  var plan = small_plan()
+  plan.save_course(Course { ..plan.courses[0], name: "=Algebra", student: "Ana" })
+  tab = open_with(plan)
+  tab.click("CSV")
+  rows = csv.rows(tab.downloads()[0].text(), ',').map(cells => cells.join(","))
+  expect rows.size == 9
+  expect rows[1..4] == [
+    "2027-01-18,,,Founders' Day (no classes),,,0,0.00,0.00,0.00,0.00,0.00,0.00",
+    "2027-01-21,13:00,14:15,Civics,,Interpreting,2,4.00,240.00,0.00,40.00,0.00,280.00",
+    "2027-01-25,09:00,10:50,'=Algebra + Botany,Ana,Interpreting,1,2.00,120.00,0.00,20.00,0.00,140.00",
+  ]
+}
+
+test "a printout has the open months and the assumptions, and no controls" {
+  tab = open_with(small_plan())
+  open_month(tab, "January 2027")
+  expect tab.is_visible("Print") and not tab.is_visible("What this estimate assumes")
+  tab.set_printing(true)
+  expect tab.is_visible("What this estimate assumes") and not tab.is_visible("Print")
+  expect shown(tab, ".month-total") == ["$700.00", "$840.00"] and tab.is_visible("Thu, Jan 28")
+  expect shown(tab, ".print-only p") == [
+    "Meetings before cancellations: Algebra (3); Botany (3); Civics (4).",
+    "No classes on: Founders' Day (Mon, Jan 18).",
+  ]
 }

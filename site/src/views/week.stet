@@ -8,7 +8,7 @@ import ./words { dates, dollars }
 
 var wanted = 0
 
-live days = state.estimate.months.flat_map(month => month.days)
+live days = state.estimate.days()
 live weeks = timeline.weeks(@days)
 
 // The term may have been shortened since a week was chosen.
