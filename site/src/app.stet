@@ -9,6 +9,7 @@ import ./views/calendar { Calendar }
 import ./views/cancellations { Cancellations }
 import ./views/classes { Classes }
 import ./views/day_sheet { DaySheet }
+import ./views/file_menu { FileDialogs }
 import ./views/masthead { Masthead }
 import ./views/months { Months }
 import ./views/quotes { Quotes }
@@ -16,6 +17,7 @@ import ./views/summary { Summary }
 import ./views/toolbar { Toolbar }
 import ./views/walks { Walks }
 import ./views/week { Weeks }
+import ./views/welcome { ExampleNote, FirstSteps }
 
 view Page() {
   <header class="band">
@@ -33,8 +35,10 @@ view Page() {
     </tabs.Tabs>
   </header>
   <main>
+    if state.plan.is_example { <ExampleNote/> }
     <tabs.Panel id="tabs" class="flow">
       match navigation.tab {
+        :estimate if state.plan.courses.is_empty() => <FirstSteps/>
         :estimate => {
           <Summary totals={state.estimate.totals}/>
           <Months/>
@@ -54,6 +58,7 @@ view Page() {
   if navigation.opened_date is some(date) and state.estimate.day(date) is some(day) {
     <DaySheet day={day} on.close={navigation.open_date(none)}/>
   }
+  <FileDialogs/>
   <toasts.ToastList/>
   <tooltips.Tooltips/>
 }

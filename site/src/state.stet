@@ -15,6 +15,7 @@ var history = History<Plan>.new(max_steps: 100)
 pub live plan = @store.value
 pub live quote = @plan.quote()
 pub live estimate = Estimate.of(@plan, @quote)
+pub live is_unreadable = @store.is_unreadable
 pub live can_undo = @history.can_undo()
 pub live can_redo = @history.can_redo()
 
@@ -33,6 +34,12 @@ pub fn change(news: Str, make_change: pure fn(edit Plan)) {
   if before == @plan { return }
   @history.record(before)
   announce("{news} {effect(@estimate.totals.cost - cost_before)}".trim())
+}
+
+pub fn replace_plan(news: Str, other: Plan) {
+  @history.record(@plan)
+  @store.set(other)
+  announce(news)
 }
 
 fn effect(difference: Money) -> Text {

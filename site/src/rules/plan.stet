@@ -98,3 +98,13 @@ pub fn Plan.usual_meetings_on(self, date: time.Date) -> Int {
   without_holidays = Term { ..@term, holidays: [] }
   @courses.count(course => course.meets_on(date, without_holidays))
 }
+
+// A new term keeps the quotes and the walks. From the example it keeps just one set of rates, as
+// something to edit.
+pub fn Plan.for_new_term(self, term: Term) -> Plan {
+  if @is_example {
+    return Plan(term, Quote { ..@quote(), agency: "Sample rates" })
+  }
+
+  Plan { term, quotes: @quotes, quote_id: @quote_id, campus: @campus }
+}

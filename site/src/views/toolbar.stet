@@ -2,6 +2,7 @@
 import icons { Icon }
 import ../state
 import ./controls { IconButton }
+import ./file_menu { FileMenu }
 
 pub view Toolbar() {
   <div class="top-row">
@@ -19,6 +20,7 @@ pub view Toolbar() {
         disabled={not state.can_redo}
         on.click={state.redo_change()}
       />
+      <FileMenu/>
     </div>
   </div>
 }

@@ -1,0 +1,70 @@
+import json
+import test_tabs { BrowserTab, open_tab, role }
+import ../rules/helpers { canceled, small_plan }
+import ./opening { open_with, term_total }
+
+with test_tabs
+
+fn save_autumn(tab: BrowserTab) {
+  tab.type("Term name", "Autumn")
+  tab.type("First day", "2027-09-01")
+  tab.type("Last day", "2027-12-10")
+  tab.click("Save term")
+}
+
+fn open_file(tab: BrowserTab, contents: [u8]) {
+  tab.add_file("term.json", "application/json", contents)
+  tab.click("File")
+  tab.click("Open a saved copy…")
+  tab.type("Saved copy", "term.json")
+}
+
+test "the example gives way to an empty term, whose rates are marked as samples" {
+  tab = open_tab("/")
+  tab.click("Start your own term")
+  save_autumn(tab)
+  expect term_total(tab) == "$0.00" and tab.is_visible("estimated with Sample rates")
+  expect not tab.is_visible("Start your own term")
+
+  tab.click("Add the classes")
+  expect tab.is_visible("There are no classes yet.")
+  tab.click(role(:tab, "Week by week"))
+  expect tab.is_visible("Wed, Sep 1 – Sun, Sep 5: $0.00")
+}
+
+test "a new term keeps real quotes, and can be undone" {
+  tab = open_with(small_plan())
+  tab.click("File")
+  tab.click("Start a new term…")
+  save_autumn(tab)
+  expect term_total(tab) == "$0.00" and tab.is_visible("estimated with Plain")
+  tab.click("Undo")
+  expect term_total(tab) == "$1,540.00"
+}
+
+test "a saved copy opens in another browser" {
+  var plan = small_plan()
+  plan.cancel(canceled(3, "2027-01-21", "2027-01-01", "09:00"))
+  office = open_with(plan)
+  office.click("File")
+  office.click("Save a copy")
+
+  home = open_tab("/", browser: "home")
+  open_file(home, office.downloads()[0].body)
+  expect term_total(home) == "$1,260.00"
+}
+
+test "a file in which two classes have one id is refused, and nothing changes" {
+  tab = open_with(small_plan())
+  open_file(tab, json.encode(small_plan()).replace(`"id":2`, `"id":1`))
+  expect tab.is_visible("That file isn't a term that was saved from this page.")
+  tab.click("Close")
+  expect term_total(tab) == "$1,540.00"
+}
+
+test "the page says so if what it saved can't be read" {
+  tab = open_tab("/")
+  tab.store(:local, "interpreter-hours", "damaged")
+  tab.reload()
+  expect tab.has_text(role(:alert), "can't be read")
+}
