@@ -38,6 +38,9 @@ h2 { font: 600 1.5rem / 1.25 var(--font-heading); }
   font-weight: 600;
 }
 
+.row-buttons { display: inline-flex; }
+.row-buttons button { margin-inline: 0; }
+
 .tools { display: flex; flex: none; }
 .tools > button { color: var(--band-text); }
 .tools > button:is(:hover, [aria-expanded="true"]) { background: #ffffff24; }
@@ -137,7 +140,8 @@ dialog .alert { max-width: none; }
 
 @media print {
   :root {
-    --gutter: 0;
+    --background: #fff;
+    --gutter: 0.75rem;
     --font-size: 12px;
     --band: none;
     --band-text: #000;
@@ -148,5 +152,8 @@ dialog .alert { max-width: none; }
 
   .screen-only { display: none !important; }
   .print-only { break-inside: avoid; }
+  .stats { grid-template-columns: repeat(4, 1fr); }
+  .terms { margin-bottom: 1rem; }
+  td .link { color: inherit; text-decoration: none; }
   main { padding-block: 0; }
 }

@@ -35,7 +35,7 @@ view Page() {
     </tabs.Tabs>
   </header>
   <main>
-    if state.plan.is_example { <ExampleNote/> }
+    if state.plan.is_example and navigation.tab == :estimate { <ExampleNote/> }
     <tabs.Panel id="tabs" class="flow">
       match navigation.tab {
         :estimate if state.plan.courses.is_empty() => <FirstSteps/>

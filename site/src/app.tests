@@ -1,8 +1,28 @@
-import test_tabs { css, open_tab }
+import test_tabs { css, open_tab, role }
 
 with test_tabs
 
-test "a first visit shows an example term" {
+test "a first visit shows an example term, which can be kept as one's own" {
   tab = open_tab("/")
-  expect tab.texts(css("h1")) == ["Spring 2027"]
+  expect tab.texts(css("h1")) == ["Spring 2027"] and tab.is_visible("This is a made-up term.")
+  tab.click("Keep this one")
+  tab.reload()
+  expect tab.texts(css("h1")) == ["Spring 2027"] and not tab.is_visible("This is a made-up term.")
+}
+
+test "every tab fits a phone" {
+  tab = open_tab("/")
+  tab.resize(360, 740)
+  tab.click("Open all months")
+  for part in Tab.all {
+    tab.click(role(:tab, part.label))
+    expect not tab.overflows_horizontally(css("html"))
+  }
+}
+
+test "random clicking and typing never breaks the page" {
+  set_time_limit(2m)
+  tab = open_tab("/")
+  tab.click(role(:tab, Tab.all[each(0..6)].label))
+  tab.run_random_steps(60)
 }

@@ -2,6 +2,7 @@ article {
   display: flex;
   flex-flow: row wrap;
   gap: 0.5rem 2rem;
+  margin: 0;
   padding-block: 1rem;
   border-top: 1px solid var(--border);
 }

@@ -69,14 +69,14 @@ pub view Classes() {
           "name" => <strong>{row.name}</strong>
           "pattern" => <Pattern course={course}/>
           "meetings" if row.meetings == 0 => <span class="badge warning">"Never meets"</span>
-          "actions" => {
+          "actions" => <span class="row-buttons">
             <IconButton
               icon={icons.pencil}
               label="Edit {row.name}"
               on.click={@editing = :saved(course)}
             />
             <IconButton icon={icons.trash_2} label="Remove {row.name}" on.click={remove(course)}/>
-          }
+          </span>
           else => "{@table.cell_text(row, field)}"
         }
       }

@@ -3,7 +3,7 @@ import extra/data_table
 import ../navigation
 import ../rules/ledger { Line }
 import ../rules/money { Money }
-import ./tables { all_rows, number_column, words_column }
+import ./tables { all_rows, detail_column, number_column, words_column }
 import ./words { dollars, hours, short_day, team, times }
 
 pub view LedgerTable(lines: List<Line>, label: Str) {
@@ -11,10 +11,10 @@ pub view LedgerTable(lines: List<Line>, label: Str) {
     data_table.column("date", "Date", sortable: false),
     words_column("title", "Booking"),
     number_column("billed_minutes", "Hours"),
-    number_column("time", "Time"),
-    number_column("preparation", "Preparation"),
-    number_column("travel", "Travel"),
-    number_column("late_fee", "Late fee"),
+    detail_column("time", "Time"),
+    detail_column("preparation", "Preparation"),
+    detail_column("travel", "Travel"),
+    detail_column("late_fee", "Late fee"),
     number_column("total", "Total"),
   ]
   live table = data_table.table(lines, line => line.id, @columns, all_rows)

@@ -4,7 +4,7 @@
   gap: 1rem 3rem;
   align-items: end;
   justify-content: space-between;
-  padding-block: 1.25rem 1.75rem;
+  padding-block: 0.25rem 1.25rem;
   overflow-wrap: anywhere;
 }
 

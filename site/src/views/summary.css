@@ -25,3 +25,7 @@
 .for-preparation { background: #7f74c4; }
 .for-travel { background: #8ea3b8; }
 .for-late_fees { background: #cf4b47; }
+
+@media (width < 30rem) {
+  .purposes { display: grid; grid-template-columns: 1fr 1fr; column-gap: 0.5rem; }
+}

@@ -12,3 +12,8 @@ pub fn words_column(field: Str, label: Str) -> Column {
 pub fn number_column(field: Str, label: Str) -> Column {
   data_table.column(field, label, numeric: true, has_data: false)
 }
+
+// A figure that a phone's cards leave out.
+pub fn detail_column(field: Str, label: Str) -> Column {
+  Column { ..number_column(field, label), cell_class: "wide-only" }
+}
