@@ -1,5 +1,7 @@
 // The form for a class and its meeting pattern.
+import calls { Edit }
 import editing { Draft }
+import form_state
 import widgets/dialog
 import ../rules/course { Course, Service, Weekday }
 import ../state
@@ -13,7 +15,8 @@ pub view ClassForm(saved: Course?, on.close) {
   live title = if saved is none { "New class" } else { "Edit class" }
   live courses = state.plan.courses
 
-  fn save(course: Course) {
+  fn save(entered: Edit<Course?>) {
+    course = form_state.typed(entered) else return
     state.change("Saved {course.name}.", plan => plan.save_course(course))
     on.close()
   }

@@ -85,7 +85,10 @@ pub view Classes() {
   match @editing {
     :nothing => {}
     :new_class => <ClassForm saved={none} on.close={@editing = :nothing}/>
-    :saved(course) => <ClassForm saved={course} on.close={@editing = :nothing}/>
+    :saved(course) => <ClassForm
+      saved={state.plan.course(course.id) else course}
+      on.close={@editing = :nothing}
+    />
   }
 }
 

@@ -82,3 +82,19 @@ test "Undo can't erase what another tab has done since" {
   expect term_total(first) == "$2,660.00" and term_total(second) == "$2,660.00"
   expect first.is_disabled("Undo") and not first.is_visible("Undo this")
 }
+
+test "two tabs that edit one class keep both changes" {
+  first = open_at("Classes", small_plan())
+  second = open_tab("/")
+  second.click(role(:tab, "Classes"))
+  for tab in [first, second] { tab.click("Edit Civics") }
+  second.type("Class name", "Ethics")
+  first.type("Ends", "13:50")
+  first.click("Save class")
+
+  // The first press only points out the other tab's change.
+  second.click("Save class")
+  second.click("Save class")
+  expect shown(first, "#classes tbody tr")[2]
+    == "Ethics Thu, 1:00 PM – 1:50 PM Hall 1 interpreter 4"
+}

@@ -1,5 +1,5 @@
 import json
-import test_tabs { BrowserTab, open_tab, role }
+import test_tabs { BrowserTab, css, open_tab, role }
 import ../rules/helpers { canceled, small_plan }
 import ./opening { open_with, term_total }
 
@@ -22,6 +22,8 @@ fn open_file(tab: BrowserTab, contents: [u8]) {
 test "the example gives way to an empty term, whose rates are marked as samples" {
   tab = open_tab("/")
   tab.click("Start your own term")
+  tab.click("Save term")
+  expect tab.count(css(".field-error")) > 0
   save_autumn(tab)
   expect term_total(tab) == "$0.00" and tab.is_visible("estimated with Sample rates")
   expect not tab.is_visible("Start your own term")

@@ -1,5 +1,7 @@
 // The form for an agency's terms.
+import calls { Edit }
 import editing { Draft }
+import form_state
 import widgets/dialog
 import ../rules/course { Service }
 import ../rules/quote { Quote, Rates }
@@ -12,8 +14,8 @@ pub view QuoteForm(quote: Quote, is_new: Bool, on.close) {
   var draft = Draft.of(quote).preset((edit new) => if is_new { editing.enter(edit new.agency, "") })
   live title = if is_new { "New quote" } else { "Edit terms" }
 
-  fn save(entered: Quote) {
-    saved = Quote { ..entered, id: @id }
+  fn save(entered: Edit<Quote>) {
+    saved = Quote { ..form_state.typed(entered), id: @id }
     state.change("Saved {saved.agency}.", plan => plan.save_quote(saved))
     on.close()
   }

@@ -1,5 +1,7 @@
 // The form for a term's name and dates.
+import calls { Edit }
 import editing { Draft }
+import form_state
 import widgets/dialog
 import ../rules/term { Term }
 import ./controls { FormButtons }
@@ -7,15 +9,17 @@ import ./controls { FormButtons }
 pub view TermForm(title: Str, term: Term?, note: Str = "", on.save: Term, on.close) {
   var draft = Draft.of(term)
 
-  fn save(entered: Term) {
-    on.save(entered)
+  fn save(entered: Edit<Term?>) {
+    on.save(form_state.typed(entered) else return)
     on.close()
   }
 
   <dialog.AlertDialog aria-label={title} on.close={on.close()}>
     <h2>{title}</h2>
     <form edits={edit @draft} key="term" on.submit={save(form)}>
-      <label>"Term name" <input value={edit @draft.name} placeholder="Fall 2027" autofocus/></label>
+      <label>
+        "Term name" <input value={edit @draft.name} placeholder="Fall 2027" required autofocus/>
+      </label>
       <div class="trio">
         <label>"First day" <input type="date" value={edit @draft.first}/></label>
         <label>"Last day" <input type="date" value={edit @draft.last}/></label>
