@@ -70,5 +70,6 @@ pub fn judge(told: Instant, start: Instant, quote: Quote) -> Verdict {
   if told > start { :no_show } else if told <= deadline(start, quote) { :in_time } else { :late }
 }
 
-// The verdict on each of a day's canceled classes, by the class's id.
+// The verdict on each of a day's canceled classes, by the class's id. They're in the order that
+// they were recorded.
 pub type Verdicts = Map<Int, Verdict>

@@ -76,6 +76,11 @@ pub fn Plan.cancellation(self, course_id: Int, date: time.Date) -> Cancellation?
   @cancellations.first_where(it => it.course_id == course_id and it.date == date)
 }
 
+// Counts from the first cancellation that was recorded.
+pub fn Plan.place_of_cancellation(self, course_id: Int, date: time.Date) -> Size? {
+  @cancellations.find_where(it => it.course_id == course_id and it.date == date)
+}
+
 // Canceling a meeting again replaces the earlier record.
 pub fn Plan.cancel(edit self, cancellation: Cancellation) {
   claim @cancellation(cancellation.course_id, cancellation.date) == cancellation

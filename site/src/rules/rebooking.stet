@@ -9,9 +9,17 @@ import ./quote { Quote }
 import ./tariff { full_price, owed }
 import ./tariff_lemmas
 
+pub fn is_needed(meeting: Meeting, verdicts: Verdicts) -> Bool {
+  verdicts.get(meeting.course_id) != :in_time
+}
+
+spec fn total_owed(bookings: [Booking], verdicts: Verdicts, quote: Quote) -> Int {
+  bookings.sum(booking => owed(booking, verdicts, quote))
+}
+
 // A class that's canceled late stays in its booking, since there was no time to change that. After
-// one that's canceled in time, the day is booked afresh. But that can cost more, as when the class
-// linked two others, and then the bookings that were already made stand, without it.
+// each one that's canceled in time, the day is booked afresh. But that can cost more, as when the
+// class linked two others, and then the bookings that were already made stand, without it.
 pub fn book_day(
   meetings: [Meeting],
   verdicts: Verdicts,
@@ -26,33 +34,62 @@ pub fn book_day(
   claim every booking in result { is_walkable(booking, campus) }
 
   // Canceling never costs more than going ahead.
-  spec total = result.sum(booking => owed(booking, verdicts, quote))
   claim if arrange(meetings, quote, campus) returns planned {
-    total <= planned.sum(booking => full_price(booking, quote))
+    total_owed(result, verdicts, quote) <= planned.sum(booking => full_price(booking, quote))
   }
 
   // Nor do the classes that were canceled in time cost more than if they'd never been planned.
   claim if arrange(still_needed(meetings, verdicts), quote, campus) returns fresh {
-    total <= fresh.sum(booking => owed(booking, verdicts, quote))
+    total_owed(result, verdicts, quote) <= total_owed(fresh, verdicts, quote)
   }
 
-  afresh = arrange(still_needed(meetings, verdicts), quote, campus)
-  standing = trim(arrange(meetings, quote, campus), verdicts)
-  if cost(standing, verdicts, quote) < cost(afresh, verdicts, quote) { standing } else { afresh }
-}
+  var left: List<Meeting> = copy meetings
+  var afresh = arrange(meetings, quote, campus)
+  var bookings = copy afresh
 
-pub fn is_needed(meeting: Meeting, verdicts: Verdicts) -> Bool {
-  verdicts.get(meeting.course_id) != :in_time
+  spec as_planned = afresh.sum(booking => full_price(booking, quote))
+  prove every booking in afresh {
+    owed(booking, verdicts, quote) <= full_price(booking, quote)
+  } by {
+    tariff_lemmas.canceling_late_never_adds(booking, verdicts, quote)
+  }
+
+  ids = verdicts.keys().filter(id => verdicts.get(id) == :in_time)
+  for done, id in ids {
+    invariant left == meetings.filter(meeting => not ids[..done].has(meeting.course_id))
+    invariant afresh == arrange(left, quote, campus)
+    invariant every meeting: Meeting {
+      times_booked(meeting, bookings)
+        == if ids[..done].has(meeting.course_id) { 0 } else { meetings.count(it => it == meeting) }
+    }
+
+    invariant every booking in bookings { is_walkable(booking, campus) }
+    invariant total_owed(bookings, verdicts, quote)
+      <= min(as_planned, total_owed(afresh, verdicts, quote))
+
+    left = meetings.filter(meeting => not ids[..done + 1].has(meeting.course_id))
+    afresh = arrange(left, quote, campus)
+    bookings = without_class(id, bookings)
+    if cost(afresh, verdicts, quote) <= cost(bookings, verdicts, quote) { bookings = copy afresh }
+  }
+
+  proof filter_same(
+    meetings,
+    meeting => not ids.has(meeting.course_id),
+    meeting => is_needed(meeting, verdicts),
+  )
+  prove left == meetings.filter(meeting => is_needed(meeting, verdicts))
+  bookings
 }
 
 fn still_needed(meetings: [Meeting], verdicts: Verdicts) -> List<Meeting> {
   meetings.filter(meeting => is_needed(meeting, verdicts))
 }
 
-fn trim(bookings: [Booking], verdicts: Verdicts) -> List<Booking> {
+fn without_class(id: Int, bookings: [Booking]) -> List<Booking> {
   claim every meeting: Meeting {
     times_booked(meeting, result)
-      == if is_needed(meeting, verdicts) { times_booked(meeting, bookings) } else { 0 }
+      == if meeting.course_id == id { 0 } else { times_booked(meeting, bookings) }
   }
 
   claim every campus: Campus {
@@ -61,18 +98,25 @@ fn trim(bookings: [Booking], verdicts: Verdicts) -> List<Booking> {
     }
   }
 
-  claim every quote: Quote {
-    result.sum(booking => owed(booking, verdicts, quote))
-      <= bookings.sum(booking => full_price(booking, quote))
+  claim every verdicts: Verdicts {
+    every quote: Quote {
+      total_owed(result, verdicts, quote) <= total_owed(bookings, verdicts, quote)
+    }
   }
 
   var kept = List<Booking>()
   for booking in bookings {
-    rest = Booking { service: booking.service, meetings: still_needed(booking.meetings, verdicts) }
-    prove every quote: Quote {
-      0 <= owed(rest, verdicts, quote) <= full_price(booking, quote)
+    rest = Booking {
+      ..booking,
+      meetings: booking.meetings.filter(meeting => meeting.course_id != id),
+    }
+
+    prove every verdicts: Verdicts {
+      every quote: Quote {
+        0 <= owed(rest, verdicts, quote) <= owed(booking, verdicts, quote)
+      }
     } by {
-      tariff_lemmas.canceling_never_adds(booking, rest, verdicts, quote)
+      tariff_lemmas.leaving_never_adds(id, booking, rest, verdicts, quote)
     }
 
     if not rest.meetings.is_empty() { kept.push(rest) }
@@ -82,7 +126,7 @@ fn trim(bookings: [Booking], verdicts: Verdicts) -> List<Booking> {
 }
 
 fn cost(bookings: [Booking], verdicts: Verdicts, quote: Quote) -> Money {
-  claim result.units == bookings.sum(booking => owed(booking, verdicts, quote))
+  claim result.units == total_owed(bookings, verdicts, quote)
 
   bookings.sum(booking => Bill.of(booking, verdicts, quote).total)
 }

@@ -52,3 +52,15 @@ test "nobody is paid to wait through a canceled class if two bookings are cheape
   expect totals(morning(), [], quote: quote) == [200]
   expect totals(morning(), [(2, :in_time)], quote: quote) == [80, 80]
 }
+
+test "a second cancellation doesn't undo the saving that the first one brought" {
+  quote = Quote { ..plain_quote(), longest_wait: 30 }
+  classes = [
+    meeting(0, "13:00", "13:29"),
+    meeting(3, "13:30", "13:59"),
+    meeting(1, "14:00", "14:29"),
+    meeting(4, "14:00", "14:29"),
+  ]
+
+  expect totals(classes, [(each(1, 4), :in_time), (3, :in_time)], quote: quote) == [140]
+}

@@ -92,7 +92,17 @@ fn judge_day(meetings: [Meeting], date: time.Date, plan: Plan, quote: Quote) -> 
   }
 
   var verdicts = Map<Int, Verdict>()
-  for meeting in meetings {
+  as_recorded = meetings.sorted_by(it => plan.place_of_cancellation(it.course_id, date) else 0)
+  prove every a in as_recorded {
+    every b in as_recorded { a.course_id != b.course_id or a == b }
+  }
+
+  for done, meeting in as_recorded {
+    invariant every it in as_recorded {
+      verdicts.get(it.course_id)
+        == if as_recorded[..done].has(it) { verdict_on(it, date, plan, quote) } else { none }
+    }
+
     if verdict_on(meeting, date, plan, quote) is some(verdict) {
       verdicts[meeting.course_id] = verdict
     }

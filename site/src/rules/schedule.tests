@@ -1,4 +1,4 @@
-import ./helpers { canceled, plain_quote, small_plan }
+import ./helpers { canceled, day, monday_class, plain_quote, short_term, small_plan }
 
 fn daily_totals(plan: Plan) -> List<Text> {
   days = book_term(plan, plain_quote()).filter(day => not day.meetings.is_empty())
@@ -24,4 +24,28 @@ test "a late cancellation costs nothing if the class turns out not to meet that 
   var plan = small_plan()
   plan.cancel(canceled(1, "2027-01-18", "2027-01-18", "08:00"))
   expect daily_totals(plan) == daily_totals(small_plan())
+}
+
+type Upto4 = Int where 0 <= it <= 4
+type Upto11 = Int where 0 <= it <= 11
+
+test "recording a cancellation in time never raises the cost, whatever came before it" (
+  slots: [Upto11; 5],
+  steps: List<(Upto4, Bool)>,
+) {
+  quote = Quote { ..plain_quote(), longest_wait: 30, late_percent: 50 }
+  var plan = Plan(short_term(), quote)
+  for id, slot in slots {
+    (hour, minute) = (10 + slot / 2, slot % 2 * 3)
+    plan.save_course(monday_class(id, "{hour}:{minute}0", "{hour}:{minute + 2}9"))
+  }
+
+  for (id, is_in_time) in steps {
+    if plan.cancellation(id, day("2027-01-25")) is not none { continue }
+    before = book_date(plan, quote, day("2027-01-25")).total()
+    plan.cancel(
+      canceled(id, "2027-01-25", if is_in_time { "2027-01-04" } else { "2027-01-25" }, "08:00")
+    )
+    expect not is_in_time or book_date(plan, quote, day("2027-01-25")).total() <= before
+  }
 }

@@ -52,6 +52,10 @@ pub spec fn full_price(booking: Booking, quote: Quote) -> Int {
     + one_person(booking.meetings.filter(meeting => meeting.people == 2), rates, quote.step)
 }
 
+pub spec fn not_late(classes: [Meeting], verdicts: Verdicts) -> [Meeting] {
+  classes.filter(meeting => verdicts.get(meeting.course_id) != :late)
+}
+
 // A late cancellation is charged a share of the labor that it frees. Nobody travels to it.
 pub spec fn one_person_owed(
   classes: [Meeting],
@@ -59,7 +63,7 @@ pub spec fn one_person_owed(
   rates: Rates,
   quote: Quote,
 ) -> Int {
-  worked = classes.filter(meeting => verdicts.get(meeting.course_id) != :late)
+  worked = not_late(classes, verdicts)
   freed = labor(classes, rates, quote.step) - labor(worked, rates, quote.step)
   one_person(worked, rates, quote.step) + (freed * quote.late_percent + 50) / 100
 }
