@@ -1,7 +1,7 @@
 // Short ways to write the values that the rules' tests share.
 import time
 import ./booking { Meeting }
-import ./course { Course }
+import ./course { Course, Weekdays }
 import ./plan { Cancellation, Plan }
 import ./quote { Quote, Rates }
 import ./term { Day, Holiday, Term }
@@ -60,4 +60,26 @@ pub fn small_plan() -> Plan {
 
 pub fn canceled(course_id: Int, date: Str, told_on: Str, told_at: Str) -> Cancellation {
   Cancellation { course_id, date: day(date), told_on: day(told_on), told_at: at(told_at) }
+}
+
+// Sixty classes over sixteen weeks, which is thirty on every weekday, with thirty cancellations.
+pub fn crowded_plan() -> Plan {
+  var plan = Plan(Term { ..short_term(), last: day("2027-05-07") }, plain_quote())
+  for id in 0..60 {
+    hour = 10 + id * 7 % 9
+    end = if id % 5 == 0 { "{hour + 1}:15" } else { "{hour}:50" }
+    days: Weekdays = if id % 2 == 0 {
+      [:monday, :wednesday, :friday]
+    } else {
+      [:tuesday, :thursday]
+    }
+
+    course = Course { ..monday_class(id, "{hour}:00", end), building: "Hall {id % 7}", days }
+    plan.save_course(course)
+    if id < 30 {
+      plan.cancel(canceled(id, "{course.dates(plan.term)[id]}", "2027-01-04", "09:00"))
+    }
+  }
+
+  plan
 }

@@ -98,3 +98,11 @@ test "two tabs that edit one class keep both changes" {
   expect shown(first, "#classes tbody tr")[2]
     == "Ethics Thu, 1:00 PM – 1:50 PM Hall 1 interpreter 4"
 }
+
+test "a double click saves one class, and removes one" {
+  tab = open_at("Classes", small_plan())
+  begin_drama(tab)
+  tab.double_click("Save class")
+  tab.double_click("Remove Algebra")
+  expect shown(tab, "#classes tbody strong") == ["Botany", "Civics", "Drama"]
+}

@@ -1,7 +1,7 @@
 import csv
 import test_tabs { css }
 import ../rules/course { Course }
-import ../rules/helpers { canceled, small_plan }
+import ../rules/helpers { canceled, crowded_plan, small_plan }
 import ./opening { enter, open_month, open_with, shown }
 
 with test_tabs
@@ -81,4 +81,18 @@ test "a printout has the open months and the assumptions, and no controls" {
     "Meetings before cancellations: Algebra (3); Botany (3); Civics (4).",
     "No classes on: Founders' Day (Mon, Jan 18).",
   ]
+}
+
+test "a crowded month shows every row, and they add up to its total" {
+  set_time_limit(2m)
+  tab = open_with(crowded_plan())
+  open_month(tab, "March 2027")
+  rows = shown(tab, "tbody td:last-child")
+  expect rows.size > 100  // That is several pages of an ordinary table.
+  expect rows.sum(text => cents(text)) == cents(shown(tab, ".month-total")[2])
+}
+
+fn cents(amount: Str) -> Int {
+  amount.replace("$", "").replace(",", "").replace(".", "").to_int()
+    else panic("that isn't an amount")
 }
