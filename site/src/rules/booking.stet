@@ -23,6 +23,8 @@ pub fn Meeting.of(course: Course, quote: Quote) -> Meeting {
   spec length = minute_of(course.end) - minute_of(course.start)
   spec is_long = quote.rates(course.service).pair_over is some(limit) and length > limit
   claim result.people == if is_long or course.is_always_paired { 2 } else { 1 }
+  claim result.start == minute_of(course.start) and result.end == minute_of(course.end)
+  claim result.service == course.service and result.place == Place(course.building)
 
   is_over = quote.rates(course.service).pair_over is some(most) and course.minutes() > most
   Meeting {

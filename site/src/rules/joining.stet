@@ -46,6 +46,15 @@ pub fn has_time_to_walk(from: Meeting, to: Meeting, campus: Campus) -> Bool {
 }
 
 pub fn can_join(first: Booking, second: Booking, quote: Quote, campus: Campus) -> Bool {
+  // Two good bookings are refused only if they'd make a bad one.
+  spec are_good = is_walkable(first, campus)
+    and is_allowed(first, quote)
+    and is_walkable(second, campus)
+    and is_allowed(second, quote)
+  claim if are_good and joined(first, second) returns both {
+    result == (is_walkable(both, campus) and is_allowed(both, quote))
+  }
+
   last = first.meetings.last() else return false
   next = second.meetings.first() else return false
   quote.allows_joining
