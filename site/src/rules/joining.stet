@@ -88,6 +88,12 @@ pub fn arrange(meetings: [Meeting], quote: Quote, campus: Campus) -> List<Bookin
   // These last steps find nothing to mend unless the day was too crowded to search in full.
   var bookings = split_wasteful(proposed, quote)
   while pair_worth_joining(bookings, quote, campus) is some((first, second)) {
+    invariant every meeting: Meeting {
+      times_booked(meeting, bookings) == meetings.count(wanted => wanted == meeting)
+    }
+
+    // A booking can't follow itself, so no class is lost here.
+    prove first != second
     bookings[first] = joined(bookings[first], bookings[second])
     _ = bookings.remove(second)
   }

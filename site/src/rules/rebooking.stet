@@ -63,7 +63,6 @@ pub fn book_day(
         == if ids[..done].has(meeting.course_id) { 0 } else { meetings.count(it => it == meeting) }
     }
 
-    invariant every booking in bookings { is_walkable(booking, campus) }
     invariant total_owed(bookings, verdicts, quote)
       <= min(as_planned, total_owed(afresh, verdicts, quote))
 

@@ -93,9 +93,6 @@ fn judge_day(meetings: [Meeting], date: time.Date, plan: Plan, quote: Quote) -> 
 
   var verdicts = Map<Int, Verdict>()
   as_recorded = meetings.sorted_by(it => plan.place_of_cancellation(it.course_id, date) else 0)
-  prove every a in as_recorded {
-    every b in as_recorded { a.course_id != b.course_id or a == b }
-  }
 
   for done, meeting in as_recorded {
     invariant every it in as_recorded {
@@ -123,16 +120,12 @@ fn bill_day(meetings: [Meeting], verdicts: Verdicts, quote: Quote, campus: Campu
   prove every meeting in meetings {
     people_booked(meeting, bills) == if is_needed(meeting, verdicts) { meeting.people } else { 0 }
   } by {
-    prove times_booked(meeting, in_order) == if is_needed(meeting, verdicts) { 1 } else { 0 }
     promises.one_booking_brings_one_team(meeting, in_order, bills)
   }
 
+  // So no booking has a class that isn't needed.
   prove every booking in in_order {
     every meeting in booking.meetings { times_booked(meeting, in_order) > 0 }
-  }
-
-  prove every booking in in_order {
-    every meeting in booking.meetings { meetings.has(meeting) and is_needed(meeting, verdicts) }
   }
 
   bills

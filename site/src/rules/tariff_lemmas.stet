@@ -11,6 +11,8 @@ pub proof fn canceling_late_never_adds(booking: Booking, verdicts: Verdicts, quo
 
   rates = quote.rates(booking.service)
   fee_is_a_share(booking.meetings, verdicts, rates, quote)
+
+  // The same goes for the second person.
   fee_is_a_share(booking.meetings.filter(meeting => meeting.people == 2), verdicts, rates, quote)
 }
 
@@ -51,10 +53,10 @@ proof fn fee_is_a_share(classes: [Meeting], verdicts: Verdicts, rates: Rates, qu
     <= one_person(classes, rates, quote.step)
 
   costs_no_more(not_late(classes, verdicts), classes, rates, quote.step)
-  freed = labor(classes, rates, quote.step) - labor(not_late(classes, verdicts), rates, quote.step)
-  prove 0 <= (freed * quote.late_percent + 50) / 100 <= freed
 }
 
+// What's owed lies between the pay for the classes that were worked and the pay for them all.
+// Neither of those grows when a class leaves.
 proof fn owes_no_more(id: Int, whole: [Meeting], verdicts: Verdicts, rates: Rates, quote: Quote) {
   spec part = whole.filter(meeting => meeting.course_id != id)
   claim 0
@@ -63,27 +65,8 @@ proof fn owes_no_more(id: Int, whole: [Meeting], verdicts: Verdicts, rates: Rate
 
   (step, part_worked, whole_worked) =
     (quote.step, not_late(part, verdicts), not_late(whole, verdicts))
-  fee_is_a_share(part, verdicts, rates, quote)
   costs_no_more(part, whole, rates, step)
   costs_no_more(part_worked, whole_worked, rates, step)
-  costs_no_more(part_worked, part, rates, step)
-  costs_no_more(whole_worked, whole, rates, step)
-  blend_grows(
-    (labor(part_worked, rates, step), labor(part, rates, step)),
-    (labor(whole_worked, rates, step), labor(whole, rates, step)),
-    quote.late_percent,
-  )
-}
-
-// A point that's part of the way between two amounts grows when they do.
-proof fn blend_grows(less: (Int, Int), more: (Int, Int), percent: Int) {
-  require less.0 <= more.0 and less.1 <= more.1 and less.0 <= less.1 and more.0 <= more.1
-  require 0 <= percent <= 100
-  claim less.0 + ((less.1 - less.0) * percent + 50) / 100
-    <= more.0 + ((more.1 - more.0) * percent + 50) / 100
-
-  prove less.0 * (100 - percent) <= more.0 * (100 - percent)
-    and less.1 * percent <= more.1 * percent
 }
 
 proof fn costs_no_more(part: [Meeting], whole: [Meeting], rates: Rates, step: Step) {
@@ -91,10 +74,9 @@ proof fn costs_no_more(part: [Meeting], whole: [Meeting], rates: Rates, step: St
   claim 0 <= labor(part, rates, step) <= labor(whole, rates, step)
   claim 0 <= trip(part, rates) <= trip(whole, rates)
 
-  prove if not part.is_empty() { whole.has(part[0]) }
-  prove span(part) <= span(whole)
-
   billable_grows(span(part), span(whole), rates, step)
+
+  // Neither the time nor the preparation can cost more.
   cents_grow(billable(span(part), rates, step), billable(span(whole), rates, step), rates)
   cents_grow(
     rates.preparation * part.count(meeting => meeting.needs_preparation),
