@@ -1,4 +1,4 @@
-import test_tabs { BrowserTab, css }
+import test_tabs { BrowserTab, css, open_blank_tab, role }
 import ../rules/helpers { canceled, small_plan }
 import ./opening { open_at, open_month, open_with, shown, term_total }
 
@@ -79,4 +79,14 @@ test "a cancellation can be recorded from its date, which then shows it" {
   tab.click(css("legend + div input"))
   tab.click("Save cancellation")
   expect shown(tab, "dialog h3") == ["Civics (canceled in time) $0.00"]
+}
+
+test "the form supposes that the agency was told just now, by the reader's clock" {
+  // A test's clock starts at 9:00 UTC on March 1, 2027.
+  tab = open_blank_tab()
+  tab.set_time_zone("Pacific/Honolulu")
+  tab.visit("/")
+  tab.click(role(:tab, "Cancellations"))
+  tab.click("Record a cancellation")
+  expect tab.value("Agency told on") == "2027-02-28" and tab.value("Agency told at") == "23:00"
 }

@@ -66,6 +66,8 @@ test "removing a class can be undone, with its cancellations, and redone" {
   tab = open_at("Classes", plan)
   tab.click("Remove Civics")
   expect term_total(tab) == "$420.00"
+  tab.click(role(:tab, "Cancellations"))
+  expect tab.is_visible("Nothing has been canceled, so the estimate counts every meeting.")
   tab.click("Undo this")
   expect term_total(tab) == "$1,260.00"
   tab.click("Redo")
@@ -105,4 +107,19 @@ test "a double click saves one class, and removes one" {
   tab.double_click("Save class")
   tab.double_click("Remove Algebra")
   expect shown(tab, "#classes tbody strong") == ["Botany", "Civics", "Drama"]
+}
+
+test "a short class can need two people, every other week, for part of the term" {
+  tab = open_at("Classes", small_plan())
+  begin_drama(tab)
+  tab.type("Ends", "15:30")
+  expect tab.is_visible("8 meetings, with 1 interpreter at each.")
+  tab.click("Needs two people, however short")
+  tab.type("Service", "Captioning")
+  tab.type("Repeats", "Every other week")
+  tab.type("Last date (optional)", "2027-02-03")
+  tab.click("Save class")
+  expect shown(tab, "#classes tbody tr")[3]
+    == "Drama Tue Fri, 3:00 PM – 3:30 PM every other week, until Feb 3, 2027 Theater 2 captioners 3"
+  expect term_total(tab) == "$2,260.00"
 }

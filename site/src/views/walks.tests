@@ -1,5 +1,6 @@
 import test_tabs
-import ../rules/helpers { small_plan }
+import ../rules/course { Course }
+import ../rules/helpers { monday_class, small_plan }
 import ./opening { enter, open_at, shown, term_total }
 
 with test_tabs
@@ -21,4 +22,25 @@ test "the usual walk applies unless one has been timed, and nonsense is turned d
   expect term_total(tab) == "$1,960.00"
   enter(tab, "Minutes from Hall to Barn", "5")
   expect term_total(tab) == "$1,540.00"
+}
+
+test "changing rooms within a building can take time too" {
+  var plan = small_plan()
+  plan.save_course(monday_class(2, "10:00", "10:50"))
+  tab = open_at("Classes", plan)
+  enter(tab, "Within one building min", "11")
+  expect term_total(tab) == "$1,960.00"
+}
+
+test "each pair of buildings is listed once, by its shortest break" {
+  var plan = small_plan()
+  plan.save_course(monday_class(4, "10:55", "11:30"))
+  plan.save_course(Course {
+    ..monday_class(5, "15:00", "16:00"),
+    building: "Gym",
+    days: [:thursday],
+  })
+
+  expect shown(open_at("Classes", plan), "#walks tbody tr")
+    == ["Barn and Hall 5 min min Too far", "Hall and Gym 45 min min Yes"]
 }

@@ -61,3 +61,8 @@ test "shortening the term moves to its last week" {
   tab.click(role(:tab, "Week by week"))
   expect tab.is_visible("Week 2 of 2") and tab.is_disabled("Next week")
 }
+
+test "each week's bar is as tall as its cost" {
+  bars = open_at("Week by week", small_plan()).bounding_boxes(css(".week span"))
+  expect bars.map(bar => (3.0 * bar.height / bars[1].height).round()) == [2.0, 3.0, 3.0, 3.0]
+}
