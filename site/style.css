@@ -72,8 +72,10 @@ main > .flow {
 }
 
 main > .flow > section { gap: 1rem; padding-top: 0; border-top: 0; }
-.columns { --gap: 2rem 3.5rem; --column-width: 21rem; }
-.columns > .wide { flex-basis: 28rem; }
+
+.columns { gap: 2rem 3.5rem; }
+.columns > * { flex: 1 1 21rem; }
+.columns > .wide { flex: 3 1 40rem; }
 
 dialog.roomy { width: 42rem; max-width: calc(100vw - 1.5rem); }
 
@@ -85,6 +87,7 @@ dialog.roomy { width: 42rem; max-width: calc(100vw - 1.5rem); }
 }
 
 .trio { --least: 10rem; }
+.field { display: grid; gap: 0.25rem; }
 .whole-row { grid-column: 1 / -1; }
 .weekdays { display: flex; flex-flow: row wrap; gap: 0.5rem 1.25rem; }
 .weekdays .field-error { flex-basis: 100%; }

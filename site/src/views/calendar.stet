@@ -6,7 +6,7 @@ import ../rules/course { Weekday }
 import ../rules/estimate { Month }
 import ../rules/term { Holiday, Term }
 import ../state
-import ./controls { IconButton }
+import ./controls { Field, IconButton }
 import ./term_form { TermForm }
 import ./words { dates }
 
@@ -125,10 +125,10 @@ view HolidayForm() {
         form.reset()
       }
     >
-      <label>"Name" <input value={edit @draft.name} placeholder="Reading day"/></label>
+      <Field label="Name"><input value={edit @draft.name} placeholder="Reading day"/></Field>
       <div class="trio">
-        <label>"Date" <input type="date" value={edit @draft.first}/></label>
-        <label>"Until (optional)" <input type="date" value={edit @draft.last}/></label>
+        <Field label="Date"><input type="date" value={edit @draft.first}/></Field>
+        <Field label="Until (optional)"><input type="date" value={edit @draft.last}/></Field>
       </div>
       <div><button class="primary">"Add to the calendar"</button></div>
     </form>

@@ -9,7 +9,7 @@ import ../rules/plan { Cancellation }
 import ../rules/schedule { BookedDay, book_date }
 import ../rules/term { Day }
 import ../state
-import ./controls { FormButtons }
+import ./controls { Field, FormButtons }
 import ./words { clock, dollars, short_day }
 
 data When { date: Day, told_on: Day, told_at: time.TimeOfDay }
@@ -51,9 +51,11 @@ pub view CancelForm(date: time.Date?, on.close) {
     <h2>"New cancellation"</h2>
     <form edits={edit @draft} key="cancellation" on.submit={save(form)}>
       <div class="trio">
-        <label>"Date of the class" <input type="date" value={edit @draft.date} autofocus/></label>
-        <label>"Agency told on" <input type="date" value={edit @draft.told_on}/></label>
-        <label>"Agency told at" <input type="time" value={edit @draft.told_at}/></label>
+        <Field label="Date of the class">
+          <input type="date" value={edit @draft.date} autofocus/>
+        </Field>
+        <Field label="Agency told on"><input type="date" value={edit @draft.told_on}/></Field>
+        <Field label="Agency told at"><input type="time" value={edit @draft.told_at}/></Field>
       </div>
       <fieldset>
         <legend>"Classes to cancel"</legend>

@@ -6,7 +6,7 @@ import widgets/dialog
 import ../rules/course { Course, Service, Weekday }
 import ../state
 import ./classes { staffing }
-import ./controls { FormButtons, SuggestingField }
+import ./controls { Field, FormButtons, SuggestingField }
 
 // With no `saved` class, it adds one.
 pub view ClassForm(saved: Course?, on.close) {
@@ -25,7 +25,7 @@ pub view ClassForm(saved: Course?, on.close) {
     <h2>{@title}</h2>
     <form edits={edit @draft} key={@id} on.submit={save(form)}>
       <div class="pair">
-        <label>"Class name" <input value={edit @draft.name} autofocus/></label>
+        <Field label="Class name"><input value={edit @draft.name} autofocus/></Field>
         <SuggestingField
           label="Building"
           typed={@draft.building.text()}
@@ -40,12 +40,11 @@ pub view ClassForm(saved: Course?, on.close) {
           on.enter={editing.enter(edit @draft.student, value)}
           known={@courses.map(it => it.student)}
         />
-        <label>
-          "Service"
+        <Field label="Service">
           <select value={edit @draft.service}>
             for service in Service.all { <option value={service.name}>{service.label}</option> }
           </select>
-        </label>
+        </Field>
       </div>
       <fieldset name="days" class="weekdays">
         <legend>"Meets on"</legend>
@@ -56,19 +55,18 @@ pub view ClassForm(saved: Course?, on.close) {
         }
       </fieldset>
       <div class="trio">
-        <label>"Starts" <input type="time" value={edit @draft.start}/></label>
-        <label>"Ends" <input type="time" value={edit @draft.end}/></label>
-        <label>
-          "Repeats"
+        <Field label="Starts"><input type="time" value={edit @draft.start}/></Field>
+        <Field label="Ends"><input type="time" value={edit @draft.end}/></Field>
+        <Field label="Repeats">
           <select value={edit @draft.rhythm}>
             <option value="weekly">"Every week"</option>
             <option value="alternate_weeks">"Every other week"</option>
           </select>
-        </label>
+        </Field>
       </div>
       <div class="pair">
-        <label>"First date (optional)" <input type="date" value={edit @draft.first}/></label>
-        <label>"Last date (optional)" <input type="date" value={edit @draft.last}/></label>
+        <Field label="First date (optional)"><input type="date" value={edit @draft.first}/></Field>
+        <Field label="Last date (optional)"><input type="date" value={edit @draft.last}/></Field>
         <small class="muted whole-row">
           "Leave these blank for the whole term. For an exam or another single meeting, give the same date twice."
         </small>

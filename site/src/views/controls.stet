@@ -17,6 +17,11 @@ pub view FormButtons(save: Str, on.close) {
   </footer>
 }
 
+// A field's message goes after its label, so this keeps the two in one cell of a grid.
+pub view Field(label: Str, children: view()) {
+  <div class="field"><label>{label} children()</label></div>
+}
+
 // A text field that offers what has been entered before, so that names are spelled alike.
 pub view SuggestingField(
   label: Str,
@@ -27,8 +32,7 @@ pub view SuggestingField(
 ) {
   live options = suggestions(known, typed)
 
-  <label>
-    {label}
+  <Field label={label}>
     <combobox.Combobox
       aria-label={label}
       text={typed}
@@ -39,7 +43,7 @@ pub view SuggestingField(
     >
       view row(option) { {option} }
     </combobox.Combobox>
-  </label>
+  </Field>
 }
 
 fn suggestions(known: [Text], typed: Str) -> List<Text> {

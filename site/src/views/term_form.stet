@@ -4,7 +4,7 @@ import editing { Draft }
 import form_state
 import widgets/dialog
 import ../rules/term { Term }
-import ./controls { FormButtons }
+import ./controls { Field, FormButtons }
 
 pub view TermForm(title: Str, term: Term?, note: Str = "", on.save: Term, on.close) {
   var draft = Draft.of(term)
@@ -17,12 +17,12 @@ pub view TermForm(title: Str, term: Term?, note: Str = "", on.save: Term, on.clo
   <dialog.AlertDialog aria-label={title} on.close={on.close()}>
     <h2>{title}</h2>
     <form edits={edit @draft} key="term" on.submit={save(form)}>
-      <label>
-        "Term name" <input value={edit @draft.name} placeholder="Fall 2027" required autofocus/>
-      </label>
+      <Field label="Term name">
+        <input value={edit @draft.name} placeholder="Fall 2027" required autofocus/>
+      </Field>
       <div class="trio">
-        <label>"First day" <input type="date" value={edit @draft.first}/></label>
-        <label>"Last day" <input type="date" value={edit @draft.last}/></label>
+        <Field label="First day"><input type="date" value={edit @draft.first}/></Field>
+        <Field label="Last day"><input type="date" value={edit @draft.last}/></Field>
       </div>
       <small class="muted">"Include exam week, if you'll be booking people for it. {note}"</small>
       <FormButtons save="Save term" on.close={on.close()}/>
