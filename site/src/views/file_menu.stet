@@ -2,6 +2,7 @@
 import browser
 import icons { Icon }
 import json
+import uploads
 import widgets/dialog
 import widgets/menus { MenuItem }
 import ../navigation
@@ -55,7 +56,7 @@ pub view FileDialogs() {
 }
 
 view OpenDialog() {
-  var refusals = 0
+  var was_refused = false
 
   action open(file: File) {
     restart if running
@@ -64,25 +65,24 @@ view OpenDialog() {
       state.replace_plan("Opened {plan.term.name}.", plan)
       @asking = :nothing
     } else {
-      @refusals += 1
+      @was_refused = true
     }
   }
 
   <dialog.Dialog aria-label="Open a saved copy" on.close={@asking = :nothing}>
     <h2>"Open a saved copy"</h2>
     <p>"It takes the place of {state.plan.term.name} in this browser."</p>
-    <label>
-      "Saved copy"
-      // A new key replaces the field, so that the same file can be chosen again.
-      <input
-        type="file"
+    <uploads.DropZone class="empty" on.files={for file in value { open(file) }}>
+      <uploads.FileButton
         accept=".json"
-        key={@refusals}
-        autofocus
-        on.change={for file in event.files { open(file) }}
-      />
-    </label>
-    if @refusals > 0 {
+        multiple={false}
+        on.files={for file in value { open(file) }}
+      >
+        "Choose a file"
+      </uploads.FileButton>
+      "or drop one here"
+    </uploads.DropZone>
+    if @was_refused {
       <p class="alert danger" role="alert">
         "That file isn't a term that was saved from this page."
       </p>

@@ -16,7 +16,7 @@ fn open_file(tab: BrowserTab, contents: [u8]) {
   tab.add_file("term.json", "application/json", contents)
   tab.click("File")
   tab.click("Open a saved copy…")
-  tab.type("Saved copy", "term.json")
+  tab.drop_files(css(".drop-zone"), ["term.json"])
 }
 
 test "the example gives way to an empty term, whose rates are marked as samples" {
