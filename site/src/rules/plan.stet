@@ -4,7 +4,7 @@ import time
 import ./campus { Campus }
 import ./course { Course, minute_of }
 import ./money { Money }
-import ./notice { Instant, instant }
+import ./notice { Instant, instant, judge }
 import ./quote { Quote }
 import ./term { Day, Holiday, Term }
 
@@ -81,12 +81,24 @@ pub fn Plan.place_of_cancellation(self, course_id: Int, date: time.Date) -> Size
   @cancellations.find_where(it => it.course_id == course_id and it.date == date)
 }
 
-// Canceling a meeting again replaces the earlier record.
+// Canceling a meeting again replaces the earlier record. If that one was in time, the day has been
+// rebooked already, so the new record keeps its place in the order.
 pub fn Plan.cancel(edit self, cancellation: Cancellation) {
   claim @cancellation(cancellation.course_id, cancellation.date) == cancellation
 
-  @reinstate(cancellation.course_id, cancellation.date)
-  @cancellations.push(cancellation)
+  if @place_of_cancellation(cancellation.course_id, cancellation.date) is some(place)
+      and @is_in_time(@cancellations[place]) {
+    @cancellations[place] = cancellation
+  } else {
+    @reinstate(cancellation.course_id, cancellation.date)
+    @cancellations.push(cancellation)
+  }
+}
+
+fn Plan.is_in_time(self, cancellation: Cancellation) -> Bool {
+  course = @course(cancellation.course_id) else return false
+  start = instant(cancellation.date, minute_of(course.start))
+  judge(cancellation.told(), start, @quote()) == :in_time
 }
 
 pub fn Plan.reinstate(edit self, course_id: Int, date: time.Date) {

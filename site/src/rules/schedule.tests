@@ -1,4 +1,5 @@
 import ./helpers { canceled, day, monday_class, plain_quote, short_term, small_plan }
+import ./plan { Cancellation }
 
 fn daily_totals(plan: Plan) -> List<Text> {
   days = book_term(plan, plain_quote()).filter(day => not day.meetings.is_empty())
@@ -24,6 +25,30 @@ test "a late cancellation costs nothing if the class turns out not to meet that 
   var plan = small_plan()
   plan.cancel(canceled(1, "2027-01-18", "2027-01-18", "08:00"))
   expect daily_totals(plan) == daily_totals(small_plan())
+}
+
+// A Monday with a class at each of these times. Their ids count from 0.
+fn monday_of(times: [(Str, Str)], quote: Quote) -> Plan {
+  var plan = Plan(short_term(), quote)
+  for id, (start, end) in times { plan.save_course(monday_class(id, start, end)) }
+  plan
+}
+
+fn monday_cost(plan: Plan) -> Money { book_date(plan, plan.quote(), day("2027-01-25")).total() }
+
+fn in_time(id: Int) -> Cancellation { canceled(id, "2027-01-25", "2027-01-04", "08:00") }
+
+test "correcting when a timely cancellation was made doesn't change the day's bookings" {
+  var plan = monday_of(
+    [("13:00", "13:29"), ("13:30", "13:59"), ("14:00", "14:29"), ("14:00", "14:29")],
+    Quote { ..plain_quote(), longest_wait: 30 },
+  )
+
+  id = each(2, 3)
+  for it in [id, 1] { plan.cancel(in_time(it)) }
+  expect monday_cost(plan) == 140
+  plan.cancel(Cancellation { ..in_time(id), told_on: day(each("2027-01-01", "2027-01-08")) })
+  expect monday_cost(plan) == 140 and plan.cancellations.size == 2
 }
 
 type Upto4 = Int where 0 <= it <= 4
