@@ -24,7 +24,7 @@ These are the page's own choices, so check them against your agency's contract.
 - Different students' classes may share a booking. Interpreting and captioning never do. Enter a class that two students attend just once.
 - Exactly enough notice is enough. Notice is counted on the campus's clocks, so a clock change is ignored. Weekends can be left out of it, but campus holidays count.
 - A late cancellation is charged the quote's percentage of the time and preparation that it frees, and no travel. Word that comes after a class has begun is a no-show, which is billed in full.
-- After each cancellation in time, the day is booked afresh. If that would cost more, as when the class linked two others, the bookings stand without it, even if that leaves a longer break than the agency usually allows.
+- After each cancellation in time, the day is booked afresh. That can cost more, as when the class linked two others. So the cheapest of the ways that the day has been booked is the one that stands, without the canceled classes, even if that leaves a longer break than the agency usually allows.
 - Amounts are in dollars, and each charge is rounded to the cent. There are no evening or weekend rates. A term is at most a year, and a class can't run past midnight.
 
 ## The rules that it keeps

@@ -17,9 +17,15 @@ spec fn total_owed(bookings: [Booking], verdicts: Verdicts, quote: Quote) -> Int
   bookings.sum(booking => owed(booking, verdicts, quote))
 }
 
+// The classes that were canceled in time, in the order that they were recorded.
+pub fn timely_ids(verdicts: Verdicts) -> List<Int> {
+  verdicts.keys().filter(id => verdicts.get(id) == :in_time)
+}
+
 // A class that's canceled late stays in its booking, since there was no time to change that. After
 // each one that's canceled in time, the day is booked afresh. But that can cost more, as when the
-// class linked two others, and then the bookings that were already made stand, without it.
+// class linked two others. So the cheapest of the ways that the day has been booked is the one that
+// stands, without the classes that have left it. At a tie, that's the latest.
 pub fn book_day(
   meetings: [Meeting],
   verdicts: Verdicts,
@@ -43,33 +49,29 @@ pub fn book_day(
     total_owed(result, verdicts, quote) <= total_owed(fresh, verdicts, quote)
   }
 
-  var left: List<Meeting> = copy meetings
-  var afresh = arrange(meetings, quote, campus)
-  var bookings = copy afresh
+  ids = timely_ids(verdicts)
+  planned = arrange(meetings, quote, campus)
+  var bookings = without_canceled(planned, verdicts)
 
-  spec as_planned = afresh.sum(booking => full_price(booking, quote))
-  prove every booking in afresh {
+  prove every booking in planned {
     owed(booking, verdicts, quote) <= full_price(booking, quote)
   } by {
     tariff_lemmas.canceling_late_never_adds(booking, verdicts, quote)
   }
 
-  ids = verdicts.keys().filter(id => verdicts.get(id) == :in_time)
-  for done, id in ids {
-    invariant left == meetings.filter(meeting => not ids[..done].has(meeting.course_id))
-    invariant afresh == arrange(left, quote, campus)
+  proof filter_all(meetings, meeting => not ids[..0].has(meeting.course_id))
+  for done in 0..ids.size {
     invariant every meeting: Meeting {
       times_booked(meeting, bookings)
-        == if ids[..done].has(meeting.course_id) { 0 } else { meetings.count(it => it == meeting) }
+        == if is_needed(meeting, verdicts) { meetings.count(it => it == meeting) } else { 0 }
     }
 
+    invariant total_owed(bookings, verdicts, quote) <= total_owed(planned, verdicts, quote)
     invariant total_owed(bookings, verdicts, quote)
-      <= min(as_planned, total_owed(afresh, verdicts, quote))
+      <= total_owed(arrange(without(ids[..done], meetings), quote, campus), verdicts, quote)
 
-    left = meetings.filter(meeting => not ids[..done + 1].has(meeting.course_id))
-    afresh = arrange(left, quote, campus)
-    bookings = without_class(id, bookings)
-    if cost(afresh, verdicts, quote) <= cost(bookings, verdicts, quote) { bookings = copy afresh }
+    afresh = without_canceled(arrange(without(ids[..done + 1], meetings), quote, campus), verdicts)
+    if cost(afresh, verdicts, quote) <= cost(bookings, verdicts, quote) { bookings = afresh }
   }
 
   proof filter_same(
@@ -77,18 +79,21 @@ pub fn book_day(
     meeting => not ids.has(meeting.course_id),
     meeting => is_needed(meeting, verdicts),
   )
-  prove left == meetings.filter(meeting => is_needed(meeting, verdicts))
   bookings
+}
+
+fn without(ids: [Int], meetings: [Meeting]) -> List<Meeting> {
+  meetings.filter(meeting => not ids.has(meeting.course_id))
 }
 
 fn still_needed(meetings: [Meeting], verdicts: Verdicts) -> List<Meeting> {
   meetings.filter(meeting => is_needed(meeting, verdicts))
 }
 
-fn without_class(id: Int, bookings: [Booking]) -> List<Booking> {
+fn without_canceled(bookings: [Booking], verdicts: Verdicts) -> List<Booking> {
   claim every meeting: Meeting {
     times_booked(meeting, result)
-      == if meeting.course_id == id { 0 } else { times_booked(meeting, bookings) }
+      == if is_needed(meeting, verdicts) { times_booked(meeting, bookings) } else { 0 }
   }
 
   claim every campus: Campus {
@@ -97,25 +102,18 @@ fn without_class(id: Int, bookings: [Booking]) -> List<Booking> {
     }
   }
 
-  claim every verdicts: Verdicts {
-    every quote: Quote {
-      total_owed(result, verdicts, quote) <= total_owed(bookings, verdicts, quote)
-    }
+  claim every quote: Quote {
+    total_owed(result, verdicts, quote) <= total_owed(bookings, verdicts, quote)
   }
 
   var kept = List<Booking>()
   for booking in bookings {
-    rest = Booking {
-      ..booking,
-      meetings: booking.meetings.filter(meeting => meeting.course_id != id),
-    }
+    rest = Booking { ..booking, meetings: still_needed(booking.meetings, verdicts) }
 
-    prove every verdicts: Verdicts {
-      every quote: Quote {
-        0 <= owed(rest, verdicts, quote) <= owed(booking, verdicts, quote)
-      }
+    prove every quote: Quote {
+      0 <= owed(rest, verdicts, quote) <= owed(booking, verdicts, quote)
     } by {
-      tariff_lemmas.leaving_never_adds(id, booking, rest, verdicts, quote)
+      tariff_lemmas.leaving_never_adds(booking, rest, verdicts, quote)
     }
 
     if not rest.meetings.is_empty() { kept.push(rest) }

@@ -1,5 +1,6 @@
 import ./helpers { canceled, day, monday_class, plain_quote, short_term, small_plan }
 import ./plan { Cancellation }
+import ./quote { Percent }
 
 fn daily_totals(plan: Plan) -> List<Text> {
   days = book_term(plan, plain_quote()).filter(day => not day.meetings.is_empty())
@@ -28,7 +29,7 @@ test "a late cancellation costs nothing if the class turns out not to meet that 
 }
 
 // A Monday with a class at each of these times. Their ids count from 0.
-fn monday_of(times: [(Str, Str)], quote: Quote) -> Plan {
+fn monday_of(times: [(Text, Text)], quote: Quote) -> Plan {
   var plan = Plan(short_term(), quote)
   for id, (start, end) in times { plan.save_course(monday_class(id, start, end)) }
   plan
@@ -37,6 +38,8 @@ fn monday_of(times: [(Str, Str)], quote: Quote) -> Plan {
 fn monday_cost(plan: Plan) -> Money { book_date(plan, plan.quote(), day("2027-01-25")).total() }
 
 fn in_time(id: Int) -> Cancellation { canceled(id, "2027-01-25", "2027-01-04", "08:00") }
+
+fn late(id: Int) -> Cancellation { canceled(id, "2027-01-25", "2027-01-25", "08:00") }
 
 test "correcting when a timely cancellation was made doesn't change the day's bookings" {
   var plan = monday_of(
@@ -51,26 +54,62 @@ test "correcting when a timely cancellation was made doesn't change the day's bo
   expect monday_cost(plan) == 140 and plan.cancellations.size == 2
 }
 
+test "correcting a late cancellation to a timely one doesn't raise the cost" {
+  var plan = monday_of(
+    [
+      ("12:00", "12:29"),
+      ("10:30", "10:59"),
+      ("11:00", "12:00"),
+      ("13:00", "13:29"),
+      ("11:30", "11:59"),
+    ],
+    Quote { ..plain_quote(), late_percent: 50 },
+  )
+
+  for it in [in_time(3), late(1), late(2)] { plan.cancel(it) }
+  expect monday_cost(plan) == 200
+  plan.cancel(in_time(1))
+  expect monday_cost(plan) == 200
+}
+
+test "a late cancellation after two timely ones doesn't raise the cost" {
+  var plan = monday_of(
+    [
+      ("13:00", "14:00"),
+      ("13:30", "13:59"),
+      ("10:00", "11:00"),
+      ("11:30", "11:59"),
+      ("12:30", "12:59"),
+    ],
+    Quote { ..plain_quote(), late_percent: 50 },
+  )
+
+  for it in [in_time(4), in_time(2)] { plan.cancel(it) }
+  expect monday_cost(plan) == 310
+  plan.cancel(late(0))
+  expect monday_cost(plan) <= 310
+}
+
 type Upto4 = Int where 0 <= it <= 4
 type Upto11 = Int where 0 <= it <= 11
 
-test "recording a cancellation in time never raises the cost, whatever came before it" (
-  slots: [Upto11; 5],
+test "recording a cancellation never raises the cost, unless it takes back a timely one" (
+  slots: [(Upto11, Bool); 5],
   steps: List<(Upto4, Bool)>,
+  late_percent: Percent,
+  is_patient: Bool,
 ) {
-  quote = Quote { ..plain_quote(), longest_wait: 30, late_percent: 50 }
-  var plan = Plan(short_term(), quote)
-  for id, slot in slots {
+  times = slots.map(((slot, is_long)) => {
     (hour, minute) = (10 + slot / 2, slot % 2 * 3)
-    plan.save_course(monday_class(id, "{hour}:{minute}0", "{hour}:{minute + 2}9"))
-  }
+    ("{hour}:{minute}0", if is_long { "{hour + 1}:{minute}0" } else { "{hour}:{minute + 2}9" })
+  })
 
+  longest_wait = if is_patient { 60 } else { 30 }
+  var plan = monday_of(times, Quote { ..plain_quote(), longest_wait, late_percent })
   for (id, is_in_time) in steps {
-    if plan.cancellation(id, day("2027-01-25")) is not none { continue }
-    before = book_date(plan, quote, day("2027-01-25")).total()
-    plan.cancel(
-      canceled(id, "2027-01-25", if is_in_time { "2027-01-04" } else { "2027-01-25" }, "08:00")
-    )
-    expect not is_in_time or book_date(plan, quote, day("2027-01-25")).total() <= before
+    was_in_time = plan.cancellations.has(in_time(id))
+    before = monday_cost(plan)
+    plan.cancel(if is_in_time { in_time(id) } else { late(id) })
+    expect monday_cost(plan) <= before or (was_in_time and not is_in_time)
   }
 }

@@ -16,29 +16,23 @@ pub proof fn canceling_late_never_adds(booking: Booking, verdicts: Verdicts, quo
   fee_is_a_share(booking.meetings.filter(meeting => meeting.people == 2), verdicts, rates, quote)
 }
 
-pub proof fn leaving_never_adds(
-  id: Int,
-  booking: Booking,
-  rest: Booking,
-  verdicts: Verdicts,
-  quote: Quote,
-) {
+pub proof fn leaving_never_adds(booking: Booking, rest: Booking, verdicts: Verdicts, quote: Quote) {
   require rest.service == booking.service
-  require rest.meetings == booking.meetings.filter(meeting => meeting.course_id != id)
+  require rest.meetings == booking.meetings.filter(it => verdicts.get(it.course_id) != :in_time)
   claim 0 <= owed(rest, verdicts, quote) <= owed(booking, verdicts, quote)
 
   rates = quote.rates(booking.service)
   paired = booking.meetings.filter(meeting => meeting.people == 2)
-  filters_commute(id, booking.meetings)
-  owes_no_more(id, booking.meetings, verdicts, rates, quote)
-  owes_no_more(id, paired, verdicts, rates, quote)
+  filters_commute(booking.meetings, verdicts)
+  owes_no_more(booking.meetings, verdicts, rates, quote)
+  owes_no_more(paired, verdicts, rates, quote)
 }
 
-proof fn filters_commute(id: Int, classes: [Meeting]) {
-  claim classes.filter(it => it.course_id != id).filter(it => it.people == 2)
-    == classes.filter(it => it.people == 2).filter(it => it.course_id != id)
+proof fn filters_commute(classes: [Meeting], verdicts: Verdicts) {
+  claim classes.filter(it => verdicts.get(it.course_id) != :in_time).filter(it => it.people == 2)
+    == classes.filter(it => it.people == 2).filter(it => verdicts.get(it.course_id) != :in_time)
 
-  if classes.size > 0 { filters_commute(id, classes[..classes.size - 1]) }
+  if classes.size > 0 { filters_commute(classes[..classes.size - 1], verdicts) }
 }
 
 spec fn is_part_of(part: [Meeting], whole: [Meeting]) -> Bool {
@@ -57,8 +51,8 @@ proof fn fee_is_a_share(classes: [Meeting], verdicts: Verdicts, rates: Rates, qu
 
 // What's owed lies between the pay for the classes that were worked and the pay for them all.
 // Neither of those grows when a class leaves.
-proof fn owes_no_more(id: Int, whole: [Meeting], verdicts: Verdicts, rates: Rates, quote: Quote) {
-  spec part = whole.filter(meeting => meeting.course_id != id)
+proof fn owes_no_more(whole: [Meeting], verdicts: Verdicts, rates: Rates, quote: Quote) {
+  spec part = whole.filter(meeting => verdicts.get(meeting.course_id) != :in_time)
   claim 0
     <= one_person_owed(part, verdicts, rates, quote)
     <= one_person_owed(whole, verdicts, rates, quote)
