@@ -25,6 +25,7 @@ pub fn Meeting.of(course: Course, quote: Quote) -> Meeting {
   claim result.people == if is_long or course.is_always_paired { 2 } else { 1 }
   claim result.start == minute_of(course.start) and result.end == minute_of(course.end)
   claim result.service == course.service and result.place == Place(course.building)
+  claim result.course_id == course.id and result.needs_preparation == course.needs_preparation
 
   is_over = quote.rates(course.service).pair_over is some(most) and course.minutes() > most
   Meeting {
@@ -48,6 +49,8 @@ pub data Booking { service: Service, meetings: List<Meeting> }
 pub data Shift { meetings: List<Meeting> }
 
 pub fn Booking.of(meeting: Meeting) -> Booking {
+  claim result.service == meeting.service and result.meetings == [meeting]
+
   Booking { service: meeting.service, meetings: [meeting] }
 }
 

@@ -48,7 +48,11 @@ fn are_in_order(first: Day?, last: Day?) -> Bool {
   if first is some(from) and last is some(to) { from <= to } else { true }
 }
 
-pub fn minute_of(clock: time.TimeOfDay) -> Minute { Int(clock.hour) * 60 + Int(clock.minute) }
+pub fn minute_of(clock: time.TimeOfDay) -> Minute {
+  claim result == clock.ms_since_midnight() / 60_000
+
+  Int(clock.hour) * 60 + Int(clock.minute)
+}
 
 pub fn weekday_of(date: time.Date) -> Weekday { Weekday.all[date.weekday() - 1] }
 

@@ -38,6 +38,8 @@ pub data Quote is Json {
 }
 
 pub fn Quote.rates(self, service: Service) -> Rates {
+  claim result == if service == :captioning { @captioning } else { @interpreting }
+
   match service {
     :interpreting => @interpreting
     :captioning => @captioning
