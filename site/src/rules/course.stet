@@ -54,34 +54,133 @@ pub fn minute_of(clock: time.TimeOfDay) -> Minute {
   Int(clock.hour) * 60 + Int(clock.minute)
 }
 
-pub fn weekday_of(date: time.Date) -> Weekday { Weekday.all[date.weekday() - 1] }
+pub fn weekday_of(date: time.Date) -> Weekday {
+  claim date.weekday() == match result {
+    :monday => 1
+    :tuesday => 2
+    :wednesday => 3
+    :thursday => 4
+    :friday => 5
+    :saturday => 6
+    :sunday => 7
+  }
+
+  Weekday.all[date.weekday() - 1]
+}
 
 pub fn Course.minutes(self) -> Int { minute_of(@end) - minute_of(@start) }
 
-pub fn Course.meets_on(self, date: time.Date, term: Term) -> Bool {
-  spec is_class_day = term.first <= date <= term.last
+// The date is one of the class's weekdays, within its dates and the term's, and not a holiday.
+spec fn Course.could_meet_on(self, date: time.Date, term: Term) -> Bool {
+  term.first <= date <= term.last
     and (@first else term.first) <= date <= (@last else term.last)
     and @days.has(weekday_of(date))
     and every off in term.holidays { date < off.first or date > (off.last else off.first) }
+}
 
+// The date is the first of the class's weekdays to come once its dates begin, holiday or not.
+spec fn Course.opens_on(self, date: time.Date, term: Term) -> Bool {
+  from = @first else term.first
+  from <= date and @days.has(weekday_of(date)) and every earlier: time.Date {
+    not (from <= earlier < date and @days.has(weekday_of(earlier)))
+  }
+}
+
+pub fn Course.meets_on(self, date: time.Date, term: Term) -> Bool {
   // No class meets on a holiday or outside its dates, and a weekly one misses no other day.
-  claim if result { is_class_day }
-  claim if is_class_day and @rhythm == :weekly { result }
+  claim if result { @could_meet_on(date, term) }
+  claim if @could_meet_on(date, term) and @rhythm == :weekly { result }
+
+  // Any other meets in the week that it opens, and in every second week from then on.
+  claim every opening: time.Date {
+    if @could_meet_on(date, term) and @rhythm == :alternate_weeks and @opens_on(opening, term) {
+      result == (time.days_between(opening.monday(), date.monday()) % 14 == 0)
+    }
+  }
 
   first = @first else term.first
+  prove every opening: time.Date {
+    if @opens_on(opening, term) {
+      week_of(opening) == week_of(first) + if @meets_in_week_of(first) { 0 } else { 1 }
+    }
+  } by {
+    opens_within_a_week(self, term, opening)
+  }
+
+  prove every later: time.Date {
+    if first <= later { later.monday().day_number() == 7 * week_of(later) - 3 }
+  } by {
+    falls_in_its_week(later)
+  }
+
   first <= date <= (@last else term.last)
     and @days.has(weekday_of(date))
     and term.has_classes_on(date)
     and (@rhythm == :weekly or @weeks_since_first_meeting(first, date) % 2 == 0)
 }
 
+// An every-other-week class is never booked two weeks running, and never left out for two.
+pub proof fn weeks_alternate(course: Course, term: Term, date: time.Date, week_later: time.Date) {
+  require course.rhythm == :alternate_weeks and time.days_between(date, week_later) == 7
+  require course.could_meet_on(date, term) and course.could_meet_on(week_later, term)
+  claim course.meets_on(date, term) != course.meets_on(week_later, term)
+
+  falls_in_its_week(date)
+  falls_in_its_week(week_later)
+}
+
 // A Tuesday class whose dates begin on a Wednesday first meets in the week after that.
 fn Course.weeks_since_first_meeting(self, first: time.Date, date: time.Date) -> Int {
+  claim if first.year > 0 and date.year > 0 {
+    result == week_of(date) - week_of(first) - if @meets_in_week_of(first) { 0 } else { 1 }
+  }
+
+  proof falls_in_its_week(first)
+  proof falls_in_its_week(date)
   weeks = time.days_between(first.monday(), date.monday()) / 7
-  meets_at_once = @days.any(day => Int(day) >= Int(weekday_of(first)))
-  if meets_at_once { weeks } else { weeks - 1 }
+  if @meets_in_week_of(first) { weeks } else { weeks - 1 }
+}
+
+fn Course.meets_in_week_of(self, first: time.Date) -> Bool {
+  @days.any(day => Int(day) >= Int(weekday_of(first)))
 }
 
 pub fn Course.dates(self, term: Term) -> List<time.Date> {
+  claim every date: time.Date { result.has(date) == @meets_on(date, term) }
+
   term.dates().filter(date => @meets_on(date, term))
+}
+
+// Weeks count from that of Monday, December 29, 1969, which is three days before day 0.
+spec fn week_of(date: time.Date) -> Int {
+  opaque
+  (date.day_number() + 3).floor_div(7)
+}
+
+proof fn falls_in_its_week(date: time.Date) {
+  claim date.day_number() == 7 * week_of(date) - 3 + Int(weekday_of(date))
+  claim if date.year > 0 { date.monday().day_number() == 7 * week_of(date) - 3 }
+}
+
+// Each of the class's weekdays comes within seven days, and it can't open later than that.
+proof fn opens_within_a_week(course: Course, term: Term, opening: time.Date) {
+  require course.opens_on(opening, term)
+
+  spec from = course.first else term.first
+  claim week_of(opening) == week_of(from) + if course.meets_in_week_of(from) { 0 } else { 1 }
+
+  start = Int(weekday_of(from))
+  day = course.days.first_where(it => Int(it) >= start) else course.days[0]
+  wait = if Int(day) >= start { Int(day) - start } else { Int(day) - start + 7 }
+  next = time.Date.from_day_number(from.day_number() + wait)
+  time.date_round_trip_from_day(from.day_number() + wait)
+  falls_in_its_week(from)
+  falls_in_its_week(next)
+  falls_in_its_week(opening)
+  time.epoch_day_is_monotonic(next, from)
+  time.epoch_day_is_monotonic(next, opening)
+  time.epoch_day_is_monotonic(opening, from)
+  prove weekday_of(next) == day
+  prove from <= next
+  prove not next < opening
 }

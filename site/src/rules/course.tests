@@ -36,6 +36,18 @@ test "alternate weeks count from the first meeting, and a holiday doesn't shift 
   expect days_of_month(lab, Term { ..short_term(), holidays: [holiday] }) == [1]
 }
 
+test "a class that starts midweek meets on the rest of that week's days, and a fortnight later" {
+  lab = Course { ..lecture(), days: [:monday, :friday], rhythm: :alternate_weeks }
+  expect days_of_month(Course { ..lab, first: day("2027-01-20") }, short_term()) == [22, 1, 5]
+  expect days_of_month(Course { ..lab, first: day("2027-01-22") }, short_term()) == [22, 1, 5]
+  expect days_of_month(Course { ..lab, first: day("2027-01-23") }, short_term()) == [25, 29, 8, 12]
+}
+
+test "alternate weeks carry on through a year of 53 weeks, from a first date before the term" {
+  lab = Course { ..lecture(), rhythm: :alternate_weeks, first: day("2026-12-28") }
+  expect days_of_month(lab, short_term()) == [25, 8]
+}
+
 test "a saved class that ends as it starts isn't read" {
   saved = json.encode(lecture())
   expect json.try_decode<Course>(saved) == lecture()

@@ -19,7 +19,13 @@ pub fn Holiday.includes(self, date: time.Date) -> Bool { @first <= date <= (@las
 
 pub fn Term.includes(self, date: time.Date) -> Bool { @first <= date <= @last }
 
-pub fn Term.dates(self) -> List<time.Date> { @first.through(@last) }
+pub fn Term.dates(self) -> List<time.Date> {
+  // Every day of the term comes once, in order.
+  claim every date: time.Date { result.has(date) == (@first <= date <= @last) }
+  claim every i, date in result { time.days_between(@first, date) == i }
+
+  @first.through(@last)
+}
 
 pub fn Term.holiday_on(self, date: time.Date) -> Holiday? {
   @holidays.first_where(holiday => holiday.includes(date))
