@@ -2,9 +2,9 @@
 import json { Json }
 import time
 import ./campus { Campus }
-import ./course { Course, minute_of }
+import ./course { Course, Minute, minute_of }
 import ./money { Money }
-import ./notice { Instant, instant, judge }
+import ./notice { Instant, Verdict, instant, judge_on, verdict_due }
 import ./quote { Quote }
 import ./term { Day, Holiday, Term }
 
@@ -12,6 +12,19 @@ import ./term { Day, Holiday, Term }
 pub data Cancellation is Json { course_id: Int, date: Day, told_on: Day, told_at: time.TimeOfDay }
 
 pub fn Cancellation.told(self) -> Instant { instant(@told_on, minute_of(@told_at)) }
+
+// `start` is when the class begins.
+pub fn Cancellation.verdict(self, start: Minute, quote: Quote) -> Verdict {
+  claim result == @verdict_due(start, quote)
+
+  judge_on(@told_on, minute_of(@told_at), @date, start, quote)
+}
+
+pub spec fn Cancellation.verdict_due(self, start: Minute, quote: Quote) -> Verdict {
+  opaque
+  told = @told_at.ms_since_midnight() / 60_000
+  verdict_due(@told_on, told, time.days_between(@told_on, @date) * 1440 + start, quote)
+}
 
 pub type Invoiced = Money where 0 <= it <= 1_000_000_000, "Enter an amount such as 1250.00."
 
@@ -33,6 +46,13 @@ pub type Plan {
   // allow(slow-guard): classes are entered by hand.
   claim every i in 0..@courses.size {
     every j in 0..i { @courses[i].id != @courses[j].id }
+  }
+  // allow(slow-guard): so are cancellations.
+  claim every i in 0..@cancellations.size {
+    every j in 0..i {
+      @cancellations[i].course_id != @cancellations[j].course_id
+        or @cancellations[i].date != @cancellations[j].date
+    }
   }
 
 pub Plan is Json
@@ -73,6 +93,10 @@ pub fn Plan.remove_quote(edit self, id: Int) {
 }
 
 pub fn Plan.cancellation(self, course_id: Int, date: time.Date) -> Cancellation? {
+  claim every it: Cancellation {
+    (result == it) == (@cancellations.has(it) and it.course_id == course_id and it.date == date)
+  }
+
   @cancellations.first_where(it => it.course_id == course_id and it.date == date)
 }
 
@@ -85,6 +109,13 @@ pub fn Plan.place_of_cancellation(self, course_id: Int, date: time.Date) -> Size
 // rebooked already, so the new record keeps its place in the order.
 pub fn Plan.cancel(edit self, cancellation: Cancellation) {
   claim @cancellation(cancellation.course_id, cancellation.date) == cancellation
+  claim every it: Cancellation {
+    if it.course_id != cancellation.course_id or it.date != cancellation.date {
+      @cancellations.has(it) == (old @cancellations).has(it)
+    }
+  }
+
+  claim identical(self, Plan { ..old self, cancellations: @cancellations })
 
   if @place_of_cancellation(cancellation.course_id, cancellation.date) is some(place)
       and @is_in_time(@cancellations[place]) {
@@ -97,11 +128,17 @@ pub fn Plan.cancel(edit self, cancellation: Cancellation) {
 
 fn Plan.is_in_time(self, cancellation: Cancellation) -> Bool {
   course = @course(cancellation.course_id) else return false
-  start = instant(cancellation.date, minute_of(course.start))
-  judge(cancellation.told(), start, @quote()) == :in_time
+  cancellation.verdict(minute_of(course.start), @quote()) == :in_time
 }
 
 pub fn Plan.reinstate(edit self, course_id: Int, date: time.Date) {
+  claim every it: Cancellation {
+    @cancellations.has(it)
+      == ((old @cancellations).has(it) and (it.course_id, it.date) != (course_id, date))
+  }
+
+  claim identical(self, Plan { ..old self, cancellations: @cancellations })
+
   @cancellations.retain(it => it.course_id != course_id or it.date != date)
 }
 

@@ -5,7 +5,7 @@ import ./booking { Meeting }
 import ./campus { Campus }
 import ./joining { times_booked }
 import ./money { Money }
-import ./notice { Verdict, Verdicts, instant, judge }
+import ./notice { Verdict, Verdicts }
 import ./plan { Plan }
 import ./promises { has_no_repeats, is_timetable, keeps_rules, people_booked }
 import ./quote { Quote }
@@ -81,8 +81,16 @@ pub fn timetable(plan: Plan, quote: Quote, date: time.Date) -> List<Meeting> {
 
 // Returns none if the meeting wasn't canceled.
 fn verdict_on(meeting: Meeting, date: time.Date, plan: Plan, quote: Quote) -> Verdict? {
+  claim (result is none)
+    == every it in plan.cancellations { it.course_id != meeting.course_id or it.date != date }
+  claim every it in plan.cancellations {
+    if it.course_id == meeting.course_id and it.date == date {
+      result == it.verdict_due(meeting.start, quote)
+    }
+  }
+
   canceled = try plan.cancellation(meeting.course_id, date)
-  judge(canceled.told(), instant(date, meeting.start), quote)
+  canceled.verdict(meeting.start, quote)
 }
 
 fn judge_day(meetings: [Meeting], date: time.Date, plan: Plan, quote: Quote) -> Verdicts {

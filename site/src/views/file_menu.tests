@@ -64,6 +64,15 @@ test "a file in which two classes have one id is refused, and nothing changes" {
   expect term_total(tab) == "$1,540.00"
 }
 
+test "a file that cancels one meeting twice is refused" {
+  var plan = small_plan()
+  plan.cancel(canceled(3, "2027-01-21", "2027-01-21", "09:00"))
+  plan.cancel(canceled(3, "2027-01-28", "2027-01-01", "09:00"))
+  tab = open_with(small_plan())
+  open_file(tab, json.encode(plan).replace("2027-01-28", "2027-01-21"))
+  expect tab.is_visible("That file isn't a term that was saved from this page.")
+}
+
 test "the page says so if what it saved can't be read" {
   tab = open_tab("/")
   tab.store(:local, "interpreter-hours", "damaged")
