@@ -7,7 +7,14 @@ import ./joining { is_walkable, times_booked }
 import ./notice { Verdicts }
 import ./plan { Plan }
 import ./quote { Quote }
+import ./schedule { BookedDay }
 import ./tariff
+
+pub spec fn is_booked_rightly(day: BookedDay, plan: Plan, quote: Quote) -> Bool {
+  is_timetable(day.meetings, day.date, plan, quote)
+    and is_judged(day.verdicts, day.meetings, day.date, plan, quote)
+    and keeps_rules(day.bills, day.meetings, day.verdicts, quote, plan.campus)
+}
 
 pub spec fn people_booked(meeting: Meeting, bills: [Bill]) -> Int {
   bills.sum(bill => bill.people.count(pay => pay.booked.meetings.has(meeting)))
@@ -28,6 +35,28 @@ pub spec fn is_timetable(meetings: [Meeting], date: time.Date, plan: Plan, quote
     })
     and every meeting in meetings {
       any course in plan.courses { meeting == Meeting.of(course, quote) }
+    }
+}
+
+// Each class that was canceled has the verdict that its notice earns, and no other has one.
+pub spec fn is_judged(
+  verdicts: Verdicts,
+  meetings: [Meeting],
+  date: time.Date,
+  plan: Plan,
+  quote: Quote,
+) -> Bool {
+  opaque
+  (every id, _ in verdicts {
+    meetings.any(meeting => meeting.course_id == id)
+      and plan.cancellations.any(it => it.course_id == id and it.date == date)
+  })
+    and every meeting in meetings {
+      every it in plan.cancellations {
+        if it.course_id == meeting.course_id and it.date == date {
+          verdicts.get(meeting.course_id) == it.verdict_due(meeting.start, quote)
+        }
+      }
     }
 }
 

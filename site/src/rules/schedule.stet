@@ -7,7 +7,9 @@ import ./joining { times_booked }
 import ./money { Money }
 import ./notice { Verdict, Verdicts }
 import ./plan { Plan }
-import ./promises { has_no_repeats, is_timetable, keeps_rules, people_booked }
+import ./promises {
+  has_no_repeats, is_booked_rightly, is_judged, is_timetable, keeps_rules, people_booked,
+}
 import ./quote { Quote }
 import ./rebooking { book_day, is_needed }
 
@@ -23,31 +25,30 @@ pub fn BookedDay.total(self) -> Money { @bills.sum(bill => bill.total) }
 
 pub fn book_term(plan: Plan, quote: Quote) -> List<BookedDay> {
   claim result.map(day => day.date) == plan.term.dates()
-  claim every day in result { is_timetable(day.meetings, day.date, plan, quote) }
-  claim every day in result {
-    every meeting in day.meetings {
-      day.verdicts.get(meeting.course_id) == verdict_on(meeting, day.date, plan, quote)
-    }
-  }
+  claim every day in result { is_booked_rightly(day, plan, quote) }
 
-  claim every day in result {
-    keeps_rules(day.bills, day.meetings, day.verdicts, quote, plan.campus)
-  }
+  // So a date has the same bills wherever the page shows it.
+  claim every day in result { is_as_booked_alone(day, plan, quote) }
 
   // Most weeks are alike, so a timetable with no cancellations is booked only once.
   var usual = List<BookedDay>(), days = List<BookedDay>()
-  for date in plan.term.dates() {
+  for done, date in plan.term.dates() {
     invariant every day in usual {
-      keeps_rules(day.bills, day.meetings, day.verdicts, quote, plan.campus)
+      identical(day.verdicts, Map<Int, Verdict>())
+        and day.bills == bill_day(day.meetings, day.verdicts, quote, plan.campus)
+        and keeps_rules(day.bills, day.meetings, day.verdicts, quote, plan.campus)
     }
 
-    invariant every day in days {
-      keeps_rules(day.bills, day.meetings, day.verdicts, quote, plan.campus)
-    }
+    invariant every day in days { is_booked_rightly(day, plan, quote) }
+    invariant every day in days { is_as_booked_alone(day, plan, quote) }
+    invariant days.map(day => day.date) == plan.term.dates()[..done]
 
     meetings = timetable(plan, quote, date)
     verdicts = judge_day(meetings, date, plan, quote)
     if verdicts.is_empty() and usual.first_where(day => day.meetings == meetings) is some(alike) {
+      prove identical(alike.verdicts, verdicts)
+      prove identical(alike.meetings, meetings)
+      prove alike.bills == bill_day(meetings, verdicts, quote, plan.campus)
       days.push(BookedDay { ..alike, date })
     } else {
       day = BookedDay {
@@ -66,9 +67,16 @@ pub fn book_term(plan: Plan, quote: Quote) -> List<BookedDay> {
 }
 
 pub fn book_date(plan: Plan, quote: Quote, date: time.Date) -> BookedDay {
+  claim result.date == date and is_booked_rightly(result, plan, quote)
+
   meetings = timetable(plan, quote, date)
   verdicts = judge_day(meetings, date, plan, quote)
   BookedDay { date, bills: bill_day(meetings, verdicts, quote, plan.campus), meetings, verdicts }
+}
+
+pub spec fn is_as_booked_alone(day: BookedDay, plan: Plan, quote: Quote) -> Bool {
+  opaque
+  if book_date(plan, quote, day.date) returns alone { day == alone }
 }
 
 pub fn timetable(plan: Plan, quote: Quote, date: time.Date) -> List<Meeting> {
@@ -95,9 +103,8 @@ fn verdict_on(meeting: Meeting, date: time.Date, plan: Plan, quote: Quote) -> Ve
 
 fn judge_day(meetings: [Meeting], date: time.Date, plan: Plan, quote: Quote) -> Verdicts {
   proved require has_no_repeats(meetings)
-  claim every meeting in meetings {
-    result.get(meeting.course_id) == verdict_on(meeting, date, plan, quote)
-  }
+  claim is_judged(result, meetings, date, plan, quote)
+  claim if result.is_empty() { identical(result, Map<Int, Verdict>()) }
 
   var verdicts = Map<Int, Verdict>()
   as_recorded = meetings.sorted_by(it => plan.place_of_cancellation(it.course_id, date) else 0)
