@@ -5,7 +5,7 @@ import ./money { Money }
 import ./pricing { price }
 import ./quote { Quote }
 import ./search
-import ./tariff { full_price }
+import ./tariff { full_price, full_price_apart }
 
 // Every class of the booking has its service, and there's time to walk between any two of them.
 pub spec fn is_walkable(booking: Booking, campus: Campus) -> Bool {
@@ -33,8 +33,29 @@ spec fn is_alone(booking: Booking) -> Bool {
 
 // If classes share the booking, that's cheaper than a booking for each.
 pub spec fn is_thrifty(booking: Booking, quote: Quote) -> Bool {
-  apart = booking.meetings.sum(meeting => full_price(Booking.of(meeting), quote))
-  is_alone(booking) or full_price(booking, quote) < apart
+  is_alone(booking) or full_price(booking, quote) < full_price_apart(booking.meetings, quote)
+}
+
+// The second booking's classes could follow on from the first's, and that would be cheaper.
+spec fn could_join_for_less(first: Booking, second: Booking, quote: Quote, campus: Campus) -> Bool {
+  opaque
+  any both: Booking {
+    both.service == first.service
+      and both.meetings == first.meetings + second.meetings
+      and is_walkable(both, campus)
+      and is_allowed(both, quote)
+      and full_price(both, quote) < full_price(first, quote) + full_price(second, quote)
+  }
+}
+
+// Classes are joined when that's allowed and cheaper, and only then.
+pub spec fn is_well_joined(bookings: [Booking], quote: Quote, campus: Campus) -> Bool {
+  (every booking in bookings {
+    is_walkable(booking, campus) and is_allowed(booking, quote) and is_thrifty(booking, quote)
+  })
+    and every first in bookings {
+      every second in bookings { not could_join_for_less(first, second, quote, campus) }
+    }
 }
 
 pub spec fn times_booked(meeting: Meeting, bookings: [Booking]) -> Int {
@@ -51,8 +72,12 @@ pub fn can_join(first: Booking, second: Booking, quote: Quote, campus: Campus) -
     and is_allowed(first, quote)
     and is_walkable(second, campus)
     and is_allowed(second, quote)
-  claim if are_good and joined(first, second) returns both {
-    result == (is_walkable(both, campus) and is_allowed(both, quote))
+  claim every both: Booking {
+    if are_good
+        and both.service == first.service
+        and both.meetings == first.meetings + second.meetings {
+      result == (is_walkable(both, campus) and is_allowed(both, quote))
+    }
   }
 
   last = first.meetings.last() else return false
@@ -73,14 +98,8 @@ pub fn arrange(meetings: [Meeting], quote: Quote, campus: Campus) -> List<Bookin
     times_booked(meeting, result) == meetings.count(wanted => wanted == meeting)
   }
 
-  claim every booking in result {
-    is_walkable(booking, campus) and is_allowed(booking, quote) and is_thrifty(booking, quote)
-  }
-
-  // No two bookings are left apart that could be joined for less.
-  claim every first in result {
-    every second in result { not is_worth_joining(first, second, quote, campus) }
-  }
+  claim is_well_joined(result, quote, campus)
+  claim result.sum(booking => full_price(booking, quote)) <= full_price_apart(meetings, quote)
 
   in_order = meetings.sorted_by(meeting => (Int(meeting.service), meeting.start, meeting.end))
   proposed = follow(search.propose(in_order, quote, campus), in_order, quote, campus)
@@ -92,13 +111,55 @@ pub fn arrange(meetings: [Meeting], quote: Quote, campus: Campus) -> List<Bookin
       times_booked(meeting, bookings) == meetings.count(wanted => wanted == meeting)
     }
 
+    invariant every booking in bookings {
+      is_walkable(booking, campus) and is_allowed(booking, quote) and is_thrifty(booking, quote)
+    }
+
     // A booking can't follow itself, so no class is lost here.
     prove first != second
+    prove is_thrifty(joined(bookings[first], bookings[second]), quote)
     bookings[first] = joined(bookings[first], bookings[second])
     _ = bookings.remove(second)
   }
 
+  proof savings_add_up(bookings, meetings, quote)
   bookings
+}
+
+proof fn savings_add_up(bookings: [Booking], meetings: [Meeting], quote: Quote) {
+  require every booking in bookings { is_thrifty(booking, quote) }
+  require every meeting: Meeting {
+    times_booked(meeting, bookings) == meetings.count(wanted => wanted == meeting)
+  }
+
+  claim bookings.sum(booking => full_price(booking, quote)) <= full_price_apart(meetings, quote)
+
+  booked = bookings.flat_map(booking => booking.meetings)
+  prove every meeting: Meeting {
+    booked.count(it => it == meeting) == times_booked(meeting, bookings)
+  } by {
+    classes_add_up(meeting, bookings)
+  }
+
+  prove is_permutation(booked, meetings)
+  prices_add_up(bookings, quote)
+  prove every it in bookings {
+    full_price(it, quote) <= full_price_apart(it.meetings, quote)
+  }
+}
+
+proof fn classes_add_up(meeting: Meeting, bookings: [Booking]) {
+  claim bookings.flat_map(booking => booking.meetings).count(it => it == meeting)
+    == times_booked(meeting, bookings)
+
+  if bookings.size > 0 { classes_add_up(meeting, bookings[..bookings.size - 1]) }
+}
+
+proof fn prices_add_up(bookings: [Booking], quote: Quote) {
+  claim full_price_apart(bookings.flat_map(booking => booking.meetings), quote)
+    == bookings.sum(it => full_price_apart(it.meetings, quote))
+
+  if bookings.size > 0 { prices_add_up(bookings[..bookings.size - 1], quote) }
 }
 
 // Puts each meeting in the booking that has its number, if it may join that one.
@@ -145,17 +206,34 @@ fn split_wasteful(bookings: [Booking], quote: Quote) -> List<Booking> {
 
 // What the classes would cost with a booking for each.
 pub fn price_apart(booking: Booking, quote: Quote) -> Money {
-  claim result.units == booking.meetings.sum(meeting => full_price(Booking.of(meeting), quote))
+  claim result.units == full_price_apart(booking.meetings, quote)
 
   booking.meetings.sum(meeting => price(Booking.of(meeting), quote))
 }
 
 fn is_worth_joining(first: Booking, second: Booking, quote: Quote, campus: Campus) -> Bool {
+  spec are_good = is_walkable(first, campus)
+    and is_allowed(first, quote)
+    and is_walkable(second, campus)
+    and is_allowed(second, quote)
+  claim if are_good and not result { not could_join_for_less(first, second, quote, campus) }
+
   can_join(first, second, quote, campus)
     and price(joined(first, second), quote) < price(first, quote) + price(second, quote)
 }
 
 fn pair_worth_joining(bookings: [Booking], quote: Quote, campus: Campus) -> (Size, Size)? {
+  claim match result {
+    some((i, j)) => i < bookings.size
+      and j < bookings.size
+      and is_worth_joining(bookings[i], bookings[j], quote, campus)
+    none => if bookings.all(it => is_walkable(it, campus) and is_allowed(it, quote)) {
+      every first in bookings {
+        every second in bookings { not could_join_for_less(first, second, quote, campus) }
+      }
+    }
+  }
+
   for i, first in bookings {
     for j, second in bookings {
       if is_worth_joining(first, second, quote, campus) { return (i, j) }

@@ -3,17 +3,31 @@ import time
 import ./bill { Bill }
 import ./booking { Booking, Meeting }
 import ./campus { Campus }
-import ./joining { is_walkable, times_booked }
+import ./joining { arrange, is_walkable, is_well_joined, times_booked }
 import ./notice { Verdicts }
 import ./plan { Plan }
 import ./quote { Quote }
+import ./rebooking { still_needed, total_owed, was_allowed }
 import ./schedule { BookedDay }
 import ./tariff
 
 pub spec fn is_booked_rightly(day: BookedDay, plan: Plan, quote: Quote) -> Bool {
   is_timetable(day.meetings, day.date, plan, quote)
     and is_judged(day.verdicts, day.meetings, day.date, plan, quote)
-    and keeps_rules(day.bills, day.meetings, day.verdicts, quote, plan.campus)
+    and is_billed_rightly(day.bills, day.meetings, day.verdicts, quote, plan.campus)
+}
+
+pub spec fn is_billed_rightly(
+  bills: [Bill],
+  meetings: [Meeting],
+  verdicts: Verdicts,
+  quote: Quote,
+  campus: Campus,
+) -> Bool {
+  opaque
+  keeps_rules(bills, meetings, verdicts, quote, campus)
+    and joins_by_the_terms(bills, meetings, verdicts, quote, campus)
+    and never_overpays(bills, meetings, verdicts, quote, campus)
 }
 
 pub spec fn people_booked(meeting: Meeting, bills: [Bill]) -> Int {
@@ -82,6 +96,46 @@ pub spec fn keeps_rules(
       )
       and bill.total.units == tariff.owed(bill.booking, verdicts, quote)
   }
+}
+
+// No classes are joined if the agency forbids it, and each booking was allowed when it was made.
+// Until a class is canceled in time, they're joined just when that's allowed and cheaper.
+pub spec fn joins_by_the_terms(
+  bills: [Bill],
+  meetings: [Meeting],
+  verdicts: Verdicts,
+  quote: Quote,
+  campus: Campus,
+) -> Bool {
+  opaque
+  is_as_planned = every _, verdict in verdicts { verdict != :in_time }
+  (every bill in bills {
+    (quote.allows_joining or bill.booking.meetings.size == 1)
+      and was_allowed(bill.booking, meetings, verdicts, quote)
+  })
+    and if is_as_planned {
+      is_well_joined(bills.map(bill => bill.booking), quote, campus)
+    }
+}
+
+// A day costs no more than if all its classes went ahead, or if those that were canceled in time
+// had never been planned, or if each of the rest had a booking to itself.
+pub spec fn never_overpays(
+  bills: [Bill],
+  meetings: [Meeting],
+  verdicts: Verdicts,
+  quote: Quote,
+  campus: Campus,
+) -> Bool {
+  opaque
+  total = bills.sum(bill => bill.total.units)
+  (if arrange(meetings, quote, campus) returns planned {
+    total <= planned.sum(booking => tariff.full_price(booking, quote))
+  })
+    and (if arrange(still_needed(meetings, verdicts), quote, campus) returns fresh {
+      total <= total_owed(fresh, verdicts, quote)
+    })
+    and total <= tariff.full_price_apart(still_needed(meetings, verdicts), quote)
 }
 
 pub proof fn one_booking_brings_one_team(meeting: Meeting, bookings: [Booking], bills: [Bill]) {

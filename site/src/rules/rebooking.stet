@@ -2,19 +2,35 @@
 import ./bill { Bill }
 import ./booking { Booking, Meeting }
 import ./campus { Campus }
-import ./joining { arrange, is_walkable, times_booked }
+import ./joining { arrange, is_allowed, is_walkable, is_well_joined, times_booked }
 import ./money { Money }
 import ./notice { Verdicts }
 import ./quote { Quote }
-import ./tariff { full_price, owed }
+import ./tariff { full_price, full_price_apart, owed }
 import ./tariff_lemmas
 
 pub fn is_needed(meeting: Meeting, verdicts: Verdicts) -> Bool {
   verdicts.get(meeting.course_id) != :in_time
 }
 
-spec fn total_owed(bookings: [Booking], verdicts: Verdicts, quote: Quote) -> Int {
+pub spec fn total_owed(bookings: [Booking], verdicts: Verdicts, quote: Quote) -> Int {
   bookings.sum(booking => owed(booking, verdicts, quote))
+}
+
+// The agency's terms allowed this booking when it was made. Only classes that were canceled in time
+// have left it since, and some are left.
+pub spec fn was_allowed(
+  booking: Booking,
+  meetings: [Meeting],
+  verdicts: Verdicts,
+  quote: Quote,
+) -> Bool {
+  opaque
+  not booking.meetings.is_empty() and any made: Booking {
+    is_allowed(made, quote)
+      and made.meetings.all(meeting => meetings.has(meeting))
+      and booking.meetings == made.meetings.filter(meeting => is_needed(meeting, verdicts))
+  }
 }
 
 // The classes that were canceled in time, in the order that they were recorded.
@@ -37,7 +53,13 @@ pub fn book_day(
       == if is_needed(meeting, verdicts) { meetings.count(wanted => wanted == meeting) } else { 0 }
   }
 
-  claim every booking in result { is_walkable(booking, campus) }
+  claim every booking in result {
+    is_walkable(booking, campus) and was_allowed(booking, meetings, verdicts, quote)
+  }
+
+  claim if every _, verdict in verdicts { verdict != :in_time } {
+    is_well_joined(result, quote, campus)
+  }
 
   // Canceling never costs more than going ahead.
   claim if arrange(meetings, quote, campus) returns planned {
@@ -49,44 +71,94 @@ pub fn book_day(
     total_owed(result, verdicts, quote) <= total_owed(fresh, verdicts, quote)
   }
 
+  // And whatever was joined, the day costs no more than a booking for each class that's left.
+  claim total_owed(result, verdicts, quote)
+    <= full_price_apart(still_needed(meetings, verdicts), quote)
+
   ids = timely_ids(verdicts)
-  planned = arrange(meetings, quote, campus)
-  var bookings = without_canceled(planned, verdicts)
-
-  prove every booking in planned {
-    owed(booking, verdicts, quote) <= full_price(booking, quote)
-  } by {
-    tariff_lemmas.canceling_late_never_adds(booking, verdicts, quote)
-  }
-
   proof filter_all(meetings, meeting => not ids[..0].has(meeting.course_id))
-  for done in 0..ids.size {
-    invariant every meeting: Meeting {
-      times_booked(meeting, bookings)
-        == if is_needed(meeting, verdicts) { meetings.count(it => it == meeting) } else { 0 }
-    }
-
-    invariant total_owed(bookings, verdicts, quote) <= total_owed(planned, verdicts, quote)
-    invariant total_owed(bookings, verdicts, quote)
-      <= total_owed(arrange(without(ids[..done], meetings), quote, campus), verdicts, quote)
-
-    afresh = without_canceled(arrange(without(ids[..done + 1], meetings), quote, campus), verdicts)
-    if cost(afresh, verdicts, quote) <= cost(bookings, verdicts, quote) { bookings = afresh }
-  }
-
   proof filter_same(
     meetings,
     meeting => not ids.has(meeting.course_id),
     meeting => is_needed(meeting, verdicts),
   )
+
+  var bookings = booked_without(ids[..0], meetings, verdicts, quote, campus)
+  for done in 0..ids.size {
+    invariant any count in 0..=done {
+      identical(bookings, booked_without(ids[..count], meetings, verdicts, quote, campus))
+    }
+
+    invariant every count in 0..=done {
+      total_owed(bookings, verdicts, quote) <= total_owed(
+        booked_without(ids[..count], meetings, verdicts, quote, campus),
+        verdicts,
+        quote,
+      )
+    }
+
+    afresh = booked_without(ids[..done + 1], meetings, verdicts, quote, campus)
+    if cost(afresh, verdicts, quote) <= cost(bookings, verdicts, quote) { bookings = afresh }
+  }
+
+  prove without(ids[..0], meetings) == meetings
+  prove total_owed(bookings, verdicts, quote)
+    <= total_owed(booked_without(ids[..0], meetings, verdicts, quote, campus), verdicts, quote)
+  prove ids[..ids.size] == ids
+  prove without(ids[..ids.size], meetings) == still_needed(meetings, verdicts)
+  prove total_owed(bookings, verdicts, quote) <= total_owed(
+    booked_without(ids[..ids.size], meetings, verdicts, quote, campus),
+    verdicts,
+    quote,
+  )
   bookings
+}
+
+// What's left of the bookings that were made once the classes with these ids had been canceled.
+fn booked_without(
+  ids: [Int],
+  meetings: [Meeting],
+  verdicts: Verdicts,
+  quote: Quote,
+  campus: Campus,
+) -> List<Booking> {
+  proved require every id in ids { verdicts.get(id) == :in_time }
+  claim every meeting: Meeting {
+    times_booked(meeting, result)
+      == if is_needed(meeting, verdicts) { meetings.count(wanted => wanted == meeting) } else { 0 }
+  }
+
+  claim every booking in result {
+    is_walkable(booking, campus) and was_allowed(booking, meetings, verdicts, quote)
+  }
+
+  claim total_owed(result, verdicts, quote)
+    <= total_owed(arrange(without(ids, meetings), quote, campus), verdicts, quote)
+  claim total_owed(result, verdicts, quote)
+    <= arrange(without(ids, meetings), quote, campus).sum(booking => full_price(booking, quote))
+  claim total_owed(result, verdicts, quote) <= full_price_apart(without(ids, meetings), quote)
+  claim if every _, verdict in verdicts { verdict != :in_time } {
+    is_well_joined(result, quote, campus)
+  }
+
+  made = arrange(without(ids, meetings), quote, campus)
+  prove every booking in made {
+    every meeting in booking.meetings { times_booked(meeting, made) > 0 }
+  }
+
+  prove every booking in made { booking.meetings.all(meeting => meetings.has(meeting)) }
+  prove every booking in made { owed(booking, verdicts, quote) <= full_price(booking, quote) } by {
+    tariff_lemmas.canceling_late_never_adds(booking, verdicts, quote)
+  }
+
+  without_canceled(made, verdicts)
 }
 
 fn without(ids: [Int], meetings: [Meeting]) -> List<Meeting> {
   meetings.filter(meeting => not ids.has(meeting.course_id))
 }
 
-fn still_needed(meetings: [Meeting], verdicts: Verdicts) -> List<Meeting> {
+pub fn still_needed(meetings: [Meeting], verdicts: Verdicts) -> List<Meeting> {
   meetings.filter(meeting => is_needed(meeting, verdicts))
 }
 
@@ -104,6 +176,17 @@ fn without_canceled(bookings: [Booking], verdicts: Verdicts) -> List<Booking> {
 
   claim every quote: Quote {
     total_owed(result, verdicts, quote) <= total_owed(bookings, verdicts, quote)
+  }
+
+  claim every rest in result {
+    not rest.meetings.is_empty() and any made in bookings {
+      rest.meetings == made.meetings.filter(it => is_needed(it, verdicts))
+    }
+  }
+
+  claim if (every _, verdict in verdicts { verdict != :in_time })
+      and bookings.all(it => not it.meetings.is_empty()) {
+    result == bookings
   }
 
   var kept = List<Booking>()

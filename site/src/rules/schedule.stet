@@ -8,10 +8,11 @@ import ./money { Money }
 import ./notice { Verdict, Verdicts }
 import ./plan { Plan }
 import ./promises {
-  has_no_repeats, is_booked_rightly, is_judged, is_timetable, keeps_rules, people_booked,
+  has_no_repeats, is_billed_rightly, joins_by_the_terms, never_overpays, is_booked_rightly,
+  is_judged, is_timetable, keeps_rules, people_booked,
 }
 import ./quote { Quote }
-import ./rebooking { book_day, is_needed }
+import ./rebooking { book_day, is_needed, total_owed }
 
 // `meetings` is the timetable, with any classes that were canceled.
 pub data BookedDay {
@@ -36,7 +37,7 @@ pub fn book_term(plan: Plan, quote: Quote) -> List<BookedDay> {
     invariant every day in usual {
       identical(day.verdicts, Map<Int, Verdict>())
         and day.bills == bill_day(day.meetings, day.verdicts, quote, plan.campus)
-        and keeps_rules(day.bills, day.meetings, day.verdicts, quote, plan.campus)
+        and is_billed_rightly(day.bills, day.meetings, day.verdicts, quote, plan.campus)
     }
 
     invariant every day in days { is_booked_rightly(day, plan, quote) }
@@ -125,9 +126,10 @@ fn judge_day(meetings: [Meeting], date: time.Date, plan: Plan, quote: Quote) -> 
 
 fn bill_day(meetings: [Meeting], verdicts: Verdicts, quote: Quote, campus: Campus) -> List<Bill> {
   proved require has_no_repeats(meetings)
-  claim keeps_rules(result, meetings, verdicts, quote, campus)
+  claim is_billed_rightly(result, meetings, verdicts, quote, campus)
 
   bookings = book_day(meetings, verdicts, quote, campus)
+  spec owed = total_owed(bookings, verdicts, quote)
   in_order = bookings.sorted_by(booking => booking.meetings.first()?.start else 0)
   bills = in_order.map(booking => Bill.of(booking, verdicts, quote))
 
@@ -143,5 +145,12 @@ fn bill_day(meetings: [Meeting], verdicts: Verdicts, quote: Quote, campus: Campu
     every meeting in booking.meetings { times_booked(meeting, in_order) > 0 }
   }
 
+  prove keeps_rules(bills, meetings, verdicts, quote, campus)
+  prove bills.map(bill => bill.booking) == in_order
+  prove every booking in in_order { quote.allows_joining or booking.meetings.size == 1 }
+  prove joins_by_the_terms(bills, meetings, verdicts, quote, campus)
+  prove bills.sum(bill => bill.total.units) == total_owed(in_order, verdicts, quote)
+  prove total_owed(in_order, verdicts, quote) == owed
+  prove never_overpays(bills, meetings, verdicts, quote, campus)
   bills
 }

@@ -52,6 +52,11 @@ pub spec fn full_price(booking: Booking, quote: Quote) -> Int {
     + one_person(booking.meetings.filter(meeting => meeting.people == 2), rates, quote.step)
 }
 
+// What the classes would cost with a booking for each.
+pub spec fn full_price_apart(classes: [Meeting], quote: Quote) -> Int {
+  classes.sum(meeting => full_price(Booking.of(meeting), quote))
+}
+
 pub spec fn not_late(classes: [Meeting], verdicts: Verdicts) -> [Meeting] {
   classes.filter(meeting => verdicts.get(meeting.course_id) != :late)
 }
