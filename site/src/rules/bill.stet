@@ -10,7 +10,16 @@ import ./tariff
 // `freed` is the pay for time and preparation that those took away.
 pub data Pay { booked: Shift, worked: Shift, charge: Charge, freed: Money, late_fee: Money }
 
-pub data Bill { booking: Booking, people: List<Pay>, total: Money }
+pub type Bill {
+  pub readonly booking: Booking,
+  pub readonly people: List<Pay>,
+  pub readonly total: Money,
+}
+  claim @total.units == @people.sum(pay => pay.cents())
+
+pub spec fn Pay.cents(self) -> Int {
+  @charge.time.units + @charge.preparation.units + @charge.travel.units + @late_fee.units
+}
 
 pub fn Pay.total(self) -> Money { @charge.total() + @late_fee }
 

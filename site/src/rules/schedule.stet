@@ -1,6 +1,6 @@
 // Expands a plan into a bill for every booking on every day of the term.
 import time
-import ./bill { Bill }
+import ./bill { Bill, Pay }
 import ./booking { Meeting }
 import ./campus { Campus }
 import ./joining { times_booked }
@@ -22,7 +22,21 @@ pub data BookedDay {
   bills: List<Bill>,
 }
 
-pub fn BookedDay.total(self) -> Money { @bills.sum(bill => bill.total) }
+pub fn BookedDay.total(self) -> Money {
+  claim result.units == @bills.sum(bill => bill.total.units)
+
+  @bills.sum(bill => bill.total)
+}
+
+// Every bill of these days, counted once, in cents.
+pub spec fn total_billed(days: [BookedDay]) -> Int {
+  days.sum(day => day.bills.sum(bill => bill.total.units))
+}
+
+// The same for one part of each person's pay.
+pub spec fn total_of(days: [BookedDay], part: fn(Pay) -> Int) -> Int {
+  days.sum(day => day.bills.sum(bill => bill.people.sum(part)))
+}
 
 pub fn book_term(plan: Plan, quote: Quote) -> List<BookedDay> {
   claim result.map(day => day.date) == plan.term.dates()

@@ -27,6 +27,13 @@ pub fn Term.dates(self) -> List<time.Date> {
   @first.through(@last)
 }
 
+pub fn Term.months(self) -> List<time.YearMonth> {
+  claim result.size == @first.year_month().months_until(@last.year_month()) + 1
+  claim every i, month in result { @first.year_month().months_until(month) == i }
+
+  @first.year_month().through(@last.year_month())
+}
+
 pub fn Term.holiday_on(self, date: time.Date) -> Holiday? {
   @holidays.first_where(holiday => holiday.includes(date))
 }
