@@ -6,7 +6,7 @@ import ./joining { arrange, is_allowed, is_walkable, is_well_joined, times_booke
 import ./money { Money }
 import ./notice { Verdicts }
 import ./quote { Quote }
-import ./tariff { full_price, full_price_apart, owed }
+import ./tariff { full_price, full_price_apart, owed, owed_for_rest, cancels_more }
 import ./tariff_lemmas
 
 pub fn is_needed(meeting: Meeting, verdicts: Verdicts) -> Bool {
@@ -38,6 +38,66 @@ pub fn timely_ids(verdicts: Verdicts) -> List<Int> {
   verdicts.keys().filter(id => verdicts.get(id) == :in_time)
 }
 
+// What would be owed now for the bookings that were made without the classes that have these ids.
+spec fn owed_if_kept(
+  ids: [Int],
+  meetings: [Meeting],
+  verdicts: Verdicts,
+  quote: Quote,
+  campus: Campus,
+) -> Int {
+  arrange(without(ids, meetings), quote, campus).sum(made => owed_for_rest(made, verdicts, quote))
+}
+
+// Of the ways that the day has been booked, the cheapest costs `total`.
+pub spec fn is_cheapest_way(
+  total: Int,
+  meetings: [Meeting],
+  verdicts: Verdicts,
+  quote: Quote,
+  campus: Campus,
+) -> Bool {
+  opaque
+  ids = timely_ids(verdicts)
+  (any count in 0..=ids.size {
+    total == owed_if_kept(ids[..count], meetings, verdicts, quote, campus)
+  })
+    and every count in 0..=ids.size {
+      total <= owed_if_kept(ids[..count], meetings, verdicts, quote, campus)
+    }
+}
+
+// Further cancellations leave each earlier way of booking the day open, and none of those dearer.
+pub proof fn canceling_more_never_adds(
+  total_after: Int,
+  after: Verdicts,
+  total_before: Int,
+  before: Verdicts,
+  meetings: [Meeting],
+  quote: Quote,
+  campus: Campus,
+) {
+  require is_cheapest_way(total_before, meetings, before, quote, campus)
+  require is_cheapest_way(total_after, meetings, after, quote, campus)
+  require cancels_more(after, before)
+  require timely_ids(before).size <= timely_ids(after).size
+    and timely_ids(after)[..timely_ids(before).size] == timely_ids(before)
+  claim total_after <= total_before
+
+  prove every made: Booking {
+    owed_for_rest(made, after, quote) <= owed_for_rest(made, before, quote)
+  } by {
+    tariff_lemmas.canceling_more_never_adds(made, after, before, quote)
+  }
+
+  prove every count in 0..=timely_ids(before).size {
+    total_after <= owed_if_kept(timely_ids(before)[..count], meetings, before, quote, campus)
+  } by {
+    prove timely_ids(after)[..count] == timely_ids(before)[..count]
+    prove total_after <= owed_if_kept(timely_ids(after)[..count], meetings, after, quote, campus)
+  }
+}
+
 // A class that's canceled late stays in its booking, since there was no time to change that. After
 // each one that's canceled in time, the day is booked afresh. But that can cost more, as when the
 // class linked two others. So the cheapest of the ways that the day has been booked is the one that
@@ -60,6 +120,8 @@ pub fn book_day(
   claim if every _, verdict in verdicts { verdict != :in_time } {
     is_well_joined(result, quote, campus)
   }
+
+  claim is_cheapest_way(total_owed(result, verdicts, quote), meetings, verdicts, quote, campus)
 
   // Canceling never costs more than going ahead.
   claim if arrange(meetings, quote, campus) returns planned {
@@ -137,6 +199,7 @@ fn booked_without(
   claim total_owed(result, verdicts, quote)
     <= arrange(without(ids, meetings), quote, campus).sum(booking => full_price(booking, quote))
   claim total_owed(result, verdicts, quote) <= full_price_apart(without(ids, meetings), quote)
+  claim total_owed(result, verdicts, quote) == owed_if_kept(ids, meetings, verdicts, quote, campus)
   claim if every _, verdict in verdicts { verdict != :in_time } {
     is_well_joined(result, quote, campus)
   }
@@ -175,6 +238,10 @@ fn without_canceled(bookings: [Booking], verdicts: Verdicts) -> List<Booking> {
   }
 
   claim every quote: Quote {
+    total_owed(result, verdicts, quote) == bookings.sum(it => owed_for_rest(it, verdicts, quote))
+  }
+
+  claim every quote: Quote {
     total_owed(result, verdicts, quote) <= total_owed(bookings, verdicts, quote)
   }
 
@@ -195,8 +262,13 @@ fn without_canceled(bookings: [Booking], verdicts: Verdicts) -> List<Booking> {
 
     prove every quote: Quote {
       0 <= owed(rest, verdicts, quote) <= owed(booking, verdicts, quote)
+        and owed(rest, verdicts, quote) == owed_for_rest(booking, verdicts, quote)
     } by {
       tariff_lemmas.leaving_never_adds(booking, rest, verdicts, quote)
+    }
+
+    prove every quote: Quote {
+      if rest.meetings.is_empty() { owed(rest, verdicts, quote) == 0 }
     }
 
     if not rest.meetings.is_empty() { kept.push(rest) }

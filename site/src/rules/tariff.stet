@@ -80,3 +80,23 @@ pub spec fn owed(booking: Booking, verdicts: Verdicts, quote: Quote) -> Int {
   one_person_owed(booking.meetings, verdicts, rates, quote)
     + one_person_owed(paired, verdicts, rates, quote)
 }
+
+pub spec fn not_freed(classes: [Meeting], verdicts: Verdicts) -> [Meeting] {
+  classes.filter(meeting => verdicts.get(meeting.course_id) != :in_time)
+}
+
+// What's owed for a booking once the classes that were canceled in time have left it.
+pub spec fn owed_for_rest(booking: Booking, verdicts: Verdicts, quote: Quote) -> Int {
+  opaque
+  rates = quote.rates(booking.service)
+  paired = booking.meetings.filter(meeting => meeting.people == 2)
+  one_person_owed(not_freed(booking.meetings, verdicts), verdicts, rates, quote)
+    + one_person_owed(not_freed(paired, verdicts), verdicts, rates, quote)
+}
+
+// Each class that's canceled `before` is canceled `after` too, with a verdict that's no worse.
+pub spec fn cancels_more(after: Verdicts, before: Verdicts) -> Bool {
+  every id, verdict in before {
+    verdict == :no_show or after.get(id) == :in_time or after.get(id) == verdict
+  }
+}

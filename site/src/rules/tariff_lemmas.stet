@@ -3,7 +3,8 @@ import ./booking { Booking, Meeting }
 import ./notice { Verdicts }
 import ./quote { Quote, Rates, Step }
 import ./tariff {
-  billable, cents_for, full_price, labor, not_late, one_person, one_person_owed, owed, span, trip,
+  billable, cents_for, full_price, labor, cancels_more, not_freed, owed_for_rest, not_late,
+  one_person, one_person_owed, owed, span, trip,
 }
 
 pub proof fn canceling_late_never_adds(booking: Booking, verdicts: Verdicts, quote: Quote) {
@@ -20,12 +21,63 @@ pub proof fn leaving_never_adds(booking: Booking, rest: Booking, verdicts: Verdi
   require rest.service == booking.service
   require rest.meetings == booking.meetings.filter(it => verdicts.get(it.course_id) != :in_time)
   claim 0 <= owed(rest, verdicts, quote) <= owed(booking, verdicts, quote)
+  claim owed(rest, verdicts, quote) == owed_for_rest(booking, verdicts, quote)
 
   rates = quote.rates(booking.service)
   paired = booking.meetings.filter(meeting => meeting.people == 2)
   filters_commute(booking.meetings, verdicts)
   owes_no_more(booking.meetings, verdicts, rates, quote)
   owes_no_more(paired, verdicts, rates, quote)
+}
+
+pub proof fn canceling_more_never_adds(
+  booking: Booking,
+  after: Verdicts,
+  before: Verdicts,
+  quote: Quote,
+) {
+  require cancels_more(after, before)
+  claim owed_for_rest(booking, after, quote) <= owed_for_rest(booking, before, quote)
+
+  rates = quote.rates(booking.service)
+  owes_less_after(booking.meetings, after, before, rates, quote)
+  owes_less_after(
+    booking.meetings.filter(meeting => meeting.people == 2),
+    after,
+    before,
+    rates,
+    quote,
+  )
+}
+
+proof fn owes_less_after(
+  classes: [Meeting],
+  after: Verdicts,
+  before: Verdicts,
+  rates: Rates,
+  quote: Quote,
+) {
+  require cancels_more(after, before)
+  claim one_person_owed(not_freed(classes, after), after, rates, quote)
+    <= one_person_owed(not_freed(classes, before), before, rates, quote)
+
+  (part, whole) = (not_freed(classes, after), not_freed(classes, before))
+  fewer_are_left(classes, after, before)
+  costs_no_more(part, whole, rates, quote.step)
+  costs_no_more(not_late(part, after), not_late(whole, before), rates, quote.step)
+  costs_no_more(not_late(part, after), part, rates, quote.step)
+  costs_no_more(not_late(whole, before), whole, rates, quote.step)
+}
+
+proof fn fewer_are_left(classes: [Meeting], after: Verdicts, before: Verdicts) {
+  require cancels_more(after, before)
+  claim is_part_of(not_freed(classes, after), not_freed(classes, before))
+  claim is_part_of(
+    not_late(not_freed(classes, after), after),
+    not_late(not_freed(classes, before), before),
+  )
+
+  if classes.size > 0 { fewer_are_left(classes[..classes.size - 1], after, before) }
 }
 
 proof fn filters_commute(classes: [Meeting], verdicts: Verdicts) {
