@@ -100,11 +100,6 @@ pub fn Plan.cancellation(self, course_id: Int, date: time.Date) -> Cancellation?
   @cancellations.first_where(it => it.course_id == course_id and it.date == date)
 }
 
-// Counts from the first cancellation that was recorded.
-pub fn Plan.place_of_cancellation(self, course_id: Int, date: time.Date) -> Size? {
-  @cancellations.find_where(it => it.course_id == course_id and it.date == date)
-}
-
 // Canceling a meeting again replaces the earlier record. If that one was in time, the day has been
 // rebooked already, so the new record keeps its place in the order.
 pub fn Plan.cancel(edit self, cancellation: Cancellation) {
@@ -117,16 +112,28 @@ pub fn Plan.cancel(edit self, cancellation: Cancellation) {
 
   claim identical(self, Plan { ..old self, cancellations: @cancellations })
 
-  if @place_of_cancellation(cancellation.course_id, cancellation.date) is some(place)
+  // The other records stay in order.
+  claim if (old self).cancellation(cancellation.course_id, cancellation.date) is some(earlier)
+      and (old self).is_in_time(earlier) {
+    @cancellations == (old @cancellations).map(it => if it == earlier { cancellation } else { it })
+  } else {
+    @cancellations
+      == (old @cancellations).filter(
+        it => it.course_id != cancellation.course_id or it.date != cancellation.date
+      ) + [cancellation]
+  }
+
+  (course_id, date) = (cancellation.course_id, cancellation.date)
+  if @cancellations.find_where(it => it.course_id == course_id and it.date == date) is some(place)
       and @is_in_time(@cancellations[place]) {
     @cancellations[place] = cancellation
   } else {
-    @reinstate(cancellation.course_id, cancellation.date)
+    @reinstate(course_id, date)
     @cancellations.push(cancellation)
   }
 }
 
-fn Plan.is_in_time(self, cancellation: Cancellation) -> Bool {
+pub fn Plan.is_in_time(self, cancellation: Cancellation) -> Bool {
   course = @course(cancellation.course_id) else return false
   cancellation.verdict(minute_of(course.start), @quote()) == :in_time
 }
@@ -138,6 +145,8 @@ pub fn Plan.reinstate(edit self, course_id: Int, date: time.Date) {
   }
 
   claim identical(self, Plan { ..old self, cancellations: @cancellations })
+  claim @cancellations
+    == (old @cancellations).filter(it => it.course_id != course_id or it.date != date)
 
   @cancellations.retain(it => it.course_id != course_id or it.date != date)
 }

@@ -5,15 +5,16 @@ import ./booking { Booking, Meeting }
 import ./campus { Campus }
 import ./joining { arrange, is_walkable, is_well_joined, times_booked }
 import ./notice { Verdicts }
-import ./plan { Plan }
+import ./plan { Cancellation, Plan }
 import ./quote { Quote }
-import ./rebooking { still_needed, total_owed, was_allowed }
+import ./rebooking { is_cheapest_way, still_needed, total_owed, was_allowed }
 import ./schedule { BookedDay }
 import ./tariff
 
 pub spec fn is_booked_rightly(day: BookedDay, plan: Plan, quote: Quote) -> Bool {
   is_timetable(day.meetings, day.date, plan, quote)
     and is_judged(day.verdicts, day.meetings, day.date, plan, quote)
+    and is_in_order_recorded(day.verdicts, day.meetings, day.date, plan, quote)
     and is_billed_rightly(day.bills, day.meetings, day.verdicts, quote, plan.campus)
 }
 
@@ -74,6 +75,35 @@ pub spec fn is_judged(
     }
 }
 
+// The cancellation takes one of these meetings off the date's bills.
+pub spec fn frees_one_of(
+  cancellation: Cancellation,
+  meetings: [Meeting],
+  date: time.Date,
+  quote: Quote,
+) -> Bool {
+  opaque
+  cancellation.date == date and any meeting in meetings {
+    meeting.course_id == cancellation.course_id
+      and cancellation.verdict_due(meeting.start, quote) == :in_time
+  }
+}
+
+// The day is rebooked after its timely cancellations in the order that the plan has them.
+pub spec fn is_in_order_recorded(
+  verdicts: Verdicts,
+  meetings: [Meeting],
+  date: time.Date,
+  plan: Plan,
+  quote: Quote,
+) -> Bool {
+  opaque
+  verdicts.entry_list().filter(it => it.value == :in_time).map(it => it.key)
+    == plan.cancellations
+      .filter(it => frees_one_of(it, meetings, date, quote))
+      .map(it => it.course_id)
+}
+
 // The rules of the brief. Each class has its people, unless it was canceled in time. Each booking
 // leaves time to walk, and is billed by the tariff, which has one minimum for each person.
 pub spec fn keeps_rules(
@@ -118,8 +148,9 @@ pub spec fn joins_by_the_terms(
     }
 }
 
-// A day costs no more than if all its classes went ahead, or if those that were canceled in time
-// had never been planned, or if each of the rest had a booking to itself.
+// A day is billed the cheapest way that it has been booked. It costs no more than if all its
+// classes went ahead, or if those that were canceled in time had never been planned, or if each of
+// the rest had a booking to itself.
 pub spec fn never_overpays(
   bills: [Bill],
   meetings: [Meeting],
@@ -129,9 +160,10 @@ pub spec fn never_overpays(
 ) -> Bool {
   opaque
   total = bills.sum(bill => bill.total.units)
-  (if arrange(meetings, quote, campus) returns planned {
-    total <= planned.sum(booking => tariff.full_price(booking, quote))
-  })
+  is_cheapest_way(total, meetings, verdicts, quote, campus)
+    and (if arrange(meetings, quote, campus) returns planned {
+      total <= planned.sum(booking => tariff.full_price(booking, quote))
+    })
     and (if arrange(still_needed(meetings, verdicts), quote, campus) returns fresh {
       total <= total_owed(fresh, verdicts, quote)
     })

@@ -35,7 +35,15 @@ pub spec fn was_allowed(
 
 // The classes that were canceled in time, in the order that they were recorded.
 pub fn timely_ids(verdicts: Verdicts) -> List<Int> {
-  verdicts.keys().filter(id => verdicts.get(id) == :in_time)
+  claim result == verdicts.entry_list().filter(it => it.value == :in_time).map(it => it.key)
+  claim every id: Int { result.has(id) == (verdicts.get(id) == :in_time) }
+
+  var ids = List<Int>()
+  for id, verdict in verdicts {
+    if verdict == :in_time { ids.push(id) }
+  }
+
+  ids
 }
 
 // What would be owed now for the bookings that were made without the classes that have these ids.

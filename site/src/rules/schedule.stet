@@ -8,8 +8,8 @@ import ./money { Money }
 import ./notice { Verdict, Verdicts }
 import ./plan { Plan }
 import ./promises {
-  has_no_repeats, is_billed_rightly, joins_by_the_terms, never_overpays, is_booked_rightly,
-  is_judged, is_timetable, keeps_rules, people_booked,
+  frees_one_of, is_in_order_recorded, has_no_repeats, is_billed_rightly, joins_by_the_terms,
+  never_overpays, is_booked_rightly, is_judged, is_timetable, keeps_rules, people_booked,
 }
 import ./quote { Quote }
 import ./rebooking { book_day, is_needed, total_owed }
@@ -50,6 +50,7 @@ pub fn book_term(plan: Plan, quote: Quote) -> List<BookedDay> {
   for done, date in plan.term.dates() {
     invariant every day in usual {
       identical(day.verdicts, Map<Int, Verdict>())
+        and has_no_repeats(day.meetings)
         and day.bills == bill_day(day.meetings, day.verdicts, quote, plan.campus)
         and is_billed_rightly(day.bills, day.meetings, day.verdicts, quote, plan.campus)
     }
@@ -83,6 +84,7 @@ pub fn book_term(plan: Plan, quote: Quote) -> List<BookedDay> {
 
 pub fn book_date(plan: Plan, quote: Quote, date: time.Date) -> BookedDay {
   claim result.date == date and is_booked_rightly(result, plan, quote)
+  claim result.meetings == timetable(plan, quote, date)
 
   meetings = timetable(plan, quote, date)
   verdicts = judge_day(meetings, date, plan, quote)
@@ -102,37 +104,42 @@ pub fn timetable(plan: Plan, quote: Quote, date: time.Date) -> List<Meeting> {
   held.map(course => Meeting.of(course, quote)).sorted_by(meeting => meeting.start)
 }
 
-// Returns none if the meeting wasn't canceled.
-fn verdict_on(meeting: Meeting, date: time.Date, plan: Plan, quote: Quote) -> Verdict? {
-  claim (result is none)
-    == every it in plan.cancellations { it.course_id != meeting.course_id or it.date != date }
-  claim every it in plan.cancellations {
-    if it.course_id == meeting.course_id and it.date == date {
-      result == it.verdict_due(meeting.start, quote)
-    }
-  }
-
-  canceled = try plan.cancellation(meeting.course_id, date)
-  canceled.verdict(meeting.start, quote)
-}
-
 fn judge_day(meetings: [Meeting], date: time.Date, plan: Plan, quote: Quote) -> Verdicts {
   proved require has_no_repeats(meetings)
   claim is_judged(result, meetings, date, plan, quote)
+  claim is_in_order_recorded(result, meetings, date, plan, quote)
   claim if result.is_empty() { identical(result, Map<Int, Verdict>()) }
 
+  prove every a in meetings {
+    every b in meetings { a.course_id != b.course_id or a == b }
+  }
+
   var verdicts = Map<Int, Verdict>()
-  as_recorded = meetings.sorted_by(it => plan.place_of_cancellation(it.course_id, date) else 0)
-
-  for done, meeting in as_recorded {
-    invariant every it in as_recorded {
-      verdicts.get(it.course_id)
-        == if as_recorded[..done].has(it) { verdict_on(it, date, plan, quote) } else { none }
+  for done, canceled in plan.cancellations {
+    invariant every id, _ in verdicts {
+      meetings.any(meeting => meeting.course_id == id)
+        and plan.cancellations[..done].any(it => it.course_id == id and it.date == date)
     }
 
-    if verdict_on(meeting, date, plan, quote) is some(verdict) {
-      verdicts[meeting.course_id] = verdict
+    invariant every meeting in meetings {
+      every it in plan.cancellations[..done] {
+        if it.course_id == meeting.course_id and it.date == date {
+          verdicts.get(meeting.course_id) == it.verdict_due(meeting.start, quote)
+        }
+      }
     }
+
+    invariant verdicts.entry_list().filter(it => it.value == :in_time).map(it => it.key)
+      == plan.cancellations[..done]
+        .filter(it => frees_one_of(it, meetings, date, quote))
+        .map(it => it.course_id)
+
+    if canceled.date != date { continue }
+    meeting = meetings.first_where(it => it.course_id == canceled.course_id) else continue
+    prove not verdicts.has(meeting.course_id)
+    prove frees_one_of(canceled, meetings, date, quote)
+      == (canceled.verdict_due(meeting.start, quote) == :in_time)
+    verdicts[meeting.course_id] = canceled.verdict(meeting.start, quote)
   }
 
   verdicts
