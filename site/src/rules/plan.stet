@@ -110,18 +110,7 @@ pub fn Plan.cancel(edit self, cancellation: Cancellation) {
     }
   }
 
-  claim identical(self, Plan { ..old self, cancellations: @cancellations })
-
-  // The other records stay in order.
-  claim if (old self).cancellation(cancellation.course_id, cancellation.date) is some(earlier)
-      and (old self).is_in_time(earlier) {
-    @cancellations == (old @cancellations).map(it => if it == earlier { cancellation } else { it })
-  } else {
-    @cancellations
-      == (old @cancellations).filter(
-        it => it.course_id != cancellation.course_id or it.date != cancellation.date
-      ) + [cancellation]
-  }
+  claim @has_recorded(cancellation, old self)
 
   (course_id, date) = (cancellation.course_id, cancellation.date)
   if @cancellations.find_where(it => it.course_id == course_id and it.date == date) is some(place)
@@ -133,7 +122,27 @@ pub fn Plan.cancel(edit self, cancellation: Cancellation) {
   }
 }
 
-pub fn Plan.is_in_time(self, cancellation: Cancellation) -> Bool {
+// This is the plan `before` with the cancellation saved. The other records are still in order.
+pub spec fn Plan.has_recorded(self, cancellation: Cancellation, before: Plan) -> Bool {
+  (course_id, date) = (cancellation.course_id, cancellation.date)
+  records = if before.cancellation(course_id, date) is some(earlier)
+      and before.is_due_in_time(earlier) {
+    before.cancellations.map(it => if it == earlier { cancellation } else { it })
+  } else {
+    before.cancellations.filter(it => it.course_id != course_id or it.date != date) + [cancellation]
+  }
+
+  @cancellations == records and identical(self, Plan { ..before, cancellations: @cancellations })
+}
+
+pub spec fn Plan.is_due_in_time(self, cancellation: Cancellation) -> Bool {
+  @course(cancellation.course_id) is some(course)
+    and cancellation.verdict_due(minute_of(course.start), @quote()) == :in_time
+}
+
+fn Plan.is_in_time(self, cancellation: Cancellation) -> Bool {
+  claim result == @is_due_in_time(cancellation)
+
   course = @course(cancellation.course_id) else return false
   cancellation.verdict(minute_of(course.start), @quote()) == :in_time
 }
@@ -149,6 +158,13 @@ pub fn Plan.reinstate(edit self, course_id: Int, date: time.Date) {
     == (old @cancellations).filter(it => it.course_id != course_id or it.date != date)
 
   @cancellations.retain(it => it.course_id != course_id or it.date != date)
+}
+
+pub fn Plan.without_cancellations(self) -> Plan {
+  claim result.cancellations.is_empty()
+  claim identical(result, Plan { ..self, cancellations: result.cancellations })
+
+  Plan { ..self, cancellations: [] }
 }
 
 // How many class meetings the holiday takes out of the term.

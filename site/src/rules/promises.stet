@@ -3,6 +3,7 @@ import time
 import ./bill { Bill }
 import ./booking { Booking, Meeting }
 import ./campus { Campus }
+import ./course { minute_of }
 import ./joining { arrange, is_walkable, is_well_joined, times_booked }
 import ./notice { Verdicts }
 import ./plan { Cancellation, Plan }
@@ -49,7 +50,11 @@ pub spec fn is_timetable(meetings: [Meeting], date: time.Date, plan: Plan, quote
       meetings.any(meeting => meeting.course_id == course.id) == course.meets_on(date, plan.term)
     })
     and every meeting in meetings {
-      any course in plan.courses { meeting == Meeting.of(course, quote) }
+      any course in plan.courses {
+        meeting.course_id == course.id
+          and meeting.start == minute_of(course.start)
+          and meeting == Meeting.of(course, quote)
+      }
     }
 }
 

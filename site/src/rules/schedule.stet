@@ -23,15 +23,15 @@ pub data BookedDay {
 }
 
 pub fn BookedDay.total(self) -> Money {
-  claim result.units == @bills.sum(bill => bill.total.units)
+  claim result.units == @cents()
 
   @bills.sum(bill => bill.total)
 }
 
+pub spec fn BookedDay.cents(self) -> Int { @bills.sum(bill => bill.total.units) }
+
 // Every bill of these days, counted once, in cents.
-pub spec fn total_billed(days: [BookedDay]) -> Int {
-  days.sum(day => day.bills.sum(bill => bill.total.units))
-}
+pub spec fn total_billed(days: [BookedDay]) -> Int { days.sum(day => day.cents()) }
 
 // The same for one part of each person's pay.
 pub spec fn total_of(days: [BookedDay], part: fn(Pay) -> Int) -> Int {
@@ -84,7 +84,7 @@ pub fn book_term(plan: Plan, quote: Quote) -> List<BookedDay> {
 
 pub fn book_date(plan: Plan, quote: Quote, date: time.Date) -> BookedDay {
   claim result.date == date and is_booked_rightly(result, plan, quote)
-  claim result.meetings == timetable(plan, quote, date)
+  claim timetable(plan, quote, date) returns _ and result.meetings == timetable(plan, quote, date)
 
   meetings = timetable(plan, quote, date)
   verdicts = judge_day(meetings, date, plan, quote)

@@ -7,6 +7,7 @@ import ../rules/estimate { Totals }
 import ../rules/notice { instant, minutes_of_notice }
 import ../rules/plan { Cancellation }
 import ../rules/schedule { BookedDay, book_date }
+import ../rules/what_if { as_planned }
 import ../state
 import ./cancel_form { CancelForm, VerdictBadge }
 import ./quote_terms { cancellation_terms }
@@ -36,7 +37,7 @@ pub view Cancellations() {
 view CanceledDay(date: time.Date) {
   live day = book_date(state.plan, state.quote, date)
   live late_fees = Totals.of([@day], state.quote).spent_on(:late_fees)
-  live saved = as_planned(@day).total() - @day.total()
+  live saved = as_planned(state.plan, state.quote, date).total() - @day.total()
 
   <article>
     <h3>{short_day(date)}</h3>
@@ -82,12 +83,6 @@ fn reinstate(cancellation: Cancellation, name: Str) {
     "Reinstated {name}.",
     plan => plan.reinstate(cancellation.course_id, cancellation.date),
   )
-}
-
-fn as_planned(day: BookedDay) -> BookedDay {
-  var plan = copy state.plan
-  for meeting in day.meetings { plan.reinstate(meeting.course_id, day.date) }
-  book_date(plan, state.quote, day.date)
 }
 
 fn notice_given(cancellation: Cancellation, day: BookedDay) -> Text {

@@ -1,0 +1,71 @@
+// What a date would cost without its cancellations, or with one more.
+import time
+import ./booking { Meeting }
+import ./course { minute_of }
+import ./plan { Cancellation, Plan }
+import ./promises { frees_one_of, is_booked_rightly, is_in_order_recorded, is_judged, is_timetable }
+import ./quote { Quote }
+import ./rebooking { is_cheapest_way }
+import ./schedule { BookedDay, book_date, timetable }
+import ./tariff { cancels_more }
+
+part what_if_lemmas
+
+// The date as it would be if none of its classes had been canceled.
+pub fn as_planned(plan: Plan, quote: Quote, date: time.Date) -> BookedDay {
+  claim result.date == date and result.verdicts.is_empty()
+  claim if book_date(plan, quote, date) returns day {
+    day.meetings == result.meetings and day.cents() <= result.cents()
+  }
+
+  untouched = plan.without_cancellations()
+  planned = book_date(untouched, quote, date)
+  proof same_timetable(plan, untouched, quote, date)
+  prove planned.verdicts.is_empty()
+  prove every day: BookedDay {
+    if is_booked_rightly(day, plan, quote)
+        and day.date == date
+        and day.meetings == planned.meetings {
+      day.cents() <= planned.cents()
+    }
+  } by {
+    costs_no_more(day, plan, planned, untouched, quote)
+  }
+
+  planned
+}
+
+// Canceling a meeting never raises its day's cost. Nor does correcting a record to one that's in
+// time.
+pub proof fn canceling_never_adds(cancellation: Cancellation, before: Plan, after: Plan) {
+  require after.has_recorded(cancellation, before)
+
+  spec quote = before.quote()
+  claim if book_date(before, quote, cancellation.date) returns was
+      and book_date(after, quote, cancellation.date) returns now {
+    if is_new_or_in_time(cancellation, was, now) { now.cents() <= was.cents() }
+  }
+
+  same_timetable(before, after, quote, cancellation.date)
+  prove every was: BookedDay {
+    every now: BookedDay {
+      if is_booked_rightly(was, before, quote)
+          and is_booked_rightly(now, after, quote)
+          and now.meetings == was.meetings
+          and now.date == was.date
+          and was.date == cancellation.date
+          and is_new_or_in_time(cancellation, was, now) {
+        now.cents() <= was.cents()
+      }
+    }
+  } by {
+    others_keep_their_verdicts(cancellation, was, before, now, after, quote)
+    order_is_kept(cancellation, was, before, now, after, quote)
+    costs_no_more(now, after, was, before, quote)
+  }
+}
+
+spec fn is_new_or_in_time(cancellation: Cancellation, was: BookedDay, now: BookedDay) -> Bool {
+  not was.verdicts.has(cancellation.course_id)
+    or now.verdicts.get(cancellation.course_id) == :in_time
+}

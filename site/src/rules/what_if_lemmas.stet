@@ -1,0 +1,184 @@
+// Why one more cancellation leaves a day's earlier ones as they were, in the same order.
+part of what_if
+
+proof fn same_timetable(plan: Plan, other: Plan, quote: Quote, date: time.Date) {
+  require identical(plan.term, other.term) and identical(plan.courses, other.courses)
+  claim if timetable(plan, quote, date) returns one
+      and timetable(other, quote, date) returns another {
+    one == another
+  }
+}
+
+spec fn freed(plan: Plan, day: BookedDay, quote: Quote) -> [Int] {
+  plan.cancellations
+    .filter(it => frees_one_of(it, day.meetings, day.date, quote))
+    .map(it => it.course_id)
+}
+
+spec fn begins_with(ids: [Int], first: [Int]) -> Bool {
+  first.size <= ids.size and ids[..first.size] == first
+}
+
+// The day has the plan's classes and cancellations, whatever its bills are.
+spec fn is_booked_for(day: BookedDay, plan: Plan, quote: Quote) -> Bool {
+  is_timetable(day.meetings, day.date, plan, quote)
+    and is_judged(day.verdicts, day.meetings, day.date, plan, quote)
+    and is_in_order_recorded(day.verdicts, day.meetings, day.date, plan, quote)
+}
+
+spec fn is_same_day(
+  now: BookedDay,
+  after: Plan,
+  was: BookedDay,
+  before: Plan,
+  quote: Quote,
+) -> Bool {
+  is_booked_for(now, after, quote)
+    and is_booked_for(was, before, quote)
+    and now.date == was.date
+    and now.meetings == was.meetings
+    and identical(after.campus, before.campus)
+}
+
+proof fn costs_no_more(now: BookedDay, after: Plan, was: BookedDay, before: Plan, quote: Quote) {
+  require is_same_day(now, after, was, before, quote)
+  require is_cheapest_way(was.cents(), was.meetings, was.verdicts, quote, before.campus)
+  require is_cheapest_way(now.cents(), now.meetings, now.verdicts, quote, after.campus)
+  require cancels_more(now.verdicts, was.verdicts)
+  require begins_with(freed(after, was, quote), freed(before, was, quote))
+  claim now.cents() <= was.cents()
+
+  prove freed(after, now, quote) == freed(after, was, quote)
+
+  rebooking.canceling_more_never_adds(
+    now.cents(),
+    now.verdicts,
+    was.cents(),
+    was.verdicts,
+    was.meetings,
+    quote,
+    before.campus,
+  )
+}
+
+proof fn others_keep_their_verdicts(
+  cancellation: Cancellation,
+  was: BookedDay,
+  before: Plan,
+  now: BookedDay,
+  after: Plan,
+  quote: Quote,
+) {
+  require is_same_day(now, after, was, before, quote) and after.has_recorded(cancellation, before)
+  claim every id, verdict in was.verdicts {
+    id == cancellation.course_id or now.verdicts.get(id) == verdict
+  }
+
+  prove every it in before.cancellations {
+    it.course_id == cancellation.course_id or after.cancellations.has(it)
+  }
+
+  prove is_judged(was.verdicts, was.meetings, was.date, before, quote)
+  prove is_judged(now.verdicts, was.meetings, was.date, after, quote)
+  prove every id, verdict in was.verdicts {
+    id == cancellation.course_id or now.verdicts.get(id) == verdict
+  } by {
+    if was.meetings.first_where(it => it.course_id == id) is some(meeting)
+        and before.cancellations.first_where(it => it.course_id == id and it.date == was.date)
+          is some(record) {
+      prove verdict == record.verdict_due(meeting.start, quote)
+      prove id == cancellation.course_id or after.cancellations.has(record)
+    }
+  }
+}
+
+proof fn order_is_kept(
+  cancellation: Cancellation,
+  was: BookedDay,
+  before: Plan,
+  now: BookedDay,
+  after: Plan,
+  quote: Quote,
+) {
+  require is_same_day(now, after, was, before, quote) and after.has_recorded(cancellation, before)
+  require quote == before.quote() and was.date == cancellation.date
+  require not was.verdicts.has(cancellation.course_id)
+    or now.verdicts.get(cancellation.course_id) == :in_time
+  claim begins_with(freed(after, was, quote), freed(before, was, quote))
+
+  (meetings, date, id) = (was.meetings, was.date, cancellation.course_id)
+  if before.cancellation(id, date) is some(earlier) and before.is_due_in_time(earlier) {
+    frees_if_in_time(earlier, meetings, before)
+    prove after.cancellations.has(cancellation)
+    prove is_judged(was.verdicts, meetings, date, before, quote)
+    prove is_judged(now.verdicts, meetings, date, after, quote)
+    if meetings.first_where(it => it.course_id == id) is some(meeting) {
+      prove was.verdicts.get(id) == earlier.verdict_due(meeting.start, quote)
+      prove now.verdicts.get(id) == cancellation.verdict_due(meeting.start, quote)
+    }
+
+    prove frees_one_of(earlier, meetings, date, quote)
+      == frees_one_of(cancellation, meetings, date, quote)
+    replacing_keeps_order(before.cancellations, earlier, cancellation, was, quote)
+  } else {
+    if before.cancellation(id, date) is some(earlier) {
+      frees_if_in_time(earlier, meetings, before)
+    }
+
+    adding_keeps_order(before.cancellations, cancellation, was, quote)
+  }
+}
+
+proof fn frees_if_in_time(cancellation: Cancellation, meetings: [Meeting], plan: Plan) {
+  require is_timetable(meetings, cancellation.date, plan, plan.quote())
+  claim frees_one_of(cancellation, meetings, cancellation.date, plan.quote())
+    == (plan.is_due_in_time(cancellation)
+      and meetings.any(it => it.course_id == cancellation.course_id))
+
+  prove every meeting in meetings {
+    plan.course(meeting.course_id) is some(course) and minute_of(course.start) == meeting.start
+  }
+}
+
+proof fn replacing_keeps_order(
+  records: [Cancellation],
+  earlier: Cancellation,
+  later: Cancellation,
+  day: BookedDay,
+  quote: Quote,
+) {
+  require earlier.course_id == later.course_id
+  require frees_one_of(earlier, day.meetings, day.date, quote)
+    == frees_one_of(later, day.meetings, day.date, quote)
+  claim records
+      .map(it => if it == earlier { later } else { it })
+      .filter(it => frees_one_of(it, day.meetings, day.date, quote))
+      .map(it => it.course_id)
+    == records.filter(it => frees_one_of(it, day.meetings, day.date, quote)).map(it => it.course_id)
+
+  if records.size > 0 {
+    replacing_keeps_order(records[..records.size - 1], earlier, later, day, quote)
+  }
+}
+
+proof fn adding_keeps_order(
+  records: [Cancellation],
+  added: Cancellation,
+  day: BookedDay,
+  quote: Quote,
+) {
+  require every it in records {
+    it.course_id != added.course_id
+      or it.date != added.date
+      or not frees_one_of(it, day.meetings, day.date, quote)
+  }
+
+  claim records
+      .filter(it => it.course_id != added.course_id or it.date != added.date)
+      .filter(it => frees_one_of(it, day.meetings, day.date, quote))
+    == records.filter(it => frees_one_of(it, day.meetings, day.date, quote))
+
+  if records.size > 0 {
+    adding_keeps_order(records[..records.size - 1], added, day, quote)
+  }
+}
