@@ -63,12 +63,21 @@ pub fn Plan.new(term: Term, quote: Quote) -> Plan {
 
 // The quote that the estimate uses. If the chosen one has been removed, that's the first.
 pub fn Plan.quote(self) -> Quote {
+  claim @quotes.has(result)
+  claim every quote in @quotes { quote.id != @quote_id or result == quote }
+
   @quotes.first_where(quote => quote.id == @quote_id) else @quotes[0]
 }
 
 pub fn Plan.course(self, id: Int) -> Course? { @courses.first_where(course => course.id == id) }
 
 pub fn Plan.save_course(edit self, course: Course) {
+  claim every it: Course {
+    @courses.has(it) == (it == course or (it.id != course.id and (old @courses).has(it)))
+  }
+
+  claim identical(self, Plan { ..old self, courses: @courses })
+
   match @courses.find_where(saved => saved.id == course.id) {
     some(position) => @courses[position] = course
     none => @courses.push(course)
@@ -76,11 +85,22 @@ pub fn Plan.save_course(edit self, course: Course) {
 }
 
 pub fn Plan.remove_course(edit self, id: Int) {
+  claim every it: Course { @courses.has(it) == (it.id != id and (old @courses).has(it)) }
+  claim every it: Cancellation {
+    @cancellations.has(it) == (it.course_id != id and (old @cancellations).has(it))
+  }
+
   @courses.retain(course => course.id != id)
   @cancellations.retain(cancellation => cancellation.course_id != id)
 }
 
 pub fn Plan.save_quote(edit self, quote: Quote) {
+  claim every it: Quote {
+    @quotes.has(it) == (it == quote or (it.id != quote.id and (old @quotes).has(it)))
+  }
+
+  claim identical(self, Plan { ..old self, quotes: @quotes })
+
   match @quotes.find_where(saved => saved.id == quote.id) {
     some(position) => @quotes[position] = quote
     none => @quotes.push(quote)

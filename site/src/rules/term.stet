@@ -43,6 +43,10 @@ pub fn Term.has_classes_on(self, date: time.Date) -> Bool {
 }
 
 pub fn Term.add_holiday(edit self, holiday: Holiday) {
+  claim every it: Holiday {
+    @holidays.has(it) == (it == holiday or (old @holidays).has(it))
+  }
+
   if not @holidays.has(holiday) { @holidays.push(holiday) }
   @holidays.sort_by(it => it.first)
 }

@@ -6,7 +6,7 @@ import ./course { Service }
 import ./money { Money }
 import ./pricing { billed_minutes }
 import ./quote { Quote }
-import ./schedule { BookedDay }
+import ./schedule { BookedDay, total_billed }
 
 pub data Week { key monday: time.Date, days: List<BookedDay> }
 
@@ -14,12 +14,21 @@ pub data Week { key monday: time.Date, days: List<BookedDay> }
 pub data Stretch { start: Int, end: Int }
 
 pub fn weeks(days: [BookedDay]) -> List<Week> {
+  claim result.sum(week => total_billed(week.days)) == total_billed(days)
+  claim every week in result {
+    every day in week.days { day.date.monday() == week.monday }
+  }
+
   var by_monday = Map<time.Date, List<BookedDay>>()
   for day in days { by_monday.get_or_insert(day.date.monday(), []).push(day) }
   by_monday.map((monday, in_week) => Week { monday, days: in_week })
 }
 
-pub fn Week.total(self) -> Money { @days.sum(day => day.total()) }
+pub fn Week.total(self) -> Money {
+  claim result.units == total_billed(@days)
+
+  @days.sum(day => day.total())
+}
 
 // The time that a person is booked to be paid for.
 pub fn paid_time(shift: Shift, service: Service, quote: Quote) -> Stretch {
