@@ -1,5 +1,6 @@
 import test_tabs { BrowserTab, css, open_blank_tab, role }
-import ../rules/helpers { canceled, small_plan }
+import ../rules/helpers { canceled, plain_quote, small_plan }
+import ../rules/quote { Quote, Rates }
 import ./opening { open_at, open_month, open_with, shown, term_total }
 
 with test_tabs
@@ -26,6 +27,26 @@ test "the form prices a cancellation on either side of the deadline" {
   expect term_total(tab) == "$1,260.00"
   tab.click("Reinstate Civics on Thu, Jan 28")
   expect term_total(tab) == "$1,540.00"
+}
+
+test "the preview is what gets saved, under the chosen quote and on top of earlier records" {
+  var plan = small_plan()
+  interpreting = Rates { hourly: 120, minimum: 60, travel_fee: 10 }
+  plan.save_quote(Quote { ..plain_quote(), id: 2, interpreting, late_percent: 50 })
+  plan.quote_id = 2
+  plan.cancel(canceled(2, "2027-01-25", "2027-01-25", "08:00"))
+  tab = open_at("Cancellations", plan)
+
+  // The two classes share two hours, and Botany's late cancellation frees one of them.
+  expect term_total(tab) == "$1,330.00"
+  expect shown(tab, ".price") == ["$60.00 in late fees $60.00 less than planned"]
+  begin(tab, "2027-01-25", "2027-01-04", "08:00")
+  expect tab.is_visible("The day now costs $190.00. With this, it will cost $60.00.")
+  tab.click(css("legend + div + div input"))
+  expect tab.is_visible("The day now costs $190.00. With this, it will cost $0.00.")
+  tab.click("Save cancellation")
+  expect term_total(tab) == "$1,140.00"
+  expect shown(tab, ".price") == ["$0.00 in late fees $250.00 less than planned"]
 }
 
 test "canceling a meeting twice corrects the first record" {

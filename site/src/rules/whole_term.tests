@@ -1,0 +1,173 @@
+// Generated terms, for the figures that no claim covers, and for the panics that no proof rules
+// out.
+import csv
+import time
+import ./course { Course, Weekday, Weekdays }
+import ./estimate { Estimate, Purpose }
+import ./helpers { canceled, day, monday_class, plain_quote }
+import ./ledger
+import ./money { Money }
+import ./plan { Cancellation, Plan }
+import ./quote { Quote }
+import ./reasons { why_apart }
+import ./spreadsheet { to_csv }
+import ./term { Day, Holiday, Term }
+
+type Upto3 = Int where 0 <= it <= 3
+type Upto7 = Int where 0 <= it <= 7
+type Upto23 = Int where 0 <= it <= 23
+
+// These use a few small numbers, so that classes are often neighbors and cancellations often hit.
+type ClassSketch {
+  slot: Upto7,
+  length: Upto3,
+  building: Upto3,
+  weekday: Upto3,
+  is_captioned: Bool,
+  alternates: Bool,
+}
+
+type CancelSketch { class: Upto3, meeting: Upto3, days_before: Upto3, hour: Upto23 }
+
+type TermSketch {
+  start: Upto23,
+  holiday: Upto23,
+  classes: [ClassSketch; 4],
+  cancels: [CancelSketch; 5],
+}
+
+fn after(date: time.Date, days: Int) -> Day { date.plus_days(days) else panic("that's too far") }
+
+fn clock(minute: Int) -> time.TimeOfDay { time.TimeOfDay.from_ms_since_midnight(minute * 60_000) }
+
+fn sketched_class(id: Int, sketch: ClassSketch) -> Course {
+  start = 9 * 60 + sketch.slot * 35
+  days: Weekdays = [:monday, Weekday.all[sketch.weekday * 2]]
+  Course {
+    id,
+    name: "Class {id}",
+    building: "Building {sketch.building}",
+    days,
+    start: clock(start),
+    end: clock(start + 25 + sketch.length * 20),
+    service: if sketch.is_captioned { :captioning } else { :interpreting },
+    rhythm: if sketch.alternates { :alternate_weeks } else { :weekly },
+  }
+}
+
+// Twenty-five days, which run over New Year.
+fn sketched_plan(sketch: TermSketch, quote: Quote) -> Plan {
+  first = after(day("2026-12-08"), sketch.start)
+  holiday = Holiday { name: "Holiday", first: after(first, sketch.holiday) }
+  var plan = Plan(Term { name: "Term", first, last: after(first, 24), holidays: [holiday] }, quote)
+  for id, class in sketch.classes { plan.save_course(sketched_class(id, class)) }
+  for cancel in sketch.cancels {
+    date = plan.courses[cancel.class].dates(plan.term).get(cancel.meeting) else continue
+    plan.cancel(Cancellation {
+      course_id: cancel.class,
+      date,
+      told_on: after(date, -2 * cancel.days_before),
+      told_at: clock(cancel.hour * 60),
+    })
+  }
+
+  plan
+}
+
+// Half of the runs get everyday terms, since generated ones seldom join classes.
+fn either(generated: Quote, is_plain: Bool) -> Quote {
+  if is_plain {
+    Quote { ..plain_quote(), late_percent: generated.late_percent }
+  } else {
+    generated
+  }
+}
+
+test "the summary counts the meetings that are paid for as held, and no purpose is negative" (
+  sketch: TermSketch,
+  generated: Quote,
+  is_plain: Bool,
+) {
+  plan = sketched_plan(sketch, either(generated, is_plain))
+  estimate = Estimate.of(plan, plan.quote())
+  var meetings = 0, minutes = 0
+  for course in plan.courses {
+    for date in course.dates(plan.term) {
+      booked = estimate.day(date) else panic("the term has that date")
+      if booked.verdicts.get(course.id) is some(:in_time | :late) { continue }
+      meetings += 1
+      minutes += (course.end.ms_since_midnight() - course.start.ms_since_midnight()) / 60_000
+    }
+  }
+
+  totals = estimate.totals
+  expect (totals.meetings, totals.class_minutes) == (meetings, minutes)
+  expect totals.bookings == ledger.lines(estimate.days(), plan).count(it => it.billed_minutes > 0)
+  expect totals.bookings + totals.shared_bookings <= meetings
+  expect (totals.shared_bookings == 0) == (totals.bookings == meetings)
+  expect estimate.months.sum(month => month.totals.bookings) == totals.bookings
+  expect Purpose.all.all(purpose => totals.spent_on(purpose) >= 0)
+  expect estimate.day(after(plan.term.first, -1)) is none
+  expect estimate.day(after(plan.term.last, 1)) is none
+}
+
+test "every meeting is named on one line of its date, and the CSV adds up to the term's total" (
+  sketch: TermSketch,
+  generated: Quote,
+  is_plain: Bool,
+) {
+  plan = sketched_plan(sketch, either(generated, is_plain))
+  estimate = Estimate.of(plan, plan.quote())
+  lines = ledger.lines(estimate.days(), plan)
+  for course in plan.courses {
+    named = lines.filter(line => line.title.contains(course.name))
+    expect named.map(line => line.date) == course.dates(plan.term)
+  }
+
+  // A table takes two lines with one id for a single row.
+  expect Set.of(lines.map(line => line.id)).size == lines.size
+
+  rows = csv.rows(to_csv(lines), ',')
+  amounts = rows[1..].map(cells => cells[8..].map(it => Money.read(it) else panic("not an amount")))
+  expect amounts.size == lines.size
+  expect amounts.all(row => row[..4].sum() == row[4])
+  expect amounts.sum(row => row[4]) == estimate.totals.cost
+}
+
+test "a day's bookings are said to stand as they were made only after a timely cancellation" (
+  sketch: TermSketch,
+  generated: Quote,
+  is_plain: Bool,
+) {
+  plan = sketched_plan(sketch, either(generated, is_plain))
+  for booked in Estimate.of(plan, plan.quote()).days() {
+    for position, bill in booked.bills {
+      for next in booked.bills[position + 1..] {
+        if next.booking.service != bill.booking.service { continue }
+        reason = why_apart(bill.booking, next.booking, plan.quote(), plan.campus)
+        expect reason != :already_made or booked.verdicts.values().has(:in_time)
+      }
+    }
+  }
+}
+
+test "a term of a whole year keeps its two Februaries apart, and has its leap day" {
+  term = Term { name: "Year", first: day("2027-02-28"), last: day("2028-02-29") }
+  var plan = Plan(term, plain_quote())
+  plan.save_course(Course { ..monday_class(1, "09:00", "09:50"), days: [:sunday, :tuesday] })
+  estimate = Estimate.of(plan, plain_quote())
+
+  // February 2027 has just a Sunday, and February 2028 has four Sundays and five Tuesdays.
+  expect estimate.months.size == 13
+  expect estimate.months[0].totals.cost == 140 and estimate.months[12].totals.cost == 1260
+  expect estimate.totals.cost == 14_840
+}
+
+test "the earliest and latest dates that can be entered are priced" {
+  (date, told_on, cost) = each(("2000-01-01", "2099-12-31", 140), ("2099-12-31", "2000-01-01", 0))
+  var plan = Plan(Term { name: "Day", first: day(date), last: day(date) }, plain_quote())
+  plan.save_course(Course { ..monday_class(1, "23:00", "23:59"), days: [:thursday, :saturday] })
+  expect Estimate.of(plan, plain_quote()).totals.cost == 140
+  plan.cancel(canceled(1, date, told_on, "00:00"))
+  expect Estimate.of(plan, plain_quote()).totals.cost.units == cost * 100
+}
