@@ -173,14 +173,11 @@ proof fn opens_within_a_week(course: Course, term: Term, opening: time.Date) {
   day = course.days.first_where(it => Int(it) >= start) else course.days[0]
   wait = if Int(day) >= start { Int(day) - start } else { Int(day) - start + 7 }
   next = time.Date.from_day_number(from.day_number() + wait)
-  time.date_round_trip_from_day(from.day_number() + wait)
   falls_in_its_week(from)
-  falls_in_its_week(next)
-  falls_in_its_week(opening)
   time.epoch_day_is_monotonic(next, from)
-  time.epoch_day_is_monotonic(next, opening)
   time.epoch_day_is_monotonic(opening, from)
+
+  // `next` is one of the class's weekdays, so the class has opened by then.
   prove weekday_of(next) == day
-  prove from <= next
   prove not next < opening
 }

@@ -135,7 +135,6 @@ fn Totals.add_bill(edit self, bill: Bill, verdicts: Verdicts, quote: Quote) {
   if held.meetings.size >= 2 { @shared_bookings += 1 }
   @saved_by_joining += saved_by_joining(bill, verdicts, quote)
   for position, pay in bill.people {
-    invariant @cost.units == old @cost.units + bill.total.units
     invariant @has_added(bill.people[..position], old self)
 
     @add_pay(

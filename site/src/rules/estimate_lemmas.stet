@@ -1,5 +1,4 @@
 // Why sorting a term's days into months neither loses a day nor repeats one.
-import time
 import ./estimate { Month }
 import ./schedule { BookedDay, total_billed }
 import ./term { Term }
@@ -25,28 +24,12 @@ pub proof fn months_share_out(days: [BookedDay], months: [Month], term: Term) {
   claim identical(months.flat_map(month => month.days), days)
   claim months.sum(month => total_billed(month.days)) == total_billed(days)
 
-  prove every i in 0..days.size { days[i].date == term.dates()[i] }
-  prove every later in 0..days.size {
-    every earlier in 0..later { month_of(days[earlier], term) <= month_of(days[later], term) }
-  } by {
-    time.epoch_day_is_monotonic(days[earlier].date, days[later].date)
-  }
-
   prove every day in days { term.first <= day.date <= term.last }
+
+  // So every day is in one of the months.
   prove every day in days { 0 <= month_of(day, term) < months.size }
-  prove every i in 0..months.size {
-    identical(months[i].days, days.filter(day => month_of(day, term) == i))
-  } by {
-    prove months[i].month == term.months()[i]
-    filter_same(
-      days,
-      day => day.date.year_month() == months[i].month,
-      day => month_of(day, term) == i,
-    )
-  }
 
   first_months(days, months, term)
-  filter_all(days, day => month_of(day, term) < months.size)
 }
 
 // The first months have just the days that come before the next.
@@ -74,11 +57,5 @@ proof fn next_month_follows(days: [BookedDay], month: Int, next: Int, term: Term
     days.filter(day => month_of(day, term) < next),
   )
 
-  if days.size > 0 {
-    earlier = days[..days.size - 1]
-    next_month_follows(earlier, month, next, term)
-    if month_of(days[days.size - 1], term) < month {
-      filter_none(earlier, day => month_of(day, term) == month)
-    }
-  }
+  if days.size > 0 { next_month_follows(days[..days.size - 1], month, next, term) }
 }

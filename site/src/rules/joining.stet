@@ -117,13 +117,26 @@ pub fn arrange(meetings: [Meeting], quote: Quote, campus: Campus) -> List<Bookin
 
     // A booking can't follow itself, so no class is lost here.
     prove first != second
-    prove is_thrifty(joined(bookings[first], bookings[second]), quote)
+    proof joining_stays_thrifty(bookings[first], bookings[second], quote)
     bookings[first] = joined(bookings[first], bookings[second])
     _ = bookings.remove(second)
   }
 
   proof savings_add_up(bookings, meetings, quote)
   bookings
+}
+
+proof fn joining_stays_thrifty(first: Booking, second: Booking, quote: Quote) {
+  require is_thrifty(first, quote) and is_thrifty(second, quote)
+  claim every both: Booking {
+    if both.meetings == first.meetings + second.meetings
+        and full_price(both, quote) < full_price(first, quote) + full_price(second, quote) {
+      is_thrifty(both, quote)
+    }
+  }
+
+  prove full_price(first, quote) <= full_price_apart(first.meetings, quote)
+  prove full_price(second, quote) <= full_price_apart(second.meetings, quote)
 }
 
 proof fn savings_add_up(bookings: [Booking], meetings: [Meeting], quote: Quote) {

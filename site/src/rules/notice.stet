@@ -30,7 +30,6 @@ pub fn instant(date: time.Date, minute: Minute) -> Instant {
 pub fn date_and_minute(at: Instant) -> (time.Date, Minute) {
   claim instant(result.0, result.1) == at
 
-  proof time.date_round_trip_from_day(at.floor_div(day) - days_after_monday)
   (time.Date.from_day_number(at.floor_div(day) - days_after_monday), at.floor_mod(day))
 }
 

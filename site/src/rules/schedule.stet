@@ -101,7 +101,19 @@ pub fn timetable(plan: Plan, quote: Quote, date: time.Date) -> List<Meeting> {
   claim is_timetable(result, date, plan, quote)
 
   held = plan.courses.filter(course => course.meets_on(date, plan.term))
-  held.map(course => Meeting.of(course, quote)).sorted_by(meeting => meeting.start)
+  meetings = held.map(course => Meeting.of(course, quote))
+
+  // No two classes have one id, so no two of their meetings do.
+  prove every i in 0..held.size {
+    every j in 0..i { held[i].id != held[j].id }
+  }
+
+  prove every i in 0..meetings.size {
+    every j in 0..i { meetings[i].course_id != meetings[j].course_id }
+  }
+
+  prove has_no_repeats(meetings)
+  meetings.sorted_by(meeting => meeting.start)
 }
 
 fn judge_day(meetings: [Meeting], date: time.Date, plan: Plan, quote: Quote) -> Verdicts {

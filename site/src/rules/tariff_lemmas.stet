@@ -41,13 +41,9 @@ pub proof fn canceling_more_never_adds(
 
   rates = quote.rates(booking.service)
   owes_less_after(booking.meetings, after, before, rates, quote)
-  owes_less_after(
-    booking.meetings.filter(meeting => meeting.people == 2),
-    after,
-    before,
-    rates,
-    quote,
-  )
+
+  // The same goes for the second person.
+  owes_less_after(booking.meetings.filter(it => it.people == 2), after, before, rates, quote)
 }
 
 proof fn owes_less_after(
@@ -65,8 +61,6 @@ proof fn owes_less_after(
   fewer_are_left(classes, after, before)
   costs_no_more(part, whole, rates, quote.step)
   costs_no_more(not_late(part, after), not_late(whole, before), rates, quote.step)
-  costs_no_more(not_late(part, after), part, rates, quote.step)
-  costs_no_more(not_late(whole, before), whole, rates, quote.step)
 }
 
 proof fn fewer_are_left(classes: [Meeting], after: Verdicts, before: Verdicts) {

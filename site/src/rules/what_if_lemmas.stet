@@ -48,8 +48,6 @@ proof fn costs_no_more(now: BookedDay, after: Plan, was: BookedDay, before: Plan
   require begins_with(freed(after, was, quote), freed(before, was, quote))
   claim now.cents() <= was.cents()
 
-  prove freed(after, now, quote) == freed(after, was, quote)
-
   rebooking.canceling_more_never_adds(
     now.cents(),
     now.verdicts,
@@ -114,9 +112,9 @@ proof fn order_is_kept(
     prove is_judged(now.verdicts, meetings, date, after, quote)
     if meetings.first_where(it => it.course_id == id) is some(meeting) {
       prove was.verdicts.get(id) == earlier.verdict_due(meeting.start, quote)
-      prove now.verdicts.get(id) == cancellation.verdict_due(meeting.start, quote)
     }
 
+    // The old record and the new one are both in time, so the class keeps its place.
     prove frees_one_of(earlier, meetings, date, quote)
       == frees_one_of(cancellation, meetings, date, quote)
     replacing_keeps_order(before.cancellations, earlier, cancellation, was, quote)
@@ -134,10 +132,6 @@ proof fn frees_if_in_time(cancellation: Cancellation, meetings: [Meeting], plan:
   claim frees_one_of(cancellation, meetings, cancellation.date, plan.quote())
     == (plan.is_due_in_time(cancellation)
       and meetings.any(it => it.course_id == cancellation.course_id))
-
-  prove every meeting in meetings {
-    plan.course(meeting.course_id) is some(course) and minute_of(course.start) == meeting.start
-  }
 }
 
 proof fn replacing_keeps_order(
