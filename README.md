@@ -25,37 +25,46 @@ These are the page's own choices, so check them against your agency's contract.
 - Exactly enough notice is enough. Notice is counted on the campus's clocks, so a clock change is ignored. Weekends can be left out of it, but campus holidays count.
 - A late cancellation is charged the quote's percentage of the time and preparation that it frees, and no travel. Word that comes after a class has begun is a no-show, which is billed in full.
 - After each cancellation in time, the day is booked afresh. That can cost more, as when the class linked two others. So the cheapest of the ways that the day has been booked is the one that stands, without the canceled classes, even if that leaves a longer break than the agency usually allows.
+- Cancellations in time count in the order that they were recorded, which can change the price of a day that has several. Correcting one keeps its place.
+- Every other week counts from the first of a class's weekdays within its dates, even if that's a holiday. Weeks begin on Monday.
 - Amounts are in dollars, and each charge is rounded to the cent. There are no evening or weekend rates. A term is at most a year, and a class can't run past midnight.
 
 ## The rules that it keeps
 
-These are proved of every day in the term, for any classes and any quote:
+These are proved of every day, for any classes and any quote. A date gets the same bills in the term's estimate as it does alone, which is how the cancellation form and the Cancellations tab price it.
 
 - **Every class meeting is booked just the people that it needs.** That's two if it's longer than the agency's limit or is marked as needing two, and otherwise one.
-- **Classes share a booking only if there's time to walk** between every two of them.
+- **Classes share a booking only if there's time to walk** between every two of them. Within a building that's the time for changing rooms. Between two it's the timed walk, in either direction, or else the usual one.
 - **The minimum applies once to a booking,** for each person in it, however many classes it has. So does travel.
-- **A cancellation with enough notice costs nothing.** The class is in no booking.
-- No class meets on a holiday or outside its dates, and a weekly class misses no other day.
+- **A cancellation with enough notice costs nothing.** The class is in no booking. Its notice is the minutes from when the agency was told until the class begins, less the weekend's if the quote says so.
+- No class meets on a holiday or outside its dates. A weekly class misses no other day, and an every-other-week class misses just the weeks in between.
+- If the agency forbids joining, no classes share a booking. Otherwise each booking kept to its longest break when it was made, and only classes that were canceled in time have left it since.
+- Until a class is canceled in time, a day's classes share a booking only if that's cheaper than a booking for each. No two bookings are left apart if one could follow on from the other for less.
+- A day never costs more than if its classes had all gone ahead, or if those that were canceled in time had never been on the timetable, or if each of the rest had a booking to itself.
+- Under the quote that's in use, canceling a meeting never raises its day's cost. Nor does correcting a record to one that's in time.
 
-These are proved of the functions that book one day. That the term passes their answers on unchanged is only tested.
+These are proved of the sums that you sign for, and check invoices against:
 
-- Before any cancellation, classes share a booking only if the agency allows it and it's cheaper than a booking for each. No two bookings are left apart if one could follow on from the other for less.
-- A day with cancellations, late or not, never costs more than if its classes had all gone ahead.
-- Nor does it cost more than if those that were canceled in time had never been on the timetable.
+- **Each bill is counted once, in its own month.** A month's cost is that of its bills. The months add up to the term's total, and so do the weeks and the purposes.
+- **Each bill has one line,** with its date and its amount, and no other line asks for money. A line's amounts add up to its total, a month's lines to the month's cost, and all the lines to the term's.
+- The lines and the summary have the same hours billed, preparation, travel and late fees.
 
-The proofs cover calls that return, and don't rule out a panic. [promises.stet](site/src/rules/promises.stet) states what holds of every day, and [tariff.stet](site/src/rules/tariff.stet) has the prices as formulas.
+The proofs stop at the values that the rules return, and don't rule out a panic. They rely on Stet's calendar for weekdays and for counting days. [promises.stet](site/src/rules/promises.stet) states what holds of every day, and [tariff.stet](site/src/rules/tariff.stet) has the prices as formulas, which only tests compare with prices worked out by hand.
 
 These are only tested:
 
-- Looking up the walk between two buildings, finding a date's weekday, and counting alternate weeks.
-- Finding a meeting's cancellation, and turning dates and times into minutes. Judging the notice from those is proved.
+- Which spellings of a building's name count as the same building.
 - That a day gets the cheapest grouping of all, which is compared with trying every grouping of six classes. With more than six of one service in a day, the search may miss the very cheapest, though the rules above still hold.
-- That each further cancellation in time never raises the total.
-- Adding the bills up by month and by purpose, the cancellation form's preview, the CSV, saving and undo, and all that the page shows.
+- How a bill's total is divided among its columns and purposes, and the hours that it shows.
+- The summary's counts of meetings and bookings, its class hours, and what joining saves.
+- The names and times on the lines, the lines for holidays and canceled classes, and the reasons why classes weren't joined.
+- That the views give the rules the right plan and quote, and show what they return. That includes the cancellation form's preview, the comparison with an invoice, the CSV's text, saving and undo.
+
+These are checked as the page runs: a form, a saved copy or the browser's storage is refused if it has a value that's out of range, or a class that doesn't end after it starts. A saved plan is also refused if two classes or quotes have one id, or if a meeting is canceled twice.
 
 ## The code
 
-- site/src/rules/ has the rules, with no vars or views. Start at schedule.stet.
+- site/src/rules/ has the rules, with no vars or views. Start at schedule.stet. The files whose names end in _lemmas hold only proofs.
 - site/src/state.stet keeps the plan and its undo history, and site/src/views/ draws it.
 - `stet prove --thorough` and `stet test --thorough --scripts` check it.
 
