@@ -64,3 +64,18 @@ test "a second cancellation doesn't undo the saving that the first one brought" 
 
   expect totals(classes, [(each(1, 4), :in_time), (3, :in_time)], quote: quote) == [140]
 }
+
+test "one class that's canceled in time isn't paid for because another one was" {
+  var quote = Quote { ..plain_quote(), longest_wait: 15 }
+  quote.captioning.travel_fee = 20
+  afternoon = [
+    meeting(4, "13:00", "14:00"), meeting(5, "14:00", "15:00"), meeting(6, "15:00", "16:00"),
+  ]
+  classes = morning() + afternoon.map(it => Meeting { ..it, service: :captioning })
+
+  // The interpreter's booking is best left standing, and the captioner's is best split in two.
+  expect totals(classes, [(2, :in_time)], quote: quote) == [200, 380]
+  expect totals(classes, [(5, :in_time)], quote: quote) == [200, 140, 140]
+  expect totals(classes, [(5, :in_time), (2, :in_time)], quote: quote) == [200, 140, 140]
+  expect totals(classes, [(2, :in_time), (5, :in_time)], quote: quote) == [200, 140, 140]
+}
