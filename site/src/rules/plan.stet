@@ -155,6 +155,12 @@ pub spec fn Plan.has_recorded(self, cancellation: Cancellation, before: Plan) ->
   @cancellations == records and identical(self, Plan { ..before, cancellations: @cancellations })
 }
 
+// The two plans have the same cancellations, which may have been recorded in another order.
+pub spec fn Plan.differs_only_in_order(self, other: Plan) -> Bool {
+  identical(self, Plan { ..other, cancellations: @cancellations })
+    and every it: Cancellation { @cancellations.has(it) == other.cancellations.has(it) }
+}
+
 pub spec fn Plan.is_due_in_time(self, cancellation: Cancellation) -> Bool {
   @course(cancellation.course_id) is some(course)
     and cancellation.verdict_due(minute_of(course.start), @quote()) == :in_time

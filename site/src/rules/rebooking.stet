@@ -106,6 +106,26 @@ pub proof fn canceling_more_never_adds(
   }
 }
 
+// A timely cancellation costs nothing, whatever else is canceled that day. `total` is what the day
+// costs, and `total_without` is what it would if the classes in `gone` had never been planned.
+pub proof fn timely_cancellations_are_free(
+  total: Int,
+  verdicts: Verdicts,
+  total_without: Int,
+  others: Verdicts,
+  gone: [Int],
+  meetings: [Meeting],
+  quote: Quote,
+  campus: Campus,
+) {
+  require timely_ids(verdicts).size <= 5
+  require every id in gone { verdicts.get(id) == :in_time }
+  require cancels_more(verdicts, others)
+  require is_cheapest_way(total, meetings, verdicts, quote, campus)
+  require is_cheapest_way(total_without, without(gone, meetings), others, quote, campus)
+  claim total <= total_without
+}
+
 // A class that's canceled late stays in its booking, since there was no time to change that. After
 // each one that's canceled in time, the day is booked afresh. But that can cost more, as when the
 // class linked two others. So the cheapest of the ways that the day has been booked is the one that

@@ -1,5 +1,6 @@
 import ./helpers { meeting, plain_quote }
 import ./notice { Verdict }
+import ./quote { Percent }
 
 fn totals(
   meetings: [Meeting],
@@ -78,4 +79,42 @@ test "one class that's canceled in time isn't paid for because another one was" 
   expect totals(classes, [(5, :in_time)], quote: quote) == [200, 140, 140]
   expect totals(classes, [(5, :in_time), (2, :in_time)], quote: quote) == [200, 140, 140]
   expect totals(classes, [(2, :in_time), (5, :in_time)], quote: quote) == [200, 140, 140]
+}
+
+type Upto2 = Int where 0 <= it <= 2
+
+// A student's classes run back to back, with a break after any that's short.
+type Sketch { is_short: Bool, verdict: Verdict? }
+
+test "each timely cancellation costs nothing, in whatever order they were recorded" (
+  students: [[Sketch; 3]; 2],
+  second_starts: Upto2,
+  is_captioned: Bool,
+  late_percent: Percent,
+) {
+  var quote = Quote { ..plain_quote(), longest_wait: 30, late_percent }
+  quote.captioning.travel_fee = 20
+  var classes = List<Meeting>(), canceled = List<(Int, Verdict)>()
+  for student, sketches in students {
+    for hour, sketch in sketches {
+      (id, start) = (classes.size, (9 + hour + student * second_starts * 2) * 60)
+      classes.push(Meeting {
+        ..meeting(id, "09:00", "10:00"),
+        start,
+        end: start + if sketch.is_short { 30 } else { 60 },
+        service: if student == 1 and is_captioned { :captioning } else { :interpreting },
+      })
+
+      if sketch.verdict is some(verdict) { canceled.push((id, verdict)) }
+    }
+  }
+
+  total = totals(classes, canceled, quote: quote).sum()
+  expect totals(classes, canceled.reversed(), quote: quote).sum() == total
+  for (id, verdict) in canceled {
+    if verdict != :in_time { continue }
+    others = canceled.filter(it => it.0 != id)
+    expect total <= totals(classes, others, quote: quote).sum()
+    expect total <= totals(classes.filter(it => it.course_id != id), others, quote: quote).sum()
+  }
 }

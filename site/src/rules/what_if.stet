@@ -5,7 +5,7 @@ import ./course { minute_of }
 import ./plan { Cancellation, Plan }
 import ./promises { frees_one_of, is_booked_rightly, is_in_order_recorded, is_judged, is_timetable }
 import ./quote { Quote }
-import ./rebooking { is_cheapest_way }
+import ./rebooking { is_cheapest_way, timely_ids }
 import ./schedule { BookedDay, book_date, timetable }
 import ./tariff { cancels_more }
 
@@ -62,6 +62,15 @@ pub proof fn canceling_never_adds(cancellation: Cancellation, before: Plan, afte
     others_keep_their_verdicts(cancellation, was, before, now, after, quote)
     order_is_kept(cancellation, was, before, now, after, quote)
     costs_no_more(now, after, was, before, quote)
+  }
+}
+
+// The same cancellations cost the same, in whatever order they were recorded.
+pub proof fn order_never_matters(plan: Plan, other: Plan, quote: Quote, date: time.Date) {
+  require other.differs_only_in_order(plan)
+  claim if book_date(plan, quote, date) returns one
+      and book_date(other, quote, date) returns another {
+    if timely_ids(one.verdicts).size <= 5 { one.cents() == another.cents() }
   }
 }
 
