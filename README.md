@@ -24,8 +24,8 @@ These are the page's own choices, so check them against your agency's contract.
 - Different students' classes may share a booking. Interpreting and captioning never do. Enter a class that two students attend just once.
 - Exactly enough notice is enough. Notice is counted on the campus's clocks, so a clock change is ignored. Weekends can be left out of it, but campus holidays count.
 - A late cancellation is charged the quote's percentage of the time and preparation that it frees, and no travel. Word that comes after a class has begun is a no-show, which is billed in full.
-- After each cancellation in time, the day is booked afresh. That can cost more, as when the class linked two others. So the cheapest of the ways that the day has been booked is the one that stands, without the canceled classes, even if that leaves a longer break than the agency usually allows.
-- Cancellations in time count in the order that they were recorded, which can change the price of a day that has several. Correcting one keeps its place.
+- After a cancellation in time, the day can be booked afresh. That can cost more, as when the class linked two others. So the day is booked both with and without each such class, the canceled classes are taken out, and the cheapest way stands. That may leave a longer break than the agency usually allows.
+- The first five of a day's timely cancellations are tried in every combination. Any more count in the order that they were recorded, which can then change the price. Correcting one keeps its place.
 - Every other week counts from the first of a class's weekdays within its dates, even if that's a holiday. Weeks begin on Monday.
 - Amounts are in dollars, and each charge is rounded to the cent. There are no evening or weekend rates. A term is at most a year, and a class can't run past midnight.
 
@@ -38,9 +38,10 @@ These are proved of every day, for any classes and any quote. A date gets the sa
 - **The minimum applies once to a booking,** for each person in it, however many classes it has. So does travel.
 - **A cancellation with enough notice costs nothing.** The class is in no booking. Its notice is the minutes from when the agency was told until the class begins, less the weekend's if the quote says so.
 - No class meets on a holiday or outside its dates. A weekly class misses no other day, and an every-other-week class misses just the weeks in between.
-- If the agency forbids joining, no classes share a booking. Otherwise each booking kept to its longest break when it was made, and only classes that were canceled in time have left it since.
+- If the agency forbids joining, no classes share a booking. Otherwise each booking keeps to the agency's longest break, or would if some of the day's classes that were canceled in time were back in it.
 - Until a class is canceled in time, a day's classes share a booking only if that's cheaper than a booking for each. No two bookings are left apart if one could follow on from the other for less.
 - A day never costs more than if its classes had all gone ahead, or if those that were canceled in time had never been on the timetable, or if each of the rest had a booking to itself.
+- On a day with at most five timely cancellations, each is free whatever else is canceled: the day costs no more than if any of those classes had never been on the timetable. Its cost is the same in whatever order they were recorded.
 - Under the quote that's in use, canceling a meeting never raises its day's cost. Nor does correcting a record to one that's in time.
 
 These are proved of the sums that you sign for, and check invoices against:

@@ -158,7 +158,7 @@ pub spec fn Plan.has_recorded(self, cancellation: Cancellation, before: Plan) ->
 // The two plans have the same cancellations, which may have been recorded in another order.
 pub spec fn Plan.differs_only_in_order(self, other: Plan) -> Bool {
   identical(self, Plan { ..other, cancellations: @cancellations })
-    and every it: Cancellation { @cancellations.has(it) == other.cancellations.has(it) }
+    and is_permutation(@cancellations, other.cancellations)
 }
 
 pub spec fn Plan.is_due_in_time(self, cancellation: Cancellation) -> Bool {

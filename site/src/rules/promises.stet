@@ -133,8 +133,8 @@ pub spec fn keeps_rules(
   }
 }
 
-// No classes are joined if the agency forbids it, and each booking was allowed when it was made.
-// Until a class is canceled in time, they're joined just when that's allowed and cheaper.
+// No classes are joined if the agency forbids it, and each booking was allowed before classes left
+// it. Until a class is canceled in time, they're joined just when that's allowed and cheaper.
 pub spec fn joins_by_the_terms(
   bills: [Bill],
   meetings: [Meeting],
@@ -153,7 +153,7 @@ pub spec fn joins_by_the_terms(
     }
 }
 
-// A day is billed the cheapest way that it has been booked. It costs no more than if all its
+// A day is billed the cheapest way that it may be booked. It costs no more than if all its
 // classes went ahead, or if those that were canceled in time had never been planned, or if each of
 // the rest had a booking to itself.
 pub spec fn never_overpays(

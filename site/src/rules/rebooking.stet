@@ -9,6 +9,10 @@ import ./quote { Quote }
 import ./tariff { full_price, full_price_apart, owed, owed_for_rest, cancels_more }
 import ./tariff_lemmas
 
+// How many of a day's timely cancellations are tried in every combination. Each one doubles the
+// work, and five is a full day for one student.
+const most_combined = 5
+
 pub fn is_needed(meeting: Meeting, verdicts: Verdicts) -> Bool {
   verdicts.get(meeting.course_id) != :in_time
 }
@@ -17,8 +21,8 @@ pub spec fn total_owed(bookings: [Booking], verdicts: Verdicts, quote: Quote) ->
   bookings.sum(booking => owed(booking, verdicts, quote))
 }
 
-// The agency's terms allowed this booking when it was made. Only classes that were canceled in time
-// have left it since, and some are left.
+// The agency's terms allow this booking, or would with some classes that were canceled in time back
+// in it. It isn't empty.
 pub spec fn was_allowed(
   booking: Booking,
   meetings: [Meeting],
@@ -57,7 +61,14 @@ spec fn owed_if_kept(
   arrange(without(ids, meetings), quote, campus).sum(made => owed_for_rest(made, verdicts, quote))
 }
 
-// Of the ways that the day has been booked, the cheapest costs `total`.
+// A day may be booked without any of the first five classes that were canceled in time. After
+// those, it's booked without all that had been canceled by then.
+spec fn may_leave_out(left_out: [Int], ids: [Int]) -> Bool {
+  left_out.all(id => ids[..min(ids.size, 5)].has(id))
+    or (left_out.size <= ids.size and left_out == ids[..left_out.size])
+}
+
+// Of the ways that the day may be booked, the cheapest costs `total`.
 pub spec fn is_cheapest_way(
   total: Int,
   meetings: [Meeting],
@@ -67,11 +78,14 @@ pub spec fn is_cheapest_way(
 ) -> Bool {
   opaque
   ids = timely_ids(verdicts)
-  (any count in 0..=ids.size {
-    total == owed_if_kept(ids[..count], meetings, verdicts, quote, campus)
+  (any left_out: List<Int> {
+    may_leave_out(left_out, ids)
+      and total == owed_if_kept(left_out, meetings, verdicts, quote, campus)
   })
-    and every count in 0..=ids.size {
-      total <= owed_if_kept(ids[..count], meetings, verdicts, quote, campus)
+    and every left_out: List<Int> {
+      if may_leave_out(left_out, ids) {
+        total <= owed_if_kept(left_out, meetings, verdicts, quote, campus)
+      }
     }
 }
 
@@ -98,11 +112,13 @@ pub proof fn canceling_more_never_adds(
     tariff_lemmas.canceling_more_never_adds(made, after, before, quote)
   }
 
-  prove every count in 0..=timely_ids(before).size {
-    total_after <= owed_if_kept(timely_ids(before)[..count], meetings, before, quote, campus)
+  prove every left_out: List<Int> {
+    if may_leave_out(left_out, timely_ids(before)) {
+      total_after <= owed_if_kept(left_out, meetings, before, quote, campus)
+    }
   } by {
-    prove timely_ids(after)[..count] == timely_ids(before)[..count]
-    prove total_after <= owed_if_kept(timely_ids(after)[..count], meetings, after, quote, campus)
+    prove may_leave_out(left_out, timely_ids(after))
+    prove total_after <= owed_if_kept(left_out, meetings, after, quote, campus)
   }
 }
 
@@ -124,12 +140,67 @@ pub proof fn timely_cancellations_are_free(
   require is_cheapest_way(total, meetings, verdicts, quote, campus)
   require is_cheapest_way(total_without, without(gone, meetings), others, quote, campus)
   claim total <= total_without
+
+  prove every made: Booking {
+    owed_for_rest(made, verdicts, quote) <= owed_for_rest(made, others, quote)
+  } by {
+    tariff_lemmas.canceling_more_never_adds(made, verdicts, others, quote)
+  }
+
+  // Each way to book the day without those classes is also a way to book it with them canceled.
+  prove every left_out: List<Int> {
+    if may_leave_out(left_out, timely_ids(others)) {
+      total <= owed_if_kept(left_out, without(gone, meetings), others, quote, campus)
+    }
+  } by {
+    both = timely_ids(verdicts).filter(id => gone.has(id) or left_out.has(id))
+    prove every id in left_out { timely_ids(others).has(id) }
+    prove every id: Int { both.has(id) == (gone.has(id) or left_out.has(id)) }
+    leaving_out_twice(gone, left_out, both, meetings)
+    prove may_leave_out(both, timely_ids(verdicts))
+    prove total <= owed_if_kept(both, meetings, verdicts, quote, campus)
+  }
 }
 
-// A class that's canceled late stays in its booking, since there was no time to change that. After
-// each one that's canceled in time, the day is booked afresh. But that can cost more, as when the
-// class linked two others. So the cheapest of the ways that the day has been booked is the one that
-// stands, without the classes that have left it. At a tie, that's the latest.
+pub proof fn reordering_changes_nothing(
+  total: Int,
+  verdicts: Verdicts,
+  other_total: Int,
+  reordered: Verdicts,
+  meetings: [Meeting],
+  quote: Quote,
+  campus: Campus,
+) {
+  require timely_ids(verdicts).size <= 5 and timely_ids(reordered).size <= 5
+  require every id: Int { verdicts.get(id) == reordered.get(id) }
+  require is_cheapest_way(total, meetings, verdicts, quote, campus)
+  require is_cheapest_way(other_total, meetings, reordered, quote, campus)
+  claim total == other_total
+
+  gone = timely_ids(verdicts)[..0]
+  filter_all(meetings, meeting => not gone.has(meeting.course_id))
+  prove identical(without(gone, meetings), meetings)
+  timely_cancellations_are_free(
+    total, verdicts, other_total, reordered, gone, meetings, quote, campus,
+  )
+  timely_cancellations_are_free(
+    other_total, reordered, total, verdicts, gone, meetings, quote, campus,
+  )
+}
+
+proof fn leaving_out_twice(first: [Int], second: [Int], both: [Int], meetings: [Meeting]) {
+  require every id: Int { both.has(id) == (first.has(id) or second.has(id)) }
+  claim identical(without(second, without(first, meetings)), without(both, meetings))
+
+  if meetings.size > 0 {
+    leaving_out_twice(first, second, both, meetings[..meetings.size - 1])
+  }
+}
+
+// A class that's canceled late stays in its booking, since there was no time to change that. One
+// that's canceled in time lets the day be booked afresh. But that can cost more, as when the class
+// linked two others, and it can suit one canceled class and not another. So each choice of them is
+// tried, and the cheapest way stands. At a tie, the day is booked without them all.
 pub fn book_day(
   meetings: [Meeting],
   verdicts: Verdicts,
@@ -166,42 +237,91 @@ pub fn book_day(
     <= full_price_apart(still_needed(meetings, verdicts), quote)
 
   ids = timely_ids(verdicts)
-  proof filter_all(meetings, meeting => not ids[..0].has(meeting.course_id))
+  choices = choices_to_leave_out(ids)
+  var bookings = booked_without(choices[0], meetings, verdicts, quote, campus)
+  for next in 1..choices.size {
+    invariant any tried in 0..next {
+      identical(bookings, booked_without(choices[tried], meetings, verdicts, quote, campus))
+    }
+
+    invariant every tried in 0..next {
+      total_owed(bookings, verdicts, quote)
+        <= owed_if_kept(choices[tried], meetings, verdicts, quote, campus)
+    }
+
+    afresh = booked_without(choices[next], meetings, verdicts, quote, campus)
+    if cost(afresh, verdicts, quote) <= cost(bookings, verdicts, quote) { bookings = afresh }
+  }
+
+  prove every left_out: List<Int> {
+    if may_leave_out(left_out, ids) {
+      total_owed(bookings, verdicts, quote)
+        <= owed_if_kept(left_out, meetings, verdicts, quote, campus)
+    }
+  } by {
+    prove every choice in choices {
+      if every id: Int { choice.has(id) == left_out.has(id) } {
+        identical(without(choice, meetings), without(left_out, meetings))
+      }
+    } by {
+      filter_same(
+        meetings,
+        it => not choice.has(it.course_id),
+        it => not left_out.has(it.course_id),
+      )
+    }
+  }
+
+  // The first choice is the day as it was planned, and the last has none of the canceled classes.
+  proof filter_all(meetings, meeting => not choices[0].has(meeting.course_id))
   proof filter_same(
     meetings,
     meeting => not ids.has(meeting.course_id),
     meeting => is_needed(meeting, verdicts),
   )
 
-  var bookings = booked_without(ids[..0], meetings, verdicts, quote, campus)
-  for done in 0..ids.size {
-    invariant any count in 0..=done {
-      identical(bookings, booked_without(ids[..count], meetings, verdicts, quote, campus))
-    }
+  prove without(choices[0], meetings) == meetings
+  prove total_owed(bookings, verdicts, quote)
+    <= total_owed(booked_without(choices[0], meetings, verdicts, quote, campus), verdicts, quote)
+  spec last = choices[choices.size - 1]
+  prove without(last, meetings) == still_needed(meetings, verdicts)
+  prove total_owed(bookings, verdicts, quote)
+    <= total_owed(booked_without(last, meetings, verdicts, quote, campus), verdicts, quote)
+  bookings
+}
 
-    invariant every count in 0..=done {
-      total_owed(bookings, verdicts, quote) <= total_owed(
-        booked_without(ids[..count], meetings, verdicts, quote, campus),
-        verdicts,
-        quote,
-      )
+// The choices run from none of the ids to all of them.
+fn choices_to_leave_out(ids: [Int]) -> List<List<Int>> {
+  claim result.size > 0 and result[0].is_empty() and result[result.size - 1] == ids
+  claim every choice in result { may_leave_out(choice, ids) }
+  claim every left_out: List<Int> {
+    if may_leave_out(left_out, ids) {
+      any choice in result {
+        every id: Int { choice.has(id) == left_out.has(id) }
+      }
     }
-
-    afresh = booked_without(ids[..done + 1], meetings, verdicts, quote, campus)
-    if cost(afresh, verdicts, quote) <= cost(bookings, verdicts, quote) { bookings = afresh }
   }
 
-  prove without(ids[..0], meetings) == meetings
-  prove total_owed(bookings, verdicts, quote)
-    <= total_owed(booked_without(ids[..0], meetings, verdicts, quote, campus), verdicts, quote)
-  prove ids[..ids.size] == ids
-  prove without(ids[..ids.size], meetings) == still_needed(meetings, verdicts)
-  prove total_owed(bookings, verdicts, quote) <= total_owed(
-    booked_without(ids[..ids.size], meetings, verdicts, quote, campus),
-    verdicts,
-    quote,
-  )
-  bookings
+  var choices: List<List<Int>> = [[]]
+  for done, id in ids {
+    invariant choices.size > 0
+      and choices[0].is_empty()
+      and choices[choices.size - 1] == ids[..done]
+    invariant every choice in choices { may_leave_out(choice, ids) }
+    invariant done > 5 or every choice in choices { choice.all(it => ids[..done].has(it)) }
+    invariant every count in 0..=done { choices.has(ids[..count]) }
+    invariant every left_out: List<Int> {
+      choices.has(ids[..min(done, 5)].filter(it => left_out.has(it)))
+    }
+
+    if done < most_combined {
+      choices.append(choices.map(choice => choice + [id]))
+    } else {
+      choices.push(ids[..=done])
+    }
+  }
+
+  choices
 }
 
 // What's left of the bookings that were made once the classes with these ids had been canceled.

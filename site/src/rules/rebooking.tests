@@ -81,6 +81,11 @@ test "one class that's canceled in time isn't paid for because another one was" 
   expect totals(classes, [(2, :in_time), (5, :in_time)], quote: quote) == [200, 140, 140]
 }
 
+test "past five timely cancellations, each adds just one more way to book the day" {
+  choices = choices_to_leave_out(List.filled_by(30, id => id))
+  expect choices.size == 32 + 25 and choices[32] == [0, 1, 2, 3, 4, 5]
+}
+
 type Upto2 = Int where 0 <= it <= 2
 
 // A student's classes run back to back, with a break after any that's short.

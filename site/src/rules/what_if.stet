@@ -65,12 +65,44 @@ pub proof fn canceling_never_adds(cancellation: Cancellation, before: Plan, afte
   }
 }
 
-// The same cancellations cost the same, in whatever order they were recorded.
+// The same cancellations cost the same in whatever order they were recorded, if at most five of the
+// day's are in time.
 pub proof fn order_never_matters(plan: Plan, other: Plan, quote: Quote, date: time.Date) {
   require other.differs_only_in_order(plan)
   claim if book_date(plan, quote, date) returns one
       and book_date(other, quote, date) returns another {
     if timely_ids(one.verdicts).size <= 5 { one.cents() == another.cents() }
+  }
+
+  same_timetable(plan, other, quote, date)
+  prove every one: BookedDay {
+    every another: BookedDay {
+      if is_booked_rightly(one, plan, quote)
+          and is_booked_rightly(another, other, quote)
+          and another.meetings == one.meetings
+          and another.date == one.date
+          and timely_ids(one.verdicts).size <= 5 {
+        one.cents() == another.cents()
+      }
+    }
+  } by {
+    same_verdicts(one, plan, another, other, quote)
+    same_verdicts(another, other, one, plan, quote)
+    permutation_filter(
+      plan.cancellations,
+      other.cancellations,
+      it => frees_one_of(it, one.meetings, one.date, quote),
+    )
+    prove timely_ids(another.verdicts).size == timely_ids(one.verdicts).size
+    rebooking.reordering_changes_nothing(
+      one.cents(),
+      one.verdicts,
+      another.cents(),
+      another.verdicts,
+      one.meetings,
+      quote,
+      plan.campus,
+    )
   }
 }
 

@@ -176,3 +176,20 @@ proof fn adding_keeps_order(
     adding_keeps_order(records[..records.size - 1], added, day, quote)
   }
 }
+
+proof fn same_verdicts(one: BookedDay, plan: Plan, another: BookedDay, other: Plan, quote: Quote) {
+  require is_same_day(another, other, one, plan, quote)
+  require every it in plan.cancellations { other.cancellations.has(it) }
+  claim every id, verdict in one.verdicts { another.verdicts.get(id) == verdict }
+
+  prove is_judged(one.verdicts, one.meetings, one.date, plan, quote)
+  prove is_judged(another.verdicts, one.meetings, one.date, other, quote)
+  prove every id, verdict in one.verdicts { another.verdicts.get(id) == verdict } by {
+    if one.meetings.first_where(it => it.course_id == id) is some(meeting)
+        and plan.cancellations.first_where(it => it.course_id == id and it.date == one.date)
+          is some(record) {
+      prove verdict == record.verdict_due(meeting.start, quote)
+      prove other.cancellations.has(record)
+    }
+  }
+}
