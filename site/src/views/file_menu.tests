@@ -1,7 +1,7 @@
 import json
 import test_tabs { BrowserTab, css, open_tab, role }
 import ../rules/helpers { canceled, small_plan }
-import ./opening { open_with, term_total }
+import ./opening { enter, open_with, shown, term_total }
 
 with test_tabs
 
@@ -32,6 +32,26 @@ test "the example gives way to an empty term, whose rates are marked as samples"
   expect tab.is_visible("There are no classes yet.")
   tab.click(role(:tab, "Week by week"))
   expect tab.is_visible("Wed, Sep 1 – Sun, Sep 5: $0.00")
+}
+
+test "a quote and a walk that were entered in the example carry over to one's own term" {
+  tab = open_tab("/")
+  tab.click(role(:tab, "Agency terms"))
+  tab.click("Add a quote")
+  tab.type("Agency", "Real Signs")
+  tab.click("Save terms")
+  tab.click(role(:tab, "Classes"))
+  enter(tab, "Usual walk between buildings min", "17")
+  tab.click("File")
+  tab.click("Start a new term…")
+  warning = shown(tab, "dialog small").join("")
+  save_autumn(tab)
+
+  tab.click(role(:tab, "Agency terms"))
+  expect shown(tab, ".card h3") == ["Real Signs"]
+  tab.click(role(:tab, "Classes"))
+  expect tab.value("Usual walk between buildings min") == "17"
+  expect warning.contains("save a copy first")
 }
 
 test "a new term keeps real quotes, and can be undone" {
