@@ -1,6 +1,6 @@
 // The made-up term that a first visit shows.
 import time
-import ./campus { Place }
+import ./campus { Place, Walk }
 import ./course { Course, Weekdays }
 import ./plan { Cancellation, Plan }
 import ./quote { Quote, Rates }
@@ -11,7 +11,7 @@ pub fn example_plan() -> Plan {
   plan.is_example = true
   plan.save_quote(open_hands())
   for course in classes() { plan.save_course(course) }
-  plan.campus.set_walk(Place("Science Center"), Place("Arts Annex"), 20)
+  plan.campus.walks.push(long_walk())
   plan.cancel(Cancellation {
     course_id: 4,
     date: on(1, 28),
@@ -21,6 +21,15 @@ pub fn example_plan() -> Plan {
 
   plan.cancel(Cancellation { course_id: 3, date: on(2, 8), told_on: on(2, 5), told_at: at(16, 30) })
   plan
+}
+
+// Whether this is one of the example's own quotes, with nothing changed.
+pub fn has_quote(quote: Quote) -> Bool { quote == bridgeway() or quote == open_hands() }
+
+pub fn has_walk(walk: Walk) -> Bool { walk == long_walk() }
+
+fn long_walk() -> Walk {
+  Walk { from: Place("Science Center"), to: Place("Arts Annex"), minutes: 20 }
 }
 
 fn spring_term() -> Term {

@@ -3,6 +3,7 @@ import json { Json }
 import time
 import ./campus { Campus }
 import ./course { Course, Minute, minute_of }
+import ./example
 import ./money { Money }
 import ./notice { Instant, Verdict, instant, judge_on, verdict_due }
 import ./quote { Quote }
@@ -207,6 +208,22 @@ pub fn Plan.usual_meetings_on(self, date: time.Date) -> Int {
 // A new term keeps the quotes and the walks. From the example it keeps just one set of rates, as
 // something to edit.
 pub fn Plan.for_new_term(self, term: Term) -> Plan {
+  // No quote or walking time that the coordinator entered is lost.
+  claim every quote in @quotes {
+    result.quotes.has(quote) or (@is_example and example.has_quote(quote))
+  }
+
+  claim every walk in @campus.walks {
+    result.campus.walks.has(walk) or (@is_example and example.has_walk(walk))
+  }
+
+  claim result.campus == Campus { ..@campus, walks: result.campus.walks }
+  claim if result.quotes.has(@quote()) { result.quote() == @quote() }
+
+  // Nothing else of the old term is left.
+  claim result.term == term and not result.is_example
+  claim result.courses.is_empty() and result.cancellations.is_empty() and result.invoices.is_empty()
+
   if @is_example {
     return Plan(term, Quote { ..@quote(), agency: "Sample rates" })
   }
