@@ -6,7 +6,7 @@ It has no server. What you enter stays in your browser, and **File → Save a co
 
 ## Using it
 
-Run `stet run --watch`, and open the address that it prints. The first visit shows a made-up term. Choose **Start your own term**, and then:
+Run `stet run --watch`, and open the address that it prints. The first visit shows a made-up term. Choose **Start your own term**, which keeps any quotes and walking times that you've entered or changed, and then:
 
 1. **Agency terms:** enter a quote. Add others to see what the same term would cost under each.
 2. **Calendar:** mark the holidays and breaks.
@@ -49,6 +49,8 @@ These are proved of the sums that you sign for, and check invoices against:
 - **Each bill is counted once, in its own month.** A month's cost is that of its bills. The months add up to the term's total, and so do the weeks and the purposes.
 - **Each bill has one line,** with its date and its amount, and no other line asks for money. A line's amounts add up to its total, a month's lines to the month's cost, and all the lines to the term's.
 - The lines and the summary have the same hours billed, preparation, travel and late fees.
+
+It's also proved that a new term keeps every quote and walking time, apart from the example's unchanged ones, and none of the old term's classes, cancellations or invoices.
 
 The proofs stop at the values that the rules return, and don't rule out a panic. They rely on Stet's calendar for weekdays and for counting days. [promises.stet](site/src/rules/promises.stet) states what holds of every day, and [tariff.stet](site/src/rules/tariff.stet) has the prices as formulas, which only tests compare with prices worked out by hand.
 

@@ -205,8 +205,8 @@ pub fn Plan.usual_meetings_on(self, date: time.Date) -> Int {
   @courses.count(course => course.meets_on(date, without_holidays))
 }
 
-// A new term keeps the quotes and the walks. From the example it keeps just one set of rates, as
-// something to edit.
+// A new term keeps the quotes and the walks, apart from the example's own. If that leaves no quote,
+// it gets one set of rates, as something to edit.
 pub fn Plan.for_new_term(self, term: Term) -> Plan {
   // No quote or walking time that the coordinator entered is lost.
   claim every quote in @quotes {
@@ -224,9 +224,9 @@ pub fn Plan.for_new_term(self, term: Term) -> Plan {
   claim result.term == term and not result.is_example
   claim result.courses.is_empty() and result.cancellations.is_empty() and result.invoices.is_empty()
 
-  if @is_example {
-    return Plan(term, Quote { ..@quote(), agency: "Sample rates" })
-  }
-
-  Plan { term, quotes: @quotes, quote_id: @quote_id, campus: @campus }
+  if not @is_example { return Plan { term, quotes: @quotes, quote_id: @quote_id, campus: @campus } }
+  var quotes = @quotes.filter(quote => not example.has_quote(quote))
+  if quotes.is_empty() { quotes.push(Quote { ..@quote(), agency: "Sample rates" }) }
+  walks = @campus.walks.filter(walk => not example.has_walk(walk))
+  Plan { term, quotes, quote_id: @quote().id, campus: Campus { ..@campus, walks } }
 }

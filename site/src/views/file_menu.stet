@@ -6,6 +6,7 @@ import uploads
 import widgets/dialog
 import widgets/menus { MenuItem }
 import ../navigation
+import ../rules/example { example_plan }
 import ../rules/plan { Plan }
 import ../rules/term { Term }
 import ../state
@@ -36,8 +37,10 @@ pub view FileMenu() {
 }
 
 pub view FileDialogs() {
-  live warning = if state.plan.is_example {
+  live warning = if state.plan == example_plan() {
     "This replaces the example."
+  } else if state.plan.is_example {
+    "This replaces {state.plan.term.name}, apart from the quotes and walking times that you entered. To keep it, save a copy first."
   } else {
     "This replaces {state.plan.term.name}, apart from its quotes and walking times. To keep it, save a copy first."
   }

@@ -22,6 +22,7 @@ fn open_file(tab: BrowserTab, contents: [u8]) {
 test "the example gives way to an empty term, whose rates are marked as samples" {
   tab = open_tab("/")
   tab.click("Start your own term")
+  expect tab.has_text(css("dialog"), "This replaces the example.")
   tab.click("Save term")
   expect tab.count(css(".field-error")) > 0
   save_autumn(tab)
