@@ -10,6 +10,14 @@ test "a first visit shows an example term, which can be kept as one's own" {
   expect tab.texts(css("h1")) == ["Spring 2027"] and not tab.is_visible("This is a made-up term.")
 }
 
+// A test can't kill its browser, so this looks in the one area that Stet puts back after a crash.
+test "a change is saved where a crash of the browser can't take it" {
+  tab = open_tab("/")
+  tab.click("Keep this one")
+  expect tab.stored(:unsent, "interpreter-hours") is some(saved)
+    and saved.contains(`"is_example":false`)
+}
+
 test "every tab fits a phone" {
   tab = open_tab("/")
   tab.resize(360, 740)
