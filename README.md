@@ -2,7 +2,7 @@
 
 A page for a disability services coordinator who has to cost a term's sign language interpreting and captioning before signing an agency's quote. It expands classes into bookings, and prices their minimums, second interpreters, preparation, travel and cancellations.
 
-It has no server. What you enter stays in your browser, and **File → Save a copy** keeps it in a file. It's written in Stet, whose pages are experimental, and it has been tried only in Chromium.
+It has no server. What you save stays in your browser, even if that crashes, and **File → Save a copy** keeps it in a file. It's written in Stet, whose pages are experimental, and it has been tried only in Chromium.
 
 ## Using it
 

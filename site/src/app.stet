@@ -35,7 +35,9 @@ view Page() {
     </tabs.Tabs>
   </header>
   <main>
-    if state.plan.is_example and navigation.tab == :estimate { <ExampleNote/> }
+    if (state.plan.is_example or state.is_unreadable) and navigation.tab == :estimate {
+      <ExampleNote/>
+    }
     <tabs.Panel id="tabs" class="flow">
       match navigation.tab {
         :estimate if state.plan.courses.is_empty() => <FirstSteps/>

@@ -1,4 +1,7 @@
-import test_tabs { css, open_tab, role }
+import json
+import test_tabs { BrowserTab, css, open_blank_tab, open_tab, role }
+import ./rules/helpers { small_plan }
+import ./views/opening { term_total }
 
 with test_tabs
 
@@ -16,6 +19,37 @@ test "a change is saved where a crash of the browser can't take it" {
   tab.click("Keep this one")
   expect tab.stored(:unsent, "interpreter-hours") is some(saved)
     and saved.contains(`"is_example":false`)
+}
+
+fn open_after_earlier_version() -> BrowserTab {
+  tab = open_blank_tab()
+  tab.store(:local, "interpreter-hours", json.encode(small_plan()))
+  tab.visit("/")
+  tab.click(role(:tab, "Classes"))
+  tab
+}
+
+test "a term that an earlier version saved carries on, in every tab" {
+  (first, second) = (open_after_earlier_version(), open_tab("/"))
+  expect term_total(first) == "$1,540.00" and term_total(second) == "$1,540.00"
+  first.click("Remove Civics")
+  expect term_total(first) == "$420.00" and term_total(second) == "$420.00"
+  second.reload()
+  expect term_total(second) == "$420.00"
+  first.click("Undo")
+  second.reload()
+  expect term_total(second) == "$1,540.00"
+}
+
+test "an earlier version's term isn't passed off as one that can't be read" {
+  tab = open_after_earlier_version()
+  tab.store(:unsent, "interpreter-hours", "damaged")
+  tab.reload()
+  expect tab.has_text(role(:alert), "can't be read, so this is an older copy.")
+  tab.click(role(:tab, "Classes"))
+  tab.click("Remove Civics")
+  tab.click(role(:tab, "Estimate"))
+  expect tab.count(role(:alert)) == 0 and term_total(tab) == "$420.00"
 }
 
 test "every tab fits a phone" {

@@ -8,14 +8,23 @@ import ./rules/money { Money }
 import ./rules/plan { Plan }
 import ./views/words { dollars }
 
-// Undoing after another tab's change would erase that tab's work.
-live store = storage.slot("interpreter-hours", example_plan(), on.outside_change: forget_history())
+const storage_key = "interpreter-hours"
+
+// Earlier versions of the page saved the plan here. It stands in until a change is saved, and is
+// left as it was.
+live earlier = storage.slot(storage_key, example_plan())
+
+// Only the area :unsent outlasts a crash of the browser. Undoing after another tab's change would
+// erase that tab's work.
+live store =
+  storage.slot(storage_key, @earlier.value, area: :unsent, on.outside_change: forget_history())
+
 var history = History<Plan>.new(max_steps: 100)
 
 pub live plan = @store.value
 pub live quote = @plan.quote()
 pub live estimate = Estimate.of(@plan, @quote)
-pub live is_unreadable = @store.is_unreadable
+pub live is_unreadable = @store.is_unreadable or (@store.found is none and @earlier.is_unreadable)
 pub live can_undo = @history.can_undo()
 pub live can_redo = @history.can_redo()
 
@@ -60,8 +69,8 @@ pub fn undo_change() {
 }
 
 fn step_back() {
-  var earlier = copy @plan
-  if @history.undo(edit earlier) { @store.set(earlier) }
+  var previous = copy @plan
+  if @history.undo(edit previous) { @store.set(previous) }
 }
 
 pub fn redo_change() {

@@ -224,7 +224,10 @@ pub fn Plan.for_new_term(self, term: Term) -> Plan {
   claim result.term == term and not result.is_example
   claim result.courses.is_empty() and result.cancellations.is_empty() and result.invoices.is_empty()
 
-  if not @is_example { return Plan { term, quotes: @quotes, quote_id: @quote_id, campus: @campus } }
+  if not @is_example {
+    return Plan { term, quotes: @quotes, quote_id: @quote_id, campus: @campus }
+  }
+
   var quotes = @quotes.filter(quote => not example.has_quote(quote))
   if quotes.is_empty() { quotes.push(Quote { ..@quote(), agency: "Sample rates" }) }
   walks = @campus.walks.filter(walk => not example.has_walk(walk))

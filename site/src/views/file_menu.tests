@@ -96,7 +96,7 @@ test "a file that cancels one meeting twice is refused" {
 
 test "the page says so if what it saved can't be read" {
   tab = open_tab("/")
-  tab.store(:local, "interpreter-hours", "damaged")
+  tab.store(each(:unsent, :local), "interpreter-hours", "damaged")
   tab.reload()
   expect tab.has_text(role(:alert), "can't be read")
 }

@@ -10,8 +10,9 @@ fn adopt_example() {
 pub view ExampleNote() {
   <aside class="screen-only">
     if state.is_unreadable {
+      stand_in = if state.plan.is_example { "the example" } else { "an older copy" }
       <p role="alert">
-        "The term that was saved in this browser can't be read, so this is the example."
+        "The term that was saved in this browser can't be read, so this is {stand_in}."
       </p>
     } else {
       <p>
@@ -20,7 +21,9 @@ pub view ExampleNote() {
       </p>
     }
     <div class="row">
-      <button class="ghost" on.click={adopt_example()}>"Keep this one"</button>
+      if state.plan.is_example {
+        <button class="ghost" on.click={adopt_example()}>"Keep this one"</button>
+      }
       <button class="primary" on.click={ask_for_new_term()}>"Start your own term"</button>
     </div>
   </aside>
