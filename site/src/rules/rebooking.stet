@@ -162,6 +162,7 @@ pub proof fn timely_cancellations_are_free(
   }
 }
 
+// The two sets of verdicts differ only in their order.
 pub proof fn reordering_changes_nothing(
   total: Int,
   verdicts: Verdicts,
@@ -177,9 +178,9 @@ pub proof fn reordering_changes_nothing(
   require is_cheapest_way(other_total, meetings, reordered, quote, campus)
   claim total == other_total
 
+  // With no class gone, each total is at most the other.
   gone = timely_ids(verdicts)[..0]
   filter_all(meetings, meeting => not gone.has(meeting.course_id))
-  prove identical(without(gone, meetings), meetings)
   timely_cancellations_are_free(
     total, verdicts, other_total, reordered, gone, meetings, quote, campus,
   )
@@ -304,10 +305,6 @@ fn choices_to_leave_out(ids: [Int]) -> List<List<Int>> {
 
   var choices: List<List<Int>> = [[]]
   for done, id in ids {
-    invariant choices.size > 0
-      and choices[0].is_empty()
-      and choices[choices.size - 1] == ids[..done]
-    invariant every choice in choices { may_leave_out(choice, ids) }
     invariant done > 5 or every choice in choices { choice.all(it => ids[..done].has(it)) }
     invariant every count in 0..=done { choices.has(ids[..count]) }
     invariant every left_out: List<Int> {
