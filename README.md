@@ -4,6 +4,20 @@ A page for a disability services coordinator who has to cost a term's sign langu
 
 It has no server. What you save stays in your browser, even if that crashes, and **File → Save a copy** keeps it in a file. It's written in Stet, whose pages are experimental, and it has been tried only in Chromium.
 
+## Questions for the owner
+
+Each of these can put the estimate at odds with an invoice, or lose some typing. The brief doesn't settle them.
+
+1. **Will the agency keep a booking whose middle class is canceled in time?** The page supposes so, even if the break is then longer than the agency allows. Three hours in a row with the second canceled come to $200 as one booking, and $280 as two. Keeping to the longest break would let a cancellation raise the price.
+2. **Will it rebook a day in whichever way is cheapest?** The page supposes so, whatever order the agency heard in, and chooses with the day's late cancellations known. An agency that rebooks as each message comes could bill more.
+3. **Do days with more than five timely cancellations matter?** There, the order of recording can still change the price, as from $480 to $560. Each one more that's covered doubles the time to price such a day.
+4. **Do days with more than a dozen classes of one service matter?** On made-up days, the search found the cheapest grouping every time with 8 to 12 classes. With 20, it missed on about half the days, by up to 2.5%. A wider search would be slower.
+5. **Should a long booking bring a second person?** Only a long class does now, so one interpreter can be booked for three 50-minute classes in a row.
+6. **Do campus holidays count as notice?** They do now, and clock changes are ignored. An agency that counts business days could call a cancellation late that the page calls free.
+7. **Should canceling a meeting again replace its record?** It does, as a correction. So ticking a class that was canceled in time, along with one that's canceled late, makes both late. The form shows the new verdict and price first.
+8. **Should a late cancellation still be charged if its date becomes a holiday?** It isn't now, since the class no longer meets. So record a snow day as cancellations.
+9. **Should a half-filled form be kept?** Escape or a reload discards it, as leaving the Calendar tab does a holiday that hasn't been added.
+
 ## Using it
 
 Run `stet run --watch`, and open the address that it prints. The first visit shows a made-up term. Choose **Start your own term**, which keeps any quotes and walking times that you've entered or changed, and then:
@@ -40,7 +54,7 @@ These are proved of every day, for any classes and any quote. A date gets the sa
 - No class meets on a holiday or outside its dates. A weekly class misses no other day, and an every-other-week class misses just the weeks in between.
 - If the agency forbids joining, no classes share a booking. Otherwise each booking keeps to the agency's longest break, or would if some of the day's classes that were canceled in time were back in it.
 - Until a class is canceled in time, a day's classes share a booking only if that's cheaper than a booking for each. No two bookings are left apart if one could follow on from the other for less.
-- A day never costs more than if its classes had all gone ahead, or if those that were canceled in time had never been on the timetable, or if each of the rest had a booking to itself.
+- A day never costs more than if its classes had all gone ahead, or if those that were canceled in time had never been on the timetable, or if each of the rest went ahead with a booking to itself. After a late cancellation, separate bookings might have cost less.
 - On a day with at most five timely cancellations, each is free whatever else is canceled: the day costs no more than if any of those classes had never been on the timetable. Its cost is the same in whatever order they were recorded.
 - Under the quote that's in use, canceling a meeting never raises its day's cost. Nor does correcting a record to one that's in time.
 
@@ -61,7 +75,7 @@ These are only tested:
 - How a bill's total is divided among its columns and purposes, and the hours that it shows.
 - The summary's counts of meetings and bookings, its class hours, and what joining saves.
 - The names and times on the lines, the lines for holidays and canceled classes, and the reasons why classes weren't joined.
-- That the views give the rules the right plan and quote, and show what they return. That includes the cancellation form's preview, the comparison with an invoice, the CSV's text, saving and undo.
+- That the views give the rules the right plan and quote, and show what they return. That includes the cancellation form's preview, the comparison with an invoice, the CSV's text, saving and undo. That a save outlasts a crash was tried by hand.
 
 These are checked as the page runs: a form, a saved copy or the browser's storage is refused if it has a value that's out of range, or a class that doesn't end after it starts. A saved plan is also refused if two classes or quotes have one id, or if a meeting is canceled twice.
 
