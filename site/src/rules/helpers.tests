@@ -2,6 +2,7 @@
 import time
 import ./booking { Meeting }
 import ./course { Course, Weekdays }
+import ./example { example_plan }
 import ./plan { Cancellation, Plan }
 import ./quote { Quote, Rates }
 import ./term { Day, Holiday, Term }
@@ -55,6 +56,16 @@ pub fn small_plan() -> Plan {
     days: [:thursday],
   })
 
+  plan
+}
+
+// Algebra and Civics meet on January 25 and February 1, too far apart to share a booking. A meeting
+// costs 182, or 162 if it's canceled late, so the term costs 728.
+pub fn two_mondays() -> Plan {
+  term = Term { name: "Winter", first: day("2027-01-25"), last: day("2027-02-05") }
+  var plan = Plan(term, example_plan().quote())
+  plan.save_course(Course { ..monday_class(1, "09:00", "09:50"), name: "Algebra" })
+  plan.save_course(Course { ..monday_class(2, "14:00", "14:50"), name: "Civics" })
   plan
 }
 

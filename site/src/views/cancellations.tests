@@ -1,5 +1,5 @@
 import test_tabs { BrowserTab, css, open_blank_tab, role }
-import ../rules/helpers { canceled, plain_quote, small_plan }
+import ../rules/helpers { canceled, plain_quote, small_plan, two_mondays }
 import ../rules/quote { Quote, Rates }
 import ./opening { open_at, open_month, open_with, shown, term_total }
 
@@ -57,6 +57,34 @@ test "canceling a meeting twice corrects the first record" {
   }
 
   expect term_total(tab) == "$1,500.00" and shown(tab, ".badge") == ["Canceled late"]
+}
+
+// Cancels Algebra on February 1, and gives its verdict and the term's total.
+fn cancel_algebra(tab: BrowserTab, told_on: Str, told_at: Str) -> Text {
+  begin(tab, "2027-02-01", told_on, told_at)
+  tab.click("Save cancellation")
+  "{shown(tab, ".classes .badge").join(", ")}: {term_total(tab)}"
+}
+
+test "a class that was canceled in time stays free when it's ticked again with a late one" {
+  tab = open_at("Cancellations", two_mondays())
+  expect cancel_algebra(tab, "2027-01-04", "08:00") == "Canceled in time: $546.00"
+  begin(tab, "2027-02-01", "2027-02-01", "07:00")
+  tab.click(css("legend + div + div input"))
+  expect tab.is_visible("The day now costs $182.00. With this, it will cost $162.00.")
+  expect shown(tab, "fieldset .badge") == ["Canceled in time", "Canceled late"]
+  tab.click("Save cancellation")
+  expect term_total(tab) == "$526.00"
+  expect shown(tab, ".classes small")[0].starts_with("Agency told Mon, Jan 4, 8:00 AM,")
+}
+
+test "the earlier telling stands, whatever the verdicts, until the meeting is reinstated" {
+  tab = open_at("Cancellations", two_mondays())
+  expect cancel_algebra(tab, "2027-02-01", "07:00") == "Canceled late: $708.00"
+  expect cancel_algebra(tab, "2027-02-01", "09:30") == "Canceled late: $708.00"
+  expect cancel_algebra(tab, "2027-01-04", "08:00") == "Canceled in time: $546.00"
+  tab.click("Reinstate Algebra on Mon, Feb 1")
+  expect cancel_algebra(tab, "2027-02-01", "09:30") == "No-show: $728.00"
 }
 
 test "a class that was ticked under another date isn't canceled" {
