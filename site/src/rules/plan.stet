@@ -55,6 +55,14 @@ pub type Plan {
         or @cancellations[i].date != @cancellations[j].date
     }
   }
+  // The notice that was given is kept for as long as the meeting stays canceled.
+  claim every method {
+    every was in old @cancellations {
+      every now in @cancellations {
+        if now.course_id == was.course_id and now.date == was.date { now.told() <= was.told() }
+      }
+    }
+  }
 
 pub Plan is Json
 

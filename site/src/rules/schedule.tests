@@ -93,9 +93,22 @@ test "a late cancellation after two timely ones doesn't raise the cost" {
 type Upto4 = Int where 0 <= it <= 4
 type Upto11 = Int where 0 <= it <= 11
 
-test "recording a cancellation never raises the cost, unless it takes back a timely one" (
+// Two are in time and two are late. The last is late or a no-show, by when the class begins.
+const tellings: List<(Text, Text)> = [
+  ("2027-01-04", "09:00"),
+  ("2027-01-05", "08:00"),
+  ("2027-01-22", "17:00"),
+  ("2027-01-25", "08:00"),
+  ("2027-01-25", "13:00"),
+]
+
+fn told(id: Int, telling: Upto4) -> Cancellation {
+  canceled(id, "2027-01-25", tellings[telling].0, tellings[telling].1)
+}
+
+test "recording a cancellation never raises the cost, and the earliest telling stands" (
   slots: [(Upto11, Bool); 5],
-  steps: List<(Upto4, Bool)>,
+  steps: List<(Upto4, Upto4)>,
   late_percent: Percent,
   is_patient: Bool,
 ) {
@@ -106,10 +119,14 @@ test "recording a cancellation never raises the cost, unless it takes back a tim
 
   longest_wait = if is_patient { 60 } else { 30 }
   var plan = monday_of(times, Quote { ..plain_quote(), longest_wait, late_percent })
-  for (id, is_in_time) in steps {
-    was_in_time = plan.cancellations.has(in_time(id))
+  var earliest = Map<Int, Int>()
+  for (id, telling) in steps {
     before = monday_cost(plan)
-    plan.cancel(if is_in_time { in_time(id) } else { late(id) })
-    expect monday_cost(plan) <= before or (was_in_time and not is_in_time)
+    plan.cancel(told(id, telling))
+    expect monday_cost(plan) <= before
+
+    earliest[id] = min(telling, earliest.get(id) else telling)
+    expect plan.cancellations.size == earliest.size
+    expect earliest.all((class, first) => plan.cancellations.has(told(class, first)))
   }
 }

@@ -35,15 +35,14 @@ pub fn as_planned(plan: Plan, quote: Quote, date: time.Date) -> BookedDay {
   planned
 }
 
-// Canceling a meeting never raises its day's cost. Nor does correcting a record to one that's in
-// time.
+// Canceling a meeting never raises its day's cost, even if it was already canceled.
 pub proof fn canceling_never_adds(cancellation: Cancellation, before: Plan, after: Plan) {
   require after.has_recorded(cancellation, before)
 
   spec quote = before.quote()
   claim if book_date(before, quote, cancellation.date) returns was
       and book_date(after, quote, cancellation.date) returns now {
-    if is_new_or_in_time(cancellation, was, now) { now.cents() <= was.cents() }
+    now.cents() <= was.cents()
   }
 
   same_timetable(before, after, quote, cancellation.date)
@@ -53,8 +52,7 @@ pub proof fn canceling_never_adds(cancellation: Cancellation, before: Plan, afte
           and is_booked_rightly(now, after, quote)
           and now.meetings == was.meetings
           and now.date == was.date
-          and was.date == cancellation.date
-          and is_new_or_in_time(cancellation, was, now) {
+          and was.date == cancellation.date {
         now.cents() <= was.cents()
       }
     }
@@ -104,9 +102,4 @@ pub proof fn order_never_matters(plan: Plan, other: Plan, quote: Quote, date: ti
       plan.campus,
     )
   }
-}
-
-spec fn is_new_or_in_time(cancellation: Cancellation, was: BookedDay, now: BookedDay) -> Bool {
-  not was.verdicts.has(cancellation.course_id)
-    or now.verdicts.get(cancellation.course_id) == :in_time
 }

@@ -100,8 +100,6 @@ proof fn order_is_kept(
 ) {
   require is_same_day(now, after, was, before, quote) and after.has_recorded(cancellation, before)
   require quote == before.quote() and was.date == cancellation.date
-  require not was.verdicts.has(cancellation.course_id)
-    or now.verdicts.get(cancellation.course_id) == :in_time
   claim begins_with(freed(after, was, quote), freed(before, was, quote))
 
   (meetings, date, id) = (was.meetings, was.date, cancellation.course_id)
