@@ -14,9 +14,8 @@ Each of these can put the estimate at odds with an invoice, or lose some typing.
 4. **Do days with more than a dozen classes of one service matter?** On made-up days, the search found the cheapest grouping every time with 8 to 12 classes. With 20, it missed on about half the days, by up to 2.5%. A wider search would be slower.
 5. **Should a long booking bring a second person?** Only a long class does now, so one interpreter can be booked for three 50-minute classes in a row.
 6. **Do campus holidays count as notice?** They do now, and clock changes are ignored. An agency that counts business days could call a cancellation late that the page calls free.
-7. **Should canceling a meeting again replace its record?** It does, as a correction. So ticking a class that was canceled in time, along with one that's canceled late, makes both late. The form shows the new verdict and price first.
-8. **Should a late cancellation still be charged if its date becomes a holiday?** It isn't now, since the class no longer meets. So record a snow day as cancellations.
-9. **Should a half-filled form be kept?** Escape or a reload discards it, as leaving the Calendar tab does a holiday that hasn't been added.
+7. **Should a late cancellation still be charged if its date becomes a holiday?** It isn't now, since the class no longer meets. So record a snow day as cancellations.
+8. **Should a half-filled form be kept?** Escape or a reload discards it, as leaving the Calendar tab does a holiday that hasn't been added.
 
 ## Using it
 
@@ -38,8 +37,9 @@ These are the page's own choices, so check them against your agency's contract.
 - Different students' classes may share a booking. Interpreting and captioning never do. Enter a class that two students attend just once.
 - Exactly enough notice is enough. Notice is counted on the campus's clocks, so a clock change is ignored. Weekends can be left out of it, but campus holidays count.
 - A late cancellation is charged the quote's percentage of the time and preparation that it frees, and no travel. Word that comes after a class has begun is a no-show, which is billed in full.
+- If a meeting is canceled again, the earlier of the two tellings stands, whatever their verdicts. If they're equal, nothing changes. To move a record later, reinstate the meeting and cancel it afresh.
 - After a cancellation in time, the day can be booked afresh. That can cost more, as when the class linked two others. So the day is booked both with and without each such class, the canceled classes are taken out, and the cheapest way stands. That may leave a longer break than the agency usually allows.
-- The first five of a day's timely cancellations are tried in every combination. Any more count in the order that they were recorded, which can then change the price. Correcting one keeps its place.
+- The first five of a day's timely cancellations are tried in every combination. Any more count in the order that they were recorded, which can then change the price. One that's moved earlier keeps its place.
 - Every other week counts from the first of a class's weekdays within its dates, even if that's a holiday. Weeks begin on Monday.
 - Amounts are in dollars, and each charge is rounded to the cent. There are no evening or weekend rates. A term is at most a year, and a class can't run past midnight.
 
@@ -56,7 +56,7 @@ These are proved of every day, for any classes and any quote. A date gets the sa
 - Until a class is canceled in time, a day's classes share a booking only if that's cheaper than a booking for each. No two bookings are left apart if one could follow on from the other for less.
 - A day never costs more than if its classes had all gone ahead, or if those that were canceled in time had never been on the timetable, or if each of the rest went ahead with a booking to itself. After a late cancellation, separate bookings might have cost less.
 - On a day with at most five timely cancellations, each is free whatever else is canceled: the day costs no more than if any of those classes had never been on the timetable. Its cost is the same in whatever order they were recorded.
-- Under the quote that's in use, canceling a meeting never raises its day's cost. Nor does correcting a record to one that's in time.
+- **Recording a cancellation never moves a meeting's notice later.** Under the quote that's in use, it never raises the day's cost, even if the meeting was already canceled.
 
 These are proved of the sums that you sign for, and check invoices against:
 

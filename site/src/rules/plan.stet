@@ -129,10 +129,29 @@ pub fn Plan.cancellation(self, course_id: Int, date: time.Date) -> Cancellation?
   @cancellations.first_where(it => it.course_id == course_id and it.date == date)
 }
 
-// Canceling a meeting again replaces the earlier record. If that one was in time, the day has been
-// rebooked already, so the new record keeps its place in the order.
+// Whether the meeting already has a record that was told no later than this one.
+pub fn Plan.was_told_by(self, cancellation: Cancellation) -> Bool {
+  claim result == any it in @cancellations {
+    it.course_id == cancellation.course_id
+      and it.date == cancellation.date
+      and (it.told_on < cancellation.told_on
+        or (it.told_on == cancellation.told_on
+          and minute_of(it.told_at) <= minute_of(cancellation.told_at)))
+  }
+
+  saved = @cancellation(cancellation.course_id, cancellation.date) else return false
+  saved.told() <= cancellation.told()
+}
+
+// If a meeting is canceled again, the earlier telling stands. Where that replaces a record that was
+// in time, the day has been rebooked already, so the new record keeps its place in the order.
 pub fn Plan.cancel(edit self, cancellation: Cancellation) {
-  claim @cancellation(cancellation.course_id, cancellation.date) == cancellation
+  claim if (old self).was_told_by(cancellation) {
+    identical(self, old self)
+  } else {
+    @cancellation(cancellation.course_id, cancellation.date) == cancellation
+  }
+
   claim every it: Cancellation {
     if it.course_id != cancellation.course_id or it.date != cancellation.date {
       @cancellations.has(it) == (old @cancellations).has(it)
@@ -141,6 +160,7 @@ pub fn Plan.cancel(edit self, cancellation: Cancellation) {
 
   claim @has_recorded(cancellation, old self)
 
+  if @was_told_by(cancellation) { return }
   (course_id, date) = (cancellation.course_id, cancellation.date)
   if @cancellations.find_where(it => it.course_id == course_id and it.date == date) is some(place)
       and @is_in_time(@cancellations[place]) {
@@ -151,8 +171,10 @@ pub fn Plan.cancel(edit self, cancellation: Cancellation) {
   }
 }
 
-// This is the plan `before` with the cancellation saved. The other records are still in order.
+// This is the plan `before` with the cancellation saved, unless the agency had been told already.
+// The other records are still in order.
 pub spec fn Plan.has_recorded(self, cancellation: Cancellation, before: Plan) -> Bool {
+  if before.was_told_by(cancellation) { return identical(self, before) }
   (course_id, date) = (cancellation.course_id, cancellation.date)
   records = if before.cancellation(course_id, date) is some(earlier)
       and before.is_due_in_time(earlier) {

@@ -1,7 +1,7 @@
 // What a date would cost without its cancellations, or with one more.
 import time
 import ./booking { Meeting }
-import ./course { minute_of }
+import ./course { Minute, minute_of }
 import ./plan { Cancellation, Plan }
 import ./promises { frees_one_of, is_booked_rightly, is_in_order_recorded, is_judged, is_timetable }
 import ./quote { Quote }
@@ -58,6 +58,7 @@ pub proof fn canceling_never_adds(cancellation: Cancellation, before: Plan, afte
     }
   } by {
     others_keep_their_verdicts(cancellation, was, before, now, after, quote)
+    own_verdict_is_no_worse(cancellation, was, before, now, after, quote)
     order_is_kept(cancellation, was, before, now, after, quote)
     costs_no_more(now, after, was, before, quote)
   }

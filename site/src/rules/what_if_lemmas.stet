@@ -90,6 +90,49 @@ proof fn others_keep_their_verdicts(
   }
 }
 
+proof fn telling_sooner_is_no_worse(
+  sooner: Cancellation,
+  later: Cancellation,
+  start: Minute,
+  quote: Quote,
+) {
+  require sooner.date == later.date and sooner.told() <= later.told()
+
+  spec was = later.verdict_due(start, quote)
+  spec now = sooner.verdict_due(start, quote)
+  claim was == :no_show or now == :in_time or now == was
+
+  prove later.verdict(start, quote) == was and sooner.verdict(start, quote) == now
+}
+
+proof fn own_verdict_is_no_worse(
+  cancellation: Cancellation,
+  was: BookedDay,
+  before: Plan,
+  now: BookedDay,
+  after: Plan,
+  quote: Quote,
+) {
+  require is_same_day(now, after, was, before, quote) and after.has_recorded(cancellation, before)
+  require was.date == cancellation.date
+
+  spec id = cancellation.course_id
+  claim if was.verdicts.get(id) is some(verdict) {
+    verdict == :no_show or now.verdicts.get(id) == :in_time or now.verdicts.get(id) == verdict
+  }
+
+  prove is_judged(was.verdicts, was.meetings, was.date, before, quote)
+  prove is_judged(now.verdicts, was.meetings, was.date, after, quote)
+  if was.meetings.first_where(it => it.course_id == id) is some(meeting)
+      and before.cancellation(id, was.date) is some(record) {
+    standing = if before.was_told_by(cancellation) { record } else { cancellation }
+    prove after.cancellations.has(standing)
+    prove was.verdicts.get(id) == record.verdict_due(meeting.start, quote)
+    prove now.verdicts.get(id) == standing.verdict_due(meeting.start, quote)
+    telling_sooner_is_no_worse(standing, record, meeting.start, quote)
+  }
+}
+
 proof fn order_is_kept(
   cancellation: Cancellation,
   was: BookedDay,
@@ -103,6 +146,8 @@ proof fn order_is_kept(
   claim begins_with(freed(after, was, quote), freed(before, was, quote))
 
   (meetings, date, id) = (was.meetings, was.date, cancellation.course_id)
+  if before.was_told_by(cancellation) { return }
+  own_verdict_is_no_worse(cancellation, was, before, now, after, quote)
   if before.cancellation(id, date) is some(earlier) and before.is_due_in_time(earlier) {
     frees_if_in_time(earlier, meetings, before)
     prove after.cancellations.has(cancellation)

@@ -49,14 +49,14 @@ test "the preview is what gets saved, under the chosen quote and on top of earli
   expect shown(tab, ".price") == ["$0.00 in late fees $250.00 less than planned"]
 }
 
-test "canceling a meeting twice corrects the first record" {
+test "canceling a meeting twice leaves one record, which is the earlier" {
   tab = open_at("Cancellations", small_plan())
-  for told_on in ["2027-01-20", "2027-01-28"] {
+  for told_on in each(["2027-01-20", "2027-01-28"], ["2027-01-28", "2027-01-20"]) {
     begin(tab, "2027-01-28", told_on, "08:00")
     tab.click("Save cancellation")
   }
 
-  expect term_total(tab) == "$1,500.00" and shown(tab, ".badge") == ["Canceled late"]
+  expect term_total(tab) == "$1,260.00" and shown(tab, ".badge") == ["Canceled in time"]
 }
 
 // Cancels Algebra on February 1, and gives its verdict and the term's total.
