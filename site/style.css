@@ -92,6 +92,8 @@ dialog.roomy { width: 42rem; max-width: calc(100vw - 1.5rem); }
 .weekdays { display: flex; flex-flow: row wrap; gap: 0.5rem 1.25rem; }
 .weekdays .field-error { flex-basis: 100%; }
 
+.saved-record { flex-basis: 100%; padding-inline-start: 1.5rem; }
+
 .swatch {
   display: inline-block;
   width: 0.75rem;

@@ -4,6 +4,7 @@ import locale
 import time
 import widgets/dialog
 import ../rules/booking { Meeting }
+import ../rules/course { minute_of }
 import ../rules/notice { Verdict, date_and_minute, deadline, instant }
 import ../rules/plan { Cancellation }
 import ../rules/schedule { BookedDay, book_date }
@@ -75,6 +76,13 @@ pub view CancelForm(date: time.Date?, on.close) {
             if @outcome?.verdicts.get(id) is some(verdict) {
               <span class="end"><VerdictBadge verdict={verdict}/></span>
             }
+            if @day is some(day) {
+              <SavedRecord
+                id={id}
+                day={day}
+                again={if @ticked.has(id) { @draft.value() } else { none }}
+              />
+            }
           </div>
         }
       </fieldset>
@@ -98,15 +106,45 @@ view Deadline(meeting: Meeting, date: time.Date) {
   <small class="muted">"Free until {short_day(@latest.0)}, {clock(@latest.1)}"</small>
 }
 
+// What's on record for a class that's already canceled. `again` is the new telling, if it's ticked.
+view SavedRecord(id: Int, day: BookedDay, again: When?) {
+  saved = state.plan.cancellation(id, day.date) else return
+  verdict = day.verdicts.get(id) else return
+
+  <small class="saved-record" role="status">
+    "Already {already_canceled(verdict)}. {agency_told(saved)}."
+    if again is some(when) {
+      if state.plan.was_told_by(when.cancellation(id)) {
+        " That record stands. To move it to a later time, reinstate the meeting on the Cancellations tab and cancel it afresh."
+      } else {
+        " This earlier time will replace it."
+      }
+    }
+  </small>
+}
+
+table already_canceled(verdict: Verdict) -> Str {
+  :in_time => "canceled in time"
+  :late    => "canceled late"
+  :no_show => "canceled, as a no-show"
+}
+
+pub fn agency_told(cancellation: Cancellation) -> Text {
+  "Agency told {short_day(cancellation.told_on)}, {clock(minute_of(cancellation.told_at))}"
+}
+
 pub view VerdictBadge(verdict: Verdict) {
   <span class="badge" class.success={verdict == :in_time} class.danger={verdict != :in_time}>
     {verdict.label}
   </span>
 }
 
+fn When.cancellation(self, course_id: Int) -> Cancellation {
+  Cancellation { course_id, date: @date, told_on: @told_on, told_at: @told_at }
+}
+
 fn cancellations(when: When, meetings: [Meeting]) -> List<Cancellation> {
-  When { date, told_on, told_at } = when
-  meetings.map(meeting => Cancellation { course_id: meeting.course_id, date, told_on, told_at })
+  meetings.map(meeting => when.cancellation(meeting.course_id))
 }
 
 fn day_after(when: When, canceled: [Meeting]) -> BookedDay {

@@ -2,16 +2,15 @@
 // each class that has a price.
 import icons { Icon }
 import time
-import ../rules/course { minute_of }
 import ../rules/estimate { Totals }
 import ../rules/notice { instant, minutes_of_notice }
 import ../rules/plan { Cancellation }
 import ../rules/schedule { BookedDay, book_date }
 import ../rules/what_if { as_planned }
 import ../state
-import ./cancel_form { CancelForm, VerdictBadge }
+import ./cancel_form { CancelForm, VerdictBadge, agency_told }
 import ./quote_terms { cancellation_terms }
-import ./words { clock, dollars, length, short_day }
+import ./words { dollars, length, short_day }
 
 pub view Cancellations() {
   var is_adding = false
@@ -86,7 +85,7 @@ fn reinstate(cancellation: Cancellation, name: Str) {
 }
 
 fn notice_given(cancellation: Cancellation, day: BookedDay) -> Text {
-  told = "Agency told {short_day(cancellation.told_on)}, {clock(minute_of(cancellation.told_at))}"
+  told = agency_told(cancellation)
   meeting = day.meetings.first_where(it => it.course_id == cancellation.course_id) else return told
   start = instant(day.date, meeting.start)
   if cancellation.told() > start {

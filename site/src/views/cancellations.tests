@@ -1,4 +1,4 @@
-import test_tabs { BrowserTab, css, open_blank_tab, role }
+import test_tabs { BrowserTab, css, open_blank_tab, open_tab, role }
 import ../rules/helpers { canceled, plain_quote, small_plan, two_mondays }
 import ../rules/quote { Quote, Rates }
 import ./opening { open_at, open_month, open_with, shown, term_total }
@@ -85,6 +85,42 @@ test "the earlier telling stands, whatever the verdicts, until the meeting is re
   expect cancel_algebra(tab, "2027-01-04", "08:00") == "Canceled in time: $546.00"
   tab.click("Reinstate Algebra on Mon, Feb 1")
   expect cancel_algebra(tab, "2027-02-01", "09:30") == "No-show: $728.00"
+}
+
+test "the form says what's on record, and which telling will stand" {
+  var plan = two_mondays()
+  plan.cancel(canceled(1, "2027-02-01", "2027-01-04", "08:00"))
+  plan.cancel(canceled(2, "2027-02-01", "2027-02-01", "14:30"))
+  algebra = "Already canceled in time. Agency told Mon, Jan 4, 8:00 AM."
+  civics = "Already canceled, as a no-show. Agency told Mon, Feb 1, 2:30 PM."
+  stands = "That record stands. To move it to a later time, reinstate the meeting on the Cancellations tab and cancel it afresh."
+  tab = open_at("Cancellations", plan)
+  begin(tab, "2027-01-25", "2027-02-01", "07:00")
+  expect shown(tab, ".saved-record") == []
+
+  tab.type("Date of the class", "2027-02-01")
+  expect shown(tab, ".saved-record") == ["{algebra} {stands}", civics]
+  tab.click(css("legend + div + div input"))
+  expect shown(tab, ".saved-record")[1] == "{civics} This earlier time will replace it."
+  expect tab.is_visible("The day now costs $182.00. With this, it will cost $162.00.")
+
+  // An equal telling changes nothing.
+  tab.type("Agency told at", "14:30")
+  expect shown(tab, ".saved-record")[1] == "{civics} {stands}"
+  expect shown(tab, "fieldset .badge") == ["Canceled in time", "No-show"]
+  tab.click("Save cancellation")
+  expect term_total(tab) == "$546.00" and tab.is_disabled("Undo")
+}
+
+test "a telling in another tab stands, though this one's form was already open" {
+  first = open_at("Cancellations", two_mondays())
+  second = open_tab("/")
+  second.click(role(:tab, "Cancellations"))
+  begin(second, "2027-02-01", "2027-02-01", "09:30")
+  expect cancel_algebra(first, "2027-02-01", "07:00") == "Canceled late: $708.00"
+  expect second.has_text(css(".saved-record"), "Already canceled late.")
+  second.click("Save cancellation")
+  expect term_total(first) == "$708.00" and term_total(second) == "$708.00"
 }
 
 test "a class that was ticked under another date isn't canceled" {
