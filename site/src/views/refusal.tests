@@ -1,0 +1,108 @@
+// Changes to the timetable that would take away a meeting that the agency still bills for.
+import test_tabs { BrowserTab, css, role }
+import ../rules/helpers { canceled, two_mondays }
+import ../rules/plan { Plan }
+import ./opening { open_at, shown, term_total }
+
+with test_tabs
+
+const algebra_alone = "Nothing was saved. This would take away Algebra on Mon, Feb 1. The agency still bills for it, as a late cancellation or a no-show. Reinstating it on the Cancellations tab would allow the change."
+const algebra_and_one_more = "Nothing was saved. This would take away Algebra on Mon, Feb 1 and 1 more meeting. The agency still bills for these, as late cancellations or no-shows. Reinstating them on the Cancellations tab would allow the change."
+
+// These classes are canceled on February 1, and the agency was told that day.
+fn canceled_on_the_day(ids: [Int], told_at: Str) -> Plan {
+  var plan = two_mondays()
+  for id in ids {
+    plan.cancel(canceled(id, "2027-02-01", "2027-02-01", told_at))
+  }
+
+  plan
+}
+
+fn add_holiday(tab: BrowserTab, first: Str, last: Str = "") {
+  tab.type("Name", "Snow")
+  tab.type("Date", first)
+  tab.type("Until (optional)", last)
+  tab.click("Add to the calendar")
+}
+
+fn refusals(tab: BrowserTab) -> List<Text> { shown(tab, "form [role=alert]") }
+
+test "a holiday or a break can't take away late cancellations" {
+  (first, last) = each(("2027-02-01", ""), ("2027-01-29", "2027-02-02"))
+  tab = open_at("Calendar", canceled_on_the_day([2, 1], "07:00"))
+  add_holiday(tab, first, last: last)
+  expect term_total(tab) == "$688.00" and tab.is_disabled("Undo")
+  expect refusals(tab) == [algebra_and_one_more]
+  expect ["Name", "Date", "Until (optional)"].map(it => tab.value(it)) == ["Snow", first, last]
+
+  add_holiday(tab, "2027-01-25")
+  expect term_total(tab) == "$324.00" and refusals(tab) == [] and tab.value("Name") == ""
+}
+
+test "a class can't end before its late cancellation" {
+  tab = open_at("Classes", canceled_on_the_day([1], "07:00"))
+  tab.click("Edit Algebra")
+  tab.type("Last date (optional)", "2027-01-29")
+  tab.click("Save class")
+  expect term_total(tab) == "$708.00" and refusals(tab) == [algebra_alone]
+  expect tab.value("Last date (optional)") == "2027-01-29"
+
+  tab.type("Last date (optional)", "2027-02-01")
+  tab.click("Save class")
+  expect term_total(tab) == "$708.00" and tab.is_visible("until Feb 1, 2027")
+  tab.click("Edit Civics")
+  tab.type("Last date (optional)", "2027-01-29")
+  tab.click("Save class")
+  expect term_total(tab) == "$526.00"
+}
+
+test "a class's weekdays and weekly pattern can't leave out its late cancellation" {
+  tab = open_at("Classes", canceled_on_the_day([1], "07:00"))
+  tab.click("Edit Algebra")
+  moves = each(true, false)
+  if moves {
+    tab.click("Tue")
+    tab.click("Mon")
+  } else {
+    tab.type("Repeats", "Every other week")
+  }
+
+  tab.click("Save class")
+  expect term_total(tab) == "$708.00" and refusals(tab) == [algebra_alone]
+  expect tab.is_checked("Tue") == moves
+  tab.click("Discard")
+  expect tab.is_disabled("Undo")
+}
+
+test "the term can't end before a late cancellation" {
+  tab = open_at("Calendar", canceled_on_the_day([1], "07:00"))
+  tab.click("Change name or dates")
+  tab.type("Last day", "2027-01-29")
+  tab.click("Save term")
+  expect term_total(tab) == "$708.00" and refusals(tab) == [algebra_alone]
+  expect tab.value("Last day") == "2027-01-29"
+
+  tab.type("Last day", "2027-02-01")
+  tab.click("Save term")
+  expect tab.count(css("dialog")) == 0
+  expect tab.is_visible("Mon, Jan 25 – Mon, Feb 1. Classes meet on 2 days.")
+}
+
+test "a no-show blocks a holiday, and a timely cancellation doesn't" {
+  tab = open_at("Calendar", canceled_on_the_day([1], "09:30"))
+  add_holiday(tab, "2027-02-01")
+  expect term_total(tab) == "$728.00" and refusals(tab) == [algebra_alone]
+
+  tab.click(role(:tab, "Cancellations"))
+  tab.click("Reinstate Algebra on Mon, Feb 1")
+  tab.click("Record a cancellation")
+  tab.type("Date of the class", "2027-02-01")
+  tab.type("Agency told on", "2027-01-04")
+  tab.type("Agency told at", "08:00")
+  tab.click(css("legend + div input"))
+  tab.click("Save cancellation")
+  tab.click(role(:tab, "Calendar"))
+  add_holiday(tab, "2027-02-01")
+  expect term_total(tab) == "$364.00" and refusals(tab) == []
+}
