@@ -7,6 +7,7 @@ import ./example
 import ./money { Money }
 import ./notice { Instant, Verdict, instant, judge_on, verdict_due }
 import ./quote { Quote }
+import ./still_billed { keeps_billed_meetings }
 import ./term { Day, Holiday, Term }
 
 // One meeting that won't go ahead, and when the agency heard.
@@ -30,7 +31,7 @@ pub spec fn Cancellation.verdict_due(self, start: Minute, quote: Quote) -> Verdi
 pub type Invoiced = Money where 0 <= it <= 1_000_000_000, "Enter an amount such as 1250.00."
 
 pub type Plan {
-  pub term: Term,
+  pub readonly term: Term,
   pub readonly quotes: List<Quote>,
   pub quote_id: Int,
   pub readonly courses: List<Course> = [],
@@ -63,6 +64,11 @@ pub type Plan {
       }
     }
   }
+  // Only these change the timetable. Each claims to keep the meetings that are still billed, apart
+  // from remove_course, which removes the class's cancellations too.
+  claim every method except [set_term, add_holiday, remove_holiday, save_course, remove_course] {
+    identical(@term, old @term) and identical(@courses, old @courses)
+  }
 
 pub Plan is Json
 
@@ -78,9 +84,30 @@ pub fn Plan.quote(self) -> Quote {
   @quotes.first_where(quote => quote.id == @quote_id) else @quotes[0]
 }
 
+pub fn Plan.set_term(edit self, term: Term) {
+  claim keeps_billed_meetings(old self, self)
+
+  @term = term
+}
+
+pub fn Plan.add_holiday(edit self, holiday: Holiday) {
+  claim keeps_billed_meetings(old self, self)
+
+  var term = copy @term
+  term.add_holiday(holiday)
+  @set_term(term)
+}
+
+pub fn Plan.remove_holiday(edit self, holiday: Holiday) {
+  claim keeps_billed_meetings(old self, self)
+
+  @term.holidays.retain(it => it != holiday)
+}
+
 pub fn Plan.course(self, id: Int) -> Course? { @courses.first_where(course => course.id == id) }
 
 pub fn Plan.save_course(edit self, course: Course) {
+  claim keeps_billed_meetings(old self, self)
   claim every it: Course {
     @courses.has(it) == (it == course or (it.id != course.id and (old @courses).has(it)))
   }

@@ -13,18 +13,18 @@ import ./words { dates }
 live term = state.plan.term
 
 fn change_dates(entered: Term) {
-  state.change("Saved {entered.name}.", plan => plan.term = Term {
+  state.change("Saved {entered.name}.", plan => plan.set_term(Term {
     ..entered,
     holidays: plan.term.holidays,
-  })
+  }))
 }
 
 fn add(holiday: Holiday) {
-  state.change("Added {holiday.name}.", plan => plan.term.add_holiday(holiday))
+  state.change("Added {holiday.name}.", plan => plan.add_holiday(holiday))
 }
 
 fn remove(holiday: Holiday) {
-  state.change("Removed {holiday.name}.", plan => plan.term.holidays.retain(it => it != holiday))
+  state.change("Removed {holiday.name}.", plan => plan.remove_holiday(holiday))
 }
 
 pub view Calendar() {
