@@ -14,8 +14,7 @@ Each of these can put the estimate at odds with an invoice, or lose some typing.
 4. **Do days with more than a dozen classes of one service matter?** On made-up days, the search found the cheapest grouping every time with 8 to 12 classes. With 20, it missed on about half the days, by up to 2.5%. A wider search would be slower.
 5. **Should a long booking bring a second person?** Only a long class does now, so one interpreter can be booked for three 50-minute classes in a row.
 6. **Do campus holidays count as notice?** They do now, and clock changes are ignored. An agency that counts business days could call a cancellation late that the page calls free.
-7. **Should a late cancellation still be charged if its date becomes a holiday?** It isn't now, since the class no longer meets. So record a snow day as cancellations.
-8. **Should a half-filled form be kept?** Escape or a reload discards it, as leaving the Calendar tab does a holiday that hasn't been added.
+7. **Should a half-filled form be kept?** Escape or a reload discards it, as leaving the Calendar tab does a holiday that hasn't been added.
 
 ## Using it
 
@@ -38,6 +37,8 @@ These are the page's own choices, so check them against your agency's contract.
 - Exactly enough notice is enough. Notice is counted on the campus's clocks, so a clock change is ignored. Weekends can be left out of it, but campus holidays count.
 - A late cancellation is charged the quote's percentage of the time and preparation that it frees, and no travel. Word that comes after a class has begun is a no-show, which is billed in full.
 - If a meeting is canceled again, the earlier of the two tellings stands, whatever their verdicts. If they're equal, nothing changes. To move a record later, reinstate the meeting and cancel it afresh.
+- A new holiday, or a change to the term's dates or to a class's dates, weekdays or weekly pattern, is refused if it would take away a meeting that's canceled late or is a no-show under the quote in use. Reinstating those meetings allows it. A timely cancellation blocks nothing, and nor does a record whose class already doesn't meet that day, which costs nothing.
+- Removing a class removes its cancellations, and their fees. Changing a class's times, or the quote, judges its cancellations afresh. Neither is refused, and nor is a new term, opening a copy, undo or redo.
 - After a cancellation in time, the day can be booked afresh. That can cost more, as when the class linked two others. So the day is booked both with and without each such class, the canceled classes are taken out, and the cheapest way stands. That may leave a longer break than the agency usually allows.
 - The first five of a day's timely cancellations are tried in every combination. Any more count in the order that they were recorded, which can then change the price. One that's moved earlier keeps its place.
 - Every other week counts from the first of a class's weekdays within its dates, even if that's a holiday. Weeks begin on Monday.
@@ -64,6 +65,8 @@ These are proved of the sums that you sign for, and check invoices against:
 - **Each bill has one line,** with its date and its amount, and no other line asks for money. A line's amounts add up to its total, a month's lines to the month's cost, and all the lines to the term's.
 - The lines and the summary have the same hours billed, preparation, travel and late fees.
 
+**No change to the holidays, the term's dates or the days that a class meets takes away a meeting that's canceled late or is a no-show,** under the quote in use. That's proved of every edit to a plan but removing a class. A change to the term or a class is refused just when it would take one away, and the plan is then as it was. The refusal has the earliest date among those meetings, a class that's among them on that date, and the right count.
+
 It's also proved that a new term keeps every quote and walking time, apart from the example's unchanged ones, and none of the old term's classes, cancellations or invoices.
 
 The proofs stop at the values that the rules return, and don't rule out a panic. They rely on Stet's calendar for weekdays and for counting days. [promises.stet](site/src/rules/promises.stet) states what holds of every day, and [tariff.stet](site/src/rules/tariff.stet) has the prices as formulas, which only tests compare with prices worked out by hand.
@@ -75,6 +78,7 @@ These are only tested:
 - How a bill's total is divided among its columns and purposes, and the hours that it shows.
 - The summary's counts of meetings and bookings, its class hours, and what joining saves.
 - The names and times on the lines, the lines for holidays and canceled classes, and the reasons why classes weren't joined.
+- That a refusal names the date's earliest class.
 - That the views give the rules the right plan and quote, and show what they return. That includes the cancellation form's preview, the comparison with an invoice, the CSV's text, saving and undo. That a save outlasts a crash was tried by hand.
 
 These are checked as the page runs: a form, a saved copy or the browser's storage is refused if it has a value that's out of range, or a class that doesn't end after it starts. A saved plan is also refused if two classes or quotes have one id, or if a meeting is canceled twice.

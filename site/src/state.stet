@@ -1,4 +1,5 @@
 // The plan, which is saved in the browser, and what follows from it.
+import calls
 import storage
 import extra/undo { History }
 import widgets/toasts
@@ -6,7 +7,8 @@ import ./rules/estimate { Estimate }
 import ./rules/example { example_plan }
 import ./rules/money { Money }
 import ./rules/plan { Plan }
-import ./views/words { dollars }
+import ./rules/still_billed { StillBilled }
+import ./views/words { dollars, short_day }
 
 const storage_key = "interpreter-hours"
 
@@ -31,14 +33,17 @@ pub live can_redo = @history.can_redo()
 // Ids are random so that two tabs don't hand out the same one.
 pub fn new_id() -> Int { Random.below(1 << 50) }
 
-// Makes a change that can be undone, and says what it did to the total.
-pub fn change(news: Str, make_change: pure fn(edit Plan)) {
+// Makes a change that can be undone, and says what it did to the total. If the plan refuses it,
+// nothing is saved, and the failure ends the form's handler and is shown in the form.
+pub fn change(news: Str, make_change: pure fn(edit Plan) fails StillBilled) {
   cost_before = @estimate.totals.cost
   before = @store.change(saved => {
     unchanged = copy saved
     make_change(edit saved)
     unchanged
-  })
+  }) catch refusal {
+    fail calls.invalid(explain(refusal))
+  }
 
   if before == @plan { return }
   @history.record(before)
@@ -49,6 +54,15 @@ pub fn replace_plan(news: Str, other: Plan) {
   @history.record(@plan)
   @store.set(other)
   announce(news)
+}
+
+fn explain(refusal: StillBilled) -> Text {
+  meeting = "{refusal.name} on {short_day(refusal.date)}"
+  if refusal.more == 0 {
+    "Nothing was saved. This would take away {meeting}. The agency still bills for it, as a late cancellation or a no-show. Reinstating it on the Cancellations tab would allow the change."
+  } else {
+    "Nothing was saved. This would take away {meeting} and {refusal.more.with_noun("more meeting", "more meetings")}. The agency still bills for these, as late cancellations or no-shows. Reinstating them on the Cancellations tab would allow the change."
+  }
 }
 
 fn effect(difference: Money) -> Text {

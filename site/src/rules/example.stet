@@ -10,7 +10,10 @@ pub fn example_plan() -> Plan {
   var plan = Plan(spring_term(), bridgeway())
   plan.is_example = true
   plan.save_quote(open_hands())
-  for course in classes() { plan.save_course(course) }
+  for course in classes() {
+    plan.save_course(course) catch _ { panic("nothing has been canceled yet") }
+  }
+
   plan.campus.walks.push(long_walk())
   plan.cancel(Cancellation {
     course_id: 4,

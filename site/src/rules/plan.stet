@@ -7,7 +7,7 @@ import ./example
 import ./money { Money }
 import ./notice { Instant, Verdict, instant, judge_on, verdict_due }
 import ./quote { Quote }
-import ./still_billed { keeps_billed_meetings }
+import ./still_billed { check_timetable, is_billed, keeps_billed_meetings }
 import ./term { Day, Holiday, Term }
 
 // One meeting that won't go ahead, and when the agency heard.
@@ -84,14 +84,19 @@ pub fn Plan.quote(self) -> Quote {
   @quotes.first_where(quote => quote.id == @quote_id) else @quotes[0]
 }
 
+// This, add_holiday and save_course fail with StillBilled, and then change nothing.
 pub fn Plan.set_term(edit self, term: Term) {
   claim keeps_billed_meetings(old self, self)
+  claim succeeds == keeps_billed_meetings(old self, Plan { ..old self, term })
+  claim identical(self, if fails { old self } else { Plan { ..old self, term } })
 
+  check_timetable(self, Plan { ..self, term })
   @term = term
 }
 
 pub fn Plan.add_holiday(edit self, holiday: Holiday) {
   claim keeps_billed_meetings(old self, self)
+  claim if fails { identical(self, old self) } else { @term.holidays.has(holiday) }
 
   var term = copy @term
   term.add_holiday(holiday)
@@ -100,6 +105,7 @@ pub fn Plan.add_holiday(edit self, holiday: Holiday) {
 
 pub fn Plan.remove_holiday(edit self, holiday: Holiday) {
   claim keeps_billed_meetings(old self, self)
+  claim @term.holidays == (old @term).holidays.filter(it => it != holiday)
 
   @term.holidays.retain(it => it != holiday)
 }
@@ -108,16 +114,30 @@ pub fn Plan.course(self, id: Int) -> Course? { @courses.first_where(course => co
 
 pub fn Plan.save_course(edit self, course: Course) {
   claim keeps_billed_meetings(old self, self)
-  claim every it: Course {
-    @courses.has(it) == (it == course or (it.id != course.id and (old @courses).has(it)))
+  claim fails == any record in old @cancellations {
+    record.course_id == course.id
+      and is_billed(record, old self)
+      and not course.meets_on(record.date, @term)
+  }
+
+  claim if fails {
+    identical(self, old self)
+  } else {
+    every it: Course {
+      @courses.has(it) == (it == course or (it.id != course.id and (old @courses).has(it)))
+    }
   }
 
   claim identical(self, Plan { ..old self, courses: @courses })
 
-  match @courses.find_where(saved => saved.id == course.id) {
-    some(position) => @courses[position] = course
-    none => @courses.push(course)
+  var courses = copy @courses
+  match courses.find_where(saved => saved.id == course.id) {
+    some(position) => courses[position] = course
+    none => courses.push(course)
   }
+
+  check_timetable(self, Plan { ..self, courses })
+  @courses = courses
 }
 
 pub fn Plan.remove_course(edit self, id: Int) {
@@ -224,7 +244,7 @@ pub spec fn Plan.is_due_in_time(self, cancellation: Cancellation) -> Bool {
     and cancellation.verdict_due(minute_of(course.start), @quote()) == :in_time
 }
 
-fn Plan.is_in_time(self, cancellation: Cancellation) -> Bool {
+pub fn Plan.is_in_time(self, cancellation: Cancellation) -> Bool {
   claim result == @is_due_in_time(cancellation)
 
   course = @course(cancellation.course_id) else return false

@@ -1,6 +1,12 @@
 // A meeting that's canceled late or is a no-show stays on the timetable, since the agency still
 // bills for it.
+import ./course { Course, minute_of }
 import ./plan { Cancellation, Plan }
+import ./term { Day }
+
+// Why a change is refused: the earliest meeting that it would take away, and how many more it
+// would.
+pub data StillBilled { name: Text, date: Day, more: Int }
 
 // The record's class meets on its date.
 spec fn is_on_timetable(record: Cancellation, plan: Plan) -> Bool {
@@ -9,15 +15,51 @@ spec fn is_on_timetable(record: Cancellation, plan: Plan) -> Bool {
   }
 }
 
-// The change takes away the record's meeting, which is late or a no-show under the quote in use.
+// The record's meeting is canceled late or is a no-show, under the quote in use.
+pub spec fn is_billed(record: Cancellation, plan: Plan) -> Bool {
+  is_on_timetable(record, plan) and not plan.is_due_in_time(record)
+}
+
 spec fn is_lost(record: Cancellation, before: Plan, after: Plan) -> Bool {
-  is_on_timetable(record, before)
-    and not before.is_due_in_time(record)
-    and not is_on_timetable(record, after)
+  is_billed(record, before) and not is_on_timetable(record, after)
 }
 
 pub spec fn keeps_billed_meetings(before: Plan, after: Plan) -> Bool {
   every record in before.cancellations {
     after.cancellations.has(record) and not is_lost(record, before, after)
   }
+}
+
+// Fails if going from one timetable to the other would take away a meeting that's still billed.
+pub fn check_timetable(before: Plan, after: Plan) {
+  spec lost = before.cancellations.filter(record => is_lost(record, before, after))
+  claim succeeds == lost.is_empty()
+  claim if fails StillBilled(refusal) {
+    refusal.more == lost.size - 1
+      and (every record in lost { refusal.date <= record.date })
+      and any record in lost {
+        record.date == refusal.date and before.course(record.course_id)?.name == refusal.name
+      }
+  }
+
+  records = before.cancellations.filter(record => {
+    meets(record, before) and not before.is_in_time(record) and not meets(record, after)
+  })
+
+  earliest = records.min_by(it => (it.date, minute_of(course_of(it, before).start))) else return
+  fail StillBilled {
+    name: course_of(earliest, before).name,
+    date: earliest.date,
+    more: records.size - 1,
+  }
+}
+
+fn meets(record: Cancellation, plan: Plan) -> Bool {
+  claim result == is_on_timetable(record, plan)
+
+  plan.course(record.course_id) is some(course) and course.meets_on(record.date, plan.term)
+}
+
+fn course_of(record: Cancellation, plan: Plan) -> Course {
+  plan.course(record.course_id) else panic("a meeting on the timetable has a class")
 }

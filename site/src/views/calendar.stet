@@ -60,7 +60,10 @@ pub view Calendar() {
     <TermForm
       title="The term"
       term={@term}
-      on.save={change_dates(value)}
+      on.save={
+        change_dates(value)
+        @is_editing = false
+      }
       on.close={@is_editing = false}
     />
   }

@@ -20,6 +20,7 @@ pub fn ask_for_new_term() { @asking = :new_term }
 
 fn start(term: Term) {
   state.replace_plan("Started {term.name}.", state.plan.for_new_term(term))
+  @asking = :nothing
   navigation.go_to(:estimate)
 }
 

@@ -85,7 +85,7 @@ test "the term can't end before a late cancellation" {
 
   tab.type("Last day", "2027-02-01")
   tab.click("Save term")
-  expect tab.count(css("dialog")) == 0
+  expect tab.count(css("dialog")) == 0 and tab.is_visible("Saved Winter.")
   expect tab.is_visible("Mon, Jan 25 – Mon, Feb 1. Classes meet on 2 days.")
 }
 

@@ -6,17 +6,16 @@ import widgets/dialog
 import ../rules/term { Term }
 import ./controls { Field, FormButtons }
 
+// The caller closes it once the term is saved.
 pub view TermForm(title: Str, term: Term?, note: Str = "", on.save: Term, on.close) {
   var draft = Draft.of(term)
 
-  fn save(entered: Edit<Term?>) {
-    on.save(form_state.typed(entered) else return)
-    on.close()
-  }
+  // The wait brings a refusal back to the form, which shows it.
+  fn save(entered: Edit<Term?>) { await on.save(form_state.typed(entered) else return) }
 
   <dialog.AlertDialog aria-label={title} on.close={on.close()}>
     <h2>{title}</h2>
-    <form edits={edit @draft} key="term" on.submit={save(form)}>
+    <form edits={edit @draft} key="term" on.submit={await save(form)}>
       <Field label="Term name">
         <input value={edit @draft.name} placeholder="Fall 2027" required autofocus/>
       </Field>
