@@ -1,7 +1,7 @@
 import json
 import test_tabs { BrowserTab, css, open_tab, role }
 import ../rules/helpers { canceled, small_plan }
-import ./opening { enter, open_with, shown, term_total }
+import ./opening { enter, open_file, open_with, shown, term_total }
 
 with test_tabs
 
@@ -10,13 +10,6 @@ fn save_autumn(tab: BrowserTab) {
   tab.type("First day", "2027-09-01")
   tab.type("Last day", "2027-12-10")
   tab.click("Save term")
-}
-
-fn open_file(tab: BrowserTab, contents: [u8]) {
-  tab.add_file("term.json", "application/json", contents)
-  tab.click("File")
-  tab.click("Open a saved copy…")
-  tab.drop_files(css(".drop-zone"), ["term.json"])
 }
 
 test "the example gives way to an empty term, whose rates are marked as samples" {

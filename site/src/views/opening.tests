@@ -29,3 +29,10 @@ pub fn enter(tab: BrowserTab, field: Str, text: Str) {
   tab.type(field, text)
   tab.press("enter")
 }
+
+pub fn open_file(tab: BrowserTab, contents: [u8]) {
+  tab.add_file("term.json", "application/json", contents)
+  tab.click("File")
+  tab.click("Open a saved copy…")
+  tab.drop_files(css(".drop-zone"), ["term.json"])
+}

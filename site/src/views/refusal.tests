@@ -1,8 +1,8 @@
 // Changes to the timetable that would take away a meeting that the agency still bills for.
-import test_tabs { BrowserTab, css, role }
+import test_tabs { BrowserTab, css, open_tab, role }
 import ../rules/helpers { canceled, two_mondays }
 import ../rules/plan { Plan }
-import ./opening { open_at, shown, term_total }
+import ./opening { open_at, open_file, shown, term_total }
 
 with test_tabs
 
@@ -24,6 +24,16 @@ fn add_holiday(tab: BrowserTab, first: Str, last: Str = "") {
   tab.type("Date", first)
   tab.type("Until (optional)", last)
   tab.click("Add to the calendar")
+}
+
+fn cancel_algebra(tab: BrowserTab, told_on: Str, told_at: Str) {
+  tab.click(role(:tab, "Cancellations"))
+  tab.click("Record a cancellation")
+  tab.type("Date of the class", "2027-02-01")
+  tab.type("Agency told on", told_on)
+  tab.type("Agency told at", told_at)
+  tab.click(css("legend + div input"))
+  tab.click("Save cancellation")
 }
 
 fn refusals(tab: BrowserTab) -> List<Text> { shown(tab, "form [role=alert]") }
@@ -72,7 +82,7 @@ test "a class's weekdays and weekly pattern can't leave out its late cancellatio
   expect term_total(tab) == "$708.00" and refusals(tab) == [algebra_alone]
   expect tab.is_checked("Tue") == moves
   tab.click("Discard")
-  expect tab.is_disabled("Undo")
+  expect tab.is_disabled("Undo") and not tab.is_visible(algebra_alone)
 }
 
 test "the term can't end before a late cancellation" {
@@ -96,13 +106,61 @@ test "a no-show blocks a holiday, and a timely cancellation doesn't" {
 
   tab.click(role(:tab, "Cancellations"))
   tab.click("Reinstate Algebra on Mon, Feb 1")
-  tab.click("Record a cancellation")
-  tab.type("Date of the class", "2027-02-01")
-  tab.type("Agency told on", "2027-01-04")
-  tab.type("Agency told at", "08:00")
-  tab.click(css("legend + div input"))
-  tab.click("Save cancellation")
+  cancel_algebra(tab, "2027-01-04", "08:00")
   tab.click(role(:tab, "Calendar"))
   add_holiday(tab, "2027-02-01")
   expect term_total(tab) == "$364.00" and refusals(tab) == []
+}
+
+// The page saved this before it refused such a holiday.
+const saved_with_snow_day = """
+  \{"term":\{"name":"Winter","first":"2027-01-25","last":"2027-02-05",
+    "holidays":[\{"name":"Snow","first":"2027-02-01"}]},
+  "quotes":[\{"id":1,"agency":"Bridgeway Access",
+    "interpreting":\{"hourly":72.00,"minimum":120,"pair_over":60,"preparation":15,"travel_time":0,"travel_fee":20.00},
+    "captioning":\{"hourly":110.00,"minimum":90,"preparation":15,"travel_time":0,"travel_fee":20.00},
+    "step":15,"allows_joining":true,"longest_wait":60,"notice_hours":48,"notice_skips_weekends":true,"late_percent":100}],
+  "quote_id":1,
+  "courses":[
+    \{"id":1,"name":"Algebra","student":"","service":"interpreting","building":"Hall","days":["monday"],
+      "start":"09:00:00","end":"09:50:00","rhythm":"weekly","is_always_paired":false,"needs_preparation":true},
+    \{"id":2,"name":"Civics","student":"","service":"interpreting","building":"Hall","days":["monday"],
+      "start":"14:00:00","end":"14:50:00","rhythm":"weekly","is_always_paired":false,"needs_preparation":true}],
+  "campus":\{"between_buildings":10,"within_building":0,"walks":[]},
+  "cancellations":[
+    \{"course_id":1,"date":"2027-02-01","told_on":"2027-02-01","told_at":"07:00:00"},
+    \{"course_id":2,"date":"2027-02-01","told_on":"2027-02-01","told_at":"07:00:00"}],
+  "invoices":\{},"is_example":false}
+  """
+
+test "an older copy whose late cancellations are on a holiday costs what it did, and blocks nothing" {
+  tab = open_at("Calendar", canceled_on_the_day([1, 2], "07:00"))
+  open_file(tab, saved_with_snow_day)
+  expect term_total(tab) == "$364.00"
+  add_holiday(tab, "2027-01-25")
+  expect term_total(tab) == "$0.00"
+}
+
+test "removing a class, undo and redo can still take away a late cancellation" {
+  tab = open_at("Calendar", canceled_on_the_day([1, 2], "07:00"))
+  open_file(tab, saved_with_snow_day)
+  tab.click("Remove Snow")
+  expect term_total(tab) == "$688.00"
+  tab.click("Undo")
+  expect term_total(tab) == "$364.00"
+  tab.click("Redo")
+  tab.click(role(:tab, "Classes"))
+  tab.click("Remove Algebra")
+  expect term_total(tab) == "$344.00"
+}
+
+test "a late cancellation in another tab blocks a holiday that was already typed" {
+  first = open_at("Calendar", two_mondays())
+  first.type("Name", "Snow")
+  first.type("Date", "2027-02-01")
+  second = open_tab("/")
+  cancel_algebra(second, "2027-02-01", "07:00")
+  first.click("Add to the calendar")
+  expect refusals(first) == [algebra_alone]
+  expect term_total(first) == "$708.00" and term_total(second) == "$708.00"
 }

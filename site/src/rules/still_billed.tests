@@ -1,0 +1,142 @@
+import time
+import ./course { Weekday, Weekdays }
+import ./helpers { at, canceled, day, monday_class, plain_quote, short_term, two_mondays }
+import ./quote { Quote }
+import ./schedule { book_term }
+import ./term { Holiday, Term }
+
+fn snow_day() -> Holiday { Holiday { name: "Snow", first: day("2027-02-01") } }
+
+fn algebra_alone() -> StillBilled {
+  StillBilled { name: "Algebra", date: day("2027-02-01"), more: 0 }
+}
+
+fn refusal_of(take plan: Plan, change: fn(edit Plan) fails StillBilled) -> StillBilled? {
+  change(edit plan) catch refusal { return refusal }
+  none
+}
+
+fn with_algebra_late() -> Plan {
+  var plan = two_mondays()
+  plan.cancel(canceled(1, "2027-02-01", "2027-02-01", "07:00"))
+  plan
+}
+
+test "it's the quote in use that says whether a cancellation is late" {
+  var plan = with_algebra_late()
+  plan.save_quote(Quote { ..plain_quote(), id: 2, notice_hours: 2 })
+  expect refusal_of(plan, it => it.add_holiday(snow_day())) == algebra_alone()
+  plan.quote_id = 2
+  expect refusal_of(plan, it => it.add_holiday(snow_day())) is none
+}
+
+test "a term that starts a week sooner would move an every-other-week class off its date" {
+  var plan = with_algebra_late()
+  plan.set_term(Term { ..plan.term, first: day("2027-01-18") })
+  plan.save_course(Course { ..plan.courses[0], rhythm: :alternate_weeks })
+  sooner = Term { ..plan.term, first: day("2027-01-11") }
+  expect refusal_of(plan, it => it.set_term(sooner)) == algebra_alone()
+}
+
+test "a class's times can change, but new ones that would be in time don't let it move days" {
+  var plan = with_algebra_late()
+  plan.save_quote(Quote { ..plan.quote(), notice_hours: 4 })
+  evening = Course { ..plan.courses[0], start: at("18:00"), end: at("18:50") }
+  expect refusal_of(plan, it => it.save_course(evening)) is none
+  expect refusal_of(plan, it => it.save_course(Course { ..evening, days: [:tuesday] }))
+    == algebra_alone()
+}
+
+type Upto2 = Int where 0 <= it <= 2
+type Upto13 = Int where 0 <= it <= 13
+
+type Pattern { weekday: Upto2, alternates: Bool, skips_first: Upto2, skips_last: Upto2 }
+
+type Change =
+  | holiday(first: Upto13, more_days: Upto13)
+  | term(starts_later: Upto13, ends_sooner: Upto13)
+  | pattern(id: Upto2, Pattern)
+
+// Days count from the term's first, January 18. It has 26.
+fn nth(days: Int) -> Day {
+  day("2027-01-18").plus_days(days) else panic("that's too far")
+}
+
+// The classes with higher ids come earlier in the day.
+fn class_of(id: Upto2, pattern: Pattern) -> Course {
+  days: Weekdays = [Weekday.all[pattern.weekday], :thursday]
+  Course {
+    ..monday_class(id, "{14 - 2 * id}:00", "{14 - 2 * id}:50"),
+    days,
+    rhythm: if pattern.alternates { :alternate_weeks } else { :weekly },
+    first: if pattern.skips_first == 0 { none } else { nth(pattern.skips_first * 5) },
+    last: nth(25 - pattern.skips_last * 6),
+  }
+}
+
+// The cancellations come last, so nothing here can be refused.
+fn plan_of(term: Term, courses: [Course], records: [Cancellation]) -> Plan {
+  var plan = Plan(term, plain_quote())
+  for course in courses { plan.save_course(course) }
+  for record in records { plan.cancel(record) }
+  plan
+}
+
+// The meetings that the estimate has as late or as no-shows, from the earliest on.
+fn billed_in_estimate(plan: Plan) -> List<(Text, time.Date)> {
+  book_term(plan, plan.quote()).flat_map(booked => {
+    booked.meetings
+      .filter(meeting => booked.verdicts.get(meeting.course_id) is some(:late | :no_show))
+      .map(meeting => (copy meeting.name, booked.date))
+  })
+}
+
+test "a change is refused just when the estimate would lose a late fee or a no-show" (
+  patterns: [Pattern; 3],
+  cancels: [(Upto2, Upto2, Upto2); 8],
+  changes: [Change; 3],
+) {
+  // Each is for a Thursday, and is told that day at 11:00, or two or four days before.
+  records = cancels.map(((id, week, notice)) => {
+    Cancellation {
+      course_id: id,
+      date: nth(3 + 7 * week),
+      told_on: nth(3 + 7 * week - 2 * notice),
+      told_at: at("11:00"),
+    }
+  })
+
+  var plan = plan_of(short_term(), List.filled_by(3, id => class_of(id, patterns[id])), records)
+  for change in changes {
+    before = copy plan
+    var term = copy plan.term, courses = copy plan.courses, refusal: StillBilled? = none
+    {
+      match change {
+        :holiday(first, more_days) => {
+          holiday = Holiday { name: "Break", first: nth(first), last: nth(first + more_days) }
+          term.add_holiday(holiday)
+          plan.add_holiday(holiday)
+        }
+        :term(starts_later, ends_sooner) => {
+          term = Term { ..term, first: nth(starts_later - 7), last: nth(25 - ends_sooner) }
+          plan.set_term(term)
+        }
+        :pattern(id, pattern) => {
+          courses[id] = class_of(id, pattern)
+          plan.save_course(courses[id])
+        }
+      }
+    } catch refused {
+      refusal = refused
+    }
+
+    wanted = plan_of(term, courses, records)
+    kept = billed_in_estimate(wanted)
+    lost = billed_in_estimate(before).filter(meeting => not kept.has(meeting))
+    if lost.first() is some((name, date)) {
+      expect refusal == StillBilled { name, date, more: lost.size - 1 } and plan == before
+    } else {
+      expect refusal is none and plan == wanted
+    }
+  }
+}
