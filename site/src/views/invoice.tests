@@ -1,15 +1,15 @@
 import test_tabs { BrowserTab, css }
 import ../rules/helpers { two_mondays }
-import ./opening { enter, open_month, open_with, shown }
+import ./opening { enter, open_with, shown }
 
 with test_tabs
 
 const january = "Invoiced for January 2027 $"
 
 // January is estimated at $364.
-fn open_january() -> BrowserTab {
-  tab = open_with(two_mondays())
-  open_month(tab, "January 2027")
+fn open_january(language: Str = "en-US") -> BrowserTab {
+  tab = open_with(two_mondays(), language: language)
+  tab.click(css(".month:first-child .heading"))
   tab
 }
 
@@ -26,4 +26,32 @@ test "an amount can have one dollar sign, and anything else is refused with an e
       == ["“{typed}” wasn't saved. Enter an amount such as 1250.00."]
     expect shown(tab, ".badge") == ["Invoice matches"] and tab.value(january) == "364.00"
   }
+}
+
+// How far the entry is from January's estimate, when $1 was the invoice before it.
+fn badge_after(tab: BrowserTab, typed: Str) -> Text {
+  enter(tab, january, "1")
+  enter(tab, january, typed)
+  shown(tab, ".badge").join("")
+}
+
+// These are ways to write 1250.50 in each of two languages, and then entries that aren't amounts.
+const spellings: List<(Text, List<Text>, List<Text>)> = [
+  (
+    "en-US",
+    ["1250.5", "1,250.50", "+01250.50", "12505e-1", "１２５０．５", "١٢٥٠٫٥"],
+    ["1250,50", "1.250", "1 250", "-5", "5$", "$ $5", "1000000000.01"],
+  ),
+  ("de", ["1250,5", "1250.50"], ["1,250", "1.250,50"]),
+]
+
+test "an entry reads the same with a dollar sign as without, in the reader's language" {
+  (language, amounts, others) = spellings[each(0, 1)]
+  sign = each("", "$", " $\u{a0}")
+  tab = open_january(language: language)
+  accepted = badge_after(tab, "1250.50")
+  refused = badge_after(tab, "1")
+  expect accepted.contains("886") and refused.contains("363")
+  expect amounts.filter(typed => badge_after(tab, "{sign}{typed}") != accepted) == []
+  expect others.filter(typed => badge_after(tab, "{sign}{typed}") != refused) == []
 }

@@ -1,10 +1,12 @@
 // What the page's tests share.
 import json
-import test_tabs { BrowserTab, css, open_tab, role }
+import test_tabs { BrowserTab, css, open_blank_tab, role }
 import ../rules/plan { Plan }
 
-pub fn open_with(plan: Plan) -> BrowserTab {
-  tab = open_tab("/")
+pub fn open_with(plan: Plan, language: Str? = none) -> BrowserTab {
+  tab = open_blank_tab()
+  if language is some(tag) { tab.set_language(tag) }
+  tab.visit("/")
   tab.store(:unsent, "interpreter-hours", json.encode(plan))
   tab.reload()
   tab
