@@ -42,6 +42,7 @@ These are the page's own choices, so check them against your agency's contract.
 - After a cancellation in time, the day can be booked afresh. That can cost more, as when the class linked two others. So the day is booked both with and without each such class, the canceled classes are taken out, and the cheapest way stands. That may leave a longer break than the agency usually allows.
 - The first five of a day's timely cancellations are tried in every combination. Any more count in the order that they were recorded, which can then change the price. One that's moved earlier keeps its place.
 - Every other week counts from the first of a class's weekdays within its dates, even if that's a holiday. Weeks begin on Monday.
+- An invoice's amount may have one leading dollar sign, and is otherwise read as the browser's language writes a number. A blank clears it. Anything else is refused with an example, and the saved amount stays.
 - Amounts are in dollars, and each charge is rounded to the cent. There are no evening or weekend rates. A term is at most a year, and a class can't run past midnight.
 
 ## The rules that it keeps
@@ -79,7 +80,7 @@ These are only tested:
 - The summary's counts of meetings and bookings, its class hours, and what joining saves.
 - The names and times on the lines, the lines for holidays and canceled classes, and the reasons why classes weren't joined.
 - That a refusal names the date's earliest class.
-- That the views give the rules the right plan and quote, and show what they return. That includes the cancellation form's preview, the comparison with an invoice, the CSV's text, saving and undo. That a save outlasts a crash was tried by hand.
+- That the views give the rules the right plan and quote, and show what they return. That includes the cancellation form's preview, reading an invoice's amount and comparing it, the CSV's text, saving and undo. That a save outlasts a crash was tried by hand.
 
 These are checked as the page runs: a form, a saved copy or the browser's storage is refused if it has a value that's out of range, or a class that doesn't end after it starts. A saved plan is also refused if two classes or quotes have one id, or if a meeting is canceled twice.
 

@@ -10,6 +10,7 @@ import ./views/cancellations { Cancellations }
 import ./views/classes { Classes }
 import ./views/day_sheet { DaySheet }
 import ./views/file_menu { FileDialogs }
+import ./views/invoice { AmountReader }
 import ./views/masthead { Masthead }
 import ./views/months { Months }
 import ./views/quotes { Quotes }
@@ -61,6 +62,7 @@ view Page() {
     <DaySheet day={day} on.close={navigation.open_date(none)}/>
   }
   <FileDialogs/>
+  <AmountReader/>
   <toasts.ToastList/>
   <tooltips.Tooltips/>
 }

@@ -1,9 +1,39 @@
 // Checks a month's invoice against its estimate.
+import form_state
 import time
+import unicode
+import widgets/toasts
 import ../rules/estimate { Month }
 import ../rules/plan { Invoiced }
 import ../state
 import ./words { dollars }
+
+// What AmountReader made of the last entry.
+var amount_read: Invoiced? = none
+
+// Only a number field can read an amount in every way that the reader's language writes one, but it
+// takes no dollar sign. So an invoice is typed as text, and passed to this field without its sign.
+pub view AmountReader() {
+  <form id="amount-reader" hidden>
+    <input name="amount" aria-label="Amount" value={edit @amount_read}/>
+  </form>
+}
+
+action enter(month: time.YearMonth, typed: Text) {
+  queue if running
+
+  entry = unicode.trim(typed)
+  await form_state.enter("amount-reader", "amount", entry.strip_prefix("$") else entry)
+  if entry.is_empty() or @amount_read is not none {
+    record(month, @amount_read)
+  } else {
+    toasts.show(
+      "“{entry}” wasn't saved. Enter an amount such as 1250.00.",
+      kind: :error,
+      duration: 10s,
+    )
+  }
+}
 
 fn record(month: time.YearMonth, amount: Invoiced?) {
   match amount {
@@ -13,15 +43,13 @@ fn record(month: time.YearMonth, amount: Invoiced?) {
 }
 
 pub view InvoiceField(month: time.YearMonth, name: Str) {
+  live saved = state.plan.invoices.get(month).map(it => "{it}")
+
   <label class="measure invoice screen-only">
     <span>"Invoiced for {name}"</span>
     <span class="input">
       <span class="muted">"$"</span>
-      <input
-        inputmode="decimal"
-        value={state.plan.invoices.get(month)}
-        on.change={record(month, value)}
-      />
+      <input inputmode="decimal" value={@saved else ""} on.change={enter(month, value)}/>
     </span>
   </label>
 }

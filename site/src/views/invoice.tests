@@ -1,4 +1,4 @@
-import test_tabs { BrowserTab, css }
+import test_tabs { BrowserTab, css, open_tab, role }
 import ../rules/helpers { two_mondays }
 import ./opening { enter, open_with, shown }
 
@@ -22,8 +22,7 @@ test "an amount can have one dollar sign, and anything else is refused with an e
 
   for typed in ["$$364", "$", "-$5", "12,50"] {
     enter(tab, january, typed)
-    expect shown(tab, "[role=alert]")
-      == ["“{typed}” wasn't saved. Enter an amount such as 1250.00."]
+    expect tab.is_visible("“{typed}” wasn't saved. Enter an amount such as 1250.00.")
     expect shown(tab, ".badge") == ["Invoice matches"] and tab.value(january) == "364.00"
   }
 }
@@ -54,4 +53,35 @@ test "an entry reads the same with a dollar sign as without, in the reader's lan
   expect accepted.contains("886") and refused.contains("363")
   expect amounts.filter(typed => badge_after(tab, "{sign}{typed}") != accepted) == []
   expect others.filter(typed => badge_after(tab, "{sign}{typed}") != refused) == []
+}
+
+test "the field shows what's saved, through undo, another tab's change and clearing" {
+  tab = open_january()
+  for typed in ["$5", "$1,250.00", "12,50"] { enter(tab, january, typed) }
+  expect tab.value(january) == "1250.00"
+  tab.click("Undo")
+  expect tab.value(january) == "5.00"
+
+  other = open_tab("/")
+  other.click("Open all months")
+  enter(other, january, "$364")
+  expect tab.value(january) == "364.00" and shown(tab, ".badge") == ["Invoice matches"]
+
+  enter(tab, january, " ")
+  expect shown(tab, ".badge") == [] and shown(tab, "#notices") == []
+}
+
+test "a pasted amount is saved as the focus leaves, even if that closes the month" {
+  tab = open_january()
+  tab.paste(january, "$1,250.00")
+  tab.click("Open all months")
+  expect shown(tab, ".badge") == ["Invoice is $886.00 over"]
+  tab.type(january, "$364")
+  tab.click(css(".month:first-child .heading"))
+  expect shown(tab, ".badge") == ["Invoice matches"]
+  tab.click(css(".month:first-child .heading"))
+  tab.type(january, "$365")
+  tab.click(role(:tab, "Classes"))
+  tab.click(role(:tab, "Estimate"))
+  expect shown(tab, ".badge") == ["Invoice is $1.00 over"]
 }
