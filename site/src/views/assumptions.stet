@@ -1,6 +1,6 @@
 // What the estimate rests on. It's only printed, since on a screen the other tabs have it all.
 import ../state
-import ./quote_terms { QuoteTerms }
+import ./quote_terms { QuoteTerms, rebooking_note }
 import ./words { dates }
 
 pub view Assumptions() {
@@ -11,6 +11,7 @@ pub view Assumptions() {
   <section class="print-only">
     <h2>"What this estimate assumes"</h2>
     <QuoteTerms quote={state.quote}/>
+    <p>{rebooking_note}</p>
     <p>"Meetings before cancellations: {@classes.join("; ")}."</p>
     if not @holidays.is_empty() { <p>"No classes on: {@holidays.join("; ")}."</p> }
   </section>

@@ -9,7 +9,7 @@ import ../rules/schedule { BookedDay, book_date }
 import ../rules/what_if { as_planned }
 import ../state
 import ./cancel_form { CancelForm, VerdictBadge, agency_told }
-import ./quote_terms { cancellation_terms }
+import ./quote_terms { cancellation_terms, rebooking_note }
 import ./words { dollars, length, short_day }
 
 pub view Cancellations() {
@@ -23,6 +23,7 @@ pub view Cancellations() {
         <Icon name={icons.plus}/>"Record a cancellation"
       </button>
     </header>
+    <p class="muted">{rebooking_note}</p>
     if @dates.is_empty() {
       <p class="empty">"Nothing has been canceled, so the estimate counts every meeting."</p>
     }

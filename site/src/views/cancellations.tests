@@ -155,6 +155,13 @@ test "the list gives each cancellation's notice, and each day's price" {
   ]
 }
 
+test "the tab says that an invoice can be higher than the estimate" {
+  tab = open_at("Cancellations", small_plan())
+  expect tab.is_visible(
+    "After a cancellation, the estimate supposes that the agency rebooks the day in the cheapest way, so it can be lower than the invoice."
+  )
+}
+
 test "a cancellation can be recorded from its date, which then shows it" {
   tab = open_with(small_plan())
   open_month(tab, "January 2027")

@@ -78,6 +78,7 @@ test "a printout has the open months and the assumptions, and no controls" {
   expect tab.is_visible("What this estimate assumes") and not tab.is_visible("Print")
   expect shown(tab, ".month-total") == ["$700.00", "$840.00"] and tab.is_visible("Thu, Jan 28")
   expect shown(tab, ".print-only p") == [
+    "After a cancellation, the estimate supposes that the agency rebooks the day in the cheapest way, so it can be lower than the invoice.",
     "Meetings before cancellations: Algebra (3); Botany (3); Civics (4).",
     "No classes on: Founders' Day (Mon, Jan 18).",
   ]

@@ -3,6 +3,8 @@ import ../rules/course { Service }
 import ../rules/quote { Quote, Rates }
 import ./words { dollars, length }
 
+pub const rebooking_note = "After a cancellation, the estimate supposes that the agency rebooks the day in the cheapest way, so it can be lower than the invoice."
+
 pub view QuoteTerms(quote: Quote) {
   <dl class="terms">
     for service in Service.all {
