@@ -4,18 +4,6 @@ A page for a disability services coordinator who has to cost a term's sign langu
 
 It has no server. What you save stays in your browser, even if that crashes, and **File → Save a copy** keeps it in a file. It's written in Stet, whose pages are experimental, and it has been tried only in Chromium.
 
-## Questions for the owner
-
-Each of these can put the estimate at odds with an invoice, or lose some typing. The brief doesn't settle them.
-
-1. **Will the agency keep a booking whose middle class is canceled in time?** The page supposes so, even if the break is then longer than the agency allows. Three hours in a row with the second canceled come to $200 as one booking, and $280 as two. Keeping to the longest break would let a cancellation raise the price.
-2. **Will it rebook a day in whichever way is cheapest?** The page supposes so, whatever order the agency heard in, and chooses with the day's late cancellations known. An agency that rebooks as each message comes could bill more.
-3. **Do days with more than five timely cancellations matter?** There, the order of recording can still change the price, as from $480 to $560. Each one more that's covered doubles the time to price such a day.
-4. **Do days with more than a dozen classes of one service matter?** On made-up days, the search found the cheapest grouping every time with 8 to 12 classes. With 20, it missed on about half the days, by up to 2.5%. A wider search would be slower.
-5. **Should a long booking bring a second person?** Only a long class does now, so one interpreter can be booked for three 50-minute classes in a row.
-6. **Do campus holidays count as notice?** They do now, and clock changes are ignored. An agency that counts business days could call a cancellation late that the page calls free.
-7. **Should a half-filled form be kept?** Escape or a reload discards it, as leaving the Calendar tab does a holiday that hasn't been added.
-
 ## Using it
 
 Run `stet run --watch`, and open the address that it prints. The first visit shows a made-up term. Choose **Start your own term**, which keeps any quotes and walking times that you've entered or changed, and then:
@@ -28,22 +16,24 @@ Run `stet run --watch`, and open the address that it prints. The first visit sho
 
 ## Where the brief is silent
 
-These are the page's own choices, so check them against your agency's contract.
+These are the page's choices and limits, so check them against your agency's contract.
 
 - The minimum is charged once for each person in a booking, so a pair pays two.
-- The second person comes only from the first class that needs two until the last that does, and has their own preparation and travel. It's a class's length that calls for two, and not a booking's.
+- The second person comes only from the first class that needs two until the last that does, and has their own preparation and travel. It's a class's length that calls for two, and not a booking's, so one interpreter can be booked for three 50-minute classes in a row.
 - A booking is paid from the start of its first class to the end of its last, including the breaks. Within the minimum it costs the minimum, and beyond that it's rounded up. Preparation and travel are extra.
 - Different students' classes may share a booking. Interpreting and captioning never do. Enter a class that two students attend just once.
-- Exactly enough notice is enough. Notice is counted on the campus's clocks, so a clock change is ignored. Weekends can be left out of it, but campus holidays count.
+- With more than six classes of one service in a day, the search may miss the cheapest grouping. On made-up days, it found it every time with 8 to 12 classes. With 20, it missed on about half the days, by up to 2.5%.
+- Exactly enough notice is enough. Notice is counted on the campus's clocks, so a clock change is ignored. Weekends can be left out of it, but campus holidays count. So an agency that counts business days could call a cancellation late that the page calls free.
 - A late cancellation is charged the quote's percentage of the time and preparation that it frees, and no travel. Word that comes after a class has begun is a no-show, which is billed in full.
 - If a meeting is canceled again, the earlier of the two tellings stands, whatever their verdicts. If they're equal, nothing changes. To move a record later, reinstate the meeting and cancel it afresh.
+- After a cancellation in time, the day can be booked afresh. That can cost more, as when the class linked two others. So the day is booked both with and without each such class, the canceled classes are taken out, and the cheapest way stands. That may leave a longer break than the agency usually allows: three hours in a row with the second canceled can come to $200 as one booking, and $280 as two. The way is chosen with the day's late cancellations known, whatever order the agency heard in. So the estimate can be below an invoice, as the Cancellations tab and the printout say.
+- The first five of a day's timely cancellations are tried in every combination. Any more count in the order that they were recorded, which can then change the price, as from $480 to $560. One that's moved earlier keeps its place.
 - A new holiday, or a change to the term's dates or to a class's dates, weekdays or weekly pattern, is refused if it would take away a meeting that's canceled late or is a no-show under the quote in use. Reinstating those meetings allows it. A timely cancellation blocks nothing, and nor does a record whose class already doesn't meet that day, which costs nothing.
 - Removing a class removes its cancellations, and their fees. Changing a class's times, or the quote, judges its cancellations afresh. Neither is refused, and nor is a new term, opening a copy, undo or redo.
-- After a cancellation in time, the day can be booked afresh. That can cost more, as when the class linked two others. So the day is booked both with and without each such class, the canceled classes are taken out, and the cheapest way stands. That may leave a longer break than the agency usually allows.
-- The first five of a day's timely cancellations are tried in every combination. Any more count in the order that they were recorded, which can then change the price. One that's moved earlier keeps its place.
 - Every other week counts from the first of a class's weekdays within its dates, even if that's a holiday. Weeks begin on Monday.
 - An invoice's amount may have one leading dollar sign, and is otherwise read as the browser's language writes a number. A blank clears it. Anything else is refused with an example, and the saved amount stays.
 - Amounts are in dollars, and each charge is rounded to the cent. There are no evening or weekend rates. A term is at most a year, and a class can't run past midnight.
+- A half-filled form isn't kept. Escape or a reload discards it, as leaving the Calendar tab does a holiday that hasn't been added.
 
 ## The rules that it keeps
 
@@ -75,7 +65,7 @@ The proofs stop at the values that the rules return, and don't rule out a panic.
 These are only tested:
 
 - Which spellings of a building's name count as the same building.
-- That a day gets the cheapest grouping of all, which is compared with trying every grouping of six classes. With more than six of one service in a day, the search may miss the very cheapest, though the rules above still hold.
+- That a day gets the cheapest grouping of all, which is compared with trying every grouping of six classes. The rules above hold even where the search misses it.
 - How a bill's total is divided among its columns and purposes, and the hours that it shows.
 - The summary's counts of meetings and bookings, its class hours, and what joining saves.
 - The names and times on the lines, the lines for holidays and canceled classes, and the reasons why classes weren't joined.
