@@ -56,7 +56,7 @@ These are proved of the sums that you sign for, and check invoices against:
 - **Each bill has one line,** with its date and its amount, and no other line asks for money. A line's amounts add up to its total, a month's lines to the month's cost, and all the lines to the term's.
 - The lines and the summary have the same hours billed, preparation, travel and late fees.
 
-**No change to the holidays, the term's dates or the days that a class meets takes away a meeting that's canceled late or is a no-show,** under the quote in use. That's proved of every edit to a plan but removing a class. A change to the term or a class is refused just when it would take one away, and the plan is then as it was. The refusal has the earliest date among those meetings, a class that's among them on that date, and the right count.
+**No change to the holidays, the term's dates or the days that a class meets takes away a meeting that's canceled late or is a no-show,** under the quote in use. That's proved of every edit to a plan but removing a class. A new term, a saved copy, undo and redo replace the whole plan, and aren't covered. A new holiday, or a change to the term or a class, is refused just when it would take such a meeting away, and the plan is then as it was. The check that refuses it gives the count of those meetings, and one on their earliest date.
 
 It's also proved that a new term keeps every quote and walking time, apart from the example's unchanged ones, and none of the old term's classes, cancellations or invoices.
 
@@ -69,7 +69,7 @@ These are only tested:
 - How a bill's total is divided among its columns and purposes, and the hours that it shows.
 - The summary's counts of meetings and bookings, its class hours, and what joining saves.
 - The names and times on the lines, the lines for holidays and canceled classes, and the reasons why classes weren't joined.
-- That a refusal names the date's earliest class.
+- That a refusal names the first class of that date, and how it's worded.
 - That the views give the rules the right plan and quote, and show what they return. That includes the cancellation form's preview, reading an invoice's amount and comparing it, the CSV's text, saving and undo. That a save outlasts a crash was tried by hand.
 
 These are checked as the page runs: a form, a saved copy or the browser's storage is refused if it has a value that's out of range, or a class that doesn't end after it starts. A saved plan is also refused if two classes or quotes have one id, or if a meeting is canceled twice.

@@ -96,6 +96,10 @@ pub fn Plan.set_term(edit self, term: Term) {
 
 pub fn Plan.add_holiday(edit self, holiday: Holiday) {
   claim keeps_billed_meetings(old self, self)
+  claim fails == any record in old @cancellations {
+    is_billed(record, old self) and holiday.includes(record.date)
+  }
+
   claim if fails { identical(self, old self) } else { @term.holidays.has(holiday) }
 
   var term = copy @term
