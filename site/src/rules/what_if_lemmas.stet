@@ -125,10 +125,8 @@ proof fn own_verdict_is_no_worse(
   prove is_judged(now.verdicts, was.meetings, was.date, after, quote)
   if was.meetings.first_where(it => it.course_id == id) is some(meeting)
       and before.cancellation(id, was.date) is some(record) {
+    // The record that stands was told no later than the one that was there.
     standing = if before.was_told_by(cancellation) { record } else { cancellation }
-    prove after.cancellations.has(standing)
-    prove was.verdicts.get(id) == record.verdict_due(meeting.start, quote)
-    prove now.verdicts.get(id) == standing.verdict_due(meeting.start, quote)
     telling_sooner_is_no_worse(standing, record, meeting.start, quote)
   }
 }
@@ -153,9 +151,6 @@ proof fn order_is_kept(
     prove after.cancellations.has(cancellation)
     prove is_judged(was.verdicts, meetings, date, before, quote)
     prove is_judged(now.verdicts, meetings, date, after, quote)
-    if meetings.first_where(it => it.course_id == id) is some(meeting) {
-      prove was.verdicts.get(id) == earlier.verdict_due(meeting.start, quote)
-    }
 
     // The old record and the new one are both in time, so the class keeps its place.
     prove frees_one_of(earlier, meetings, date, quote)
