@@ -1,6 +1,6 @@
 # Interpreter Hours for a Term
 
-A page for a disability services coordinator who has to cost a term's sign language interpreting and captioning before signing an agency's quote. It expands classes into bookings, and prices their minimums, second interpreters, preparation, travel and cancellations.
+A page for a disability services coordinator who has to cost a term's sign language interpreting and captioning before signing an agency's quote. It expands classes into bookings, and prices their minimums, second interpreters, evenings and weekends, preparation, travel and cancellations.
 
 It has no server. What you save stays in your browser, even if that crashes, and **File → Save a copy** keeps it in a file. It's written in Stet, whose pages are experimental, and it has been tried only in Chromium.
 
@@ -14,25 +14,41 @@ Run `stet run --watch`, and open the address that it prints. The first visit sho
 4. **Estimate:** open a month into its dates, and a date into its arithmetic. Type in an invoice's amount to see the difference. Print gives the totals and whichever months are open, and CSV gives every line.
 5. **Week by week** draws who is booked when. **Cancellations** prices one before you save it.
 
+## Evenings and weekends
+
+Each service in a quote may have an evening rate and a weekend rate, and neither may be below its ordinary rate. The quote has business hours, at first 8:00 to 17:00, which have to end after they begin. It bills a stay that crosses them split, which is the default, or whole.
+
+A **stay** is one person's part of a booking, from the start of their first class to the end of their last, breaks included. Its billed minutes are paid at the ordinary rate. Some of them also pay an **extra**: the higher rate less the ordinary one, rounded to the cent once for each stay.
+
+- On Saturday and Sunday, every billed minute pays the weekend extra, and none pays the evening one. With no weekend rate, those days are priced as weekdays are.
+- Otherwise, count the stay's minutes before business hours and after them, so early mornings take the evening rate too. A stay that ends just at closing, or starts just at opening, has none there.
+- **Split:** that count is rounded up by the quote's step. If one of the person's classes lies wholly outside business hours, it's raised to at least the minimum booking. That many minutes pay the evening extra, but never more than are billed.
+- **Whole:** if the count is above zero, every billed minute pays the evening extra.
+- Preparation and travel stay at the ordinary rate.
+- Choosing the cheapest grouping, and rebooking after a cancellation, both count the extra.
+- A late cancellation's percentage applies to the time, extra and preparation that it frees, added together. All of that fee is a late fee, and none of it is shown as extra. A no-show pays its extra in full.
+
+A quote with either rate gives these terms in its sentences, and its card says how much of its total is the extra. "Where the money goes" has the extra as a purpose of its own. Every month's lines have a column for it if the term has any, and the CSV always does.
+
 ## Where the brief is silent
 
 These are the page's choices and limits, so check them against your agency's contract.
 
 - The minimum is charged once for each person in a booking, so a pair pays two.
 - The second person comes only from the first class that needs two until the last that does, and has their own preparation and travel. It's a class's length that calls for two, and not a booking's, so one interpreter can be booked for three 50-minute classes in a row.
-- A booking is paid from the start of its first class to the end of its last, including the breaks. Within the minimum it costs the minimum, and beyond that it's rounded up. Preparation and travel are extra.
+- A booking is paid from the start of its first class to the end of its last, including the breaks. Within the minimum it costs the minimum, and beyond that it's rounded up. Preparation and travel come on top.
 - Different students' classes may share a booking. Interpreting and captioning never do. Enter a class that two students attend just once.
 - With more than six classes of one service in a day, the search may miss the cheapest grouping. On made-up days, it found it every time with 8 to 12 classes. With 20, it missed on about half the days, by up to 2.5%.
 - Exactly enough notice is enough. Notice is counted on the campus's clocks, so a clock change is ignored. Weekends can be left out of it, but campus holidays count. So an agency that counts business days could call a cancellation late that the page calls free.
-- A late cancellation is charged the quote's percentage of the time and preparation that it frees, and no travel. Word that comes after a class has begun is a no-show, which is billed in full.
-- If a meeting is canceled again, the earlier of the two tellings stands, whatever their verdicts. If they're equal, nothing changes. To move a record later, reinstate the meeting and cancel it afresh.
+- A late cancellation is charged the quote's percentage of the time, extra and preparation that it frees, and no travel. Word that comes after a class has begun is a no-show, which is billed in full.
+- If a meeting is canceled again, the earlier of the two tellings stands, whatever their verdicts. If they're equal, nothing changes. The page counts as canceled only the records that were added or changed. To move a record later, reinstate the meeting and cancel it afresh.
 - After a cancellation in time, the day can be booked afresh. That can cost more, as when the class linked two others. So the day is booked both with and without each such class, the canceled classes are taken out, and the cheapest way stands. That may leave a longer break than the agency usually allows: three hours in a row with the second canceled can come to $200 as one booking, and $280 as two. The way is chosen with the day's late cancellations known, whatever order the agency heard in. So the estimate can be below an invoice, as the Cancellations tab and the printout say.
 - The first five of a day's timely cancellations are tried in every combination. Any more count in the order that they were recorded, which can then change the price, as from $480 to $560. One that's moved earlier keeps its place.
 - A new holiday, or a change to the term's dates or to a class's dates, weekdays or weekly pattern, is refused if it would take away a meeting that's canceled late or is a no-show under the quote in use. Reinstating those meetings allows it. A timely cancellation blocks nothing, and nor does a record whose class already doesn't meet that day, which costs nothing.
 - Removing a class removes its cancellations, and their fees. Changing a class's times, or the quote, judges its cancellations afresh. Neither is refused, and nor is a new term, opening a copy, undo or redo.
 - Every other week counts from the first of a class's weekdays within its dates, even if that's a holiday. Weeks begin on Monday.
-- An invoice's amount may have one leading dollar sign, and is otherwise read as the browser's language writes a number. A blank clears it. Anything else is refused with an example, and the saved amount stays.
-- Amounts are in dollars, and each charge is rounded to the cent. There are no evening or weekend rates. A term is at most a year, and a class can't run past midnight.
+- An invoice's amount may have one leading dollar sign, and is otherwise read as the browser's language writes a number. A blank clears it. Anything else is refused with an example, and the saved amount stays. Only the latest refusal is shown, beside its field, or under its month's heading if that's closed. It goes at the next entry, or when the invoices or the term change.
+- Amounts are in dollars, and each charge is rounded to the cent. A term is at most a year, and a class can't run past midnight.
 - A half-filled form isn't kept. Escape or a reload discards it, as leaving the Calendar tab does a holiday that hasn't been added.
 
 ## The rules that it keeps
