@@ -41,8 +41,9 @@ pub view CancelForm(date: time.Date?, on.close) {
     @was_submitted = true
     if @chosen.is_empty() { return }
     all = cancellations(when, @chosen)
+    changed = all.count(it => not state.plan.was_told_by(it))
     state.change(
-      "Canceled {all.size.with_noun("meeting", "meetings")}.",
+      "Canceled {changed.with_noun("meeting", "meetings")}.",
       plan => for it in all { plan.cancel(it) },
     )
     on.close()

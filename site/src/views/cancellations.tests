@@ -78,6 +78,22 @@ test "a class that was canceled in time stays free when it's ticked again with a
   expect shown(tab, ".classes small")[0].starts_with("Agency told Mon, Jan 4, 8:00 AM,")
 }
 
+test "only the records that are added or changed are counted as canceled" {
+  (algebra_told_on, news) = each(
+    ("2027-01-04", "Canceled 1 meeting. The total is down $182.00."),
+    ("2027-01-05", "Canceled 1 meeting. The total is down $182.00."),
+    ("2027-02-01", "Canceled 2 meetings. The total is down $344.00."),
+  )
+
+  var plan = two_mondays()
+  plan.cancel(canceled(1, "2027-02-01", algebra_told_on, "08:00"))
+  tab = open_at("Cancellations", plan)
+  begin(tab, "2027-02-01", "2027-01-05", "08:00")
+  tab.click(css("legend + div + div input"))
+  tab.click("Save cancellation")
+  expect tab.is_visible(news)
+}
+
 test "the earlier telling stands, whatever the verdicts, until the meeting is reinstated" {
   tab = open_at("Cancellations", two_mondays())
   expect cancel_algebra(tab, "2027-02-01", "07:00") == "Canceled late: $708.00"
