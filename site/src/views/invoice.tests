@@ -27,6 +27,54 @@ test "an amount can have one dollar sign, and anything else is refused with an e
   }
 }
 
+fn refusal(typed: Str) -> Text { "“{typed}” wasn't saved. Enter an amount such as 1250.00." }
+
+test "only the latest refusal is shown, in its own month, until an entry is accepted" {
+  tab = open_january()
+  tab.click("Open all months")
+  for typed in ["one", "two", "three"] { enter(tab, january, typed) }
+  expect tab.texts(role(:alert)) == [refusal("three")]
+  expect shown(tab, ".month:first-child .invoice-refusal") == [refusal("three")]
+
+  enter(tab, "Invoiced for February 2027 $", "four")
+  expect tab.texts(role(:alert)) == [refusal("four")]
+  expect shown(tab, ".month:last-child .invoice-refusal") == [refusal("four")]
+  enter(tab, january, "364")
+  expect tab.count(role(:alert)) == 0
+
+  // The same amount saves nothing new, but it's still accepted.
+  enter(tab, january, "five")
+  enter(tab, january, "$364")
+  expect tab.count(role(:alert)) == 0
+  enter(tab, january, "six")
+  tab.click("Undo")
+  expect tab.count(role(:alert)) == 0
+}
+
+test "a refusal is next to the field, doesn't cover it, and isn't printed" {
+  tab = open_january()
+  tab.resize(each(1280, 360), 740)
+  enter(tab, january, "about a thousand dollars")
+  (message, field) = (tab.bounding_box(css(".invoice-refusal")), tab.bounding_box(css(".invoice")))
+  gap = max(field.x - message.x - message.width, message.y - field.y - field.height)
+  expect 0.0 <= gap <= 24.0
+  expect not tab.overflows_horizontally(css("html"))
+  tab.set_printing(true)
+  expect not tab.is_visible(refusal("about a thousand dollars"))
+}
+
+test "a refusal is seen even if the focus left by closing the month, or for another tab" {
+  tab = open_january()
+  tab.type(january, "one")
+  tab.click(css(".month:first-child .heading"))
+  expect not tab.is_visible(january) and tab.is_visible(refusal("one"))
+  tab.click(css(".month:first-child .heading"))
+  tab.type(january, "two")
+  tab.click(role(:tab, "Classes"))
+  tab.click(role(:tab, "Estimate"))
+  expect tab.texts(role(:alert)) == [refusal("two")]
+}
+
 // How far the entry is from January's estimate, when $1 was the invoice before it.
 fn badge_after(tab: BrowserTab, typed: Str) -> Text {
   enter(tab, january, "1")

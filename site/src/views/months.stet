@@ -8,7 +8,7 @@ import ../rules/ledger
 import ../rules/money { Money }
 import ../rules/spreadsheet { to_csv }
 import ../state
-import ./invoice { InvoiceBadge, InvoiceField }
+import ./invoice { InvoiceBadge, InvoiceField, InvoiceRefusal }
 import ./ledger_table { LedgerTable }
 import ./words { dollars, hours, short_day }
 
@@ -75,6 +75,9 @@ view MonthRow(month: Month, is_open: Bool) {
         <InvoiceField month={month.month} name={@name}/>
         <LedgerTable lines={ledger.lines(month.days, state.plan)} label="Bookings in {@name}"/>
       </div>
+    } else {
+      // An entry is read as the focus leaves it, which may be by the click that closes its month.
+      <InvoiceRefusal month={month.month}/>
     }
   </div>
 }
