@@ -69,6 +69,26 @@ pub fn two_mondays() -> Plan {
   plan
 }
 
+// Bridgeway Access, whose interpreting is 72 an hour, with 90 for evenings and 108 for weekends. A
+// short class in business hours costs 182.
+pub fn evening_quote() -> Quote {
+  quote = example_plan().quote()
+  Quote { ..quote, interpreting: Rates { ..quote.interpreting, evening: 90, weekend: 108 } }
+}
+
+// From Monday, January 25 to Sunday. Each class has a name, a start and an end, and meets on
+// Monday. Their ids count from 1.
+pub fn one_week(classes: [(Str, Str, Str)], quote: Quote = evening_quote()) -> Plan {
+  var plan = Plan(Term { name: "Week", first: day("2027-01-25"), last: day("2027-01-31") }, quote)
+  for position, (name, start, end) in classes {
+    plan.save_course(Course { ..monday_class(position + 1, start, end), name })
+  }
+
+  plan
+}
+
+pub fn night_class() -> Plan { one_week([("Algebra", "18:00", "18:50")]) }
+
 pub fn canceled(course_id: Int, date: Str, told_on: Str, told_at: Str) -> Cancellation {
   Cancellation { course_id, date: day(date), told_on: day(told_on), told_at: at(told_at) }
 }

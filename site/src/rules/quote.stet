@@ -1,6 +1,7 @@
 // An agency's terms.
 import json { Json }
-import ./course { Service }
+import time
+import ./course { Service, minute_of }
 import ./money { Price }
 import ./term { Name }
 
@@ -12,6 +13,9 @@ pub type Percent = Int where 0 <= it <= 100, "Enter a whole number from 0 to 100
 // What one service costs. Each figure is for one person.
 pub data Rates is Json {
   hourly: Price,
+  // With no weekend rate, Saturday and Sunday are priced as weekdays are.
+  evening: Price? = none,
+  weekend: Price? = none,
   minimum: Minutes = 0,
   // A class that's longer than this needs two people. With none, length never calls for two.
   pair_over: Minutes? = none,
@@ -21,6 +25,18 @@ pub data Rates is Json {
   travel_time: Minutes = 0,
   travel_fee: Price = 0,
 }
+  where (evening else hourly) >= hourly, "The evening rate can't be below the hourly rate.",
+    (weekend else hourly) >= hourly, "The weekend rate can't be below the hourly rate."
+
+// How a stay that's partly outside business hours is billed: the evening rate is paid for just that
+// part, or for all of it.
+pub type Crossing = split | whole
+
+// The evening rate is for the time before these hours, as well as after them.
+pub data BusinessHours is Json {
+  start: time.TimeOfDay = time.TimeOfDay { hour: 8, minute: 0, second: 0, ms: 0 },
+  end: time.TimeOfDay = time.TimeOfDay { hour: 17, minute: 0, second: 0, ms: 0 },
+} where minute_of(start) < minute_of(end), "Business hours have to end after they begin."
 
 pub data Quote is Json {
   key id: Int,
@@ -35,6 +51,8 @@ pub data Quote is Json {
   notice_hours: NoticeHours = 48,
   notice_skips_weekends: Bool = true,
   late_percent: Percent = 100,
+  business_hours: BusinessHours = BusinessHours {},
+  crossing: Crossing = :split,
 }
 
 pub fn Quote.rates(self, service: Service) -> Rates {

@@ -1,6 +1,7 @@
 import json
 import test_tabs { BrowserTab, css, open_tab, role }
-import ../rules/helpers { canceled, small_plan }
+import ../rules/helpers { canceled, night_class, small_plan }
+import ../rules/plan { Plan }
 import ./opening { enter, open_file, open_with, shown, term_total }
 
 with test_tabs
@@ -85,6 +86,56 @@ test "a file that cancels one meeting twice is refused" {
   tab = open_with(small_plan())
   open_file(tab, json.encode(plan).replace("2027-01-28", "2027-01-21"))
   expect tab.is_visible("That file isn't a term that was saved from this page.")
+}
+
+test "a file is refused if a rate is below the ordinary one, or business hours don't end later" {
+  saved = json.encode(night_class())
+  damaged = [
+    saved.replace(`"evening":90.00`, `"evening":71.99`),
+    saved.replace(`"weekend":108.00`, `"weekend":71.99`),
+    saved.replace(`"hourly":72.00`, `"hourly":95.00`),
+    saved.replace(`"start":"08:00:00"`, `"start":"17:00:00"`),
+    saved.replace(`"end":"17:00:00"`, `"end":"08:00:59"`),
+    saved.replace(`"crossing":"split"`, `"crossing":"half"`),
+  ]
+
+  expect json.try_decode<Plan>(saved) == night_class()
+  expect damaged.all(text => json.try_decode<Plan>(text) is none)
+  tab = open_with(small_plan())
+  open_file(tab, damaged[0])
+  expect tab.is_visible("That file isn't a term that was saved from this page.")
+  tab.click("Close")
+  expect term_total(tab) == "$1,540.00"
+}
+
+// As the page saved it before a quote had evening and weekend rates.
+const earlier_copy = """
+  \{"term":\{"name":"Week","first":"2027-01-25","last":"2027-01-31","holidays":[]},
+  "quotes":[\{"id":1,"agency":"Bridgeway Access",
+  "interpreting":\{"hourly":72.00,"minimum":120,"pair_over":60,"preparation":15,"travel_time":0,
+  "travel_fee":20.00},
+  "captioning":\{"hourly":110.00,"minimum":90,"preparation":15,"travel_time":0,"travel_fee":20.00},
+  "step":15,"allows_joining":true,"longest_wait":60,"notice_hours":48,
+  "notice_skips_weekends":true,"late_percent":100}],"quote_id":1,
+  "courses":[\{"id":1,"name":"Algebra","student":"","service":"interpreting","building":"Hall",
+  "days":["monday"],"start":"18:00:00","end":"18:50:00","rhythm":"weekly",
+  "is_always_paired":false,"needs_preparation":true}],
+  "campus":\{"between_buildings":10,"within_building":0,"walks":[]},
+  "cancellations":[],"invoices":\{},"is_example":false}
+  """
+
+test "a copy from before there were evening rates has neither new rate, and costs what it did" {
+  quote = json.decode<Plan>(earlier_copy).quote()
+  expect [quote.interpreting, quote.captioning].all(it => it.evening is none and it.weekend is none)
+  expect "{quote.business_hours.start} {quote.business_hours.end}" == "08:00:00 17:00:00"
+  expect quote.crossing == :split
+
+  tab = open_tab("/")
+  open_file(tab, earlier_copy)
+  expect term_total(tab) == "$182.00"
+  tab.store(:unsent, "interpreter-hours", earlier_copy)
+  tab.reload()
+  expect term_total(tab) == "$182.00"
 }
 
 test "the page says so if what it saved can't be read" {
