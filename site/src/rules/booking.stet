@@ -1,11 +1,13 @@
 // Class meetings, the bookings that they share, and the people whom a booking brings.
+import time
 import ./campus { Place }
-import ./course { Course, Minute, Service, minute_of }
+import ./course { Course, Minute, Service, minute_of, weekday_of }
 import ./quote { Quote }
 
 pub type TeamSize = Int where 1 <= it <= 2
 
-// One meeting of a class. It has no date, so days with the same classes are booked alike.
+// One meeting of a class. It has no date, so weekdays with the same classes are booked alike, as
+// are Saturday and Sunday.
 pub data Meeting {
   key course_id: Int,
   name: Text,
@@ -13,21 +15,27 @@ pub data Meeting {
   building: Text,
   place: Place,
   service: Service,
+  is_weekend: Bool,
   start: Minute,
   end: Minute,
   people: TeamSize,
   needs_preparation: Bool,
 } where start < end
 
-pub fn Meeting.of(course: Course, quote: Quote) -> Meeting {
+pub fn team_size(course: Course, quote: Quote) -> TeamSize {
+  is_over = quote.rates(course.service).pair_over is some(most) and course.minutes() > most
+  if is_over or course.is_always_paired { 2 } else { 1 }
+}
+
+pub fn Meeting.of(course: Course, date: time.Date, quote: Quote) -> Meeting {
   spec length = minute_of(course.end) - minute_of(course.start)
   spec is_long = quote.rates(course.service).pair_over is some(limit) and length > limit
   claim result.people == if is_long or course.is_always_paired { 2 } else { 1 }
   claim result.start == minute_of(course.start) and result.end == minute_of(course.end)
   claim result.service == course.service and result.place == Place(course.building)
   claim result.course_id == course.id and result.needs_preparation == course.needs_preparation
+  claim result.is_weekend == (weekday_of(date) is :saturday | :sunday)
 
-  is_over = quote.rates(course.service).pair_over is some(most) and course.minutes() > most
   Meeting {
     course_id: course.id,
     name: course.name,
@@ -35,23 +43,25 @@ pub fn Meeting.of(course: Course, quote: Quote) -> Meeting {
     building: course.building,
     place: Place(course.building),
     service: course.service,
+    is_weekend: date.weekday() > 5,
     start: minute_of(course.start),
     end: minute_of(course.end),
-    people: if is_over or course.is_always_paired { 2 } else { 1 },
+    people: team_size(course, quote),
     needs_preparation: course.needs_preparation,
   }
 }
 
 // One order to the agency, for one or more classes on a day.
-pub data Booking { service: Service, meetings: List<Meeting> }
+pub data Booking { service: Service, is_weekend: Bool, meetings: List<Meeting> }
 
 // One person's part of a booking. They stay from its first class to its last.
 pub data Shift { meetings: List<Meeting> }
 
 pub fn Booking.of(meeting: Meeting) -> Booking {
   claim result.service == meeting.service and result.meetings == [meeting]
+  claim result.is_weekend == meeting.is_weekend
 
-  Booking { service: meeting.service, meetings: [meeting] }
+  Booking { service: meeting.service, is_weekend: meeting.is_weekend, meetings: [meeting] }
 }
 
 // The first person takes every class, and the second takes only those that need two.

@@ -40,7 +40,7 @@ pub fn plain_quote() -> Quote {
 }
 
 pub fn meeting(id: Int, start: Str, end: Str, building: Str = "Hall") -> Meeting {
-  Meeting.of(Course { ..monday_class(id, start, end), building }, plain_quote())
+  Meeting.of(Course { ..monday_class(id, start, end), building }, day("2027-01-25"), plain_quote())
 }
 
 // Three Mondays have one booking of 140 for two classes, and four Thursdays have one of 280 for a

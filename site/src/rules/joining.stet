@@ -7,10 +7,13 @@ import ./quote { Quote }
 import ./search
 import ./tariff { full_price, full_price_apart }
 
-// Every class of the booking has its service, and there's time to walk between any two of them.
+// Every class of the booking has its service and its kind of day, and there's time to walk between
+// any two of them.
 pub spec fn is_walkable(booking: Booking, campus: Campus) -> Bool {
   classes = booking.meetings
-  (every meeting in classes { meeting.service == booking.service })
+  (every meeting in classes {
+    meeting.service == booking.service and meeting.is_weekend == booking.is_weekend
+  })
     and every later in 0..classes.size {
       every earlier in 0..later {
         classes[later].start - classes[earlier].end
@@ -28,7 +31,9 @@ pub spec fn is_allowed(booking: Booking, quote: Quote) -> Bool {
 }
 
 spec fn is_alone(booking: Booking) -> Bool {
-  booking.meetings.size == 1 and booking.meetings[0].service == booking.service
+  booking.meetings.size == 1
+    and booking.meetings[0].service == booking.service
+    and booking.meetings[0].is_weekend == booking.is_weekend
 }
 
 // If classes share the booking, that's cheaper than a booking for each.
@@ -75,6 +80,7 @@ pub fn can_join(first: Booking, second: Booking, quote: Quote, campus: Campus) -
   claim every both: Booking {
     if are_good
         and both.service == first.service
+        and both.is_weekend == first.is_weekend
         and both.meetings == first.meetings + second.meetings {
       result == (is_walkable(both, campus) and is_allowed(both, quote))
     }
@@ -84,12 +90,17 @@ pub fn can_join(first: Booking, second: Booking, quote: Quote, campus: Campus) -
   next = second.meetings.first() else return false
   quote.allows_joining
     and first.service == second.service
+    and first.is_weekend == second.is_weekend
     and next.start - last.end <= quote.longest_wait
     and first.meetings.all(from => second.meetings.all(to => has_time_to_walk(from, to, campus)))
 }
 
 pub fn joined(first: Booking, second: Booking) -> Booking {
-  Booking { service: first.service, meetings: first.meetings + second.meetings }
+  Booking {
+    service: first.service,
+    is_weekend: first.is_weekend,
+    meetings: first.meetings + second.meetings,
+  }
 }
 
 // Puts a day's classes into bookings.

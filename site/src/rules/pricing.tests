@@ -1,9 +1,9 @@
 import ./booking { Meeting }
 import ./course { Course }
-import ./helpers { meeting, monday_class, plain_quote }
+import ./helpers { day, meeting, monday_class, plain_quote }
 
 fn price_of(meetings: List<Meeting>, quote: Quote = plain_quote()) -> Money {
-  price(Booking { service: :interpreting, meetings }, quote)
+  price(Booking { service: :interpreting, is_weekend: false, meetings }, quote)
 }
 
 test "a short class is charged the minimum and a trip" {
@@ -29,10 +29,11 @@ test "a class needs two people only once it's over the limit" {
 }
 
 test "a class may always need two, and a service may never pair for length" {
+  monday = day("2027-01-25")
   short = monday_class(1, "09:00", "09:30")
   long = monday_class(1, "09:00", "17:00")
-  expect Meeting.of(Course { ..short, is_always_paired: true }, plain_quote()).people == 2
-  expect Meeting.of(Course { ..long, service: :captioning }, plain_quote()).people == 1
+  expect Meeting.of(Course { ..short, is_always_paired: true }, monday, plain_quote()).people == 2
+  expect Meeting.of(Course { ..long, service: :captioning }, monday, plain_quote()).people == 1
 }
 
 test "the second person is booked only for the class that needs two" {

@@ -53,7 +53,7 @@ pub spec fn is_timetable(meetings: [Meeting], date: time.Date, plan: Plan, quote
       any course in plan.courses {
         meeting.course_id == course.id
           and meeting.start == minute_of(course.start)
-          and meeting == Meeting.of(course, quote)
+          and meeting == Meeting.of(course, date, quote)
       }
     }
 }

@@ -101,7 +101,7 @@ pub fn timetable(plan: Plan, quote: Quote, date: time.Date) -> List<Meeting> {
   claim is_timetable(result, date, plan, quote)
 
   held = plan.courses.filter(course => course.meets_on(date, plan.term))
-  meetings = held.map(course => Meeting.of(course, quote))
+  meetings = held.map(course => Meeting.of(course, date, quote))
 
   // No two classes have one id, so no two of their meetings do.
   prove every i in 0..held.size {

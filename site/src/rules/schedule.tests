@@ -1,4 +1,5 @@
-import ./helpers { canceled, day, monday_class, plain_quote, short_term, small_plan }
+import ./course { Course, Weekday }
+import ./helpers { canceled, day, monday_class, one_week, plain_quote, short_term, small_plan }
 import ./plan { Cancellation }
 import ./quote { Percent }
 
@@ -20,6 +21,13 @@ test "a cancellation changes its own date and no other" {
     == ["21: 0", "25: 140", "28: 280", "1: 140", "4: 240", "8: 140", "11: 280"]
   expect book_term(plan, plain_quote())
     == plan.term.dates().map(date => book_date(plan, plain_quote(), date))
+}
+
+test "a weekend's bookings are told from a weekday's, though they have the same classes" {
+  var plan = one_week([("Algebra", "09:00", "09:50"), ("Civics", "10:00", "10:50")])
+  for course in copy plan.courses { plan.save_course(Course { ..course, days: Weekday.all }) }
+  bookings = book_term(plan, plan.quote()).flat_map(day => day.bills.map(bill => bill.booking))
+  expect bookings.map(it => it.is_weekend) == [false, false, false, false, false, true, true]
 }
 
 test "a late cancellation costs nothing if the class turns out not to meet that day" {

@@ -3,7 +3,7 @@ import fields
 import icons { Icon }
 import locale
 import extra/data_table
-import ../rules/booking { Meeting }
+import ../rules/booking { team_size }
 import ../rules/course { Course, Weekday, minute_of }
 import ../state
 import ./class_form { ClassForm }
@@ -20,9 +20,7 @@ var editing = Editing.nothing
 
 pub fn add_class() { @editing = :new_class }
 
-pub fn staffing(course: Course) -> Text {
-  team(Meeting.of(course, state.quote).people, course.service)
-}
+pub fn staffing(course: Course) -> Text { team(team_size(course, state.quote), course.service) }
 
 fn Row.of(course: Course) -> Row {
   Row {
