@@ -7,7 +7,7 @@ import ./quote { Quote, Rates }
 import ./tariff
 
 // One person's part of a bill. `worked` is what's left of `booked` after late cancellations, and
-// `freed` is the pay for time and preparation that those took away.
+// `freed` is the pay for time, extra and preparation that those took away.
 pub data Pay { booked: Shift, worked: Shift, charge: Charge, freed: Money, late_fee: Money }
 
 pub type Bill {
@@ -18,7 +18,7 @@ pub type Bill {
   claim @total.units == @people.sum(pay => pay.cents())
 
 pub spec fn Pay.cents(self) -> Int {
-  @charge.time.units + @charge.preparation.units + @charge.travel.units + @late_fee.units
+  @charge.time.units + @charge.extra.amount.units + @charge.preparation.units + @charge.travel.units + @late_fee.units
 }
 
 pub fn Pay.total(self) -> Money { @charge.total() + @late_fee }
@@ -32,20 +32,20 @@ pub fn Bill.of(booking: Booking, verdicts: Verdicts, quote: Quote) -> Bill {
   }
 
   rates = quote.rates(booking.service)
-  people = booking.shifts().map(shift => Pay.of(shift, verdicts, rates, quote))
+  people = booking.shifts().map(shift => Pay.of(shift, verdicts, rates, quote, booking.is_weekend))
   Bill { booking, total: people.sum(pay => pay.total()), people }
 }
 
-fn Pay.of(booked: Shift, verdicts: Verdicts, rates: Rates, quote: Quote) -> Pay {
+fn Pay.of(booked: Shift, verdicts: Verdicts, rates: Rates, quote: Quote, is_weekend: Bool) -> Pay {
   claim result.booked == booked
-  claim result.total().units == tariff.one_person_owed(booked.meetings, verdicts, rates, quote)
+  claim result.total().units == tariff.one_person_owed(booked.meetings, verdicts, rates, quote, is_weekend)
 
   worked = Shift {
     meetings: booked.meetings.filter(meeting => verdicts.get(meeting.course_id) != :late),
   }
 
-  (full, left) = (charge(booked, rates, quote.step), charge(worked, rates, quote.step))
-  freed = full.time + full.preparation - left.time - left.preparation
+  left = charge(worked, rates, quote, is_weekend)
+  freed = charge(booked, rates, quote, is_weekend).labor() - left.labor()
   late_fee = Money.units((freed.units * quote.late_percent + 50) / 100)
   Pay { booked, worked, charge: left, freed, late_fee }
 }

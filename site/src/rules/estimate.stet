@@ -14,6 +14,7 @@ pub table Purpose | label: Str {
   second_person   | "Second person in class"
   minimums        | "Minimums and rounding"
   waiting         | "Between classes"
+  extra           | "Evenings and weekends"
   preparation     | "Preparation"
   travel          | "Travel"
   late_fees       | "Late cancellations"
@@ -81,6 +82,7 @@ pub spec fn Totals.adds_up(self, days: [BookedDay]) -> Bool {
   opaque
   @cost.units == total_billed(days)
     and @spent_on_all() == @cost.units
+    and @spent_on(:extra).units == total_of(days, pay => pay.charge.extra.amount.units)
     and @spent_on(:preparation).units == total_of(days, pay => pay.charge.preparation.units)
     and @spent_on(:travel).units == total_of(days, pay => pay.charge.travel.units)
     and @spent_on(:late_fees).units == total_of(days, pay => pay.late_fee.units)
@@ -108,6 +110,8 @@ spec fn Totals.spent_on_all(self) -> Int {
 // The purposes and the hours are as they were `before`, plus these people's pay.
 spec fn Totals.has_added(self, people: [Pay], before: Totals) -> Bool {
   @spent_on_all() - before.spent_on_all() == people.sum(pay => pay.cents())
+    and @spent_on(:extra).units - before.spent_on(:extra).units
+      == people.sum(pay => pay.charge.extra.amount.units)
     and @spent_on(:preparation).units - before.spent_on(:preparation).units
       == people.sum(pay => pay.charge.preparation.units)
     and @spent_on(:travel).units - before.spent_on(:travel).units
@@ -156,6 +160,7 @@ fn Totals.add_pay(edit self, pay: Pay, in_class: Purpose, rates: Rates) {
   @spend(in_class, for_classes)
   @spend(:waiting, for_stay - for_classes)
   @spend(:minimums, pay.charge.time - for_stay)
+  @spend(:extra, pay.charge.extra.amount)
   @spend(:preparation, pay.charge.preparation)
   @spend(:travel, pay.charge.travel)
   @spend(:late_fees, pay.late_fee)

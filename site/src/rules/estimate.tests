@@ -6,7 +6,7 @@ test "the term is added up by month and by purpose" {
   expect estimate.months.map(month => month.totals.cost) == [700, 840]
 
   totals = estimate.totals
-  expect Purpose.all.map(purpose => totals.spent_on(purpose)) == [600, 300, 390, 30, 0, 220, 0]
+  expect Purpose.all.map(purpose => totals.spent_on(purpose)) == [600, 300, 390, 30, 0, 0, 220, 0]
   expect (totals.bookings, totals.shared_bookings, totals.meetings) == (7, 3, 10)
   expect (totals.class_minutes, totals.billed_minutes) == (600, 1320)
   expect totals.cost == 1540 and totals.saved_by_joining == 420

@@ -27,6 +27,7 @@ pub data Line {
   people: Int = 0,
   billed_minutes: Int = 0,
   time: Money = 0,
+  extra: Money = 0,
   preparation: Money = 0,
   travel: Money = 0,
   late_fee: Money = 0,
@@ -37,7 +38,7 @@ pub Line is fields.Fields
 
 // The line's amounts add up to its total, and only a booking's line asks for money.
 spec fn Line.adds_up(self) -> Bool {
-  @total.units == @time.units + @preparation.units + @travel.units + @late_fee.units
+  @total.units == @time.units + @extra.units + @preparation.units + @travel.units + @late_fee.units
     and (@kind == :booking or @total == 0)
 }
 
@@ -54,6 +55,7 @@ spec fn lists_each_bill(all: [Line], days: [BookedDay]) -> Bool {
 // The columns add up to the same sums as the estimate's do.
 spec fn columns_add_up(all: [Line], days: [BookedDay]) -> Bool {
   all.sum(line => line.total.units) == total_billed(days)
+    and all.sum(line => line.extra.units) == total_of(days, pay => pay.charge.extra.amount.units)
     and all.sum(line => line.preparation.units)
       == total_of(days, pay => pay.charge.preparation.units)
     and all.sum(line => line.travel.units) == total_of(days, pay => pay.charge.travel.units)
@@ -120,6 +122,7 @@ fn unbilled_lines(day: BookedDay, plan: Plan) -> List<Line> {
 fn booking_line(bill: Bill, day: BookedDay) -> Line {
   claim result.kind == :booking and result.date == day.date and result.total == bill.total
   claim result.adds_up()
+  claim result.extra.units == bill.people.sum(pay => pay.charge.extra.amount.units)
   claim result.preparation.units == bill.people.sum(pay => pay.charge.preparation.units)
   claim result.travel.units == bill.people.sum(pay => pay.charge.travel.units)
   claim result.late_fee.units == bill.people.sum(pay => pay.late_fee.units)
@@ -138,6 +141,7 @@ fn booking_line(bill: Bill, day: BookedDay) -> Line {
     people: bill.people.size,
     billed_minutes: bill.people.sum(pay => pay.charge.billed_minutes),
     time: bill.people.sum(pay => pay.charge.time),
+    extra: bill.people.sum(pay => pay.charge.extra.amount),
     preparation: bill.people.sum(pay => pay.charge.preparation),
     travel: bill.people.sum(pay => pay.charge.travel),
     late_fee: bill.people.sum(pay => pay.late_fee),
@@ -147,7 +151,7 @@ fn booking_line(bill: Bill, day: BookedDay) -> Line {
 
 fn canceled_line(meeting: Meeting, day: BookedDay) -> Line {
   claim result.kind == :canceled and result.adds_up() and result.billed_minutes == 0
-  claim result.preparation == 0 and result.travel == 0 and result.late_fee == 0
+  claim result.extra == 0 and result.preparation == 0 and result.travel == 0 and result.late_fee == 0
 
   Line {
     id: "{day.date} {meeting.course_id}",

@@ -1,5 +1,6 @@
 // What the agency charges for a booking.
 import ./booking { Booking, Shift }
+import ./extra { Extra }
 import ./money { Money, cost_of }
 import ./quote { Minutes, Quote, Rates, Step }
 import ./tariff
@@ -8,12 +9,16 @@ import ./tariff
 pub data Charge {
   billed_minutes: Int = 0,
   time: Money = 0,
+  extra: Extra = Extra {},
   preparation_minutes: Int = 0,
   preparation: Money = 0,
   travel: Money = 0,
 }
 
-pub fn Charge.total(self) -> Money { @time + @preparation + @travel }
+// This is the part that a late cancellation can be charged a share of.
+pub fn Charge.labor(self) -> Money { @time + @extra.amount + @preparation }
+
+pub fn Charge.total(self) -> Money { @labor() + @travel }
 
 pub fn billed_minutes(booked: Minutes, minimum: Minutes, step: Step) -> Int {
   claim result >= booked and result >= minimum
@@ -23,19 +28,23 @@ pub fn billed_minutes(booked: Minutes, minimum: Minutes, step: Step) -> Int {
   if booked <= minimum { minimum } else { booked.ceil_div(step) * step }
 }
 
-pub fn charge(shift: Shift, rates: Rates, step: Step) -> Charge {
+pub fn charge(shift: Shift, rates: Rates, quote: Quote, is_weekend: Bool) -> Charge {
   // However many classes the shift has, the minimum and the trip are each paid once.
-  claim result.time.units + result.preparation.units == tariff.labor(shift.meetings, rates, step)
+  claim result.time.units + result.extra.amount.units + result.preparation.units
+    == tariff.labor(shift.meetings, rates, quote, is_weekend)
+  claim result.extra.amount.units == tariff.extra(shift.meetings, rates, quote, is_weekend)
   claim result.travel.units == tariff.trip(shift.meetings, rates)
-  claim result.billed_minutes <= max(rates.minimum, tariff.span(shift.meetings) + step - 1)
+  claim result.billed_minutes <= max(rates.minimum, tariff.span(shift.meetings) + quote.step - 1)
+  claim result.extra.is_paid_once(result.billed_minutes, rates)
 
   if shift.meetings.is_empty() { return Charge {} }
-  minutes = billed_minutes(shift.minutes(), rates.minimum, step)
+  minutes = billed_minutes(shift.minutes(), rates.minimum, quote.step)
   preparation_minutes =
     rates.preparation * shift.meetings.count(meeting => meeting.needs_preparation)
   Charge {
     billed_minutes: minutes,
     time: cost_of(minutes, rates.hourly),
+    extra: Extra.of(shift, minutes, rates, quote, is_weekend),
     preparation_minutes,
     preparation: cost_of(preparation_minutes, rates.hourly),
     travel: cost_of(rates.travel_time, rates.hourly) + rates.travel_fee,
@@ -47,5 +56,5 @@ pub fn price(booking: Booking, quote: Quote) -> Money {
   claim result.units == tariff.full_price(booking, quote)
 
   rates = quote.rates(booking.service)
-  booking.shifts().sum(shift => charge(shift, rates, quote.step).total())
+  booking.shifts().sum(shift => charge(shift, rates, quote, booking.is_weekend).total())
 }

@@ -4,7 +4,7 @@ import ./course { Minute }
 import ./ledger { Line }
 
 const header =
-  "Date,Start,End,Booking,Students,Service,People,Hours,Time,Preparation,Travel,Late fee,Total"
+  "Date,Start,End,Booking,Students,Service,People,Hours,Time,Evening and weekend,Preparation,Travel,Late fee,Total"
 
 // Excel needs this to read the file as UTF-8.
 const byte_order_mark = "\u{feff}"
@@ -27,7 +27,7 @@ fn cells(line: Line) -> List<Text> {
   var row: List<Text> = ["{line.date}"]
   row.append(times)
   row.append([line.title, line.students, line.service?.label else "", "{line.people}", hours])
-  for amount in [line.time, line.preparation, line.travel, line.late_fee, line.total] {
+  for amount in [line.time, line.extra, line.preparation, line.travel, line.late_fee, line.total] {
     row.push("{amount}")
   }
 

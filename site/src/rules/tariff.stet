@@ -1,8 +1,10 @@
 // The agency's terms as formulas, in cents. Nothing here runs. The claims in the other files say
 // that the code agrees with it.
 import ./booking { Booking, Meeting }
+import ./course { minute_of }
+import ./money { Price }
 import ./notice { Verdicts }
-import ./quote { Quote, Rates, Step }
+import ./quote { BusinessHours, Quote, Rates, Step }
 
 // The minutes from the start of the earliest class to the end of the latest.
 pub spec fn span(classes: [Meeting]) -> Int {
@@ -29,10 +31,49 @@ pub spec fn billable(minutes: Int, rates: Rates, step: Step) -> Int {
   if minutes <= rates.minimum { rates.minimum } else { minutes.ceil_div(step) * step }
 }
 
-// One person's time and preparation.
-pub spec fn labor(classes: [Meeting], rates: Rates, step: Step) -> Int {
+// The part of the span that isn't in business hours.
+pub spec fn minutes_outside(classes: [Meeting], hours: BusinessHours) -> Int {
+  earliest = classes.min_by(meeting => meeting.start) else return 0
+  latest = classes.max_by(meeting => meeting.end) else return 0
+  span(classes) - max(0, overlap(earliest.start, latest.end, hours))
+}
+
+// This is negative if there's a gap between the two.
+pub spec fn overlap(start: Int, end: Int, hours: BusinessHours) -> Int {
+  min(end, minute_of(hours.end)) - max(start, minute_of(hours.start))
+}
+
+// How many of the billed minutes pay the evening extra.
+pub spec fn evening_minutes(classes: [Meeting], rates: Rates, quote: Quote) -> Int {
+  billed = billable(span(classes), rates, quote.step)
+  outside = minutes_outside(classes, quote.business_hours)
+  if quote.crossing == :whole { return if outside > 0 { billed } else { 0 } }
+  has_class_outside = classes.any(it => overlap(it.start, it.end, quote.business_hours) <= 0)
+  least = if has_class_outside { rates.minimum } else { 0 }
+  min(billed, max(least, outside.ceil_div(quote.step) * quote.step))
+}
+
+pub spec fn cents_above(minutes: Int, higher: Price, rates: Rates) -> Int {
+  ((higher.units - rates.hourly.units) * minutes + 30) / 60
+}
+
+// What one person is paid above the ordinary rate.
+pub spec fn extra(classes: [Meeting], rates: Rates, quote: Quote, is_weekend: Bool) -> Int {
+  opaque
   if classes.is_empty() { return 0 }
-  cents_for(billable(span(classes), rates, step), rates)
+  if is_weekend and rates.weekend is some(weekend) {
+    return cents_above(billable(span(classes), rates, quote.step), weekend, rates)
+  }
+
+  evening = rates.evening else return 0
+  cents_above(evening_minutes(classes, rates, quote), evening, rates)
+}
+
+// One person's time, extra and preparation.
+pub spec fn labor(classes: [Meeting], rates: Rates, quote: Quote, is_weekend: Bool) -> Int {
+  if classes.is_empty() { return 0 }
+  cents_for(billable(span(classes), rates, quote.step), rates)
+    + extra(classes, rates, quote, is_weekend)
     + cents_for(rates.preparation * classes.count(meeting => meeting.needs_preparation), rates)
 }
 
@@ -40,16 +81,17 @@ pub spec fn trip(classes: [Meeting], rates: Rates) -> Int {
   if classes.is_empty() { 0 } else { cents_for(rates.travel_time, rates) + rates.travel_fee.units }
 }
 
-pub spec fn one_person(classes: [Meeting], rates: Rates, step: Step) -> Int {
-  labor(classes, rates, step) + trip(classes, rates)
+pub spec fn one_person(classes: [Meeting], rates: Rates, quote: Quote, is_weekend: Bool) -> Int {
+  labor(classes, rates, quote, is_weekend) + trip(classes, rates)
 }
 
 // One person is paid for all of a booking's classes, and another for those that need two.
 pub spec fn full_price(booking: Booking, quote: Quote) -> Int {
   opaque
   rates = quote.rates(booking.service)
-  one_person(booking.meetings, rates, quote.step)
-    + one_person(booking.meetings.filter(meeting => meeting.people == 2), rates, quote.step)
+  paired = booking.meetings.filter(meeting => meeting.people == 2)
+  one_person(booking.meetings, rates, quote, booking.is_weekend)
+    + one_person(paired, rates, quote, booking.is_weekend)
 }
 
 // What the classes would cost with a booking for each.
@@ -67,18 +109,19 @@ pub spec fn one_person_owed(
   verdicts: Verdicts,
   rates: Rates,
   quote: Quote,
+  is_weekend: Bool,
 ) -> Int {
   worked = not_late(classes, verdicts)
-  freed = labor(classes, rates, quote.step) - labor(worked, rates, quote.step)
-  one_person(worked, rates, quote.step) + (freed * quote.late_percent + 50) / 100
+  freed = labor(classes, rates, quote, is_weekend) - labor(worked, rates, quote, is_weekend)
+  one_person(worked, rates, quote, is_weekend) + (freed * quote.late_percent + 50) / 100
 }
 
 pub spec fn owed(booking: Booking, verdicts: Verdicts, quote: Quote) -> Int {
   opaque
   rates = quote.rates(booking.service)
   paired = booking.meetings.filter(meeting => meeting.people == 2)
-  one_person_owed(booking.meetings, verdicts, rates, quote)
-    + one_person_owed(paired, verdicts, rates, quote)
+  one_person_owed(booking.meetings, verdicts, rates, quote, booking.is_weekend)
+    + one_person_owed(paired, verdicts, rates, quote, booking.is_weekend)
 }
 
 pub spec fn not_freed(classes: [Meeting], verdicts: Verdicts) -> [Meeting] {
@@ -90,8 +133,8 @@ pub spec fn owed_for_rest(booking: Booking, verdicts: Verdicts, quote: Quote) ->
   opaque
   rates = quote.rates(booking.service)
   paired = booking.meetings.filter(meeting => meeting.people == 2)
-  one_person_owed(not_freed(booking.meetings, verdicts), verdicts, rates, quote)
-    + one_person_owed(not_freed(paired, verdicts), verdicts, rates, quote)
+  one_person_owed(not_freed(booking.meetings, verdicts), verdicts, rates, quote, booking.is_weekend)
+    + one_person_owed(not_freed(paired, verdicts), verdicts, rates, quote, booking.is_weekend)
 }
 
 // Each class that's canceled `before` is canceled `after` too, with a verdict that's no worse.

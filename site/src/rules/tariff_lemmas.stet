@@ -11,14 +11,14 @@ pub proof fn canceling_late_never_adds(booking: Booking, verdicts: Verdicts, quo
   claim owed(booking, verdicts, quote) <= full_price(booking, quote)
 
   rates = quote.rates(booking.service)
-  fee_is_a_share(booking.meetings, verdicts, rates, quote)
+  fee_is_a_share(booking.meetings, verdicts, rates, quote, booking.is_weekend)
 
   // The same goes for the second person.
-  fee_is_a_share(booking.meetings.filter(meeting => meeting.people == 2), verdicts, rates, quote)
+  fee_is_a_share(booking.meetings.filter(meeting => meeting.people == 2), verdicts, rates, quote, booking.is_weekend)
 }
 
 pub proof fn leaving_never_adds(booking: Booking, rest: Booking, verdicts: Verdicts, quote: Quote) {
-  require rest.service == booking.service
+  require rest.service == booking.service and rest.is_weekend == booking.is_weekend
   require rest.meetings == booking.meetings.filter(it => verdicts.get(it.course_id) != :in_time)
   claim 0 <= owed(rest, verdicts, quote) <= owed(booking, verdicts, quote)
   claim owed(rest, verdicts, quote) == owed_for_rest(booking, verdicts, quote)
@@ -26,8 +26,8 @@ pub proof fn leaving_never_adds(booking: Booking, rest: Booking, verdicts: Verdi
   rates = quote.rates(booking.service)
   paired = booking.meetings.filter(meeting => meeting.people == 2)
   filters_commute(booking.meetings, verdicts)
-  owes_no_more(booking.meetings, verdicts, rates, quote)
-  owes_no_more(paired, verdicts, rates, quote)
+  owes_no_more(booking.meetings, verdicts, rates, quote, booking.is_weekend)
+  owes_no_more(paired, verdicts, rates, quote, booking.is_weekend)
 }
 
 pub proof fn canceling_more_never_adds(
@@ -40,10 +40,10 @@ pub proof fn canceling_more_never_adds(
   claim owed_for_rest(booking, after, quote) <= owed_for_rest(booking, before, quote)
 
   rates = quote.rates(booking.service)
-  owes_less_after(booking.meetings, after, before, rates, quote)
+  owes_less_after(booking.meetings, after, before, rates, quote, booking.is_weekend)
 
   // The same goes for the second person.
-  owes_less_after(booking.meetings.filter(it => it.people == 2), after, before, rates, quote)
+  owes_less_after(booking.meetings.filter(it => it.people == 2), after, before, rates, quote, booking.is_weekend)
 }
 
 proof fn owes_less_after(
@@ -52,15 +52,16 @@ proof fn owes_less_after(
   before: Verdicts,
   rates: Rates,
   quote: Quote,
+  is_weekend: Bool,
 ) {
   require cancels_more(after, before)
-  claim one_person_owed(not_freed(classes, after), after, rates, quote)
-    <= one_person_owed(not_freed(classes, before), before, rates, quote)
+  claim one_person_owed(not_freed(classes, after), after, rates, quote, is_weekend)
+    <= one_person_owed(not_freed(classes, before), before, rates, quote, is_weekend)
 
   (part, whole) = (not_freed(classes, after), not_freed(classes, before))
   fewer_are_left(classes, after, before)
-  costs_no_more(part, whole, rates, quote.step)
-  costs_no_more(not_late(part, after), not_late(whole, before), rates, quote.step)
+  costs_no_more(part, whole, rates, quote, is_weekend)
+  costs_no_more(not_late(part, after), not_late(whole, before), rates, quote, is_weekend)
 }
 
 proof fn fewer_are_left(classes: [Meeting], after: Verdicts, before: Verdicts) {
@@ -87,33 +88,33 @@ spec fn is_part_of(part: [Meeting], whole: [Meeting]) -> Bool {
       <= whole.count(meeting => meeting.needs_preparation)
 }
 
-proof fn fee_is_a_share(classes: [Meeting], verdicts: Verdicts, rates: Rates, quote: Quote) {
+proof fn fee_is_a_share(classes: [Meeting], verdicts: Verdicts, rates: Rates, quote: Quote, is_weekend: Bool) {
   claim 0
-    <= one_person_owed(classes, verdicts, rates, quote)
-    <= one_person(classes, rates, quote.step)
+    <= one_person_owed(classes, verdicts, rates, quote, is_weekend)
+    <= one_person(classes, rates, quote, is_weekend)
 
-  costs_no_more(not_late(classes, verdicts), classes, rates, quote.step)
+  costs_no_more(not_late(classes, verdicts), classes, rates, quote, is_weekend)
 }
 
 // What's owed lies between the pay for the classes that were worked and the pay for them all.
 // Neither of those grows when a class leaves.
-proof fn owes_no_more(whole: [Meeting], verdicts: Verdicts, rates: Rates, quote: Quote) {
+proof fn owes_no_more(whole: [Meeting], verdicts: Verdicts, rates: Rates, quote: Quote, is_weekend: Bool) {
   spec part = whole.filter(meeting => verdicts.get(meeting.course_id) != :in_time)
   claim 0
-    <= one_person_owed(part, verdicts, rates, quote)
-    <= one_person_owed(whole, verdicts, rates, quote)
+    <= one_person_owed(part, verdicts, rates, quote, is_weekend)
+    <= one_person_owed(whole, verdicts, rates, quote, is_weekend)
 
-  (step, part_worked, whole_worked) =
-    (quote.step, not_late(part, verdicts), not_late(whole, verdicts))
-  costs_no_more(part, whole, rates, step)
-  costs_no_more(part_worked, whole_worked, rates, step)
+  (part_worked, whole_worked) = (not_late(part, verdicts), not_late(whole, verdicts))
+  costs_no_more(part, whole, rates, quote, is_weekend)
+  costs_no_more(part_worked, whole_worked, rates, quote, is_weekend)
 }
 
-proof fn costs_no_more(part: [Meeting], whole: [Meeting], rates: Rates, step: Step) {
+proof fn costs_no_more(part: [Meeting], whole: [Meeting], rates: Rates, quote: Quote, is_weekend: Bool) {
   require is_part_of(part, whole)
-  claim 0 <= labor(part, rates, step) <= labor(whole, rates, step)
+  claim 0 <= labor(part, rates, quote, is_weekend) <= labor(whole, rates, quote, is_weekend)
   claim 0 <= trip(part, rates) <= trip(whole, rates)
 
+  step = quote.step
   billable_grows(span(part), span(whole), rates, step)
 
   // Neither the time nor the preparation can cost more.

@@ -130,8 +130,8 @@ test "every meeting is named on one line of its date, and the CSV adds up to the
   rows = csv.rows(to_csv(lines), ',')
   amounts = rows[1..].map(cells => cells[8..].map(it => Money.read(it) else panic("not an amount")))
   expect amounts.size == lines.size
-  expect amounts.all(row => row[..4].sum() == row[4])
-  expect amounts.sum(row => row[4]) == estimate.totals.cost
+  expect amounts.all(row => row[..5].sum() == row[5])
+  expect amounts.sum(row => row[5]) == estimate.totals.cost
 }
 
 test "a day's bookings are said to stand as they were made only after a timely cancellation" (

@@ -64,9 +64,9 @@ test "the spreadsheet has every line, and can't run a name as a formula" {
   rows = csv.rows(tab.downloads()[0].text(), ',').map(cells => cells.join(","))
   expect rows.size == 9
   expect rows[1..4] == [
-    "2027-01-18,,,Founders' Day (no classes),,,0,0.00,0.00,0.00,0.00,0.00,0.00",
-    "2027-01-21,13:00,14:15,Civics,,Interpreting,2,4.00,240.00,0.00,40.00,0.00,280.00",
-    "2027-01-25,09:00,10:50,'=Algebra + Botany,Ana,Interpreting,1,2.00,120.00,0.00,20.00,0.00,140.00",
+    "2027-01-18,,,Founders' Day (no classes),,,0,0.00,0.00,0.00,0.00,0.00,0.00,0.00",
+    "2027-01-21,13:00,14:15,Civics,,Interpreting,2,4.00,240.00,0.00,0.00,40.00,0.00,280.00",
+    "2027-01-25,09:00,10:50,'=Algebra + Botany,Ana,Interpreting,1,2.00,120.00,0.00,0.00,20.00,0.00,140.00",
   ]
 }
 

@@ -22,6 +22,7 @@
 .for-second_person { background: #6dbdb2; }
 .for-minimums { background: #e5a435; }
 .for-waiting { background: #a5672b; }
+.for-extra { background: #2f4f96; }
 .for-preparation { background: #7f74c4; }
 .for-travel { background: #8ea3b8; }
 .for-late_fees { background: #cf4b47; }

@@ -1,0 +1,75 @@
+// What one person's stay pays on top of the ordinary rate, for an evening or a weekend.
+import ./booking { Meeting, Shift }
+import ./course { minute_of }
+import ./money { Money, Price, cost_of }
+import ./quote { BusinessHours, Quote, Rates }
+import ./tariff
+
+// Why just that many minutes pay it. `outside` is the stay's minutes outside business hours.
+pub type Cause =
+  | nothing
+  | weekend
+  | whole(outside: Int)
+  | rounded(outside: Int)
+  | raised_to_minimum(outside: Int)
+  | held_to_billed(outside: Int)
+
+// `hourly` is the evening or the weekend rate, less the ordinary one.
+pub data Extra { minutes: Int = 0, hourly: Price = 0, amount: Money = 0, cause: Cause = :nothing }
+
+pub fn Extra.of(shift: Shift, billed: Int, rates: Rates, quote: Quote, is_weekend: Bool) -> Extra {
+  proved require not shift.meetings.is_empty()
+  proved require billed == tariff.billable(tariff.span(shift.meetings), rates, quote.step)
+  claim result.amount.units == tariff.extra(shift.meetings, rates, quote, is_weekend)
+  claim result.is_paid_once(billed, rates)
+
+  (rate, (minutes, cause)) = if is_weekend and rates.weekend is some(weekend) {
+    (weekend, (billed, Cause.weekend))
+  } else {
+    (rates.evening else return Extra {}, evening_minutes(shift, billed, rates, quote))
+  }
+
+  hourly: Price = rate - rates.hourly
+  Extra { minutes, hourly, amount: cost_of(minutes, hourly), cause }
+}
+
+// No billed minute pays more than one extra, no other minute pays any, and it's never negative.
+pub spec fn Extra.is_paid_once(self, billed: Int, rates: Rates) -> Bool {
+  rate = rates.hourly.units + @hourly.units
+  0 <= @minutes <= billed
+    and (@minutes == 0 or rates.evening?.units == rate or rates.weekend?.units == rate)
+    and @amount.units >= 0
+    and -30 < @amount.units * 60 - @hourly.units * @minutes <= 30
+}
+
+fn evening_minutes(shift: Shift, billed: Int, rates: Rates, quote: Quote) -> (Int, Cause) {
+  proved require not shift.meetings.is_empty()
+  proved require billed == tariff.billable(tariff.span(shift.meetings), rates, quote.step)
+  claim result.0 == tariff.evening_minutes(shift.meetings, rates, quote)
+  claim 0 <= result.0 <= billed
+
+  outside = minutes_outside(shift, quote.business_hours)
+  if outside == 0 { return (0, :nothing) }
+  if quote.crossing == :whole { return (billed, :whole(outside)) }
+
+  rounded = outside.ceil_div(quote.step) * quote.step
+  if rounded > billed { return (billed, :held_to_billed(outside)) }
+  if rounded < rates.minimum and shift.meetings.any(it => is_outside(it, quote.business_hours)) {
+    return (rates.minimum, :raised_to_minimum(outside))
+  }
+
+  (rounded, :rounded(outside))
+}
+
+fn minutes_outside(shift: Shift, hours: BusinessHours) -> Int {
+  claim result == tariff.minutes_outside(shift.meetings, hours)
+
+  (start, end) = (shift.start(), shift.end())
+  before = min(end, minute_of(hours.start)) - start
+  after = end - max(start, minute_of(hours.end))
+  max(before, 0) + max(after, 0)
+}
+
+fn is_outside(meeting: Meeting, hours: BusinessHours) -> Bool {
+  meeting.end <= minute_of(hours.start) or meeting.start >= minute_of(hours.end)
+}
