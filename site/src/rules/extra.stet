@@ -23,13 +23,16 @@ pub fn Extra.of(shift: Shift, billed: Int, rates: Rates, quote: Quote, is_weeken
   claim result.amount.units == tariff.extra(shift.meetings, rates, quote, is_weekend)
   claim result.is_paid_once(billed, rates)
 
-  (rate, (minutes, cause)) = if is_weekend and rates.weekend is some(weekend) {
-    (weekend, (billed, Cause.weekend))
-  } else {
-    (rates.evening else return Extra {}, evening_minutes(shift, billed, rates, quote))
+  if is_weekend and rates.weekend is some(weekend) {
+    return Extra.at(weekend - rates.hourly, billed, :weekend)
   }
 
-  hourly: Price = rate - rates.hourly
+  evening = rates.evening else return Extra {}
+  (minutes, cause) = evening_minutes(shift, billed, rates, quote)
+  if minutes == 0 { Extra {} } else { Extra.at(evening - rates.hourly, minutes, cause) }
+}
+
+fn Extra.at(hourly: Price, minutes: Int, cause: Cause) -> Extra {
   Extra { minutes, hourly, amount: cost_of(minutes, hourly), cause }
 }
 

@@ -4,7 +4,8 @@ import ./booking { Meeting }
 import ./course { Course, Weekdays }
 import ./example { example_plan }
 import ./plan { Cancellation, Plan }
-import ./quote { Quote, Rates }
+import ./money { Money }
+import ./quote { BusinessHours, Crossing, Quote, Rates }
 import ./term { Day, Holiday, Term }
 
 pub fn day(text: Str) -> Day { time.Date.parse(text) else panic("that isn't a date") }
@@ -75,6 +76,38 @@ pub fn evening_quote() -> Quote {
   quote = example_plan().quote()
   Quote { ..quote, interpreting: Rates { ..quote.interpreting, evening: 90, weekend: 108 } }
 }
+
+type Upto3 = Int where 0 <= it <= 3
+type Upto11 = Int where 0 <= it <= 11
+
+// Evening and weekend terms in a few small numbers. Business hours begin from 8:00 to 11:00 and
+// last from half an hour to six, so that generated classes are often on either side of them.
+pub data ExtraSketch {
+  evening: Upto3,
+  weekend: Upto3?,
+  opening: Upto3,
+  length: Upto11,
+  crossing: Crossing,
+}
+
+pub fn with_extra(take quote: Quote, sketch: ExtraSketch) -> Quote {
+  start = (8 + sketch.opening) * 60
+  Quote {
+    ..quote,
+    interpreting: rates_with_extra(quote.interpreting, sketch),
+    captioning: rates_with_extra(quote.captioning, sketch),
+    business_hours: BusinessHours { start: clock(start), end: clock(start + 30 + sketch.length * 30) },
+    crossing: sketch.crossing,
+  }
+}
+
+// The odd cents have to be rounded.
+fn rates_with_extra(rates: Rates, sketch: ExtraSketch) -> Rates {
+  evening = rates.hourly + Money.units(1801 + 3001 * sketch.evening)
+  Rates { ..rates, evening, weekend: sketch.weekend.map(it => rates.hourly + Money.units(2503 * it)) }
+}
+
+pub fn clock(minute: Int) -> time.TimeOfDay { time.TimeOfDay.from_ms_since_midnight(minute * 60_000) }
 
 // From Monday, January 25 to Sunday. Each class has a name, a start and an end, and meets on
 // Monday. Their ids count from 1.

@@ -1,5 +1,5 @@
 import ./campus { Place }
-import ./helpers { meeting, plain_quote }
+import ./helpers { ExtraSketch, meeting, plain_quote, with_extra }
 
 fn groups(meetings: [Meeting], quote: Quote = plain_quote(), campus: Campus = Campus {}) -> Text {
   bookings = arrange(meetings, quote, campus)
@@ -97,12 +97,19 @@ fn cheapest(made: [Booking], waiting: [Meeting], quote: Quote, campus: Campus) -
   best
 }
 
-test "six classes get the cheapest grouping that there is" (sketches: [Sketch; 6], wait: Upto3) {
-  quote = Quote { ..plain_quote(), longest_wait: wait * 45 }
+test "six classes get the cheapest grouping that there is" (
+  sketches: [Sketch; 6],
+  wait: Upto3,
+  extra: ExtraSketch,
+  is_weekend: Bool,
+) {
+  ordinary = Quote { ..plain_quote(), longest_wait: wait * 45 }
   var campus = Campus {}
   campus.set_walk(Place("Building 0"), Place("Building 1"), 70)
-  classes = List.filled_by(6, id => sketched(id, sketches[id]))
+  classes = List.filled_by(6, id => Meeting { ..sketched(id, sketches[id]), is_weekend })
 
-  found = arrange(classes, quote, campus).sum(booking => price(booking, quote))
-  expect found == cheapest([], classes.sorted_by(it => it.start), quote, campus)
+  for quote in [ordinary, with_extra(ordinary, extra)] {
+    found = arrange(classes, quote, campus).sum(booking => price(booking, quote))
+    expect found == cheapest([], classes.sorted_by(it => it.start), quote, campus)
+  }
 }

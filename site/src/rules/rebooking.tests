@@ -1,4 +1,4 @@
-import ./helpers { meeting, plain_quote }
+import ./helpers { ExtraSketch, meeting, plain_quote, with_extra }
 import ./notice { Verdict }
 import ./quote { Percent }
 
@@ -96,15 +96,18 @@ test "each timely cancellation costs nothing, in whatever order they were record
   second_starts: Upto2,
   is_captioned: Bool,
   late_percent: Percent,
+  extra: ExtraSketch,
+  is_weekend: Bool,
 ) {
-  var quote = Quote { ..plain_quote(), longest_wait: 30, late_percent }
-  quote.captioning.travel_fee = 20
+  var ordinary = Quote { ..plain_quote(), longest_wait: 30, late_percent }
+  ordinary.captioning.travel_fee = 20
   var classes = List<Meeting>(), canceled = List<(Int, Verdict)>()
   for student, sketches in students {
     for hour, sketch in sketches {
       (id, start) = (classes.size, (9 + hour + student * second_starts * 2) * 60)
       classes.push(Meeting {
         ..meeting(id, "09:00", "10:00"),
+        is_weekend,
         start,
         end: start + if sketch.is_short { 30 } else { 60 },
         service: if student == 1 and is_captioned { :captioning } else { :interpreting },
@@ -114,12 +117,14 @@ test "each timely cancellation costs nothing, in whatever order they were record
     }
   }
 
-  total = totals(classes, canceled, quote: quote).sum()
-  expect totals(classes, canceled.reversed(), quote: quote).sum() == total
-  for (id, verdict) in canceled {
-    if verdict != :in_time { continue }
-    others = canceled.filter(it => it.0 != id)
-    expect total <= totals(classes, others, quote: quote).sum()
-    expect total <= totals(classes.filter(it => it.course_id != id), others, quote: quote).sum()
+  for quote in [ordinary, with_extra(ordinary, extra)] {
+    total = totals(classes, canceled, quote: quote).sum()
+    expect totals(classes, canceled.reversed(), quote: quote).sum() == total
+    for (id, verdict) in canceled {
+      if verdict != :in_time { continue }
+      others = canceled.filter(it => it.0 != id)
+      expect total <= totals(classes, others, quote: quote).sum()
+      expect total <= totals(classes.filter(it => it.course_id != id), others, quote: quote).sum()
+    }
   }
 }

@@ -1,5 +1,8 @@
 import ./course { Course, Weekday }
-import ./helpers { canceled, day, monday_class, one_week, plain_quote, short_term, small_plan }
+import ./helpers {
+  ExtraSketch, canceled, day, monday_class, one_week, plain_quote, short_term, small_plan,
+  with_extra,
+}
 import ./plan { Cancellation }
 import ./quote { Percent }
 
@@ -119,6 +122,7 @@ test "recording a cancellation never raises the cost, and the earliest telling s
   steps: List<(Upto4, Upto4)>,
   late_percent: Percent,
   is_patient: Bool,
+  extra: ExtraSketch,
 ) {
   times = slots.map(((slot, is_long)) => {
     (hour, minute) = (10 + slot / 2, slot % 2 * 3)
@@ -126,7 +130,8 @@ test "recording a cancellation never raises the cost, and the earliest telling s
   })
 
   longest_wait = if is_patient { 60 } else { 30 }
-  var plan = monday_of(times, Quote { ..plain_quote(), longest_wait, late_percent })
+  ordinary = Quote { ..plain_quote(), longest_wait, late_percent }
+  var plan = monday_of(times, each(ordinary, with_extra(ordinary, extra)))
   var earliest = Map<Int, Int>()
   for (id, telling) in steps {
     before = monday_cost(plan)

@@ -2,13 +2,14 @@
 // out.
 import csv
 import time
+import ./booking { Meeting }
 import ./course { Course, Weekday, Weekdays }
 import ./estimate { Estimate, Purpose }
-import ./helpers { canceled, day, monday_class, plain_quote }
+import ./helpers { ExtraSketch, canceled, clock, day, monday_class, plain_quote, with_extra }
 import ./ledger
 import ./money { Money }
 import ./plan { Cancellation, Plan }
-import ./quote { Quote }
+import ./quote { BusinessHours, Percent, Quote, Rates, Step }
 import ./reasons { why_apart }
 import ./spreadsheet { to_csv }
 import ./term { Day, Holiday, Term }
@@ -37,8 +38,6 @@ type TermSketch {
 }
 
 fn after(date: time.Date, days: Int) -> Day { date.plus_days(days) else panic("that's too far") }
-
-fn clock(minute: Int) -> time.TimeOfDay { time.TimeOfDay.from_ms_since_midnight(minute * 60_000) }
 
 fn sketched_class(id: Int, sketch: ClassSketch) -> Course {
   start = 9 * 60 + sketch.slot * 35
@@ -74,10 +73,12 @@ fn sketched_plan(sketch: TermSketch, quote: Quote) -> Plan {
   plan
 }
 
-// Half of the runs get everyday terms, since generated ones seldom join classes.
-fn either(generated: Quote, is_plain: Bool) -> Quote {
+// Half of the runs get everyday terms, since generated ones seldom join classes. Those are tried
+// with and without evening and weekend rates.
+fn either(generated: Quote, is_plain: Bool, extra: ExtraSketch) -> Quote {
   if is_plain {
-    Quote { ..plain_quote(), late_percent: generated.late_percent }
+    ordinary = Quote { ..plain_quote(), late_percent: generated.late_percent }
+    each(ordinary, with_extra(ordinary, extra))
   } else {
     generated
   }
@@ -87,8 +88,9 @@ test "the summary counts the meetings that are paid for as held, and no purpose 
   sketch: TermSketch,
   generated: Quote,
   is_plain: Bool,
+  extra: ExtraSketch,
 ) {
-  plan = sketched_plan(sketch, either(generated, is_plain))
+  plan = sketched_plan(sketch, either(generated, is_plain, extra))
   estimate = Estimate.of(plan, plan.quote())
   var meetings = 0, minutes = 0
   for course in plan.courses {
@@ -115,8 +117,9 @@ test "every meeting is named on one line of its date, and the CSV adds up to the
   sketch: TermSketch,
   generated: Quote,
   is_plain: Bool,
+  extra: ExtraSketch,
 ) {
-  plan = sketched_plan(sketch, either(generated, is_plain))
+  plan = sketched_plan(sketch, either(generated, is_plain, extra))
   estimate = Estimate.of(plan, plan.quote())
   lines = ledger.lines(estimate.days(), plan)
   for course in plan.courses {
@@ -138,8 +141,9 @@ test "a day's bookings are said to stand as they were made only after a timely c
   sketch: TermSketch,
   generated: Quote,
   is_plain: Bool,
+  extra: ExtraSketch,
 ) {
-  plan = sketched_plan(sketch, either(generated, is_plain))
+  plan = sketched_plan(sketch, either(generated, is_plain, extra))
   for booked in Estimate.of(plan, plan.quote()).days() {
     for position, bill in booked.bills {
       for next in booked.bills[position + 1..] {
@@ -149,6 +153,86 @@ test "a day's bookings are said to stand as they were made only after a timely c
       }
     }
   }
+}
+
+// A slow model of a stay's price, in cents, from README.md's "Evenings and weekends".
+fn is_business(minute: Int, quote: Quote) -> Bool {
+  quote.business_hours.start <= clock(minute) < quote.business_hours.end
+}
+
+fn rounded_up(minutes: Int, quote: Quote) -> Int {
+  var rounded = 0
+  while rounded < minutes { rounded += quote.step }
+  rounded
+}
+
+fn cents(minutes: Int, hourly: Money) -> Int { (2 * minutes * hourly.units + 60) / 120 }
+
+// One person's pay for time and preparation, and then their extra.
+fn model_stay(classes: [Meeting], date: time.Date, quote: Quote) -> (Int, Int) {
+  start = classes.map(it => Int(it.start)).min() else return (0, 0)
+  end = classes.map(it => Int(it.end)).max() else return (0, 0)
+  rates = quote.rates(classes[0].service)
+  billed = if end - start > rates.minimum { rounded_up(end - start, quote) } else { rates.minimum }
+  preparation = rates.preparation * classes.count(it => it.needs_preparation)
+  ordinary = cents(billed, rates.hourly) + cents(preparation, rates.hourly)
+  if date.weekday() is 6 | 7 and rates.weekend is some(weekend) {
+    return (ordinary, cents(billed, weekend - rates.hourly))
+  }
+
+  var count = minutes_of(start, end).count(minute => not is_business(minute, quote))
+  if quote.crossing == :whole {
+    if count > 0 { count = billed }
+  } else {
+    count = rounded_up(count, quote)
+    for class in classes {
+      if minutes_of(class.start, class.end).any(minute => is_business(minute, quote)) { continue }
+      count = max(count, rates.minimum)
+    }
+  }
+
+  (ordinary, cents(min(count, billed), (rates.evening else rates.hourly) - rates.hourly))
+}
+
+fn minutes_of(start: Int, end: Int) -> List<Int> { List.filled_by(end - start, it => start + it) }
+
+test "each person's extra and late fee agree with a model that counts minute by minute" (
+  sketch: TermSketch,
+  extra: ExtraSketch,
+  step: Step,
+  minimum: Upto23,
+  late_percent: Percent,
+) {
+  var ordinary = Quote { ..plain_quote(), step, late_percent }
+  ordinary.interpreting = Rates { ..ordinary.interpreting, minimum: minimum * 7, preparation: 10 }
+  quote = with_extra(ordinary, extra)
+  for booked in Estimate.of(sketched_plan(sketch, quote), quote).days() {
+    for pay in booked.bills.flat_map(bill => bill.people) {
+      worked = pay.booked.meetings.filter(it => booked.verdicts.get(it.course_id) != :late)
+      full = model_stay(pay.booked.meetings, booked.date, quote)
+      left = model_stay(worked, booked.date, quote)
+      freed = full.0 + full.1 - left.0 - left.1
+      expect (pay.charge.time + pay.charge.preparation).units == left.0
+      expect pay.charge.extra.amount.units == left.1
+      expect freed >= 0 and pay.late_fee.units == (2 * freed * late_percent + 100) / 200
+    }
+  }
+}
+
+test "a weekday within business hours is booked and billed as it would be without these rates" (
+  sketch: TermSketch,
+  extra: ExtraSketch,
+  late_percent: Percent,
+) {
+  ordinary = Quote { ..plain_quote(), late_percent }
+  plan = sketched_plan(sketch, ordinary)
+
+  // These hours only just hold the classes.
+  start = plan.courses.map(it => it.start).min() else panic("there are four classes")
+  end = plan.courses.map(it => it.end).max() else panic("there are four classes")
+  quote = Quote { ..with_extra(ordinary, extra), business_hours: BusinessHours { start, end } }
+  expect Estimate.of(plan, quote).days().filter(it => it.date.weekday() <= 5)
+    == Estimate.of(plan, ordinary).days().filter(it => it.date.weekday() <= 5)
 }
 
 test "a term of a whole year keeps its two Februaries apart, and has its leap day" {
