@@ -18,7 +18,11 @@ pub type Bill {
   claim @total.units == @people.sum(pay => pay.cents())
 
 pub spec fn Pay.cents(self) -> Int {
-  @charge.time.units + @charge.extra.amount.units + @charge.preparation.units + @charge.travel.units + @late_fee.units
+  @charge.time.units
+    + @charge.extra.amount.units
+    + @charge.preparation.units
+    + @charge.travel.units
+    + @late_fee.units
 }
 
 pub fn Pay.total(self) -> Money { @charge.total() + @late_fee }
@@ -38,7 +42,8 @@ pub fn Bill.of(booking: Booking, verdicts: Verdicts, quote: Quote) -> Bill {
 
 fn Pay.of(booked: Shift, verdicts: Verdicts, rates: Rates, quote: Quote, is_weekend: Bool) -> Pay {
   claim result.booked == booked
-  claim result.total().units == tariff.one_person_owed(booked.meetings, verdicts, rates, quote, is_weekend)
+  claim result.total().units
+    == tariff.one_person_owed(booked.meetings, verdicts, rates, quote, is_weekend)
 
   worked = Shift {
     meetings: booked.meetings.filter(meeting => verdicts.get(meeting.course_id) != :late),

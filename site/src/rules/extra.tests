@@ -1,4 +1,3 @@
-import time
 import ./course { Course }
 import ./estimate { Estimate, Totals }
 import ./helpers { at, canceled, day, evening_quote, one_week }

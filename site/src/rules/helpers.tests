@@ -96,7 +96,10 @@ pub fn with_extra(take quote: Quote, sketch: ExtraSketch) -> Quote {
     ..quote,
     interpreting: rates_with_extra(quote.interpreting, sketch),
     captioning: rates_with_extra(quote.captioning, sketch),
-    business_hours: BusinessHours { start: clock(start), end: clock(start + 30 + sketch.length * 30) },
+    business_hours: BusinessHours {
+      start: clock(start),
+      end: clock(start + 30 + sketch.length * 30),
+    },
     crossing: sketch.crossing,
   }
 }
@@ -104,10 +107,16 @@ pub fn with_extra(take quote: Quote, sketch: ExtraSketch) -> Quote {
 // The odd cents have to be rounded.
 fn rates_with_extra(rates: Rates, sketch: ExtraSketch) -> Rates {
   evening = rates.hourly + Money.units(1801 + 3001 * sketch.evening)
-  Rates { ..rates, evening, weekend: sketch.weekend.map(it => rates.hourly + Money.units(2503 * it)) }
+  Rates {
+    ..rates,
+    evening,
+    weekend: sketch.weekend.map(it => rates.hourly + Money.units(2503 * it)),
+  }
 }
 
-pub fn clock(minute: Int) -> time.TimeOfDay { time.TimeOfDay.from_ms_since_midnight(minute * 60_000) }
+pub fn clock(minute: Int) -> time.TimeOfDay {
+  time.TimeOfDay.from_ms_since_midnight(minute * 60_000)
+}
 
 // From Monday, January 25 to Sunday. Each class has a name, a start and an end, and meets on
 // Monday. Their ids count from 1.

@@ -151,7 +151,10 @@ fn booking_line(bill: Bill, day: BookedDay) -> Line {
 
 fn canceled_line(meeting: Meeting, day: BookedDay) -> Line {
   claim result.kind == :canceled and result.adds_up() and result.billed_minutes == 0
-  claim result.extra == 0 and result.preparation == 0 and result.travel == 0 and result.late_fee == 0
+  claim result.extra == 0
+    and result.preparation == 0
+    and result.travel == 0
+    and result.late_fee == 0
 
   Line {
     id: "{day.date} {meeting.course_id}",

@@ -55,6 +55,10 @@ pub data Quote is Json {
   crossing: Crossing = :split,
 }
 
+pub fn Rates.has_extra(self) -> Bool { @evening is not none or @weekend is not none }
+
+pub fn Quote.has_extra(self) -> Bool { @interpreting.has_extra() or @captioning.has_extra() }
+
 pub fn Quote.rates(self, service: Service) -> Rates {
   claim result == if service == :captioning { @captioning } else { @interpreting }
 

@@ -28,6 +28,13 @@ pub fn BookedDay.total(self) -> Money {
   @bills.sum(bill => bill.total)
 }
 
+// How much of the total is the extra for evenings and weekends. A late fee is no part of that.
+pub fn BookedDay.extra(self) -> Money {
+  claim result.units == total_of([self], pay => pay.charge.extra.amount.units)
+
+  @bills.sum(bill => bill.people.sum(pay => pay.charge.extra.amount))
+}
+
 pub spec fn BookedDay.cents(self) -> Int { @bills.sum(bill => bill.total.units) }
 
 // Every bill of these days, counted once, in cents.

@@ -3,8 +3,7 @@ import csv
 import ./course { Minute }
 import ./ledger { Line }
 
-const header =
-  "Date,Start,End,Booking,Students,Service,People,Hours,Time,Evening and weekend,Preparation,Travel,Late fee,Total"
+const header = "Date,Start,End,Booking,Students,Service,People,Hours,Time,Evening and weekend,Preparation,Travel,Late fee,Total"
 
 // Excel needs this to read the file as UTF-8.
 const byte_order_mark = "\u{feff}"

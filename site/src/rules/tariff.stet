@@ -47,7 +47,10 @@ pub spec fn overlap(start: Int, end: Int, hours: BusinessHours) -> Int {
 pub spec fn evening_minutes(classes: [Meeting], rates: Rates, quote: Quote) -> Int {
   billed = billable(span(classes), rates, quote.step)
   outside = minutes_outside(classes, quote.business_hours)
-  if quote.crossing == :whole { return if outside > 0 { billed } else { 0 } }
+  if quote.crossing == :whole {
+    return if outside > 0 { billed } else { 0 }
+  }
+
   has_class_outside = classes.any(it => overlap(it.start, it.end, quote.business_hours) <= 0)
   least = if has_class_outside { rates.minimum } else { 0 }
   min(billed, max(least, outside.ceil_div(quote.step) * quote.step))

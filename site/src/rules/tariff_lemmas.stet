@@ -14,7 +14,13 @@ pub proof fn canceling_late_never_adds(booking: Booking, verdicts: Verdicts, quo
   fee_is_a_share(booking.meetings, verdicts, rates, quote, booking.is_weekend)
 
   // The same goes for the second person.
-  fee_is_a_share(booking.meetings.filter(meeting => meeting.people == 2), verdicts, rates, quote, booking.is_weekend)
+  fee_is_a_share(
+    booking.meetings.filter(meeting => meeting.people == 2),
+    verdicts,
+    rates,
+    quote,
+    booking.is_weekend,
+  )
 }
 
 pub proof fn leaving_never_adds(booking: Booking, rest: Booking, verdicts: Verdicts, quote: Quote) {
@@ -43,7 +49,14 @@ pub proof fn canceling_more_never_adds(
   owes_less_after(booking.meetings, after, before, rates, quote, booking.is_weekend)
 
   // The same goes for the second person.
-  owes_less_after(booking.meetings.filter(it => it.people == 2), after, before, rates, quote, booking.is_weekend)
+  owes_less_after(
+    booking.meetings.filter(it => it.people == 2),
+    after,
+    before,
+    rates,
+    quote,
+    booking.is_weekend,
+  )
 }
 
 proof fn owes_less_after(
@@ -88,7 +101,13 @@ spec fn is_part_of(part: [Meeting], whole: [Meeting]) -> Bool {
       <= whole.count(meeting => meeting.needs_preparation)
 }
 
-proof fn fee_is_a_share(classes: [Meeting], verdicts: Verdicts, rates: Rates, quote: Quote, is_weekend: Bool) {
+proof fn fee_is_a_share(
+  classes: [Meeting],
+  verdicts: Verdicts,
+  rates: Rates,
+  quote: Quote,
+  is_weekend: Bool,
+) {
   claim 0
     <= one_person_owed(classes, verdicts, rates, quote, is_weekend)
     <= one_person(classes, rates, quote, is_weekend)
@@ -98,7 +117,13 @@ proof fn fee_is_a_share(classes: [Meeting], verdicts: Verdicts, rates: Rates, qu
 
 // What's owed lies between the pay for the classes that were worked and the pay for them all.
 // Neither of those grows when a class leaves.
-proof fn owes_no_more(whole: [Meeting], verdicts: Verdicts, rates: Rates, quote: Quote, is_weekend: Bool) {
+proof fn owes_no_more(
+  whole: [Meeting],
+  verdicts: Verdicts,
+  rates: Rates,
+  quote: Quote,
+  is_weekend: Bool,
+) {
   spec part = whole.filter(meeting => verdicts.get(meeting.course_id) != :in_time)
   claim 0
     <= one_person_owed(part, verdicts, rates, quote, is_weekend)
@@ -109,7 +134,13 @@ proof fn owes_no_more(whole: [Meeting], verdicts: Verdicts, rates: Rates, quote:
   costs_no_more(part_worked, whole_worked, rates, quote, is_weekend)
 }
 
-proof fn costs_no_more(part: [Meeting], whole: [Meeting], rates: Rates, quote: Quote, is_weekend: Bool) {
+proof fn costs_no_more(
+  part: [Meeting],
+  whole: [Meeting],
+  rates: Rates,
+  quote: Quote,
+  is_weekend: Bool,
+) {
   require is_part_of(part, whole)
   claim 0 <= labor(part, rates, quote, is_weekend) <= labor(whole, rates, quote, is_weekend)
   claim 0 <= trip(part, rates) <= trip(whole, rates)

@@ -1,7 +1,8 @@
 import json
 import test_tabs { BrowserTab, css, open_tab, role }
-import ../rules/helpers { canceled, night_class, small_plan }
+import ../rules/helpers { canceled, evening_quote, night_class, short_term, small_plan }
 import ../rules/plan { Plan }
+import ../rules/quote { Quote }
 import ./opening { enter, open_file, open_with, shown, term_total }
 
 with test_tabs
@@ -57,6 +58,13 @@ test "a new term keeps real quotes, and can be undone" {
   expect term_total(tab) == "$0.00" and tab.is_visible("estimated with Plain")
   tab.click("Undo")
   expect term_total(tab) == "$1,540.00"
+}
+
+test "a new term keeps an example's quote whose only change is to its evening terms" {
+  var plan = example_plan()
+  quote = each(evening_quote(), Quote { ..plan.quote(), crossing: :whole })
+  plan.save_quote(quote)
+  expect plan.for_new_term(short_term()).quotes == [quote]
 }
 
 test "a saved copy opens in another browser" {

@@ -6,7 +6,7 @@ import widgets/dialog
 import ../rules/course { Service }
 import ../rules/quote { Quote, Rates }
 import ../state
-import ./controls { FormButtons, Measure }
+import ./controls { Field, FormButtons, Measure }
 
 // A new quote starts from the terms of `quote`, since agencies mostly differ in a few.
 pub view QuoteForm(quote: Quote, is_new: Bool, on.close) {
@@ -27,6 +27,7 @@ pub view QuoteForm(quote: Quote, is_new: Bool, on.close) {
       <div class="pair terms-grid">
         <RateFields service={:interpreting} rates={edit @draft.interpreting}/>
         <RateFields service={:captioning} rates={edit @draft.captioning}/>
+        <HoursFields quote={edit @draft}/>
         <BookingFields quote={edit @draft}/>
         <CancellationFields quote={edit @draft}/>
       </div>
@@ -40,6 +41,12 @@ view RateFields(service: Service, edit rates: Draft<Rates>) {
     <legend>"{service.label}, for each person"</legend>
     <Measure label="Hourly rate" unit="$">
       <input inputmode="decimal" value={edit @rates.hourly}/>
+    </Measure>
+    <Measure label="Evening rate" unit="$">
+      <input inputmode="decimal" placeholder="none" value={edit @rates.evening}/>
+    </Measure>
+    <Measure label="Weekend rate" unit="$">
+      <input inputmode="decimal" placeholder="none" value={edit @rates.weekend}/>
     </Measure>
     <Measure label="Minimum booking" unit="min">
       <input inputmode="numeric" value={edit @rates.minimum}/>
@@ -56,6 +63,29 @@ view RateFields(service: Service, edit rates: Draft<Rates>) {
     <Measure label="Travel fee" unit="$">
       <input inputmode="decimal" value={edit @rates.travel_fee}/>
     </Measure>
+  </fieldset>
+}
+
+view HoursFields(edit quote: Draft<Quote>) {
+  <fieldset class="whole-row">
+    <legend>"Business hours"</legend>
+    <div class="trio">
+      <Field label="Business hours begin">
+        <input type="time" value={edit @quote.business_hours.start} required/>
+      </Field>
+      <Field label="Business hours end">
+        <input type="time" value={edit @quote.business_hours.end} required/>
+      </Field>
+      <Field label="A stay that crosses them">
+        <select value={edit @quote.crossing}>
+          <option value="split">"Billed split"</option>
+          <option value="whole">"Billed whole"</option>
+        </select>
+      </Field>
+    </div>
+    <small class="muted">
+      "The evening rate is for the time before and after them. Split, a stay pays it for just that part. Whole, it pays it throughout."
+    </small>
   </fieldset>
 }
 

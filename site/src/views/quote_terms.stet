@@ -1,7 +1,7 @@
 // A quote's terms in plain sentences, to check against the agency's own paper.
-import ../rules/course { Service }
+import ../rules/course { Service, minute_of }
 import ../rules/quote { Quote, Rates }
-import ./words { dollars, length }
+import ./words { dollars, length, times }
 
 pub const rebooking_note = "After a cancellation, the estimate supposes that the agency rebooks the day in the cheapest way, so it can be lower than the invoice."
 
@@ -10,6 +10,10 @@ pub view QuoteTerms(quote: Quote) {
     for service in Service.all {
       <dt>{service.label}</dt>
       <dd>{rate_terms(quote.rates(service), service)}</dd>
+    }
+    if quote.has_extra() {
+      <dt>"Business hours"</dt>
+      <dd>{extra_terms(quote)}</dd>
     }
     <dt>"Bookings"</dt>
     <dd>{booking_terms(quote)}</dd>
@@ -21,6 +25,13 @@ pub view QuoteTerms(quote: Quote) {
 fn rate_terms(rates: Rates, service: Service) -> Text {
   minimum = if rates.minimum > 0 { "a minimum of {length(rates.minimum)}" } else { "no minimum" }
   var text = "{dollars(rates.hourly)} an hour, with {minimum}."
+  if rates.evening is some(evening) { text += " Evenings are {dollars(evening)} an hour." }
+  if rates.weekend is some(weekend) {
+    text += " Weekends are {dollars(weekend)} an hour, all day."
+  } else if rates.evening is not none {
+    text += " Weekends are priced as weekdays are."
+  }
+
   if rates.pair_over is some(limit) {
     text += " Two {service.person}s for a class over {length(limit)}."
   }
@@ -40,6 +51,16 @@ pub fn travel_terms(rates: Rates) -> Text? {
   if parts.is_empty() { none } else { "{parts.join(" plus ")} a trip" }
 }
 
+fn extra_terms(quote: Quote) -> Text {
+  hours = times(minute_of(quote.business_hours.start), minute_of(quote.business_hours.end))
+  crossing = match quote.crossing {
+    :split => "split: its time outside them pays any evening rate, rounded up to the next {length(quote.step)}, and for at least the minimum if a class is wholly outside them"
+    :whole => "whole: if any of it is outside them, all of its billed time pays any evening rate"
+  }
+
+  "{hours}. Earlier and later both count as evening. A stay is billed {crossing}. Preparation and travel stay at the ordinary rate."
+}
+
 fn booking_terms(quote: Quote) -> Text {
   joining = if quote.allows_joining {
     "Classes up to {length(quote.longest_wait)} apart may share a booking."
@@ -52,5 +73,11 @@ fn booking_terms(quote: Quote) -> Text {
 
 pub fn cancellation_terms(quote: Quote) -> Text {
   weekends = if quote.notice_skips_weekends { ", not counting weekends" } else { "" }
-  "Free with {quote.notice_hours.with_noun("hour", "hours")} of notice{weekends}. After that, {quote.late_percent}% of the time and preparation is charged, but no travel."
+  charged = if quote.has_extra() {
+    "the time, evening or weekend extra, and preparation"
+  } else {
+    "the time and preparation"
+  }
+
+  "Free with {quote.notice_hours.with_noun("hour", "hours")} of notice{weekends}. After that, {quote.late_percent}% of {charged} is charged, but no travel."
 }

@@ -6,5 +6,5 @@
 
 .chosen { border-color: var(--interpreting); box-shadow: 0 0 0 1px var(--interpreting); }
 h3 { margin: 0; font-size: 1.0625rem; overflow-wrap: anywhere; }
-.cost { margin: 0; }
+.cost, .extra { margin: 0; }
 .cost strong { font: 600 2rem / 1.3 var(--font-heading); }

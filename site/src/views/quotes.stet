@@ -9,7 +9,7 @@ import ./quote_form { QuoteForm }
 import ./quote_terms { QuoteTerms }
 import ./words { dollars }
 
-data Priced { key id: Int, quote: Quote, cost: Money }
+data Priced { key id: Int, quote: Quote, cost: Money, extra: Money }
 
 fn choose(quote: Quote) {
   state.change("Now using {quote.agency}.", plan => plan.quote_id = quote.id)
@@ -21,10 +21,14 @@ fn remove(quote: Quote) {
 
 pub view Quotes() {
   var is_adding = false
-  live offers = state.plan.quotes.map(quote => Priced {
-    id: quote.id,
-    quote,
-    cost: book_term(state.plan, quote).sum(day => day.total()),
+  live offers = state.plan.quotes.map(quote => {
+    days = book_term(state.plan, quote)
+    Priced {
+      id: quote.id,
+      quote,
+      cost: days.sum(day => day.total()),
+      extra: days.sum(day => day.extra()),
+    }
   })
 
   live lowest = @offers.min_by(offer => offer.cost)?.cost else 0
@@ -41,7 +45,7 @@ pub view Quotes() {
     </header>
     <div class="quotes" tabindex="-1">
       for offer in @offers {
-        <QuoteCard quote={offer.quote} cost={offer.cost} lowest={@lowest}/>
+        <QuoteCard quote={offer.quote} cost={offer.cost} extra={offer.extra} lowest={@lowest}/>
       }
     </div>
   </section>
@@ -50,7 +54,7 @@ pub view Quotes() {
   }
 }
 
-view QuoteCard(quote: Quote, cost: Money, lowest: Money) {
+view QuoteCard(quote: Quote, cost: Money, extra: Money, lowest: Money) {
   var is_editing = false
   live is_chosen = quote.id == state.quote.id
   live has_rivals = state.plan.quotes.size > 1
@@ -66,6 +70,11 @@ view QuoteCard(quote: Quote, cost: Money, lowest: Money) {
           <span class="badge success">"Lowest"</span>
         }
       </p>
+      if quote.has_extra() {
+        <p class="muted extra">
+          "{dollars(extra)} of this is the extra for evenings and weekends."
+        </p>
+      }
     </div>
     <div class="row">
       <button aria-label="Edit terms of {quote.agency}" on.click={@is_editing = true}>

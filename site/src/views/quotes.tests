@@ -1,6 +1,6 @@
-import test_tabs { BrowserTab, css }
-import ../rules/helpers { small_plan }
-import ./opening { open_at, shown, term_total }
+import test_tabs { BrowserTab, css, open_tab, role }
+import ../rules/helpers { canceled, night_class, small_plan }
+import ./opening { open_at, open_file, shown, term_total }
 
 with test_tabs
 
@@ -8,6 +8,11 @@ with test_tabs
 fn type_rate(tab: BrowserTab, service: Str, label: Str, text: Str) {
   tab.click(css(".rates-{service} label > span", text: label))
   tab.type(css("input:focus"), text)
+}
+
+fn typed_rate(tab: BrowserTab, service: Str, label: Str) -> Text {
+  tab.click(css(".rates-{service} label > span", text: label))
+  tab.value(css("input:focus"))
 }
 
 test "every field of the form changes the term that it names" {
@@ -65,4 +70,108 @@ test "terms that make no sense aren't saved" {
   expect tab.count(css(".field-error")) == 4
   tab.click("Discard")
   expect tab.is_disabled("Undo")
+}
+
+test "the evening and weekend terms are entered, and given in sentences on screen and in print" {
+  tab = open_at("Agency terms", small_plan())
+  tab.click("Edit terms of Plain")
+  expect tab.value("Business hours begin") == "08:00" and tab.value("Business hours end") == "17:00"
+  type_rate(tab, "interpreting", "Evening rate", "90")
+  type_rate(tab, "captioning", "Weekend rate", "150.50")
+  tab.type("Business hours begin", "09:10")
+  tab.type("Business hours end", "18:00")
+  tab.click("Save terms")
+  sentences: List<Text> = [
+    "$60.00 an hour, with a minimum of 2 h. Evenings are $90.00 an hour. Weekends are priced as weekdays are. Two interpreters for a class over 1 h. Travel is $20.00 a trip.",
+    "$120.00 an hour, with a minimum of 1 h. Weekends are $150.50 an hour, all day.",
+    "9:10 AM – 6:00 PM. Earlier and later both count as evening. A stay is billed split: its time outside them pays any evening rate, rounded up to the next 15 min, and for at least the minimum if a class is wholly outside them. Preparation and travel stay at the ordinary rate.",
+    "Classes up to 1 h apart may share a booking. A booking that passes the minimum is rounded up to the next 15 min.",
+    "Free with 48 hours of notice, not counting weekends. After that, 100% of the time, evening or weekend extra, and preparation is charged, but no travel.",
+  ]
+
+  // Three Mondays begin ten minutes early, and pay 30 an hour more for 15 minutes, or for 120.
+  expect shown(tab, ".card dd") == sentences and term_total(tab) == "$1,562.50"
+  tab.click("Edit terms of Plain")
+  tab.type("A stay that crosses them", "Billed whole")
+  tab.click("Save terms")
+  expect term_total(tab) == "$1,720.00"
+  expect shown(tab, ".card dd")[2]
+    == "9:10 AM – 6:00 PM. Earlier and later both count as evening. A stay is billed whole: if any of it is outside them, all of its billed time pays any evening rate. Preparation and travel stay at the ordinary rate."
+
+  tab.click("Undo")
+  tab.click(role(:tab, "Estimate"))
+  tab.set_printing(true)
+  expect shown(tab, ".print-only dd") == sentences
+}
+
+test "each card gives its own extra, and the lowest is the lowest with the extra counted" {
+  tab = open_at("Agency terms", night_class())
+  tab.click("Add a quote")
+  tab.type("Agency", "Flat")
+  type_rate(tab, "interpreting", "Hourly rate", "80")
+  type_rate(tab, "interpreting", "Evening rate", "")
+  type_rate(tab, "interpreting", "Weekend rate", "")
+  tab.click("Save terms")
+  tab.click("Use this quote from Flat")
+  expect shown(tab, ".cost") == ["$218.00 $18.00 more", "$200.00 Lowest"]
+  expect shown(tab, ".extra") == ["$36.00 of this is the extra for evenings and weekends."]
+}
+
+test "a late fee is no part of a card's extra" {
+  var plan = night_class()
+  plan.cancel(canceled(1, "2027-01-25", "2027-01-25", "07:00"))
+  expect shown(open_at("Agency terms", plan), ".cost, .extra")
+    == ["$198.00", "$0.00 of this is the extra for evenings and weekends."]
+}
+
+test "a rate below the ordinary one is refused, and the form says why and keeps what was typed" {
+  (label, typed, why) = each(
+    ("Evening rate", "71.99", "The evening rate can't be below the hourly rate."),
+    ("Weekend rate", "71.99", "The weekend rate can't be below the hourly rate."),
+    ("Hourly rate", "95", "The evening rate can't be below the hourly rate."),
+  )
+
+  tab = open_at("Agency terms", night_class())
+  tab.click("Edit terms of Bridgeway Access")
+  type_rate(tab, "interpreting", label, typed)
+  tab.click("Save terms")
+  expect shown(tab, ".field-error") == [why] and typed_rate(tab, "interpreting", label) == typed
+  expect term_total(tab) == "$218.00"
+
+  // It can be mended at the ordinary rate too, which isn't the field that has the message.
+  type_rate(tab, "interpreting", "Hourly rate", "60")
+  tab.click("Save terms")
+  expect tab.count(css("dialog")) == 0 and term_total(tab) != "$218.00"
+}
+
+test "business hours that are blank, or don't end after they begin, are refused" {
+  tab = open_at("Agency terms", night_class())
+  tab.click("Edit terms of Bridgeway Access")
+  tab.type("Business hours begin", "17:00")
+  tab.click("Save terms")
+  expect shown(tab, ".field-error") == ["Business hours have to end after they begin."]
+  expect tab.value("Business hours begin") == "17:00"
+  tab.type("Business hours begin", "")
+  tab.click("Save terms")
+  expect tab.count(css(".field-error")) == 1
+  tab.click("Discard")
+  expect term_total(tab) == "$218.00" and tab.is_disabled("Undo")
+}
+
+test "an evening rate may equal the ordinary one, and the rates outlast undo, a reload and a copy" {
+  tab = open_at("Agency terms", night_class())
+  tab.click("Edit terms of Bridgeway Access")
+  type_rate(tab, "interpreting", "Evening rate", "72")
+  tab.click("Save terms")
+  expect term_total(tab) == "$182.00"
+  tab.click("Undo")
+  expect term_total(tab) == "$218.00"
+  tab.reload()
+  expect term_total(tab) == "$218.00"
+
+  tab.click("File")
+  tab.click("Save a copy")
+  home = open_tab("/", browser: "home")
+  open_file(home, tab.downloads()[0].body)
+  expect term_total(home) == "$218.00"
 }
