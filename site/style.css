@@ -107,6 +107,9 @@ dialog.roomy { width: 42rem; max-width: calc(100vw - 1.5rem); }
 .two-lines small { color: var(--muted-foreground); font-weight: 400; }
 tr:has(.unbilled) { --row-background: var(--muted); }
 
+/* "Evening and weekend" is much wider than its amounts, and paper has no room to spare. */
+.dates th { white-space: normal; }
+
 dialog.widest { width: 48rem; }
 dialog .alert { max-width: none; }
 .terms-grid { --least: 18rem; gap: 1.25rem 2.5rem; }

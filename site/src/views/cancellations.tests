@@ -1,5 +1,5 @@
 import test_tabs { BrowserTab, css, open_blank_tab, open_tab, role }
-import ../rules/helpers { canceled, plain_quote, small_plan, two_mondays }
+import ../rules/helpers { canceled, evening_quote, one_week, plain_quote, small_plan, two_mondays }
 import ../rules/quote { Quote, Rates }
 import ./opening { open_at, open_month, open_with, shown, term_total }
 
@@ -92,6 +92,19 @@ test "only the records that are added or changed are counted as canceled" {
   tab.click(css("legend + div + div input"))
   tab.click("Save cancellation")
   expect tab.is_visible(news)
+}
+
+test "a late evening class pays its share of the extra, as a late fee" {
+  classes = [("Algebra", "16:00", "16:50"), ("Civics", "17:00", "17:50")]
+  var plan = one_week(classes, quote: Quote { ..evening_quote(), late_percent: 50 })
+  plan.cancel(canceled(1, "2027-01-25", "2027-01-04", "08:00"))
+  tab = open_at("Cancellations", plan)
+  begin(tab, "2027-01-25", "2027-01-25", "07:00")
+  tab.click(css("legend + div + div input"))
+  expect tab.is_visible("The day now costs $218.00. With this, it will cost $99.00.")
+  tab.click("Save cancellation")
+  expect tab.is_visible("Canceled 1 meeting. The total is down $119.00.")
+  expect shown(tab, ".price") == ["$99.00 in late fees $137.00 less than planned"]
 }
 
 test "the earlier telling stands, whatever the verdicts, until the meeting is reinstated" {

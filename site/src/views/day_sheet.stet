@@ -4,6 +4,7 @@ import locale
 import widgets/dialog
 import ../rules/bill { Bill, Pay }
 import ../rules/estimate { saved_by_joining }
+import ../rules/extra { Extra }
 import ../rules/ledger
 import ../rules/money { Money }
 import ../rules/quote { Rates }
@@ -65,6 +66,7 @@ view Workings(bill: Bill, day: BookedDay) {
 view PayLines(pay: Pay, rates: Rates) {
   <dl>
     <Item label="{billed_time(pay, rates)} at {dollars(rates.hourly)}" amount={pay.charge.time}/>
+    <Item label={extra_time(pay.charge.extra, rates)} amount={pay.charge.extra.amount}/>
     <Item
       label="Preparation, {length(pay.charge.preparation_minutes)}"
       amount={pay.charge.preparation}
@@ -88,6 +90,24 @@ fn billed_time(pay: Pay, rates: Rates) -> Text {
   if stayed == billed { return length(billed) }
   how = if stayed < rates.minimum { "raised to the minimum of" } else { "rounded up to" }
   "{length(stayed)}, {how} {length(billed)}"
+}
+
+fn extra_time(extra: Extra, rates: Rates) -> Text {
+  why = match extra.cause {
+    :nothing => return ""
+    :weekend => "on a weekend, all billed time pays it"
+    :whole(outside) => "{length(outside)} outside business hours, so the stay is billed whole"
+    :rounded(outside) if outside == extra.minutes => "the time outside business hours"
+    :rounded(outside) => "{length(outside)} outside business hours, rounded up"
+    :raised_to_minimum(outside) => "{length(outside)} outside business hours, raised to the minimum since a class is wholly outside them"
+    :held_to_billed(outside) =>
+      "{length(outside)} outside business hours, but rounded no higher than the time billed"
+  }
+
+  kind = if extra.cause == :weekend { "Weekend" } else { "Evening" }
+  rate =
+    "{dollars(extra.hourly)} ({dollars(rates.hourly + extra.hourly)} less {dollars(rates.hourly)})"
+  "{kind} extra, {length(extra.minutes)} at {rate}: {why}"
 }
 
 // What sharing saves, and why the next booking of the same service isn't part of this one.

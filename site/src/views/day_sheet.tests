@@ -1,6 +1,6 @@
 import test_tabs { css }
-import ../rules/course { Course }
-import ../rules/helpers { canceled, monday_class, plain_quote, small_plan }
+import ../rules/course { Course, Weekday }
+import ../rules/helpers { canceled, evening_quote, monday_class, one_week, plain_quote, small_plan }
 import ../rules/plan { Plan }
 import ../rules/quote { Quote }
 import ./opening { open_month, open_with, shown }
@@ -55,4 +55,60 @@ test "the day says why neighbors weren't joined" {
     == "this agency books each class separately."
   expect reason_for("13:00", "13:20", patient) == "that would save nothing."
   expect reason_for("13:00", "13:50", patient) == "that would cost $30.00 more."
+}
+
+fn first_date(plan: Plan, selector: Str) -> List<Text> {
+  tab = open_with(plan)
+  open_month(tab, "January 2027")
+  tab.click(css("tbody tr:first-child button"))
+  shown(tab, "dialog :is({selector})")
+}
+
+fn extra_of(weekday: Weekday, start: Str, end: Str, quote: Quote = evening_quote()) -> Text {
+  var plan = one_week([("Algebra", start, end)], quote: quote)
+  plan.save_course(Course { ..plan.courses[0], days: [weekday] })
+  first_date(plan, "dl div").filter(line => line.contains("extra")).join("; ")
+}
+
+test "the arithmetic gives an extra's minutes, its rate and why" {
+  rate = "at $18.00 ($90.00 less $72.00)"
+  expect extra_of(:monday, "16:10", "17:00") == ""
+  expect extra_of(:monday, "18:00", "18:50")
+    == "Evening extra, 2 h {rate}: 50 min outside business hours, raised to the minimum since a class is wholly outside them $36.00"
+  expect extra_of(:monday, "16:20", "17:10")
+    == "Evening extra, 15 min {rate}: 10 min outside business hours, rounded up $4.50"
+  expect extra_of(:monday, "07:30", "08:20")
+    == "Evening extra, 30 min {rate}: the time outside business hours $9.00"
+  expect extra_of(:monday, "16:20", "17:10", quote: Quote { ..evening_quote(), crossing: :whole })
+    == "Evening extra, 2 h {rate}: 10 min outside business hours, so the stay is billed whole $36.00"
+  expect extra_of(:saturday, "18:00", "18:50")
+    == "Weekend extra, 2 h at $36.00 ($108.00 less $72.00): on a weekend, all billed time pays it $72.00"
+
+  var coarse = Quote { ..evening_quote(), step: 60 }
+  coarse.interpreting.minimum = 50
+  expect extra_of(:monday, "18:00", "18:45", quote: coarse)
+    == "Evening extra, 50 min {rate}: 45 min outside business hours, but rounded no higher than the time billed $15.00"
+}
+
+test "each person has their own extra" {
+  plan = one_week([("Lab", "15:00", "16:15"), ("Civics", "16:30", "17:20")])
+  expect first_date(plan, "h4, dd") == [
+    "First interpreter, 3:00 PM – 5:20 PM", "$180.00", "$9.00", "$36.00", "$20.00",
+    "Second interpreter, 3:00 PM – 4:15 PM", "$144.00", "$18.00", "$20.00",
+  ]
+}
+
+test "the reasons for joining or not count the extra of that day" {
+  var quote = Quote { ..evening_quote(), crossing: :whole }
+  quote.interpreting.evening = 144
+  classes = [
+    ("Algebra", "14:00", "14:50"), ("Civics", "15:00", "15:50"), ("Drama", "16:20", "17:10"),
+  ]
+  var plan = one_week(classes, quote: quote)
+  expect first_date(plan, ".remark")
+    == ["Sharing one booking saves $164.00.", "Not joined with Drama: that would cost $16.00 more."]
+
+  // On a Saturday, three bookings of 254 become one of 351 + 54 + 20.
+  for course in copy plan.courses { plan.save_course(Course { ..course, days: [:saturday] }) }
+  expect first_date(plan, ".remark") == ["Sharing one booking saves $337.00."]
 }

@@ -1,17 +1,18 @@
 // A month's dates, with a row for each booking.
-import extra/data_table
+import extra/data_table { Column }
 import ../navigation
 import ../rules/ledger { Line }
 import ../rules/money { Money }
 import ./tables { all_rows, detail_column, number_column, words_column }
 import ./words { dollars, hours, short_day, team, times }
 
-pub view LedgerTable(lines: List<Line>, label: Str) {
+pub view LedgerTable(lines: List<Line>, label: Str, shows_extra: Bool) {
   live columns = [
     data_table.column("date", "Date", sortable: false),
     words_column("title", "Booking"),
     number_column("billed_minutes", "Hours"),
     detail_column("time", "Time"),
+    Column { ..detail_column("extra", "Evening and weekend"), hidden: not shows_extra },
     detail_column("preparation", "Preparation"),
     detail_column("travel", "Travel"),
     detail_column("late_fee", "Late fee"),
@@ -32,6 +33,7 @@ pub view LedgerTable(lines: List<Line>, label: Str) {
           <Dash/>
         }
         "time" => <Amount amount={line.time}/>
+        "extra" => <Amount amount={line.extra}/>
         "preparation" => <Amount amount={line.preparation}/>
         "travel" => <Amount amount={line.travel}/>
         "late_fee" => <Amount amount={line.late_fee}/>

@@ -16,6 +16,7 @@ var opened: List<time.YearMonth> = []
 
 live months = state.estimate.months
 live are_all_open = @months.all(month => @opened.has(month.month))
+live has_extra = state.estimate.totals.spent_on(:extra) > 0
 live dearest_day = @months.flat_map(month => month.days.map(day => day.total())).max() else 0
 
 fn toggle(month: time.YearMonth) {
@@ -73,7 +74,11 @@ view MonthRow(month: Month, is_open: Bool) {
     if is_open {
       <div class="stack dates">
         <InvoiceField month={month.month} name={@name}/>
-        <LedgerTable lines={ledger.lines(month.days, state.plan)} label="Bookings in {@name}"/>
+        <LedgerTable
+          lines={ledger.lines(month.days, state.plan)}
+          label="Bookings in {@name}"
+          shows_extra={@has_extra}
+        />
       </div>
     } else {
       // An entry is read as the focus leaves it, which may be by the click that closes its month.

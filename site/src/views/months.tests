@@ -1,8 +1,13 @@
 import csv
-import test_tabs { css }
+import test_tabs { css, open_tab, role }
 import ../rules/course { Course }
-import ../rules/helpers { canceled, crowded_plan, small_plan }
-import ./opening { enter, open_month, open_with, shown }
+import ../rules/helpers {
+  canceled, crowded_plan, day, evening_quote, night_class, one_week, small_plan,
+}
+import ../rules/plan { Plan }
+import ../rules/quote { Quote, Rates }
+import ../rules/term { Term }
+import ./opening { enter, open_month, open_with, shown, term_total }
 
 with test_tabs
 
@@ -70,6 +75,47 @@ test "the spreadsheet has every line, and can't run a name as a formula" {
   ]
 }
 
+test "the extra has a column in the spreadsheet, and in every month of a term that has any" {
+  var plan = night_class()
+  plan.set_term(Term { ..plan.term, last: day("2027-02-01") })
+  plan.cancel(canceled(1, "2027-02-01", "2027-01-04", "09:00"))
+  tab = open_with(plan)
+  tab.click("Open all months")
+  expect shown(tab, "thead tr") == List.filled(
+    2,
+    "Date Booking Hours Time Evening and weekend Preparation Travel Late fee Total",
+  )
+  expect shown(tab, "tbody tr")[0]
+    == "Mon, Jan 25 Algebra 6:00 PM – 6:50 PM · 1 interpreter 2 $144.00 $36.00 $18.00 $20.00 – $218.00"
+
+  tab.click("CSV")
+  expect csv.rows(tab.downloads()[0].text(), ',')[..2].map(cells => cells[7..].join(",")) == [
+    "Hours,Time,Evening and weekend,Preparation,Travel,Late fee,Total",
+    "2.00,144.00,36.00,18.00,20.00,0.00,218.00",
+  ]
+
+  // The column goes with the last of the extra, and comes back with it.
+  tab.click("Mon, Jan 25")
+  tab.click("Record a cancellation")
+  tab.type("Agency told on", "2027-01-04")
+  tab.click(css("legend + div input"))
+  tab.click("Save cancellation")
+  tab.click("Close")
+  expect shown(tab, "thead tr")[0] == "Date Booking Hours Time Preparation Travel Late fee Total"
+  tab.click("Undo")
+  expect shown(tab, "thead tr")[0].contains("Evening and weekend")
+}
+
+test "the example costs what it did under each quote, and has no column for the extra" {
+  tab = open_tab("/")
+  tab.click("Open all months")
+  expect term_total(tab) == "$40,034.00"
+  expect shown(tab, "thead tr")
+    == List.filled(4, "Date Booking Hours Time Preparation Travel Late fee Total")
+  tab.click(role(:tab, "Agency terms"))
+  expect shown(tab, ".cost strong") == ["$40,034.00", "$47,708.00"] and shown(tab, ".extra") == []
+}
+
 test "a printout has the open months and the assumptions, and no controls" {
   tab = open_with(small_plan())
   open_month(tab, "January 2027")
@@ -96,4 +142,31 @@ test "a crowded month shows every row, and they add up to its total" {
 fn cents(amount: Str) -> Int {
   amount.replace("$", "").replace(",", "").replace(".", "").to_int()
     else panic("that isn't an amount")
+}
+
+// Each column has an amount, and most have four figures.
+fn dear_plan() -> Plan {
+  var quote = Quote { ..evening_quote(), late_percent: 50 }
+  quote.interpreting = Rates { ..quote.interpreting, hourly: 250, evening: 500, weekend: 600 }
+  classes = [
+    ("Introduction to Electroencephalography", "15:00", "19:50"),
+    ("Comparative Constitutional Law", "20:00", "22:50"),
+  ]
+
+  var plan = one_week(classes, quote: quote)
+  plan.save_course(Course { ..plan.courses[0], days: [:monday, :wednesday, :saturday] })
+  plan.cancel(canceled(2, "2027-01-25", "2027-01-25", "07:00"))
+  plan
+}
+
+test "a month's lines fit a printed page with the extra's column" {
+  tab = open_with(dear_plan())
+  tab.click("Open all months")
+
+  // That's A4 with margins of 15 mm.
+  tab.resize(680, 1000)
+  tab.set_printing(true)
+  expect tab.is_visible("Evening and weekend") and tab.is_visible("$3,500.00")
+  (table, month) = (tab.bounding_box(css("table")), tab.bounding_box(css(".month")))
+  expect table.x + table.width <= month.x + month.width
 }

@@ -1,5 +1,5 @@
 import test_tabs { css }
-import ../rules/helpers { small_plan }
+import ../rules/helpers { night_class, small_plan }
 import ./opening { open_with, term_total }
 
 with test_tabs
@@ -17,4 +17,14 @@ test "the summary has the term's figures, and what each dollar pays for" {
     "Travel $220.00 14%",
   ]
   expect (tab.attribute(css(".bar .for-travel"), "style") else "").contains("width: 14.28")
+}
+
+test "the extra is a purpose of its own, and the others stay at the ordinary rate" {
+  expect open_with(night_class()).texts(css(".purposes div")) == [
+    "Time in class $60.00 28%",
+    "Minimums and rounding $84.00 39%",
+    "Evenings and weekends $36.00 17%",
+    "Preparation $18.00 8%",
+    "Travel $20.00 9%",
+  ]
 }
