@@ -30,6 +30,10 @@ pub fn Pay.total(self) -> Money { @charge.total() + @late_fee }
 pub fn Bill.of(booking: Booking, verdicts: Verdicts, quote: Quote) -> Bill {
   claim result.booking == booking
   claim result.total.units == tariff.owed(booking, verdicts, quote)
+  claim every pay in result.people {
+    pay.charge.extra.is_paid_once(pay.charge.billed_minutes, quote.rates(booking.service))
+  }
+
   claim every meeting: Meeting {
     result.people.count(pay => pay.booked.meetings.has(meeting))
       == if booking.meetings.has(meeting) { meeting.people } else { 0 }
@@ -42,6 +46,7 @@ pub fn Bill.of(booking: Booking, verdicts: Verdicts, quote: Quote) -> Bill {
 
 fn Pay.of(booked: Shift, verdicts: Verdicts, rates: Rates, quote: Quote, is_weekend: Bool) -> Pay {
   claim result.booked == booked
+  claim result.charge.extra.is_paid_once(result.charge.billed_minutes, rates)
   claim result.total().units
     == tariff.one_person_owed(booked.meetings, verdicts, rates, quote, is_weekend)
 

@@ -3,14 +3,16 @@ import time
 import ./bill { Bill }
 import ./booking { Booking, Meeting }
 import ./campus { Campus }
-import ./course { minute_of }
+import ./course { minute_of, weekday_of }
 import ./joining { arrange, is_walkable, is_well_joined, times_booked }
 import ./notice { Verdicts }
 import ./plan { Cancellation, Plan }
-import ./quote { Quote }
+import ./quote { Quote, Rates }
 import ./rebooking { is_cheapest_way, still_needed, total_owed, was_allowed }
-import ./schedule { BookedDay }
+import ./schedule { BookedDay, book_date }
 import ./tariff
+
+part promises_lemmas
 
 pub spec fn is_booked_rightly(day: BookedDay, plan: Plan, quote: Quote) -> Bool {
   is_timetable(day.meetings, day.date, plan, quote)
@@ -48,6 +50,9 @@ pub spec fn is_timetable(meetings: [Meeting], date: time.Date, plan: Plan, quote
   has_no_repeats(meetings)
     and (every course in plan.courses {
       meetings.any(meeting => meeting.course_id == course.id) == course.meets_on(date, plan.term)
+    })
+    and (every meeting in meetings {
+      meeting.is_weekend == (weekday_of(date) is :saturday | :sunday)
     })
     and every meeting in meetings {
       any course in plan.courses {

@@ -185,6 +185,10 @@ fn bill_day(meetings: [Meeting], verdicts: Verdicts, quote: Quote, campus: Campu
     every meeting in booking.meetings { times_booked(meeting, in_order) > 0 }
   }
 
+  prove every booking in in_order {
+    every meeting in booking.meetings { meetings.has(meeting) and is_needed(meeting, verdicts) }
+  }
+
   prove keeps_rules(bills, meetings, verdicts, quote, campus)
   prove bills.map(bill => bill.booking) == in_order
   prove every booking in in_order { quote.allows_joining or booking.meetings.size == 1 }

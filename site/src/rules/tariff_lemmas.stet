@@ -1,10 +1,11 @@
 // Why taking classes out of a booking can't raise its price.
 import ./booking { Booking, Meeting }
+import ./money { Price }
 import ./notice { Verdicts }
 import ./quote { Quote, Rates, Step }
 import ./tariff {
-  billable, cents_for, full_price, labor, cancels_more, not_freed, owed_for_rest, not_late,
-  one_person, one_person_owed, owed, span, trip,
+  billable, cents_above, cents_for, evening_minutes, extra, minutes_outside, full_price, labor,
+  cancels_more, not_freed, owed_for_rest, not_late, one_person, one_person_owed, owed, span, trip,
 }
 
 pub proof fn canceling_late_never_adds(booking: Booking, verdicts: Verdicts, quote: Quote) {
@@ -147,6 +148,7 @@ proof fn costs_no_more(
 
   step = quote.step
   billable_grows(span(part), span(whole), rates, step)
+  extra_grows(part, whole, rates, quote, is_weekend)
 
   // Neither the time nor the preparation can cost more.
   cents_grow(billable(span(part), rates, step), billable(span(whole), rates, step), rates)
@@ -155,6 +157,59 @@ proof fn costs_no_more(
     rates.preparation * whole.count(meeting => meeting.needs_preparation),
     rates,
   )
+}
+
+// A shorter stay has no more minutes outside business hours, and no class there that's new.
+proof fn extra_grows(
+  part: [Meeting],
+  whole: [Meeting],
+  rates: Rates,
+  quote: Quote,
+  is_weekend: Bool,
+) {
+  require part.all(meeting => whole.has(meeting))
+  claim 0 <= extra(part, rates, quote, is_weekend) <= extra(whole, rates, quote, is_weekend)
+
+  step = quote.step
+  billable_grows(span(part), span(whole), rates, step)
+  evening_grows(part, whole, rates, quote)
+  if rates.weekend is some(weekend) {
+    cents_above_grow(
+      billable(span(part), rates, step),
+      billable(span(whole), rates, step),
+      weekend,
+      rates,
+    )
+  }
+
+  if rates.evening is some(evening) {
+    cents_above_grow(
+      evening_minutes(part, rates, quote),
+      evening_minutes(whole, rates, quote),
+      evening,
+      rates,
+    )
+  }
+}
+
+proof fn evening_grows(part: [Meeting], whole: [Meeting], rates: Rates, quote: Quote) {
+  require part.all(meeting => whole.has(meeting))
+  claim 0 <= evening_minutes(part, rates, quote) <= evening_minutes(whole, rates, quote)
+
+  hours = quote.business_hours
+  prove 0 <= minutes_outside(part, hours) <= minutes_outside(whole, hours)
+  billable_grows(span(part), span(whole), rates, quote.step)
+  rounding_grows(minutes_outside(part, hours), minutes_outside(whole, hours), quote.step)
+}
+
+proof fn rounding_grows(fewer: Int, more: Int, step: Step) {
+  require 0 <= fewer <= more
+  claim 0 <= fewer.ceil_div(step) * step <= more.ceil_div(step) * step
+}
+
+proof fn cents_above_grow(fewer: Int, more: Int, higher: Price, rates: Rates) {
+  require 0 <= fewer <= more and higher >= rates.hourly
+  claim 0 <= cents_above(fewer, higher, rates) <= cents_above(more, higher, rates)
 }
 
 proof fn billable_grows(fewer: Int, more: Int, rates: Rates, step: Step) {

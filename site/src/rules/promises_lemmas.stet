@@ -1,0 +1,106 @@
+// Which days the evening and weekend rates can touch.
+part of promises
+
+spec fn is_within_hours(classes: [Meeting], quote: Quote) -> Bool {
+  every it in classes {
+    minute_of(quote.business_hours.start) <= it.start
+      and it.end <= minute_of(quote.business_hours.end)
+  }
+}
+
+spec fn without_extra(rates: Rates) -> Rates { Rates { ..rates, evening: none, weekend: none } }
+
+// `ordinary` is the quote with neither an evening nor a weekend rate.
+spec fn is_without_extra(ordinary: Quote, quote: Quote) -> Bool {
+  ordinary == Quote {
+    ..quote,
+    interpreting: without_extra(quote.interpreting),
+    captioning: without_extra(quote.captioning),
+  }
+}
+
+// A bill is priced as a weekend's just if its date is a Saturday or a Sunday.
+pub proof fn bills_follow_the_calendar(plan: Plan, quote: Quote, date: time.Date) {
+  claim if book_date(plan, quote, date) returns day {
+    every bill in day.bills {
+      bill.booking.is_weekend == (weekday_of(date) is :saturday | :sunday)
+    }
+  }
+
+  if book_date(plan, quote, date) returns day {
+    prove is_timetable(day.meetings, date, plan, quote)
+    prove keeps_rules(day.bills, day.meetings, day.verdicts, quote, plan.campus)
+    prove joins_by_the_terms(day.bills, day.meetings, day.verdicts, quote, plan.campus)
+    prove every bill in day.bills { not bill.booking.meetings.is_empty() }
+    prove every bill in day.bills { day.meetings.has(bill.booking.meetings[0]) }
+  }
+}
+
+// On a weekday whose classes are all within business hours, each bill is what it would be without
+// these rates.
+pub proof fn a_business_day_pays_no_extra(
+  plan: Plan,
+  quote: Quote,
+  ordinary: Quote,
+  date: time.Date,
+) {
+  require is_without_extra(ordinary, quote) and weekday_of(date) is not :saturday | :sunday
+  claim if book_date(plan, quote, date) returns day and is_within_hours(day.meetings, quote) {
+    every bill in day.bills {
+      bill.total.units == tariff.owed(bill.booking, day.verdicts, ordinary)
+    }
+  }
+
+  bills_follow_the_calendar(plan, quote, date)
+  if book_date(plan, quote, date) returns day and is_within_hours(day.meetings, quote) {
+    prove keeps_rules(day.bills, day.meetings, day.verdicts, quote, plan.campus)
+    prove every bill in day.bills {
+      tariff.owed(bill.booking, day.verdicts, quote)
+        == tariff.owed(bill.booking, day.verdicts, ordinary)
+    } by {
+      business_hours_cost_no_more(bill.booking, day.verdicts, quote, ordinary)
+    }
+  }
+}
+
+// So does every other booking that could have been made of such classes.
+pub proof fn business_hours_cost_no_more(
+  booking: Booking,
+  verdicts: Verdicts,
+  quote: Quote,
+  ordinary: Quote,
+) {
+  require is_without_extra(ordinary, quote)
+  require not booking.is_weekend and is_within_hours(booking.meetings, quote)
+  claim tariff.full_price(booking, quote) == tariff.full_price(booking, ordinary)
+  claim tariff.owed(booking, verdicts, quote) == tariff.owed(booking, verdicts, ordinary)
+
+  (rates, plain) = (quote.rates(booking.service), ordinary.rates(booking.service))
+  paired = booking.meetings.filter(meeting => meeting.people == 2)
+  same_for_one_person(booking.meetings, verdicts, rates, quote, plain, ordinary)
+  same_for_one_person(paired, verdicts, rates, quote, plain, ordinary)
+}
+
+proof fn same_for_one_person(
+  classes: [Meeting],
+  verdicts: Verdicts,
+  rates: Rates,
+  quote: Quote,
+  plain: Rates,
+  ordinary: Quote,
+) {
+  require is_without_extra(ordinary, quote) and plain == without_extra(rates)
+  require is_within_hours(classes, quote)
+  claim tariff.one_person(classes, rates, quote, false)
+    == tariff.one_person(classes, plain, ordinary, false)
+  claim tariff.one_person_owed(classes, verdicts, rates, quote, false)
+    == tariff.one_person_owed(classes, verdicts, plain, ordinary, false)
+
+  no_extra_within_hours(classes, rates, quote)
+  no_extra_within_hours(tariff.not_late(classes, verdicts), rates, quote)
+}
+
+proof fn no_extra_within_hours(classes: [Meeting], rates: Rates, quote: Quote) {
+  require is_within_hours(classes, quote)
+  claim tariff.extra(classes, rates, quote, false) == 0
+}
