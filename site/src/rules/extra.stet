@@ -38,6 +38,7 @@ fn Extra.at(hourly: Price, minutes: Int, cause: Cause) -> Extra {
 
 // No billed minute pays more than one extra, no other minute pays any, and it's never negative.
 pub spec fn Extra.is_paid_once(self, billed: Int, rates: Rates) -> Bool {
+  opaque
   rate = rates.hourly.units + @hourly.units
   0 <= @minutes <= billed
     and (@minutes == 0 or rates.evening?.units == rate or rates.weekend?.units == rate)

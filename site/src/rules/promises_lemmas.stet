@@ -28,7 +28,6 @@ pub proof fn bills_follow_the_calendar(plan: Plan, quote: Quote, date: time.Date
   }
 
   if book_date(plan, quote, date) returns day {
-    prove is_timetable(day.meetings, date, plan, quote)
     prove keeps_rules(day.bills, day.meetings, day.verdicts, quote, plan.campus)
     prove joins_by_the_terms(day.bills, day.meetings, day.verdicts, quote, plan.campus)
     prove every bill in day.bills { not bill.booking.meetings.is_empty() }

@@ -114,6 +114,7 @@ pub spec fn one_person_owed(
   quote: Quote,
   is_weekend: Bool,
 ) -> Int {
+  opaque
   worked = not_late(classes, verdicts)
   freed = labor(classes, rates, quote, is_weekend) - labor(worked, rates, quote, is_weekend)
   one_person(worked, rates, quote, is_weekend) + (freed * quote.late_percent + 50) / 100

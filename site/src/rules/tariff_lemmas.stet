@@ -150,8 +150,10 @@ proof fn costs_no_more(
   billable_grows(span(part), span(whole), rates, step)
   extra_grows(part, whole, rates, quote, is_weekend)
 
-  // Neither the time nor the preparation can cost more.
+  // Nor can the time cost more.
   cents_grow(billable(span(part), rates, step), billable(span(whole), rates, step), rates)
+
+  // Nor can the preparation.
   cents_grow(
     rates.preparation * part.count(meeting => meeting.needs_preparation),
     rates.preparation * whole.count(meeting => meeting.needs_preparation),
@@ -197,6 +199,8 @@ proof fn evening_grows(part: [Meeting], whole: [Meeting], rates: Rates, quote: Q
   claim 0 <= evening_minutes(part, rates, quote) <= evening_minutes(whole, rates, quote)
 
   hours = quote.business_hours
+
+  // The part's stay lies within the whole's.
   prove 0 <= minutes_outside(part, hours) <= minutes_outside(whole, hours)
   billable_grows(span(part), span(whole), rates, quote.step)
   rounding_grows(minutes_outside(part, hours), minutes_outside(whole, hours), quote.step)
