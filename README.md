@@ -30,6 +30,8 @@ A **stay** is one person's part of a booking, from the start of their first clas
 
 A quote with either rate gives these terms in its sentences, and its card says how much of its total is the extra. "Where the money goes" has the extra as a purpose of its own. Every month's lines have a column for it if the term has any, and the CSV always does.
 
+Business hours are the same for both services, and can't run past midnight. A weekend rate that equals the ordinary one isn't the same as none: it takes the evening extra off those days.
+
 ## Where the brief is silent
 
 These are the page's choices and limits, so check them against your agency's contract.
@@ -38,7 +40,7 @@ These are the page's choices and limits, so check them against your agency's con
 - The second person comes only from the first class that needs two until the last that does, and has their own preparation and travel. It's a class's length that calls for two, and not a booking's, so one interpreter can be booked for three 50-minute classes in a row.
 - A booking is paid from the start of its first class to the end of its last, including the breaks. Within the minimum it costs the minimum, and beyond that it's rounded up. Preparation and travel come on top.
 - Different students' classes may share a booking. Interpreting and captioning never do. Enter a class that two students attend just once.
-- With more than six classes of one service in a day, the search may miss the cheapest grouping. On made-up days, it found it every time with 8 to 12 classes. With 20, it missed on about half the days, by up to 2.5%.
+- With more than six classes of one service in a day, the search may miss the cheapest grouping. On made-up days whose classes all begin within five hours, it found it every time with 8 classes. With 12, it missed on 7 days in 200, by up to about 3%, and with an evening rate on 12 days, by up to about 5%. With 20 classes, on other days that had no such rate, it missed about half the time, by up to 2.5%.
 - Exactly enough notice is enough. Notice is counted on the campus's clocks, so a clock change is ignored. Weekends can be left out of it, but campus holidays count. So an agency that counts business days could call a cancellation late that the page calls free.
 - A late cancellation is charged the quote's percentage of the time, extra and preparation that it frees, and no travel. Word that comes after a class has begun is a no-show, which is billed in full.
 - If a meeting is canceled again, the earlier of the two tellings stands, whatever their verdicts. If they're equal, nothing changes. The page counts as canceled only the records that were added or changed. To move a record later, reinstate the meeting and cancel it afresh.
@@ -53,12 +55,14 @@ These are the page's choices and limits, so check them against your agency's con
 
 ## The rules that it keeps
 
-These are proved of every day, for any classes and any quote. A date gets the same bills in the term's estimate as it does alone, which is how the cancellation form and the Cancellations tab price it.
+These are proved of every day, for any classes and any quote, with or without evening and weekend rates. A date gets the same bills in the term's estimate as it does alone, which is how the cancellation form and the Cancellations tab price it.
 
 - **Every class meeting is booked just the people that it needs.** That's two if it's longer than the agency's limit or is marked as needing two, and otherwise one.
 - **Classes share a booking only if there's time to walk** between every two of them. Within a building that's the time for changing rooms. Between two it's the timed walk, in either direction, or else the usual one.
 - **The minimum applies once to a booking,** for each person in it, however many classes it has. So does travel.
 - **A cancellation with enough notice costs nothing.** The class is in no booking. Its notice is the minutes from when the agency was told until the class begins, less the weekend's if the quote says so.
+- **No billed minute pays more than one extra, and an extra is never negative.** A bill is priced as a weekend's just when its date is a Saturday or a Sunday.
+- **On a weekday whose classes all lie within business hours, each booking costs just what it would without the evening and weekend rates.** So does any other booking that could be made of those classes. That the search then picks the same bookings is only tested.
 - No class meets on a holiday or outside its dates. A weekly class misses no other day, and an every-other-week class misses just the weeks in between.
 - If the agency forbids joining, no classes share a booking. Otherwise each booking keeps to the agency's longest break, or would if some of the day's classes that were canceled in time were back in it.
 - Until a class is canceled in time, a day's classes share a booking only if that's cheaper than a booking for each. No two bookings are left apart if one could follow on from the other for less.
@@ -70,13 +74,13 @@ These are proved of the sums that you sign for, and check invoices against:
 
 - **Each bill is counted once, in its own month.** A month's cost is that of its bills. The months add up to the term's total, and so do the weeks and the purposes.
 - **Each bill has one line,** with its date and its amount, and no other line asks for money. A line's amounts add up to its total, a month's lines to the month's cost, and all the lines to the term's.
-- The lines and the summary have the same hours billed, preparation, travel and late fees.
+- The lines and the summary have the same hours billed, extra, preparation, travel and late fees.
 
 **No change to the holidays, the term's dates or the days that a class meets takes away a meeting that's canceled late or is a no-show,** under the quote in use. That's proved of every edit to a plan but removing a class. A new term, a saved copy, undo and redo replace the whole plan, and aren't covered. A new holiday, or a change to the term or a class, is refused just when it would take such a meeting away, and the plan is then as it was. The check that refuses it gives the count of those meetings, and one on their earliest date.
 
 It's also proved that a new term keeps every quote and walking time, apart from the example's unchanged ones, and none of the old term's classes, cancellations or invoices.
 
-The proofs stop at the values that the rules return, and don't rule out a panic. They rely on Stet's calendar for weekdays and for counting days. [promises.stet](site/src/rules/promises.stet) states what holds of every day, and [tariff.stet](site/src/rules/tariff.stet) has the prices as formulas, which only tests compare with prices worked out by hand.
+The proofs stop at the values that the rules return, and don't rule out a panic. They rely on Stet's calendar for weekdays and for counting days. [promises.stet](site/src/rules/promises.stet) states what holds of every day, and [tariff.stet](site/src/rules/tariff.stet) has the prices as formulas, which only tests compare with prices worked out by hand, and with a model that counts a stay minute by minute.
 
 These are only tested:
 
@@ -84,11 +88,12 @@ These are only tested:
 - That a day gets the cheapest grouping of all, which is compared with trying every grouping of six classes. The rules above hold even where the search misses it.
 - How a bill's total is divided among its columns and purposes, and the hours that it shows.
 - The summary's counts of meetings and bookings, its class hours, and what joining saves.
-- The names and times on the lines, the lines for holidays and canceled classes, and the reasons why classes weren't joined.
+- The names and times on the lines, the lines for holidays and canceled classes, the reasons why classes weren't joined, and the reason that's given for an extra's minutes.
+- That a plan which was saved before there were evening and weekend rates opens with neither, and costs what it did.
 - That a refusal names the first class of that date, and how it's worded.
-- That the views give the rules the right plan and quote, and show what they return. That includes the cancellation form's preview, reading an invoice's amount and comparing it, the CSV's text, saving and undo. That a save outlasts a crash was tried by hand.
+- That the views give the rules the right plan and quote, and show what they return. That includes the cancellation form's preview and its count of meetings, a quote's sentences and its card, that the lines fit a printed page, reading an invoice's amount and comparing it, the CSV's text, saving and undo. That a save outlasts a crash was tried by hand.
 
-These are checked as the page runs: a form, a saved copy or the browser's storage is refused if it has a value that's out of range, or a class that doesn't end after it starts. A saved plan is also refused if two classes or quotes have one id, or if a meeting is canceled twice.
+These are checked as the page runs: a form, a saved copy or the browser's storage is refused if it has a value that's out of range, a class or business hours that don't end after they start, or an evening or weekend rate that's below the ordinary one. A saved plan is also refused if two classes or quotes have one id, or if a meeting is canceled twice.
 
 ## The code
 
