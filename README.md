@@ -1,6 +1,6 @@
 # Interpreter Hours for a Term
 
-A page for a disability services coordinator who has to cost a term's sign language interpreting and captioning before signing an agency's quote. It expands classes into bookings, and prices their minimums, second interpreters, evenings and weekends, preparation, travel and cancellations.
+A page for a disability services coordinator who has to cost a term's sign language interpreting and captioning before signing an agency's quote. It expands classes into bookings, and prices their minimums, second interpreters, long stays, evenings and weekends, preparation, travel and cancellations.
 
 It has no server. What you save stays in your browser, even if that crashes, and **File → Save a copy** keeps it in a file. It's written in Stet, whose pages are experimental, and it has been tried only in Chromium.
 
@@ -18,7 +18,7 @@ Run `stet run --watch`, and open the address that it prints. The first visit sho
 
 Each service in a quote may have an evening rate and a weekend rate, and neither may be below its ordinary rate. The quote has business hours, at first 8:00 to 17:00, which have to end after they begin. It bills a stay that crosses them split, which is the default, or whole.
 
-A **stay** is one person's part of a booking, from the start of their first class to the end of their last, breaks included. Its billed minutes are paid at the ordinary rate. Some of them also pay an **extra**: the higher rate less the ordinary one, rounded to the cent once for each stay.
+A **stay** is one person's part of a booking, from the start of their first class to the end of their last, breaks included. Its billed minutes are paid at the ordinary rate, or at the [long-stay rate](#long-stays). Some of them also pay an **extra**: the higher rate less the ordinary one, rounded to the cent once for each stay.
 
 - On Saturday and Sunday, every billed minute pays the weekend extra, and none pays the evening one. With no weekend rate, those days are priced as weekdays are.
 - Otherwise, count the stay's minutes before business hours and after them, so early mornings take the evening rate too. A stay that ends just at closing, or starts just at opening, has none there.
@@ -31,6 +31,22 @@ A **stay** is one person's part of a booking, from the start of their first clas
 A quote with either rate gives these terms in its sentences, and its card says how much of its total is the extra. "Where the money goes" has the extra as a purpose of its own. Every month's lines have a column for it if the term has any, and the CSV always does.
 
 Business hours are the same for both services, and can't run past midnight. A weekend rate that equals the ordinary one isn't the same as none: it takes the evening extra off those days.
+
+## Long stays
+
+Each service in a quote may have a long-stay rate, and the length in minutes from which it applies. They're given together or not at all. The rate can't be above the ordinary one. The length has to be more than the minimum booking, and at most 1,440.
+
+- A stay whose billed minutes reach that length pays the long-stay rate for all of them, rounded to the cent once. So 230 minutes that are billed as 240 reach a length of 240.
+- Each person's stay is judged by itself, so one of a pair may have the lower rate and the other not.
+- Preparation, travel and the extra for evenings and weekends are still worked out from the ordinary rate.
+- Choosing the cheapest grouping, and rebooking after a cancellation, both count the lower rate.
+- A stay that a cancellation shortens, late or in time, is judged by what's left of it.
+
+A quote's sentences give these terms, and a date's arithmetic gives each person's rate and why. The lines, the CSV and "Where the money goes" use that rate.
+
+**A cancellation still never raises the cost.** The rule above could make it do so: with $72 an hour, and $60 from four hours, 3 h 45 min costs $270 and 4 h costs $240. So if a shortened stay's time, extra and preparation would come to more than with some of its canceled classes back in it, it's **held** to the least such amount. A late fee is worked out from the held amounts, so it's never negative. The arithmetic shows the difference as a deduction from the stay's time. "Where the money goes" takes it from rounding first, then from time between classes, and then from time in class.
+
+No other stay is held. One that's booked for 3 h 45 min in the first place costs $270, and isn't stretched to earn the lower rate. **Ask the agency what it bills for a long stay that's cut short,** since its invoice could be above the estimate there.
 
 ## Where the brief is silent
 
