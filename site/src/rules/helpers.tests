@@ -1,7 +1,7 @@
 // Short ways to write the values that the rules' tests share.
 import time
 import ./booking { Meeting }
-import ./course { Course, Weekdays }
+import ./course { Course, Weekdays, minute_of }
 import ./example { example_plan }
 import ./plan { Cancellation, Plan }
 import ./money { Money }
@@ -77,6 +77,14 @@ pub fn evening_quote() -> Quote {
   Quote { ..quote, interpreting: Rates { ..quote.interpreting, evening: 90, weekend: 108 } }
 }
 
+// The quote, with 60 an hour for interpreting from four hours.
+pub fn long_stay_quote(quote: Quote = example_plan().quote()) -> Quote {
+  Quote {
+    ..quote,
+    interpreting: Rates { ..quote.interpreting, long_stay: 60, long_stay_from: 240 },
+  }
+}
+
 type Upto3 = Int where 0 <= it <= 3
 type Upto11 = Int where 0 <= it <= 11
 
@@ -130,6 +138,22 @@ pub fn one_week(classes: [(Str, Str, Str)], quote: Quote = evening_quote()) -> P
 }
 
 pub fn night_class() -> Plan { one_week([("Algebra", "18:00", "18:50")]) }
+
+// A class of 50 minutes begins at each of these times.
+pub fn classes_at(starts: [Str], quote: Quote = long_stay_quote()) -> Plan {
+  var plan = one_week([], quote: quote)
+  for position, start in starts {
+    end = clock(minute_of(at(start)) + 50)
+    plan.save_course(Course { ..monday_class(position + 1, start, "23:59"), end })
+  }
+
+  plan
+}
+
+// One stay of 230 minutes, which is billed as 240.
+pub fn full_morning(quote: Quote = long_stay_quote()) -> Plan {
+  classes_at(["09:00", "10:00", "11:00", "12:00"], quote: quote)
+}
 
 pub fn canceled(course_id: Int, date: Str, told_on: Str, told_at: Str) -> Cancellation {
   Cancellation { course_id, date: day(date), told_on: day(told_on), told_at: at(told_at) }

@@ -16,6 +16,9 @@ pub data Rates is Json {
   // With no weekend rate, Saturday and Sunday are priced as weekdays are.
   evening: Price? = none,
   weekend: Price? = none,
+  // A stay that's billed at least `long_stay_from` minutes pays this in place of the hourly rate.
+  long_stay: Price? = none,
+  long_stay_from: Minutes? = none,
   minimum: Minutes = 0,
   // A class that's longer than this needs two people. With none, length never calls for two.
   pair_over: Minutes? = none,
@@ -26,7 +29,14 @@ pub data Rates is Json {
   travel_fee: Price = 0,
 }
   where (evening else hourly) >= hourly, "The evening rate can't be below the hourly rate.",
-    (weekend else hourly) >= hourly, "The weekend rate can't be below the hourly rate."
+    (weekend else hourly) >= hourly, "The weekend rate can't be below the hourly rate.",
+    (long_stay else hourly) <= hourly, "The long-stay rate can't be above the hourly rate.",
+    long_stay is not none or long_stay_from is none,
+    "Enter the long-stay rate too, or clear its length.",
+    long_stay_from is not none or long_stay is none,
+    "Enter the length of a long stay too, or clear its rate.",
+    long_stay_from is not some(length) or length > minimum,
+    "A long stay has to be longer than the minimum booking."
 
 // How a stay that's partly outside business hours is billed: the evening rate is paid for just that
 // part, or for all of it.

@@ -1,6 +1,8 @@
 import json
 import test_tabs { BrowserTab, css, open_tab, role }
-import ../rules/helpers { canceled, evening_quote, night_class, short_term, small_plan }
+import ../rules/helpers {
+  canceled, evening_quote, full_morning, long_stay_quote, night_class, short_term, small_plan,
+}
 import ../rules/plan { Plan }
 import ../rules/quote { Quote }
 import ./opening { enter, open_file, open_with, shown, term_total }
@@ -65,6 +67,12 @@ test "a new term keeps an example's quote whose only change is to its evening te
   quote = each(evening_quote(), Quote { ..plan.quote(), crossing: :whole })
   plan.save_quote(quote)
   expect plan.for_new_term(short_term()).quotes == [quote]
+}
+
+test "a new term keeps an example's quote whose only change is a long-stay rate" {
+  var plan = example_plan()
+  plan.save_quote(long_stay_quote())
+  expect plan.for_new_term(short_term()).quotes == [long_stay_quote()]
 }
 
 test "a saved copy opens in another browser" {
@@ -144,6 +152,74 @@ test "a copy from before there were evening rates has neither new rate, and cost
   tab.store(:unsent, "interpreter-hours", earlier_copy)
   tab.reload()
   expect term_total(tab) == "$182.00"
+}
+
+test "a file is refused if its long-stay terms break a rule" {
+  saved = json.encode(full_morning())
+  (rate, length) = (`"long_stay":60.00`, `"long_stay_from":240`)
+  damaged = [
+    saved.replace(rate, `"long_stay":72.01`),
+    saved.replace(rate, `"long_stay":-1.00`),
+    saved.replace(`"hourly":72.00`, `"hourly":59.00`),
+    saved.replace(length, `"long_stay_from":120`),
+    saved.replace(length, `"long_stay_from":1441`),
+    saved.replace(`"minimum":120`, `"minimum":240`),
+    saved.replace("{length},", ""),
+    saved.replace("{rate},", ""),
+  ]
+
+  allowed = [
+    saved.replace(rate, `"long_stay":72.00`),
+    saved.replace(length, `"long_stay_from":121`),
+    saved.replace(length, `"long_stay_from":1440`),
+  ]
+
+  expect json.try_decode<Plan>(saved) == full_morning()
+  expect damaged.all(text => json.try_decode<Plan>(text) is none)
+  expect allowed.all(text => text != saved and json.try_decode<Plan>(text) is not none)
+  tab = open_with(small_plan())
+  open_file(tab, damaged[0])
+  expect tab.is_visible("That file isn't a term that was saved from this page.")
+  tab.click("Close")
+  expect term_total(tab) == "$1,540.00"
+}
+
+// As the page saved it before a quote had long-stay rates.
+const earlier_morning = """
+  \{"term":\{"name":"Week","first":"2027-01-25","last":"2027-01-31","holidays":[]},
+  "quotes":[\{"id":1,"agency":"Bridgeway Access",
+  "interpreting":\{"hourly":72.00,"minimum":120,"pair_over":60,"preparation":15,"travel_time":0,
+  "travel_fee":20.00},
+  "captioning":\{"hourly":110.00,"minimum":90,"preparation":15,"travel_time":0,"travel_fee":20.00},
+  "step":15,"allows_joining":true,"longest_wait":60,"notice_hours":48,
+  "notice_skips_weekends":true,"late_percent":100,
+  "business_hours":\{"start":"08:00:00","end":"17:00:00"},"crossing":"split"}],"quote_id":1,
+  "courses":[
+  \{"id":1,"name":"Class 1","student":"","service":"interpreting","building":"Hall",
+  "days":["monday"],"start":"09:00:00","end":"09:50:00","rhythm":"weekly",
+  "is_always_paired":false,"needs_preparation":true},
+  \{"id":2,"name":"Class 2","student":"","service":"interpreting","building":"Hall",
+  "days":["monday"],"start":"10:00:00","end":"10:50:00","rhythm":"weekly",
+  "is_always_paired":false,"needs_preparation":true},
+  \{"id":3,"name":"Class 3","student":"","service":"interpreting","building":"Hall",
+  "days":["monday"],"start":"11:00:00","end":"11:50:00","rhythm":"weekly",
+  "is_always_paired":false,"needs_preparation":true},
+  \{"id":4,"name":"Class 4","student":"","service":"interpreting","building":"Hall",
+  "days":["monday"],"start":"12:00:00","end":"12:50:00","rhythm":"weekly",
+  "is_always_paired":false,"needs_preparation":true}],
+  "campus":\{"between_buildings":10,"within_building":0,"walks":[]},
+  "cancellations":[],"invoices":\{},"is_example":false}
+  """
+
+test "a copy from before there were long-stay rates has none, and costs what it did" {
+  expect json.decode<Plan>(earlier_morning) == full_morning(quote: example_plan().quote())
+
+  tab = open_tab("/")
+  open_file(tab, earlier_morning)
+  expect term_total(tab) == "$380.00"
+  tab.store(:unsent, "interpreter-hours", earlier_morning)
+  tab.reload()
+  expect term_total(tab) == "$380.00"
 }
 
 test "the page says so if what it saved can't be read" {
