@@ -6,7 +6,7 @@ import ./estimate_lemmas
 import ./money { Money, cost_of }
 import ./notice { Verdicts }
 import ./plan { Plan }
-import ./quote { Quote, Rates }
+import ./quote { Quote }
 import ./schedule { BookedDay, book_term, total_billed, total_of }
 
 pub table Purpose | label: Str {
@@ -141,21 +141,17 @@ fn Totals.add_bill(edit self, bill: Bill, verdicts: Verdicts, quote: Quote) {
   for position, pay in bill.people {
     invariant @has_added(bill.people[..position], old self)
 
-    @add_pay(
-      pay,
-      if position == 0 { :classes } else { :second_person },
-      quote.rates(bill.booking.service),
-    )
+    @add_pay(pay, if position == 0 { :classes } else { :second_person })
   }
 }
 
 // Each part of the time is a difference of rounded amounts, so that the parts add up exactly.
-fn Totals.add_pay(edit self, pay: Pay, in_class: Purpose, rates: Rates) {
+fn Totals.add_pay(edit self, pay: Pay, in_class: Purpose) {
   proved require in_class is :classes | :second_person
   claim @cost == old @cost and @has_added([pay], old self)
 
-  for_classes = cost_of(pay.worked.class_minutes(), rates.hourly)
-  for_stay = cost_of(pay.worked.minutes(), rates.hourly)
+  for_classes = cost_of(pay.worked.class_minutes(), pay.charge.hourly)
+  for_stay = cost_of(pay.worked.minutes(), pay.charge.hourly)
   @billed_minutes += pay.charge.billed_minutes
   @spend(in_class, for_classes)
   @spend(:waiting, for_stay - for_classes)

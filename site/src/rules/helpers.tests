@@ -122,6 +122,26 @@ fn rates_with_extra(rates: Rates, sketch: ExtraSketch) -> Rates {
   }
 }
 
+// Long-stay terms in a few small numbers. The length is at most three hours past the minimum, and
+// the rate runs from the ordinary one down to less than half of it, with odd cents.
+pub data LongStaySketch { discount: Upto3, length: Upto11 }
+
+pub fn with_long_stay(take quote: Quote, sketch: LongStaySketch) -> Quote {
+  Quote {
+    ..quote,
+    interpreting: rates_with_long_stay(quote.interpreting, sketch),
+    captioning: rates_with_long_stay(quote.captioning, sketch),
+  }
+}
+
+fn rates_with_long_stay(rates: Rates, sketch: LongStaySketch) -> Rates {
+  Rates {
+    ..rates,
+    long_stay: rates.hourly - Money.units(1201 * sketch.discount),
+    long_stay_from: rates.minimum + (sketch.length + 1) * 15,
+  }
+}
+
 pub fn clock(minute: Int) -> time.TimeOfDay {
   time.TimeOfDay.from_ms_since_midnight(minute * 60_000)
 }

@@ -1,5 +1,5 @@
 import ./campus { Place }
-import ./helpers { ExtraSketch, meeting, plain_quote, with_extra }
+import ./helpers { ExtraSketch, LongStaySketch, meeting, plain_quote, with_extra, with_long_stay }
 
 fn groups(meetings: [Meeting], quote: Quote = plain_quote(), campus: Campus = Campus {}) -> Text {
   bookings = arrange(meetings, quote, campus)
@@ -101,6 +101,7 @@ test "six classes get the cheapest grouping that there is" (
   sketches: [Sketch; 6],
   wait: Upto3,
   extra: ExtraSketch,
+  long: LongStaySketch,
   is_weekend: Bool,
 ) {
   ordinary = Quote { ..plain_quote(), longest_wait: wait * 45 }
@@ -108,7 +109,8 @@ test "six classes get the cheapest grouping that there is" (
   campus.set_walk(Place("Building 0"), Place("Building 1"), 70)
   classes = List.filled_by(6, id => Meeting { ..sketched(id, sketches[id]), is_weekend })
 
-  for quote in [ordinary, with_extra(ordinary, extra)] {
+  lower = with_long_stay(ordinary, long)
+  for quote in [ordinary, with_extra(ordinary, extra), lower, with_extra(lower, extra)] {
     found = arrange(classes, quote, campus).sum(booking => price(booking, quote))
     expect found == cheapest([], classes.sorted_by(it => it.start), quote, campus)
   }

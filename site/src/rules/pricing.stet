@@ -1,13 +1,15 @@
 // What the agency charges for a booking.
 import ./booking { Booking, Shift }
 import ./extra { Extra }
-import ./money { Money, cost_of }
+import ./money { Money, Price, cost_of }
 import ./quote { Minutes, Quote, Rates, Step }
 import ./tariff
 
 // What one person's shift costs.
 pub data Charge {
   billed_minutes: Int = 0,
+  // The rate for those minutes, which is the ordinary one or the long-stay one.
+  hourly: Price = 0,
   time: Money = 0,
   extra: Extra = Extra {},
   preparation_minutes: Int = 0,
@@ -39,11 +41,13 @@ pub fn charge(shift: Shift, rates: Rates, quote: Quote, is_weekend: Bool) -> Cha
 
   if shift.meetings.is_empty() { return Charge {} }
   minutes = billed_minutes(shift.minutes(), rates.minimum, quote.step)
+  hourly = rates.long_stay_rate(minutes) else rates.hourly
   preparation_minutes =
     rates.preparation * shift.meetings.count(meeting => meeting.needs_preparation)
   Charge {
     billed_minutes: minutes,
-    time: cost_of(minutes, rates.hourly),
+    hourly,
+    time: cost_of(minutes, hourly),
     extra: Extra.of(shift, minutes, rates, quote, is_weekend),
     preparation_minutes,
     preparation: cost_of(preparation_minutes, rates.hourly),

@@ -67,6 +67,11 @@ pub data Quote is Json {
 
 pub fn Rates.has_extra(self) -> Bool { @evening is not none or @weekend is not none }
 
+// What each of a stay's billed minutes is paid, if there are enough for the long-stay rate.
+pub fn Rates.long_stay_rate(self, billed: Int) -> Price? {
+  if billed >= try @long_stay_from { @long_stay } else { none }
+}
+
 pub fn Quote.has_extra(self) -> Bool { @interpreting.has_extra() or @captioning.has_extra() }
 
 pub fn Quote.rates(self, service: Service) -> Rates {

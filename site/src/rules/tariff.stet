@@ -31,6 +31,19 @@ pub spec fn billable(minutes: Int, rates: Rates, step: Step) -> Int {
   if minutes <= rates.minimum { rates.minimum } else { minutes.ceil_div(step) * step }
 }
 
+pub spec fn is_long_stay(billed: Int, rates: Rates) -> Bool {
+  rates.long_stay_from is some(length) and billed >= length
+}
+
+// A long stay pays the lower rate for all of its billed minutes, and not just for the later ones.
+pub spec fn cents_for_stay(billed: Int, rates: Rates) -> Int {
+  if is_long_stay(billed, rates) and rates.long_stay is some(lower) {
+    return (lower.units * billed + 30) / 60
+  }
+
+  cents_for(billed, rates)
+}
+
 // The part of the span that isn't in business hours.
 pub spec fn minutes_outside(classes: [Meeting], hours: BusinessHours) -> Int {
   earliest = classes.min_by(meeting => meeting.start) else return 0
@@ -75,7 +88,7 @@ pub spec fn extra(classes: [Meeting], rates: Rates, quote: Quote, is_weekend: Bo
 // One person's time, extra and preparation.
 pub spec fn labor(classes: [Meeting], rates: Rates, quote: Quote, is_weekend: Bool) -> Int {
   if classes.is_empty() { return 0 }
-  cents_for(billable(span(classes), rates, quote.step), rates)
+  cents_for_stay(billable(span(classes), rates, quote.step), rates)
     + extra(classes, rates, quote, is_weekend)
     + cents_for(rates.preparation * classes.count(meeting => meeting.needs_preparation), rates)
 }

@@ -1,0 +1,91 @@
+import csv
+import ./course { Course }
+import ./estimate { Estimate, Purpose, Totals }
+import ./example { example_plan }
+import ./helpers { classes_at, day, evening_quote, full_morning, long_stay_quote, one_week }
+import ./ledger
+import ./money { Money }
+import ./plan { Plan }
+import ./quote { Rates }
+import ./schedule { book_date }
+import ./spreadsheet { to_csv }
+
+fn totals(plan: Plan) -> Totals { Estimate.of(plan, plan.quote()).totals }
+
+// Each of Monday's bookings, with each person's billed minutes, their rate and their pay.
+fn monday(plan: Plan) -> List<Text> {
+  book_date(plan, plan.quote(), day("2027-01-25")).bills.map(bill => {
+    bill.people
+      .map(it => "{it.charge.billed_minutes} at {it.charge.hourly}: {it.total()}")
+      .join(", ")
+  })
+}
+
+test "a stay pays the lower rate for all its billed minutes, once they reach the length" {
+  expect monday(full_morning(quote: example_plan().quote())) == ["240 at 72.00: 380.00"]
+  expect monday(full_morning()) == ["240 at 60.00: 332.00"]
+  expect monday(classes_at(["09:00", "10:00", "11:00", "12:00", "13:00"]))
+    == ["300 at 60.00: 410.00"]
+  expect monday(classes_at(["09:00"])) == ["120 at 72.00: 182.00"]
+  expect monday(classes_at(["09:00", "10:00", "11:00"])) == ["180 at 72.00: 290.00"]
+}
+
+test "a stay that's just short of the length pays the ordinary rate, though that's dearer" {
+  expect monday(classes_at(["09:00", "10:00", "11:00", "11:55"])) == ["225 at 72.00: 362.00"]
+  expect monday(classes_at(["09:00", "10:00", "11:00", "11:56"])) == ["240 at 60.00: 332.00"]
+}
+
+test "a long stay is rounded to the cent once, and its travel time is at the ordinary rate" {
+  // 255 minutes come to 255.085, and ten of travel to 12.
+  var quote = long_stay_quote()
+  quote.interpreting = Rates { ..quote.interpreting, long_stay: 60.02, travel_time: 10 }
+  expect monday(classes_at(["09:00", "10:00", "11:00", "12:20"], quote: quote))
+    == ["255 at 60.02: 359.09"]
+}
+
+test "the CSV and the purposes use the lower rate" {
+  plan = full_morning()
+  estimate = Estimate.of(plan, plan.quote())
+  rows = csv.rows(to_csv(ledger.lines(estimate.days(), plan)), ',')
+  expect rows.size == 2 and rows[1][7..].join(" ") == "4.00 240.00 0.00 72.00 20.00 0.00 332.00"
+  expect Purpose.all.map(it => estimate.totals.spent_on(it)) == [200, 0, 10, 30, 0, 72, 20, 0]
+}
+
+test "each person's stay is judged by itself" {
+  expect monday(one_week([("Studio", "09:00", "13:00")], quote: long_stay_quote()))
+    == ["240 at 60.00: 278.00, 240 at 60.00: 278.00"]
+
+  classes = [
+    ("Lab", "09:00", "10:15"),
+    ("Algebra", "10:30", "11:20"),
+    ("Botany", "11:30", "12:20"),
+    ("Civics", "12:30", "13:20"),
+  ]
+
+  plan = one_week(classes, quote: long_stay_quote())
+  expect monday(plan) == ["270 at 60.00: 362.00, 120 at 72.00: 182.00"]
+  expect totals(plan).cost == 544 and totals(plan).spent_on(:second_person) == 90
+}
+
+test "the cheapest grouping counts the lower rate" {
+  starts = ["09:00", "10:00", "11:50", "12:50"]
+  expect monday(classes_at(starts, quote: example_plan().quote()))
+    == ["120 at 72.00: 200.00", "120 at 72.00: 200.00"]
+  expect monday(classes_at(starts)) == ["285 at 60.00: 377.00"]
+}
+
+fn cost_and_extra(plan: Plan) -> List<Money> { [totals(plan).cost, totals(plan).spent_on(:extra)] }
+
+test "the extra is still the higher rate less the ordinary one, and captioning has its own rates" {
+  quote = long_stay_quote(quote: evening_quote())
+  expect cost_and_extra(classes_at(["14:00", "15:00", "16:00", "17:00"], quote: quote)) == [368, 36]
+
+  var saturday = full_morning(quote: quote), captioned = full_morning(quote: quote)
+  for course in full_morning().courses {
+    saturday.save_course(Course { ..course, days: [:saturday] })
+    captioned.save_course(Course { ..course, service: :captioning })
+  }
+
+  expect cost_and_extra(saturday) == [476, 144]
+  expect cost_and_extra(captioned) == [570, 0]
+}
