@@ -2,7 +2,7 @@
 import ./booking { Booking, Meeting, Shift }
 import ./money { Money }
 import ./notice { Verdicts }
-import ./pricing { Charge, charge }
+import ./pricing { Charge, held_charge }
 import ./quote { Quote, Rates }
 import ./tariff
 
@@ -52,10 +52,11 @@ fn Pay.of(booked: Shift, verdicts: Verdicts, rates: Rates, quote: Quote, is_week
 
   worked = Shift {
     meetings: booked.meetings.filter(meeting => verdicts.get(meeting.course_id) != :late),
+    canceled: booked.canceled + booked.meetings.filter(it => verdicts.get(it.course_id) == :late),
   }
 
-  left = charge(worked, rates, quote, is_weekend)
-  freed = charge(booked, rates, quote, is_weekend).labor() - left.labor()
+  left = held_charge(worked, rates, quote, is_weekend)
+  freed = held_charge(booked, rates, quote, is_weekend).labor() - left.labor()
   late_fee = Money.units((freed.units * quote.late_percent + 50) / 100)
   Pay { booked, worked, charge: left, freed, late_fee }
 }

@@ -52,10 +52,17 @@ pub fn Meeting.of(course: Course, date: time.Date, quote: Quote) -> Meeting {
 }
 
 // One order to the agency, for one or more classes on a day.
-pub data Booking { service: Service, is_weekend: Bool, meetings: List<Meeting> }
+pub data Booking {
+  service: Service,
+  is_weekend: Bool,
+  meetings: List<Meeting>,
+  // These were in it when it was made, and have left it since they were canceled in time.
+  canceled: List<Meeting> = [],
+}
 
-// One person's part of a booking. They stay from its first class to its last.
-pub data Shift { meetings: List<Meeting> }
+// One person's part of a booking. They stay from its first class to its last. They'd also have had
+// the `canceled` classes.
+pub data Shift { meetings: List<Meeting>, canceled: List<Meeting> = [] }
 
 pub fn Booking.of(meeting: Meeting) -> Booking {
   claim result.service == meeting.service and result.meetings == [meeting]
@@ -72,9 +79,17 @@ pub fn Booking.shifts(self) -> List<Shift> {
       == if @meetings.has(meeting) { meeting.people } else { 0 }
   }
 
-  first = Shift { meetings: @meetings }
-  second = Shift { meetings: @meetings.filter(meeting => meeting.people == 2) }
+  first = Shift { meetings: @meetings, canceled: @canceled }
+  second = Shift {
+    meetings: @meetings.filter(meeting => meeting.people == 2),
+    canceled: @canceled.filter(meeting => meeting.people == 2),
+  }
+
   if second.meetings.is_empty() { [first] } else { [first, second] }
+}
+
+pub fn Shift.including(self, meeting: Meeting) -> Shift {
+  Shift { meetings: if @meetings.has(meeting) { @meetings } else { @meetings + [meeting] } }
 }
 
 pub fn Shift.start(self) -> Minute {

@@ -145,13 +145,14 @@ fn Totals.add_bill(edit self, bill: Bill, verdicts: Verdicts, quote: Quote) {
   }
 }
 
-// Each part of the time is a difference of rounded amounts, so that the parts add up exactly.
+// Each part of the time is a difference of rounded amounts, so that the parts add up exactly. A
+// deduction comes off the rounding first, then off the breaks, and then off the classes.
 fn Totals.add_pay(edit self, pay: Pay, in_class: Purpose) {
   proved require in_class is :classes | :second_person
   claim @cost == old @cost and @has_added([pay], old self)
 
-  for_classes = cost_of(pay.worked.class_minutes(), pay.charge.hourly)
-  for_stay = cost_of(pay.worked.minutes(), pay.charge.hourly)
+  for_classes = min(cost_of(pay.worked.class_minutes(), pay.charge.hourly), pay.charge.time)
+  for_stay = min(cost_of(pay.worked.minutes(), pay.charge.hourly), pay.charge.time)
   @billed_minutes += pay.charge.billed_minutes
   @spend(in_class, for_classes)
   @spend(:waiting, for_stay - for_classes)

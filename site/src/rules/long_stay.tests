@@ -2,11 +2,14 @@ import csv
 import ./course { Course }
 import ./estimate { Estimate, Purpose, Totals }
 import ./example { example_plan }
-import ./helpers { classes_at, day, evening_quote, full_morning, long_stay_quote, one_week }
+import ./helpers {
+  at, canceled, classes_at, day, evening_quote, full_morning, long_stay_quote, one_week,
+}
 import ./ledger
 import ./money { Money }
 import ./plan { Plan }
-import ./quote { Rates }
+import ./quote { Quote, Rates }
+import ./reasons { why_apart }
 import ./schedule { book_date }
 import ./spreadsheet { to_csv }
 
@@ -88,4 +91,100 @@ test "the extra is still the higher rate less the ordinary one, and captioning h
 
   expect cost_and_extra(saturday) == [476, 144]
   expect cost_and_extra(captioned) == [570, 0]
+}
+
+fn in_time(take plan: Plan, id: Int) -> Plan {
+  plan.cancel(canceled(id, "2027-01-25", "2027-01-04", "08:00"))
+  plan
+}
+
+fn late(take plan: Plan, id: Int) -> Plan {
+  plan.cancel(canceled(id, "2027-01-25", "2027-01-25", "07:00"))
+  plan
+}
+
+fn half_price() -> Quote { Quote { ..long_stay_quote(), late_percent: 50 } }
+
+fn cost_and_fee(plan: Plan) -> List<Money> {
+  [totals(plan).cost, totals(plan).spent_on(:late_fees)]
+}
+
+test "a stay that a cancellation shortens is judged by what's left of it" {
+  morning = full_morning(quote: half_price())
+  expect monday(in_time(morning, 4)) == ["180 at 72.00: 290.00"]
+  expect monday(in_time(morning, 2)) == ["240 at 60.00: 314.00"]
+  expect cost_and_fee(late(morning, 4)) == [311, 21]
+  expect cost_and_fee(late(full_morning(), 4)) == [332, 42]
+}
+
+// Three classes that end at `end`, and a fourth that makes them a long stay, which costs 332.
+fn nearly_long(end: Str, quote: Quote = half_price()) -> Plan {
+  classes = [
+    ("Algebra", "09:00", "10:00"),
+    ("Botany", "10:30", "11:30"),
+    ("Civics", "11:45", end),
+    ("Drama", "12:45", "13:00"),
+  ]
+
+  one_week(classes, quote: quote)
+}
+
+test "a cancellation that loses the lower rate doesn't raise the cost, or make a fee negative" {
+  // By itself, what's left would cost 270 + 54 + 20.
+  plan = nearly_long("12:45")
+  expect monday(plan) == ["240 at 60.00: 332.00"]
+  for after in [in_time(plan, 4), late(plan, 4)] {
+    expect monday(after) == ["225 at 72.00: 332.00"]
+    expect Purpose.all.map(it => totals(after).spent_on(it)) == [216, 0, 0, 42, 0, 54, 20, 0]
+  }
+}
+
+test "a stay isn't held if the preparation that's freed makes up for the higher rate" {
+  plan = nearly_long("12:30")
+  expect monday(in_time(plan, 4)) == ["210 at 72.00: 326.00"]
+  expect cost_and_fee(late(plan, 4)) == [329, 3]
+}
+
+test "a second cancellation doesn't raise the cost that the first one left" {
+  var plan = nearly_long("12:45")
+  plan.save_course(Course { ..plan.courses[0], id: 5, start: at("13:10"), end: at("14:00") })
+  expect totals(plan).cost == 410 and totals(in_time(plan, 5)).cost == 332
+  expect totals(in_time(in_time(plan, 5), 4)).cost == 332
+  expect totals(in_time(in_time(plan, 4), 5)).cost == 332
+  expect cost_and_fee(late(in_time(plan, 4), 5)) == [362, 30]
+  expect cost_and_fee(late(late(plan, 4), 5)) == [371, 39]
+}
+
+test "a stay that needed both its canceled ends to be long is held too" {
+  var quote = long_stay_quote()
+  quote.interpreting.preparation = 0
+  classes = [
+    ("Algebra", "09:00", "09:15"),
+    ("Botany", "09:15", "10:15"),
+    ("Civics", "10:30", "11:30"),
+    ("Drama", "11:45", "12:45"),
+    ("French", "12:45", "13:00"),
+  ]
+
+  expect monday(in_time(late(one_week(classes, quote: quote), 1), 5)) == ["210 at 72.00: 260.00"]
+}
+
+test "the second person is held by their own canceled classes, and not by the first's" {
+  var plan = nearly_long("12:45")
+  for course in copy plan.courses[..3] {
+    plan.save_course(Course { ..course, is_always_paired: true })
+  }
+
+  expect monday(in_time(plan, 4)) == ["225 at 72.00: 332.00, 225 at 72.00: 344.00"]
+  plan.save_course(Course { ..plan.courses[3], is_always_paired: true })
+  expect monday(in_time(plan, 4)) == ["225 at 72.00: 332.00, 225 at 72.00: 332.00"]
+}
+
+test "what a join would add is counted from the amount that a stay is held to" {
+  // Apart they cost 332 and 182, and as one booking 435 + 72 + 20.
+  var plan = in_time(nearly_long("12:45", quote: Quote { ..half_price(), longest_wait: 180 }), 4)
+  plan.save_course(Course { ..plan.courses[0], id: 5, start: at("15:25"), end: at("16:15") })
+  bills = book_date(plan, plan.quote(), day("2027-01-25")).bills
+  expect bills.map(bill => bill.total) == [332, 182]
+  expect why_apart(bills[0].booking, bills[1].booking, plan.quote(), plan.campus) == :no_cheaper(13)
 }

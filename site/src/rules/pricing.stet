@@ -11,6 +11,8 @@ pub data Charge {
   // The rate for those minutes, which is the ordinary one or the long-stay one.
   hourly: Price = 0,
   time: Money = 0,
+  // This has already been taken off `time`, so that a cancellation doesn't raise the cost.
+  deduction: Money = 0,
   extra: Extra = Extra {},
   preparation_minutes: Int = 0,
   preparation: Money = 0,
@@ -53,6 +55,25 @@ pub fn charge(shift: Shift, rates: Rates, quote: Quote, is_weekend: Bool) -> Cha
     preparation: cost_of(preparation_minutes, rates.hourly),
     travel: cost_of(rates.travel_time, rates.hourly) + rates.travel_fee,
   }
+}
+
+// A cancellation can take a stay below the long-stay length, where less time costs more. So a shift
+// is held to the least that it would cost with any of its canceled classes back in it. Only the
+// first and the last of those can lengthen it, so it's enough to try them in twos.
+pub fn held_charge(shift: Shift, rates: Rates, quote: Quote, is_weekend: Bool) -> Charge {
+  usual = charge(shift, rates, quote, is_weekend)
+  if rates.long_stay is none { return usual }
+
+  var least = usual.labor()
+  for first in shift.canceled {
+    for last in shift.canceled {
+      longer = shift.including(first).including(last)
+      least = min(least, charge(longer, rates, quote, is_weekend).labor())
+    }
+  }
+
+  deduction = usual.labor() - least
+  Charge { ..usual, time: usual.time - deduction, deduction }
 }
 
 // What a booking costs if all of its classes go ahead.

@@ -1,4 +1,5 @@
 // Explains why two bookings weren't joined.
+import ./bill { Bill }
 import ./booking { Booking }
 import ./campus { Campus }
 import ./joining { has_time_to_walk, joined }
@@ -27,6 +28,9 @@ pub fn why_apart(first: Booking, second: Booking, quote: Quote, campus: Campus) 
   if gap > quote.longest_wait { return :long_wait(gap) }
 
   // A join can only be cheaper on a day whose bookings were left standing after a cancellation.
-  extra = price(joined(first, second), quote) - price(first, quote) - price(second, quote)
+  extra = price(joined(first, second), quote) - standing(first, quote) - standing(second, quote)
   if extra >= 0 { :no_cheaper(extra) } else { :already_made }
 }
+
+// What the booking costs if the classes that are still in it go ahead.
+fn standing(booking: Booking, quote: Quote) -> Money { Bill.of(booking, Map(), quote).total }

@@ -403,7 +403,11 @@ fn without_canceled(bookings: [Booking], verdicts: Verdicts) -> List<Booking> {
 
   var kept = List<Booking>()
   for booking in bookings {
-    rest = Booking { ..booking, meetings: still_needed(booking.meetings, verdicts) }
+    rest = Booking {
+      ..booking,
+      meetings: still_needed(booking.meetings, verdicts),
+      canceled: booking.meetings.filter(meeting => not is_needed(meeting, verdicts)),
+    }
 
     prove every quote: Quote {
       0 <= owed(rest, verdicts, quote) <= owed(booking, verdicts, quote)

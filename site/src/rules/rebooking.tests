@@ -1,4 +1,4 @@
-import ./helpers { ExtraSketch, meeting, plain_quote, with_extra }
+import ./helpers { ExtraSketch, LongStaySketch, meeting, plain_quote, with_extra, with_long_stay }
 import ./notice { Verdict }
 import ./quote { Percent }
 
@@ -97,6 +97,7 @@ test "each timely cancellation costs nothing, in whatever order they were record
   is_captioned: Bool,
   late_percent: Percent,
   extra: ExtraSketch,
+  long: LongStaySketch,
   is_weekend: Bool,
 ) {
   var ordinary = Quote { ..plain_quote(), longest_wait: 30, late_percent }
@@ -117,7 +118,8 @@ test "each timely cancellation costs nothing, in whatever order they were record
     }
   }
 
-  for quote in [ordinary, with_extra(ordinary, extra)] {
+  lower = with_long_stay(ordinary, long)
+  for quote in [ordinary, with_extra(ordinary, extra), lower, with_extra(lower, extra)] {
     total = totals(classes, canceled, quote: quote).sum()
     expect totals(classes, canceled.reversed(), quote: quote).sum() == total
     for (id, verdict) in canceled {
