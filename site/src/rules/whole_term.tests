@@ -5,7 +5,10 @@ import time
 import ./booking { Meeting }
 import ./course { Course, Weekday, Weekdays }
 import ./estimate { Estimate, Purpose }
-import ./helpers { ExtraSketch, canceled, clock, day, monday_class, plain_quote, with_extra }
+import ./helpers {
+  ExtraSketch, LongStaySketch, canceled, clock, day, monday_class, plain_quote, with_extra,
+  with_long_stay,
+}
 import ./ledger
 import ./money { Money }
 import ./plan { Cancellation, Plan }
@@ -74,11 +77,11 @@ fn sketched_plan(sketch: TermSketch, quote: Quote) -> Plan {
 }
 
 // Half of the runs get everyday terms, since generated ones seldom join classes. Those are tried
-// with and without evening and weekend rates.
-fn either(generated: Quote, is_plain: Bool, extra: ExtraSketch) -> Quote {
+// with and without evening and weekend rates, and with a long-stay rate too.
+fn either(generated: Quote, is_plain: Bool, extra: ExtraSketch, long: LongStaySketch) -> Quote {
   if is_plain {
     ordinary = Quote { ..plain_quote(), late_percent: generated.late_percent }
-    each(ordinary, with_extra(ordinary, extra))
+    each(ordinary, with_extra(ordinary, extra), with_long_stay(with_extra(ordinary, extra), long))
   } else {
     generated
   }
@@ -89,8 +92,9 @@ test "the summary counts the meetings that are paid for as held, and no purpose 
   generated: Quote,
   is_plain: Bool,
   extra: ExtraSketch,
+  long: LongStaySketch,
 ) {
-  plan = sketched_plan(sketch, either(generated, is_plain, extra))
+  plan = sketched_plan(sketch, either(generated, is_plain, extra, long))
   estimate = Estimate.of(plan, plan.quote())
   var meetings = 0, minutes = 0
   for course in plan.courses {
@@ -118,8 +122,9 @@ test "every meeting is named on one line of its date, and the CSV adds up to the
   generated: Quote,
   is_plain: Bool,
   extra: ExtraSketch,
+  long: LongStaySketch,
 ) {
-  plan = sketched_plan(sketch, either(generated, is_plain, extra))
+  plan = sketched_plan(sketch, either(generated, is_plain, extra, long))
   estimate = Estimate.of(plan, plan.quote())
   lines = ledger.lines(estimate.days(), plan)
   for course in plan.courses {
@@ -142,8 +147,9 @@ test "a day's bookings are said to stand as they were made only after a timely c
   generated: Quote,
   is_plain: Bool,
   extra: ExtraSketch,
+  long: LongStaySketch,
 ) {
-  plan = sketched_plan(sketch, either(generated, is_plain, extra))
+  plan = sketched_plan(sketch, either(generated, is_plain, extra, long))
   for booked in Estimate.of(plan, plan.quote()).days() {
     for position, bill in booked.bills {
       for next in booked.bills[position + 1..] {
@@ -155,7 +161,8 @@ test "a day's bookings are said to stand as they were made only after a timely c
   }
 }
 
-// A slow model of a stay's price, in cents, from README.md's "Evenings and weekends".
+// A slow model of a stay's price, in cents, from README.md's "Evenings and weekends" and "Long
+// stays".
 fn is_business(minute: Int, quote: Quote) -> Bool {
   quote.business_hours.start <= clock(minute) < quote.business_hours.end
 }
@@ -175,7 +182,12 @@ fn model_stay(classes: [Meeting], date: time.Date, quote: Quote) -> (Int, Int) {
   rates = quote.rates(classes[0].service)
   billed = if end - start > rates.minimum { rounded_up(end - start, quote) } else { rates.minimum }
   preparation = rates.preparation * classes.count(it => it.needs_preparation)
-  ordinary = cents(billed, rates.hourly) + cents(preparation, rates.hourly)
+  var hourly = rates.hourly
+  if rates.long_stay is some(lower) and rates.long_stay_from is some(length) and length <= billed {
+    hourly = lower
+  }
+
+  ordinary = cents(billed, hourly) + cents(preparation, rates.hourly)
   if date.weekday() is 6 | 7 and rates.weekend is some(weekend) {
     return (ordinary, cents(billed, weekend - rates.hourly))
   }
@@ -194,11 +206,42 @@ fn model_stay(classes: [Meeting], date: time.Date, quote: Quote) -> (Int, Int) {
   (ordinary, cents(min(count, billed), (rates.evening else rates.hourly) - rates.hourly))
 }
 
+// The least that the stay would cost, of every way to put some of its canceled classes back.
+fn model_least(classes: [Meeting], gone: [Meeting], date: time.Date, quote: Quote) -> Int {
+  (pay, extra) = model_stay(classes, date, quote)
+  next = gone.first() else return pay + extra
+  min(
+    model_least(classes, gone[1..], date, quote),
+    model_least(classes + [next], gone[1..], date, quote),
+  )
+}
+
 fn minutes_of(start: Int, end: Int) -> List<Int> { List.filled_by(end - start, it => start + it) }
 
-test "each person's extra and late fee agree with a model that counts minute by minute" (
+fn expect_as_modeled(plan: Plan) {
+  quote = plan.quote()
+  for booked in Estimate.of(plan, quote).days() {
+    for bill in booked.bills {
+      for position, pay in bill.people {
+        gone = bill.booking.canceled.filter(it => it.people > position)
+        late = pay.booked.meetings.filter(it => booked.verdicts.get(it.course_id) == :late)
+        worked = pay.booked.meetings.filter(it => not late.has(it))
+        left = model_least(worked, gone + late, booked.date, quote)
+        freed = model_least(pay.booked.meetings, gone, booked.date, quote) - left
+        (usual, extra) = model_stay(worked, booked.date, quote)
+        expect (pay.charge.time + pay.charge.preparation).units == left - extra
+        expect pay.charge.deduction.units == usual + extra - left
+        expect pay.charge.extra.amount.units == extra
+        expect freed >= 0 and pay.late_fee.units == (2 * freed * quote.late_percent + 100) / 200
+      }
+    }
+  }
+}
+
+test "each person's pay and late fee agree with a model that counts minute by minute" (
   sketch: TermSketch,
   extra: ExtraSketch,
+  long: LongStaySketch,
   step: Step,
   minimum: Upto23,
   late_percent: Percent,
@@ -206,17 +249,60 @@ test "each person's extra and late fee agree with a model that counts minute by 
   var ordinary = Quote { ..plain_quote(), step, late_percent }
   ordinary.interpreting = Rates { ..ordinary.interpreting, minimum: minimum * 7, preparation: 10 }
   quote = with_extra(ordinary, extra)
-  for booked in Estimate.of(sketched_plan(sketch, quote), quote).days() {
-    for pay in booked.bills.flat_map(bill => bill.people) {
-      worked = pay.booked.meetings.filter(it => booked.verdicts.get(it.course_id) != :late)
-      full = model_stay(pay.booked.meetings, booked.date, quote)
-      left = model_stay(worked, booked.date, quote)
-      freed = full.0 + full.1 - left.0 - left.1
-      expect (pay.charge.time + pay.charge.preparation).units == left.0
-      expect pay.charge.extra.amount.units == left.1
-      expect freed >= 0 and pay.late_fee.units == (2 * freed * late_percent + 100) / 200
-    }
+  expect_as_modeled(sketched_plan(sketch, each(quote, with_long_stay(quote, long))))
+}
+
+// One student's classes in a row, so that canceling the first or the last often loses a long stay.
+type RowSketch { length: Upto3, is_paired: Bool, told_days_before: Upto3? }
+
+fn row_of_classes(sketches: [RowSketch], quote: Quote) -> Plan {
+  monday = day("2027-01-25")
+  var plan = Plan(Term { name: "Day", first: monday, last: monday }, quote), start = 9 * 60
+  for id, sketch in sketches {
+    end = start + 15 + sketch.length * 15
+    plan.save_course(Course {
+      ..monday_class(id, "09:00", "10:00"),
+      start: clock(start),
+      end: clock(end),
+      is_always_paired: sketch.is_paired,
+    })
+
+    start = end + 10
+    days = sketch.told_days_before else continue
+    plan.cancel(Cancellation {
+      course_id: id,
+      date: monday,
+      told_on: after(monday, -3 * days),
+      told_at: clock(10 * 60),
+    })
   }
+
+  plan
+}
+
+test "a row of classes is held as the model says, and no cancellation in it raises its cost" (
+  sketches: [RowSketch; 5],
+  extra: ExtraSketch?,
+  long: LongStaySketch,
+  late_percent: Percent,
+) {
+  var ordinary = Quote { ..plain_quote(), late_percent }
+  ordinary.interpreting = Rates { ..ordinary.interpreting, minimum: 45, preparation: 10 }
+  if extra is some(terms) { ordinary = with_extra(ordinary, terms) }
+  quote = with_long_stay(ordinary, long)
+  plan = row_of_classes(sketches, quote)
+  expect_as_modeled(plan)
+
+  totals = Estimate.of(plan, quote).totals
+  expect Purpose.all.all(purpose => totals.spent_on(purpose) >= 0)
+  for it in plan.cancellations {
+    var before = copy plan
+    before.reinstate(it.course_id, it.date)
+    expect totals.cost <= Estimate.of(before, quote).totals.cost
+  }
+
+  planned = plan.without_cancellations()
+  expect Estimate.of(planned, quote).totals.cost <= Estimate.of(planned, ordinary).totals.cost
 }
 
 test "a weekday within business hours is booked and billed as it would be without these rates" (
