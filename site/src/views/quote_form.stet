@@ -48,6 +48,12 @@ view RateFields(service: Service, edit rates: Draft<Rates>) {
     <Measure label="Weekend rate" unit="$">
       <input inputmode="decimal" placeholder="none" value={edit @rates.weekend}/>
     </Measure>
+    <Measure label="Long-stay rate" unit="$">
+      <input inputmode="decimal" placeholder="none" value={edit @rates.long_stay}/>
+    </Measure>
+    <Measure label="Long-stay rate applies from" unit="min">
+      <input inputmode="numeric" placeholder="never" value={edit @rates.long_stay_from}/>
+    </Measure>
     <Measure label="Minimum booking" unit="min">
       <input inputmode="numeric" value={edit @rates.minimum}/>
     </Measure>

@@ -5,6 +5,8 @@ import ./words { dollars, length, times }
 
 pub const rebooking_note = "After a cancellation, the estimate supposes that the agency rebooks the day in the cheapest way, so it can be lower than the invoice."
 
+const long_stay_note = "Each person's stay is judged by itself. Preparation, travel and any extra are still worked out from the ordinary rate. If a cancellation loses the lower rate, the estimate supposes that the stay costs no more than it would have."
+
 pub view QuoteTerms(quote: Quote) {
   <dl class="terms">
     for service in Service.all {
@@ -14,6 +16,10 @@ pub view QuoteTerms(quote: Quote) {
     if quote.has_extra() {
       <dt>"Business hours"</dt>
       <dd>{extra_terms(quote)}</dd>
+    }
+    if Service.all.any(service => quote.rates(service).long_stay is not none) {
+      <dt>"Long stays"</dt>
+      <dd>{long_stay_note}</dd>
     }
     <dt>"Bookings"</dt>
     <dd>{booking_terms(quote)}</dd>
@@ -30,6 +36,10 @@ fn rate_terms(rates: Rates, service: Service) -> Text {
     text += " Weekends are {dollars(weekend)} an hour, all day."
   } else if rates.evening is not none {
     text += " Weekends are priced as weekdays are."
+  }
+
+  if rates.long_stay is some(lower) and rates.long_stay_from is some(least) {
+    text += " A stay that's billed {length(least)} or more is {dollars(lower)} an hour for all of that time."
   }
 
   if rates.pair_over is some(limit) {

@@ -1,5 +1,6 @@
 import test_tabs { BrowserTab, css, open_tab, role }
-import ../rules/helpers { canceled, night_class, small_plan }
+import ../rules/example { example_plan }
+import ../rules/helpers { canceled, full_morning, night_class, small_plan }
 import ./opening { open_at, open_file, shown, term_total }
 
 with test_tabs
@@ -174,4 +175,79 @@ test "an evening rate may equal the ordinary one, and the rates outlast undo, a 
   home = open_tab("/", browser: "home")
   open_file(home, tab.downloads()[0].body)
   expect term_total(home) == "$218.00"
+}
+
+test "the long-stay terms are entered, given in sentences on screen and in print, and cleared" {
+  tab = open_at("Agency terms", full_morning(quote: example_plan().quote()))
+  before = shown(tab, ".card dd")
+  tab.click("Edit terms of Bridgeway Access")
+  type_rate(tab, "interpreting", "Long-stay rate", "60")
+  type_rate(tab, "interpreting", "Long-stay rate applies from", "240")
+  type_rate(tab, "captioning", "Long-stay rate", "99.50")
+  type_rate(tab, "captioning", "Long-stay rate applies from", "200")
+  tab.click("Save terms")
+  sentences: List<Text> = [
+    "$72.00 an hour, with a minimum of 2 h. A stay that's billed 4 h or more is $60.00 an hour for all of that time. Two interpreters for a class over 1 h. Preparation is 15 min a class. Travel is $20.00 a trip.",
+    "$110.00 an hour, with a minimum of 1 h 30 min. A stay that's billed 3 h 20 min or more is $99.50 an hour for all of that time. Preparation is 15 min a class. Travel is $20.00 a trip.",
+    "Each person's stay is judged by itself. Preparation, travel and any extra are still worked out from the ordinary rate. If a cancellation loses the lower rate, the estimate supposes that the stay costs no more than it would have.",
+    before[2],
+    before[3],
+  ]
+
+  expect shown(tab, ".card dd") == sentences and term_total(tab) == "$332.00"
+  tab.click("Edit terms of Bridgeway Access")
+  for service in ["interpreting", "captioning"] {
+    type_rate(tab, service, "Long-stay rate", "")
+    type_rate(tab, service, "Long-stay rate applies from", "")
+  }
+
+  tab.click("Save terms")
+  expect shown(tab, ".card dd") == before and term_total(tab) == "$380.00"
+  tab.click("Undo")
+  tab.click(role(:tab, "Estimate"))
+  tab.set_printing(true)
+  expect shown(tab, ".print-only dd") == sentences
+}
+
+test "long-stay terms that break a rule are refused, and the form says why" {
+  (rate, length) = ("Long-stay rate", "Long-stay rate applies from")
+  (label, typed, why) = each(
+    (rate, "72.01", "The long-stay rate can't be above the hourly rate."),
+    ("Hourly rate", "59", "The long-stay rate can't be above the hourly rate."),
+    (length, "120", "A long stay has to be longer than the minimum booking."),
+    ("Minimum booking", "240", "A long stay has to be longer than the minimum booking."),
+    (length, "1441", "Enter whole minutes, from 0 to 1,440."),
+    (length, "", "Enter the length of a long stay too, or clear its rate."),
+    (rate, "", "Enter the long-stay rate too, or clear its length."),
+  )
+
+  tab = open_at("Agency terms", full_morning())
+  tab.click("Edit terms of Bridgeway Access")
+  was = typed_rate(tab, "interpreting", label)
+  type_rate(tab, "interpreting", label, typed)
+  tab.click("Save terms")
+  expect shown(tab, ".field-error") == [why] and typed_rate(tab, "interpreting", label) == typed
+  expect term_total(tab) == "$332.00"
+
+  type_rate(tab, "interpreting", label, was)
+  tab.click("Save terms")
+  expect tab.count(css("dialog")) == 0 and tab.is_disabled("Undo")
+}
+
+test "a long-stay rate may equal the ordinary one, and outlasts undo, a reload and a copy" {
+  tab = open_at("Agency terms", full_morning())
+  tab.click("Edit terms of Bridgeway Access")
+  type_rate(tab, "interpreting", "Long-stay rate", "72")
+  tab.click("Save terms")
+  expect term_total(tab) == "$380.00"
+  tab.click("Undo")
+  expect term_total(tab) == "$332.00"
+  tab.reload()
+  expect term_total(tab) == "$332.00"
+
+  tab.click("File")
+  tab.click("Save a copy")
+  home = open_tab("/", browser: "home")
+  open_file(home, tab.downloads()[0].body)
+  expect term_total(home) == "$332.00"
 }
