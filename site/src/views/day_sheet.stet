@@ -7,6 +7,7 @@ import ../rules/estimate { saved_by_joining }
 import ../rules/extra { Extra }
 import ../rules/ledger
 import ../rules/money { Money }
+import ../rules/pricing { Charge }
 import ../rules/quote { Rates }
 import ../rules/reasons { Reason, why_apart }
 import ../rules/rebooking { is_needed }
@@ -65,7 +66,15 @@ view Workings(bill: Bill, day: BookedDay) {
 
 view PayLines(pay: Pay, rates: Rates) {
   <dl>
-    <Item label="{billed_time(pay, rates)} at {dollars(rates.hourly)}" amount={pay.charge.time}/>
+    <Item
+      label="{billed_time(pay, rates)} at {rate_paid(pay.charge, rates)}"
+      amount={pay.charge.time + pay.charge.deduction}
+      is_shown_at_zero={rates.long_stay_rate(pay.charge.billed_minutes) is not none}
+    />
+    <Item
+      label="Deducted, so that losing the long-stay rate to a cancellation doesn't raise the cost"
+      amount={-pay.charge.deduction}
+    />
     <Item label={extra_time(pay.charge.extra, rates)} amount={pay.charge.extra.amount}/>
     <Item
       label="Preparation, {length(pay.charge.preparation_minutes)}"
@@ -79,8 +88,8 @@ view PayLines(pay: Pay, rates: Rates) {
   </dl>
 }
 
-view Item(label: Str, amount: Money) {
-  if amount > 0 {
+view Item(label: Str, amount: Money, is_shown_at_zero: Bool = false) {
+  if amount != 0 or is_shown_at_zero {
     <div class="spread"><dt>{label}</dt><dd class="amount">{dollars(amount)}</dd></div>
   }
 }
@@ -90,6 +99,16 @@ fn billed_time(pay: Pay, rates: Rates) -> Text {
   if stayed == billed { return length(billed) }
   how = if stayed < rates.minimum { "raised to the minimum of" } else { "rounded up to" }
   "{length(stayed)}, {how} {length(billed)}"
+}
+
+fn rate_paid(charge: Charge, rates: Rates) -> Text {
+  rate = dollars(charge.hourly)
+  least = rates.long_stay_from else return rate
+  if rates.long_stay_rate(charge.billed_minutes) is none {
+    "{rate}: the ordinary rate, since under {length(least)} is billed"
+  } else {
+    "{rate}: the long-stay rate, since at least {length(least)} is billed"
+  }
 }
 
 fn extra_time(extra: Extra, rates: Rates) -> Text {

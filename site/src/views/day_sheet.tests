@@ -1,6 +1,9 @@
 import test_tabs { css }
 import ../rules/course { Course, Weekday }
-import ../rules/helpers { canceled, evening_quote, monday_class, one_week, plain_quote, small_plan }
+import ../rules/helpers {
+  canceled, evening_quote, full_morning, long_stay_quote, monday_class, one_week, plain_quote,
+  small_plan,
+}
 import ../rules/plan { Plan }
 import ../rules/quote { Quote }
 import ./opening { open_month, open_with, shown }
@@ -111,4 +114,51 @@ test "the reasons for joining or not count the extra of that day" {
   // On a Saturday, three bookings of 254 become one of 351 + 54 + 20.
   for course in copy plan.courses { plan.save_course(Course { ..course, days: [:saturday] }) }
   expect first_date(plan, ".remark") == ["Sharing one booking saves $337.00."]
+}
+
+test "the arithmetic gives the long-stay rate and why, even if that rate is nothing" {
+  expect first_date(full_morning(), "hgroup p, dl div") == [
+    "$332.00 for the day",
+    "3 h 50 min, rounded up to 4 h at $60.00: the long-stay rate, since at least 4 h is billed $240.00",
+    "Preparation, 1 h $72.00",
+    "Travel, $20.00 a trip $20.00",
+  ]
+
+  var free = long_stay_quote()
+  free.interpreting.long_stay = 0
+  expect first_date(full_morning(quote: free), "dl div")[0]
+    == "3 h 50 min, rounded up to 4 h at $0.00: the long-stay rate, since at least 4 h is billed $0.00"
+}
+
+test "each person's rate has its own reason" {
+  classes = [
+    ("Lab", "09:00", "10:15"),
+    ("Algebra", "10:30", "11:20"),
+    ("Botany", "11:30", "12:20"),
+    ("Civics", "12:30", "13:20"),
+  ]
+
+  expect first_date(one_week(classes, quote: long_stay_quote()), "dl div:first-child") == [
+    "4 h 20 min, rounded up to 4 h 30 min at $60.00: the long-stay rate, since at least 4 h is billed $270.00",
+    "1 h 15 min, raised to the minimum of 2 h at $72.00: the ordinary rate, since under 4 h is billed $144.00",
+  ]
+}
+
+test "a stay that's held after a cancellation shows what's deducted" {
+  classes = [
+    ("Algebra", "09:00", "10:00"),
+    ("Botany", "10:30", "11:30"),
+    ("Civics", "11:45", "12:45"),
+    ("Drama", "12:45", "13:00"),
+  ]
+
+  var plan = one_week(classes, quote: long_stay_quote())
+  plan.cancel(canceled(4, "2027-01-25", each("2027-01-04", "2027-01-25"), "07:00"))
+  expect first_date(plan, "hgroup p, dl div") == [
+    "$332.00 for the day",
+    "3 h 45 min at $72.00: the ordinary rate, since under 4 h is billed $270.00",
+    "Deducted, so that losing the long-stay rate to a cancellation doesn't raise the cost -$12.00",
+    "Preparation, 45 min $54.00",
+    "Travel, $20.00 a trip $20.00",
+  ]
 }
