@@ -154,6 +154,14 @@ dialog .alert { max-width: none; }
 
 @media screen {
   main > .flow > .print-only { display: none; }
+
+  /* Only the fields scroll, so the buttons stay in view. The padding is for focus rings. */
+  .long-form[open], .long-form form { display: flex; flex-direction: column; min-height: 0; }
+  .long-form .fields { --gap: 1.25rem; margin: -0.5rem; padding: 0.5rem; overflow-y: auto; scroll-padding: 2.5rem; }
+  .long-form footer { padding-top: 1rem; border-top: 1px solid var(--border); }
+
+  /* The last change's toast would cover them. */
+  :root:has(.long-form[open]) .toasts { --toasts-inset: 1rem 1rem auto auto; }
 }
 
 @media print {

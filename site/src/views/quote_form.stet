@@ -20,16 +20,18 @@ pub view QuoteForm(quote: Quote, is_new: Bool, on.close) {
     on.close()
   }
 
-  <dialog.AlertDialog aria-label={@title} class="roomy widest" on.close={on.close()}>
+  <dialog.AlertDialog aria-label={@title} class="roomy widest long-form" on.close={on.close()}>
     <h2>{@title}</h2>
     <form edits={edit @draft} key={@id} on.submit={save(form)}>
-      <label>"Agency" <input value={edit @draft.agency} autofocus/></label>
-      <div class="pair terms-grid">
-        <RateFields service={:interpreting} rates={edit @draft.interpreting}/>
-        <RateFields service={:captioning} rates={edit @draft.captioning}/>
-        <HoursFields quote={edit @draft}/>
-        <BookingFields quote={edit @draft}/>
-        <CancellationFields quote={edit @draft}/>
+      <div class="stack fields">
+        <label>"Agency" <input value={edit @draft.agency} autofocus/></label>
+        <div class="pair terms-grid">
+          <RateFields service={:interpreting} rates={edit @draft.interpreting}/>
+          <RateFields service={:captioning} rates={edit @draft.captioning}/>
+          <HoursFields quote={edit @draft}/>
+          <BookingFields quote={edit @draft}/>
+          <CancellationFields quote={edit @draft}/>
+        </div>
       </div>
       <FormButtons save="Save terms" on.close={on.close()}/>
     </form>

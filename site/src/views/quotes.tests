@@ -1,4 +1,4 @@
-import test_tabs { BrowserTab, css, open_tab, role }
+import test_tabs { BrowserTab, css, open_tab, role, wait }
 import ../rules/example { example_plan }
 import ../rules/helpers { canceled, full_morning, night_class, small_plan }
 import ./opening { open_at, open_file, shown, term_total }
@@ -250,4 +250,55 @@ test "a long-stay rate may equal the ordinary one, and outlasts undo, a reload a
   home = open_tab("/", browser: "home")
   open_file(home, tab.downloads()[0].body)
   expect term_total(home) == "$332.00"
+}
+
+test "the form's buttons are in view from the start, and every field scrolls clear of them" {
+  (width, height) = each((1280, 720), (360, 740))
+  tab = open_at("Agency terms", full_morning())
+  tab.resize(width, height)
+  tab.click("Edit terms of Bridgeway Access")
+  wait(1s)
+  buttons = tab.bounding_boxes(css("dialog footer button"))
+  frame = tab.bounding_box(css("dialog"))
+  expect shown(tab, "dialog footer button") == ["Discard", "Save terms"]
+  expect frame.y >= 0.0 and frame.y + frame.height <= F64(height)
+  for it in buttons {
+    expect it.x >= 0.0 and it.x + it.width <= F64(width)
+    expect it.y >= frame.y and it.y + it.height <= frame.y + frame.height
+  }
+
+  // The Tab key goes through every field, and stops more than once in a time.
+  var seen = 0
+  while not tab.is_focused("Discard") {
+    field = tab.bounding_box(css("dialog :is(input, select):focus-within"))
+    expect field.y >= frame.y and field.y + field.height <= buttons[0].y
+    seen += 1
+    tab.press("tab")
+  }
+
+  expect seen >= tab.count(css("dialog :is(input, select)"))
+  expect tab.bounding_boxes(css("dialog footer button")) == buttons
+  expect not tab.overflows_horizontally(css("dialog .fields"))
+
+  // A refusal brings its field back into view.
+  type_rate(tab, "interpreting", "Long-stay rate", "80")
+  tab.focus("Weekends don't count as notice")
+  tab.click("Save terms")
+  wait(1s)
+  (message, fields) =
+    (tab.bounding_box(css(".field-error")), tab.bounding_box(css("dialog .fields")))
+  expect message.y >= fields.y and message.y + message.height <= fields.y + fields.height
+}
+
+test "the last change's toast doesn't cover the form's buttons" {
+  tab = open_at("Agency terms", full_morning())
+  tab.resize(360, 740)
+  tab.click("Edit terms of Bridgeway Access")
+  type_rate(tab, "interpreting", "Long-stay rate", "61")
+  tab.click("Save terms")
+  wait(1s)
+  tab.click("Edit terms of Bridgeway Access")
+  wait(1s)
+  toast = tab.bounding_box(css(".toast"))
+  expect toast.y >= 0.0 and toast.y + toast.height <= tab.bounding_box(css("dialog footer")).y
 }
