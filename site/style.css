@@ -161,7 +161,7 @@ dialog .alert { max-width: none; }
   .long-form footer { padding-top: 1rem; border-top: 1px solid var(--border); }
 
   /* The last change's toast would cover them. */
-  :root:has(.long-form[open]) .toasts { --toasts-inset: 1rem 1rem auto auto; }
+  .long-form .toasts { --toasts-inset: 1rem 1rem auto auto; }
 }
 
 @media print {
