@@ -5,6 +5,7 @@ import ./notice { Verdicts }
 import ./pricing { Charge, held_charge }
 import ./quote { Quote, Rates }
 import ./tariff
+import ./tariff_lemmas
 
 // One person's part of a bill. `worked` is what's left of `booked` after late cancellations, and
 // `freed` is the pay for time, extra and preparation that those took away.
@@ -34,6 +35,10 @@ pub fn Bill.of(booking: Booking, verdicts: Verdicts, quote: Quote) -> Bill {
     pay.charge.extra.is_paid_once(pay.charge.billed_minutes, quote.rates(booking.service))
   }
 
+  claim every pay in result.people {
+    pay.charge.has_its_rate(quote.rates(booking.service)) and pay.late_fee >= 0
+  }
+
   claim every meeting: Meeting {
     result.people.count(pay => pay.booked.meetings.has(meeting))
       == if booking.meetings.has(meeting) { meeting.people } else { 0 }
@@ -41,22 +46,39 @@ pub fn Bill.of(booking: Booking, verdicts: Verdicts, quote: Quote) -> Bill {
 
   rates = quote.rates(booking.service)
   people = booking.shifts().map(shift => Pay.of(shift, verdicts, rates, quote, booking.is_weekend))
+  prove people.size == if tariff.in_pairs(booking.meetings).is_empty() { 1 } else { 2 }
+  proof tariff_lemmas.no_classes_cost_nothing(
+    tariff.in_pairs(booking.meetings),
+    tariff.in_pairs(booking.canceled),
+    verdicts,
+    rates,
+    quote,
+    booking.is_weekend,
+  )
+
   Bill { booking, total: people.sum(pay => pay.total()), people }
 }
 
 fn Pay.of(booked: Shift, verdicts: Verdicts, rates: Rates, quote: Quote, is_weekend: Bool) -> Pay {
   claim result.booked == booked
   claim result.charge.extra.is_paid_once(result.charge.billed_minutes, rates)
+  claim result.charge.has_its_rate(rates) and result.late_fee >= 0
   claim result.total().units
-    == tariff.one_person_owed(booked.meetings, verdicts, rates, quote, is_weekend)
+    == tariff.one_person_owed(booked.meetings, booked.canceled, verdicts, rates, quote, is_weekend)
 
   worked = Shift {
     meetings: booked.meetings.filter(meeting => verdicts.get(meeting.course_id) != :late),
     canceled: booked.canceled + booked.meetings.filter(it => verdicts.get(it.course_id) == :late),
   }
 
+  proof tariff_lemmas.late_frees_labor(
+    booked.meetings, booked.canceled, verdicts, rates, quote, is_weekend,
+  )
+  prove worked.meetings == tariff.not_late(booked.meetings, verdicts)
+  prove worked.canceled == booked.canceled + tariff.late(booked.meetings, verdicts)
   left = held_charge(worked, rates, quote, is_weekend)
   freed = held_charge(booked, rates, quote, is_weekend).labor() - left.labor()
+  prove freed >= 0
   late_fee = Money.units((freed.units * quote.late_percent + 50) / 100)
   Pay { booked, worked, charge: left, freed, late_fee }
 }

@@ -66,7 +66,7 @@ pub data Shift { meetings: List<Meeting>, canceled: List<Meeting> = [] }
 
 pub fn Booking.of(meeting: Meeting) -> Booking {
   claim result.service == meeting.service and result.meetings == [meeting]
-  claim result.is_weekend == meeting.is_weekend
+  claim result.is_weekend == meeting.is_weekend and result.canceled.is_empty()
 
   Booking { service: meeting.service, is_weekend: meeting.is_weekend, meetings: [meeting] }
 }

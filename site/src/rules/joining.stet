@@ -63,6 +63,11 @@ pub spec fn is_well_joined(bookings: [Booking], quote: Quote, campus: Campus) ->
     }
 }
 
+// No class has left any of the bookings.
+pub spec fn are_as_made(bookings: [Booking]) -> Bool {
+  every booking in bookings { booking.canceled.is_empty() }
+}
+
 pub spec fn times_booked(meeting: Meeting, bookings: [Booking]) -> Int {
   bookings.sum(booking => booking.meetings.count(booked => booked == meeting))
 }
@@ -109,7 +114,7 @@ pub fn arrange(meetings: [Meeting], quote: Quote, campus: Campus) -> List<Bookin
     times_booked(meeting, result) == meetings.count(wanted => wanted == meeting)
   }
 
-  claim is_well_joined(result, quote, campus)
+  claim is_well_joined(result, quote, campus) and are_as_made(result)
   claim result.sum(booking => full_price(booking, quote)) <= full_price_apart(meetings, quote)
 
   in_order = meetings.sorted_by(meeting => (Int(meeting.service), meeting.start, meeting.end))
@@ -125,6 +130,8 @@ pub fn arrange(meetings: [Meeting], quote: Quote, campus: Campus) -> List<Bookin
     invariant every booking in bookings {
       is_walkable(booking, campus) and is_allowed(booking, quote) and is_thrifty(booking, quote)
     }
+
+    invariant are_as_made(bookings)
 
     // A booking can't follow itself, so no class is lost here.
     prove first != second
@@ -193,6 +200,7 @@ fn follow(numbers: [Size], meetings: [Meeting], quote: Quote, campus: Campus) ->
   }
 
   claim every booking in result { is_walkable(booking, campus) and is_allowed(booking, quote) }
+  claim are_as_made(result)
 
   var bookings = List<Booking>()
   for position, meeting in meetings {
@@ -215,6 +223,8 @@ fn split_wasteful(bookings: [Booking], quote: Quote) -> List<Booking> {
   claim every booking in result {
     is_thrifty(booking, quote) and (bookings.has(booking) or is_alone(booking))
   }
+
+  claim if are_as_made(bookings) { are_as_made(result) }
 
   var kept = List<Booking>()
   for booking in bookings {
@@ -241,6 +251,10 @@ fn is_worth_joining(first: Booking, second: Booking, quote: Quote, campus: Campu
     and is_walkable(second, campus)
     and is_allowed(second, quote)
   claim if are_good and not result { not could_join_for_less(first, second, quote, campus) }
+
+  prove every both: Booking {
+    full_price(both, quote) == full_price(Booking { ..both, canceled: [] }, quote)
+  }
 
   can_join(first, second, quote, campus)
     and price(joined(first, second), quote) < price(first, quote) + price(second, quote)

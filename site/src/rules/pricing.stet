@@ -4,6 +4,7 @@ import ./extra { Extra }
 import ./money { Money, Price, cost_of }
 import ./quote { Minutes, Quote, Rates, Step }
 import ./tariff
+import ./tariff_lemmas
 
 // What one person's shift costs.
 pub data Charge {
@@ -24,6 +25,18 @@ pub fn Charge.labor(self) -> Money { @time + @extra.amount + @preparation }
 
 pub fn Charge.total(self) -> Money { @labor() + @travel }
 
+// All of the billed minutes have the long-stay rate if they reach its length, and otherwise the
+// ordinary one. They're rounded to the cent once, and a deduction never makes their pay negative.
+pub spec fn Charge.has_its_rate(self, rates: Rates) -> Bool {
+  opaque
+  is_long = rates.long_stay_from is some(length) and @billed_minutes >= length
+  (@billed_minutes == 0
+      or if is_long { rates.long_stay == @hourly } else { rates.hourly == @hourly })
+    and -30 < (@time.units + @deduction.units) * 60 - @hourly.units * @billed_minutes <= 30
+    and @time >= 0
+    and @deduction >= 0
+}
+
 pub fn billed_minutes(booked: Minutes, minimum: Minutes, step: Step) -> Int {
   claim result >= booked and result >= minimum
   claim result == minimum or (result % step == 0 and result < booked + step)
@@ -40,6 +53,7 @@ pub fn charge(shift: Shift, rates: Rates, quote: Quote, is_weekend: Bool) -> Cha
   claim result.travel.units == tariff.trip(shift.meetings, rates)
   claim result.billed_minutes <= max(rates.minimum, tariff.span(shift.meetings) + quote.step - 1)
   claim result.extra.is_paid_once(result.billed_minutes, rates)
+  claim result.deduction == 0 and result.has_its_rate(rates)
 
   if shift.meetings.is_empty() { return Charge {} }
   minutes = billed_minutes(shift.minutes(), rates.minimum, quote.step)
@@ -61,12 +75,33 @@ pub fn charge(shift: Shift, rates: Rates, quote: Quote, is_weekend: Bool) -> Cha
 // is held to the least that it would cost with any of its canceled classes back in it. Only the
 // first and the last of those can lengthen it, so it's enough to try them in twos.
 pub fn held_charge(shift: Shift, rates: Rates, quote: Quote, is_weekend: Bool) -> Charge {
+  claim result.time.units + result.extra.amount.units + result.preparation.units
+    == tariff.held_labor(shift.meetings, shift.canceled, rates, quote, is_weekend)
+  claim result.travel.units == tariff.trip(shift.meetings, rates)
+  claim result.extra.is_paid_once(result.billed_minutes, rates) and result.has_its_rate(rates)
+  claim if shift.canceled.is_empty() or rates.long_stay is none { result.deduction == 0 }
+
+  proof tariff_lemmas.deduction_is_fair(shift.meetings, shift.canceled, rates, quote, is_weekend)
   usual = charge(shift, rates, quote, is_weekend)
   if rates.long_stay is none { return usual }
 
   var least = usual.labor()
-  for first in shift.canceled {
-    for last in shift.canceled {
+  spec held = tariff.held_labor(shift.meetings, shift.canceled, rates, quote, is_weekend)
+  for done, first in shift.canceled {
+    invariant held <= least.units <= usual.labor().units
+    invariant every one in shift.canceled[..done] {
+      every other in shift.canceled {
+        least.units <= tariff.labor_with(shift.meetings, one, other, rates, quote, is_weekend)
+      }
+    }
+
+    spec before = least
+    for tried, last in shift.canceled {
+      invariant held <= least.units <= before.units
+      invariant every other in shift.canceled[..tried] {
+        least.units <= tariff.labor_with(shift.meetings, first, other, rates, quote, is_weekend)
+      }
+
       longer = shift.including(first).including(last)
       least = min(least, charge(longer, rates, quote, is_weekend).labor())
     }

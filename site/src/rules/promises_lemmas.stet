@@ -53,6 +53,8 @@ pub proof fn a_business_day_pays_no_extra(
   bills_follow_the_calendar(plan, quote, date)
   if book_date(plan, quote, date) returns day and is_within_hours(day.meetings, quote) {
     prove keeps_rules(day.bills, day.meetings, day.verdicts, quote, plan.campus)
+    prove joins_by_the_terms(day.bills, day.meetings, day.verdicts, quote, plan.campus)
+    prove every bill in day.bills { bill.booking.canceled.all(it => day.meetings.has(it)) }
     prove every bill in day.bills {
       tariff.owed(bill.booking, day.verdicts, quote)
         == tariff.owed(bill.booking, day.verdicts, ordinary)
@@ -71,17 +73,19 @@ pub proof fn business_hours_cost_no_more(
 ) {
   require is_without_extra(ordinary, quote)
   require not booking.is_weekend and is_within_hours(booking.meetings, quote)
+  require is_within_hours(booking.canceled, quote)
   claim tariff.full_price(booking, quote) == tariff.full_price(booking, ordinary)
   claim tariff.owed(booking, verdicts, quote) == tariff.owed(booking, verdicts, ordinary)
 
   (rates, plain) = (quote.rates(booking.service), ordinary.rates(booking.service))
-  paired = booking.meetings.filter(meeting => meeting.people == 2)
-  same_for_one_person(booking.meetings, verdicts, rates, quote, plain, ordinary)
-  same_for_one_person(paired, verdicts, rates, quote, plain, ordinary)
+  (paired, paired_canceled) = (tariff.in_pairs(booking.meetings), tariff.in_pairs(booking.canceled))
+  same_for_one_person(booking.meetings, booking.canceled, verdicts, rates, quote, plain, ordinary)
+  same_for_one_person(paired, paired_canceled, verdicts, rates, quote, plain, ordinary)
 }
 
 proof fn same_for_one_person(
   classes: [Meeting],
+  canceled: [Meeting],
   verdicts: Verdicts,
   rates: Rates,
   quote: Quote,
@@ -89,14 +93,41 @@ proof fn same_for_one_person(
   ordinary: Quote,
 ) {
   require is_without_extra(ordinary, quote) and plain == without_extra(rates)
-  require is_within_hours(classes, quote)
+  require is_within_hours(classes, quote) and is_within_hours(canceled, quote)
   claim tariff.one_person(classes, rates, quote, false)
     == tariff.one_person(classes, plain, ordinary, false)
-  claim tariff.one_person_owed(classes, verdicts, rates, quote, false)
-    == tariff.one_person_owed(classes, verdicts, plain, ordinary, false)
+  claim tariff.one_person_owed(classes, canceled, verdicts, rates, quote, false)
+    == tariff.one_person_owed(classes, canceled, verdicts, plain, ordinary, false)
+
+  gone = canceled + tariff.late(classes, verdicts)
+  no_extra_within_hours(classes, rates, quote)
+  held_the_same(classes, canceled, rates, quote, plain, ordinary)
+  held_the_same(tariff.not_late(classes, verdicts), gone, rates, quote, plain, ordinary)
+}
+
+proof fn held_the_same(
+  classes: [Meeting],
+  canceled: [Meeting],
+  rates: Rates,
+  quote: Quote,
+  plain: Rates,
+  ordinary: Quote,
+) {
+  require is_without_extra(ordinary, quote) and plain == without_extra(rates)
+  require is_within_hours(classes, quote) and is_within_hours(canceled, quote)
+  claim tariff.held_labor(classes, canceled, rates, quote, false)
+    == tariff.held_labor(classes, canceled, plain, ordinary, false)
 
   no_extra_within_hours(classes, rates, quote)
-  no_extra_within_hours(tariff.not_late(classes, verdicts), rates, quote)
+  prove tariff.labor(classes, rates, quote, false) == tariff.labor(classes, plain, ordinary, false)
+  prove every first in canceled {
+    every last in canceled {
+      tariff.labor_with(classes, first, last, rates, quote, false)
+        == tariff.labor_with(classes, first, last, plain, ordinary, false)
+    }
+  } by {
+    no_extra_within_hours(tariff.with_class(tariff.with_class(classes, first), last), rates, quote)
+  }
 }
 
 proof fn no_extra_within_hours(classes: [Meeting], rates: Rates, quote: Quote) {

@@ -2,7 +2,7 @@
 import ./bill { Bill }
 import ./booking { Booking, Meeting }
 import ./campus { Campus }
-import ./joining { arrange, is_allowed, is_walkable, is_well_joined, times_booked }
+import ./joining { are_as_made, arrange, is_allowed, is_walkable, is_well_joined, times_booked }
 import ./money { Money }
 import ./notice { Verdicts }
 import ./quote { Quote }
@@ -22,7 +22,7 @@ pub spec fn total_owed(bookings: [Booking], verdicts: Verdicts, quote: Quote) ->
 }
 
 // The agency's terms allow this booking, or would with some classes that were canceled in time back
-// in it. It isn't empty.
+// in it, which are the ones that it lists. It isn't empty.
 pub spec fn was_allowed(
   booking: Booking,
   meetings: [Meeting],
@@ -34,6 +34,7 @@ pub spec fn was_allowed(
     is_allowed(made, quote)
       and made.meetings.all(meeting => meetings.has(meeting))
       and booking.meetings == made.meetings.filter(meeting => is_needed(meeting, verdicts))
+      and booking.canceled == made.meetings.filter(meeting => not is_needed(meeting, verdicts))
   }
 }
 
@@ -371,6 +372,7 @@ pub fn still_needed(meetings: [Meeting], verdicts: Verdicts) -> List<Meeting> {
 }
 
 fn without_canceled(bookings: [Booking], verdicts: Verdicts) -> List<Booking> {
+  proved require are_as_made(bookings)
   claim every meeting: Meeting {
     times_booked(meeting, result)
       == if is_needed(meeting, verdicts) { times_booked(meeting, bookings) } else { 0 }
@@ -393,6 +395,7 @@ fn without_canceled(bookings: [Booking], verdicts: Verdicts) -> List<Booking> {
   claim every rest in result {
     not rest.meetings.is_empty() and any made in bookings {
       rest.meetings == made.meetings.filter(it => is_needed(it, verdicts))
+        and rest.canceled == made.meetings.filter(it => not is_needed(it, verdicts))
     }
   }
 

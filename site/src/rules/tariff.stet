@@ -6,6 +6,29 @@ import ./money { Price }
 import ./notice { Verdicts }
 import ./quote { BusinessHours, Quote, Rates, Step }
 
+// These two recur, since `min_by` and `max_by` don't take a list that a formula has lengthened.
+pub spec fn earliest(classes: [Meeting]) -> Meeting? {
+  claim match result {
+    some(first) => classes.has(first) and every it in classes { first.start <= it.start }
+    none => classes.is_empty()
+  }
+
+  one = try classes.last()
+  other = earliest(classes[..classes.size - 1]) else return one
+  if one.start < other.start { one } else { other }
+}
+
+pub spec fn latest(classes: [Meeting]) -> Meeting? {
+  claim match result {
+    some(last) => classes.has(last) and every it in classes { it.end <= last.end }
+    none => classes.is_empty()
+  }
+
+  one = try classes.last()
+  other = latest(classes[..classes.size - 1]) else return one
+  if one.end > other.end { one } else { other }
+}
+
 // The minutes from the start of the earliest class to the end of the latest.
 pub spec fn span(classes: [Meeting]) -> Int {
   claim result >= 0
@@ -17,9 +40,9 @@ pub spec fn span(classes: [Meeting]) -> Int {
     any last in classes { last.end - first.start == result }
   }
 
-  earliest = classes.min_by(meeting => meeting.start) else return 0
-  latest = classes.max_by(meeting => meeting.end) else return 0
-  latest.end - earliest.start
+  opener = earliest(classes) else return 0
+  closer = latest(classes) else return 0
+  closer.end - opener.start
 }
 
 pub spec fn cents_for(minutes: Int, rates: Rates) -> Int {
@@ -46,9 +69,9 @@ pub spec fn cents_for_stay(billed: Int, rates: Rates) -> Int {
 
 // The part of the span that isn't in business hours.
 pub spec fn minutes_outside(classes: [Meeting], hours: BusinessHours) -> Int {
-  earliest = classes.min_by(meeting => meeting.start) else return 0
-  latest = classes.max_by(meeting => meeting.end) else return 0
-  span(classes) - max(0, overlap(earliest.start, latest.end, hours))
+  opener = earliest(classes) else return 0
+  closer = latest(classes) else return 0
+  span(classes) - max(0, overlap(opener.start, closer.end, hours))
 }
 
 // This is negative if there's a gap between the two.
@@ -119,9 +142,71 @@ pub spec fn not_late(classes: [Meeting], verdicts: Verdicts) -> [Meeting] {
   classes.filter(meeting => verdicts.get(meeting.course_id) != :late)
 }
 
-// A late cancellation is charged a share of the labor that it frees. Nobody travels to it.
+pub spec fn late(classes: [Meeting], verdicts: Verdicts) -> [Meeting] {
+  classes.filter(meeting => verdicts.get(meeting.course_id) == :late)
+}
+
+pub spec fn with_class(classes: [Meeting], meeting: Meeting) -> [Meeting] {
+  if classes.has(meeting) { classes } else { classes + [meeting] }
+}
+
+pub spec fn labor_with(
+  classes: [Meeting],
+  first: Meeting,
+  last: Meeting,
+  rates: Rates,
+  quote: Quote,
+  is_weekend: Bool,
+) -> Int {
+  opaque
+  labor(with_class(with_class(classes, first), last), rates, quote, is_weekend)
+}
+
+// The least that the labor comes to, as it is or with one or two of the canceled classes back.
+// `tariff_lemmas.held_is_least` shows that putting more of them back would be no cheaper.
+pub spec fn held_labor(
+  classes: [Meeting],
+  canceled: [Meeting],
+  rates: Rates,
+  quote: Quote,
+  is_weekend: Bool,
+) -> Int {
+  opaque
+
+  claim result <= labor(classes, rates, quote, is_weekend)
+  claim every first in canceled {
+    every last in canceled {
+      result <= labor_with(classes, first, last, rates, quote, is_weekend)
+    }
+  }
+
+  claim result == labor(classes, rates, quote, is_weekend) or any first in canceled {
+    any last in canceled {
+      result == labor_with(classes, first, last, rates, quote, is_weekend)
+    }
+  }
+
+  others = canceled.map(first => {
+    amounts = canceled.map(last => labor_with(classes, first, last, rates, quote, is_weekend))
+    lowest(labor(classes, rates, quote, is_weekend), amounts)
+  })
+
+  lowest(labor(classes, rates, quote, is_weekend), others)
+}
+
+spec fn lowest(one: Int, others: [Int]) -> Int {
+  claim result <= one and every it in others { result <= it }
+  claim result == one or others.has(result)
+
+  last = others.last() else return one
+  min(last, lowest(one, others[..others.size - 1]))
+}
+
+// A late cancellation is charged a share of the labor that it frees. Nobody travels to it. The
+// `canceled` classes have already left, in time.
 pub spec fn one_person_owed(
   classes: [Meeting],
+  canceled: [Meeting],
   verdicts: Verdicts,
   rates: Rates,
   quote: Quote,
@@ -129,29 +214,54 @@ pub spec fn one_person_owed(
 ) -> Int {
   opaque
   worked = not_late(classes, verdicts)
-  freed = labor(classes, rates, quote, is_weekend) - labor(worked, rates, quote, is_weekend)
-  one_person(worked, rates, quote, is_weekend) + (freed * quote.late_percent + 50) / 100
+  left = held_labor(worked, canceled + late(classes, verdicts), rates, quote, is_weekend)
+  freed = held_labor(classes, canceled, rates, quote, is_weekend) - left
+  left + trip(worked, rates) + (freed * quote.late_percent + 50) / 100
+}
+
+pub spec fn in_pairs(classes: [Meeting]) -> [Meeting] {
+  classes.filter(meeting => meeting.people == 2)
 }
 
 pub spec fn owed(booking: Booking, verdicts: Verdicts, quote: Quote) -> Int {
   opaque
   rates = quote.rates(booking.service)
-  paired = booking.meetings.filter(meeting => meeting.people == 2)
-  one_person_owed(booking.meetings, verdicts, rates, quote, booking.is_weekend)
-    + one_person_owed(paired, verdicts, rates, quote, booking.is_weekend)
+  (paired, paired_canceled) = (in_pairs(booking.meetings), in_pairs(booking.canceled))
+  one_person_owed(booking.meetings, booking.canceled, verdicts, rates, quote, booking.is_weekend)
+    + one_person_owed(paired, paired_canceled, verdicts, rates, quote, booking.is_weekend)
 }
 
 pub spec fn not_freed(classes: [Meeting], verdicts: Verdicts) -> [Meeting] {
   classes.filter(meeting => verdicts.get(meeting.course_id) != :in_time)
 }
 
+pub spec fn in_time(classes: [Meeting], verdicts: Verdicts) -> [Meeting] {
+  classes.filter(meeting => verdicts.get(meeting.course_id) == :in_time)
+}
+
+pub spec fn one_person_owed_for_rest(
+  classes: [Meeting],
+  verdicts: Verdicts,
+  rates: Rates,
+  quote: Quote,
+  is_weekend: Bool,
+) -> Int {
+  (rest, canceled) = (not_freed(classes, verdicts), in_time(classes, verdicts))
+  one_person_owed(rest, canceled, verdicts, rates, quote, is_weekend)
+}
+
 // What's owed for a booking once the classes that were canceled in time have left it.
 pub spec fn owed_for_rest(booking: Booking, verdicts: Verdicts, quote: Quote) -> Int {
   opaque
   rates = quote.rates(booking.service)
-  paired = booking.meetings.filter(meeting => meeting.people == 2)
-  one_person_owed(not_freed(booking.meetings, verdicts), verdicts, rates, quote, booking.is_weekend)
-    + one_person_owed(not_freed(paired, verdicts), verdicts, rates, quote, booking.is_weekend)
+  one_person_owed_for_rest(booking.meetings, verdicts, rates, quote, booking.is_weekend)
+    + one_person_owed_for_rest(
+      in_pairs(booking.meetings),
+      verdicts,
+      rates,
+      quote,
+      booking.is_weekend,
+    )
 }
 
 // Each class that's canceled `before` is canceled `after` too, with a verdict that's no worse.

@@ -2,21 +2,24 @@
 import ./booking { Booking, Meeting }
 import ./money { Price }
 import ./notice { Verdicts }
-import ./quote { Quote, Rates, Step }
+import ./quote { Percent, Quote, Rates, Step }
 import ./tariff {
-  billable, cents_above, cents_for, evening_minutes, extra, minutes_outside, full_price, labor,
-  cancels_more, not_freed, owed_for_rest, not_late, one_person, one_person_owed, owed, span, trip,
+  billable, cancels_more, cents_above, cents_for, cents_for_stay, earliest, evening_minutes, extra,
+  full_price, held_labor, in_pairs, in_time, labor, labor_with, late, latest, minutes_outside,
+  not_freed, not_late, one_person, one_person_owed, one_person_owed_for_rest, owed, owed_for_rest,
+  span, trip, with_class,
 }
 
 pub proof fn canceling_late_never_adds(booking: Booking, verdicts: Verdicts, quote: Quote) {
   claim owed(booking, verdicts, quote) <= full_price(booking, quote)
 
   rates = quote.rates(booking.service)
-  fee_is_a_share(booking.meetings, verdicts, rates, quote, booking.is_weekend)
+  fee_is_a_share(booking.meetings, booking.canceled, verdicts, rates, quote, booking.is_weekend)
 
   // The same goes for the second person.
   fee_is_a_share(
-    booking.meetings.filter(meeting => meeting.people == 2),
+    in_pairs(booking.meetings),
+    in_pairs(booking.canceled),
     verdicts,
     rates,
     quote,
@@ -27,14 +30,21 @@ pub proof fn canceling_late_never_adds(booking: Booking, verdicts: Verdicts, quo
 pub proof fn leaving_never_adds(booking: Booking, rest: Booking, verdicts: Verdicts, quote: Quote) {
   require rest.service == booking.service and rest.is_weekend == booking.is_weekend
   require rest.meetings == booking.meetings.filter(it => verdicts.get(it.course_id) != :in_time)
+  require rest.canceled == in_time(booking.meetings, verdicts) and booking.canceled.is_empty()
   claim 0 <= owed(rest, verdicts, quote) <= owed(booking, verdicts, quote)
   claim owed(rest, verdicts, quote) == owed_for_rest(booking, verdicts, quote)
 
   rates = quote.rates(booking.service)
-  paired = booking.meetings.filter(meeting => meeting.people == 2)
   filters_commute(booking.meetings, verdicts)
-  owes_no_more(booking.meetings, verdicts, rates, quote, booking.is_weekend)
-  owes_no_more(paired, verdicts, rates, quote, booking.is_weekend)
+  owes_no_more(booking.meetings, booking.canceled, verdicts, rates, quote, booking.is_weekend)
+  owes_no_more(
+    in_pairs(booking.meetings),
+    in_pairs(booking.canceled),
+    verdicts,
+    rates,
+    quote,
+    booking.is_weekend,
+  )
 }
 
 pub proof fn canceling_more_never_adds(
@@ -50,14 +60,7 @@ pub proof fn canceling_more_never_adds(
   owes_less_after(booking.meetings, after, before, rates, quote, booking.is_weekend)
 
   // The same goes for the second person.
-  owes_less_after(
-    booking.meetings.filter(it => it.people == 2),
-    after,
-    before,
-    rates,
-    quote,
-    booking.is_weekend,
-  )
+  owes_less_after(in_pairs(booking.meetings), after, before, rates, quote, booking.is_weekend)
 }
 
 proof fn owes_less_after(
@@ -69,13 +72,13 @@ proof fn owes_less_after(
   is_weekend: Bool,
 ) {
   require cancels_more(after, before)
-  claim one_person_owed(not_freed(classes, after), after, rates, quote, is_weekend)
-    <= one_person_owed(not_freed(classes, before), before, rates, quote, is_weekend)
+  claim one_person_owed_for_rest(classes, after, rates, quote, is_weekend)
+    <= one_person_owed_for_rest(classes, before, rates, quote, is_weekend)
 
   (part, whole) = (not_freed(classes, after), not_freed(classes, before))
+  (part_gone, whole_gone) = (in_time(classes, after), in_time(classes, before))
   fewer_are_left(classes, after, before)
-  costs_no_more(part, whole, rates, quote, is_weekend)
-  costs_no_more(not_late(part, after), not_late(whole, before), rates, quote, is_weekend)
+  shorter_owes_no_more(part, part_gone, after, whole, whole_gone, before, rates, quote, is_weekend)
 }
 
 proof fn fewer_are_left(classes: [Meeting], after: Verdicts, before: Verdicts) {
@@ -90,52 +93,287 @@ proof fn fewer_are_left(classes: [Meeting], after: Verdicts, before: Verdicts) {
 }
 
 proof fn filters_commute(classes: [Meeting], verdicts: Verdicts) {
-  claim classes.filter(it => verdicts.get(it.course_id) != :in_time).filter(it => it.people == 2)
-    == classes.filter(it => it.people == 2).filter(it => verdicts.get(it.course_id) != :in_time)
+  claim in_pairs(not_freed(classes, verdicts)) == not_freed(in_pairs(classes), verdicts)
+  claim in_pairs(in_time(classes, verdicts)) == in_time(in_pairs(classes), verdicts)
 
   if classes.size > 0 { filters_commute(classes[..classes.size - 1], verdicts) }
 }
 
 spec fn is_part_of(part: [Meeting], whole: [Meeting]) -> Bool {
-  part.all(meeting => whole.has(meeting))
-    and part.count(meeting => meeting.needs_preparation)
-      <= whole.count(meeting => meeting.needs_preparation)
+  every meeting: Meeting { part.count_of(meeting) <= whole.count_of(meeting) }
+}
+
+proof fn part_needs_no_more(part: [Meeting], whole: [Meeting]) {
+  require is_part_of(part, whole)
+  claim part.all(meeting => whole.has(meeting))
+  claim part.count(it => it.needs_preparation) <= whole.count(it => it.needs_preparation)
+
+  if part.last() is some(last) {
+    count_of_positive(part, last)
+    count_of_positive(whole, last)
+    if whole.find(last) is some(at) { part_needs_no_more(part[..part.size - 1], whole.without(at)) }
+  }
+}
+
+proof fn filters_leave_a_part(classes: [Meeting], verdicts: Verdicts) {
+  claim is_part_of(not_late(classes, verdicts), classes)
+  claim is_part_of(not_freed(classes, verdicts), classes)
+  claim is_part_of(not_late(not_freed(classes, verdicts), verdicts), not_late(classes, verdicts))
+
+  if classes.size > 0 { filters_leave_a_part(classes[..classes.size - 1], verdicts) }
 }
 
 proof fn fee_is_a_share(
   classes: [Meeting],
+  canceled: [Meeting],
   verdicts: Verdicts,
   rates: Rates,
   quote: Quote,
   is_weekend: Bool,
 ) {
   claim 0
-    <= one_person_owed(classes, verdicts, rates, quote, is_weekend)
+    <= one_person_owed(classes, canceled, verdicts, rates, quote, is_weekend)
     <= one_person(classes, rates, quote, is_weekend)
 
-  costs_no_more(not_late(classes, verdicts), classes, rates, quote, is_weekend)
+  late_frees_labor(classes, canceled, verdicts, rates, quote, is_weekend)
+}
+
+pub proof fn no_classes_cost_nothing(
+  classes: [Meeting],
+  canceled: [Meeting],
+  verdicts: Verdicts,
+  rates: Rates,
+  quote: Quote,
+  is_weekend: Bool,
+) {
+  claim if classes.is_empty() {
+    one_person_owed(classes, canceled, verdicts, rates, quote, is_weekend) == 0
+  }
+
+  fee_is_a_share(classes, canceled, verdicts, rates, quote, is_weekend)
+}
+
+// So a late fee is never negative.
+pub proof fn late_frees_labor(
+  classes: [Meeting],
+  canceled: [Meeting],
+  verdicts: Verdicts,
+  rates: Rates,
+  quote: Quote,
+  is_weekend: Bool,
+) {
+  spec worked = not_late(classes, verdicts)
+  spec gone = canceled + late(classes, verdicts)
+  claim 0
+    <= held_labor(worked, gone, rates, quote, is_weekend)
+    <= held_labor(classes, canceled, rates, quote, is_weekend)
+
+  filters_leave_a_part(classes, verdicts)
+  costs_no_more(worked, gone, classes, canceled, rates, quote, is_weekend)
+}
+
+proof fn owes_no_more(
+  whole: [Meeting],
+  canceled: [Meeting],
+  verdicts: Verdicts,
+  rates: Rates,
+  quote: Quote,
+  is_weekend: Bool,
+) {
+  require canceled.is_empty()
+  claim 0
+    <= one_person_owed_for_rest(whole, verdicts, rates, quote, is_weekend)
+    <= one_person_owed(whole, canceled, verdicts, rates, quote, is_weekend)
+
+  (part, gone) = (not_freed(whole, verdicts), in_time(whole, verdicts))
+  filters_leave_a_part(whole, verdicts)
+  shorter_owes_no_more(part, gone, verdicts, whole, canceled, verdicts, rates, quote, is_weekend)
 }
 
 // What's owed lies between the pay for the classes that were worked and the pay for them all.
 // Neither of those grows when a class leaves.
-proof fn owes_no_more(
+proof fn shorter_owes_no_more(
+  part: [Meeting],
+  part_gone: [Meeting],
+  after: Verdicts,
   whole: [Meeting],
-  verdicts: Verdicts,
+  whole_gone: [Meeting],
+  before: Verdicts,
   rates: Rates,
   quote: Quote,
   is_weekend: Bool,
 ) {
-  spec part = whole.filter(meeting => verdicts.get(meeting.course_id) != :in_time)
+  require is_part_of(part, whole) and is_part_of(not_late(part, after), not_late(whole, before))
+  require is_among(whole, part, part_gone) and is_among(whole_gone, part, part_gone)
   claim 0
-    <= one_person_owed(part, verdicts, rates, quote, is_weekend)
-    <= one_person_owed(whole, verdicts, rates, quote, is_weekend)
+    <= one_person_owed(part, part_gone, after, rates, quote, is_weekend)
+    <= one_person_owed(whole, whole_gone, before, rates, quote, is_weekend)
 
-  (part_worked, whole_worked) = (not_late(part, verdicts), not_late(whole, verdicts))
-  costs_no_more(part, whole, rates, quote, is_weekend)
-  costs_no_more(part_worked, whole_worked, rates, quote, is_weekend)
+  late_frees_labor(part, part_gone, after, rates, quote, is_weekend)
+  late_frees_labor(whole, whole_gone, before, rates, quote, is_weekend)
+  costs_no_more(part, part_gone, whole, whole_gone, rates, quote, is_weekend)
+  part_needs_no_more(not_late(part, after), not_late(whole, before))
+  costs_no_more(
+    not_late(part, after),
+    part_gone + late(part, after),
+    not_late(whole, before),
+    whole_gone + late(whole, before),
+    rates,
+    quote,
+    is_weekend,
+  )
+
+  prove 0 <= trip(not_late(part, after), rates) <= trip(not_late(whole, before), rates)
+  shares_grow(
+    held_labor(not_late(part, after), part_gone + late(part, after), rates, quote, is_weekend),
+    held_labor(part, part_gone, rates, quote, is_weekend),
+    held_labor(not_late(whole, before), whole_gone + late(whole, before), rates, quote, is_weekend),
+    held_labor(whole, whole_gone, rates, quote, is_weekend),
+    quote.late_percent,
+  )
 }
 
+pub proof fn shares_grow(left: Int, all: Int, more_left: Int, more: Int, percent: Percent) {
+  require left <= all <= more and left <= more_left <= more
+  claim left
+    <= left + ((all - left) * percent + 50) / 100
+    <= more_left + ((more - more_left) * percent + 50) / 100
+
+  prove (more - all) * percent >= 0 and (more_left - left) * (100 - percent) >= 0
+}
+
+// Each of the `wanted` classes is in the stay, or was until it was canceled.
+spec fn is_among(wanted: [Meeting], classes: [Meeting], canceled: [Meeting]) -> Bool {
+  every it in wanted { classes.has(it) or canceled.has(it) }
+}
+
+// Whichever classes give the longer stay its held amount, the shorter could have them back too.
 proof fn costs_no_more(
+  part: [Meeting],
+  part_gone: [Meeting],
+  whole: [Meeting],
+  whole_gone: [Meeting],
+  rates: Rates,
+  quote: Quote,
+  is_weekend: Bool,
+) {
+  require is_part_of(part, whole)
+  require is_among(whole, part, part_gone) and is_among(whole_gone, part, part_gone)
+  claim 0
+    <= held_labor(part, part_gone, rates, quote, is_weekend)
+    <= held_labor(whole, whole_gone, rates, quote, is_weekend)
+
+  deduction_is_fair(part, part_gone, rates, quote, is_weekend)
+  held_is_least(part, part_gone, whole, rates, quote, is_weekend)
+  prove every first in whole_gone {
+    every last in whole_gone {
+      held_labor(part, part_gone, rates, quote, is_weekend)
+        <= labor_with(whole, first, last, rates, quote, is_weekend)
+    }
+  } by {
+    held_is_least(
+      part,
+      part_gone,
+      with_class(with_class(whole, first), last),
+      rates,
+      quote,
+      is_weekend,
+    )
+  }
+}
+
+// A held stay costs no more than it would with any of its canceled classes back, as in `restored`.
+pub proof fn held_is_least(
+  classes: [Meeting],
+  canceled: [Meeting],
+  restored: [Meeting],
+  rates: Rates,
+  quote: Quote,
+  is_weekend: Bool,
+) {
+  require is_part_of(classes, restored) and is_among(restored, classes, canceled)
+  claim held_labor(classes, canceled, rates, quote, is_weekend)
+    <= labor(restored, rates, quote, is_weekend)
+
+  part_needs_no_more(classes, restored)
+  if earliest(restored) is some(first) and latest(restored) is some(last) {
+    // Those two alone make the stay just as long, so it has the same rate.
+    ends = with_class(with_class(classes, first), last)
+    adding_leaves_a_part(classes, first, restored)
+    adding_leaves_a_part(with_class(classes, first), last, restored)
+    part_needs_no_more(ends, restored)
+    prove ends.has(first) and ends.has(last)
+    prove span(ends) == span(restored)
+    labor_grows(ends, restored, rates, quote, is_weekend)
+    ends_are_tried(classes, canceled, first, last, rates, quote, is_weekend)
+  }
+}
+
+proof fn adding_leaves_a_part(part: [Meeting], added: Meeting, whole: [Meeting]) {
+  require is_part_of(part, whole) and whole.has(added)
+  claim is_part_of(with_class(part, added), whole)
+
+  count_of_positive(part, added)
+  count_of_positive(whole, added)
+}
+
+proof fn ends_are_tried(
+  classes: [Meeting],
+  canceled: [Meeting],
+  first: Meeting,
+  last: Meeting,
+  rates: Rates,
+  quote: Quote,
+  is_weekend: Bool,
+) {
+  require classes.has(first) or canceled.has(first)
+  require classes.has(last) or canceled.has(last)
+  claim held_labor(classes, canceled, rates, quote, is_weekend)
+    <= labor(with_class(with_class(classes, first), last), rates, quote, is_weekend)
+
+  if classes.has(first) and classes.has(last) { return }
+  one = if classes.has(first) { last } else { first }
+  other = if classes.has(last) { first } else { last }
+  prove with_class(with_class(classes, one), other) == with_class(with_class(classes, first), last)
+  prove held_labor(classes, canceled, rates, quote, is_weekend)
+    <= labor_with(classes, one, other, rates, quote, is_weekend)
+}
+
+// Holding a stay takes nothing off its extra or its preparation, and nothing at all unless the
+// service has a long-stay rate.
+pub proof fn deduction_is_fair(
+  classes: [Meeting],
+  canceled: [Meeting],
+  rates: Rates,
+  quote: Quote,
+  is_weekend: Bool,
+) {
+  spec held = held_labor(classes, canceled, rates, quote, is_weekend)
+  claim 0 <= besides_time(classes, rates, quote, is_weekend) <= held
+  claim if rates.long_stay is none { held == labor(classes, rates, quote, is_weekend) }
+
+  labor_grows(classes, classes, rates, quote, is_weekend)
+  prove every first in canceled {
+    every last in canceled {
+      besides_time(classes, rates, quote, is_weekend)
+          <= labor_with(classes, first, last, rates, quote, is_weekend)
+        and if rates.long_stay is none {
+          labor(classes, rates, quote, is_weekend)
+            <= labor_with(classes, first, last, rates, quote, is_weekend)
+        }
+    }
+  } by {
+    labor_grows(classes, with_class(with_class(classes, first), last), rates, quote, is_weekend)
+  }
+}
+
+pub spec fn besides_time(classes: [Meeting], rates: Rates, quote: Quote, is_weekend: Bool) -> Int {
+  extra(classes, rates, quote, is_weekend)
+    + cents_for(rates.preparation * classes.count(meeting => meeting.needs_preparation), rates)
+}
+
+// More classes can cost less only by making the stay long enough for the lower rate.
+proof fn labor_grows(
   part: [Meeting],
   whole: [Meeting],
   rates: Rates,
@@ -143,15 +381,19 @@ proof fn costs_no_more(
   is_weekend: Bool,
 ) {
   require is_part_of(part, whole)
-  claim 0 <= labor(part, rates, quote, is_weekend) <= labor(whole, rates, quote, is_weekend)
-  claim 0 <= trip(part, rates) <= trip(whole, rates)
+  claim 0 <= besides_time(part, rates, quote, is_weekend) <= labor(whole, rates, quote, is_weekend)
+  claim if rates.long_stay is none or span(part) == span(whole) {
+    labor(part, rates, quote, is_weekend) <= labor(whole, rates, quote, is_weekend)
+  }
 
   step = quote.step
+  part_needs_no_more(part, whole)
   billable_grows(span(part), span(whole), rates, step)
   extra_grows(part, whole, rates, quote, is_weekend)
 
-  // Nor can the time cost more.
+  // Nor can the time cost more at the ordinary rate.
   cents_grow(billable(span(part), rates, step), billable(span(whole), rates, step), rates)
+  lower_rate_costs_no_more(billable(span(whole), rates, step), rates)
 
   // Nor can the preparation.
   cents_grow(
@@ -159,6 +401,11 @@ proof fn costs_no_more(
     rates.preparation * whole.count(meeting => meeting.needs_preparation),
     rates,
   )
+}
+
+pub proof fn lower_rate_costs_no_more(billed: Int, rates: Rates) {
+  require billed >= 0
+  claim 0 <= cents_for_stay(billed, rates) <= cents_for(billed, rates)
 }
 
 // A shorter stay has no more minutes outside business hours, and no class there that's new.
