@@ -131,8 +131,6 @@ pub fn arrange(meetings: [Meeting], quote: Quote, campus: Campus) -> List<Bookin
       is_walkable(booking, campus) and is_allowed(booking, quote) and is_thrifty(booking, quote)
     }
 
-    invariant are_as_made(bookings)
-
     // A booking can't follow itself, so no class is lost here.
     prove first != second
     proof joining_stays_thrifty(bookings[first], bookings[second], quote)

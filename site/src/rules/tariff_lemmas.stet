@@ -108,19 +108,9 @@ proof fn part_needs_no_more(part: [Meeting], whole: [Meeting]) {
   claim part.all(meeting => whole.has(meeting))
   claim part.count(it => it.needs_preparation) <= whole.count(it => it.needs_preparation)
 
-  if part.last() is some(last) {
-    count_of_positive(part, last)
-    count_of_positive(whole, last)
-    if whole.find(last) is some(at) { part_needs_no_more(part[..part.size - 1], whole.without(at)) }
+  if part.last() is some(last) and whole.find(last) is some(at) {
+    part_needs_no_more(part[..part.size - 1], whole.without(at))
   }
-}
-
-proof fn filters_leave_a_part(classes: [Meeting], verdicts: Verdicts) {
-  claim is_part_of(not_late(classes, verdicts), classes)
-  claim is_part_of(not_freed(classes, verdicts), classes)
-  claim is_part_of(not_late(not_freed(classes, verdicts), verdicts), not_late(classes, verdicts))
-
-  if classes.size > 0 { filters_leave_a_part(classes[..classes.size - 1], verdicts) }
 }
 
 proof fn fee_is_a_share(
@@ -168,7 +158,6 @@ pub proof fn late_frees_labor(
     <= held_labor(worked, gone, rates, quote, is_weekend)
     <= held_labor(classes, canceled, rates, quote, is_weekend)
 
-  filters_leave_a_part(classes, verdicts)
   costs_no_more(worked, gone, classes, canceled, rates, quote, is_weekend)
 }
 
@@ -186,7 +175,6 @@ proof fn owes_no_more(
     <= one_person_owed(whole, canceled, verdicts, rates, quote, is_weekend)
 
   (part, gone) = (not_freed(whole, verdicts), in_time(whole, verdicts))
-  filters_leave_a_part(whole, verdicts)
   shorter_owes_no_more(part, gone, verdicts, whole, canceled, verdicts, rates, quote, is_weekend)
 }
 
@@ -238,8 +226,6 @@ pub proof fn shares_grow(left: Int, all: Int, more_left: Int, more: Int, percent
   claim left
     <= left + ((all - left) * percent + 50) / 100
     <= more_left + ((more - more_left) * percent + 50) / 100
-
-  prove (more - all) * percent >= 0 and (more_left - left) * (100 - percent) >= 0
 }
 
 // Each of the `wanted` classes is in the stay, or was until it was canceled.
@@ -295,26 +281,14 @@ pub proof fn held_is_least(
   claim held_labor(classes, canceled, rates, quote, is_weekend)
     <= labor(restored, rates, quote, is_weekend)
 
-  part_needs_no_more(classes, restored)
   if earliest(restored) is some(first) and latest(restored) is some(last) {
     // Those two alone make the stay just as long, so it has the same rate.
     ends = with_class(with_class(classes, first), last)
-    adding_leaves_a_part(classes, first, restored)
-    adding_leaves_a_part(with_class(classes, first), last, restored)
     part_needs_no_more(ends, restored)
-    prove ends.has(first) and ends.has(last)
     prove span(ends) == span(restored)
     labor_grows(ends, restored, rates, quote, is_weekend)
     ends_are_tried(classes, canceled, first, last, rates, quote, is_weekend)
   }
-}
-
-proof fn adding_leaves_a_part(part: [Meeting], added: Meeting, whole: [Meeting]) {
-  require is_part_of(part, whole) and whole.has(added)
-  claim is_part_of(with_class(part, added), whole)
-
-  count_of_positive(part, added)
-  count_of_positive(whole, added)
 }
 
 proof fn ends_are_tried(
@@ -352,7 +326,6 @@ pub proof fn deduction_is_fair(
   claim 0 <= besides_time(classes, rates, quote, is_weekend) <= held
   claim if rates.long_stay is none { held == labor(classes, rates, quote, is_weekend) }
 
-  labor_grows(classes, classes, rates, quote, is_weekend)
   prove every first in canceled {
     every last in canceled {
       besides_time(classes, rates, quote, is_weekend)
@@ -367,7 +340,7 @@ pub proof fn deduction_is_fair(
   }
 }
 
-pub spec fn besides_time(classes: [Meeting], rates: Rates, quote: Quote, is_weekend: Bool) -> Int {
+spec fn besides_time(classes: [Meeting], rates: Rates, quote: Quote, is_weekend: Bool) -> Int {
   extra(classes, rates, quote, is_weekend)
     + cents_for(rates.preparation * classes.count(meeting => meeting.needs_preparation), rates)
 }
@@ -388,12 +361,10 @@ proof fn labor_grows(
 
   step = quote.step
   part_needs_no_more(part, whole)
-  billable_grows(span(part), span(whole), rates, step)
   extra_grows(part, whole, rates, quote, is_weekend)
 
   // Nor can the time cost more at the ordinary rate.
   cents_grow(billable(span(part), rates, step), billable(span(whole), rates, step), rates)
-  lower_rate_costs_no_more(billable(span(whole), rates, step), rates)
 
   // Nor can the preparation.
   cents_grow(
