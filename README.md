@@ -48,6 +48,8 @@ A quote's sentences give these terms, and a date's arithmetic gives each person'
 
 No other stay is held. One that's booked for 3 h 45 min in the first place costs $270, and isn't stretched to earn the lower rate. **Ask the agency what it bills for a long stay that's cut short,** since its invoice could be above the estimate there.
 
+Adding a long-stay rate never makes a booking dearer. It can change which classes share one, though, and in two rare cases the day then costs more. A timely cancellation may no longer leave a cheap booking standing, as on 35 of 200,000 made-up days with six classes and one cancellation. Or the search may miss the cheapest grouping of a crowded day, as on 3 of 6,000 with 13 to 20 classes.
+
 ## Where the brief is silent
 
 These are the page's choices and limits, so check them against your agency's contract.
@@ -56,7 +58,7 @@ These are the page's choices and limits, so check them against your agency's con
 - The second person comes only from the first class that needs two until the last that does, and has their own preparation and travel. It's a class's length that calls for two, and not a booking's, so one interpreter can be booked for three 50-minute classes in a row.
 - A booking is paid from the start of its first class to the end of its last, including the breaks. Within the minimum it costs the minimum, and beyond that it's rounded up. Preparation and travel come on top.
 - Different students' classes may share a booking. Interpreting and captioning never do. Enter a class that two students attend just once.
-- With more than six classes of one service in a day, the search may miss the cheapest grouping. On made-up days whose classes all begin within five hours, it found it every time with 8 classes. With 12, it missed on 7 days in 200, by up to about 3%, and with an evening rate on 12 days, by up to about 5%. With 20 classes, on other days that had no such rate, it missed about half the time, by up to 2.5%.
+- With more than six classes of one service in a day, the search may miss the cheapest grouping. On made-up days whose classes all begin within five hours, it found it every time with 8 classes. With 12, it missed on 7 days in 200, by up to about 3%, and with an evening rate on 12 days, by up to about 5%. On similar days with a long-stay rate, it missed on none with 8 classes, and on 7 in 200 with 12, by up to about 4%. With 20 classes, on other days that had none of those rates, it missed about half the time, by up to 2.5%.
 - Exactly enough notice is enough. Notice is counted on the campus's clocks, so a clock change is ignored. Weekends can be left out of it, but campus holidays count. So an agency that counts business days could call a cancellation late that the page calls free.
 - A late cancellation is charged the quote's percentage of the time, extra and preparation that it frees, and no travel. Word that comes after a class has begun is a no-show, which is billed in full.
 - If a meeting is canceled again, the earlier of the two tellings stands, whatever their verdicts. If they're equal, nothing changes. The page counts as canceled only the records that were added or changed. To move a record later, reinstate the meeting and cancel it afresh.
@@ -71,7 +73,7 @@ These are the page's choices and limits, so check them against your agency's con
 
 ## The rules that it keeps
 
-These are proved of every day, for any classes and any quote, with or without evening and weekend rates. A date gets the same bills in the term's estimate as it does alone, which is how the cancellation form and the Cancellations tab price it.
+These are proved of every day, for any classes and any quote, with or without evening, weekend and long-stay rates. A date gets the same bills in the term's estimate as it does alone, which is how the cancellation form and the Cancellations tab price it.
 
 - **Every class meeting is booked just the people that it needs.** That's two if it's longer than the agency's limit or is marked as needing two, and otherwise one.
 - **Classes share a booking only if there's time to walk** between every two of them. Within a building that's the time for changing rooms. Between two it's the timed walk, in either direction, or else the usual one.
@@ -79,6 +81,9 @@ These are proved of every day, for any classes and any quote, with or without ev
 - **A cancellation with enough notice costs nothing.** The class is in no booking. Its notice is the minutes from when the agency was told until the class begins, less the weekend's if the quote says so.
 - **No billed minute pays more than one extra, and an extra is never negative.** A bill is priced as a weekend's just when its date is a Saturday or a Sunday.
 - **On a weekday whose classes all lie within business hours, each booking costs just what it would without the evening and weekend rates.** So does any other booking that could be made of those classes. That the search then picks the same bookings is only tested.
+- **A stay's billed minutes all have the long-stay rate if they reach its length, and otherwise the ordinary one,** rounded to the cent once. A stay is held just to the least that it would cost with some of its canceled classes back. Its pay for time is never negative, and nor is a late fee.
+- **Adding a long-stay rate to a quote never makes a booking dearer,** whichever of its classes are canceled. That's of a booking with the same classes, and not of a day's total.
+- **With no long-stay rate,** every billed minute has the ordinary rate, and nothing is deducted.
 - No class meets on a holiday or outside its dates. A weekly class misses no other day, and an every-other-week class misses just the weeks in between.
 - If the agency forbids joining, no classes share a booking. Otherwise each booking keeps to the agency's longest break, or would if some of the day's classes that were canceled in time were back in it.
 - Until a class is canceled in time, a day's classes share a booking only if that's cheaper than a booking for each. No two bookings are left apart if one could follow on from the other for less.
@@ -104,12 +109,12 @@ These are only tested:
 - That a day gets the cheapest grouping of all, which is compared with trying every grouping of six classes. The rules above hold even where the search misses it.
 - How a bill's total is divided among its columns and purposes, and the hours that it shows.
 - The summary's counts of meetings and bookings, its class hours, and what joining saves.
-- The names and times on the lines, the lines for holidays and canceled classes, the reasons why classes weren't joined, and the reason that's given for an extra's minutes.
-- That a plan which was saved before there were evening and weekend rates opens with neither, and costs what it did.
+- The names and times on the lines, the lines for holidays and canceled classes, the reasons why classes weren't joined, and the reasons that are given for a stay's rate and an extra's minutes.
+- That a plan which was saved before there were evening, weekend or long-stay rates opens with none of them, and costs what it did.
 - That a refusal names the first class of that date, and how it's worded.
-- That the views give the rules the right plan and quote, and show what they return. That includes the cancellation form's preview and its count of meetings, a quote's sentences and its card, that the lines fit a printed page, reading an invoice's amount and comparing it, the CSV's text, saving and undo. That a save outlasts a crash was tried by hand.
+- That the views give the rules the right plan and quote, and show what they return. That includes the cancellation form's preview and its count of meetings, a quote's sentences and its card, that the lines fit a printed page, that the quote form's buttons stay in view, reading an invoice's amount and comparing it, the CSV's text, saving and undo. That a save outlasts a crash was tried by hand.
 
-These are checked as the page runs: a form, a saved copy or the browser's storage is refused if it has a value that's out of range, a class or business hours that don't end after they start, or an evening or weekend rate that's below the ordinary one. A saved plan is also refused if two classes or quotes have one id, or if a meeting is canceled twice.
+These are checked as the page runs: a form, a saved copy or the browser's storage is refused if it has a value that's out of range, a class or business hours that don't end after they start, an evening or weekend rate that's below the ordinary one, or long-stay terms that break [their rules](#long-stays). A saved plan is also refused if two classes or quotes have one id, or if a meeting is canceled twice.
 
 ## The code
 
