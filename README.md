@@ -48,7 +48,11 @@ A quote's sentences give these terms, and a date's arithmetic gives each person'
 
 No other stay is held. One that's booked for 3 h 45 min in the first place costs $270, and isn't stretched to earn the lower rate. **Ask the agency what it bills for a long stay that's cut short,** since its invoice could be above the estimate there.
 
-Adding a long-stay rate never makes a booking dearer. It can change which classes share one, though, and in two rare cases the day then costs more. A timely cancellation may no longer leave a cheap booking standing, as on 35 of 200,000 made-up days with six classes and one cancellation. Or the search may miss the cheapest grouping of a crowded day, as on 3 of 6,000 with 13 to 20 classes.
+Adding a long-stay rate never makes a booking dearer. It can change which classes share one, though, and the day can then cost more:
+
+- A late cancellation may save less in the longer booking. With the example's Bridgeway Access, and 50-minute classes at 9:00, 10:00, 11:50 and 13:00 of which the last two are canceled late, adding $60 from four hours takes the day from $380 to $392.
+- A timely cancellation may no longer leave a cheap booking standing, as on 35 of 200,000 made-up days with six classes and one cancellation.
+- The search may miss the cheapest grouping of a crowded day, as on 3 of 6,000 with 13 to 20 classes.
 
 ## Where the brief is silent
 
@@ -58,6 +62,7 @@ These are the page's choices and limits, so check them against your agency's con
 - The second person comes only from the first class that needs two until the last that does, and has their own preparation and travel. It's a class's length that calls for two, and not a booking's, so one interpreter can be booked for three 50-minute classes in a row.
 - A booking is paid from the start of its first class to the end of its last, including the breaks. Within the minimum it costs the minimum, and beyond that it's rounded up. Preparation and travel come on top.
 - Different students' classes may share a booking. Interpreting and captioning never do. Enter a class that two students attend just once.
+- If two groupings cost the same, the order in which the classes were entered can decide between them, whoever the students are. After a cancellation that can change the price, as from $380 to $400.
 - With more than six classes of one service in a day, the search may miss the cheapest grouping. On made-up days whose classes all begin within five hours, it found it every time with 8 classes. With 12, it missed on 7 days in 200, by up to about 3%, and with an evening rate on 12 days, by up to about 5%. On similar days with a long-stay rate, it missed on none with 8 classes, and on 7 in 200 with 12, by up to about 4%. With 20 classes, on other days that had none of those rates, it missed about half the time, by up to 2.5%.
 - Exactly enough notice is enough. Notice is counted on the campus's clocks, so a clock change is ignored. Weekends can be left out of it, but campus holidays count. So an agency that counts business days could call a cancellation late that the page calls free.
 - A late cancellation is charged the quote's percentage of the time, extra and preparation that it frees, and no travel. Word that comes after a class has begun is a no-show, which is billed in full.
@@ -73,35 +78,43 @@ These are the page's choices and limits, so check them against your agency's con
 
 ## The rules that it keeps
 
-These are proved of every day, for any classes and any quote, with or without evening, weekend and long-stay rates. A date gets the same bills in the term's estimate as it does alone, which is how the cancellation form and the Cancellations tab price it.
+These are proved of every day, for any classes and any quote. They're about the page's estimate, so an agency that doesn't share [its choices](#where-the-brief-is-silent) may bill more.
 
+Who is booked:
+
+- No class meets on a holiday or outside its dates. A weekly class misses no other day, and an every-other-week class misses just the weeks in between.
 - **Every class meeting is booked just the people that it needs.** That's two if it's longer than the agency's limit or is marked as needing two, and otherwise one.
 - **Classes share a booking only if there's time to walk** between every two of them. Within a building that's the time for changing rooms. Between two it's the timed walk, in either direction, or else the usual one.
+- If the agency forbids joining, no classes share a booking. Otherwise no break between a booking's classes is longer than the agency allows, except where a class was canceled in time. A second person may wait longer, through classes that need only one.
+- On a day with no timely cancellation, classes share a booking only if that's cheaper than a booking for each, and two bookings are joined if one could follow on from the other for less. That's judged as if every class goes ahead, so after a late cancellation, another grouping might have cost less.
+
+What they're paid:
+
 - **The minimum applies once to a booking,** for each person in it, however many classes it has. So does travel.
-- **A cancellation with enough notice costs nothing.** The class is in no booking. Its notice is the minutes from when the agency was told until the class begins, less the weekend's if the quote says so.
-- **No billed minute pays more than one extra, and an extra is never negative.** A bill is priced as a weekend's just when its date is a Saturday or a Sunday.
-- **On a weekday whose classes all lie within business hours, each booking costs just what it would without the evening and weekend rates.** So does any other booking that could be made of those classes. That the search then picks the same bookings is only tested.
-- **A stay's billed minutes all have the long-stay rate if they reach its length, and otherwise the ordinary one,** rounded to the cent once. A stay is held just to the least that it would cost with some of its canceled classes back. Its pay for time is never negative, and nor is a late fee.
-- **Adding a long-stay rate to a quote never makes a booking dearer,** whichever of its classes are canceled. That's of a booking with the same classes, and not of a day's total.
-- **With no long-stay rate,** every billed minute has the ordinary rate, and nothing is deducted.
-- No class meets on a holiday or outside its dates. A weekly class misses no other day, and an every-other-week class misses just the weeks in between.
-- If the agency forbids joining, no classes share a booking. Otherwise each booking keeps to the agency's longest break, or would if some of the day's classes that were canceled in time were back in it.
-- Until a class is canceled in time, a day's classes share a booking only if that's cheaper than a booking for each. No two bookings are left apart if one could follow on from the other for less.
-- A day never costs more than if its classes had all gone ahead, or if those that were canceled in time had never been on the timetable, or if each of the rest went ahead with a booking to itself. After a late cancellation, separate bookings might have cost less.
-- On a day with at most five timely cancellations, each is free whatever else is canceled: the day costs no more than if any of those classes had never been on the timetable. Its cost is the same in whatever order they were recorded.
-- **Recording a cancellation never moves a meeting's notice later.** Under the quote that's in use, it never raises the day's cost, even if the meeting was already canceled.
+- **No billed minute pays more than one extra, and an extra is never negative.** The weekend extra is paid on Saturday and Sunday, and on no other day.
+- **On a weekday whose classes all lie within business hours, each booking costs just what it would without the evening and weekend rates.** That the same bookings are chosen is only tested.
+- **A stay's billed minutes all have the long-stay rate if they reach its length, and otherwise the ordinary one,** rounded to the cent once. The only deduction is for a [held](#long-stays) stay, so there's none without a long-stay rate. Pay for time is never negative, and nor is a late fee.
+- **Adding a long-stay rate to a quote never makes a booking of the same classes dearer,** whichever of them are canceled. The day's total [can still rise](#long-stays).
 
-These are proved of the sums that you sign for, and check invoices against:
+Cancellations:
 
-- **Each bill is counted once, in its own month.** A month's cost is that of its bills. The months add up to the term's total, and so do the weeks and the purposes.
+- **A cancellation with enough notice costs nothing.** Its notice runs from when the agency was told until the class begins, less any weekend if the quote says so. It's proved that the class is then in no booking. It's also proved that the day costs no more than if that class had never been on the timetable, in whatever order the cancellations were recorded, but **only for up to five timely cancellations in a day.** With more, one of them can leave the other classes in dearer bookings.
+- However many are canceled, a day never costs more than it would in any of these cases: all its classes went ahead; none of those that were canceled in time had been on the timetable; or each of the others went ahead with a booking to itself.
+- **Recording a cancellation never raises the day's cost** under the quote in use. If the meeting was already canceled, the earlier telling stands.
+
+These are proved of the sums that you sign for, and check invoices against. A bill is what one booking costs.
+
+- **Each bill is counted once, in its own month.** The months add up to the term's total, and so do the weeks and the purposes in "Where the money goes".
 - **Each bill has one line,** with its date and its amount, and no other line asks for money. A line's amounts add up to its total, a month's lines to the month's cost, and all the lines to the term's.
 - The lines and the summary have the same hours billed, extra, preparation, travel and late fees.
+- A date has the same bills in the estimate as when it's priced alone, as the cancellation form and the Cancellations tab do.
 
-**No change to the holidays, the term's dates or the days that a class meets takes away a meeting that's canceled late or is a no-show,** under the quote in use. That's proved of every edit to a plan but removing a class. A new term, a saved copy, undo and redo replace the whole plan, and aren't covered. A new holiday, or a change to the term or a class, is refused just when it would take such a meeting away, and the plan is then as it was. The check that refuses it gives the count of those meetings, and one on their earliest date.
+These are proved of changes to a plan:
 
-It's also proved that a new term keeps every quote and walking time, apart from the example's unchanged ones, and none of the old term's classes, cancellations or invoices.
+- **A new holiday, or a change to the term or a class, is refused just when it would take away a meeting that's canceled late or is a no-show,** under the quote in use. The plan is then as it was, and the refusal has the number of those meetings and their earliest date. A late fee can still go in other ways: by removing the class, changing its times or the quote, reinstating the meeting, undo or redo, or replacing the term.
+- A new term keeps every quote and walking time, apart from the example's unchanged ones, and none of the old term's classes, cancellations or invoices. Telling which are the example's is only tested.
 
-The proofs stop at the values that the rules return, and don't rule out a panic. They rely on Stet's calendar for weekdays and for counting days. [promises.stet](site/src/rules/promises.stet) states what holds of every day, and [tariff.stet](site/src/rules/tariff.stet) has the prices as formulas, which only tests compare with prices worked out by hand, and with a model that counts a stay minute by minute.
+The proofs stop at the values that the rules return, and don't rule out a panic. They rely on Stet's calendar for weekdays and for counting days. [promises.stet](site/src/rules/promises.stet) states what holds of every day, and [tariff.stet](site/src/rules/tariff.stet) has the prices as formulas. Every bill is proved to follow those formulas. That they match the rules in this file is only tested, against prices worked out by hand and a model that counts a stay minute by minute.
 
 These are only tested:
 
