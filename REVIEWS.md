@@ -23,3 +23,30 @@ These could hurt a user. Unless an item says otherwise, the quote is the example
 6. **A holiday counts as notice.** In the example, Wednesday, January 20 is "Free until Mon, Jan 18", which is Martin Luther King Jr. Day. An agency that counts business days would charge for that.
 7. **One interpreter can be booked alone for eight hours,** for classes on each hour from 8:00 to 15:00. The long-stay rate makes such bookings likelier, and an agency may insist on a pair.
 8. **Many timely cancellations make a large term slow.** A year of 60 classes with none loads in 0.2 s. Over 16 weeks with two on every weekday, an edit takes 1.8 s. With five, it takes 7 s, and Agency terms takes 18 s to open with two quotes. These are single runs, with long-stay and evening rates.
+
+## January 8, 2027, a second look (15f987f)
+
+**I found no bug that gives a wrong price or loses saved work.** There's one harmless slip: README.md and the form say that a term is at most a year, so January 11, 2027 to January 12, 2028 should be refused. It's accepted.
+
+### What I tried
+
+The review above mostly priced single days. This one followed whole terms, and changes to them, in the released page in Chromium.
+
+- 120 made-up terms with 6,044 meetings, against a separate model of which classes meet and how each cancellation is judged. They had every-other-week and part-term classes, overlapping breaks, weekends, a new year, leap days, a clock change, and the years 2000 and 2099. Every meeting and verdict in the CSV agreed. The CSV, months, weeks, purposes and quote card each came to the term's total.
+- The arithmetic of 2,151 of their dates, as it's shown. Each adds up, and each line's time and rate give its amount.
+- Half-typed and impossible dates, such as April 31, typed by key. Odd invoice amounts, an invoice typed just before Undo or Save a copy, double clicks on a holiday's Remove and on Reinstate, editing a class in a sorted table, and Undo while its form is open.
+- Killing the browser half a second after a change, an undo and a new term. Each was there on restarting.
+- Two tabs editing the term, and one removing a class, changing the quote or starting a new term while the other has a form open.
+- Five time zones, from UTC−11 to UTC+14. Printing to PDF on Letter and A4, from dark mode and a phone's width, and with a date open. Names with markup, slashes, Hebrew and 120 unbroken letters.
+
+### For the owner to decide
+
+Unless an item says otherwise, it starts from the example term, which costs $40,034 with Bridgeway Access.
+
+1. **Respelling a building drops its timed walk.** Change Film Studies' building from "Arts Annex" to "Arts Annexe". The 20-minute walk from the Science Center becomes the usual 10, so one captioner is booked across a 15-minute break, and the total falls by $2,250. The toast gives the amount, but not why. Correcting a typo would do the same. Should the walk follow the building, or the page warn?
+2. **Trying another quote lets a holiday erase a late fee.** A holiday on February 8 is refused, since Writing seminar was canceled late. Use Open Hands, under which that notice was enough, and the holiday is accepted. Go back to Bridgeway, and the $162 fee is gone, with a total of $39,672. README.md says that only the quote in use is checked.
+3. **Moving the term's first day can move every meeting of an every-other-week class.** Begin on Friday, January 8, in place of January 11. Biology lab goes from January 15, 29 and so on to January 8, 22 and so on, and March and April each gain $436. This follows README.md's rule, but the toast gives only the total. Should the page say that a class's weeks have changed?
+4. **Splitting a class brings back its canceled meetings.** To change a class from some date on, she has to end it and add another (item 5 of the review above). Do that to World History, ending it on January 21 and adding it again from January 22. Its timely cancellation on January 28 stays with the old class, so that meeting is billed $364. The Cancellations tab only says "Doesn't meet that day".
+5. **A form that's left open can bring back a removed class.** Edit Writing seminar in one tab, remove it in another, and save the first. It returns without its late cancellation ($40,054). If the other tab started a new term, the old term's class is saved into the new one. Neither warns, though two edits to one field do.
+6. **After a late cancellation, "that would cost $34.00 more" can point the wrong way.** With a 50% late fee, take just four 50-minute interpreted classes in one building, at 9:00, 10:00, 11:50 and 12:50, and cancel the first and last late. The date shows two bookings for $382, and gives that reason for not joining them. By hand, one booking would now cost $344. The $34 supposes that every class goes ahead, as README.md says, but the "Sharing one booking saves" just above it counts the cancellations. Should it say "would have cost"?
+7. **Canceling a whole crowded day in time is slow.** The form has no way to tick every class, and it pauses at each tick. With long-stay and evening rates, ticking a day's 40 classes took 9 s in all. With 89 classes it took 167 s, and up to 2.7 s a tick. These are single runs. Canceling them late took 1 s and 5 s.
