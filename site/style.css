@@ -112,6 +112,7 @@ tr:has(.unbilled) { --row-background: var(--muted); }
 
 dialog.widest { width: 48rem; }
 dialog .alert { max-width: none; }
+.dropped-walks { display: grid; gap: 0.25rem; overflow-wrap: anywhere; }
 .terms-grid { --least: 18rem; gap: 1.25rem 2.5rem; }
 .terms-grid fieldset { gap: 0.375rem; }
 .terms-grid legend { font-weight: 600; }

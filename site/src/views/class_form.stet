@@ -4,6 +4,7 @@ import editing { Draft }
 import form_state
 import widgets/dialog
 import ../rules/course { Course, Service, Weekday }
+import ../rules/routes { dropped_walks }
 import ../state
 import ./classes { staffing }
 import ./controls { Field, FormButtons, SuggestingField }
@@ -46,6 +47,7 @@ pub view ClassForm(saved: Course?, on.close) {
           </select>
         </Field>
       </div>
+      if @draft.value() is some(course) { <WalkWarning course={course}/> }
       <fieldset name="days" class="weekdays">
         <legend>"Meets on"</legend>
         for day in Weekday.all {
@@ -96,4 +98,22 @@ view Outcome(course: Course) {
       "{@count.with_noun("meeting", "meetings")}, with {staffing(course)} at each."
     }
   </p>
+}
+
+// The page can't tell a respelling from a move, so it only warns.
+view WalkWarning(course: Course) {
+  live walks = dropped_walks(course, state.plan)
+  live usual = state.plan.campus.between_buildings.with_noun("minute", "minutes")
+
+  if not @walks.is_empty() {
+    <div class="alert warning dropped-walks" role="status">
+      for walk in @walks {
+        timed = walk.minutes.with_noun("minute", "minutes")
+        <p>
+          "The walk between {walk.from} and {walk.to} is timed at {timed}. From {course.building}, it would take the usual {@usual}."
+        </p>
+      }
+      <p>"To keep a time, save the class and then enter it under Walking times."</p>
+    </div>
+  }
 }
