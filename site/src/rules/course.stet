@@ -151,6 +151,15 @@ pub fn Course.dates(self, term: Term) -> List<time.Date> {
   term.dates().filter(date => @meets_on(date, term))
 }
 
+// The class gains or loses a meeting on a date that's in both terms.
+pub spec fn Course.is_moved(self, before: Term, after: Term) -> Bool {
+  any date: time.Date {
+    before.first <= date <= before.last
+      and after.first <= date <= after.last
+      and @meets_on(date, before) != @meets_on(date, after)
+  }
+}
+
 // Weeks count from that of Monday, December 29, 1969, which is three days before day 0.
 spec fn week_of(date: time.Date) -> Int {
   opaque

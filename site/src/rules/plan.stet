@@ -69,6 +69,13 @@ pub type Plan {
   claim every method except [set_term, add_holiday, remove_holiday, save_course, remove_course] {
     identical(@term, old @term) and identical(@courses, old @courses)
   }
+  // Changing the term's dates never changes which classes meet on a date that stays in it.
+  claim every method {
+    if (@term.first, @term.last) != ((old @term).first, (old @term).last) {
+      identical(@courses, old @courses)
+        and every course in @courses { not course.is_moved(old @term, @term) }
+    }
+  }
 
 pub Plan is Json
 
