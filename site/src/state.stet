@@ -1,12 +1,13 @@
 // The plan, which is saved in the browser, and what follows from it.
 import calls
+import locale
 import storage
 import extra/undo { History }
 import widgets/toasts
 import ./rules/estimate { Estimate }
 import ./rules/example { example_plan }
 import ./rules/money { Money }
-import ./rules/plan { Plan }
+import ./rules/plan { Plan, WouldMove }
 import ./rules/still_billed { StillBilled }
 import ./views/words { dollars, short_day }
 
@@ -35,14 +36,19 @@ pub fn new_id() -> Int { Random.below(1 << 50) }
 
 // Makes a change that can be undone, and says what it did to the total. If the plan refuses it,
 // nothing is saved, and the failure ends the form's handler and is shown in the form.
-pub fn change(news: Str, make_change: pure fn(edit Plan) fails StillBilled) {
+pub fn change(news: Str, make_change: pure fn(edit Plan) fails WouldMove | StillBilled) {
   cost_before = @estimate.totals.cost
   before = @store.change(saved => {
     unchanged = copy saved
     make_change(edit saved)
     unchanged
   }) catch refusal {
-    fail calls.invalid(explain(refusal))
+    why = match refusal {
+      WouldMove(moved) => explain_move(moved)
+      StillBilled(billed) => explain_fee(billed)
+    }
+
+    fail calls.invalid("Nothing was saved. {why}")
   }
 
   if before == @plan { return }
@@ -56,12 +62,21 @@ pub fn replace_plan(news: Str, other: Plan) {
   announce(news)
 }
 
-fn explain(refusal: StillBilled) -> Text {
+fn explain_move(refusal: WouldMove) -> Text {
+  names = locale.list(refusal.names)
+  if refusal.names.size == 1 {
+    "This would change the weeks in which {names} meets, since it counts every other week from the term's first day. Giving it a first date on the Classes tab would allow the change."
+  } else {
+    "This would change the weeks in which {names} meet, since they count every other week from the term's first day. Giving each a first date on the Classes tab would allow the change."
+  }
+}
+
+fn explain_fee(refusal: StillBilled) -> Text {
   meeting = "{refusal.name} on {short_day(refusal.date)}"
   if refusal.more == 0 {
-    "Nothing was saved. This would take away {meeting}. The agency still bills for it, as a late cancellation or a no-show. Reinstating it on the Cancellations tab would allow the change."
+    "This would take away {meeting}. The agency still bills for it, as a late cancellation or a no-show. Reinstating it on the Cancellations tab would allow the change."
   } else {
-    "Nothing was saved. This would take away {meeting} and {refusal.more.with_noun("more meeting", "more meetings")}. The agency still bills for these, as late cancellations or no-shows. Reinstating them on the Cancellations tab would allow the change."
+    "This would take away {meeting} and {refusal.more.with_noun("more meeting", "more meetings")}. The agency still bills for these, as late cancellations or no-shows. Reinstating them on the Cancellations tab would allow the change."
   }
 }
 

@@ -160,6 +160,21 @@ pub spec fn Course.is_moved(self, before: Term, after: Term) -> Bool {
   }
 }
 
+pub fn Course.would_move(self, before: Term, after: Term) -> Bool {
+  claim result == @is_moved(before, after)
+
+  shared_dates = before.dates().filter(date => after.includes(date))
+  shared_dates.any(date => @meets_on(date, before) != @meets_on(date, after))
+}
+
+// The term's dates can move only an every-other-week class that has no first date of its own.
+pub proof fn a_first_date_holds_a_class(course: Course, before: Term, after: Term) {
+  require before.holidays == after.holidays
+  claim if course.is_moved(before, after) {
+    course.rhythm == :alternate_weeks and course.first is none
+  }
+}
+
 // Weeks count from that of Monday, December 29, 1969, which is three days before day 0.
 spec fn week_of(date: time.Date) -> Int {
   opaque

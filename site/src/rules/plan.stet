@@ -91,12 +91,21 @@ pub fn Plan.quote(self) -> Quote {
   @quotes.first_where(quote => quote.id == @quote_id) else @quotes[0]
 }
 
-// This, add_holiday and save_course fail with StillBilled, and then change nothing.
+// Why new dates for the term are refused: these classes would change weeks.
+pub data WouldMove { names: List<Text> }
+
+// This, add_holiday and save_course may fail with StillBilled. A failure changes nothing.
 pub fn Plan.set_term(edit self, term: Term) {
+  spec moved = (old @courses).filter(course => course.is_moved(old @term, term))
   claim keeps_billed_meetings(old self, self)
-  claim succeeds == keeps_billed_meetings(old self, Plan { ..old self, term })
+  claim succeeds
+    == (moved.is_empty() and keeps_billed_meetings(old self, Plan { ..old self, term }))
+  claim (fails WouldMove(_)) == not moved.is_empty()
+  claim if fails WouldMove(refusal) { refusal.names == moved.map(course => course.name) }
   claim identical(self, if fails { old self } else { Plan { ..old self, term } })
 
+  moving = @courses.filter(course => course.would_move(@term, term))
+  if not moving.is_empty() { fail WouldMove { names: moving.map(course => course.name) } }
   check_timetable(self, Plan { ..self, term })
   @term = term
 }
@@ -111,7 +120,8 @@ pub fn Plan.add_holiday(edit self, holiday: Holiday) {
 
   var term = copy @term
   term.add_holiday(holiday)
-  @set_term(term)
+  check_timetable(self, Plan { ..self, term })
+  @term = term
 }
 
 pub fn Plan.remove_holiday(edit self, holiday: Holiday) {

@@ -1,6 +1,7 @@
 import time
 import ./course { Weekday, Weekdays }
 import ./helpers { at, canceled, day, monday_class, plain_quote, short_term, two_mondays }
+import ./plan { WouldMove }
 import ./quote { Quote }
 import ./schedule { book_term }
 import ./term { Holiday, Term }
@@ -35,7 +36,7 @@ test "a term that starts a week sooner would move an every-other-week class off 
   plan.set_term(Term { ..plan.term, first: day("2027-01-18") })
   plan.save_course(Course { ..plan.courses[0], rhythm: :alternate_weeks })
   sooner = Term { ..plan.term, first: day("2027-01-11") }
-  expect refusal_of(plan, it => it.set_term(sooner)) == algebra_alone()
+  expect plan.set_term(sooner) fails WouldMove { names: ["Algebra"] }
 }
 
 test "a class's times can change, but new ones that would be in time don't let it move days" {
@@ -91,7 +92,19 @@ fn billed_in_estimate(plan: Plan) -> List<(Text, time.Date)> {
   })
 }
 
-test "a change is refused just when the estimate would lose a late fee or a no-show" (
+// The classes that the two estimates don't have on just the same of the dates that they share.
+fn moved_in_estimate(before: Plan, after: Plan) -> List<Text> {
+  (was, now) = (book_term(before, before.quote()), book_term(after, after.quote()))
+  moved = before.courses.filter(course => was.any(one => now.any(other => {
+    one.date == other.date
+      and one.meetings.any(it => it.course_id == course.id)
+        != other.meetings.any(it => it.course_id == course.id)
+  })))
+
+  moved.map(course => course.name)
+}
+
+test "a change is refused just when the estimate would lose a late fee, or new dates move a class" (
   patterns: [Pattern; 3],
   cancels: [(Upto2, Upto2, Upto2); 8],
   changes: [Change; 3],
@@ -110,6 +123,7 @@ test "a change is refused just when the estimate would lose a late fee or a no-s
   for change in changes {
     before = copy plan
     var term = copy plan.term, courses = copy plan.courses, refusal: StillBilled? = none
+    var named = List<Text>()
     {
       match change {
         :holiday(first, more_days) => {
@@ -127,13 +141,20 @@ test "a change is refused just when the estimate would lose a late fee or a no-s
         }
       }
     } catch refused {
-      refusal = refused
+      match refused {
+        StillBilled(billed) => refusal = billed
+        WouldMove(moving) => named = moving.names
+      }
     }
 
     wanted = plan_of(term, courses, records)
     kept = billed_in_estimate(wanted)
     lost = billed_in_estimate(before).filter(meeting => not kept.has(meeting))
-    if lost.first() is some((name, date)) {
+    moved = if change is :term(_, _) { moved_in_estimate(before, wanted) } else { [] }
+    expect named == moved
+    if not moved.is_empty() {
+      expect refusal is none and plan == before
+    } else if lost.first() is some((name, date)) {
       expect refusal == StillBilled { name, date, more: lost.size - 1 } and plan == before
     } else {
       expect refusal is none and plan == wanted

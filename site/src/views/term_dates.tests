@@ -18,7 +18,7 @@ fn begin_on(tab: BrowserTab, first: Str) {
 fn refusals(tab: BrowserTab) -> List<Text> { shown(tab, "form [role=alert]") }
 
 test "a first day that would move the lab is refused, until the lab has a first date" {
-  (first, total) = each(("2027-01-08", "$40,234.00"), ("2027-01-18", "$36,838.00"))
+  (first, total) = each(("2027-01-08", "$40,234.00"), ("2027-01-18", "$37,056.00"))
   tab = open_at("Calendar", example_plan())
   begin_on(tab, first)
   expect term_total(tab) == "$40,034.00" and refusals(tab) == [lab_alone]
