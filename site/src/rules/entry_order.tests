@@ -1,11 +1,12 @@
 // The order in which classes were entered never changes a price.
-import ./course { Course }
+import random
+import ./course { Course, minute_of }
 import ./example { example_plan }
 import ./helpers { canceled, clock, day, monday_class, one_week }
 import ./money { Money }
-import ./plan { Plan }
-import ./quote { Quote }
-import ./schedule { BookedDay, book_date }
+import ./notice { Verdict }
+import ./quote { Percent, Quote }
+import ./schedule { BookedDay, book_date, timetable }
 
 // A class, and whether its meeting on January 25 is canceled late.
 data Entry { course: Course, is_late: Bool }
@@ -82,4 +83,75 @@ test "students' names match as buildings' do, and blank ones are one student" {
       expect monday_of(order).total() == 380
     }
   }
+}
+
+// Each class is an earlier one with a single detail changed, so that any detail may be all that
+// tells two apart. They all meet on January 25, and no two are identical.
+fn drawn_classes(count: Int, seed: u32) -> List<Course> {
+  var rng = random.new(seed), classes: List<Course> = [entry("Maya", 9).course]
+  while classes.size < count {
+    like = classes[rng.below(classes.size)]
+    other = entry(["Maya", "maya", "Theo", ""][rng.below(4)], 9 + rng.below(3)).course
+    course = match rng.below(16) {
+      0 => Course { ..like, name: "{like.name} II" }
+      1 => Course { ..like, student: other.student }
+      2 => Course { ..like, service: :captioning }
+      3 => Course { ..like, building: ["HALL", "Barn"][rng.below(2)] }
+      4 => Course { ..like, days: [:monday, :friday] }
+      5 => Course { ..like, start: clock(minute_of(like.end) - 45) }
+      6 => Course { ..like, end: clock(minute_of(like.start) + 45) }
+      7 => Course { ..like, rhythm: :alternate_weeks }
+      8 => Course { ..like, first: day("2027-01-25") }
+      9 => Course { ..like, last: day("2027-01-25") }
+      10 => Course { ..like, is_always_paired: true }
+      11 => Course { ..like, needs_preparation: false }
+      else => Course { ..like, start: other.start, end: other.end }
+    }
+
+    if not classes.has(course) { classes.push(course) }
+  }
+
+  classes
+}
+
+// Each booking's classes and its price, with the classes given by their places in `classes`.
+// `order` has those places in the order of entry.
+fn booked_in_order(
+  order: [Int],
+  classes: [Course],
+  verdicts: [Verdict?],
+  quote: Quote,
+) -> List<(List<Int>, Money)> {
+  var plan = one_week([], quote: quote)
+  for id, place in order { plan.save_course(Course { ..classes[place], id }) }
+
+  // The cancellation form records a day's classes in the order of its timetable.
+  for meeting in timetable(plan, quote, day("2027-01-25")) {
+    (told_on, told_at) = match verdicts[order[meeting.course_id]] {
+      none => continue
+      some(:in_time) => ("2027-01-04", "07:00")
+      some(:late) => ("2027-01-25", "07:00")
+      some(:no_show) => ("2027-01-25", "23:00")
+    }
+
+    plan.cancel(canceled(meeting.course_id, "2027-01-25", told_on, told_at))
+  }
+
+  bills = book_date(plan, quote, day("2027-01-25")).bills
+  bills.map(bill => (bill.booking.meetings.map(it => order[it.course_id]), bill.total)).sorted()
+}
+
+test "different classes get the same bookings and prices in any order, even on a crowded day" (
+  seed: u32,
+  verdicts: [Verdict?; 12],
+  late_percent: Percent,
+) {
+  set_time_limit(2m)
+  quote = Quote { ..example_plan().quote(), late_percent }
+  classes = drawn_classes(each(5, 12), seed)
+  var order = List.filled_by(classes.size, place => place), rng = random.new(seed)
+  booked = booked_in_order(order, classes, verdicts, quote)
+  expect booked_in_order(order.reversed(), classes, verdicts, quote) == booked
+  rng.shuffle(edit order)
+  expect booked_in_order(order, classes, verdicts, quote) == booked
 }

@@ -68,22 +68,42 @@ type Upto3 = Int where 0 <= it <= 3
 type Upto15 = Int where 0 <= it <= 15
 
 // A class in a few small numbers, so that generated ones are often neighbors.
-type Sketch { slot: Upto15, length: Upto3, building: Upto3 }
+type Sketch { slot: Upto15, length: Upto3, building: Upto3, student: Upto3 }
 
 fn sketched(id: Int, sketch: Sketch) -> Meeting {
   start = 8 * 60 + sketch.slot * 20
   Meeting {
     ..meeting(id, "09:00", "10:00", building: "Building {sketch.building}"),
+    student: ["Maya", " maya", "Theo", ""][sketch.student],
     start,
     end: start + 30 + sketch.length * 15,
     people: if sketch.length == 3 { 2 } else { 1 },
   }
 }
 
+// The cost, the joins, and how often a booking passes to another student. Less is better.
+fn rank(bookings: [Booking], quote: Quote) -> (Money, Int, Int) {
+  var joins = 0, handovers = 0
+  for booking in bookings {
+    students = booking.meetings.map(it => it.student.trim().lower_ascii())
+    for next in 1..students.size {
+      joins += 1
+      if students[next] != students[next - 1] { handovers += 1 }
+    }
+  }
+
+  (bookings.sum(booking => price(booking, quote)), joins, handovers)
+}
+
 // Tries every way to add the waiting classes, which are in order of time.
-fn cheapest(made: [Booking], waiting: [Meeting], quote: Quote, campus: Campus) -> Money {
-  next = waiting.first() else return made.sum(booking => price(booking, quote))
-  var best = cheapest(made + [Booking.of(next)], waiting[1..], quote, campus)
+fn best_rank(
+  made: [Booking],
+  waiting: [Meeting],
+  quote: Quote,
+  campus: Campus,
+) -> (Money, Int, Int) {
+  next = waiting.first() else return rank(made, quote)
+  var best = best_rank(made + [Booking.of(next)], waiting[1..], quote, campus)
   for position, booking in made {
     is_too_far =
       booking.meetings.any(it => next.start - it.end < campus.walk_minutes(it.place, next.place))
@@ -91,13 +111,13 @@ fn cheapest(made: [Booking], waiting: [Meeting], quote: Quote, campus: Campus) -
     if is_too_far or is_too_late { continue }
     var longer: List<Booking> = copy made
     longer[position].meetings.push(next)
-    best = min(best, cheapest(longer, waiting[1..], quote, campus))
+    best = min(best, best_rank(longer, waiting[1..], quote, campus))
   }
 
   best
 }
 
-test "six classes get the cheapest grouping that there is" (
+test "six classes get the cheapest grouping, with the fewest joins and then changes of student" (
   sketches: [Sketch; 6],
   wait: Upto3,
   extra: ExtraSketch,
@@ -111,7 +131,7 @@ test "six classes get the cheapest grouping that there is" (
 
   lower = with_long_stay(ordinary, long)
   for quote in [ordinary, with_extra(ordinary, extra), lower, with_extra(lower, extra)] {
-    found = arrange(classes, quote, campus).sum(booking => price(booking, quote))
-    expect found == cheapest([], classes.sorted_by(it => it.start), quote, campus)
+    found = rank(arrange(classes, quote, campus), quote)
+    expect found == best_rank([], classes.sorted_by(it => it.start), quote, campus)
   }
 }
