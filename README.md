@@ -63,7 +63,8 @@ These are the page's choices and limits, so check them against your agency's con
 - A booking is paid from the start of its first class to the end of its last, including the breaks. Within the minimum it costs the minimum, and beyond that it's rounded up. Preparation and travel come on top.
 - Different students' classes may share a booking. Interpreting and captioning never do. Enter a class that two students attend just once.
 - **The page can't tell a respelled building from a move, so a timed walk doesn't follow a class to a new name.** Before you save, the class form warns of each walk that's timed from the class's old building and would take the usual time from its new one. It counts only walks to classes of the same service that share a weekday with the class, as it's now typed, and don't overlap it. Saving is still allowed, and copies no walk, so time it again under Walking times.
-- If two groupings cost the same, the order in which the classes were entered can decide between them, whoever the students are. After a cancellation that can change the price, as from $380 to $400.
+- A day's grouping is chosen by its planned cost, then by fewer joins, and then by how seldom its bookings pass from one student to another. Students' names match as buildings' do, whatever their capitals and spacing, and blank ones count as one student.
+- Any tie that's left is settled by the classes' own details: their times, names, students, buildings and the rest. So the order of entry counts only between identical classes, even on a crowded day. After a cancellation, a tie can decide the price, and so renaming a class can change it. Classes that begin together are listed in that order too.
 - With more than six classes of one service in a day, the search may miss the cheapest grouping. On made-up days whose classes all begin within five hours, it found it every time with 8 classes. With 12, it missed on 7 days in 200, by up to about 3%, and with an evening rate on 12 days, by up to about 5%. On similar days with a long-stay rate, it missed on none with 8 classes, and on 7 in 200 with 12, by up to about 4%. With 20 classes, on other days that had none of those rates, it missed about half the time, by up to 2.5%.
 - Exactly enough notice is enough. Notice is counted on the campus's clocks, so a clock change is ignored. Weekends can be left out of it, but campus holidays count. So an agency that counts business days could call a cancellation late that the page calls free.
 - A late cancellation is charged the quote's percentage of the time, extra and preparation that it frees, and no travel. Word that comes after a class has begun is a no-show, which is billed in full.
@@ -122,7 +123,8 @@ The proofs stop at the values that the rules return, and don't rule out a panic.
 These are only tested:
 
 - Which spellings of a building's name count as the same building, and which walks the class form warns of.
-- That a day gets the cheapest grouping of all, which is compared with trying every grouping of six classes. The rules above hold even where the search misses it.
+- That a day gets the cheapest grouping of all, with the fewest joins and then changes of student, which is compared with trying every grouping of six classes. The rules above hold even where the search misses it.
+- That the order in which different classes were entered never changes a price, on days of up to twelve.
 - How a bill's total is divided among its columns and purposes, and the hours that it shows.
 - The summary's counts of meetings and bookings, its class hours, and what joining saves.
 - The names and times on the lines, the lines for holidays and canceled classes, the reasons why classes weren't joined, and the reasons that are given for a stay's rate and an extra's minutes.

@@ -6,9 +6,10 @@ import ./quote { Minutes }
 // A building, however its name was capitalized or spaced.
 pub data Place is Json { spelling: Text }
 
-pub fn Place.new(building: Str) -> Place {
-  Place { spelling: unicode.name_key(unicode.words(building).join(" ")) }
-}
+pub fn Place.new(building: Str) -> Place { Place { spelling: spelling_of(building) } }
+
+// Two buildings, or two students, are the same if this is.
+pub fn spelling_of(name: Str) -> Text { unicode.name_key(unicode.words(name).join(" ")) }
 
 // A walk that has been timed. It takes as long in either direction.
 pub data Walk is Json { from: Place, to: Place, minutes: Minutes }

@@ -70,6 +70,40 @@ pub fn weekday_of(date: time.Date) -> Weekday {
 
 pub fn Course.minutes(self) -> Int { minute_of(@end) - minute_of(@start) }
 
+// All that was entered for a class, for putting classes in an order that's their own. The id isn't
+// here, since it's random.
+pub data Details is Ordered {
+  start: time.TimeOfDay,
+  end: time.TimeOfDay,
+  name: Str,
+  student: Str,
+  building: Str,
+  service: Int,
+  days: List<Bool>,
+  rhythm: Int,
+  first: List<time.Date>,
+  last: List<time.Date>,
+  is_always_paired: Bool,
+  needs_preparation: Bool,
+}
+
+pub fn Course.details(self) -> Details {
+  Details {
+    start: @start,
+    end: @end,
+    name: @name,
+    student: @student,
+    building: @building,
+    service: Int(@service),
+    days: Weekday.all.map(day => @days.has(day)),
+    rhythm: Int(@rhythm),
+    first: if @first is some(date) { [date] } else { [] },
+    last: if @last is some(date) { [date] } else { [] },
+    is_always_paired: @is_always_paired,
+    needs_preparation: @needs_preparation,
+  }
+}
+
 // The date is one of the class's weekdays, within its dates and the term's, and not a holiday.
 spec fn Course.could_meet_on(self, date: time.Date, term: Term) -> Bool {
   term.first <= date <= term.last
