@@ -90,6 +90,7 @@ Who is booked:
 - **Classes share a booking only if there's time to walk** between every two of them. Within a building that's the time for changing rooms. Between two it's the timed walk, in either direction, or else the usual one.
 - If the agency forbids joining, no classes share a booking. Otherwise no break between a booking's classes is longer than the agency allows, except where a class was canceled in time. A second person may wait longer, through classes that need only one.
 - On a day with no timely cancellation, classes share a booking only if that's cheaper than a booking for each, and two bookings are joined if one could follow on from the other for less. That's judged as if every class goes ahead, so after a late cancellation, another grouping might have cost less.
+- **If no two classes are identical, their order in the plan changes no booking and no price,** however crowded the day. Entering a class afresh also gives it a new hidden id. That this changes nothing is only tested.
 
 What they're paid:
 
@@ -124,7 +125,6 @@ These are only tested:
 
 - Which spellings of a building's name count as the same building, and which walks the class form warns of.
 - That a day gets the cheapest grouping of all, with the fewest joins and then changes of student, which is compared with trying every grouping of six classes. The rules above hold even where the search misses it.
-- That the order in which different classes were entered never changes a price, on days of up to twelve.
 - How a bill's total is divided among its columns and purposes, and the hours that it shows.
 - The summary's counts of meetings and bookings, its class hours, and what joining saves.
 - The names and times on the lines, the lines for holidays and canceled classes, the reasons why classes weren't joined, and the reasons that are given for a stay's rate and an extra's minutes.

@@ -70,38 +70,18 @@ pub fn weekday_of(date: time.Date) -> Weekday {
 
 pub fn Course.minutes(self) -> Int { minute_of(@end) - minute_of(@start) }
 
-// All that was entered for a class, for putting classes in an order that's their own. The id isn't
-// here, since it's random.
-pub data Details is Ordered {
-  start: time.TimeOfDay,
-  end: time.TimeOfDay,
-  name: Str,
-  student: Str,
-  building: Str,
-  service: Int,
-  days: List<Bool>,
-  rhythm: Int,
-  first: List<time.Date>,
-  last: List<time.Date>,
-  is_always_paired: Bool,
-  needs_preparation: Bool,
-}
+// A class's times, its names, its pattern and its needs. The prover can follow a sort by a tuple.
+pub type Details = ((Int, Int), (Str, Str, Str), (Int, Int, Int, Int), (Int, Bool, Bool))
 
+// All that was entered for the class, to sort by. The id isn't here, since it's random.
 pub fn Course.details(self) -> Details {
-  Details {
-    start: @start,
-    end: @end,
-    name: @name,
-    student: @student,
-    building: @building,
-    service: Int(@service),
-    days: Weekday.all.map(day => @days.has(day)),
-    rhythm: Int(@rhythm),
-    first: if @first is some(date) { [date] } else { [] },
-    last: if @last is some(date) { [date] } else { [] },
-    is_always_paired: @is_always_paired,
-    needs_preparation: @needs_preparation,
-  }
+  days = Weekday.all.sum(day => if @days.has(day) { 1 << Int(day) } else { 0 })
+  (
+    (@start.ms_since_midnight(), @end.ms_since_midnight()),
+    (@name, @student, @building),
+    (days, Int(@rhythm), @first?.day_number() else 0, @last?.day_number() else 0),
+    (Int(@service), @is_always_paired, @needs_preparation),
+  )
 }
 
 // The date is one of the class's weekdays, within its dates and the term's, and not a holiday.

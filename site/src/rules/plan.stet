@@ -133,6 +133,12 @@ pub fn Plan.remove_holiday(edit self, holiday: Holiday) {
 
 pub fn Plan.course(self, id: Int) -> Course? { @courses.first_where(course => course.id == id) }
 
+// They're in order of time, and then of their other details. A date is priced from this list, so
+// the order of entry counts only between identical classes.
+pub fn Plan.classes_on(self, date: time.Date) -> List<Course> {
+  @courses.filter(course => course.meets_on(date, @term)).sorted_by(course => course.details())
+}
+
 pub fn Plan.save_course(edit self, course: Course) {
   claim keeps_billed_meetings(old self, self)
   claim fails == any record in old @cancellations {

@@ -103,15 +103,11 @@ pub spec fn is_as_booked_alone(day: BookedDay, plan: Plan, quote: Quote) -> Bool
   if book_date(plan, quote, day.date) returns alone { day == alone }
 }
 
-// The classes are in order of time, and then of their other details. All that's priced follows from
-// this list, so the order in which they were entered counts only between identical ones.
 pub fn timetable(plan: Plan, quote: Quote, date: time.Date) -> List<Meeting> {
   claim has_no_repeats(result)
   claim is_timetable(result, date, plan, quote)
 
-  held = plan.courses
-    .filter(course => course.meets_on(date, plan.term))
-    .sorted_by(course => course.details())
+  held = plan.classes_on(date)
   meetings = held.map(course => Meeting.of(course, date, quote))
 
   // No two classes have one id, so no two of their meetings do.
