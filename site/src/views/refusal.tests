@@ -1,5 +1,6 @@
 // Changes to the timetable that would take away a meeting that the agency still bills for.
 import test_tabs { BrowserTab, css, open_tab, role }
+import ../rules/example { example_plan }
 import ../rules/helpers { canceled, two_mondays }
 import ../rules/plan { Plan }
 import ./opening { open_at, open_file, shown, term_total }
@@ -163,4 +164,58 @@ test "a late cancellation in another tab blocks a holiday that was already typed
   first.click("Add to the calendar")
   expect refusals(first) == [algebra_alone]
   expect term_total(first) == "$708.00" and term_total(second) == "$708.00"
+}
+
+const seminar_alone = "Nothing was saved. This would take away Writing seminar on Mon, Feb 8. It's free under the quote in use, but Bridgeway Access would bill for it, as a late cancellation or a no-show. Reinstating it on the Cancellations tab would allow the change."
+
+// Writing seminar's notice for February 8 is enough for Open Hands, and not for Bridgeway Access.
+fn open_with_open_hands(name: Str) -> BrowserTab {
+  tab = open_at("Agency terms", example_plan())
+  tab.click("Use this quote from Open Hands")
+  tab.click(role(:tab, name))
+  tab
+}
+
+test "a holiday can't take away another quote's late fee, until that quote is removed" {
+  tab = open_with_open_hands("Calendar")
+  add_holiday(tab, "2027-02-08")
+  expect refusals(tab) == [seminar_alone] and term_total(tab) == "$47,708.00"
+
+  tab.click(role(:tab, "Agency terms"))
+  tab.click("Remove Bridgeway Access")
+  tab.click(role(:tab, "Calendar"))
+  add_holiday(tab, "2027-02-08")
+  expect refusals(tab) == [] and tab.is_visible("Remove Snow")
+}
+
+test "nor can a change to the term or to the class" {
+  tab = open_with_open_hands("Calendar")
+  tab.click("Change name or dates")
+  tab.type("Last day", "2027-02-05")
+  tab.click("Save term")
+  expect refusals(tab) == [seminar_alone]
+
+  tab.click("Discard")
+  tab.click(role(:tab, "Classes"))
+  tab.click("Edit Writing seminar")
+  tab.click("Mon")
+  tab.click("Save class")
+  expect refusals(tab) == [seminar_alone] and term_total(tab) == "$47,708.00"
+}
+
+test "a refusal counts the meetings that any quote bills for" {
+  var plan = example_plan()
+  plan.quote_id = 2
+  plan.cancel(canceled(4, "2027-02-09", "2027-02-09", "08:00"))
+  tab = open_at("Calendar", plan)
+  add_holiday(tab, "2027-02-08", last: "2027-02-09")
+  expect refusals(tab) == [
+    "Nothing was saved. This would take away Writing seminar on Mon, Feb 8 and 1 more meeting. The first is free under the quote in use, but Bridgeway Access would bill for it. Each is a late cancellation or a no-show under one of your quotes. Reinstating them on the Cancellations tab would allow the change.",
+  ]
+}
+
+test "a cancellation that's in time under every quote blocks nothing" {
+  tab = open_at("Calendar", example_plan())
+  add_holiday(tab, "2027-01-28")
+  expect refusals(tab) == [] and term_total(tab) == "$39,609.00"
 }
