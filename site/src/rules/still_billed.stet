@@ -2,6 +2,7 @@
 // bills for it.
 import ./course { Course, minute_of }
 import ./plan { Cancellation, Plan }
+import ./quote { Quote }
 import ./term { Day }
 
 // Why a change is refused: the earliest meeting that it would take away, and how many more it
@@ -15,9 +16,15 @@ spec fn is_on_timetable(record: Cancellation, plan: Plan) -> Bool {
   }
 }
 
-// The record's meeting is canceled late or is a no-show, under the quote in use.
+// Under this quote, the record is a late cancellation or a no-show.
+spec fn is_billed_by(quote: Quote, record: Cancellation, plan: Plan) -> Bool {
+  plan.course(record.course_id) is some(course)
+    and record.verdict_due(minute_of(course.start), quote) != :in_time
+}
+
+// Some quote would bill for the record's meeting. Which of them is in use makes no difference.
 pub spec fn is_billed(record: Cancellation, plan: Plan) -> Bool {
-  is_on_timetable(record, plan) and not plan.is_due_in_time(record)
+  is_on_timetable(record, plan) and any quote in plan.quotes { is_billed_by(quote, record, plan) }
 }
 
 spec fn is_lost(record: Cancellation, before: Plan, after: Plan) -> Bool {
