@@ -71,8 +71,8 @@ These are the page's choices and limits, so check them against your agency's con
 - If a meeting is canceled again, the earlier of the two tellings stands, whatever their verdicts. If they're equal, nothing changes. The page counts as canceled only the records that were added or changed. To move a record later, reinstate the meeting and cancel it afresh.
 - After a cancellation in time, the day can be booked afresh. That can cost more, as when the class linked two others. So the day is booked both with and without each such class, the canceled classes are taken out, and the cheapest way stands. That may leave a longer break than the agency usually allows: three hours in a row with the second canceled can come to $200 as one booking, and $280 as two. The way is chosen with the day's late cancellations known, whatever order the agency heard in. So the estimate can be below an invoice, as the Cancellations tab and the printout say.
 - The first five of a day's timely cancellations are tried in every combination. Any more count in the order that they were recorded, which can then change the price, as from $480 to $560. One that's moved earlier keeps its place.
-- A new holiday, or a change to the term's dates or to a class's dates, weekdays or weekly pattern, is refused if it would take away a meeting that's canceled late or is a no-show under the quote in use. Reinstating those meetings allows it. A timely cancellation blocks nothing, and nor does a record whose class already doesn't meet that day, which costs nothing.
-- Removing a class removes its cancellations, and their fees. Changing a class's times, or the quote, judges its cancellations afresh. Neither is refused, and nor is a new term, opening a copy, undo or redo.
+- A new holiday, or a change to the term's dates or to a class's dates, weekdays or weekly pattern, is refused if it would take away a meeting that's canceled late or is a no-show under any of the plan's quotes. The refusal names the earliest, and counts the rest, whichever quotes they're late under. If the one that it names was canceled in time under the quote in use, it also names the first agency that would bill it. Reinstating those meetings allows the change. A cancellation that's in time under every quote blocks nothing, and nor does a record whose class already doesn't meet that day, which costs nothing.
+- Removing a class removes its cancellations, and their fees. Changing a class's times, or switching, editing or removing a quote, judges cancellations afresh. None of those is refused, and nor is a new term, opening a copy, undo or redo.
 - Every other week counts from the first of a class's weekdays within its dates, even if that's a holiday. Weeks begin on Monday.
 - So a new first day for the term could move such a class. A change of the term's dates is refused if it would add or remove a meeting on a date that's in both the old term and the new. The refusal names each such class, and comes before the one for late fees. Giving the class a first date allows the change, and the date of its first meeting keeps it in its weeks.
 - An invoice's amount may have one leading dollar sign, and is otherwise read as the browser's language writes a number. A blank clears it. Anything else is refused with an example, and the saved amount stays. Only the latest refusal is shown, beside its field, or under its month's heading if that's closed. It goes at the next entry, or when the invoices or the term change.
@@ -116,7 +116,7 @@ These are proved of the sums that you sign for, and check invoices against. A bi
 These are proved of changes to a plan:
 
 - **Changing the term's dates never changes which classes meet on a date that stays in it.** Such a change is refused, the plan is as it was, and the refusal has the names of just the classes that would move. Each is an every-other-week class with no first date. Undo, redo and replacing the term aren't covered.
-- **Apart from that, a new holiday, or a change to the term or a class, is refused just when it would take away a meeting that's canceled late or is a no-show,** under the quote in use. The plan is then as it was, and the refusal has the number of those meetings and their earliest date. A late fee can still go in other ways: by removing the class, changing its times or the quote, reinstating the meeting, undo or redo, or replacing the term.
+- **Apart from that, a new holiday, or a change to the term or a class, is refused just when it would take away a meeting that's canceled late or is a no-show,** under any of the plan's quotes. So switching quotes never lets such a change erase a late fee. The plan is then as it was, and the refusal has the number of those meetings and their earliest date. If the meeting that it names is in time under the quote in use, it has the first agency that would bill it. A late fee can still go in other ways: by removing the class, changing its times, editing or removing the quote, reinstating the meeting, undo or redo, or replacing the term.
 - A new term keeps every quote and walking time, apart from the example's unchanged ones, and none of the old term's classes, cancellations or invoices. Telling which are the example's is only tested.
 
 The proofs stop at the values that the rules return, and don't rule out a panic. They rely on Stet's calendar for weekdays and for counting days. [promises.stet](site/src/rules/promises.stet) states what holds of every day, and [tariff.stet](site/src/rules/tariff.stet) has the prices as formulas. Every bill is proved to follow those formulas. That they match the rules in this file is only tested, against prices worked out by hand and a model that counts a stay minute by minute.

@@ -74,9 +74,19 @@ fn explain_move(refusal: WouldMove) -> Text {
 fn explain_fee(refusal: StillBilled) -> Text {
   meeting = "{refusal.name} on {short_day(refusal.date)}"
   if refusal.more == 0 {
-    "This would take away {meeting}. The agency still bills for it, as a late cancellation or a no-show. Reinstating it on the Cancellations tab would allow the change."
+    billing = match refusal.agency {
+      none => "The agency still bills for it"
+      some(agency) => "It's free under the quote in use, but {agency} would bill for it"
+    }
+
+    "This would take away {meeting}. {billing}, as a late cancellation or a no-show. Reinstating it on the Cancellations tab would allow the change."
   } else {
-    "This would take away {meeting} and {refusal.more.with_noun("more meeting", "more meetings")}. The agency still bills for these, as late cancellations or no-shows. Reinstating them on the Cancellations tab would allow the change."
+    billing = match refusal.agency {
+      none => "The agency still bills for these, as late cancellations or no-shows."
+      some(agency) => "The first is free under the quote in use, but {agency} would bill for it. Each is a late cancellation or a no-show under one of your quotes."
+    }
+
+    "This would take away {meeting} and {refusal.more.with_noun("more meeting", "more meetings")}. {billing} Reinstating them on the Cancellations tab would allow the change."
   }
 }
 

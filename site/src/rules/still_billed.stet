@@ -1,13 +1,13 @@
-// A meeting that's canceled late or is a no-show stays on the timetable, since the agency still
-// bills for it.
+// A meeting that's canceled late or is a no-show under any of the plan's quotes stays on the
+// timetable, since that agency would still bill for it.
 import ./course { Course, minute_of }
 import ./plan { Cancellation, Plan }
 import ./quote { Quote }
 import ./term { Day }
 
 // Why a change is refused: the earliest meeting that it would take away, and how many more it
-// would.
-pub data StillBilled { name: Text, date: Day, more: Int }
+// would. If that meeting is free under the quote in use, `agency` is the first that would bill it.
+pub data StillBilled { name: Text, date: Day, more: Int, agency: Text? = none }
 
 // The record's class meets on its date.
 spec fn is_on_timetable(record: Cancellation, plan: Plan) -> Bool {
@@ -45,20 +45,42 @@ pub fn check_timetable(before: Plan, after: Plan) {
     refusal.more == lost.size - 1
       and (every record in lost { refusal.date <= record.date })
       and any record in lost {
-        record.date == refusal.date and before.course(record.course_id)?.name == refusal.name
+        record.date == refusal.date
+          and before.course(record.course_id)?.name == refusal.name
+          and refusal.agency
+            == if before.is_due_in_time(record) {
+              before.quotes.first_where(quote => is_billed_by(quote, record, before))?.agency
+            } else {
+              none
+            }
       }
   }
 
-  records = before.cancellations.filter(record => {
-    meets(record, before) and not before.is_in_time(record) and not meets(record, after)
-  })
-
+  records = before.cancellations.filter(record => would_lose(record, before, after))
   earliest = records.min_by(it => (it.date, minute_of(course_of(it, before).start))) else return
   fail StillBilled {
     name: course_of(earliest, before).name,
     date: earliest.date,
     more: records.size - 1,
+    agency: if before.is_in_time(earliest) {
+      first_to_bill(earliest, before)?.agency
+    } else {
+      none
+    },
   }
+}
+
+fn would_lose(record: Cancellation, before: Plan, after: Plan) -> Bool {
+  claim result == is_lost(record, before, after)
+
+  meets(record, before) and first_to_bill(record, before) is not none and not meets(record, after)
+}
+
+fn first_to_bill(record: Cancellation, plan: Plan) -> Quote? {
+  claim result == plan.quotes.first_where(quote => is_billed_by(quote, record, plan))
+
+  course = try plan.course(record.course_id)
+  plan.quotes.first_where(quote => record.verdict(minute_of(course.start), quote) != :in_time)
 }
 
 fn meets(record: Cancellation, plan: Plan) -> Bool {

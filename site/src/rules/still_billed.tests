@@ -2,7 +2,6 @@ import time
 import ./course { Weekday, Weekdays }
 import ./helpers { at, canceled, day, monday_class, plain_quote, short_term, two_mondays }
 import ./plan { WouldMove }
-import ./quote { Quote }
 import ./schedule { book_term }
 import ./term { Holiday, Term }
 
@@ -23,11 +22,14 @@ fn with_algebra_late() -> Plan {
   plan
 }
 
-test "it's the quote in use that says whether a cancellation is late" {
+test "any quote can make a cancellation late, and it's named if the one in use doesn't" {
   var plan = with_algebra_late()
   plan.save_quote(Quote { ..plain_quote(), id: 2, notice_hours: 2 })
   expect refusal_of(plan, it => it.add_holiday(snow_day())) == algebra_alone()
   plan.quote_id = 2
+  expect refusal_of(plan, it => it.add_holiday(snow_day()))
+    == StillBilled { ..algebra_alone(), agency: "Bridgeway Access" }
+  plan.remove_quote(1)
   expect refusal_of(plan, it => it.add_holiday(snow_day())) is none
 }
 
@@ -76,20 +78,40 @@ fn class_of(id: Upto2, pattern: Pattern) -> Course {
 }
 
 // The cancellations come last, so nothing here can be refused.
-fn plan_of(term: Term, courses: [Course], records: [Cancellation]) -> Plan {
-  var plan = Plan(term, plain_quote())
+fn plan_of(
+  term: Term,
+  courses: [Course],
+  records: [Cancellation],
+  quotes: [Quote],
+  in_use: Int,
+) -> Plan {
+  var plan = Plan(term, quotes[0])
+  for quote in quotes { plan.save_quote(quote) }
+  plan.quote_id = in_use
   for course in courses { plan.save_course(course) }
   for record in records { plan.cancel(record) }
   plan
 }
 
-// The meetings that the estimate has as late or as no-shows, from the earliest on.
-fn billed_in_estimate(plan: Plan) -> List<(Text, time.Date)> {
-  book_term(plan, plan.quote()).flat_map(booked => {
-    booked.meetings
-      .filter(meeting => booked.verdicts.get(meeting.course_id) is some(:late | :no_show))
-      .map(meeting => (copy meeting.name, booked.date))
-  })
+// The meetings that some quote's estimate has as late or as no-shows, from the earliest on. Each
+// has the first such agency, unless the quote in use is one.
+fn billed_in_estimates(plan: Plan) -> List<(Text, time.Date, Text?)> {
+  estimates = plan.quotes.map(quote => book_term(plan, quote))
+  var billed = List<(Text, time.Date, Text?)>()
+  for position, booked in estimates[0] {
+    for meeting in booked.meetings {
+      billing = plan.quotes.filter(quote => {
+        estimates[quote.id][position].verdicts.get(meeting.course_id) is some(:late | :no_show)
+      })
+
+      first = billing.first() else continue
+      billed.push(
+        (meeting.name, booked.date, if billing.has(plan.quote()) { none } else { first.agency })
+      )
+    }
+  }
+
+  billed
 }
 
 // The classes that the two estimates don't have on just the same of the dates that they share.
@@ -104,11 +126,17 @@ fn moved_in_estimate(before: Plan, after: Plan) -> List<Text> {
   moved.map(course => course.name)
 }
 
-test "a change is refused just when the estimate would lose a late fee, or new dates move a class" (
+test "a change is refused just when any quote would lose a late fee, or new dates move a class" (
   patterns: [Pattern; 3],
   cancels: [(Upto2, Upto2, Upto2); 8],
   changes: [Change; 3],
+  notices: [Upto2; 3],
+  in_use: Upto2,
 ) {
+  quotes = List.filled_by(3, id => {
+    Quote { ..plain_quote(), id, agency: "Agency {id}", notice_hours: [48, 1, 96][notices[id]] }
+  })
+
   // Each is for a Thursday, and is told that day at 11:00, or two or four days before.
   records = cancels.map(((id, week, notice)) => {
     Cancellation {
@@ -119,7 +147,13 @@ test "a change is refused just when the estimate would lose a late fee, or new d
     }
   })
 
-  var plan = plan_of(short_term(), List.filled_by(3, id => class_of(id, patterns[id])), records)
+  var plan = plan_of(
+    short_term(),
+    List.filled_by(3, id => class_of(id, patterns[id])),
+    records,
+    quotes,
+    in_use,
+  )
   for change in changes {
     before = copy plan
     var term = copy plan.term, courses = copy plan.courses, refusal: StillBilled? = none
@@ -147,15 +181,15 @@ test "a change is refused just when the estimate would lose a late fee, or new d
       }
     }
 
-    wanted = plan_of(term, courses, records)
-    kept = billed_in_estimate(wanted)
-    lost = billed_in_estimate(before).filter(meeting => not kept.has(meeting))
+    wanted = plan_of(term, courses, records, quotes, in_use)
+    kept = billed_in_estimates(wanted)
+    lost = billed_in_estimates(before).filter(meeting => not kept.has(meeting))
     moved = if change is :term(_, _) { moved_in_estimate(before, wanted) } else { [] }
     expect named == moved
     if not moved.is_empty() {
       expect refusal is none and plan == before
-    } else if lost.first() is some((name, date)) {
-      expect refusal == StillBilled { name, date, more: lost.size - 1 } and plan == before
+    } else if lost.first() is some((name, date, agency)) {
+      expect refusal == StillBilled { name, date, more: lost.size - 1, agency } and plan == before
     } else {
       expect refusal is none and plan == wanted
     }
