@@ -77,6 +77,7 @@ These are the page's choices and limits, so check them against your agency's con
 - So a new first day for the term could move such a class. A change of the term's dates is refused if it would add or remove a meeting on a date that's in both the old term and the new. The refusal names each such class, and comes before the one for late fees. Giving the class a first date allows the change, and the date of its first meeting keeps it in its weeks.
 - An invoice's amount may have one leading dollar sign, and is otherwise read as the browser's language writes a number. A blank clears it. Anything else is refused with an example, and the saved amount stays. Only the latest refusal is shown, beside its field, or under its month's heading if that's closed. It goes at the next entry, or when the invoices or the term change.
 - Amounts are in dollars, and each charge is rounded to the cent. A term is at most a year, and a class can't run past midnight.
+- If another tab removes a class or replaces the term while the class's form is open, saving the form changes nothing, and it says that the class is gone. A class that's being added goes into whichever term is there when it's saved.
 - A half-filled form isn't kept. Escape or a reload discards it, as leaving the Calendar tab does a holiday that hasn't been added.
 
 ## The rules that it keeps
@@ -117,6 +118,7 @@ These are proved of changes to a plan:
 
 - **Changing the term's dates never changes which classes meet on a date that stays in it.** Such a change is refused, the plan is as it was, and the refusal has the names of just the classes that would move. Each is an every-other-week class with no first date. Undo, redo and replacing the term aren't covered.
 - **Apart from that, a new holiday, or a change to the term or a class, is refused just when it would take away a meeting that's canceled late or is a no-show,** under any of the plan's quotes. So switching quotes never lets such a change erase a late fee. The plan is then as it was, and the refusal has the number of those meetings and their earliest date. If the meeting that it names is in time under the quote in use, it has the first agency that would bill it. A late fee can still go in other ways: by removing the class, changing its times, editing or removing the quote, reinstating the meeting, undo or redo, or replacing the term.
+- **An edit never brings a class back.** It's refused as gone just when the plan no longer has the class, and the plan is then as it was. That the form tells an edit from a new class is only tested.
 - A new term keeps every quote and walking time, apart from the example's unchanged ones, and none of the old term's classes, cancellations or invoices. Telling which are the example's is only tested.
 
 The proofs stop at the values that the rules return, and don't rule out a panic. They rely on Stet's calendar for weekdays and for counting days. [promises.stet](site/src/rules/promises.stet) states what holds of every day, and [tariff.stet](site/src/rules/tariff.stet) has the prices as formulas. Every bill is proved to follow those formulas. That they match the rules in this file is only tested, against prices worked out by hand and a model that counts a stay minute by minute.

@@ -7,7 +7,7 @@ import widgets/toasts
 import ./rules/estimate { Estimate }
 import ./rules/example { example_plan }
 import ./rules/money { Money }
-import ./rules/plan { Plan, WouldMove }
+import ./rules/plan { ClassGone, Plan, WouldMove }
 import ./rules/still_billed { StillBilled }
 import ./views/words { dollars, short_day }
 
@@ -36,7 +36,7 @@ pub fn new_id() -> Int { Random.below(1 << 50) }
 
 // Makes a change that can be undone, and says what it did to the total. If the plan refuses it,
 // nothing is saved, and the failure ends the form's handler and is shown in the form.
-pub fn change(news: Str, make_change: pure fn(edit Plan) fails WouldMove | StillBilled) {
+pub fn change(news: Str, make_change: pure fn(edit Plan) fails WouldMove | StillBilled | ClassGone) {
   cost_before = @estimate.totals.cost
   before = @store.change(saved => {
     unchanged = copy saved
@@ -46,6 +46,7 @@ pub fn change(news: Str, make_change: pure fn(edit Plan) fails WouldMove | Still
     why = match refusal {
       WouldMove(moved) => explain_move(moved)
       StillBilled(billed) => explain_fee(billed)
+      ClassGone(_) => "This class is gone from the plan. It was removed, or the term was replaced, after this form was opened."
     }
 
     fail calls.invalid("Nothing was saved. {why}")

@@ -7,7 +7,7 @@ import ./example
 import ./money { Money }
 import ./notice { Instant, Verdict, instant, judge_on, verdict_due }
 import ./quote { Quote }
-import ./still_billed { check_timetable, is_billed, keeps_billed_meetings }
+import ./still_billed { StillBilled, check_timetable, is_billed, keeps_billed_meetings }
 import ./term { Day, Holiday, Term }
 
 // One meeting that won't go ahead, and when the agency heard.
@@ -66,7 +66,7 @@ pub type Plan {
   }
   // Only these change the timetable. Each claims to keep the meetings that are still billed, apart
   // from remove_course, which removes the class's cancellations too.
-  claim every method except [set_term, add_holiday, remove_holiday, save_course, remove_course] {
+  claim every method except [set_term, add_holiday, remove_holiday, save_course, update_course, remove_course] {
     identical(@term, old @term) and identical(@courses, old @courses)
   }
   // Changing the term's dates never changes which classes meet on a date that stays in it.
@@ -165,6 +165,29 @@ pub fn Plan.save_course(edit self, course: Course) {
 
   check_timetable(self, Plan { ..self, courses })
   @courses = courses
+}
+
+// Why an edit is refused: its class is no longer in the plan.
+pub data ClassGone {}
+
+// This is save_course for a class that was already saved, which it never brings back.
+pub fn Plan.update_course(edit self, course: Course) {
+  claim keeps_billed_meetings(old self, self)
+  claim (fails ClassGone(_)) == every it in old @courses { it.id != course.id }
+  claim every it in @courses {
+    any was in old @courses { was.id == it.id }
+  }
+
+  claim (fails StillBilled(_)) == any record in old @cancellations {
+    record.course_id == course.id
+      and is_billed(record, old self)
+      and not course.meets_on(record.date, @term)
+  }
+
+  claim if fails { identical(self, old self) } else { @courses.has(course) }
+
+  if @course(course.id) is none { fail ClassGone {} }
+  @save_course(course)
 }
 
 pub fn Plan.remove_course(edit self, id: Int) {

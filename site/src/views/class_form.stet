@@ -18,7 +18,11 @@ pub view ClassForm(saved: Course?, on.close) {
 
   fn save(entered: Edit<Course?>) {
     course = form_state.typed(entered) else return
-    state.change("Saved {course.name}.", plan => plan.save_course(course))
+    is_new = saved is none
+    state.change("Saved {course.name}.", plan => {
+      if is_new { plan.save_course(course) } else { plan.update_course(course) }
+    })
+
     on.close()
   }
 
