@@ -36,7 +36,10 @@ pub fn new_id() -> Int { Random.below(1 << 50) }
 
 // Makes a change that can be undone, and says what it did to the total. If the plan refuses it,
 // nothing is saved, and the failure ends the form's handler and is shown in the form.
-pub fn change(news: Str, make_change: pure fn(edit Plan) fails WouldMove | StillBilled | ClassGone) {
+pub fn change(
+  news: Str,
+  make_change: pure fn(edit Plan) fails WouldMove | StillBilled | ClassGone,
+) {
   cost_before = @estimate.totals.cost
   before = @store.change(saved => {
     unchanged = copy saved

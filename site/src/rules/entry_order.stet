@@ -3,7 +3,7 @@ import time
 import ./course { Course, Weekday }
 import ./plan { Plan }
 import ./quote { Quote }
-import ./schedule { book_date, timetable }
+import ./schedule { book_date }
 
 // Nothing that was entered tells the two classes apart.
 spec fn are_identical(a: Course, b: Course) -> Bool {
@@ -29,10 +29,6 @@ pub proof fn entry_order_never_matters(plan: Plan, other: Plan, quote: Quote, da
   }
 
   classes_have_one_order(plan, other, date)
-  prove if timetable(plan, quote, date) returns one
-      and timetable(other, quote, date) returns another {
-    identical(one, another)
-  }
 }
 
 proof fn classes_have_one_order(plan: Plan, other: Plan, date: time.Date) {

@@ -66,7 +66,14 @@ pub type Plan {
   }
   // Only these change the timetable. Each claims to keep the meetings that are still billed, apart
   // from remove_course, which removes the class's cancellations too.
-  claim every method except [set_term, add_holiday, remove_holiday, save_course, update_course, remove_course] {
+  claim every method except [
+    set_term,
+    add_holiday,
+    remove_holiday,
+    save_course,
+    update_course,
+    remove_course,
+  ] {
     identical(@term, old @term) and identical(@courses, old @courses)
   }
   // Changing the term's dates never changes which classes meet on a date that stays in it.
