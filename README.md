@@ -77,7 +77,7 @@ These are the page's choices and limits, so check them against your agency's con
 - So a new first day for the term could move such a class. A change of the term's dates is refused if it would add or remove a meeting on a date that's in both the old term and the new. The refusal names each such class, and comes before the one for late fees. Giving the class a first date allows the change, and the date of its first meeting keeps it in its weeks.
 - An invoice's amount may have one leading dollar sign, and is otherwise read as the browser's language writes a number. A blank clears it. Anything else is refused with an example, and the saved amount stays. Only the latest refusal is shown, beside its field, or under its month's heading if that's closed. It goes at the next entry, or when the invoices or the term change.
 - Amounts are in dollars, and each charge is rounded to the cent. A term is at most a year, and a class can't run past midnight.
-- If another tab removes a class or replaces the term while the class's form is open, saving the form changes nothing, and it says that the class is gone. A class that's being added goes into whichever term is there when it's saved.
+- If a class leaves the plan while its form is open, as when another tab removes it or starts a new term, saving the form changes nothing, and it says that the class is gone. A class that's being added goes into whichever term is there when it's saved.
 - A half-filled form isn't kept. Escape or a reload discards it, as leaving the Calendar tab does a holiday that hasn't been added.
 
 ## The rules that it keeps
@@ -117,21 +117,21 @@ These are proved of the sums that you sign for, and check invoices against. A bi
 These are proved of changes to a plan:
 
 - **Changing the term's dates never changes which classes meet on a date that stays in it.** Such a change is refused, the plan is as it was, and the refusal has the names of just the classes that would move. Each is an every-other-week class with no first date. Undo, redo and replacing the term aren't covered.
-- **Apart from that, a new holiday, or a change to the term or a class, is refused just when it would take away a meeting that's canceled late or is a no-show,** under any of the plan's quotes. So switching quotes never lets such a change erase a late fee. The plan is then as it was, and the refusal has the number of those meetings and their earliest date. If the meeting that it names is in time under the quote in use, it has the first agency that would bill it. A late fee can still go in other ways: by removing the class, changing its times, editing or removing the quote, reinstating the meeting, undo or redo, or replacing the term.
 - **An edit never brings a class back.** It's refused as gone just when the plan no longer has the class, and the plan is then as it was. That the form tells an edit from a new class is only tested.
+- **Apart from those two refusals, a new holiday, or a change to the term or a class, is refused just when it would take away a meeting that's canceled late or is a no-show,** under any of the plan's quotes. So switching quotes never lets such a change erase a late fee. The plan is then as it was, and the refusal has the number of those meetings and their earliest date. If the meeting that it names is in time under the quote in use, it has the first agency that would bill it. A late fee can still go in other ways: by removing the class, changing its times, editing or removing the quote, reinstating the meeting, undo or redo, or replacing the term.
 - A new term keeps every quote and walking time, apart from the example's unchanged ones, and none of the old term's classes, cancellations or invoices. Telling which are the example's is only tested.
 
 The proofs stop at the values that the rules return, and don't rule out a panic. They rely on Stet's calendar for weekdays and for counting days. [promises.stet](site/src/rules/promises.stet) states what holds of every day, and [tariff.stet](site/src/rules/tariff.stet) has the prices as formulas. Every bill is proved to follow those formulas. That they match the rules in this file is only tested, against prices worked out by hand and a model that counts a stay minute by minute.
 
 These are only tested:
 
-- Which spellings of a building's name count as the same building, and which walks the class form warns of.
+- Which spellings of a building's or a student's name count as the same, and which walks the class form warns of.
 - That a day gets the cheapest grouping of all, with the fewest joins and then changes of student, which is compared with trying every grouping of six classes. The rules above hold even where the search misses it.
 - How a bill's total is divided among its columns and purposes, and the hours that it shows.
 - The summary's counts of meetings and bookings, its class hours, and what joining saves.
 - The names and times on the lines, the lines for holidays and canceled classes, the reasons why classes weren't joined, and the reasons that are given for a stay's rate and an extra's minutes.
 - That a plan which was saved before there were evening, weekend or long-stay rates opens with none of them, and costs what it did.
-- That a refusal names the first class of that date, and how it's worded.
+- That a refusal for late fees names the first class of that date, and how each refusal is worded.
 - That the views give the rules the right plan and quote, and show what they return. That includes the cancellation form's preview and its count of meetings, a quote's sentences and its card, that the lines fit a printed page, that the quote form's buttons stay in view, reading an invoice's amount and comparing it, the CSV's text, saving and undo. That a save outlasts a crash was tried by hand.
 
 These are checked as the page runs: a form, a saved copy or the browser's storage is refused if it has a value that's out of range, a class or business hours that don't end after they start, an evening or weekend rate that's below the ordinary one, or long-stay terms that break [their rules](#long-stays). A saved plan is also refused if two classes or quotes have one id, or if a meeting is canceled twice.

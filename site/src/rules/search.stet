@@ -11,7 +11,7 @@ import ./quote { Quote }
 // On a more crowded day, it follows the most promising attempts.
 const most_attempts = 52
 
-// A booking that a later class might still join. `student` is the spelling of its last class's.
+// A booking that a later class might still join. `student` is its last class's, by `spelling_of`.
 type Open { number: Size, booking: Booking, price: Money, student: Text }
 
 // One way to book the classes so far. `numbers` has the booking of each, and `handovers` counts the
