@@ -4,8 +4,7 @@ import ./booking { Meeting }
 import ./course { Course, Weekdays, minute_of }
 import ./example { example_plan }
 import ./plan { Cancellation, Plan }
-import ./money { Money }
-import ./quote { BusinessHours, Crossing, Quote, Rates }
+import ./quote { Quote, Rates }
 import ./term { Day, Holiday, Term }
 
 pub fn day(text: Str) -> Day { time.Date.parse(text) else panic("that isn't a date") }
@@ -82,63 +81,6 @@ pub fn long_stay_quote(quote: Quote = example_plan().quote()) -> Quote {
   Quote {
     ..quote,
     interpreting: Rates { ..quote.interpreting, long_stay: 60, long_stay_from: 240 },
-  }
-}
-
-type Upto3 = Int where 0 <= it <= 3
-type Upto11 = Int where 0 <= it <= 11
-
-// Evening and weekend terms in a few small numbers. Business hours begin from 8:00 to 11:00 and
-// last from half an hour to six, so that generated classes are often on either side of them.
-pub data ExtraSketch {
-  evening: Upto3,
-  weekend: Upto3?,
-  opening: Upto3,
-  length: Upto11,
-  crossing: Crossing,
-}
-
-pub fn with_extra(take quote: Quote, sketch: ExtraSketch) -> Quote {
-  start = (8 + sketch.opening) * 60
-  Quote {
-    ..quote,
-    interpreting: rates_with_extra(quote.interpreting, sketch),
-    captioning: rates_with_extra(quote.captioning, sketch),
-    business_hours: BusinessHours {
-      start: clock(start),
-      end: clock(start + 30 + sketch.length * 30),
-    },
-    crossing: sketch.crossing,
-  }
-}
-
-// The odd cents have to be rounded.
-fn rates_with_extra(rates: Rates, sketch: ExtraSketch) -> Rates {
-  evening = rates.hourly + Money.units(1801 + 3001 * sketch.evening)
-  Rates {
-    ..rates,
-    evening,
-    weekend: sketch.weekend.map(it => rates.hourly + Money.units(2503 * it)),
-  }
-}
-
-// Long-stay terms in a few small numbers. The length is at most three hours past the minimum, and
-// the rate runs from the ordinary one down to less than half of it, with odd cents.
-pub data LongStaySketch { discount: Upto3, length: Upto11 }
-
-pub fn with_long_stay(take quote: Quote, sketch: LongStaySketch) -> Quote {
-  Quote {
-    ..quote,
-    interpreting: rates_with_long_stay(quote.interpreting, sketch),
-    captioning: rates_with_long_stay(quote.captioning, sketch),
-  }
-}
-
-fn rates_with_long_stay(rates: Rates, sketch: LongStaySketch) -> Rates {
-  Rates {
-    ..rates,
-    long_stay: rates.hourly - Money.units(1201 * sketch.discount),
-    long_stay_from: rates.minimum + (sketch.length + 1) * 15,
   }
 }
 

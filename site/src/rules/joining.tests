@@ -1,5 +1,6 @@
 import ./campus { Place }
-import ./helpers { ExtraSketch, LongStaySketch, meeting, plain_quote, with_extra, with_long_stay }
+import ./helpers { meeting, plain_quote }
+import ./sketch_helpers { ExtraSketch, LongStaySketch, Upto15, Upto3, with_extra, with_long_stay }
 
 fn groups(meetings: [Meeting], quote: Quote = plain_quote(), campus: Campus = Campus {}) -> Text {
   bookings = arrange(meetings, quote, campus)
@@ -64,13 +65,10 @@ test "the best single join is passed over when two others save more" {
   expect groups(classes, quote: quote) == "1+4 2+3"
 }
 
-type Upto3 = Int where 0 <= it <= 3
-type Upto15 = Int where 0 <= it <= 15
-
 // A class in a few small numbers, so that generated ones are often neighbors.
-type Sketch { slot: Upto15, length: Upto3, building: Upto3, student: Upto3 }
+type MeetingSketch { slot: Upto15, length: Upto3, building: Upto3, student: Upto3 }
 
-fn sketched(id: Int, sketch: Sketch) -> Meeting {
+fn sketched(id: Int, sketch: MeetingSketch) -> Meeting {
   start = 8 * 60 + sketch.slot * 20
   Meeting {
     ..meeting(id, "09:00", "10:00", building: "Building {sketch.building}"),
@@ -118,7 +116,7 @@ fn best_rank(
 }
 
 test "six classes get the cheapest grouping, with the fewest joins and then changes of student" (
-  sketches: [Sketch; 6],
+  sketches: [MeetingSketch; 6],
   wait: Upto3,
   extra: ExtraSketch,
   long: LongStaySketch,

@@ -1,6 +1,7 @@
-import ./helpers { ExtraSketch, LongStaySketch, meeting, plain_quote, with_extra, with_long_stay }
+import ./helpers { meeting, plain_quote }
 import ./notice { Verdict }
 import ./quote { Percent }
+import ./sketch_helpers { ExtraSketch, LongStaySketch, Upto2, with_extra, with_long_stay }
 
 fn totals(
   meetings: [Meeting],
@@ -86,13 +87,11 @@ test "past five timely cancellations, each adds just one more way to book the da
   expect choices.size == 32 + 25 and choices[32] == [0, 1, 2, 3, 4, 5]
 }
 
-type Upto2 = Int where 0 <= it <= 2
-
 // A student's classes run back to back, with a break after any that's short.
-type Sketch { is_short: Bool, verdict: Verdict? }
+type HourSketch { is_short: Bool, verdict: Verdict? }
 
 test "each timely cancellation costs nothing, in whatever order they were recorded" (
-  students: [[Sketch; 3]; 2],
+  students: [[HourSketch; 3]; 2],
   second_starts: Upto2,
   is_captioned: Bool,
   late_percent: Percent,

@@ -1,10 +1,8 @@
 import ./course { Course, Weekday }
-import ./helpers {
-  ExtraSketch, canceled, day, monday_class, one_week, plain_quote, short_term, small_plan,
-  with_extra,
-}
+import ./helpers { canceled, day, monday_class, one_week, plain_quote, short_term, small_plan }
 import ./plan { Cancellation }
 import ./quote { Percent }
+import ./sketch_helpers { ExtraSketch, Upto11, Upto4, with_extra }
 
 fn daily_totals(plan: Plan) -> List<Text> {
   days = book_term(plan, plain_quote()).filter(day => not day.meetings.is_empty())
@@ -100,9 +98,6 @@ test "a late cancellation after two timely ones doesn't raise the cost" {
   plan.cancel(late(0))
   expect monday_cost(plan) <= 310
 }
-
-type Upto4 = Int where 0 <= it <= 4
-type Upto11 = Int where 0 <= it <= 11
 
 // Two are in time and two are late. The last is late or a no-show, by when the class begins.
 const tellings: List<(Text, Text)> = [

@@ -3,6 +3,7 @@ import ./course { Weekday, Weekdays }
 import ./helpers { at, canceled, day, monday_class, plain_quote, short_term, two_mondays }
 import ./plan { WouldMove }
 import ./schedule { book_term }
+import ./sketch_helpers { Upto13, Upto2 }
 import ./term { Holiday, Term }
 
 fn snow_day() -> Holiday { Holiday { name: "Snow", first: day("2027-02-01") } }
@@ -49,9 +50,6 @@ test "a class's times can change, but new ones that would be in time don't let i
   expect refusal_of(plan, it => it.save_course(Course { ..evening, days: [:tuesday] }))
     == algebra_alone()
 }
-
-type Upto2 = Int where 0 <= it <= 2
-type Upto13 = Int where 0 <= it <= 13
 
 type Pattern { weekday: Upto2, alternates: Bool, skips_first: Upto2, skips_last: Upto2 }
 
