@@ -2,11 +2,11 @@
 import random
 import ./course { Course, minute_of }
 import ./example { example_plan }
-import ./helpers { canceled, clock, day, monday_class, one_week }
+import ./helpers { booked_monday, canceled, clock, day, monday_class, one_week }
 import ./money { Money }
 import ./notice { Verdict }
 import ./quote { Percent, Quote }
-import ./schedule { BookedDay, book_date, timetable }
+import ./schedule { BookedDay, timetable }
 
 // A class, and whether its meeting on January 25 is canceled late.
 data Entry { course: Course, is_late: Bool }
@@ -24,16 +24,14 @@ fn entry(student: Str, hour: Int, is_late: Bool = false) -> Entry {
 }
 
 // The ids follow the order of entry, so they can't settle a tie either.
-fn monday_of(entries: [Entry], quote: Quote = example_plan().quote()) -> BookedDay {
+fn booked_as_entered(entries: [Entry], quote: Quote = example_plan().quote()) -> BookedDay {
   var plan = one_week([], quote: quote)
   for id, it in entries {
     plan.save_course(Course { ..it.course, id })
-    if it.is_late {
-      plan.cancel(canceled(id, "2027-01-25", "2027-01-25", "07:00"))
-    }
+    if it.is_late { plan.cancel(helpers.late(id)) }
   }
 
-  book_date(plan, quote, day("2027-01-25"))
+  booked_monday(plan)
 }
 
 fn every_order(entries: [Entry]) -> List<List<Entry>> {
@@ -59,8 +57,9 @@ test "two students' classes stay with their own students, in all 24 orders of en
 
   expect Set.of(orders).size == 24
   for order in orders {
-    expect bookings(monday_of(order)) == [("Maya+Maya", 180), ("Theo+Theo", 200)]
-    expect monday_of(order, quote: Quote { ..example_plan().quote(), late_percent: 50 }).total()
+    expect bookings(booked_as_entered(order)) == [("Maya+Maya", 180), ("Theo+Theo", 200)]
+    expect booked_as_entered(order, quote: Quote { ..example_plan().quote(), late_percent: 50 })
+        .total()
       == 290
   }
 }
@@ -69,10 +68,10 @@ test "one student's classes share a booking, and different students' still can" 
   (maya, zoe) = (entry("Maya", 9), entry("Zoe", 10))
   theo = [entry("Theo", 9, is_late: true), entry("Theo", 10, is_late: true)]
   for order in every_order(theo + [maya, zoe]) {
-    expect bookings(monday_of(order)) == [("Maya+Zoe", 200), ("Theo+Theo", 180)]
+    expect bookings(booked_as_entered(order)) == [("Maya+Zoe", 200), ("Theo+Theo", 180)]
   }
 
-  expect bookings(monday_of([maya, entry("Theo", 10)])) == [("Maya+Theo", 200)]
+  expect bookings(booked_as_entered([maya, entry("Theo", 10)])) == [("Maya+Theo", 200)]
 }
 
 test "students' names match as buildings' do, and blank ones are one student" {
@@ -80,7 +79,7 @@ test "students' names match as buildings' do, and blank ones are one student" {
   late = [entry(first, 9, is_late: true), entry(second, 10, is_late: true)]
   for (early, later) in [("Abe", "Zoe"), ("Zoe", "Abe")] {
     for order in every_order(late + [entry(early, 9), entry(later, 10)]) {
-      expect monday_of(order).total() == 380
+      expect booked_as_entered(order).total() == 380
     }
   }
 }
@@ -137,7 +136,7 @@ fn booked_in_order(
     plan.cancel(canceled(meeting.course_id, "2027-01-25", told_on, told_at))
   }
 
-  bills = book_date(plan, quote, day("2027-01-25")).bills
+  bills = booked_monday(plan).bills
   bills.map(bill => (bill.booking.meetings.map(it => order[it.course_id]), bill.total)).sorted()
 }
 

@@ -1,15 +1,12 @@
 import ./course { Course }
-import ./estimate { Estimate, Totals }
-import ./helpers { at, canceled, day, evening_quote, one_week }
+import ./estimate { Estimate }
+import ./helpers { at, booked_monday, canceled, evening_quote, in_time, one_week, totals }
 import ./plan { Plan }
 import ./quote { Crossing }
-import ./schedule { book_date }
-
-fn totals(plan: Plan) -> Totals { Estimate.of(plan, plan.quote()).totals }
 
 // Each of Monday's bookings: what it costs, and how many minutes of each person's pay the extra.
-fn monday(plan: Plan) -> List<Text> {
-  book_date(plan, plan.quote(), day("2027-01-25")).bills.map(bill => {
+fn bookings_and_extra(plan: Plan) -> List<Text> {
+  booked_monday(plan).bills.map(bill => {
     "{bill.total}: {bill.people.map(pay => "{pay.charge.extra.minutes}").join(", ")}"
   })
 }
@@ -17,7 +14,7 @@ fn monday(plan: Plan) -> List<Text> {
 fn billed(crossing: Crossing) -> Quote { Quote { ..evening_quote(), crossing } }
 
 fn alone(start: Str, end: Str, quote: Quote) -> Text {
-  monday(one_week([("Algebra", start, end)], quote: quote)).join("")
+  bookings_and_extra(one_week([("Algebra", start, end)], quote: quote)).join("")
 }
 
 test alone {
@@ -59,8 +56,8 @@ test "the extra is rounded to the cent by itself, once for each stay" {
 
 test "the second person pays for their own stay, and not the booking's" {
   classes = [("Lab", "15:00", "16:15"), ("Civics", "16:30", "17:20")]
-  expect monday(one_week(classes)) == ["427.00: 30, 0"]
-  expect monday(one_week(classes, quote: billed(:whole))) == ["463.00: 150, 0"]
+  expect bookings_and_extra(one_week(classes)) == ["427.00: 30, 0"]
+  expect bookings_and_extra(one_week(classes, quote: billed(:whole))) == ["463.00: 150, 0"]
 }
 
 test "a cancellation frees the extra, and a late one's share of that is a late fee" {
@@ -74,7 +71,7 @@ test "a cancellation frees the extra, and a late one's share of that is a late f
 
   classes = [("Algebra", "16:00", "16:50"), ("Civics", "17:00", "17:50")]
   var plan = one_week(classes, quote: Quote { ..evening_quote(), late_percent: 50 })
-  expect monday(plan) == ["236.00: 120"]
+  expect bookings_and_extra(plan) == ["236.00: 120"]
   plan.cancel(canceled(course_id, "2027-01-25", told_on, told_at))
   after = totals(plan)
   expect [after.cost, after.spent_on(:late_fees), after.spent_on(:extra)].map(it => it.units)
@@ -87,14 +84,14 @@ test "the cheapest grouping counts the extra, and so does rebooking" {
   classes = [
     ("Algebra", "14:00", "14:50"), ("Civics", "15:00", "15:50"), ("Drama", "16:20", "17:10"),
   ]
-  expect monday(one_week(classes, quote: quote)) == ["326.00: 15"]
+  expect bookings_and_extra(one_week(classes, quote: quote)) == ["326.00: 15"]
   quote.crossing = :whole
   var plan = one_week(classes, quote: quote)
-  expect monday(plan) == ["200.00: 0", "326.00: 120"]
+  expect bookings_and_extra(plan) == ["200.00: 0", "326.00: 120"]
 
   // Without Algebra, the other two are cheaper together.
-  plan.cancel(canceled(1, "2027-01-25", "2027-01-04", "08:00"))
-  expect monday(plan) == ["380.00: 135"]
+  plan.cancel(in_time(1))
+  expect bookings_and_extra(plan) == ["380.00: 135"]
 }
 
 // What the class costs on Friday, Saturday and Sunday.

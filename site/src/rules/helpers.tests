@@ -2,9 +2,11 @@
 import time
 import ./booking { Meeting }
 import ./course { Course, Weekdays, minute_of }
+import ./estimate { Estimate, Totals }
 import ./example { example_plan }
 import ./plan { Cancellation, Plan }
 import ./quote { Quote, Rates }
+import ./schedule { BookedDay, book_date }
 import ./term { Day, Holiday, Term }
 
 pub fn day(text: Str) -> Day { time.Date.parse(text) else panic("that isn't a date") }
@@ -120,6 +122,26 @@ pub fn full_morning(quote: Quote = long_stay_quote()) -> Plan {
 pub fn canceled(course_id: Int, date: Str, told_on: Str, told_at: Str) -> Cancellation {
   Cancellation { course_id, date: day(date), told_on: day(told_on), told_at: at(told_at) }
 }
+
+// These two cancel a class on Monday, January 25.
+pub fn in_time(course_id: Int) -> Cancellation {
+  canceled(course_id, "2027-01-25", "2027-01-04", "08:00")
+}
+
+pub fn late(course_id: Int) -> Cancellation {
+  canceled(course_id, "2027-01-25", "2027-01-25", "07:00")
+}
+
+// The plan once these have been recorded, in this order.
+pub fn recording(take plan: Plan, cancellations: [Cancellation]) -> Plan {
+  for cancellation in cancellations { plan.cancel(cancellation) }
+  plan
+}
+
+pub fn totals(plan: Plan) -> Totals { Estimate.of(plan, plan.quote()).totals }
+
+// Monday, January 25, under the quote in use.
+pub fn booked_monday(plan: Plan) -> BookedDay { book_date(plan, plan.quote(), day("2027-01-25")) }
 
 // Sixty classes over sixteen weeks, which is thirty on every weekday, with thirty cancellations.
 pub fn crowded_plan() -> Plan {

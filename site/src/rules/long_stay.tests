@@ -1,23 +1,21 @@
 import csv
 import ./course { Course }
-import ./estimate { Estimate, Purpose, Totals }
+import ./estimate { Estimate, Purpose }
 import ./example { example_plan }
 import ./helpers {
-  at, canceled, classes_at, day, evening_quote, full_morning, long_stay_quote, one_week,
+  at, booked_monday, classes_at, evening_quote, full_morning, in_time, late, long_stay_quote,
+  one_week, recording, totals,
 }
 import ./ledger
 import ./money { Money }
 import ./plan { Plan }
 import ./quote { Quote, Rates }
 import ./reasons { why_apart }
-import ./schedule { book_date }
 import ./spreadsheet { to_csv }
 
-fn totals(plan: Plan) -> Totals { Estimate.of(plan, plan.quote()).totals }
-
 // Each of Monday's bookings, with each person's billed minutes, their rate and their pay.
-fn monday(plan: Plan) -> List<Text> {
-  book_date(plan, plan.quote(), day("2027-01-25")).bills.map(bill => {
+fn rates_and_pay(plan: Plan) -> List<Text> {
+  booked_monday(plan).bills.map(bill => {
     bill.people
       .map(it => "{it.charge.billed_minutes} at {it.charge.hourly}: {it.total()}")
       .join(", ")
@@ -25,24 +23,24 @@ fn monday(plan: Plan) -> List<Text> {
 }
 
 test "a stay pays the lower rate for all its billed minutes, once they reach the length" {
-  expect monday(full_morning(quote: example_plan().quote())) == ["240 at 72.00: 380.00"]
-  expect monday(full_morning()) == ["240 at 60.00: 332.00"]
-  expect monday(classes_at(["09:00", "10:00", "11:00", "12:00", "13:00"]))
+  expect rates_and_pay(full_morning(quote: example_plan().quote())) == ["240 at 72.00: 380.00"]
+  expect rates_and_pay(full_morning()) == ["240 at 60.00: 332.00"]
+  expect rates_and_pay(classes_at(["09:00", "10:00", "11:00", "12:00", "13:00"]))
     == ["300 at 60.00: 410.00"]
-  expect monday(classes_at(["09:00"])) == ["120 at 72.00: 182.00"]
-  expect monday(classes_at(["09:00", "10:00", "11:00"])) == ["180 at 72.00: 290.00"]
+  expect rates_and_pay(classes_at(["09:00"])) == ["120 at 72.00: 182.00"]
+  expect rates_and_pay(classes_at(["09:00", "10:00", "11:00"])) == ["180 at 72.00: 290.00"]
 }
 
 test "a stay that's just short of the length pays the ordinary rate, though that's dearer" {
-  expect monday(classes_at(["09:00", "10:00", "11:00", "11:55"])) == ["225 at 72.00: 362.00"]
-  expect monday(classes_at(["09:00", "10:00", "11:00", "11:56"])) == ["240 at 60.00: 332.00"]
+  expect rates_and_pay(classes_at(["09:00", "10:00", "11:00", "11:55"])) == ["225 at 72.00: 362.00"]
+  expect rates_and_pay(classes_at(["09:00", "10:00", "11:00", "11:56"])) == ["240 at 60.00: 332.00"]
 }
 
 test "a long stay is rounded to the cent once, and its travel time is at the ordinary rate" {
   // 255 minutes come to 255.085, and ten of travel to 12.
   var quote = long_stay_quote()
   quote.interpreting = Rates { ..quote.interpreting, long_stay: 60.02, travel_time: 10 }
-  expect monday(classes_at(["09:00", "10:00", "11:00", "12:20"], quote: quote))
+  expect rates_and_pay(classes_at(["09:00", "10:00", "11:00", "12:20"], quote: quote))
     == ["255 at 60.02: 359.09"]
 }
 
@@ -55,7 +53,7 @@ test "the CSV and the purposes use the lower rate" {
 }
 
 test "each person's stay is judged by itself" {
-  expect monday(one_week([("Studio", "09:00", "13:00")], quote: long_stay_quote()))
+  expect rates_and_pay(one_week([("Studio", "09:00", "13:00")], quote: long_stay_quote()))
     == ["240 at 60.00: 278.00, 240 at 60.00: 278.00"]
 
   classes = [
@@ -66,15 +64,15 @@ test "each person's stay is judged by itself" {
   ]
 
   plan = one_week(classes, quote: long_stay_quote())
-  expect monday(plan) == ["270 at 60.00: 362.00, 120 at 72.00: 182.00"]
+  expect rates_and_pay(plan) == ["270 at 60.00: 362.00, 120 at 72.00: 182.00"]
   expect totals(plan).cost == 544 and totals(plan).spent_on(:second_person) == 90
 }
 
 test "the cheapest grouping counts the lower rate" {
   starts = ["09:00", "10:00", "11:50", "12:50"]
-  expect monday(classes_at(starts, quote: example_plan().quote()))
+  expect rates_and_pay(classes_at(starts, quote: example_plan().quote()))
     == ["120 at 72.00: 200.00", "120 at 72.00: 200.00"]
-  expect monday(classes_at(starts)) == ["285 at 60.00: 377.00"]
+  expect rates_and_pay(classes_at(starts)) == ["285 at 60.00: 377.00"]
 }
 
 fn cost_and_extra(plan: Plan) -> List<Money> { [totals(plan).cost, totals(plan).spent_on(:extra)] }
@@ -93,32 +91,22 @@ test "the extra is still the higher rate less the ordinary one, and captioning h
   expect cost_and_extra(captioned) == [570, 0]
 }
 
-fn in_time(take plan: Plan, id: Int) -> Plan {
-  plan.cancel(canceled(id, "2027-01-25", "2027-01-04", "08:00"))
-  plan
-}
-
-fn late(take plan: Plan, id: Int) -> Plan {
-  plan.cancel(canceled(id, "2027-01-25", "2027-01-25", "07:00"))
-  plan
-}
-
-fn half_price() -> Quote { Quote { ..long_stay_quote(), late_percent: 50 } }
+fn half_late_fee() -> Quote { Quote { ..long_stay_quote(), late_percent: 50 } }
 
 fn cost_and_fee(plan: Plan) -> List<Money> {
   [totals(plan).cost, totals(plan).spent_on(:late_fees)]
 }
 
 test "a stay that a cancellation shortens is judged by what's left of it" {
-  morning = full_morning(quote: half_price())
-  expect monday(in_time(morning, 4)) == ["180 at 72.00: 290.00"]
-  expect monday(in_time(morning, 2)) == ["240 at 60.00: 314.00"]
-  expect cost_and_fee(late(morning, 4)) == [311, 21]
-  expect cost_and_fee(late(full_morning(), 4)) == [332, 42]
+  morning = full_morning(quote: half_late_fee())
+  expect rates_and_pay(recording(morning, [in_time(4)])) == ["180 at 72.00: 290.00"]
+  expect rates_and_pay(recording(morning, [in_time(2)])) == ["240 at 60.00: 314.00"]
+  expect cost_and_fee(recording(morning, [late(4)])) == [311, 21]
+  expect cost_and_fee(recording(full_morning(), [late(4)])) == [332, 42]
 }
 
 // Three classes that end at `end`, and a fourth that makes them a long stay, which costs 332.
-fn nearly_long(end: Str, quote: Quote = half_price()) -> Plan {
+fn nearly_long(end: Str, quote: Quote = half_late_fee()) -> Plan {
   classes = [
     ("Algebra", "09:00", "10:00"),
     ("Botany", "10:30", "11:30"),
@@ -132,27 +120,27 @@ fn nearly_long(end: Str, quote: Quote = half_price()) -> Plan {
 test "a cancellation that loses the lower rate doesn't raise the cost, or make a fee negative" {
   // By itself, what's left would cost 270 + 54 + 20.
   plan = nearly_long("12:45")
-  expect monday(plan) == ["240 at 60.00: 332.00"]
-  for after in [in_time(plan, 4), late(plan, 4)] {
-    expect monday(after) == ["225 at 72.00: 332.00"]
+  expect rates_and_pay(plan) == ["240 at 60.00: 332.00"]
+  for after in [recording(plan, [in_time(4)]), recording(plan, [late(4)])] {
+    expect rates_and_pay(after) == ["225 at 72.00: 332.00"]
     expect Purpose.all.map(it => totals(after).spent_on(it)) == [216, 0, 0, 42, 0, 54, 20, 0]
   }
 }
 
 test "a stay isn't held if the preparation that's freed makes up for the higher rate" {
   plan = nearly_long("12:30")
-  expect monday(in_time(plan, 4)) == ["210 at 72.00: 326.00"]
-  expect cost_and_fee(late(plan, 4)) == [329, 3]
+  expect rates_and_pay(recording(plan, [in_time(4)])) == ["210 at 72.00: 326.00"]
+  expect cost_and_fee(recording(plan, [late(4)])) == [329, 3]
 }
 
 test "a second cancellation doesn't raise the cost that the first one left" {
   var plan = nearly_long("12:45")
   plan.save_course(Course { ..plan.courses[0], id: 5, start: at("13:10"), end: at("14:00") })
-  expect totals(plan).cost == 410 and totals(in_time(plan, 5)).cost == 332
-  expect totals(in_time(in_time(plan, 5), 4)).cost == 332
-  expect totals(in_time(in_time(plan, 4), 5)).cost == 332
-  expect cost_and_fee(late(in_time(plan, 4), 5)) == [362, 30]
-  expect cost_and_fee(late(late(plan, 4), 5)) == [371, 39]
+  expect totals(plan).cost == 410 and totals(recording(plan, [in_time(5)])).cost == 332
+  expect totals(recording(plan, [in_time(5), in_time(4)])).cost == 332
+  expect totals(recording(plan, [in_time(4), in_time(5)])).cost == 332
+  expect cost_and_fee(recording(plan, [in_time(4), late(5)])) == [362, 30]
+  expect cost_and_fee(recording(plan, [late(4), late(5)])) == [371, 39]
 }
 
 test "a stay that needed both its canceled ends to be long is held too" {
@@ -166,7 +154,8 @@ test "a stay that needed both its canceled ends to be long is held too" {
     ("French", "12:45", "13:00"),
   ]
 
-  expect monday(in_time(late(one_week(classes, quote: quote), 1), 5)) == ["210 at 72.00: 260.00"]
+  expect rates_and_pay(recording(one_week(classes, quote: quote), [late(1), in_time(5)]))
+    == ["210 at 72.00: 260.00"]
 }
 
 test "the second person is held by their own canceled classes, and not by the first's" {
@@ -175,16 +164,19 @@ test "the second person is held by their own canceled classes, and not by the fi
     plan.save_course(Course { ..course, is_always_paired: true })
   }
 
-  expect monday(in_time(plan, 4)) == ["225 at 72.00: 332.00, 225 at 72.00: 344.00"]
+  expect rates_and_pay(recording(plan, [in_time(4)]))
+    == ["225 at 72.00: 332.00, 225 at 72.00: 344.00"]
   plan.save_course(Course { ..plan.courses[3], is_always_paired: true })
-  expect monday(in_time(plan, 4)) == ["225 at 72.00: 332.00, 225 at 72.00: 332.00"]
+  expect rates_and_pay(recording(plan, [in_time(4)]))
+    == ["225 at 72.00: 332.00, 225 at 72.00: 332.00"]
 }
 
 test "what a join would add is counted from the amount that a stay is held to" {
   // Apart they cost 332 and 182, and as one booking 435 + 72 + 20.
-  var plan = in_time(nearly_long("12:45", quote: Quote { ..half_price(), longest_wait: 180 }), 4)
+  var plan = nearly_long("12:45", quote: Quote { ..half_late_fee(), longest_wait: 180 })
+  plan.cancel(in_time(4))
   plan.save_course(Course { ..plan.courses[0], id: 5, start: at("15:25"), end: at("16:15") })
-  bills = book_date(plan, plan.quote(), day("2027-01-25")).bills
+  bills = booked_monday(plan).bills
   expect bills.map(bill => bill.total) == [332, 182]
   expect why_apart(bills[0].booking, bills[1].booking, plan.quote(), plan.campus) == :no_cheaper(13)
 }

@@ -3,7 +3,7 @@ import ./notice { Verdict }
 import ./quote { Percent }
 import ./sketch_helpers { ExtraSketch, LongStaySketch, Upto2, with_extra, with_long_stay }
 
-fn totals(
+fn booking_totals(
   meetings: [Meeting],
   canceled: [(Int, Verdict)],
   quote: Quote = plain_quote(),
@@ -20,39 +20,40 @@ fn morning() -> List<Meeting> {
 }
 
 test "a class that's canceled in time leaves its booking, which shrinks or goes" {
-  expect totals(morning(), []) == [200]
-  expect totals(morning(), [(3, :in_time)]) == [140]
-  expect totals(morning(), [(1, :in_time), (2, :in_time), (3, :in_time)]) == []
+  expect booking_totals(morning(), []) == [200]
+  expect booking_totals(morning(), [(3, :in_time)]) == [140]
+  expect booking_totals(morning(), [(1, :in_time), (2, :in_time), (3, :in_time)]) == []
 }
 
 test "a late cancellation pays its share of the time that it frees" {
-  expect totals(morning(), [(3, :late)]) == [200]
-  expect totals(morning(), [(3, :late)], quote: half_price()) == [170]
+  expect booking_totals(morning(), [(3, :late)]) == [200]
+  expect booking_totals(morning(), [(3, :late)], quote: half_price()) == [170]
 }
 
 test "a late cancellation doesn't bring a second minimum" {
-  expect totals(morning()[..2], [(2, :late)]) == [140]
+  expect booking_totals(morning()[..2], [(2, :late)]) == [140]
 }
 
 test "a booking that's wholly canceled late pays a share of each minimum, and no travel" {
-  expect totals([meeting(1, "09:00", "10:15")], [(1, :late)]) == [240]
-  expect totals([meeting(1, "09:00", "10:15")], [(1, :late)], quote: half_price()) == [120]
+  expect booking_totals([meeting(1, "09:00", "10:15")], [(1, :late)]) == [240]
+  expect booking_totals([meeting(1, "09:00", "10:15")], [(1, :late)], quote: half_price()) == [120]
 }
 
 test "a no-show is paid in full" {
-  expect totals([meeting(1, "09:00", "09:50")], [(1, :no_show)], quote: half_price()) == [140]
+  expect booking_totals([meeting(1, "09:00", "09:50")], [(1, :no_show)], quote: half_price())
+    == [140]
 }
 
 test "canceling the class that links two others doesn't split them into two minimums" {
   impatient = Quote { ..plain_quote(), longest_wait: 15 }
-  expect totals(morning(), [(2, :in_time)], quote: impatient) == [200]
+  expect booking_totals(morning(), [(2, :in_time)], quote: impatient) == [200]
 }
 
 test "nobody is paid to wait through a canceled class if two bookings are cheaper" {
   var quote = plain_quote()
   quote.interpreting.minimum = 60
-  expect totals(morning(), [], quote: quote) == [200]
-  expect totals(morning(), [(2, :in_time)], quote: quote) == [80, 80]
+  expect booking_totals(morning(), [], quote: quote) == [200]
+  expect booking_totals(morning(), [(2, :in_time)], quote: quote) == [80, 80]
 }
 
 test "a second cancellation doesn't undo the saving that the first one brought" {
@@ -64,7 +65,7 @@ test "a second cancellation doesn't undo the saving that the first one brought" 
     meeting(4, "14:00", "14:29"),
   ]
 
-  expect totals(classes, [(each(1, 4), :in_time), (3, :in_time)], quote: quote) == [140]
+  expect booking_totals(classes, [(each(1, 4), :in_time), (3, :in_time)], quote: quote) == [140]
 }
 
 test "one class that's canceled in time isn't paid for because another one was" {
@@ -76,10 +77,10 @@ test "one class that's canceled in time isn't paid for because another one was" 
   classes = morning() + afternoon.map(it => Meeting { ..it, service: :captioning })
 
   // The interpreter's booking is best left standing, and the captioner's is best split in two.
-  expect totals(classes, [(2, :in_time)], quote: quote) == [200, 380]
-  expect totals(classes, [(5, :in_time)], quote: quote) == [200, 140, 140]
-  expect totals(classes, [(5, :in_time), (2, :in_time)], quote: quote) == [200, 140, 140]
-  expect totals(classes, [(2, :in_time), (5, :in_time)], quote: quote) == [200, 140, 140]
+  expect booking_totals(classes, [(2, :in_time)], quote: quote) == [200, 380]
+  expect booking_totals(classes, [(5, :in_time)], quote: quote) == [200, 140, 140]
+  expect booking_totals(classes, [(5, :in_time), (2, :in_time)], quote: quote) == [200, 140, 140]
+  expect booking_totals(classes, [(2, :in_time), (5, :in_time)], quote: quote) == [200, 140, 140]
 }
 
 test "past five timely cancellations, each adds just one more way to book the day" {
@@ -119,13 +120,14 @@ test "each timely cancellation costs nothing, in whatever order they were record
 
   lower = with_long_stay(ordinary, long)
   for quote in [ordinary, with_extra(ordinary, extra), lower, with_extra(lower, extra)] {
-    total = totals(classes, canceled, quote: quote).sum()
-    expect totals(classes, canceled.reversed(), quote: quote).sum() == total
+    total = booking_totals(classes, canceled, quote: quote).sum()
+    expect booking_totals(classes, canceled.reversed(), quote: quote).sum() == total
     for (id, verdict) in canceled {
       if verdict != :in_time { continue }
       others = canceled.filter(it => it.0 != id)
-      expect total <= totals(classes, others, quote: quote).sum()
-      expect total <= totals(classes.filter(it => it.course_id != id), others, quote: quote).sum()
+      expect total <= booking_totals(classes, others, quote: quote).sum()
+      expect total
+        <= booking_totals(classes.filter(it => it.course_id != id), others, quote: quote).sum()
     }
   }
 }

@@ -1,5 +1,8 @@
 import ./course { Course, Weekday }
-import ./helpers { canceled, day, monday_class, one_week, plain_quote, short_term, small_plan }
+import ./helpers {
+  booked_monday, canceled, day, in_time, late, monday_class, one_week, plain_quote, short_term,
+  small_plan,
+}
 import ./plan { Cancellation }
 import ./quote { Percent }
 import ./sketch_helpers { ExtraSketch, Upto11, Upto4, with_extra }
@@ -38,20 +41,16 @@ test "a late cancellation costs nothing if the class turns out not to meet that 
 }
 
 // A Monday with a class at each of these times. Their ids count from 0.
-fn monday_of(times: [(Text, Text)], quote: Quote) -> Plan {
+fn plan_with_classes(times: [(Text, Text)], quote: Quote) -> Plan {
   var plan = Plan(short_term(), quote)
   for id, (start, end) in times { plan.save_course(monday_class(id, start, end)) }
   plan
 }
 
-fn monday_cost(plan: Plan) -> Money { book_date(plan, plan.quote(), day("2027-01-25")).total() }
-
-fn in_time(id: Int) -> Cancellation { canceled(id, "2027-01-25", "2027-01-04", "08:00") }
-
-fn late(id: Int) -> Cancellation { canceled(id, "2027-01-25", "2027-01-25", "08:00") }
+fn monday_cost(plan: Plan) -> Money { booked_monday(plan).total() }
 
 test "correcting when a timely cancellation was made doesn't change the day's bookings" {
-  var plan = monday_of(
+  var plan = plan_with_classes(
     [("13:00", "13:29"), ("13:30", "13:59"), ("14:00", "14:29"), ("14:00", "14:29")],
     Quote { ..plain_quote(), longest_wait: 30 },
   )
@@ -64,7 +63,7 @@ test "correcting when a timely cancellation was made doesn't change the day's bo
 }
 
 test "correcting a late cancellation to a timely one doesn't raise the cost" {
-  var plan = monday_of(
+  var plan = plan_with_classes(
     [
       ("12:00", "12:29"),
       ("10:30", "10:59"),
@@ -82,7 +81,7 @@ test "correcting a late cancellation to a timely one doesn't raise the cost" {
 }
 
 test "a late cancellation after two timely ones doesn't raise the cost" {
-  var plan = monday_of(
+  var plan = plan_with_classes(
     [
       ("13:00", "14:00"),
       ("13:30", "13:59"),
@@ -126,7 +125,7 @@ test "recording a cancellation never raises the cost, and the earliest telling s
 
   longest_wait = if is_patient { 60 } else { 30 }
   ordinary = Quote { ..plain_quote(), longest_wait, late_percent }
-  var plan = monday_of(times, each(ordinary, with_extra(ordinary, extra)))
+  var plan = plan_with_classes(times, each(ordinary, with_extra(ordinary, extra)))
   var earliest = Map<Int, Int>()
   for (id, telling) in steps {
     before = monday_cost(plan)
