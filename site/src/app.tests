@@ -1,7 +1,7 @@
 import json
 import test_tabs { BrowserTab, css, open_blank_tab, open_tab, role }
 import ./rules/helpers { small_plan }
-import ./views/opening { term_total }
+import ./views/page_helpers { term_total }
 
 with test_tabs
 

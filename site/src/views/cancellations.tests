@@ -1,7 +1,7 @@
 import test_tabs { BrowserTab, css, open_blank_tab, open_tab, role }
 import ../rules/helpers { canceled, evening_quote, one_week, plain_quote, small_plan, two_mondays }
 import ../rules/quote { Quote, Rates }
-import ./opening { open_at, open_month, open_with, shown, term_total }
+import ./page_helpers { open_at, open_month, open_with, shown, term_total }
 
 with test_tabs
 

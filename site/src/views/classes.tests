@@ -1,6 +1,6 @@
 import test_tabs { BrowserTab, css, open_tab, role }
 import ../rules/helpers { canceled, small_plan }
-import ./opening { open_at, shown, term_total }
+import ./page_helpers { open_at, shown, term_total }
 
 with test_tabs
 

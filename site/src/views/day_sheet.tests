@@ -6,7 +6,7 @@ import ../rules/helpers {
 }
 import ../rules/plan { Plan }
 import ../rules/quote { Quote }
-import ./opening { open_month, open_with, shown }
+import ./page_helpers { open_month, open_with, shown }
 
 with test_tabs
 

@@ -5,7 +5,7 @@ import ../rules/helpers {
 }
 import ../rules/plan { Plan }
 import ../rules/quote { Quote }
-import ./opening { enter, open_file, open_with, shown, term_total }
+import ./page_helpers { enter, open_file, open_with, shown, term_total }
 
 with test_tabs
 

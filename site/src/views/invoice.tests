@@ -1,6 +1,6 @@
 import test_tabs { BrowserTab, css, open_tab, role }
 import ../rules/helpers { two_mondays }
-import ./opening { enter, open_with, shown }
+import ./page_helpers { enter, open_with, shown }
 
 with test_tabs
 

@@ -7,7 +7,7 @@ import ../rules/helpers {
 import ../rules/plan { Plan }
 import ../rules/quote { Quote, Rates }
 import ../rules/term { Term }
-import ./opening { enter, open_month, open_with, shown, term_total }
+import ./page_helpers { enter, open_month, open_with, shown, term_total }
 
 with test_tabs
 

@@ -1,7 +1,7 @@
 import test_tabs { BrowserTab, css, open_tab, role, wait }
 import ../rules/example { example_plan }
 import ../rules/helpers { canceled, full_morning, night_class, small_plan }
-import ./opening { open_at, open_file, shown, term_total }
+import ./page_helpers { open_at, open_file, shown, term_total }
 
 with test_tabs
 

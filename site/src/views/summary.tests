@@ -1,6 +1,6 @@
 import test_tabs { css }
 import ../rules/helpers { night_class, small_plan }
-import ./opening { open_with, term_total }
+import ./page_helpers { open_with, term_total }
 
 with test_tabs
 

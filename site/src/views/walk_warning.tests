@@ -5,7 +5,7 @@ import ../rules/example { example_plan }
 import ../rules/helpers { clock }
 import ../rules/plan { Plan }
 import ../rules/routes { buildings, drawn_plan, walks_due }
-import ./opening { enter, open_at, shown, term_total }
+import ./page_helpers { enter, open_at, shown, term_total }
 
 with test_tabs
 

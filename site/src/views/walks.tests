@@ -1,7 +1,7 @@
 import test_tabs
 import ../rules/course { Course }
 import ../rules/helpers { monday_class, small_plan }
-import ./opening { enter, open_at, shown, term_total }
+import ./page_helpers { enter, open_at, shown, term_total }
 
 with test_tabs
 

@@ -1,7 +1,7 @@
 import test_tabs { BrowserTab, css, role }
 import ../rules/course { Course }
 import ../rules/helpers { canceled, monday_class, small_plan }
-import ./opening { open_at, shown }
+import ./page_helpers { open_at, shown }
 
 with test_tabs
 

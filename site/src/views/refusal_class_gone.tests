@@ -3,7 +3,7 @@ import json
 import test_tabs { BrowserTab, css, open_tab, role }
 import ../rules/example { example_plan }
 import ../rules/helpers { one_week }
-import ./opening { open_at, open_file, shown, term_total }
+import ./page_helpers { open_at, open_file, shown, term_total }
 
 with test_tabs
 
