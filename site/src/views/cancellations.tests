@@ -1,22 +1,15 @@
 import test_tabs { BrowserTab, css, open_blank_tab, open_tab, role }
 import ../rules/helpers { canceled, evening_quote, one_week, plain_quote, small_plan, two_mondays }
 import ../rules/quote { Quote, Rates }
-import ./page_helpers { open_at, open_month, open_with, shown, term_total }
+import ./page_helpers {
+  begin_canceling, cancel_algebra, open_at, open_month, open_with, shown, term_total, tick,
+}
 
 with test_tabs
 
-// Ticks the date's first class.
-fn begin(tab: BrowserTab, date: Str, told_on: Str, told_at: Str) {
-  tab.click("Record a cancellation")
-  tab.type("Date of the class", date)
-  tab.type("Agency told on", told_on)
-  tab.type("Agency told at", told_at)
-  tab.click(css("legend + div input"))
-}
-
 test "the form prices a cancellation on either side of the deadline" {
   tab = open_at("Cancellations", small_plan())
-  begin(tab, "2027-01-28", "2027-01-26", "13:01")
+  begin_canceling(tab, "Civics", "2027-01-28", "2027-01-26", "13:01")
   expect shown(tab, "fieldset .row")
     == ["Civics, 1:00 PM Free until Tue, Jan 26, 1:00 PM Canceled late"]
   expect tab.is_visible("The day now costs $280.00. With this, it will cost $240.00.")
@@ -40,9 +33,9 @@ test "the preview is what gets saved, under the chosen quote and on top of earli
   // The two classes share two hours, and Botany's late cancellation frees one of them.
   expect term_total(tab) == "$1,330.00"
   expect shown(tab, ".price") == ["$60.00 in late fees $60.00 less than planned"]
-  begin(tab, "2027-01-25", "2027-01-04", "08:00")
+  begin_canceling(tab, "Algebra", "2027-01-25", "2027-01-04", "08:00")
   expect tab.is_visible("The day now costs $190.00. With this, it will cost $60.00.")
-  tab.click(css("legend + div + div input"))
+  tick(tab, "Botany")
   expect tab.is_visible("The day now costs $190.00. With this, it will cost $0.00.")
   tab.click("Save cancellation")
   expect term_total(tab) == "$1,140.00"
@@ -52,7 +45,7 @@ test "the preview is what gets saved, under the chosen quote and on top of earli
 test "canceling a meeting twice leaves one record, which is the earlier" {
   tab = open_at("Cancellations", small_plan())
   for told_on in each(["2027-01-20", "2027-01-28"], ["2027-01-28", "2027-01-20"]) {
-    begin(tab, "2027-01-28", told_on, "08:00")
+    begin_canceling(tab, "Civics", "2027-01-28", told_on, "08:00")
     tab.click("Save cancellation")
   }
 
@@ -60,17 +53,16 @@ test "canceling a meeting twice leaves one record, which is the earlier" {
 }
 
 // Cancels Algebra on February 1, and gives its verdict and the term's total.
-fn cancel_algebra(tab: BrowserTab, told_on: Str, told_at: Str) -> Text {
-  begin(tab, "2027-02-01", told_on, told_at)
-  tab.click("Save cancellation")
+fn outcome_for_algebra(tab: BrowserTab, told_on: Str, told_at: Str) -> Text {
+  cancel_algebra(tab, told_on, told_at)
   "{shown(tab, ".classes .badge").join(", ")}: {term_total(tab)}"
 }
 
 test "a class that was canceled in time stays free when it's ticked again with a late one" {
   tab = open_at("Cancellations", two_mondays())
-  expect cancel_algebra(tab, "2027-01-04", "08:00") == "Canceled in time: $546.00"
-  begin(tab, "2027-02-01", "2027-02-01", "07:00")
-  tab.click(css("legend + div + div input"))
+  expect outcome_for_algebra(tab, "2027-01-04", "08:00") == "Canceled in time: $546.00"
+  begin_canceling(tab, "Algebra", "2027-02-01", "2027-02-01", "07:00")
+  tick(tab, "Civics")
   expect tab.is_visible("The day now costs $182.00. With this, it will cost $162.00.")
   expect shown(tab, "fieldset .badge") == ["Canceled in time", "Canceled late"]
   tab.click("Save cancellation")
@@ -88,8 +80,8 @@ test "only the records that are added or changed are counted as canceled" {
   var plan = two_mondays()
   plan.cancel(canceled(1, "2027-02-01", algebra_told_on, "08:00"))
   tab = open_at("Cancellations", plan)
-  begin(tab, "2027-02-01", "2027-01-05", "08:00")
-  tab.click(css("legend + div + div input"))
+  begin_canceling(tab, "Algebra", "2027-02-01", "2027-01-05", "08:00")
+  tick(tab, "Civics")
   tab.click("Save cancellation")
   expect tab.is_visible(news)
 }
@@ -99,8 +91,8 @@ test "a late evening class pays its share of the extra, as a late fee" {
   var plan = one_week(classes, quote: Quote { ..evening_quote(), late_percent: 50 })
   plan.cancel(canceled(1, "2027-01-25", "2027-01-04", "08:00"))
   tab = open_at("Cancellations", plan)
-  begin(tab, "2027-01-25", "2027-01-25", "07:00")
-  tab.click(css("legend + div + div input"))
+  begin_canceling(tab, "Algebra", "2027-01-25", "2027-01-25", "07:00")
+  tick(tab, "Civics")
   expect tab.is_visible("The day now costs $218.00. With this, it will cost $99.00.")
   tab.click("Save cancellation")
   expect tab.is_visible("Canceled 1 meeting. The total is down $119.00.")
@@ -109,11 +101,11 @@ test "a late evening class pays its share of the extra, as a late fee" {
 
 test "the earlier telling stands, whatever the verdicts, until the meeting is reinstated" {
   tab = open_at("Cancellations", two_mondays())
-  expect cancel_algebra(tab, "2027-02-01", "07:00") == "Canceled late: $708.00"
-  expect cancel_algebra(tab, "2027-02-01", "09:30") == "Canceled late: $708.00"
-  expect cancel_algebra(tab, "2027-01-04", "08:00") == "Canceled in time: $546.00"
+  expect outcome_for_algebra(tab, "2027-02-01", "07:00") == "Canceled late: $708.00"
+  expect outcome_for_algebra(tab, "2027-02-01", "09:30") == "Canceled late: $708.00"
+  expect outcome_for_algebra(tab, "2027-01-04", "08:00") == "Canceled in time: $546.00"
   tab.click("Reinstate Algebra on Mon, Feb 1")
-  expect cancel_algebra(tab, "2027-02-01", "09:30") == "No-show: $728.00"
+  expect outcome_for_algebra(tab, "2027-02-01", "09:30") == "No-show: $728.00"
 }
 
 test "the form says what's on record, and which telling will stand" {
@@ -124,12 +116,12 @@ test "the form says what's on record, and which telling will stand" {
   civics = "Already canceled, as a no-show. Agency told Mon, Feb 1, 2:30 PM."
   stands = "That record stands. To move it to a later time, reinstate the meeting on the Cancellations tab and cancel it afresh."
   tab = open_at("Cancellations", plan)
-  begin(tab, "2027-01-25", "2027-02-01", "07:00")
+  begin_canceling(tab, "Algebra", "2027-01-25", "2027-02-01", "07:00")
   expect shown(tab, ".saved-record") == []
 
   tab.type("Date of the class", "2027-02-01")
   expect shown(tab, ".saved-record") == ["{algebra} {stands}", civics]
-  tab.click(css("legend + div + div input"))
+  tick(tab, "Civics")
   expect shown(tab, ".saved-record")[1] == "{civics} This earlier time will replace it."
   expect tab.is_visible("The day now costs $182.00. With this, it will cost $162.00.")
 
@@ -145,8 +137,8 @@ test "a telling in another tab stands, though this one's form was already open" 
   first = open_at("Cancellations", two_mondays())
   second = open_tab("/")
   second.click(role(:tab, "Cancellations"))
-  begin(second, "2027-02-01", "2027-02-01", "09:30")
-  expect cancel_algebra(first, "2027-02-01", "07:00") == "Canceled late: $708.00"
+  begin_canceling(second, "Algebra", "2027-02-01", "2027-02-01", "09:30")
+  expect outcome_for_algebra(first, "2027-02-01", "07:00") == "Canceled late: $708.00"
   expect second.has_text(css(".saved-record"), "Already canceled late.")
   second.click("Save cancellation")
   expect term_total(first) == "$708.00" and term_total(second) == "$708.00"
@@ -154,7 +146,7 @@ test "a telling in another tab stands, though this one's form was already open" 
 
 test "a class that was ticked under another date isn't canceled" {
   tab = open_at("Cancellations", small_plan())
-  begin(tab, "2027-01-28", "2027-01-01", "08:00")
+  begin_canceling(tab, "Civics", "2027-01-28", "2027-01-01", "08:00")
   tab.type("Date of the class", "2027-01-18")
   expect tab.is_visible("No class meets on that date.")
   tab.type("Date of the class", "2027-01-25")
@@ -197,7 +189,7 @@ test "a cancellation can be recorded from its date, which then shows it" {
   tab.click("Thu, Jan 28")
   tab.click("Record a cancellation")
   tab.type("Agency told on", "2027-01-01")
-  tab.click(css("legend + div input"))
+  tick(tab, "Civics")
   tab.click("Save cancellation")
   expect shown(tab, "dialog h3") == ["Civics (canceled in time) $0.00"]
 }

@@ -10,11 +10,18 @@ import ./page_helpers { open_month, open_with, shown }
 
 with test_tabs
 
-fn february_first(plan: Plan, selector: Str) -> List<Text> {
+const january_25 = "Monday, January 25, 2027"
+const january_30 = "Saturday, January 30, 2027"
+const february_1 = "Monday, February 1, 2027"
+
+// Opens the first date that's listed in a month, and reads part of its sheet. The `title` says
+// which date that should be, and so which month to open.
+fn first_date(plan: Plan, selector: Str, title: Str = january_25) -> List<Text> {
+  [_, month, _, year] = title.words().list() else panic("that isn't a date's title")
   tab = open_with(plan)
-  open_month(tab, "February 2027")
+  open_month(tab, "{month} {year}")
   tab.click(css("tbody tr:first-child button"))
-  expect tab.is_visible("Monday, February 1, 2027")
+  expect tab.is_visible(title)
   shown(tab, "dialog :is({selector})")
 }
 
@@ -24,7 +31,7 @@ test "a date opens into each person's arithmetic" {
   plan.save_quote(quote)
   plan.save_course(Course { ..monday_class(4, "11:00", "12:10"), name: "Drama" })
   plan.cancel(canceled(1, "2027-02-01", "2027-02-01", "08:00"))
-  expect february_first(plan, "hgroup p, h3, h4, dl div, .remark") == [
+  expect first_date(plan, "hgroup p, h3, h4, dl div, .remark", title: february_1) == [
     "$360.00 for the day",
     "Algebra (canceled late) + Botany + Drama $360.00",
     "First interpreter, 9:00 AM – 12:10 PM",
@@ -44,7 +51,7 @@ fn reason_for(start: Str, end: Str, quote: Quote) -> Text {
   var plan = small_plan()
   plan.save_quote(quote)
   plan.save_course(Course { ..monday_class(2, start, end), name: "Botany", building: "Barn" })
-  february_first(plan, ".remark").join("").replace("Not joined with Botany: ", "")
+  first_date(plan, ".remark", title: february_1).join("").replace("Not joined with Botany: ", "")
 }
 
 test "the day says why neighbors weren't joined" {
@@ -60,17 +67,11 @@ test "the day says why neighbors weren't joined" {
   expect reason_for("13:00", "13:50", patient) == "that would cost $30.00 more."
 }
 
-fn first_date(plan: Plan, selector: Str) -> List<Text> {
-  tab = open_with(plan)
-  open_month(tab, "January 2027")
-  tab.click(css("tbody tr:first-child button"))
-  shown(tab, "dialog :is({selector})")
-}
-
 fn extra_of(weekday: Weekday, start: Str, end: Str, quote: Quote = evening_quote()) -> Text {
   var plan = one_week([("Algebra", start, end)], quote: quote)
   plan.save_course(Course { ..plan.courses[0], days: [weekday] })
-  first_date(plan, "dl div").filter(line => line.contains("extra")).join("; ")
+  title: Str = if weekday == :saturday { january_30 } else { january_25 }
+  first_date(plan, "dl div", title: title).filter(line => line.contains("extra")).join("; ")
 }
 
 test "the arithmetic gives an extra's minutes, its rate and why" {
@@ -113,7 +114,7 @@ test "the reasons for joining or not count the extra of that day" {
 
   // On a Saturday, three bookings of 254 become one of 351 + 54 + 20.
   for course in copy plan.courses { plan.save_course(Course { ..course, days: [:saturday] }) }
-  expect first_date(plan, ".remark") == ["Sharing one booking saves $337.00."]
+  expect first_date(plan, ".remark", title: january_30) == ["Sharing one booking saves $337.00."]
 }
 
 test "the arithmetic gives the long-stay rate and why, even if that rate is nothing" {

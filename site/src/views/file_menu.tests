@@ -1,19 +1,19 @@
 import json
 import test_tabs { BrowserTab, css, open_tab, role }
 import ../rules/helpers {
-  canceled, evening_quote, full_morning, long_stay_quote, night_class, short_term, small_plan,
+  canceled, day, evening_quote, full_morning, long_stay_quote, night_class, short_term, small_plan,
 }
 import ../rules/plan { Plan }
 import ../rules/quote { Quote }
-import ./page_helpers { enter, open_file, open_with, shown, term_total }
+import ../rules/term { Term }
+import ./page_helpers {
+  enter, open_file, open_new_term_form, open_with, save_term, shown, start_new_term, term_total,
+}
 
 with test_tabs
 
-fn save_autumn(tab: BrowserTab) {
-  tab.type("Term name", "Autumn")
-  tab.type("First day", "2027-09-01")
-  tab.type("Last day", "2027-12-10")
-  tab.click("Save term")
+fn autumn() -> Term {
+  Term { name: "Autumn", first: day("2027-09-01"), last: day("2027-12-10") }
 }
 
 test "the example gives way to an empty term, whose rates are marked as samples" {
@@ -22,7 +22,7 @@ test "the example gives way to an empty term, whose rates are marked as samples"
   expect tab.has_text(css("dialog"), "This replaces the example.")
   tab.click("Save term")
   expect tab.count(css(".field-error")) > 0
-  save_autumn(tab)
+  save_term(tab, autumn())
   expect term_total(tab) == "$0.00" and tab.is_visible("estimated with Sample rates")
   expect not tab.is_visible("Start your own term")
 
@@ -40,10 +40,9 @@ test "a quote and a walk that were entered in the example carry over to one's ow
   tab.click("Save terms")
   tab.click(role(:tab, "Classes"))
   enter(tab, "Usual walk between buildings min", "17")
-  tab.click("File")
-  tab.click("Start a new term…")
+  open_new_term_form(tab)
   warning = shown(tab, "dialog small").join("")
-  save_autumn(tab)
+  save_term(tab, autumn())
 
   tab.click(role(:tab, "Agency terms"))
   expect shown(tab, ".card h3") == ["Real Signs"]
@@ -54,9 +53,7 @@ test "a quote and a walk that were entered in the example carry over to one's ow
 
 test "a new term keeps real quotes, and can be undone" {
   tab = open_with(small_plan())
-  tab.click("File")
-  tab.click("Start a new term…")
-  save_autumn(tab)
+  start_new_term(tab, autumn())
   expect term_total(tab) == "$0.00" and tab.is_visible("estimated with Plain")
   tab.click("Undo")
   expect term_total(tab) == "$1,540.00"

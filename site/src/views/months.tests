@@ -7,7 +7,7 @@ import ../rules/helpers {
 import ../rules/plan { Plan }
 import ../rules/quote { Quote, Rates }
 import ../rules/term { Term }
-import ./page_helpers { enter, open_month, open_with, shown, term_total }
+import ./page_helpers { enter, open_month, open_with, shown, term_total, tick }
 
 with test_tabs
 
@@ -98,7 +98,7 @@ test "the extra has a column in the spreadsheet, and in every month of a term th
   tab.click("Mon, Jan 25")
   tab.click("Record a cancellation")
   tab.type("Agency told on", "2027-01-04")
-  tab.click(css("legend + div input"))
+  tick(tab, "Algebra")
   tab.click("Save cancellation")
   tab.click("Close")
   expect shown(tab, "thead tr")[0] == "Date Booking Hours Time Preparation Travel Late fee Total"

@@ -2,6 +2,7 @@
 import json
 import test_tabs { BrowserTab, css, open_blank_tab, role }
 import ../rules/plan { Plan }
+import ../rules/term { Term }
 
 pub fn open_with(plan: Plan, language: Str? = none) -> BrowserTab {
   tab = open_blank_tab()
@@ -37,4 +38,44 @@ pub fn open_file(tab: BrowserTab, contents: [u8]) {
   tab.click("File")
   tab.click("Open a saved copy…")
   tab.drop_files(css(".drop-zone"), ["term.json"])
+}
+
+// Why the open form saved nothing.
+pub fn refusals(tab: BrowserTab) -> List<Text> { shown(tab, "form [role=alert]") }
+
+// Ticks a class in the cancellation form.
+pub fn tick(tab: BrowserTab, class: Str) { tab.click(css("fieldset label", showing: "{class}, ")) }
+
+// Fills in the cancellation form, and leaves it open.
+pub fn begin_canceling(tab: BrowserTab, class: Str, date: Str, told_on: Str, told_at: Str) {
+  tab.click("Record a cancellation")
+  tab.type("Date of the class", date)
+  tab.type("Agency told on", told_on)
+  tab.type("Agency told at", told_at)
+  tick(tab, class)
+}
+
+// Cancels Algebra on February 1.
+pub fn cancel_algebra(tab: BrowserTab, told_on: Str, told_at: Str) {
+  tab.click(role(:tab, "Cancellations"))
+  begin_canceling(tab, "Algebra", "2027-02-01", told_on, told_at)
+  tab.click("Save cancellation")
+}
+
+pub fn open_new_term_form(tab: BrowserTab) {
+  tab.click("File")
+  tab.click("Start a new term…")
+}
+
+// Fills in the open form for a term, and saves it.
+pub fn save_term(tab: BrowserTab, term: Term) {
+  tab.type("Term name", term.name)
+  tab.type("First day", "{term.first}")
+  tab.type("Last day", "{term.last}")
+  tab.click("Save term")
+}
+
+pub fn start_new_term(tab: BrowserTab, term: Term) {
+  open_new_term_form(tab)
+  save_term(tab, term)
 }

@@ -2,29 +2,24 @@
 import json
 import test_tabs { BrowserTab, css, open_tab, role }
 import ../rules/example { example_plan }
-import ../rules/helpers { one_week }
-import ./page_helpers { open_at, open_file, shown, term_total }
+import ../rules/helpers { day, one_week }
+import ../rules/term { Term }
+import ./page_helpers { open_at, open_file, refusals, shown, start_new_term, term_total, tick }
 
 with test_tabs
 
 const gone = "Nothing was saved. This class is gone from the plan. It was removed, or the term was replaced, after this form was opened."
 
-fn refusals(tab: BrowserTab) -> List<Text> { shown(tab, "form [role=alert]") }
+// It has one Friday.
+fn fall() -> Term {
+  Term { name: "Fall 2027", first: day("2027-09-06"), last: day("2027-09-10") }
+}
 
 fn classes(tab: BrowserTab) -> List<Text> { shown(tab, "#classes tbody strong") }
 
 fn remove_seminar(tab: BrowserTab) {
   tab.click(role(:tab, "Classes"))
   tab.click("Remove Writing seminar")
-}
-
-fn start_new_term(tab: BrowserTab) {
-  tab.click("File")
-  tab.click("Start a new term…")
-  tab.type("Term name", "Fall 2027")
-  tab.type("First day", "2027-09-06")
-  tab.type("Last day", "2027-09-10")
-  tab.click("Save term")
 }
 
 test "an open form doesn't bring back a class that another tab removed" {
@@ -39,7 +34,7 @@ test "an open form doesn't bring back a class that another tab removed" {
 test "an open form doesn't put its class in another tab's new term" {
   tab = open_at("Classes", example_plan())
   tab.click("Edit Writing seminar")
-  start_new_term(open_tab("/"))
+  start_new_term(open_tab("/"), fall())
   tab.click("Save class")
   expect classes(tab) == [] and tab.texts(css("h1")) == ["Fall 2027"]
   expect refusals(tab) == [gone]
@@ -53,7 +48,7 @@ test "a class that's being added still goes into another tab's new term" {
   tab.click("Fri")
   tab.type("Starts", "15:00")
   tab.type("Ends", "15:50")
-  start_new_term(open_tab("/"))
+  start_new_term(open_tab("/"), fall())
   tab.click("Save class")
   expect classes(tab) == ["Drama"] and term_total(tab) == "$182.00"
 }
@@ -73,7 +68,7 @@ fn fill_in(tab: BrowserTab, form: Form) -> Text {
       tab.click(role(:tab, "Cancellations"))
       tab.click("Record a cancellation")
       tab.type("Date of the class", "2027-02-01")
-      tab.click(css("legend + div + div + div input"))
+      tick(tab, "Writing seminar")
       "Save cancellation"
     }
     :quote => {
@@ -86,7 +81,7 @@ fn fill_in(tab: BrowserTab, form: Form) -> Text {
 
 fn take_both_away(tab: BrowserTab, loss: Loss) {
   match loss {
-    :new_term => start_new_term(tab)
+    :new_term => start_new_term(tab, fall())
     :other_copy => open_file(tab, json.encode(one_week([])))
     :removed | :edited_and_removed => {
       if loss == :edited_and_removed {

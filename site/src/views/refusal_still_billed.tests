@@ -3,7 +3,7 @@ import test_tabs { BrowserTab, css, open_tab, role }
 import ../rules/example { example_plan }
 import ../rules/helpers { canceled, two_mondays }
 import ../rules/plan { Plan }
-import ./page_helpers { open_at, open_file, shown, term_total }
+import ./page_helpers { cancel_algebra, open_at, open_file, refusals, shown, term_total }
 
 with test_tabs
 
@@ -26,18 +26,6 @@ fn add_holiday(tab: BrowserTab, first: Str, last: Str = "") {
   tab.type("Until (optional)", last)
   tab.click("Add to the calendar")
 }
-
-fn cancel_algebra(tab: BrowserTab, told_on: Str, told_at: Str) {
-  tab.click(role(:tab, "Cancellations"))
-  tab.click("Record a cancellation")
-  tab.type("Date of the class", "2027-02-01")
-  tab.type("Agency told on", told_on)
-  tab.type("Agency told at", told_at)
-  tab.click(css("legend + div input"))
-  tab.click("Save cancellation")
-}
-
-fn refusals(tab: BrowserTab) -> List<Text> { shown(tab, "form [role=alert]") }
 
 test "a holiday or a break can't take away late cancellations" {
   (first, last) = each(("2027-02-01", ""), ("2027-01-29", "2027-02-02"))

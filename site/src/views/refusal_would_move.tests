@@ -3,7 +3,7 @@ import test_tabs { BrowserTab, role }
 import ../rules/course { Course }
 import ../rules/example { example_plan }
 import ../rules/helpers { canceled }
-import ./page_helpers { open_at, shown, term_total }
+import ./page_helpers { open_at, refusals, shown, term_total }
 
 with test_tabs
 
@@ -14,8 +14,6 @@ fn begin_on(tab: BrowserTab, first: Str) {
   tab.type("First day", first)
   tab.click("Save term")
 }
-
-fn refusals(tab: BrowserTab) -> List<Text> { shown(tab, "form [role=alert]") }
 
 test "a first day that would move the lab is refused, until the lab has a first date" {
   (first, total) = each(("2027-01-08", "$40,234.00"), ("2027-01-18", "$37,056.00"))
