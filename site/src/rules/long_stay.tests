@@ -180,3 +180,9 @@ test "what a join would add is counted from the amount that a stay is held to" {
   expect bills.map(bill => bill.total) == [332, 182]
   expect why_apart(bills[0].booking, bills[1].booking, plan.quote(), plan.campus) == :no_cheaper(13)
 }
+
+test "adding a long-stay rate can make a day dearer after late cancellations" {
+  (quote, cost) = each((example_plan().quote(), 380), (long_stay_quote(), 392))
+  plan = classes_at(["09:00", "10:00", "11:50", "13:00"], quote: quote)
+  expect totals(recording(plan, [late(3), late(4)])).cost.units == cost * 100
+}

@@ -1,7 +1,8 @@
 import ./course { Course, Weekday }
+import ./example { example_plan }
 import ./helpers {
-  booked_monday, canceled, day, in_time, late, monday_class, one_week, plain_quote, short_term,
-  small_plan,
+  booked_monday, canceled, classes_at, day, in_time, late, monday_class, one_week, plain_quote,
+  recording, short_term, small_plan,
 }
 import ./plan { Cancellation }
 import ./quote { Percent }
@@ -96,6 +97,18 @@ test "a late cancellation after two timely ones doesn't raise the cost" {
   expect monday_cost(plan) == 310
   plan.cancel(late(0))
   expect monday_cost(plan) <= 310
+}
+
+test "past five timely cancellations, the order that they were recorded in can change the price" {
+  starts = ["09:00", "10:00", "10:30", "11:00", "13:00", "14:00", "15:00", "16:00"]
+  var plan = classes_at(starts, quote: example_plan().quote())
+  for course in copy plan.courses[4..] {
+    plan.save_course(Course { ..course, service: :captioning })
+    plan.cancel(in_time(course.id))
+  }
+
+  expect monday_cost(recording(plan, [in_time(2), in_time(3)])) == 364
+  expect monday_cost(recording(plan, [in_time(3), in_time(2)])) == 272
 }
 
 // Two are in time and two are late. The last is late or a no-show, by when the class begins.

@@ -1,4 +1,5 @@
 import test_tabs { css }
+import ../rules/example { example_plan }
 import ../rules/helpers { small_plan }
 import ./page_helpers { open_at, shown, term_total }
 
@@ -42,4 +43,15 @@ test "the term's dates can change, within reason, and its holidays stay" {
   tab.click("Save term")
   expect term_total(tab) == "$2,520.00"
   expect tab.is_visible("Mon, Jan 18 – Mon, Mar 1. Classes meet on 12 days.")
+}
+
+test "a term's last day is at most 366 days after its first" {
+  (last, total, is_refused) =
+    each(("2028-01-12", "$140,947.00", false), ("2028-01-13", "$40,034.00", true))
+  tab = open_at("Calendar", example_plan())
+  tab.click("Change name or dates")
+  tab.type("Last day", last)
+  tab.click("Save term")
+  expect tab.is_visible("A term can't be longer than a year.") == is_refused
+  expect term_total(tab) == total
 }

@@ -1,4 +1,5 @@
 import test_tabs { BrowserTab, css, open_blank_tab, open_tab, role }
+import ../rules/example { example_plan }
 import ../rules/helpers { canceled, evening_quote, one_week, plain_quote, small_plan, two_mondays }
 import ../rules/quote { Quote, Rates }
 import ./page_helpers {
@@ -202,4 +203,15 @@ test "the form supposes that the agency was told just now, by the reader's clock
   tab.click(role(:tab, "Cancellations"))
   tab.click("Record a cancellation")
   expect tab.value("Agency told on") == "2027-02-28" and tab.value("Agency told at") == "23:00"
+}
+
+test "a holiday counts as notice" {
+  // Monday, January 18 is Martin Luther King Jr. Day.
+  tab = open_at("Cancellations", example_plan())
+  begin_canceling(tab, "Biology 101", "2027-01-20", "2027-01-18", "09:00")
+  expect shown(tab, "fieldset .row")[0]
+    == "Biology 101, 9:00 AM Free until Mon, Jan 18, 9:00 AM Canceled in time"
+  expect tab.is_visible("The day now costs $382.00. With this, it will cost $364.00.")
+  tab.click("Save cancellation")
+  expect term_total(tab) == "$40,016.00"
 }

@@ -1,6 +1,7 @@
 import test_tabs { BrowserTab, css, open_tab, role }
+import ../rules/example { example_plan }
 import ../rules/helpers { canceled, small_plan }
-import ./page_helpers { open_at, shown, term_total }
+import ./page_helpers { enter, open_at, open_month, open_with, shown, term_total }
 
 with test_tabs
 
@@ -122,4 +123,42 @@ test "a short class can need two people, every other week, for part of the term"
   expect shown(tab, "#classes tbody tr")[3]
     == "Drama Tue Fri, 3:00 PM – 3:30 PM every other week, until Feb 3, 2027 Theater 2 captioners 3"
   expect term_total(tab) == "$2,260.00"
+}
+
+test "editing a class reprices a month that was already invoiced" {
+  tab = open_with(example_plan())
+  open_month(tab, "January 2027")
+  enter(tab, "Invoiced for January 2027 $", "$7,752")
+  expect shown(tab, ".figures")[0] == "Invoice matches $7,752.00"
+
+  tab.click(role(:tab, "Classes"))
+  tab.click("Edit Biology 101")
+  tab.type("Ends", "10:15")
+  tab.click("Save class")
+  tab.click(role(:tab, "Estimate"))
+  expect shown(tab, ".figures")[0] == "Invoice is $2,656.00 under $10,408.00"
+  expect term_total(tab) == "$54,520.00"
+}
+
+test "a class that's ended and added again leaves its later cancellations with the old one" {
+  tab = open_at("Classes", example_plan())
+  tab.click("Edit World History")
+  tab.type("Last date (optional)", "2027-01-21")
+  tab.click("Save class")
+
+  tab.click("Add a class")
+  tab.type("Class name", "World History")
+  tab.type("Building", "Old Main")
+  tab.type("Student (optional)", "Maya")
+  tab.click("Tue")
+  tab.click("Thu")
+  tab.type("Starts", "09:30")
+  tab.type("Ends", "10:45")
+  tab.type("First date (optional)", "2027-01-22")
+  tab.click("Save class")
+
+  tab.click(role(:tab, "Cancellations"))
+  expect shown(tab, "article h3")[0] == "Thu, Jan 28"
+  expect shown(tab, ".classes .two-lines .row")[0] == "World History Doesn't meet that day"
+  expect term_total(tab) == "$40,398.00"
 }

@@ -1,8 +1,9 @@
 import test_tabs { css }
 import ../rules/course { Course, Weekday }
+import ../rules/example { example_plan }
 import ../rules/helpers {
-  canceled, evening_quote, full_morning, long_stay_quote, monday_class, one_week, plain_quote,
-  small_plan,
+  canceled, classes_at, evening_quote, full_morning, late, long_stay_quote, monday_class, one_week,
+  plain_quote, recording, small_plan,
 }
 import ../rules/plan { Plan }
 import ../rules/quote { Quote }
@@ -161,5 +162,15 @@ test "a stay that's held after a cancellation shows what's deducted" {
     "Deducted, so that losing the long-stay rate to a cancellation doesn't raise the cost -$12.00",
     "Preparation, 45 min $54.00",
     "Travel, $20.00 a trip $20.00",
+  ]
+}
+
+test "the reason for not joining two bookings supposes that every class goes ahead" {
+  quote = Quote { ..example_plan().quote(), late_percent: 50 }
+  plan = classes_at(["09:00", "10:00", "11:50", "12:50"], quote: quote)
+  expect first_date(recording(plan, [late(1), late(4)]), "h3, .remark.muted") == [
+    "Class 1 (canceled late) + Class 2 $191.00",
+    "Not joined with Class 3: that would cost $34.00 more.",
+    "Class 3 + Class 4 (canceled late) $191.00",
   ]
 }

@@ -207,3 +207,18 @@ test "a cancellation that's in time under every quote blocks nothing" {
   add_holiday(tab, "2027-01-28")
   expect refusals(tab) == [] and term_total(tab) == "$39,609.00"
 }
+
+test "a late cancellation still blocks a holiday when its fee is 0%" {
+  tab = open_at("Agency terms", example_plan())
+  tab.click("Edit terms of Bridgeway Access")
+  tab.type("A late one is charged %", "0")
+  tab.click("Save terms")
+  expect term_total(tab) == "$39,872.00"
+
+  tab.click(role(:tab, "Calendar"))
+  add_holiday(tab, "2027-02-08")
+  expect term_total(tab) == "$39,872.00"
+  expect refusals(tab) == [
+    "Nothing was saved. This would take away Writing seminar on Mon, Feb 8. The agency still bills for it, as a late cancellation or a no-show. Reinstating it on the Cancellations tab would allow the change.",
+  ]
+}
