@@ -76,8 +76,12 @@ These are the page's choices and limits, so check them against your agency's con
 - Every other week counts from the first of a class's weekdays within its dates, even if that's a holiday. Weeks begin on Monday.
 - So a new first day for the term could move such a class. A change of the term's dates is refused if it would add or remove a meeting on a date that's in both the old term and the new. The refusal names each such class, and comes before the one for late fees. Giving the class a first date allows the change, and the date of its first meeting keeps it in its weeks.
 - An invoice's amount may have one leading dollar sign, and is otherwise read as the browser's language writes a number. A blank clears it. Anything else is refused with an example, and the saved amount stays. Only the latest refusal is shown, beside its field, or under its month's heading if that's closed. It goes at the next entry, or when the invoices or the term change.
-- Amounts are in dollars, and each charge is rounded to the cent. A term is at most a year, and a class can't run past midnight.
+- Amounts are in dollars, and each charge is rounded to the cent. A term's last day is at most 366 days after its first, and a class can't run past midnight.
 - If a class leaves the plan while its form is open, as when another tab removes it or starts a new term, saving the form changes nothing, and it says that the class is gone. A class that's being added goes into whichever term is there when it's saved.
+- Editing or removing a class reprices the months that were already invoiced. If a student drops a class, give it a last date.
+- A class that's ended and added again leaves its later cancellations with the old one, so those meetings are billed.
+- A date's reason for not joining two bookings supposes that every class goes ahead.
+- Large terms with many timely cancellations are slow.
 - A half-filled form isn't kept. Escape or a reload discards it, as leaving the Calendar tab does a holiday that hasn't been added.
 
 ## The rules that it keeps
