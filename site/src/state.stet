@@ -1,15 +1,14 @@
 // The plan, which is saved in the browser, and what follows from it.
 import calls
-import locale
 import storage
 import extra/undo { History }
 import widgets/toasts
 import ./rules/estimate { Estimate }
 import ./rules/example { example_plan }
 import ./rules/money { Money }
-import ./rules/plan { ClassGone, Plan, WouldMove }
-import ./rules/still_billed { StillBilled }
-import ./views/words { dollars, short_day }
+import ./rules/plan { Plan, Refusal }
+import ./views/refusal_words { explain_refusal }
+import ./views/words { dollars }
 
 const storage_key = "interpreter-hours"
 
@@ -36,23 +35,14 @@ pub fn new_id() -> Int { Random.below(1 << 50) }
 
 // Makes a change that can be undone, and says what it did to the total. If the plan refuses it,
 // nothing is saved, and the failure ends the form's handler and is shown in the form.
-pub fn change(
-  news: Str,
-  make_change: pure fn(edit Plan) fails WouldMove | StillBilled | ClassGone,
-) {
+pub fn change(news: Str, make_change: pure fn(edit Plan) fails Refusal) {
   cost_before = @estimate.totals.cost
   before = @store.change(saved => {
     unchanged = copy saved
     make_change(edit saved)
     unchanged
   }) catch refusal {
-    why = match refusal {
-      WouldMove(moved) => explain_move(moved)
-      StillBilled(billed) => explain_fee(billed)
-      ClassGone(_) => "This class is gone from the plan. It was removed, or the term was replaced, after this form was opened."
-    }
-
-    fail calls.invalid("Nothing was saved. {why}")
+    fail calls.invalid(explain_refusal(refusal))
   }
 
   if before == @plan { return }
@@ -64,34 +54,6 @@ pub fn replace_plan(news: Str, other: Plan) {
   @history.record(@plan)
   @store.set(other)
   announce(news)
-}
-
-fn explain_move(refusal: WouldMove) -> Text {
-  names = locale.list(refusal.names)
-  if refusal.names.size == 1 {
-    "This would change the weeks in which {names} meets, since it counts every other week from the term's first day. Giving it a first date on the Classes tab would allow the change."
-  } else {
-    "This would change the weeks in which {names} meet, since they count every other week from the term's first day. Giving each a first date on the Classes tab would allow the change."
-  }
-}
-
-fn explain_fee(refusal: StillBilled) -> Text {
-  meeting = "{refusal.name} on {short_day(refusal.date)}"
-  if refusal.more == 0 {
-    billing = match refusal.agency {
-      none => "The agency still bills for it"
-      some(agency) => "It's free under the quote in use, but {agency} would bill for it"
-    }
-
-    "This would take away {meeting}. {billing}, as a late cancellation or a no-show. Reinstating it on the Cancellations tab would allow the change."
-  } else {
-    billing = match refusal.agency {
-      none => "The agency still bills for these, as late cancellations or no-shows."
-      some(agency) => "The first is free under the quote in use, but {agency} would bill for it. Each is a late cancellation or a no-show under one of your quotes."
-    }
-
-    "This would take away {meeting} and {refusal.more.with_noun("more meeting", "more meetings")}. {billing} Reinstating them on the Cancellations tab would allow the change."
-  }
 }
 
 fn effect(difference: Money) -> Text {

@@ -27,7 +27,7 @@ fn entry(student: Str, hour: Int, is_late: Bool = false) -> Entry {
 fn booked_as_entered(entries: [Entry], quote: Quote = example_plan().quote()) -> BookedDay {
   var plan = one_week([], quote: quote)
   for id, it in entries {
-    plan.save_course(Course { ..it.course, id })
+    plan.add_or_update_course(Course { ..it.course, id })
     if it.is_late { plan.cancel(helpers.late(id)) }
   }
 
@@ -122,7 +122,7 @@ fn booked_in_order(
   quote: Quote,
 ) -> List<(List<Int>, Money)> {
   var plan = one_week([], quote: quote)
-  for id, place in order { plan.save_course(Course { ..classes[place], id }) }
+  for id, place in order { plan.add_or_update_course(Course { ..classes[place], id }) }
 
   // The cancellation form records a day's classes in the order of its timetable.
   for meeting in timetable(plan, quote, day("2027-01-25")) {

@@ -11,7 +11,7 @@ pub fn example_plan() -> Plan {
   plan.is_example = true
   plan.save_quote(open_hands())
   for course in classes() {
-    plan.save_course(course) catch _ { panic("nothing has been canceled yet") }
+    plan.add_or_update_course(course) catch _ { panic("nothing has been canceled yet") }
   }
 
   plan.campus.walks.push(long_walk())

@@ -97,7 +97,7 @@ test "the cheapest grouping counts the extra, and so does rebooking" {
 // What the class costs on Friday, Saturday and Sunday.
 fn long_weekend(start: Str, end: Str, quote: Quote, is_captioned: Bool = false) -> List<Money> {
   var plan = one_week([("Algebra", start, end)], quote: quote)
-  plan.save_course(Course {
+  plan.add_or_update_course(Course {
     ..plan.courses[0],
     days: [:friday, :saturday, :sunday],
     service: if is_captioned { :captioning } else { :interpreting },

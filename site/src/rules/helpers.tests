@@ -50,9 +50,14 @@ pub fn meeting(id: Int, start: Str, end: Str, building: Str = "Hall") -> Meeting
 pub fn small_plan() -> Plan {
   holiday = Holiday { name: "Founders' Day", first: day("2027-01-18") }
   var plan = Plan(Term { ..short_term(), holidays: [holiday] }, plain_quote())
-  plan.save_course(Course { ..monday_class(1, "09:00", "09:50"), name: "Algebra" })
-  plan.save_course(Course { ..monday_class(2, "10:00", "10:50"), name: "Botany", building: "Barn" })
-  plan.save_course(Course {
+  plan.add_or_update_course(Course { ..monday_class(1, "09:00", "09:50"), name: "Algebra" })
+  plan.add_or_update_course(Course {
+    ..monday_class(2, "10:00", "10:50"),
+    name: "Botany",
+    building: "Barn",
+  })
+
+  plan.add_or_update_course(Course {
     ..monday_class(3, "13:00", "14:15"),
     name: "Civics",
     days: [:thursday],
@@ -66,8 +71,8 @@ pub fn small_plan() -> Plan {
 pub fn two_mondays() -> Plan {
   term = Term { name: "Winter", first: day("2027-01-25"), last: day("2027-02-05") }
   var plan = Plan(term, example_plan().quote())
-  plan.save_course(Course { ..monday_class(1, "09:00", "09:50"), name: "Algebra" })
-  plan.save_course(Course { ..monday_class(2, "14:00", "14:50"), name: "Civics" })
+  plan.add_or_update_course(Course { ..monday_class(1, "09:00", "09:50"), name: "Algebra" })
+  plan.add_or_update_course(Course { ..monday_class(2, "14:00", "14:50"), name: "Civics" })
   plan
 }
 
@@ -95,7 +100,7 @@ pub fn clock(minute: Int) -> time.TimeOfDay {
 pub fn one_week(classes: [(Str, Str, Str)], quote: Quote = evening_quote()) -> Plan {
   var plan = Plan(Term { name: "Week", first: day("2027-01-25"), last: day("2027-01-31") }, quote)
   for position, (name, start, end) in classes {
-    plan.save_course(Course { ..monday_class(position + 1, start, end), name })
+    plan.add_or_update_course(Course { ..monday_class(position + 1, start, end), name })
   }
 
   plan
@@ -108,7 +113,7 @@ pub fn classes_at(starts: [Str], quote: Quote = long_stay_quote()) -> Plan {
   var plan = one_week([], quote: quote)
   for position, start in starts {
     end = clock(minute_of(at(start)) + 50)
-    plan.save_course(Course { ..monday_class(position + 1, start, "23:59"), end })
+    plan.add_or_update_course(Course { ..monday_class(position + 1, start, "23:59"), end })
   }
 
   plan
@@ -156,7 +161,7 @@ pub fn crowded_plan() -> Plan {
     }
 
     course = Course { ..monday_class(id, "{hour}:00", end), building: "Hall {id % 7}", days }
-    plan.save_course(course)
+    plan.add_or_update_course(course)
     if id < 30 {
       plan.cancel(canceled(id, "{course.dates(plan.term)[id]}", "2027-01-04", "09:00"))
     }

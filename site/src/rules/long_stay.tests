@@ -83,8 +83,8 @@ test "the extra is still the higher rate less the ordinary one, and captioning h
 
   var saturday = full_morning(quote: quote), captioned = full_morning(quote: quote)
   for course in full_morning().courses {
-    saturday.save_course(Course { ..course, days: [:saturday] })
-    captioned.save_course(Course { ..course, service: :captioning })
+    saturday.add_or_update_course(Course { ..course, days: [:saturday] })
+    captioned.add_or_update_course(Course { ..course, service: :captioning })
   }
 
   expect cost_and_extra(saturday) == [476, 144]
@@ -135,7 +135,13 @@ test "a stay isn't held if the preparation that's freed makes up for the higher 
 
 test "a second cancellation doesn't raise the cost that the first one left" {
   var plan = nearly_long("12:45")
-  plan.save_course(Course { ..plan.courses[0], id: 5, start: at("13:10"), end: at("14:00") })
+  plan.add_or_update_course(Course {
+    ..plan.courses[0],
+    id: 5,
+    start: at("13:10"),
+    end: at("14:00"),
+  })
+
   expect totals(plan).cost == 410 and totals(recording(plan, [in_time(5)])).cost == 332
   expect totals(recording(plan, [in_time(5), in_time(4)])).cost == 332
   expect totals(recording(plan, [in_time(4), in_time(5)])).cost == 332
@@ -161,12 +167,12 @@ test "a stay that needed both its canceled ends to be long is held too" {
 test "the second person is held by their own canceled classes, and not by the first's" {
   var plan = nearly_long("12:45")
   for course in copy plan.courses[..3] {
-    plan.save_course(Course { ..course, is_always_paired: true })
+    plan.add_or_update_course(Course { ..course, is_always_paired: true })
   }
 
   expect rates_and_pay(recording(plan, [in_time(4)]))
     == ["225 at 72.00: 332.00, 225 at 72.00: 344.00"]
-  plan.save_course(Course { ..plan.courses[3], is_always_paired: true })
+  plan.add_or_update_course(Course { ..plan.courses[3], is_always_paired: true })
   expect rates_and_pay(recording(plan, [in_time(4)]))
     == ["225 at 72.00: 332.00, 225 at 72.00: 332.00"]
 }
@@ -175,7 +181,13 @@ test "what a join would add is counted from the amount that a stay is held to" {
   // Apart they cost 332 and 182, and as one booking 435 + 72 + 20.
   var plan = nearly_long("12:45", quote: Quote { ..half_late_fee(), longest_wait: 180 })
   plan.cancel(in_time(4))
-  plan.save_course(Course { ..plan.courses[0], id: 5, start: at("15:25"), end: at("16:15") })
+  plan.add_or_update_course(Course {
+    ..plan.courses[0],
+    id: 5,
+    start: at("15:25"),
+    end: at("16:15"),
+  })
+
   bills = booked_monday(plan).bills
   expect bills.map(bill => bill.total) == [332, 182]
   expect why_apart(bills[0].booking, bills[1].booking, plan.quote(), plan.campus) == :no_cheaper(13)

@@ -111,7 +111,7 @@ fn row_of_classes(sketches: [RowSketch], quote: Quote) -> Plan {
   var plan = Plan(Term { name: "Day", first: monday, last: monday }, quote), start = 9 * 60
   for id, sketch in sketches {
     end = start + 15 + sketch.length * 15
-    plan.save_course(Course {
+    plan.add_or_update_course(Course {
       ..monday_class(id, "09:00", "10:00"),
       start: clock(start),
       end: clock(end),

@@ -1,4 +1,5 @@
-// All that the coordinator has entered. This is what's saved.
+// All that the coordinator has entered. This is what's saved. The changes that can be refused are
+// in refusals.stet.
 import json { Json }
 import time
 import ./campus { Campus }
@@ -7,8 +8,10 @@ import ./example
 import ./money { Money }
 import ./notice { Instant, Verdict, instant, judge_on, verdict_due }
 import ./quote { Quote }
-import ./still_billed { StillBilled, check_timetable, is_billed, keeps_billed_meetings }
+import ./still_billed { is_billed, keeps_billed_meetings, refuse_any_loss }
 import ./term { Day, Holiday, Term }
+
+part refusals
 
 // One meeting that won't go ahead, and when the agency heard.
 pub data Cancellation is Json { course_id: Int, date: Day, told_on: Day, told_at: time.TimeOfDay }
@@ -70,7 +73,7 @@ pub type Plan {
     set_term,
     add_holiday,
     remove_holiday,
-    save_course,
+    add_or_update_course,
     update_course,
     remove_course,
   ] {
@@ -98,39 +101,6 @@ pub fn Plan.quote(self) -> Quote {
   @quotes.first_where(quote => quote.id == @quote_id) else @quotes[0]
 }
 
-// Why new dates for the term are refused: these classes would change weeks.
-pub data WouldMove { names: List<Text> }
-
-// This, add_holiday and save_course may fail with StillBilled. A failure changes nothing.
-pub fn Plan.set_term(edit self, term: Term) {
-  spec moved = (old @courses).filter(course => course.is_moved(old @term, term))
-  claim keeps_billed_meetings(old self, self)
-  claim succeeds
-    == (moved.is_empty() and keeps_billed_meetings(old self, Plan { ..old self, term }))
-  claim (fails WouldMove(_)) == not moved.is_empty()
-  claim if fails WouldMove(refusal) { refusal.names == moved.map(course => course.name) }
-  claim identical(self, if fails { old self } else { Plan { ..old self, term } })
-
-  moving = @courses.filter(course => course.would_move(@term, term))
-  if not moving.is_empty() { fail WouldMove { names: moving.map(course => course.name) } }
-  check_timetable(self, Plan { ..self, term })
-  @term = term
-}
-
-pub fn Plan.add_holiday(edit self, holiday: Holiday) {
-  claim keeps_billed_meetings(old self, self)
-  claim fails == any record in old @cancellations {
-    is_billed(record, old self) and holiday.includes(record.date)
-  }
-
-  claim if fails { identical(self, old self) } else { @term.holidays.has(holiday) }
-
-  var term = copy @term
-  term.add_holiday(holiday)
-  check_timetable(self, Plan { ..self, term })
-  @term = term
-}
-
 pub fn Plan.remove_holiday(edit self, holiday: Holiday) {
   claim keeps_billed_meetings(old self, self)
   claim @term.holidays == (old @term).holidays.filter(it => it != holiday)
@@ -144,57 +114,6 @@ pub fn Plan.course(self, id: Int) -> Course? { @courses.first_where(course => co
 // the order of entry counts only between identical classes.
 pub fn Plan.classes_on(self, date: time.Date) -> List<Course> {
   @courses.filter(course => course.meets_on(date, @term)).sorted_by(course => course.details())
-}
-
-pub fn Plan.save_course(edit self, course: Course) {
-  claim keeps_billed_meetings(old self, self)
-  claim fails == any record in old @cancellations {
-    record.course_id == course.id
-      and is_billed(record, old self)
-      and not course.meets_on(record.date, @term)
-  }
-
-  claim if fails {
-    identical(self, old self)
-  } else {
-    every it: Course {
-      @courses.has(it) == (it == course or (it.id != course.id and (old @courses).has(it)))
-    }
-  }
-
-  claim identical(self, Plan { ..old self, courses: @courses })
-
-  var courses = copy @courses
-  match courses.find_where(saved => saved.id == course.id) {
-    some(position) => courses[position] = course
-    none => courses.push(course)
-  }
-
-  check_timetable(self, Plan { ..self, courses })
-  @courses = courses
-}
-
-// Why an edit is refused: its class is no longer in the plan.
-pub data ClassGone {}
-
-// This is save_course for a class that was already saved, which it never brings back.
-pub fn Plan.update_course(edit self, course: Course) {
-  claim keeps_billed_meetings(old self, self)
-  claim (fails ClassGone(_)) == every it in old @courses { it.id != course.id }
-  claim every it in @courses {
-    any was in old @courses { was.id == it.id }
-  }
-
-  claim (fails StillBilled(_)) == any record in old @cancellations {
-    record.course_id == course.id
-      and is_billed(record, old self)
-      and not course.meets_on(record.date, @term)
-  }
-
-  claim if fails { identical(self, old self) } else { @courses.has(course) }
-
-  if @course(course.id) is none { fail ClassGone {} }
-  @save_course(course)
 }
 
 pub fn Plan.remove_course(edit self, id: Int) {

@@ -9,7 +9,7 @@ pub fn drawn_plan(seed: u32) -> Plan {
   var rng = random.new(seed), plan = one_week([])
   for id in 0..12 {
     start = 9 * 60 + 30 * rng.below(5)
-    plan.save_course(Course {
+    plan.add_or_update_course(Course {
       ..monday_class(id, "09:00", "10:00"),
       building: buildings[rng.below(5)],
       service: if rng.below(4) == 0 { :captioning } else { :interpreting },

@@ -30,7 +30,10 @@ test "a cancellation changes its own date and no other" {
 
 test "a weekend's bookings are told from a weekday's, though they have the same classes" {
   var plan = one_week([("Algebra", "09:00", "09:50"), ("Civics", "10:00", "10:50")])
-  for course in copy plan.courses { plan.save_course(Course { ..course, days: Weekday.all }) }
+  for course in copy plan.courses {
+    plan.add_or_update_course(Course { ..course, days: Weekday.all })
+  }
+
   bookings = book_term(plan, plan.quote()).flat_map(day => day.bills.map(bill => bill.booking))
   expect bookings.map(it => it.is_weekend) == [false, false, false, false, false, true, true]
 }
@@ -44,7 +47,7 @@ test "a late cancellation costs nothing if the class turns out not to meet that 
 // A Monday with a class at each of these times. Their ids count from 0.
 fn plan_with_classes(times: [(Text, Text)], quote: Quote) -> Plan {
   var plan = Plan(short_term(), quote)
-  for id, (start, end) in times { plan.save_course(monday_class(id, start, end)) }
+  for id, (start, end) in times { plan.add_or_update_course(monday_class(id, start, end)) }
   plan
 }
 
@@ -103,7 +106,7 @@ test "past five timely cancellations, the order that they were recorded in can c
   starts = ["09:00", "10:00", "10:30", "11:00", "13:00", "14:00", "15:00", "16:00"]
   var plan = classes_at(starts, quote: example_plan().quote())
   for course in copy plan.courses[4..] {
-    plan.save_course(Course { ..course, service: :captioning })
+    plan.add_or_update_course(Course { ..course, service: :captioning })
     plan.cancel(in_time(course.id))
   }
 

@@ -114,7 +114,7 @@ pub fn sketched_plan(sketch: TermSketch, quote: Quote) -> Plan {
   first = after(day("2026-12-08"), sketch.start)
   holiday = Holiday { name: "Holiday", first: after(first, sketch.holiday) }
   var plan = Plan(Term { name: "Term", first, last: after(first, 24), holidays: [holiday] }, quote)
-  for id, class in sketch.classes { plan.save_course(sketched_class(id, class)) }
+  for id, class in sketch.classes { plan.add_or_update_course(sketched_class(id, class)) }
   for cancel in sketch.cancels {
     date = plan.courses[cancel.class].dates(plan.term).get(cancel.meeting) else continue
     plan.cancel(Cancellation {

@@ -1,13 +1,8 @@
 // A meeting that's canceled late or is a no-show under any of the plan's quotes stays on the
-// timetable, since that agency would still bill for it.
+// timetable, since that agency would still bill for it. refusals.stet says which changes ask.
 import ./course { Course, minute_of }
-import ./plan { Cancellation, Plan }
+import ./plan { Cancellation, Loss, Plan, Refusal }
 import ./quote { Quote }
-import ./term { Day }
-
-// Why a change is refused: the earliest meeting that it would take away, and how many more it
-// would. If that meeting is free under the quote in use, `agency` is the first that would bill it.
-pub data StillBilled { name: Text, date: Day, more: Int, agency: Text? = none }
 
 // The record's class meets on its date.
 spec fn is_on_timetable(record: Cancellation, plan: Plan) -> Bool {
@@ -38,16 +33,17 @@ pub spec fn keeps_billed_meetings(before: Plan, after: Plan) -> Bool {
 }
 
 // Fails if going from one timetable to the other would take away a meeting that's still billed.
-pub fn check_timetable(before: Plan, after: Plan) {
+pub fn refuse_any_loss(before: Plan, after: Plan) {
   spec lost = before.cancellations.filter(record => is_lost(record, before, after))
   claim succeeds == lost.is_empty()
-  claim if fails StillBilled(refusal) {
-    refusal.more == lost.size - 1
-      and (every record in lost { refusal.date <= record.date })
+  claim succeeds or fails :still_billed(_)
+  claim if fails :still_billed(loss) {
+    loss.more == lost.size - 1
+      and (every record in lost { loss.date <= record.date })
       and any record in lost {
-        record.date == refusal.date
-          and before.course(record.course_id)?.name == refusal.name
-          and refusal.agency
+        record.date == loss.date
+          and before.course(record.course_id)?.name == loss.name
+          and loss.agency
             == if before.is_due_in_time(record) {
               before.quotes.first_where(quote => is_billed_by(quote, record, before))?.agency
             } else {
@@ -58,7 +54,7 @@ pub fn check_timetable(before: Plan, after: Plan) {
 
   records = before.cancellations.filter(record => would_lose(record, before, after))
   earliest = records.min_by(it => (it.date, minute_of(course_of(it, before).start))) else return
-  fail StillBilled {
+  fail Refusal.still_billed(Loss {
     name: course_of(earliest, before).name,
     date: earliest.date,
     more: records.size - 1,
@@ -67,7 +63,7 @@ pub fn check_timetable(before: Plan, after: Plan) {
     } else {
       none
     },
-  }
+  })
 }
 
 fn would_lose(record: Cancellation, before: Plan, after: Plan) -> Bool {

@@ -1,18 +1,18 @@
 import time
 import ./course { Weekday, Weekdays }
 import ./helpers { at, canceled, day, monday_class, plain_quote, short_term, two_mondays }
-import ./plan { WouldMove }
+import ./plan { Refusal }
 import ./schedule { book_term }
 import ./sketch_helpers { Upto13, Upto2 }
-import ./term { Holiday, Term }
+import ./term { Day, Holiday, Term }
 
 fn snow_day() -> Holiday { Holiday { name: "Snow", first: day("2027-02-01") } }
 
-fn algebra_alone() -> StillBilled {
-  StillBilled { name: "Algebra", date: day("2027-02-01"), more: 0 }
+fn algebra_alone(agency: Text? = none) -> Refusal {
+  :still_billed(Loss { name: "Algebra", date: day("2027-02-01"), more: 0, agency })
 }
 
-fn refusal_of(take plan: Plan, change: fn(edit Plan) fails StillBilled) -> StillBilled? {
+fn refusal_of(take plan: Plan, change: fn(edit Plan) fails Refusal) -> Refusal? {
   change(edit plan) catch refusal { return refusal }
   none
 }
@@ -29,7 +29,7 @@ test "any quote can make a cancellation late, and it's named if the one in use d
   expect refusal_of(plan, it => it.add_holiday(snow_day())) == algebra_alone()
   plan.quote_id = 2
   expect refusal_of(plan, it => it.add_holiday(snow_day()))
-    == StillBilled { ..algebra_alone(), agency: "Bridgeway Access" }
+    == algebra_alone(agency: "Bridgeway Access")
   plan.remove_quote(1)
   expect refusal_of(plan, it => it.add_holiday(snow_day())) is none
 }
@@ -37,17 +37,17 @@ test "any quote can make a cancellation late, and it's named if the one in use d
 test "a term that starts a week sooner would move an every-other-week class off its date" {
   var plan = with_algebra_late()
   plan.set_term(Term { ..plan.term, first: day("2027-01-18") })
-  plan.save_course(Course { ..plan.courses[0], rhythm: :alternate_weeks })
+  plan.add_or_update_course(Course { ..plan.courses[0], rhythm: :alternate_weeks })
   sooner = Term { ..plan.term, first: day("2027-01-11") }
-  expect plan.set_term(sooner) fails WouldMove { names: ["Algebra"] }
+  expect plan.set_term(sooner) fails :would_move(["Algebra"])
 }
 
 test "a class's times can change, but new ones that would be in time don't let it move days" {
   var plan = with_algebra_late()
   plan.save_quote(Quote { ..plan.quote(), notice_hours: 4 })
   evening = Course { ..plan.courses[0], start: at("18:00"), end: at("18:50") }
-  expect refusal_of(plan, it => it.save_course(evening)) is none
-  expect refusal_of(plan, it => it.save_course(Course { ..evening, days: [:tuesday] }))
+  expect refusal_of(plan, it => it.add_or_update_course(evening)) is none
+  expect refusal_of(plan, it => it.add_or_update_course(Course { ..evening, days: [:tuesday] }))
     == algebra_alone()
 }
 
@@ -86,7 +86,7 @@ fn plan_of(
   var plan = Plan(term, quotes[0])
   for quote in quotes { plan.save_quote(quote) }
   plan.quote_id = in_use
-  for course in courses { plan.save_course(course) }
+  for course in courses { plan.add_or_update_course(course) }
   for record in records { plan.cancel(record) }
   plan
 }
@@ -154,8 +154,7 @@ test "a change is refused just when any quote would lose a late fee, or new date
   )
   for change in changes {
     before = copy plan
-    var term = copy plan.term, courses = copy plan.courses, refusal: StillBilled? = none
-    var named = List<Text>()
+    var term = copy plan.term, courses = copy plan.courses, refusal: Refusal? = none
     {
       match change {
         :holiday(first, more_days) => {
@@ -169,25 +168,22 @@ test "a change is refused just when any quote would lose a late fee, or new date
         }
         :pattern(id, pattern) => {
           courses[id] = class_of(id, pattern)
-          plan.save_course(courses[id])
+          plan.add_or_update_course(courses[id])
         }
       }
     } catch refused {
-      match refused {
-        StillBilled(billed) => refusal = billed
-        WouldMove(moving) => named = moving.names
-      }
+      refusal = refused
     }
 
     wanted = plan_of(term, courses, records, quotes, in_use)
     kept = billed_in_estimates(wanted)
     lost = billed_in_estimates(before).filter(meeting => not kept.has(meeting))
     moved = if change is :term(_, _) { moved_in_estimate(before, wanted) } else { [] }
-    expect named == moved
     if not moved.is_empty() {
-      expect refusal is none and plan == before
+      expect refusal == Refusal.would_move(moved) and plan == before
     } else if lost.first() is some((name, date, agency)) {
-      expect refusal == StillBilled { name, date, more: lost.size - 1, agency } and plan == before
+      expect refusal == Refusal.still_billed(Loss { name, date, more: lost.size - 1, agency })
+        and plan == before
     } else {
       expect refusal is none and plan == wanted
     }

@@ -119,7 +119,11 @@ test "a weekday within business hours is booked and billed as it would be withou
 test "a term of a whole year keeps its two Februaries apart, and has its leap day" {
   term = Term { name: "Year", first: day("2027-02-28"), last: day("2028-02-29") }
   var plan = Plan(term, plain_quote())
-  plan.save_course(Course { ..monday_class(1, "09:00", "09:50"), days: [:sunday, :tuesday] })
+  plan.add_or_update_course(Course {
+    ..monday_class(1, "09:00", "09:50"),
+    days: [:sunday, :tuesday],
+  })
+
   estimate = Estimate.of(plan, plain_quote())
 
   // February 2027 has just a Sunday, and February 2028 has four Sundays and five Tuesdays.
@@ -131,7 +135,11 @@ test "a term of a whole year keeps its two Februaries apart, and has its leap da
 test "the earliest and latest dates that can be entered are priced" {
   (date, told_on, cost) = each(("2000-01-01", "2099-12-31", 140), ("2099-12-31", "2000-01-01", 0))
   var plan = Plan(Term { name: "Day", first: day(date), last: day(date) }, plain_quote())
-  plan.save_course(Course { ..monday_class(1, "23:00", "23:59"), days: [:thursday, :saturday] })
+  plan.add_or_update_course(Course {
+    ..monday_class(1, "23:00", "23:59"),
+    days: [:thursday, :saturday],
+  })
+
   expect Estimate.of(plan, plain_quote()).totals.cost == 140
   plan.cancel(canceled(1, date, told_on, "00:00"))
   expect Estimate.of(plan, plain_quote()).totals.cost.units == cost * 100

@@ -20,7 +20,7 @@ pub view ClassForm(saved: Course?, on.close) {
     course = form_state.typed(entered) else return
     is_new = saved is none
     state.change("Saved {course.name}.", plan => {
-      if is_new { plan.save_course(course) } else { plan.update_course(course) }
+      if is_new { plan.add_or_update_course(course) } else { plan.update_course(course) }
     })
 
     on.close()

@@ -30,7 +30,7 @@ test "a date opens into each person's arithmetic" {
   var plan = small_plan(), quote = Quote { ..plain_quote(), late_percent: 50 }
   quote.interpreting.preparation = 10
   plan.save_quote(quote)
-  plan.save_course(Course { ..monday_class(4, "11:00", "12:10"), name: "Drama" })
+  plan.add_or_update_course(Course { ..monday_class(4, "11:00", "12:10"), name: "Drama" })
   plan.cancel(canceled(1, "2027-02-01", "2027-02-01", "08:00"))
   expect first_date(plan, "hgroup p, h3, h4, dl div, .remark", title: february_1) == [
     "$360.00 for the day",
@@ -51,7 +51,12 @@ test "a date opens into each person's arithmetic" {
 fn reason_for(start: Str, end: Str, quote: Quote) -> Text {
   var plan = small_plan()
   plan.save_quote(quote)
-  plan.save_course(Course { ..monday_class(2, start, end), name: "Botany", building: "Barn" })
+  plan.add_or_update_course(Course {
+    ..monday_class(2, start, end),
+    name: "Botany",
+    building: "Barn",
+  })
+
   first_date(plan, ".remark", title: february_1).join("").replace("Not joined with Botany: ", "")
 }
 
@@ -70,7 +75,7 @@ test "the day says why neighbors weren't joined" {
 
 fn extra_of(weekday: Weekday, start: Str, end: Str, quote: Quote = evening_quote()) -> Text {
   var plan = one_week([("Algebra", start, end)], quote: quote)
-  plan.save_course(Course { ..plan.courses[0], days: [weekday] })
+  plan.add_or_update_course(Course { ..plan.courses[0], days: [weekday] })
   title: Str = if weekday == :saturday { january_30 } else { january_25 }
   first_date(plan, "dl div", title: title).filter(line => line.contains("extra")).join("; ")
 }
@@ -114,7 +119,10 @@ test "the reasons for joining or not count the extra of that day" {
     == ["Sharing one booking saves $164.00.", "Not joined with Drama: that would cost $16.00 more."]
 
   // On a Saturday, three bookings of 254 become one of 351 + 54 + 20.
-  for course in copy plan.courses { plan.save_course(Course { ..course, days: [:saturday] }) }
+  for course in copy plan.courses {
+    plan.add_or_update_course(Course { ..course, days: [:saturday] })
+  }
+
   expect first_date(plan, ".remark", title: january_30) == ["Sharing one booking saves $337.00."]
 }
 

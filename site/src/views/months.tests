@@ -63,7 +63,7 @@ test "an invoice is compared with its own month" {
 
 test "the spreadsheet has every line, and can't run a name as a formula" {
   var plan = small_plan()
-  plan.save_course(Course { ..plan.courses[0], name: "=Algebra", student: "Ana" })
+  plan.add_or_update_course(Course { ..plan.courses[0], name: "=Algebra", student: "Ana" })
   tab = open_with(plan)
   tab.click("CSV")
   rows = csv.rows(tab.downloads()[0].text(), ',').map(cells => cells.join(","))
@@ -154,7 +154,7 @@ fn dear_plan() -> Plan {
   ]
 
   var plan = one_week(classes, quote: quote)
-  plan.save_course(Course { ..plan.courses[0], days: [:monday, :wednesday, :saturday] })
+  plan.add_or_update_course(Course { ..plan.courses[0], days: [:monday, :wednesday, :saturday] })
   plan.cancel(canceled(2, "2027-01-25", "2027-01-25", "07:00"))
   plan
 }

@@ -42,8 +42,8 @@ test "a first day that leaves the lab in its weeks is accepted" {
 test "the refusal names each class that would move, and comes before the one for late fees" {
   var plan = example_plan()
   lab = plan.courses[4]
-  plan.save_course(Course { ..lab, id: 8, name: "Pottery" })
-  plan.save_course(Course { ..lab, id: 9, name: "Choir", days: [:monday] })
+  plan.add_or_update_course(Course { ..lab, id: 8, name: "Pottery" })
+  plan.add_or_update_course(Course { ..lab, id: 9, name: "Choir", days: [:monday] })
   plan.cancel(canceled(lab.id, "2027-01-29", "2027-01-29", "08:00"))
   tab = open_at("Calendar", plan)
   begin_on(tab, "2027-01-08")

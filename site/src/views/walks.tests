@@ -26,7 +26,7 @@ test "the usual walk applies unless one has been timed, and nonsense is turned d
 
 test "changing rooms within a building can take time too" {
   var plan = small_plan()
-  plan.save_course(monday_class(2, "10:00", "10:50"))
+  plan.add_or_update_course(monday_class(2, "10:00", "10:50"))
   tab = open_at("Classes", plan)
   enter(tab, "Within one building min", "11")
   expect term_total(tab) == "$1,960.00"
@@ -34,8 +34,8 @@ test "changing rooms within a building can take time too" {
 
 test "each pair of buildings is listed once, by its shortest break" {
   var plan = small_plan()
-  plan.save_course(monday_class(4, "10:55", "11:30"))
-  plan.save_course(Course {
+  plan.add_or_update_course(monday_class(4, "10:55", "11:30"))
+  plan.add_or_update_course(Course {
     ..monday_class(5, "15:00", "16:00"),
     building: "Gym",
     days: [:thursday],

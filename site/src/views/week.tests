@@ -29,7 +29,7 @@ test "each person's bar covers their classes, and runs on to the end of the mini
 
 test "bookings at the same time get rows of their own" {
   var plan = small_plan()
-  plan.save_course(Course {
+  plan.add_or_update_course(Course {
     ..monday_class(4, "14:30", "15:00"),
     days: [:thursday],
     service: :captioning,
