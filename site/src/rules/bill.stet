@@ -1,5 +1,5 @@
 // What's owed for a booking, once its late cancellations are known.
-import ./booking { Booking, Meeting, Shift }
+import ./booking { Booking, Meeting, Stay }
 import ./money { Money }
 import ./notice { Verdicts }
 import ./pricing { Charge, held_charge }
@@ -9,7 +9,7 @@ import ./tariff_lemmas
 
 // One person's part of a bill. `worked` is what's left of `booked` after late cancellations, and
 // `freed` is the pay for time, extra and preparation that those took away.
-pub data Pay { booked: Shift, worked: Shift, charge: Charge, freed: Money, late_fee: Money }
+pub data Pay { booked: Stay, worked: Stay, charge: Charge, freed: Money, late_fee: Money }
 
 pub type Bill {
   pub readonly booking: Booking,
@@ -45,7 +45,7 @@ pub fn Bill.of(booking: Booking, verdicts: Verdicts, quote: Quote) -> Bill {
   }
 
   rates = quote.rates(booking.service)
-  people = booking.shifts().map(shift => Pay.of(shift, verdicts, rates, quote, booking.is_weekend))
+  people = booking.stays().map(stay => Pay.of(stay, verdicts, rates, quote, booking.is_weekend))
   prove people.size == if tariff.in_pairs(booking.meetings).is_empty() { 1 } else { 2 }
   proof tariff_lemmas.no_classes_cost_nothing(
     tariff.in_pairs(booking.meetings),
@@ -59,14 +59,14 @@ pub fn Bill.of(booking: Booking, verdicts: Verdicts, quote: Quote) -> Bill {
   Bill { booking, total: people.sum(pay => pay.total()), people }
 }
 
-fn Pay.of(booked: Shift, verdicts: Verdicts, rates: Rates, quote: Quote, is_weekend: Bool) -> Pay {
+fn Pay.of(booked: Stay, verdicts: Verdicts, rates: Rates, quote: Quote, is_weekend: Bool) -> Pay {
   claim result.booked == booked
   claim result.charge.extra.is_paid_once(result.charge.billed_minutes, rates)
   claim result.charge.has_its_rate(rates) and result.late_fee >= 0
   claim result.total().units
     == tariff.one_person_owed(booked.meetings, booked.canceled, verdicts, rates, quote, is_weekend)
 
-  worked = Shift {
+  worked = Stay {
     meetings: booked.meetings.filter(meeting => verdicts.get(meeting.course_id) != :late),
     canceled: booked.canceled + booked.meetings.filter(it => verdicts.get(it.course_id) == :late),
   }

@@ -62,7 +62,7 @@ pub data Booking {
 
 // One person's part of a booking. They stay from its first class to its last. They'd also have had
 // the `canceled` classes.
-pub data Shift { meetings: List<Meeting>, canceled: List<Meeting> = [] }
+pub data Stay { meetings: List<Meeting>, canceled: List<Meeting> = [] }
 
 pub fn Booking.of(meeting: Meeting) -> Booking {
   claim result.service == meeting.service and result.meetings == [meeting]
@@ -72,15 +72,15 @@ pub fn Booking.of(meeting: Meeting) -> Booking {
 }
 
 // The first person takes every class, and the second takes only those that need two.
-pub fn Booking.shifts(self) -> List<Shift> {
+pub fn Booking.stays(self) -> List<Stay> {
   // Each class gets just as many people as it needs.
   claim every meeting: Meeting {
-    result.count(shift => shift.meetings.has(meeting))
+    result.count(stay => stay.meetings.has(meeting))
       == if @meetings.has(meeting) { meeting.people } else { 0 }
   }
 
-  first = Shift { meetings: @meetings, canceled: @canceled }
-  second = Shift {
+  first = Stay { meetings: @meetings, canceled: @canceled }
+  second = Stay {
     meetings: @meetings.filter(meeting => meeting.people == 2),
     canceled: @canceled.filter(meeting => meeting.people == 2),
   }
@@ -88,11 +88,11 @@ pub fn Booking.shifts(self) -> List<Shift> {
   if second.meetings.is_empty() { [first] } else { [first, second] }
 }
 
-pub fn Shift.including(self, meeting: Meeting) -> Shift {
-  Shift { meetings: if @meetings.has(meeting) { @meetings } else { @meetings + [meeting] } }
+pub fn Stay.including(self, meeting: Meeting) -> Stay {
+  Stay { meetings: if @meetings.has(meeting) { @meetings } else { @meetings + [meeting] } }
 }
 
-pub fn Shift.start(self) -> Minute {
+pub fn Stay.start(self) -> Minute {
   claim every meeting in @meetings { result <= meeting.start }
   claim if @meetings.is_empty() {
     result == 0
@@ -103,7 +103,7 @@ pub fn Shift.start(self) -> Minute {
   @meetings.min_by(meeting => meeting.start)?.start else 0
 }
 
-pub fn Shift.end(self) -> Minute {
+pub fn Stay.end(self) -> Minute {
   claim every meeting in @meetings { meeting.end <= result }
   claim if @meetings.is_empty() {
     result == 0
@@ -114,6 +114,6 @@ pub fn Shift.end(self) -> Minute {
   @meetings.max_by(meeting => meeting.end)?.end else 0
 }
 
-pub fn Shift.minutes(self) -> Minute { @end() - @start() }
+pub fn Stay.minutes(self) -> Minute { @end() - @start() }
 
-pub fn Shift.class_minutes(self) -> Int { @meetings.sum(meeting => meeting.end - meeting.start) }
+pub fn Stay.class_minutes(self) -> Int { @meetings.sum(meeting => meeting.end - meeting.start) }

@@ -182,7 +182,7 @@ pub fn Course.would_move(self, before: Term, after: Term) -> Bool {
 }
 
 // The term's dates can move only an every-other-week class that has no first date of its own.
-pub proof fn a_first_date_holds_a_class(course: Course, before: Term, after: Term) {
+pub proof fn a_first_date_keeps_a_class_in_its_weeks(course: Course, before: Term, after: Term) {
   require before.holidays == after.holidays
   claim if course.is_moved(before, after) {
     course.rhythm == :alternate_weeks and course.first is none

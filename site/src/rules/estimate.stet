@@ -131,12 +131,12 @@ fn Totals.add_bill(edit self, bill: Bill, verdicts: Verdicts, quote: Quote) {
   claim @cost.units == old @cost.units + bill.total.units
   claim @has_added(bill.people, old self)
 
-  held = bill.people[0].worked
+  worked = bill.people[0].worked
   @cost += bill.total
-  @meetings += held.meetings.size
-  @class_minutes += held.class_minutes()
-  if held.meetings.size >= 1 { @bookings += 1 }
-  if held.meetings.size >= 2 { @shared_bookings += 1 }
+  @meetings += worked.meetings.size
+  @class_minutes += worked.class_minutes()
+  if worked.meetings.size >= 1 { @bookings += 1 }
+  if worked.meetings.size >= 2 { @shared_bookings += 1 }
   @saved_by_joining += saved_by_joining(bill, verdicts, quote)
   for position, pay in bill.people {
     invariant @has_added(bill.people[..position], old self)

@@ -1,5 +1,5 @@
 // What one person's stay pays on top of the ordinary rate, for an evening or a weekend.
-import ./booking { Meeting, Shift }
+import ./booking { Meeting, Stay }
 import ./course { minute_of }
 import ./money { Money, Price, cost_of }
 import ./quote { BusinessHours, Quote, Rates }
@@ -12,15 +12,15 @@ pub type Cause =
   | whole(outside: Int)
   | rounded(outside: Int)
   | raised_to_minimum(outside: Int)
-  | held_to_billed(outside: Int)
+  | capped_at_billed(outside: Int)
 
 // `hourly` is the evening or the weekend rate, less the ordinary one.
 pub data Extra { minutes: Int = 0, hourly: Price = 0, amount: Money = 0, cause: Cause = :nothing }
 
-pub fn Extra.of(shift: Shift, billed: Int, rates: Rates, quote: Quote, is_weekend: Bool) -> Extra {
-  proved require not shift.meetings.is_empty()
-  proved require billed == tariff.billable(tariff.span(shift.meetings), rates, quote.step)
-  claim result.amount.units == tariff.extra(shift.meetings, rates, quote, is_weekend)
+pub fn Extra.of(stay: Stay, billed: Int, rates: Rates, quote: Quote, is_weekend: Bool) -> Extra {
+  proved require not stay.meetings.is_empty()
+  proved require billed == tariff.billable(tariff.span(stay.meetings), rates, quote.step)
+  claim result.amount.units == tariff.extra(stay.meetings, rates, quote, is_weekend)
   claim result.is_paid_once(billed, rates)
 
   if is_weekend and rates.weekend is some(weekend) {
@@ -28,7 +28,7 @@ pub fn Extra.of(shift: Shift, billed: Int, rates: Rates, quote: Quote, is_weeken
   }
 
   evening = rates.evening else return Extra {}
-  (minutes, cause) = evening_minutes(shift, billed, rates, quote)
+  (minutes, cause) = evening_minutes(stay, billed, rates, quote)
   if minutes == 0 { Extra {} } else { Extra.at(evening - rates.hourly, minutes, cause) }
 }
 
@@ -46,29 +46,29 @@ pub spec fn Extra.is_paid_once(self, billed: Int, rates: Rates) -> Bool {
     and -30 < @amount.units * 60 - @hourly.units * @minutes <= 30
 }
 
-fn evening_minutes(shift: Shift, billed: Int, rates: Rates, quote: Quote) -> (Int, Cause) {
-  proved require not shift.meetings.is_empty()
-  proved require billed == tariff.billable(tariff.span(shift.meetings), rates, quote.step)
-  claim result.0 == tariff.evening_minutes(shift.meetings, rates, quote)
+fn evening_minutes(stay: Stay, billed: Int, rates: Rates, quote: Quote) -> (Int, Cause) {
+  proved require not stay.meetings.is_empty()
+  proved require billed == tariff.billable(tariff.span(stay.meetings), rates, quote.step)
+  claim result.0 == tariff.evening_minutes(stay.meetings, rates, quote)
   claim 0 <= result.0 <= billed
 
-  outside = minutes_outside(shift, quote.business_hours)
+  outside = minutes_outside(stay, quote.business_hours)
   if outside == 0 { return (0, :nothing) }
   if quote.crossing == :whole { return (billed, :whole(outside)) }
 
   rounded = outside.ceil_div(quote.step) * quote.step
-  if rounded > billed { return (billed, :held_to_billed(outside)) }
-  if rounded < rates.minimum and shift.meetings.any(it => is_outside(it, quote.business_hours)) {
+  if rounded > billed { return (billed, :capped_at_billed(outside)) }
+  if rounded < rates.minimum and stay.meetings.any(it => is_outside(it, quote.business_hours)) {
     return (rates.minimum, :raised_to_minimum(outside))
   }
 
   (rounded, :rounded(outside))
 }
 
-fn minutes_outside(shift: Shift, hours: BusinessHours) -> Int {
-  claim result == tariff.minutes_outside(shift.meetings, hours)
+fn minutes_outside(stay: Stay, hours: BusinessHours) -> Int {
+  claim result == tariff.minutes_outside(stay.meetings, hours)
 
-  (start, end) = (shift.start(), shift.end())
+  (start, end) = (stay.start(), stay.end())
   before = min(end, minute_of(hours.start)) - start
   after = end - max(start, minute_of(hours.end))
   max(before, 0) + max(after, 0)

@@ -1,12 +1,12 @@
 // What the agency charges for a booking.
-import ./booking { Booking, Shift }
+import ./booking { Booking, Stay }
 import ./extra { Extra }
 import ./money { Money, Price, cost_of }
 import ./quote { Minutes, Quote, Rates, Step }
 import ./tariff
 import ./tariff_lemmas
 
-// What one person's shift costs.
+// What one person's stay costs.
 pub data Charge {
   billed_minutes: Int = 0,
   // The rate for those minutes, which is the ordinary one or the long-stay one.
@@ -45,64 +45,64 @@ pub fn billed_minutes(booked: Minutes, minimum: Minutes, step: Step) -> Int {
   if booked <= minimum { minimum } else { booked.ceil_div(step) * step }
 }
 
-pub fn charge(shift: Shift, rates: Rates, quote: Quote, is_weekend: Bool) -> Charge {
-  // However many classes the shift has, the minimum and the trip are each paid once.
+pub fn charge(stay: Stay, rates: Rates, quote: Quote, is_weekend: Bool) -> Charge {
+  // However many classes the stay has, the minimum and the trip are each paid once.
   claim result.time.units + result.extra.amount.units + result.preparation.units
-    == tariff.labor(shift.meetings, rates, quote, is_weekend)
-  claim result.extra.amount.units == tariff.extra(shift.meetings, rates, quote, is_weekend)
-  claim result.travel.units == tariff.trip(shift.meetings, rates)
-  claim result.billed_minutes <= max(rates.minimum, tariff.span(shift.meetings) + quote.step - 1)
+    == tariff.labor(stay.meetings, rates, quote, is_weekend)
+  claim result.extra.amount.units == tariff.extra(stay.meetings, rates, quote, is_weekend)
+  claim result.travel.units == tariff.trip(stay.meetings, rates)
+  claim result.billed_minutes <= max(rates.minimum, tariff.span(stay.meetings) + quote.step - 1)
   claim result.extra.is_paid_once(result.billed_minutes, rates)
   claim result.deduction == 0 and result.has_its_rate(rates)
 
-  if shift.meetings.is_empty() { return Charge {} }
-  minutes = billed_minutes(shift.minutes(), rates.minimum, quote.step)
+  if stay.meetings.is_empty() { return Charge {} }
+  minutes = billed_minutes(stay.minutes(), rates.minimum, quote.step)
   hourly = rates.long_stay_rate(minutes) else rates.hourly
   preparation_minutes =
-    rates.preparation * shift.meetings.count(meeting => meeting.needs_preparation)
+    rates.preparation * stay.meetings.count(meeting => meeting.needs_preparation)
   Charge {
     billed_minutes: minutes,
     hourly,
     time: cost_of(minutes, hourly),
-    extra: Extra.of(shift, minutes, rates, quote, is_weekend),
+    extra: Extra.of(stay, minutes, rates, quote, is_weekend),
     preparation_minutes,
     preparation: cost_of(preparation_minutes, rates.hourly),
     travel: cost_of(rates.travel_time, rates.hourly) + rates.travel_fee,
   }
 }
 
-// A cancellation can take a stay below the long-stay length, where less time costs more. So a shift
+// A cancellation can take a stay below the long-stay length, where less time costs more. So a stay
 // is held to the least that it would cost with any of its canceled classes back in it. Only the
 // first and the last of those can lengthen it, so it's enough to try them in twos.
-pub fn held_charge(shift: Shift, rates: Rates, quote: Quote, is_weekend: Bool) -> Charge {
+pub fn held_charge(stay: Stay, rates: Rates, quote: Quote, is_weekend: Bool) -> Charge {
   claim result.time.units + result.extra.amount.units + result.preparation.units
-    == tariff.held_labor(shift.meetings, shift.canceled, rates, quote, is_weekend)
-  claim result.travel.units == tariff.trip(shift.meetings, rates)
+    == tariff.held_labor(stay.meetings, stay.canceled, rates, quote, is_weekend)
+  claim result.travel.units == tariff.trip(stay.meetings, rates)
   claim result.extra.is_paid_once(result.billed_minutes, rates) and result.has_its_rate(rates)
-  claim if shift.canceled.is_empty() or rates.long_stay is none { result.deduction == 0 }
+  claim if stay.canceled.is_empty() or rates.long_stay is none { result.deduction == 0 }
 
-  proof tariff_lemmas.deduction_is_fair(shift.meetings, shift.canceled, rates, quote, is_weekend)
-  usual = charge(shift, rates, quote, is_weekend)
+  proof tariff_lemmas.deduction_is_fair(stay.meetings, stay.canceled, rates, quote, is_weekend)
+  usual = charge(stay, rates, quote, is_weekend)
   if rates.long_stay is none { return usual }
 
   var least = usual.labor()
-  spec held = tariff.held_labor(shift.meetings, shift.canceled, rates, quote, is_weekend)
-  for done, first in shift.canceled {
+  spec held = tariff.held_labor(stay.meetings, stay.canceled, rates, quote, is_weekend)
+  for done, first in stay.canceled {
     invariant held <= least.units <= usual.labor().units
-    invariant every one in shift.canceled[..done] {
-      every other in shift.canceled {
-        least.units <= tariff.labor_with(shift.meetings, one, other, rates, quote, is_weekend)
+    invariant every one in stay.canceled[..done] {
+      every other in stay.canceled {
+        least.units <= tariff.labor_with(stay.meetings, one, other, rates, quote, is_weekend)
       }
     }
 
     spec before = least
-    for tried, last in shift.canceled {
+    for tried, last in stay.canceled {
       invariant held <= least.units <= before.units
-      invariant every other in shift.canceled[..tried] {
-        least.units <= tariff.labor_with(shift.meetings, first, other, rates, quote, is_weekend)
+      invariant every other in stay.canceled[..tried] {
+        least.units <= tariff.labor_with(stay.meetings, first, other, rates, quote, is_weekend)
       }
 
-      longer = shift.including(first).including(last)
+      longer = stay.including(first).including(last)
       least = min(least, charge(longer, rates, quote, is_weekend).labor())
     }
   }
@@ -116,5 +116,5 @@ pub fn price(booking: Booking, quote: Quote) -> Money {
   claim result.units == tariff.full_price(booking, quote)
 
   rates = quote.rates(booking.service)
-  booking.shifts().sum(shift => charge(shift, rates, quote, booking.is_weekend).total())
+  booking.stays().sum(stay => charge(stay, rates, quote, booking.is_weekend).total())
 }

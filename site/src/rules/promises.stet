@@ -86,7 +86,7 @@ pub spec fn is_judged(
 }
 
 // The cancellation takes one of these meetings off the date's bills.
-pub spec fn frees_one_of(
+pub spec fn cancels_one_in_time(
   cancellation: Cancellation,
   meetings: [Meeting],
   date: time.Date,
@@ -110,7 +110,7 @@ pub spec fn is_in_order_recorded(
   opaque
   verdicts.entry_list().filter(it => it.value == :in_time).map(it => it.key)
     == plan.cancellations
-      .filter(it => frees_one_of(it, meetings, date, quote))
+      .filter(it => cancels_one_in_time(it, meetings, date, quote))
       .map(it => it.course_id)
 }
 

@@ -12,7 +12,7 @@ pub type Reason =
   | too_far(walk: Int, gap: Int)
   | forbidden
   | long_wait(gap: Int)
-  | no_cheaper(extra: Money)
+  | no_cheaper(added_cost: Money)
   | already_made
 
 // `first` should be the one that begins sooner.
@@ -28,8 +28,9 @@ pub fn why_apart(first: Booking, second: Booking, quote: Quote, campus: Campus) 
   if gap > quote.longest_wait { return :long_wait(gap) }
 
   // A join can only be cheaper on a day whose bookings were left standing after a cancellation.
-  extra = price(joined(first, second), quote) - standing(first, quote) - standing(second, quote)
-  if extra >= 0 { :no_cheaper(extra) } else { :already_made }
+  added_cost =
+    price(joined(first, second), quote) - standing(first, quote) - standing(second, quote)
+  if added_cost >= 0 { :no_cheaper(added_cost) } else { :already_made }
 }
 
 // What the booking costs if the classes that are still in it go ahead.

@@ -91,7 +91,7 @@ pub spec fn is_cheapest_way(
 }
 
 // Further cancellations leave each earlier way of booking the day open, and none of those dearer.
-pub proof fn canceling_more_never_adds(
+pub proof fn canceling_more_never_adds_to_a_day(
   total_after: Int,
   after: Verdicts,
   total_before: Int,
@@ -110,7 +110,7 @@ pub proof fn canceling_more_never_adds(
   prove every made: Booking {
     owed_for_rest(made, after, quote) <= owed_for_rest(made, before, quote)
   } by {
-    tariff_lemmas.canceling_more_never_adds(made, after, before, quote)
+    tariff_lemmas.canceling_more_never_adds_to_a_booking(made, after, before, quote)
   }
 
   prove every left_out: List<Int> {
@@ -145,7 +145,7 @@ pub proof fn timely_cancellations_are_free(
   prove every made: Booking {
     owed_for_rest(made, verdicts, quote) <= owed_for_rest(made, others, quote)
   } by {
-    tariff_lemmas.canceling_more_never_adds(made, verdicts, others, quote)
+    tariff_lemmas.canceling_more_never_adds_to_a_booking(made, verdicts, others, quote)
   }
 
   // Each way to book the day without those classes is also a way to book it with them canceled.
@@ -164,7 +164,7 @@ pub proof fn timely_cancellations_are_free(
 }
 
 // The two sets of verdicts differ only in their order.
-pub proof fn reordering_changes_nothing(
+pub proof fn reordering_verdicts_changes_nothing(
   total: Int,
   verdicts: Verdicts,
   other_total: Int,

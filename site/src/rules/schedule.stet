@@ -8,7 +8,7 @@ import ./money { Money }
 import ./notice { Verdict, Verdicts }
 import ./plan { Plan }
 import ./promises {
-  frees_one_of, is_in_order_recorded, has_no_repeats, is_billed_rightly, joins_by_the_terms,
+  cancels_one_in_time, is_in_order_recorded, has_no_repeats, is_billed_rightly, joins_by_the_terms,
   never_overpays, is_booked_rightly, is_judged, is_timetable, keeps_rules, people_booked,
 }
 import ./quote { Quote }
@@ -107,12 +107,12 @@ pub fn timetable(plan: Plan, quote: Quote, date: time.Date) -> List<Meeting> {
   claim has_no_repeats(result)
   claim is_timetable(result, date, plan, quote)
 
-  held = plan.classes_on(date)
-  meetings = held.map(course => Meeting.of(course, date, quote))
+  classes = plan.classes_on(date)
+  meetings = classes.map(course => Meeting.of(course, date, quote))
 
   // No two classes have one id, so no two of their meetings do.
-  prove every i in 0..held.size {
-    every j in 0..i { held[i].id != held[j].id }
+  prove every i in 0..classes.size {
+    every j in 0..i { classes[i].id != classes[j].id }
   }
 
   prove every i in 0..meetings.size {
@@ -150,13 +150,13 @@ fn judge_day(meetings: [Meeting], date: time.Date, plan: Plan, quote: Quote) -> 
 
     invariant verdicts.entry_list().filter(it => it.value == :in_time).map(it => it.key)
       == plan.cancellations[..done]
-        .filter(it => frees_one_of(it, meetings, date, quote))
+        .filter(it => cancels_one_in_time(it, meetings, date, quote))
         .map(it => it.course_id)
 
     if canceled.date != date { continue }
     meeting = meetings.first_where(it => it.course_id == canceled.course_id) else continue
     prove not verdicts.has(meeting.course_id)
-    prove frees_one_of(canceled, meetings, date, quote)
+    prove cancels_one_in_time(canceled, meetings, date, quote)
       == (canceled.verdict_due(meeting.start, quote) == :in_time)
     verdicts[meeting.course_id] = canceled.verdict(meeting.start, quote)
   }

@@ -231,7 +231,7 @@ pub spec fn owed(booking: Booking, verdicts: Verdicts, quote: Quote) -> Int {
     + one_person_owed(paired, paired_canceled, verdicts, rates, quote, booking.is_weekend)
 }
 
-pub spec fn not_freed(classes: [Meeting], verdicts: Verdicts) -> [Meeting] {
+pub spec fn not_in_time(classes: [Meeting], verdicts: Verdicts) -> [Meeting] {
   classes.filter(meeting => verdicts.get(meeting.course_id) != :in_time)
 }
 
@@ -246,7 +246,7 @@ pub spec fn one_person_owed_for_rest(
   quote: Quote,
   is_weekend: Bool,
 ) -> Int {
-  (rest, canceled) = (not_freed(classes, verdicts), in_time(classes, verdicts))
+  (rest, canceled) = (not_in_time(classes, verdicts), in_time(classes, verdicts))
   one_person_owed(rest, canceled, verdicts, rates, quote, is_weekend)
 }
 

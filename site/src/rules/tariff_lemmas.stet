@@ -6,7 +6,7 @@ import ./quote { Percent, Quote, Rates, Step }
 import ./tariff {
   billable, cancels_more, cents_above, cents_for, cents_for_stay, earliest, evening_minutes, extra,
   full_price, held_labor, in_pairs, in_time, labor, labor_with, late, latest, minutes_outside,
-  not_freed, not_late, one_person, one_person_owed, one_person_owed_for_rest, owed, owed_for_rest,
+  not_in_time, not_late, one_person, one_person_owed, one_person_owed_for_rest, owed, owed_for_rest,
   span, trip, with_class,
 }
 
@@ -47,7 +47,7 @@ pub proof fn leaving_never_adds(booking: Booking, rest: Booking, verdicts: Verdi
   )
 }
 
-pub proof fn canceling_more_never_adds(
+pub proof fn canceling_more_never_adds_to_a_booking(
   booking: Booking,
   after: Verdicts,
   before: Verdicts,
@@ -75,7 +75,7 @@ proof fn owes_less_after(
   claim one_person_owed_for_rest(classes, after, rates, quote, is_weekend)
     <= one_person_owed_for_rest(classes, before, rates, quote, is_weekend)
 
-  (part, whole) = (not_freed(classes, after), not_freed(classes, before))
+  (part, whole) = (not_in_time(classes, after), not_in_time(classes, before))
   (part_gone, whole_gone) = (in_time(classes, after), in_time(classes, before))
   fewer_are_left(classes, after, before)
   shorter_owes_no_more(part, part_gone, after, whole, whole_gone, before, rates, quote, is_weekend)
@@ -83,17 +83,17 @@ proof fn owes_less_after(
 
 proof fn fewer_are_left(classes: [Meeting], after: Verdicts, before: Verdicts) {
   require cancels_more(after, before)
-  claim is_part_of(not_freed(classes, after), not_freed(classes, before))
+  claim is_part_of(not_in_time(classes, after), not_in_time(classes, before))
   claim is_part_of(
-    not_late(not_freed(classes, after), after),
-    not_late(not_freed(classes, before), before),
+    not_late(not_in_time(classes, after), after),
+    not_late(not_in_time(classes, before), before),
   )
 
   if classes.size > 0 { fewer_are_left(classes[..classes.size - 1], after, before) }
 }
 
 proof fn filters_commute(classes: [Meeting], verdicts: Verdicts) {
-  claim in_pairs(not_freed(classes, verdicts)) == not_freed(in_pairs(classes), verdicts)
+  claim in_pairs(not_in_time(classes, verdicts)) == not_in_time(in_pairs(classes), verdicts)
   claim in_pairs(in_time(classes, verdicts)) == in_time(in_pairs(classes), verdicts)
 
   if classes.size > 0 { filters_commute(classes[..classes.size - 1], verdicts) }
@@ -158,7 +158,7 @@ pub proof fn late_frees_labor(
     <= held_labor(worked, gone, rates, quote, is_weekend)
     <= held_labor(classes, canceled, rates, quote, is_weekend)
 
-  costs_no_more(worked, gone, classes, canceled, rates, quote, is_weekend)
+  shorter_is_held_no_higher(worked, gone, classes, canceled, rates, quote, is_weekend)
 }
 
 proof fn owes_no_more(
@@ -174,7 +174,7 @@ proof fn owes_no_more(
     <= one_person_owed_for_rest(whole, verdicts, rates, quote, is_weekend)
     <= one_person_owed(whole, canceled, verdicts, rates, quote, is_weekend)
 
-  (part, gone) = (not_freed(whole, verdicts), in_time(whole, verdicts))
+  (part, gone) = (not_in_time(whole, verdicts), in_time(whole, verdicts))
   shorter_owes_no_more(part, gone, verdicts, whole, canceled, verdicts, rates, quote, is_weekend)
 }
 
@@ -199,9 +199,9 @@ proof fn shorter_owes_no_more(
 
   late_frees_labor(part, part_gone, after, rates, quote, is_weekend)
   late_frees_labor(whole, whole_gone, before, rates, quote, is_weekend)
-  costs_no_more(part, part_gone, whole, whole_gone, rates, quote, is_weekend)
+  shorter_is_held_no_higher(part, part_gone, whole, whole_gone, rates, quote, is_weekend)
   part_needs_no_more(not_late(part, after), not_late(whole, before))
-  costs_no_more(
+  shorter_is_held_no_higher(
     not_late(part, after),
     part_gone + late(part, after),
     not_late(whole, before),
@@ -234,7 +234,7 @@ spec fn is_among(wanted: [Meeting], classes: [Meeting], canceled: [Meeting]) -> 
 }
 
 // Whichever classes give the longer stay its held amount, the shorter could have them back too.
-proof fn costs_no_more(
+proof fn shorter_is_held_no_higher(
   part: [Meeting],
   part_gone: [Meeting],
   whole: [Meeting],

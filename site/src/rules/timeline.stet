@@ -1,7 +1,7 @@
 // Where bookings fall on a line of hours, for drawing a week.
 import time
 import ./bill { Bill }
-import ./booking { Shift }
+import ./booking { Stay }
 import ./course { Service }
 import ./money { Money }
 import ./pricing { billed_minutes }
@@ -31,9 +31,9 @@ pub fn Week.total(self) -> Money {
 }
 
 // The time that a person is booked to be paid for.
-pub fn paid_time(shift: Shift, service: Service, quote: Quote) -> Stretch {
-  minutes = billed_minutes(shift.minutes(), quote.rates(service).minimum, quote.step)
-  Stretch { start: shift.start(), end: shift.start() + minutes }
+pub fn paid_time(stay: Stay, service: Service, quote: Quote) -> Stretch {
+  minutes = billed_minutes(stay.minutes(), quote.rates(service).minimum, quote.step)
+  Stretch { start: stay.start(), end: stay.start() + minutes }
 }
 
 // The second person can start later, so their minimum can end later too.

@@ -3,7 +3,9 @@ import time
 import ./booking { Meeting }
 import ./course { Minute, minute_of }
 import ./plan { Cancellation, Plan }
-import ./promises { frees_one_of, is_booked_rightly, is_in_order_recorded, is_judged, is_timetable }
+import ./promises {
+  cancels_one_in_time, is_booked_rightly, is_in_order_recorded, is_judged, is_timetable,
+}
 import ./quote { Quote }
 import ./rebooking { is_cheapest_way, timely_ids }
 import ./schedule { BookedDay, book_date, timetable }
@@ -29,7 +31,7 @@ pub fn as_planned(plan: Plan, quote: Quote, date: time.Date) -> BookedDay {
       day.cents() <= planned.cents()
     }
   } by {
-    costs_no_more(day, plan, planned, untouched, quote)
+    day_costs_no_more(day, plan, planned, untouched, quote)
   }
 
   planned
@@ -60,13 +62,13 @@ pub proof fn canceling_never_adds(cancellation: Cancellation, before: Plan, afte
     others_keep_their_verdicts(cancellation, was, before, now, after, quote)
     own_verdict_is_no_worse(cancellation, was, before, now, after, quote)
     order_is_kept(cancellation, was, before, now, after, quote)
-    costs_no_more(now, after, was, before, quote)
+    day_costs_no_more(now, after, was, before, quote)
   }
 }
 
 // The same cancellations cost the same in whatever order they were recorded, if at most five of the
 // day's are in time.
-pub proof fn order_never_matters(plan: Plan, other: Plan, quote: Quote, date: time.Date) {
+pub proof fn recording_order_never_matters(plan: Plan, other: Plan, quote: Quote, date: time.Date) {
   require other.differs_only_in_order(plan)
   claim if book_date(plan, quote, date) returns one
       and book_date(other, quote, date) returns another {
@@ -90,10 +92,10 @@ pub proof fn order_never_matters(plan: Plan, other: Plan, quote: Quote, date: ti
     permutation_filter(
       plan.cancellations,
       other.cancellations,
-      it => frees_one_of(it, one.meetings, one.date, quote),
+      it => cancels_one_in_time(it, one.meetings, one.date, quote),
     )
     prove timely_ids(another.verdicts).size == timely_ids(one.verdicts).size
-    rebooking.reordering_changes_nothing(
+    rebooking.reordering_verdicts_changes_nothing(
       one.cents(),
       one.verdicts,
       another.cents(),

@@ -9,9 +9,9 @@ proof fn same_timetable(plan: Plan, other: Plan, quote: Quote, date: time.Date) 
   }
 }
 
-spec fn freed(plan: Plan, day: BookedDay, quote: Quote) -> [Int] {
+spec fn timely_ids_on_record(plan: Plan, day: BookedDay, quote: Quote) -> [Int] {
   plan.cancellations
-    .filter(it => frees_one_of(it, day.meetings, day.date, quote))
+    .filter(it => cancels_one_in_time(it, day.meetings, day.date, quote))
     .map(it => it.course_id)
 }
 
@@ -40,15 +40,24 @@ spec fn is_same_day(
     and identical(after.campus, before.campus)
 }
 
-proof fn costs_no_more(now: BookedDay, after: Plan, was: BookedDay, before: Plan, quote: Quote) {
+proof fn day_costs_no_more(
+  now: BookedDay,
+  after: Plan,
+  was: BookedDay,
+  before: Plan,
+  quote: Quote,
+) {
   require is_same_day(now, after, was, before, quote)
   require is_cheapest_way(was.cents(), was.meetings, was.verdicts, quote, before.campus)
   require is_cheapest_way(now.cents(), now.meetings, now.verdicts, quote, after.campus)
   require cancels_more(now.verdicts, was.verdicts)
-  require begins_with(freed(after, was, quote), freed(before, was, quote))
+  require begins_with(
+    timely_ids_on_record(after, was, quote),
+    timely_ids_on_record(before, was, quote),
+  )
   claim now.cents() <= was.cents()
 
-  rebooking.canceling_more_never_adds(
+  rebooking.canceling_more_never_adds_to_a_day(
     now.cents(),
     now.verdicts,
     was.cents(),
@@ -141,33 +150,36 @@ proof fn order_is_kept(
 ) {
   require is_same_day(now, after, was, before, quote) and after.has_recorded(cancellation, before)
   require quote == before.quote() and was.date == cancellation.date
-  claim begins_with(freed(after, was, quote), freed(before, was, quote))
+  claim begins_with(
+    timely_ids_on_record(after, was, quote),
+    timely_ids_on_record(before, was, quote),
+  )
 
   (meetings, date, id) = (was.meetings, was.date, cancellation.course_id)
   if before.was_told_by(cancellation) { return }
   own_verdict_is_no_worse(cancellation, was, before, now, after, quote)
   if before.cancellation(id, date) is some(earlier) and before.is_due_in_time(earlier) {
-    frees_if_in_time(earlier, meetings, before)
+    is_timely_just_if_due(earlier, meetings, before)
     prove after.cancellations.has(cancellation)
     prove is_judged(was.verdicts, meetings, date, before, quote)
     prove is_judged(now.verdicts, meetings, date, after, quote)
 
     // The old record and the new one are both in time, so the class keeps its place.
-    prove frees_one_of(earlier, meetings, date, quote)
-      == frees_one_of(cancellation, meetings, date, quote)
+    prove cancels_one_in_time(earlier, meetings, date, quote)
+      == cancels_one_in_time(cancellation, meetings, date, quote)
     replacing_keeps_order(before.cancellations, earlier, cancellation, was, quote)
   } else {
     if before.cancellation(id, date) is some(earlier) {
-      frees_if_in_time(earlier, meetings, before)
+      is_timely_just_if_due(earlier, meetings, before)
     }
 
     adding_keeps_order(before.cancellations, cancellation, was, quote)
   }
 }
 
-proof fn frees_if_in_time(cancellation: Cancellation, meetings: [Meeting], plan: Plan) {
+proof fn is_timely_just_if_due(cancellation: Cancellation, meetings: [Meeting], plan: Plan) {
   require is_timetable(meetings, cancellation.date, plan, plan.quote())
-  claim frees_one_of(cancellation, meetings, cancellation.date, plan.quote())
+  claim cancels_one_in_time(cancellation, meetings, cancellation.date, plan.quote())
     == (plan.is_due_in_time(cancellation)
       and meetings.any(it => it.course_id == cancellation.course_id))
 }
@@ -180,13 +192,15 @@ proof fn replacing_keeps_order(
   quote: Quote,
 ) {
   require earlier.course_id == later.course_id
-  require frees_one_of(earlier, day.meetings, day.date, quote)
-    == frees_one_of(later, day.meetings, day.date, quote)
+  require cancels_one_in_time(earlier, day.meetings, day.date, quote)
+    == cancels_one_in_time(later, day.meetings, day.date, quote)
   claim records
       .map(it => if it == earlier { later } else { it })
-      .filter(it => frees_one_of(it, day.meetings, day.date, quote))
+      .filter(it => cancels_one_in_time(it, day.meetings, day.date, quote))
       .map(it => it.course_id)
-    == records.filter(it => frees_one_of(it, day.meetings, day.date, quote)).map(it => it.course_id)
+    == records
+      .filter(it => cancels_one_in_time(it, day.meetings, day.date, quote))
+      .map(it => it.course_id)
 
   if records.size > 0 {
     replacing_keeps_order(records[..records.size - 1], earlier, later, day, quote)
@@ -202,13 +216,13 @@ proof fn adding_keeps_order(
   require every it in records {
     it.course_id != added.course_id
       or it.date != added.date
-      or not frees_one_of(it, day.meetings, day.date, quote)
+      or not cancels_one_in_time(it, day.meetings, day.date, quote)
   }
 
   claim records
       .filter(it => it.course_id != added.course_id or it.date != added.date)
-      .filter(it => frees_one_of(it, day.meetings, day.date, quote))
-    == records.filter(it => frees_one_of(it, day.meetings, day.date, quote))
+      .filter(it => cancels_one_in_time(it, day.meetings, day.date, quote))
+    == records.filter(it => cancels_one_in_time(it, day.meetings, day.date, quote))
 
   if records.size > 0 {
     adding_keeps_order(records[..records.size - 1], added, day, quote)

@@ -26,7 +26,7 @@ fn either(generated: Quote, is_plain: Bool, extra: ExtraSketch, long: LongStaySk
   }
 }
 
-test "the summary counts the meetings that are paid for as held, and no purpose is negative" (
+test "the summary counts the meetings that go ahead or are no-shows, and no purpose is negative" (
   sketch: TermSketch,
   generated: Quote,
   is_plain: Bool,

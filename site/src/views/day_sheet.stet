@@ -119,7 +119,7 @@ fn extra_time(extra: Extra, rates: Rates) -> Text {
     :rounded(outside) if outside == extra.minutes => "the time outside business hours"
     :rounded(outside) => "{length(outside)} outside business hours, rounded up"
     :raised_to_minimum(outside) => "{length(outside)} outside business hours, raised to the minimum since a class is wholly outside them"
-    :held_to_billed(outside) =>
+    :capped_at_billed(outside) =>
       "{length(outside)} outside business hours, but rounded no higher than the time billed"
   }
 
@@ -150,8 +150,8 @@ fn explain(reason: Reason) -> Text {
     :too_far(walk, gap) => "the walk takes {length(walk)}, and the break is only {length(gap)}"
     :forbidden => "this agency books each class separately"
     :long_wait(gap) => "the break of {length(gap)} is longer than the agency allows"
-    :no_cheaper(extra) if extra == 0 => "that would save nothing"
-    :no_cheaper(extra) => "that would cost {dollars(extra)} more"
+    :no_cheaper(added_cost) if added_cost == 0 => "that would save nothing"
+    :no_cheaper(added_cost) => "that would cost {dollars(added_cost)} more"
     :already_made => "the day costs less with its bookings left as they were made"
   }
 }

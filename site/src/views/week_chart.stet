@@ -68,19 +68,19 @@ view BookingBars(bill: Bill, day: BookedDay, hours: Stretch) {
       on.click={navigation.open_date(day.date)}
     >
       for position, pay in bill.people key position {
-        shift = pay.booked
+        stay = pay.booked
         <span class="layers">
           <Bar
-            stretch={timeline.paid_time(shift, @service, state.quote)}
+            stretch={timeline.paid_time(stay, @service, state.quote)}
             within={@extent}
             class="paid"
           />
           <Bar
-            stretch={Stretch { start: shift.start(), end: shift.end() }}
+            stretch={Stretch { start: stay.start(), end: stay.end() }}
             within={@extent}
             class="stay"
           />
-          for meeting in shift.meetings {
+          for meeting in stay.meetings {
             <ClassBlock meeting={meeting} day={day} within={@extent}/>
           }
         </span>
