@@ -3,7 +3,8 @@ import ./booking { Booking, Meeting, Stay }
 import ./money { Money }
 import ./notice { Verdicts }
 import ./pricing { Charge, held_charge }
-import ./quote { Quote, Rates }
+import ./quote { Quote }
+import ./stay_terms { StayTerms }
 import ./tariff
 import ./tariff_lemmas
 
@@ -44,41 +45,37 @@ pub fn Bill.of(booking: Booking, verdicts: Verdicts, quote: Quote) -> Bill {
       == if booking.meetings.has(meeting) { meeting.people } else { 0 }
   }
 
-  rates = quote.rates(booking.service)
-  people = booking.stays().map(stay => Pay.of(stay, verdicts, rates, quote, booking.is_weekend))
+  terms = StayTerms.of(booking, quote)
+  people = booking.stays().map(stay => Pay.of(stay, verdicts, terms))
   prove people.size == if tariff.in_pairs(booking.meetings).is_empty() { 1 } else { 2 }
   proof tariff_lemmas.no_classes_cost_nothing(
     tariff.in_pairs(booking.meetings),
     tariff.in_pairs(booking.canceled),
     verdicts,
-    rates,
-    quote,
-    booking.is_weekend,
+    terms,
   )
 
   Bill { booking, total: people.sum(pay => pay.total()), people }
 }
 
-fn Pay.of(booked: Stay, verdicts: Verdicts, rates: Rates, quote: Quote, is_weekend: Bool) -> Pay {
+fn Pay.of(booked: Stay, verdicts: Verdicts, terms: StayTerms) -> Pay {
   claim result.booked == booked
-  claim result.charge.extra.is_paid_once(result.charge.billed_minutes, rates)
-  claim result.charge.has_its_rate(rates) and result.late_fee >= 0
+  claim result.charge.extra.is_paid_once(result.charge.billed_minutes, terms.rates)
+  claim result.charge.has_its_rate(terms.rates) and result.late_fee >= 0
   claim result.total().units
-    == tariff.one_person_owed(booked.meetings, booked.canceled, verdicts, rates, quote, is_weekend)
+    == tariff.one_person_owed(booked.meetings, booked.canceled, verdicts, terms)
 
   worked = Stay {
     meetings: booked.meetings.filter(meeting => verdicts.get(meeting.course_id) != :late),
     canceled: booked.canceled + booked.meetings.filter(it => verdicts.get(it.course_id) == :late),
   }
 
-  proof tariff_lemmas.late_frees_labor(
-    booked.meetings, booked.canceled, verdicts, rates, quote, is_weekend,
-  )
+  proof tariff_lemmas.late_frees_labor(booked.meetings, booked.canceled, verdicts, terms)
   prove worked.meetings == tariff.not_late(booked.meetings, verdicts)
   prove worked.canceled == booked.canceled + tariff.late(booked.meetings, verdicts)
-  left = held_charge(worked, rates, quote, is_weekend)
-  freed = held_charge(booked, rates, quote, is_weekend).labor() - left.labor()
+  left = held_charge(worked, terms)
+  freed = held_charge(booked, terms).labor() - left.labor()
   prove freed >= 0
-  late_fee = Money.units((freed.units * quote.late_percent + 50) / 100)
+  late_fee = Money.units((freed.units * terms.late_percent + 50) / 100)
   Pay { booked, worked, charge: left, freed, late_fee }
 }

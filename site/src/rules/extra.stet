@@ -2,7 +2,8 @@
 import ./booking { Meeting, Stay }
 import ./course { minute_of }
 import ./money { Money, Price, cost_of }
-import ./quote { BusinessHours, Quote, Rates }
+import ./quote { BusinessHours, Rates }
+import ./stay_terms { StayTerms }
 import ./tariff
 
 // Why just that many minutes pay it. `outside` is the stay's minutes outside business hours.
@@ -17,19 +18,19 @@ pub type Cause =
 // `hourly` is the evening or the weekend rate, less the ordinary one.
 pub data Extra { minutes: Int = 0, hourly: Price = 0, amount: Money = 0, cause: Cause = :nothing }
 
-pub fn Extra.of(stay: Stay, billed: Int, rates: Rates, quote: Quote, is_weekend: Bool) -> Extra {
+pub fn Extra.of(stay: Stay, billed: Int, terms: StayTerms) -> Extra {
   proved require not stay.meetings.is_empty()
-  proved require billed == tariff.billable(tariff.span(stay.meetings), rates, quote.step)
-  claim result.amount.units == tariff.extra(stay.meetings, rates, quote, is_weekend)
-  claim result.is_paid_once(billed, rates)
+  proved require billed == tariff.billable(tariff.span(stay.meetings), terms)
+  claim result.amount.units == tariff.extra(stay.meetings, terms)
+  claim result.is_paid_once(billed, terms.rates)
 
-  if is_weekend and rates.weekend is some(weekend) {
-    return Extra.at(weekend - rates.hourly, billed, :weekend)
+  if terms.is_weekend and terms.rates.weekend is some(weekend) {
+    return Extra.at(weekend - terms.rates.hourly, billed, :weekend)
   }
 
-  evening = rates.evening else return Extra {}
-  (minutes, cause) = evening_minutes(stay, billed, rates, quote)
-  if minutes == 0 { Extra {} } else { Extra.at(evening - rates.hourly, minutes, cause) }
+  evening = terms.rates.evening else return Extra {}
+  (minutes, cause) = evening_minutes(stay, billed, terms)
+  if minutes == 0 { Extra {} } else { Extra.at(evening - terms.rates.hourly, minutes, cause) }
 }
 
 fn Extra.at(hourly: Price, minutes: Int, cause: Cause) -> Extra {
@@ -46,20 +47,21 @@ pub spec fn Extra.is_paid_once(self, billed: Int, rates: Rates) -> Bool {
     and -30 < @amount.units * 60 - @hourly.units * @minutes <= 30
 }
 
-fn evening_minutes(stay: Stay, billed: Int, rates: Rates, quote: Quote) -> (Int, Cause) {
+fn evening_minutes(stay: Stay, billed: Int, terms: StayTerms) -> (Int, Cause) {
   proved require not stay.meetings.is_empty()
-  proved require billed == tariff.billable(tariff.span(stay.meetings), rates, quote.step)
-  claim result.0 == tariff.evening_minutes(stay.meetings, rates, quote)
+  proved require billed == tariff.billable(tariff.span(stay.meetings), terms)
+  claim result.0 == tariff.evening_minutes(stay.meetings, terms)
   claim 0 <= result.0 <= billed
 
-  outside = minutes_outside(stay, quote.business_hours)
+  outside = minutes_outside(stay, terms.business_hours)
   if outside == 0 { return (0, :nothing) }
-  if quote.crossing == :whole { return (billed, :whole(outside)) }
+  if terms.crossing == :whole { return (billed, :whole(outside)) }
 
-  rounded = outside.ceil_div(quote.step) * quote.step
+  rounded = outside.ceil_div(terms.step) * terms.step
   if rounded > billed { return (billed, :capped_at_billed(outside)) }
-  if rounded < rates.minimum and stay.meetings.any(it => is_outside(it, quote.business_hours)) {
-    return (rates.minimum, :raised_to_minimum(outside))
+  if rounded < terms.rates.minimum
+      and stay.meetings.any(it => is_outside(it, terms.business_hours)) {
+    return (terms.rates.minimum, :raised_to_minimum(outside))
   }
 
   (rounded, :rounded(outside))

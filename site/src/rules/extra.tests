@@ -2,7 +2,7 @@ import ./course { Course }
 import ./estimate { Estimate }
 import ./helpers { at, booked_monday, canceled, evening_quote, in_time, one_week, totals }
 import ./plan { Plan }
-import ./quote { Crossing }
+import ./quote { Crossing, Quote }
 
 // Each of Monday's bookings: what it costs, and how many minutes of each person's pay the extra.
 fn bookings_and_extra(plan: Plan) -> List<Text> {

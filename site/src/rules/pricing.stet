@@ -3,6 +3,7 @@ import ./booking { Booking, Stay }
 import ./extra { Extra }
 import ./money { Money, Price, cost_of }
 import ./quote { Minutes, Quote, Rates, Step }
+import ./stay_terms { StayTerms }
 import ./tariff
 import ./tariff_lemmas
 
@@ -45,18 +46,20 @@ pub fn billed_minutes(booked: Minutes, minimum: Minutes, step: Step) -> Int {
   if booked <= minimum { minimum } else { booked.ceil_div(step) * step }
 }
 
-pub fn charge(stay: Stay, rates: Rates, quote: Quote, is_weekend: Bool) -> Charge {
+pub fn charge(stay: Stay, terms: StayTerms) -> Charge {
   // However many classes the stay has, the minimum and the trip are each paid once.
   claim result.time.units + result.extra.amount.units + result.preparation.units
-    == tariff.labor(stay.meetings, rates, quote, is_weekend)
-  claim result.extra.amount.units == tariff.extra(stay.meetings, rates, quote, is_weekend)
-  claim result.travel.units == tariff.trip(stay.meetings, rates)
-  claim result.billed_minutes <= max(rates.minimum, tariff.span(stay.meetings) + quote.step - 1)
-  claim result.extra.is_paid_once(result.billed_minutes, rates)
-  claim result.deduction == 0 and result.has_its_rate(rates)
+    == tariff.labor(stay.meetings, terms)
+  claim result.extra.amount.units == tariff.extra(stay.meetings, terms)
+  claim result.travel.units == tariff.trip(stay.meetings, terms.rates)
+  claim result.billed_minutes
+    <= max(terms.rates.minimum, tariff.span(stay.meetings) + terms.step - 1)
+  claim result.extra.is_paid_once(result.billed_minutes, terms.rates)
+  claim result.deduction == 0 and result.has_its_rate(terms.rates)
 
   if stay.meetings.is_empty() { return Charge {} }
-  minutes = billed_minutes(stay.minutes(), rates.minimum, quote.step)
+  rates = terms.rates
+  minutes = billed_minutes(stay.minutes(), rates.minimum, terms.step)
   hourly = rates.long_stay_rate(minutes) else rates.hourly
   preparation_minutes =
     rates.preparation * stay.meetings.count(meeting => meeting.needs_preparation)
@@ -64,7 +67,7 @@ pub fn charge(stay: Stay, rates: Rates, quote: Quote, is_weekend: Bool) -> Charg
     billed_minutes: minutes,
     hourly,
     time: cost_of(minutes, hourly),
-    extra: Extra.of(stay, minutes, rates, quote, is_weekend),
+    extra: Extra.of(stay, minutes, terms),
     preparation_minutes,
     preparation: cost_of(preparation_minutes, rates.hourly),
     travel: cost_of(rates.travel_time, rates.hourly) + rates.travel_fee,
@@ -74,24 +77,25 @@ pub fn charge(stay: Stay, rates: Rates, quote: Quote, is_weekend: Bool) -> Charg
 // A cancellation can take a stay below the long-stay length, where less time costs more. So a stay
 // is held to the least that it would cost with any of its canceled classes back in it. Only the
 // first and the last of those can lengthen it, so it's enough to try them in twos.
-pub fn held_charge(stay: Stay, rates: Rates, quote: Quote, is_weekend: Bool) -> Charge {
+pub fn held_charge(stay: Stay, terms: StayTerms) -> Charge {
   claim result.time.units + result.extra.amount.units + result.preparation.units
-    == tariff.held_labor(stay.meetings, stay.canceled, rates, quote, is_weekend)
-  claim result.travel.units == tariff.trip(stay.meetings, rates)
-  claim result.extra.is_paid_once(result.billed_minutes, rates) and result.has_its_rate(rates)
-  claim if stay.canceled.is_empty() or rates.long_stay is none { result.deduction == 0 }
+    == tariff.held_labor(stay.meetings, stay.canceled, terms)
+  claim result.travel.units == tariff.trip(stay.meetings, terms.rates)
+  claim result.extra.is_paid_once(result.billed_minutes, terms.rates)
+    and result.has_its_rate(terms.rates)
+  claim if stay.canceled.is_empty() or terms.rates.long_stay is none { result.deduction == 0 }
 
-  proof tariff_lemmas.deduction_is_fair(stay.meetings, stay.canceled, rates, quote, is_weekend)
-  usual = charge(stay, rates, quote, is_weekend)
-  if rates.long_stay is none { return usual }
+  proof tariff_lemmas.deduction_is_fair(stay.meetings, stay.canceled, terms)
+  usual = charge(stay, terms)
+  if terms.rates.long_stay is none { return usual }
 
   var least = usual.labor()
-  spec held = tariff.held_labor(stay.meetings, stay.canceled, rates, quote, is_weekend)
+  spec held = tariff.held_labor(stay.meetings, stay.canceled, terms)
   for done, first in stay.canceled {
     invariant held <= least.units <= usual.labor().units
     invariant every one in stay.canceled[..done] {
       every other in stay.canceled {
-        least.units <= tariff.labor_with(stay.meetings, one, other, rates, quote, is_weekend)
+        least.units <= tariff.labor_with(stay.meetings, one, other, terms)
       }
     }
 
@@ -99,11 +103,11 @@ pub fn held_charge(stay: Stay, rates: Rates, quote: Quote, is_weekend: Bool) -> 
     for tried, last in stay.canceled {
       invariant held <= least.units <= before.units
       invariant every other in stay.canceled[..tried] {
-        least.units <= tariff.labor_with(stay.meetings, first, other, rates, quote, is_weekend)
+        least.units <= tariff.labor_with(stay.meetings, first, other, terms)
       }
 
       longer = stay.including(first).including(last)
-      least = min(least, charge(longer, rates, quote, is_weekend).labor())
+      least = min(least, charge(longer, terms).labor())
     }
   }
 
@@ -115,6 +119,6 @@ pub fn held_charge(stay: Stay, rates: Rates, quote: Quote, is_weekend: Bool) -> 
 pub fn price(booking: Booking, quote: Quote) -> Money {
   claim result.units == tariff.full_price(booking, quote)
 
-  rates = quote.rates(booking.service)
-  booking.stays().sum(stay => charge(stay, rates, quote, booking.is_weekend).total())
+  terms = StayTerms.of(booking, quote)
+  booking.stays().sum(stay => charge(stay, terms).total())
 }

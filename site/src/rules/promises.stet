@@ -7,9 +7,10 @@ import ./course { minute_of, weekday_of }
 import ./joining { arrange, is_walkable, is_well_joined, times_booked }
 import ./notice { Verdicts }
 import ./plan { Cancellation, Plan }
-import ./quote { Quote, Rates }
+import ./quote { BusinessHours, Quote, Rates }
 import ./rebooking { is_cheapest_way, still_needed, total_owed, was_allowed }
 import ./schedule { BookedDay, book_date }
+import ./stay_terms { StayTerms }
 import ./tariff
 
 part promises_lemmas

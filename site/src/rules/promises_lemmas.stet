@@ -1,10 +1,9 @@
 // Which days the evening and weekend rates can touch.
 part of promises
 
-spec fn is_within_hours(classes: [Meeting], quote: Quote) -> Bool {
+spec fn is_within_hours(classes: [Meeting], hours: BusinessHours) -> Bool {
   every it in classes {
-    minute_of(quote.business_hours.start) <= it.start
-      and it.end <= minute_of(quote.business_hours.end)
+    minute_of(hours.start) <= it.start and it.end <= minute_of(hours.end)
   }
 }
 
@@ -44,14 +43,16 @@ pub proof fn a_business_day_pays_no_extra(
   date: time.Date,
 ) {
   require is_without_extra(ordinary, quote) and weekday_of(date) is not :saturday | :sunday
-  claim if book_date(plan, quote, date) returns day and is_within_hours(day.meetings, quote) {
+  claim if book_date(plan, quote, date) returns day
+      and is_within_hours(day.meetings, quote.business_hours) {
     every bill in day.bills {
       bill.total.units == tariff.owed(bill.booking, day.verdicts, ordinary)
     }
   }
 
   bills_follow_the_calendar(plan, quote, date)
-  if book_date(plan, quote, date) returns day and is_within_hours(day.meetings, quote) {
+  if book_date(plan, quote, date) returns day
+      and is_within_hours(day.meetings, quote.business_hours) {
     prove keeps_rules(day.bills, day.meetings, day.verdicts, quote, plan.campus)
     prove joins_by_the_terms(day.bills, day.meetings, day.verdicts, quote, plan.campus)
     prove every bill in day.bills { bill.booking.canceled.all(it => day.meetings.has(it)) }
@@ -72,65 +73,61 @@ pub proof fn business_hours_cost_no_more(
   ordinary: Quote,
 ) {
   require is_without_extra(ordinary, quote)
-  require not booking.is_weekend and is_within_hours(booking.meetings, quote)
-  require is_within_hours(booking.canceled, quote)
+  require not booking.is_weekend and is_within_hours(booking.meetings, quote.business_hours)
+  require is_within_hours(booking.canceled, quote.business_hours)
   claim tariff.full_price(booking, quote) == tariff.full_price(booking, ordinary)
   claim tariff.owed(booking, verdicts, quote) == tariff.owed(booking, verdicts, ordinary)
 
-  (rates, plain) = (quote.rates(booking.service), ordinary.rates(booking.service))
+  (terms, plain) = (tariff.terms_of(booking, quote), tariff.terms_of(booking, ordinary))
   (paired, paired_canceled) = (tariff.in_pairs(booking.meetings), tariff.in_pairs(booking.canceled))
-  same_for_one_person(booking.meetings, booking.canceled, verdicts, rates, quote, plain, ordinary)
-  same_for_one_person(paired, paired_canceled, verdicts, rates, quote, plain, ordinary)
+  same_for_one_person(booking.meetings, booking.canceled, verdicts, terms, plain)
+  same_for_one_person(paired, paired_canceled, verdicts, terms, plain)
 }
 
 proof fn same_for_one_person(
   classes: [Meeting],
   canceled: [Meeting],
   verdicts: Verdicts,
-  rates: Rates,
-  quote: Quote,
-  plain: Rates,
-  ordinary: Quote,
+  terms: StayTerms,
+  plain: StayTerms,
 ) {
-  require is_without_extra(ordinary, quote) and plain == without_extra(rates)
-  require is_within_hours(classes, quote) and is_within_hours(canceled, quote)
-  claim tariff.one_person(classes, rates, quote, false)
-    == tariff.one_person(classes, plain, ordinary, false)
-  claim tariff.one_person_owed(classes, canceled, verdicts, rates, quote, false)
-    == tariff.one_person_owed(classes, canceled, verdicts, plain, ordinary, false)
+  require not terms.is_weekend and plain == StayTerms { ..terms, rates: without_extra(terms.rates) }
+  require is_within_hours(classes, terms.business_hours)
+    and is_within_hours(canceled, terms.business_hours)
+  claim tariff.one_person(classes, terms) == tariff.one_person(classes, plain)
+  claim tariff.one_person_owed(classes, canceled, verdicts, terms)
+    == tariff.one_person_owed(classes, canceled, verdicts, plain)
 
   gone = canceled + tariff.late(classes, verdicts)
-  no_extra_within_hours(classes, rates, quote)
-  held_the_same(classes, canceled, rates, quote, plain, ordinary)
-  held_the_same(tariff.not_late(classes, verdicts), gone, rates, quote, plain, ordinary)
+  no_extra_within_hours(classes, terms)
+  held_the_same(classes, canceled, terms, plain)
+  held_the_same(tariff.not_late(classes, verdicts), gone, terms, plain)
 }
 
 proof fn held_the_same(
   classes: [Meeting],
   canceled: [Meeting],
-  rates: Rates,
-  quote: Quote,
-  plain: Rates,
-  ordinary: Quote,
+  terms: StayTerms,
+  plain: StayTerms,
 ) {
-  require is_without_extra(ordinary, quote) and plain == without_extra(rates)
-  require is_within_hours(classes, quote) and is_within_hours(canceled, quote)
-  claim tariff.held_labor(classes, canceled, rates, quote, false)
-    == tariff.held_labor(classes, canceled, plain, ordinary, false)
+  require not terms.is_weekend and plain == StayTerms { ..terms, rates: without_extra(terms.rates) }
+  require is_within_hours(classes, terms.business_hours)
+    and is_within_hours(canceled, terms.business_hours)
+  claim tariff.held_labor(classes, canceled, terms) == tariff.held_labor(classes, canceled, plain)
 
-  no_extra_within_hours(classes, rates, quote)
-  prove tariff.labor(classes, rates, quote, false) == tariff.labor(classes, plain, ordinary, false)
+  no_extra_within_hours(classes, terms)
+  prove tariff.labor(classes, terms) == tariff.labor(classes, plain)
   prove every first in canceled {
     every last in canceled {
-      tariff.labor_with(classes, first, last, rates, quote, false)
-        == tariff.labor_with(classes, first, last, plain, ordinary, false)
+      tariff.labor_with(classes, first, last, terms)
+        == tariff.labor_with(classes, first, last, plain)
     }
   } by {
-    no_extra_within_hours(tariff.with_class(tariff.with_class(classes, first), last), rates, quote)
+    no_extra_within_hours(tariff.with_class(tariff.with_class(classes, first), last), terms)
   }
 }
 
-proof fn no_extra_within_hours(classes: [Meeting], rates: Rates, quote: Quote) {
-  require is_within_hours(classes, quote)
-  claim tariff.extra(classes, rates, quote, false) == 0
+proof fn no_extra_within_hours(classes: [Meeting], terms: StayTerms) {
+  require not terms.is_weekend and is_within_hours(classes, terms.business_hours)
+  claim tariff.extra(classes, terms) == 0
 }

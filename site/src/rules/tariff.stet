@@ -4,7 +4,19 @@ import ./booking { Booking, Meeting }
 import ./course { minute_of }
 import ./money { Price }
 import ./notice { Verdicts }
-import ./quote { BusinessHours, Quote, Rates, Step }
+import ./quote { BusinessHours, Quote, Rates }
+import ./stay_terms { StayTerms }
+
+pub spec fn terms_of(booking: Booking, quote: Quote) -> StayTerms {
+  StayTerms {
+    rates: if booking.service == :captioning { quote.captioning } else { quote.interpreting },
+    step: quote.step,
+    business_hours: quote.business_hours,
+    crossing: quote.crossing,
+    late_percent: quote.late_percent,
+    is_weekend: booking.is_weekend,
+  }
+}
 
 // These two recur, since `min_by` and `max_by` don't take a list that a formula has lengthened.
 pub spec fn earliest(classes: [Meeting]) -> Meeting? {
@@ -50,8 +62,9 @@ pub spec fn cents_for(minutes: Int, rates: Rates) -> Int {
 }
 
 // The minimum is compared once with the whole span, and never with a single class.
-pub spec fn billable(minutes: Int, rates: Rates, step: Step) -> Int {
-  if minutes <= rates.minimum { rates.minimum } else { minutes.ceil_div(step) * step }
+pub spec fn billable(minutes: Int, terms: StayTerms) -> Int {
+  (minimum, step) = (terms.rates.minimum, terms.step)
+  if minutes <= minimum { minimum } else { minutes.ceil_div(step) * step }
 }
 
 pub spec fn is_long_stay(billed: Int, rates: Rates) -> Bool {
@@ -80,16 +93,16 @@ pub spec fn overlap(start: Int, end: Int, hours: BusinessHours) -> Int {
 }
 
 // How many of the billed minutes pay the evening extra.
-pub spec fn evening_minutes(classes: [Meeting], rates: Rates, quote: Quote) -> Int {
-  billed = billable(span(classes), rates, quote.step)
-  outside = minutes_outside(classes, quote.business_hours)
-  if quote.crossing == :whole {
+pub spec fn evening_minutes(classes: [Meeting], terms: StayTerms) -> Int {
+  billed = billable(span(classes), terms)
+  outside = minutes_outside(classes, terms.business_hours)
+  if terms.crossing == :whole {
     return if outside > 0 { billed } else { 0 }
   }
 
-  has_class_outside = classes.any(it => overlap(it.start, it.end, quote.business_hours) <= 0)
-  least = if has_class_outside { rates.minimum } else { 0 }
-  min(billed, max(least, outside.ceil_div(quote.step) * quote.step))
+  has_class_outside = classes.any(it => overlap(it.start, it.end, terms.business_hours) <= 0)
+  least = if has_class_outside { terms.rates.minimum } else { 0 }
+  min(billed, max(least, outside.ceil_div(terms.step) * terms.step))
 }
 
 pub spec fn cents_above(minutes: Int, higher: Price, rates: Rates) -> Int {
@@ -97,40 +110,42 @@ pub spec fn cents_above(minutes: Int, higher: Price, rates: Rates) -> Int {
 }
 
 // What one person is paid above the ordinary rate.
-pub spec fn extra(classes: [Meeting], rates: Rates, quote: Quote, is_weekend: Bool) -> Int {
+pub spec fn extra(classes: [Meeting], terms: StayTerms) -> Int {
   opaque
   if classes.is_empty() { return 0 }
-  if is_weekend and rates.weekend is some(weekend) {
-    return cents_above(billable(span(classes), rates, quote.step), weekend, rates)
+  if terms.is_weekend and terms.rates.weekend is some(weekend) {
+    return cents_above(billable(span(classes), terms), weekend, terms.rates)
   }
 
-  evening = rates.evening else return 0
-  cents_above(evening_minutes(classes, rates, quote), evening, rates)
+  evening = terms.rates.evening else return 0
+  cents_above(evening_minutes(classes, terms), evening, terms.rates)
 }
 
 // One person's time, extra and preparation.
-pub spec fn labor(classes: [Meeting], rates: Rates, quote: Quote, is_weekend: Bool) -> Int {
+pub spec fn labor(classes: [Meeting], terms: StayTerms) -> Int {
   if classes.is_empty() { return 0 }
-  cents_for_stay(billable(span(classes), rates, quote.step), rates)
-    + extra(classes, rates, quote, is_weekend)
-    + cents_for(rates.preparation * classes.count(meeting => meeting.needs_preparation), rates)
+  cents_for_stay(billable(span(classes), terms), terms.rates)
+    + extra(classes, terms)
+    + cents_for(
+      terms.rates.preparation * classes.count(meeting => meeting.needs_preparation),
+      terms.rates,
+    )
 }
 
 pub spec fn trip(classes: [Meeting], rates: Rates) -> Int {
   if classes.is_empty() { 0 } else { cents_for(rates.travel_time, rates) + rates.travel_fee.units }
 }
 
-pub spec fn one_person(classes: [Meeting], rates: Rates, quote: Quote, is_weekend: Bool) -> Int {
-  labor(classes, rates, quote, is_weekend) + trip(classes, rates)
+pub spec fn one_person(classes: [Meeting], terms: StayTerms) -> Int {
+  labor(classes, terms) + trip(classes, terms.rates)
 }
 
 // One person is paid for all of a booking's classes, and another for those that need two.
 pub spec fn full_price(booking: Booking, quote: Quote) -> Int {
   opaque
-  rates = quote.rates(booking.service)
+  terms = terms_of(booking, quote)
   paired = booking.meetings.filter(meeting => meeting.people == 2)
-  one_person(booking.meetings, rates, quote, booking.is_weekend)
-    + one_person(paired, rates, quote, booking.is_weekend)
+  one_person(booking.meetings, terms) + one_person(paired, terms)
 }
 
 // What the classes would cost with a booking for each.
@@ -150,48 +165,31 @@ pub spec fn with_class(classes: [Meeting], meeting: Meeting) -> [Meeting] {
   if classes.has(meeting) { classes } else { classes + [meeting] }
 }
 
-pub spec fn labor_with(
-  classes: [Meeting],
-  first: Meeting,
-  last: Meeting,
-  rates: Rates,
-  quote: Quote,
-  is_weekend: Bool,
-) -> Int {
+pub spec fn labor_with(classes: [Meeting], first: Meeting, last: Meeting, terms: StayTerms) -> Int {
   opaque
-  labor(with_class(with_class(classes, first), last), rates, quote, is_weekend)
+  labor(with_class(with_class(classes, first), last), terms)
 }
 
 // The least that the labor comes to, as it is or with one or two of the canceled classes back.
 // `tariff_lemmas.held_is_least` shows that putting more of them back would be no cheaper.
-pub spec fn held_labor(
-  classes: [Meeting],
-  canceled: [Meeting],
-  rates: Rates,
-  quote: Quote,
-  is_weekend: Bool,
-) -> Int {
+pub spec fn held_labor(classes: [Meeting], canceled: [Meeting], terms: StayTerms) -> Int {
   opaque
 
-  claim result <= labor(classes, rates, quote, is_weekend)
+  claim result <= labor(classes, terms)
   claim every first in canceled {
-    every last in canceled {
-      result <= labor_with(classes, first, last, rates, quote, is_weekend)
-    }
+    every last in canceled { result <= labor_with(classes, first, last, terms) }
   }
 
-  claim result == labor(classes, rates, quote, is_weekend) or any first in canceled {
-    any last in canceled {
-      result == labor_with(classes, first, last, rates, quote, is_weekend)
-    }
+  claim result == labor(classes, terms) or any first in canceled {
+    any last in canceled { result == labor_with(classes, first, last, terms) }
   }
 
   others = canceled.map(first => {
-    amounts = canceled.map(last => labor_with(classes, first, last, rates, quote, is_weekend))
-    lowest(labor(classes, rates, quote, is_weekend), amounts)
+    amounts = canceled.map(last => labor_with(classes, first, last, terms))
+    lowest(labor(classes, terms), amounts)
   })
 
-  lowest(labor(classes, rates, quote, is_weekend), others)
+  lowest(labor(classes, terms), others)
 }
 
 spec fn lowest(one: Int, others: [Int]) -> Int {
@@ -208,15 +206,13 @@ pub spec fn one_person_owed(
   classes: [Meeting],
   canceled: [Meeting],
   verdicts: Verdicts,
-  rates: Rates,
-  quote: Quote,
-  is_weekend: Bool,
+  terms: StayTerms,
 ) -> Int {
   opaque
   worked = not_late(classes, verdicts)
-  left = held_labor(worked, canceled + late(classes, verdicts), rates, quote, is_weekend)
-  freed = held_labor(classes, canceled, rates, quote, is_weekend) - left
-  left + trip(worked, rates) + (freed * quote.late_percent + 50) / 100
+  left = held_labor(worked, canceled + late(classes, verdicts), terms)
+  freed = held_labor(classes, canceled, terms) - left
+  left + trip(worked, terms.rates) + (freed * terms.late_percent + 50) / 100
 }
 
 pub spec fn in_pairs(classes: [Meeting]) -> [Meeting] {
@@ -225,10 +221,10 @@ pub spec fn in_pairs(classes: [Meeting]) -> [Meeting] {
 
 pub spec fn owed(booking: Booking, verdicts: Verdicts, quote: Quote) -> Int {
   opaque
-  rates = quote.rates(booking.service)
+  terms = terms_of(booking, quote)
   (paired, paired_canceled) = (in_pairs(booking.meetings), in_pairs(booking.canceled))
-  one_person_owed(booking.meetings, booking.canceled, verdicts, rates, quote, booking.is_weekend)
-    + one_person_owed(paired, paired_canceled, verdicts, rates, quote, booking.is_weekend)
+  one_person_owed(booking.meetings, booking.canceled, verdicts, terms)
+    + one_person_owed(paired, paired_canceled, verdicts, terms)
 }
 
 pub spec fn not_in_time(classes: [Meeting], verdicts: Verdicts) -> [Meeting] {
@@ -242,26 +238,18 @@ pub spec fn in_time(classes: [Meeting], verdicts: Verdicts) -> [Meeting] {
 pub spec fn one_person_owed_for_rest(
   classes: [Meeting],
   verdicts: Verdicts,
-  rates: Rates,
-  quote: Quote,
-  is_weekend: Bool,
+  terms: StayTerms,
 ) -> Int {
   (rest, canceled) = (not_in_time(classes, verdicts), in_time(classes, verdicts))
-  one_person_owed(rest, canceled, verdicts, rates, quote, is_weekend)
+  one_person_owed(rest, canceled, verdicts, terms)
 }
 
 // What's owed for a booking once the classes that were canceled in time have left it.
 pub spec fn owed_for_rest(booking: Booking, verdicts: Verdicts, quote: Quote) -> Int {
   opaque
-  rates = quote.rates(booking.service)
-  one_person_owed_for_rest(booking.meetings, verdicts, rates, quote, booking.is_weekend)
-    + one_person_owed_for_rest(
-      in_pairs(booking.meetings),
-      verdicts,
-      rates,
-      quote,
-      booking.is_weekend,
-    )
+  terms = terms_of(booking, quote)
+  one_person_owed_for_rest(booking.meetings, verdicts, terms)
+    + one_person_owed_for_rest(in_pairs(booking.meetings), verdicts, terms)
 }
 
 // Each class that's canceled `before` is canceled `after` too, with a verdict that's no worse.

@@ -3,28 +3,22 @@ import ./booking { Booking, Meeting }
 import ./money { Price }
 import ./notice { Verdicts }
 import ./quote { Percent, Quote, Rates, Step }
+import ./stay_terms { StayTerms }
 import ./tariff {
   billable, cancels_more, cents_above, cents_for, cents_for_stay, earliest, evening_minutes, extra,
   full_price, held_labor, in_pairs, in_time, labor, labor_with, late, latest, minutes_outside,
   not_in_time, not_late, one_person, one_person_owed, one_person_owed_for_rest, owed, owed_for_rest,
-  span, trip, with_class,
+  span, terms_of, trip, with_class,
 }
 
 pub proof fn canceling_late_never_adds(booking: Booking, verdicts: Verdicts, quote: Quote) {
   claim owed(booking, verdicts, quote) <= full_price(booking, quote)
 
-  rates = quote.rates(booking.service)
-  fee_is_a_share(booking.meetings, booking.canceled, verdicts, rates, quote, booking.is_weekend)
+  terms = terms_of(booking, quote)
+  fee_is_a_share(booking.meetings, booking.canceled, verdicts, terms)
 
   // The same goes for the second person.
-  fee_is_a_share(
-    in_pairs(booking.meetings),
-    in_pairs(booking.canceled),
-    verdicts,
-    rates,
-    quote,
-    booking.is_weekend,
-  )
+  fee_is_a_share(in_pairs(booking.meetings), in_pairs(booking.canceled), verdicts, terms)
 }
 
 pub proof fn leaving_never_adds(booking: Booking, rest: Booking, verdicts: Verdicts, quote: Quote) {
@@ -34,17 +28,10 @@ pub proof fn leaving_never_adds(booking: Booking, rest: Booking, verdicts: Verdi
   claim 0 <= owed(rest, verdicts, quote) <= owed(booking, verdicts, quote)
   claim owed(rest, verdicts, quote) == owed_for_rest(booking, verdicts, quote)
 
-  rates = quote.rates(booking.service)
+  terms = terms_of(booking, quote)
   filters_commute(booking.meetings, verdicts)
-  owes_no_more(booking.meetings, booking.canceled, verdicts, rates, quote, booking.is_weekend)
-  owes_no_more(
-    in_pairs(booking.meetings),
-    in_pairs(booking.canceled),
-    verdicts,
-    rates,
-    quote,
-    booking.is_weekend,
-  )
+  owes_no_more(booking.meetings, booking.canceled, verdicts, terms)
+  owes_no_more(in_pairs(booking.meetings), in_pairs(booking.canceled), verdicts, terms)
 }
 
 pub proof fn canceling_more_never_adds_to_a_booking(
@@ -56,29 +43,22 @@ pub proof fn canceling_more_never_adds_to_a_booking(
   require cancels_more(after, before)
   claim owed_for_rest(booking, after, quote) <= owed_for_rest(booking, before, quote)
 
-  rates = quote.rates(booking.service)
-  owes_less_after(booking.meetings, after, before, rates, quote, booking.is_weekend)
+  terms = terms_of(booking, quote)
+  owes_less_after(booking.meetings, after, before, terms)
 
   // The same goes for the second person.
-  owes_less_after(in_pairs(booking.meetings), after, before, rates, quote, booking.is_weekend)
+  owes_less_after(in_pairs(booking.meetings), after, before, terms)
 }
 
-proof fn owes_less_after(
-  classes: [Meeting],
-  after: Verdicts,
-  before: Verdicts,
-  rates: Rates,
-  quote: Quote,
-  is_weekend: Bool,
-) {
+proof fn owes_less_after(classes: [Meeting], after: Verdicts, before: Verdicts, terms: StayTerms) {
   require cancels_more(after, before)
-  claim one_person_owed_for_rest(classes, after, rates, quote, is_weekend)
-    <= one_person_owed_for_rest(classes, before, rates, quote, is_weekend)
+  claim one_person_owed_for_rest(classes, after, terms)
+    <= one_person_owed_for_rest(classes, before, terms)
 
   (part, whole) = (not_in_time(classes, after), not_in_time(classes, before))
   (part_gone, whole_gone) = (in_time(classes, after), in_time(classes, before))
   fewer_are_left(classes, after, before)
-  shorter_owes_no_more(part, part_gone, after, whole, whole_gone, before, rates, quote, is_weekend)
+  shorter_owes_no_more(part, part_gone, after, whole, whole_gone, before, terms)
 }
 
 proof fn fewer_are_left(classes: [Meeting], after: Verdicts, before: Verdicts) {
@@ -117,30 +97,22 @@ proof fn fee_is_a_share(
   classes: [Meeting],
   canceled: [Meeting],
   verdicts: Verdicts,
-  rates: Rates,
-  quote: Quote,
-  is_weekend: Bool,
+  terms: StayTerms,
 ) {
-  claim 0
-    <= one_person_owed(classes, canceled, verdicts, rates, quote, is_weekend)
-    <= one_person(classes, rates, quote, is_weekend)
+  claim 0 <= one_person_owed(classes, canceled, verdicts, terms) <= one_person(classes, terms)
 
-  late_frees_labor(classes, canceled, verdicts, rates, quote, is_weekend)
+  late_frees_labor(classes, canceled, verdicts, terms)
 }
 
 pub proof fn no_classes_cost_nothing(
   classes: [Meeting],
   canceled: [Meeting],
   verdicts: Verdicts,
-  rates: Rates,
-  quote: Quote,
-  is_weekend: Bool,
+  terms: StayTerms,
 ) {
-  claim if classes.is_empty() {
-    one_person_owed(classes, canceled, verdicts, rates, quote, is_weekend) == 0
-  }
+  claim if classes.is_empty() { one_person_owed(classes, canceled, verdicts, terms) == 0 }
 
-  fee_is_a_share(classes, canceled, verdicts, rates, quote, is_weekend)
+  fee_is_a_share(classes, canceled, verdicts, terms)
 }
 
 // So a late fee is never negative.
@@ -148,34 +120,23 @@ pub proof fn late_frees_labor(
   classes: [Meeting],
   canceled: [Meeting],
   verdicts: Verdicts,
-  rates: Rates,
-  quote: Quote,
-  is_weekend: Bool,
+  terms: StayTerms,
 ) {
   spec worked = not_late(classes, verdicts)
   spec gone = canceled + late(classes, verdicts)
-  claim 0
-    <= held_labor(worked, gone, rates, quote, is_weekend)
-    <= held_labor(classes, canceled, rates, quote, is_weekend)
+  claim 0 <= held_labor(worked, gone, terms) <= held_labor(classes, canceled, terms)
 
-  shorter_is_held_no_higher(worked, gone, classes, canceled, rates, quote, is_weekend)
+  shorter_is_held_no_higher(worked, gone, classes, canceled, terms)
 }
 
-proof fn owes_no_more(
-  whole: [Meeting],
-  canceled: [Meeting],
-  verdicts: Verdicts,
-  rates: Rates,
-  quote: Quote,
-  is_weekend: Bool,
-) {
+proof fn owes_no_more(whole: [Meeting], canceled: [Meeting], verdicts: Verdicts, terms: StayTerms) {
   require canceled.is_empty()
   claim 0
-    <= one_person_owed_for_rest(whole, verdicts, rates, quote, is_weekend)
-    <= one_person_owed(whole, canceled, verdicts, rates, quote, is_weekend)
+    <= one_person_owed_for_rest(whole, verdicts, terms)
+    <= one_person_owed(whole, canceled, verdicts, terms)
 
   (part, gone) = (not_in_time(whole, verdicts), in_time(whole, verdicts))
-  shorter_owes_no_more(part, gone, verdicts, whole, canceled, verdicts, rates, quote, is_weekend)
+  shorter_owes_no_more(part, gone, verdicts, whole, canceled, verdicts, terms)
 }
 
 // What's owed lies between the pay for the classes that were worked and the pay for them all.
@@ -187,37 +148,33 @@ proof fn shorter_owes_no_more(
   whole: [Meeting],
   whole_gone: [Meeting],
   before: Verdicts,
-  rates: Rates,
-  quote: Quote,
-  is_weekend: Bool,
+  terms: StayTerms,
 ) {
   require is_part_of(part, whole) and is_part_of(not_late(part, after), not_late(whole, before))
   require is_among(whole, part, part_gone) and is_among(whole_gone, part, part_gone)
   claim 0
-    <= one_person_owed(part, part_gone, after, rates, quote, is_weekend)
-    <= one_person_owed(whole, whole_gone, before, rates, quote, is_weekend)
+    <= one_person_owed(part, part_gone, after, terms)
+    <= one_person_owed(whole, whole_gone, before, terms)
 
-  late_frees_labor(part, part_gone, after, rates, quote, is_weekend)
-  late_frees_labor(whole, whole_gone, before, rates, quote, is_weekend)
-  shorter_is_held_no_higher(part, part_gone, whole, whole_gone, rates, quote, is_weekend)
+  late_frees_labor(part, part_gone, after, terms)
+  late_frees_labor(whole, whole_gone, before, terms)
+  shorter_is_held_no_higher(part, part_gone, whole, whole_gone, terms)
   part_needs_no_more(not_late(part, after), not_late(whole, before))
   shorter_is_held_no_higher(
     not_late(part, after),
     part_gone + late(part, after),
     not_late(whole, before),
     whole_gone + late(whole, before),
-    rates,
-    quote,
-    is_weekend,
+    terms,
   )
 
-  prove 0 <= trip(not_late(part, after), rates) <= trip(not_late(whole, before), rates)
+  prove 0 <= trip(not_late(part, after), terms.rates) <= trip(not_late(whole, before), terms.rates)
   shares_grow(
-    held_labor(not_late(part, after), part_gone + late(part, after), rates, quote, is_weekend),
-    held_labor(part, part_gone, rates, quote, is_weekend),
-    held_labor(not_late(whole, before), whole_gone + late(whole, before), rates, quote, is_weekend),
-    held_labor(whole, whole_gone, rates, quote, is_weekend),
-    quote.late_percent,
+    held_labor(not_late(part, after), part_gone + late(part, after), terms),
+    held_labor(part, part_gone, terms),
+    held_labor(not_late(whole, before), whole_gone + late(whole, before), terms),
+    held_labor(whole, whole_gone, terms),
+    terms.late_percent,
   )
 }
 
@@ -239,32 +196,20 @@ proof fn shorter_is_held_no_higher(
   part_gone: [Meeting],
   whole: [Meeting],
   whole_gone: [Meeting],
-  rates: Rates,
-  quote: Quote,
-  is_weekend: Bool,
+  terms: StayTerms,
 ) {
   require is_part_of(part, whole)
   require is_among(whole, part, part_gone) and is_among(whole_gone, part, part_gone)
-  claim 0
-    <= held_labor(part, part_gone, rates, quote, is_weekend)
-    <= held_labor(whole, whole_gone, rates, quote, is_weekend)
+  claim 0 <= held_labor(part, part_gone, terms) <= held_labor(whole, whole_gone, terms)
 
-  deduction_is_fair(part, part_gone, rates, quote, is_weekend)
-  held_is_least(part, part_gone, whole, rates, quote, is_weekend)
+  deduction_is_fair(part, part_gone, terms)
+  held_is_least(part, part_gone, whole, terms)
   prove every first in whole_gone {
     every last in whole_gone {
-      held_labor(part, part_gone, rates, quote, is_weekend)
-        <= labor_with(whole, first, last, rates, quote, is_weekend)
+      held_labor(part, part_gone, terms) <= labor_with(whole, first, last, terms)
     }
   } by {
-    held_is_least(
-      part,
-      part_gone,
-      with_class(with_class(whole, first), last),
-      rates,
-      quote,
-      is_weekend,
-    )
+    held_is_least(part, part_gone, with_class(with_class(whole, first), last), terms)
   }
 }
 
@@ -273,21 +218,18 @@ pub proof fn held_is_least(
   classes: [Meeting],
   canceled: [Meeting],
   restored: [Meeting],
-  rates: Rates,
-  quote: Quote,
-  is_weekend: Bool,
+  terms: StayTerms,
 ) {
   require is_part_of(classes, restored) and is_among(restored, classes, canceled)
-  claim held_labor(classes, canceled, rates, quote, is_weekend)
-    <= labor(restored, rates, quote, is_weekend)
+  claim held_labor(classes, canceled, terms) <= labor(restored, terms)
 
   if earliest(restored) is some(first) and latest(restored) is some(last) {
     // Those two alone make the stay just as long, so it has the same rate.
     ends = with_class(with_class(classes, first), last)
     part_needs_no_more(ends, restored)
     prove span(ends) == span(restored)
-    labor_grows(ends, restored, rates, quote, is_weekend)
-    ends_are_tried(classes, canceled, first, last, rates, quote, is_weekend)
+    labor_grows(ends, restored, terms)
+    ends_are_tried(classes, canceled, first, last, terms)
   }
 }
 
@@ -296,81 +238,65 @@ proof fn ends_are_tried(
   canceled: [Meeting],
   first: Meeting,
   last: Meeting,
-  rates: Rates,
-  quote: Quote,
-  is_weekend: Bool,
+  terms: StayTerms,
 ) {
   require classes.has(first) or canceled.has(first)
   require classes.has(last) or canceled.has(last)
-  claim held_labor(classes, canceled, rates, quote, is_weekend)
-    <= labor(with_class(with_class(classes, first), last), rates, quote, is_weekend)
+  claim held_labor(classes, canceled, terms)
+    <= labor(with_class(with_class(classes, first), last), terms)
 
   if classes.has(first) and classes.has(last) { return }
   one = if classes.has(first) { last } else { first }
   other = if classes.has(last) { first } else { last }
   prove with_class(with_class(classes, one), other) == with_class(with_class(classes, first), last)
-  prove held_labor(classes, canceled, rates, quote, is_weekend)
-    <= labor_with(classes, one, other, rates, quote, is_weekend)
+  prove held_labor(classes, canceled, terms) <= labor_with(classes, one, other, terms)
 }
 
 // Holding a stay takes nothing off its extra or its preparation, and nothing at all unless the
 // service has a long-stay rate.
-pub proof fn deduction_is_fair(
-  classes: [Meeting],
-  canceled: [Meeting],
-  rates: Rates,
-  quote: Quote,
-  is_weekend: Bool,
-) {
-  spec held = held_labor(classes, canceled, rates, quote, is_weekend)
-  claim 0 <= besides_time(classes, rates, quote, is_weekend) <= held
-  claim if rates.long_stay is none { held == labor(classes, rates, quote, is_weekend) }
+pub proof fn deduction_is_fair(classes: [Meeting], canceled: [Meeting], terms: StayTerms) {
+  spec held = held_labor(classes, canceled, terms)
+  claim 0 <= besides_time(classes, terms) <= held
+  claim if terms.rates.long_stay is none { held == labor(classes, terms) }
 
   prove every first in canceled {
     every last in canceled {
-      besides_time(classes, rates, quote, is_weekend)
-          <= labor_with(classes, first, last, rates, quote, is_weekend)
-        and if rates.long_stay is none {
-          labor(classes, rates, quote, is_weekend)
-            <= labor_with(classes, first, last, rates, quote, is_weekend)
+      besides_time(classes, terms) <= labor_with(classes, first, last, terms)
+        and if terms.rates.long_stay is none {
+          labor(classes, terms) <= labor_with(classes, first, last, terms)
         }
     }
   } by {
-    labor_grows(classes, with_class(with_class(classes, first), last), rates, quote, is_weekend)
+    labor_grows(classes, with_class(with_class(classes, first), last), terms)
   }
 }
 
-spec fn besides_time(classes: [Meeting], rates: Rates, quote: Quote, is_weekend: Bool) -> Int {
-  extra(classes, rates, quote, is_weekend)
-    + cents_for(rates.preparation * classes.count(meeting => meeting.needs_preparation), rates)
+spec fn besides_time(classes: [Meeting], terms: StayTerms) -> Int {
+  extra(classes, terms) + cents_for(
+    terms.rates.preparation * classes.count(meeting => meeting.needs_preparation),
+    terms.rates,
+  )
 }
 
 // More classes can cost less only by making the stay long enough for the lower rate.
-proof fn labor_grows(
-  part: [Meeting],
-  whole: [Meeting],
-  rates: Rates,
-  quote: Quote,
-  is_weekend: Bool,
-) {
+proof fn labor_grows(part: [Meeting], whole: [Meeting], terms: StayTerms) {
   require is_part_of(part, whole)
-  claim 0 <= besides_time(part, rates, quote, is_weekend) <= labor(whole, rates, quote, is_weekend)
-  claim if rates.long_stay is none or span(part) == span(whole) {
-    labor(part, rates, quote, is_weekend) <= labor(whole, rates, quote, is_weekend)
+  claim 0 <= besides_time(part, terms) <= labor(whole, terms)
+  claim if terms.rates.long_stay is none or span(part) == span(whole) {
+    labor(part, terms) <= labor(whole, terms)
   }
 
-  step = quote.step
   part_needs_no_more(part, whole)
-  extra_grows(part, whole, rates, quote, is_weekend)
+  extra_grows(part, whole, terms)
 
   // Nor can the time cost more at the ordinary rate.
-  cents_grow(billable(span(part), rates, step), billable(span(whole), rates, step), rates)
+  cents_grow(billable(span(part), terms), billable(span(whole), terms), terms.rates)
 
   // Nor can the preparation.
   cents_grow(
-    rates.preparation * part.count(meeting => meeting.needs_preparation),
-    rates.preparation * whole.count(meeting => meeting.needs_preparation),
-    rates,
+    terms.rates.preparation * part.count(meeting => meeting.needs_preparation),
+    terms.rates.preparation * whole.count(meeting => meeting.needs_preparation),
+    terms.rates,
   )
 }
 
@@ -380,48 +306,41 @@ pub proof fn lower_rate_costs_no_more(billed: Int, rates: Rates) {
 }
 
 // A shorter stay has no more minutes outside business hours, and no class there that's new.
-proof fn extra_grows(
-  part: [Meeting],
-  whole: [Meeting],
-  rates: Rates,
-  quote: Quote,
-  is_weekend: Bool,
-) {
+proof fn extra_grows(part: [Meeting], whole: [Meeting], terms: StayTerms) {
   require part.all(meeting => whole.has(meeting))
-  claim 0 <= extra(part, rates, quote, is_weekend) <= extra(whole, rates, quote, is_weekend)
+  claim 0 <= extra(part, terms) <= extra(whole, terms)
 
-  step = quote.step
-  billable_grows(span(part), span(whole), rates, step)
-  evening_grows(part, whole, rates, quote)
-  if rates.weekend is some(weekend) {
+  billable_grows(span(part), span(whole), terms)
+  evening_grows(part, whole, terms)
+  if terms.rates.weekend is some(weekend) {
     cents_above_grow(
-      billable(span(part), rates, step),
-      billable(span(whole), rates, step),
+      billable(span(part), terms),
+      billable(span(whole), terms),
       weekend,
-      rates,
+      terms.rates,
     )
   }
 
-  if rates.evening is some(evening) {
+  if terms.rates.evening is some(evening) {
     cents_above_grow(
-      evening_minutes(part, rates, quote),
-      evening_minutes(whole, rates, quote),
+      evening_minutes(part, terms),
+      evening_minutes(whole, terms),
       evening,
-      rates,
+      terms.rates,
     )
   }
 }
 
-proof fn evening_grows(part: [Meeting], whole: [Meeting], rates: Rates, quote: Quote) {
+proof fn evening_grows(part: [Meeting], whole: [Meeting], terms: StayTerms) {
   require part.all(meeting => whole.has(meeting))
-  claim 0 <= evening_minutes(part, rates, quote) <= evening_minutes(whole, rates, quote)
+  claim 0 <= evening_minutes(part, terms) <= evening_minutes(whole, terms)
 
-  hours = quote.business_hours
+  hours = terms.business_hours
 
   // The part's stay lies within the whole's.
   prove 0 <= minutes_outside(part, hours) <= minutes_outside(whole, hours)
-  billable_grows(span(part), span(whole), rates, quote.step)
-  rounding_grows(minutes_outside(part, hours), minutes_outside(whole, hours), quote.step)
+  billable_grows(span(part), span(whole), terms)
+  rounding_grows(minutes_outside(part, hours), minutes_outside(whole, hours), terms.step)
 }
 
 proof fn rounding_grows(fewer: Int, more: Int, step: Step) {
@@ -434,9 +353,9 @@ proof fn cents_above_grow(fewer: Int, more: Int, higher: Price, rates: Rates) {
   claim 0 <= cents_above(fewer, higher, rates) <= cents_above(more, higher, rates)
 }
 
-proof fn billable_grows(fewer: Int, more: Int, rates: Rates, step: Step) {
+proof fn billable_grows(fewer: Int, more: Int, terms: StayTerms) {
   require 0 <= fewer <= more
-  claim 0 <= billable(fewer, rates, step) <= billable(more, rates, step)
+  claim 0 <= billable(fewer, terms) <= billable(more, terms)
 }
 
 proof fn cents_grow(fewer: Int, more: Int, rates: Rates) {
