@@ -5,7 +5,7 @@ import ./notice { Verdicts }
 import ./pricing { Charge, held_charge }
 import ./quote { Quote }
 import ./stay_terms { StayTerms }
-import ./tariff
+import ./tariff { SpecStay }
 import ./tariff_lemmas
 
 // One person's part of a bill. `worked` is what's left of `booked` after late cancellations, and
@@ -48,12 +48,7 @@ pub fn Bill.of(booking: Booking, verdicts: Verdicts, quote: Quote) -> Bill {
   terms = StayTerms.of(booking, quote)
   people = booking.stays().map(stay => Pay.of(stay, verdicts, terms))
   prove people.size == if tariff.in_pairs(booking.meetings).is_empty() { 1 } else { 2 }
-  proof tariff_lemmas.no_classes_cost_nothing(
-    tariff.in_pairs(booking.meetings),
-    tariff.in_pairs(booking.canceled),
-    verdicts,
-    terms,
-  )
+  proof tariff_lemmas.no_classes_cost_nothing(tariff.second_stay(booking), verdicts, terms)
 
   Bill { booking, total: people.sum(pay => pay.total()), people }
 }
@@ -62,15 +57,14 @@ fn Pay.of(booked: Stay, verdicts: Verdicts, terms: StayTerms) -> Pay {
   claim result.booked == booked
   claim result.charge.extra.is_paid_once(result.charge.billed_minutes, terms.rates)
   claim result.charge.has_its_rate(terms.rates) and result.late_fee >= 0
-  claim result.total().units
-    == tariff.one_person_owed(booked.meetings, booked.canceled, verdicts, terms)
+  claim result.total().units == tariff.one_person_owed(SpecStay.of(booked), verdicts, terms)
 
   worked = Stay {
     meetings: booked.meetings.filter(meeting => verdicts.get(meeting.course_id) != :late),
     canceled: booked.canceled + booked.meetings.filter(it => verdicts.get(it.course_id) == :late),
   }
 
-  proof tariff_lemmas.late_frees_labor(booked.meetings, booked.canceled, verdicts, terms)
+  proof tariff_lemmas.late_frees_labor(SpecStay.of(booked), verdicts, terms)
   prove worked.meetings == tariff.not_late(booked.meetings, verdicts)
   prove worked.canceled == booked.canceled + tariff.late(booked.meetings, verdicts)
   left = held_charge(worked, terms)

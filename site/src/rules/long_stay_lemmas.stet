@@ -4,8 +4,8 @@ import ./notice { Verdicts }
 import ./quote { Quote, Rates }
 import ./stay_terms { StayTerms }
 import ./tariff {
-  billable, full_price, held_labor, in_pairs, labor, labor_with, late, not_late, one_person_owed,
-  owed, span, terms_of, with_class,
+  SpecStay, billable, first_stay, full_price, held_labor, in_pairs, labor, labor_with,
+  one_person_owed, owed, second_stay, span, terms_of, with_class, worked,
 }
 import ./tariff_lemmas
 
@@ -32,11 +32,10 @@ pub proof fn a_long_stay_rate_never_adds(
   claim owed(booking, verdicts, after) <= owed(booking, verdicts, before)
 
   (lower, plain) = (terms_of(booking, after), terms_of(booking, before))
-  (paired, paired_canceled) = (in_pairs(booking.meetings), in_pairs(booking.canceled))
   labor_is_no_more(booking.meetings, lower, plain)
-  labor_is_no_more(paired, lower, plain)
-  owed_is_no_more(booking.meetings, booking.canceled, verdicts, lower, plain)
-  owed_is_no_more(paired, paired_canceled, verdicts, lower, plain)
+  labor_is_no_more(in_pairs(booking.meetings), lower, plain)
+  owed_is_no_more(first_stay(booking), verdicts, lower, plain)
+  owed_is_no_more(second_stay(booking), verdicts, lower, plain)
 }
 
 spec fn differ_by_long_stay(lower: StayTerms, plain: StayTerms) -> Bool {
@@ -44,47 +43,34 @@ spec fn differ_by_long_stay(lower: StayTerms, plain: StayTerms) -> Bool {
     and may_lack_long_stay(plain.rates, lower.rates)
 }
 
-proof fn owed_is_no_more(
-  classes: [Meeting],
-  canceled: [Meeting],
-  verdicts: Verdicts,
-  lower: StayTerms,
-  plain: StayTerms,
-) {
+proof fn owed_is_no_more(stay: SpecStay, verdicts: Verdicts, lower: StayTerms, plain: StayTerms) {
   require differ_by_long_stay(lower, plain)
-  claim one_person_owed(classes, canceled, verdicts, lower)
-    <= one_person_owed(classes, canceled, verdicts, plain)
+  claim one_person_owed(stay, verdicts, lower) <= one_person_owed(stay, verdicts, plain)
 
-  (worked, gone) = (not_late(classes, verdicts), canceled + late(classes, verdicts))
-  held_is_no_more(classes, canceled, lower, plain)
-  held_is_no_more(worked, gone, lower, plain)
-  tariff_lemmas.late_frees_labor(classes, canceled, verdicts, lower)
-  tariff_lemmas.late_frees_labor(classes, canceled, verdicts, plain)
+  held_is_no_more(stay, lower, plain)
+  held_is_no_more(worked(stay, verdicts), lower, plain)
+  tariff_lemmas.late_frees_labor(stay, verdicts, lower)
+  tariff_lemmas.late_frees_labor(stay, verdicts, plain)
   tariff_lemmas.shares_grow(
-    held_labor(worked, gone, lower),
-    held_labor(classes, canceled, lower),
-    held_labor(worked, gone, plain),
-    held_labor(classes, canceled, plain),
+    held_labor(worked(stay, verdicts), lower),
+    held_labor(stay, lower),
+    held_labor(worked(stay, verdicts), plain),
+    held_labor(stay, plain),
     lower.late_percent,
   )
 }
 
-proof fn held_is_no_more(
-  classes: [Meeting],
-  canceled: [Meeting],
-  lower: StayTerms,
-  plain: StayTerms,
-) {
+proof fn held_is_no_more(stay: SpecStay, lower: StayTerms, plain: StayTerms) {
   require differ_by_long_stay(lower, plain)
-  claim held_labor(classes, canceled, lower) <= held_labor(classes, canceled, plain)
+  claim held_labor(stay, lower) <= held_labor(stay, plain)
 
-  labor_is_no_more(classes, lower, plain)
-  prove every first in canceled {
-    every last in canceled {
-      labor_with(classes, first, last, lower) <= labor_with(classes, first, last, plain)
+  labor_is_no_more(stay.meetings, lower, plain)
+  prove every first in stay.canceled {
+    every last in stay.canceled {
+      labor_with(stay.meetings, first, last, lower) <= labor_with(stay.meetings, first, last, plain)
     }
   } by {
-    labor_is_no_more(with_class(with_class(classes, first), last), lower, plain)
+    labor_is_no_more(with_class(with_class(stay.meetings, first), last), lower, plain)
   }
 }
 

@@ -4,7 +4,7 @@ import ./extra { Extra }
 import ./money { Money, Price, cost_of }
 import ./quote { Minutes, Quote, Rates, Step }
 import ./stay_terms { StayTerms }
-import ./tariff
+import ./tariff { SpecStay }
 import ./tariff_lemmas
 
 // What one person's stay costs.
@@ -79,18 +79,18 @@ pub fn charge(stay: Stay, terms: StayTerms) -> Charge {
 // first and the last of those can lengthen it, so it's enough to try them in twos.
 pub fn held_charge(stay: Stay, terms: StayTerms) -> Charge {
   claim result.time.units + result.extra.amount.units + result.preparation.units
-    == tariff.held_labor(stay.meetings, stay.canceled, terms)
+    == tariff.held_labor(SpecStay.of(stay), terms)
   claim result.travel.units == tariff.trip(stay.meetings, terms.rates)
   claim result.extra.is_paid_once(result.billed_minutes, terms.rates)
     and result.has_its_rate(terms.rates)
   claim if stay.canceled.is_empty() or terms.rates.long_stay is none { result.deduction == 0 }
 
-  proof tariff_lemmas.deduction_is_fair(stay.meetings, stay.canceled, terms)
+  proof tariff_lemmas.deduction_is_fair(SpecStay.of(stay), terms)
   usual = charge(stay, terms)
   if terms.rates.long_stay is none { return usual }
 
   var least = usual.labor()
-  spec held = tariff.held_labor(stay.meetings, stay.canceled, terms)
+  spec held = tariff.held_labor(SpecStay.of(stay), terms)
   for done, first in stay.canceled {
     invariant held <= least.units <= usual.labor().units
     invariant every one in stay.canceled[..done] {

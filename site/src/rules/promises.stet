@@ -11,7 +11,7 @@ import ./quote { BusinessHours, Quote, Rates }
 import ./rebooking { is_cheapest_way, still_needed, total_owed, was_allowed }
 import ./schedule { BookedDay, book_date }
 import ./stay_terms { StayTerms }
-import ./tariff
+import ./tariff { SpecStay }
 
 part promises_lemmas
 

@@ -79,51 +79,43 @@ pub proof fn business_hours_cost_no_more(
   claim tariff.owed(booking, verdicts, quote) == tariff.owed(booking, verdicts, ordinary)
 
   (terms, plain) = (tariff.terms_of(booking, quote), tariff.terms_of(booking, ordinary))
-  (paired, paired_canceled) = (tariff.in_pairs(booking.meetings), tariff.in_pairs(booking.canceled))
-  same_for_one_person(booking.meetings, booking.canceled, verdicts, terms, plain)
-  same_for_one_person(paired, paired_canceled, verdicts, terms, plain)
+  same_for_one_person(tariff.first_stay(booking), verdicts, terms, plain)
+  same_for_one_person(tariff.second_stay(booking), verdicts, terms, plain)
 }
 
 proof fn same_for_one_person(
-  classes: [Meeting],
-  canceled: [Meeting],
+  stay: SpecStay,
   verdicts: Verdicts,
   terms: StayTerms,
   plain: StayTerms,
 ) {
   require not terms.is_weekend and plain == StayTerms { ..terms, rates: without_extra(terms.rates) }
-  require is_within_hours(classes, terms.business_hours)
-    and is_within_hours(canceled, terms.business_hours)
-  claim tariff.one_person(classes, terms) == tariff.one_person(classes, plain)
-  claim tariff.one_person_owed(classes, canceled, verdicts, terms)
-    == tariff.one_person_owed(classes, canceled, verdicts, plain)
+  require is_within_hours(stay.meetings, terms.business_hours)
+    and is_within_hours(stay.canceled, terms.business_hours)
+  claim tariff.one_person(stay.meetings, terms) == tariff.one_person(stay.meetings, plain)
+  claim tariff.one_person_owed(stay, verdicts, terms)
+    == tariff.one_person_owed(stay, verdicts, plain)
 
-  gone = canceled + tariff.late(classes, verdicts)
-  no_extra_within_hours(classes, terms)
-  held_the_same(classes, canceled, terms, plain)
-  held_the_same(tariff.not_late(classes, verdicts), gone, terms, plain)
+  no_extra_within_hours(stay.meetings, terms)
+  held_the_same(stay, terms, plain)
+  held_the_same(tariff.worked(stay, verdicts), terms, plain)
 }
 
-proof fn held_the_same(
-  classes: [Meeting],
-  canceled: [Meeting],
-  terms: StayTerms,
-  plain: StayTerms,
-) {
+proof fn held_the_same(stay: SpecStay, terms: StayTerms, plain: StayTerms) {
   require not terms.is_weekend and plain == StayTerms { ..terms, rates: without_extra(terms.rates) }
-  require is_within_hours(classes, terms.business_hours)
-    and is_within_hours(canceled, terms.business_hours)
-  claim tariff.held_labor(classes, canceled, terms) == tariff.held_labor(classes, canceled, plain)
+  require is_within_hours(stay.meetings, terms.business_hours)
+    and is_within_hours(stay.canceled, terms.business_hours)
+  claim tariff.held_labor(stay, terms) == tariff.held_labor(stay, plain)
 
-  no_extra_within_hours(classes, terms)
-  prove tariff.labor(classes, terms) == tariff.labor(classes, plain)
-  prove every first in canceled {
-    every last in canceled {
-      tariff.labor_with(classes, first, last, terms)
-        == tariff.labor_with(classes, first, last, plain)
+  no_extra_within_hours(stay.meetings, terms)
+  prove tariff.labor(stay.meetings, terms) == tariff.labor(stay.meetings, plain)
+  prove every first in stay.canceled {
+    every last in stay.canceled {
+      tariff.labor_with(stay.meetings, first, last, terms)
+        == tariff.labor_with(stay.meetings, first, last, plain)
     }
   } by {
-    no_extra_within_hours(tariff.with_class(tariff.with_class(classes, first), last), terms)
+    no_extra_within_hours(tariff.with_class(tariff.with_class(stay.meetings, first), last), terms)
   }
 }
 

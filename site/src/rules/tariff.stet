@@ -1,11 +1,31 @@
 // The agency's terms as formulas, in cents. Nothing here runs. The claims in the other files say
 // that the code agrees with it.
-import ./booking { Booking, Meeting }
+import ./booking { Booking, Meeting, Stay }
 import ./course { minute_of }
 import ./money { Price }
 import ./notice { Verdicts }
 import ./quote { BusinessHours, Quote, Rates }
 import ./stay_terms { StayTerms }
+
+// A Stay, as the formulas see it. Its lists have no limit, so that a formula can lengthen them.
+pub spec data SpecStay { meetings: List<Meeting>, canceled: List<Meeting> }
+
+pub spec fn SpecStay.of(stay: Stay) -> SpecStay {
+  SpecStay { meetings: stay.meetings, canceled: stay.canceled }
+}
+
+pub spec fn first_stay(booking: Booking) -> SpecStay {
+  SpecStay { meetings: booking.meetings, canceled: booking.canceled }
+}
+
+// This has no classes if the booking needs just one person.
+pub spec fn second_stay(booking: Booking) -> SpecStay {
+  SpecStay { meetings: in_pairs(booking.meetings), canceled: in_pairs(booking.canceled) }
+}
+
+pub spec fn in_pairs(classes: [Meeting]) -> [Meeting] {
+  classes.filter(meeting => meeting.people == 2)
+}
 
 pub spec fn terms_of(booking: Booking, quote: Quote) -> StayTerms {
   StayTerms {
@@ -121,15 +141,16 @@ pub spec fn extra(classes: [Meeting], terms: StayTerms) -> Int {
   cents_above(evening_minutes(classes, terms), evening, terms.rates)
 }
 
+pub spec fn preparation(classes: [Meeting], rates: Rates) -> Int {
+  cents_for(rates.preparation * classes.count(meeting => meeting.needs_preparation), rates)
+}
+
 // One person's time, extra and preparation.
 pub spec fn labor(classes: [Meeting], terms: StayTerms) -> Int {
   if classes.is_empty() { return 0 }
   cents_for_stay(billable(span(classes), terms), terms.rates)
     + extra(classes, terms)
-    + cents_for(
-      terms.rates.preparation * classes.count(meeting => meeting.needs_preparation),
-      terms.rates,
-    )
+    + preparation(classes, terms.rates)
 }
 
 pub spec fn trip(classes: [Meeting], rates: Rates) -> Int {
@@ -172,24 +193,24 @@ pub spec fn labor_with(classes: [Meeting], first: Meeting, last: Meeting, terms:
 
 // The least that the labor comes to, as it is or with one or two of the canceled classes back.
 // `tariff_lemmas.held_is_least` shows that putting more of them back would be no cheaper.
-pub spec fn held_labor(classes: [Meeting], canceled: [Meeting], terms: StayTerms) -> Int {
+pub spec fn held_labor(stay: SpecStay, terms: StayTerms) -> Int {
   opaque
 
-  claim result <= labor(classes, terms)
-  claim every first in canceled {
-    every last in canceled { result <= labor_with(classes, first, last, terms) }
+  claim result <= labor(stay.meetings, terms)
+  claim every first in stay.canceled {
+    every last in stay.canceled { result <= labor_with(stay.meetings, first, last, terms) }
   }
 
-  claim result == labor(classes, terms) or any first in canceled {
-    any last in canceled { result == labor_with(classes, first, last, terms) }
+  claim result == labor(stay.meetings, terms) or any first in stay.canceled {
+    any last in stay.canceled { result == labor_with(stay.meetings, first, last, terms) }
   }
 
-  others = canceled.map(first => {
-    amounts = canceled.map(last => labor_with(classes, first, last, terms))
-    lowest(labor(classes, terms), amounts)
+  others = stay.canceled.map(first => {
+    amounts = stay.canceled.map(last => labor_with(stay.meetings, first, last, terms))
+    lowest(labor(stay.meetings, terms), amounts)
   })
 
-  lowest(labor(classes, terms), others)
+  lowest(labor(stay.meetings, terms), others)
 }
 
 spec fn lowest(one: Int, others: [Int]) -> Int {
@@ -200,31 +221,30 @@ spec fn lowest(one: Int, others: [Int]) -> Int {
   min(last, lowest(one, others[..others.size - 1]))
 }
 
-// A late cancellation is charged a share of the labor that it frees. Nobody travels to it. The
-// `canceled` classes have already left, in time.
-pub spec fn one_person_owed(
-  classes: [Meeting],
-  canceled: [Meeting],
-  verdicts: Verdicts,
-  terms: StayTerms,
-) -> Int {
-  opaque
-  worked = not_late(classes, verdicts)
-  left = held_labor(worked, canceled + late(classes, verdicts), terms)
-  freed = held_labor(classes, canceled, terms) - left
-  left + trip(worked, terms.rates) + (freed * terms.late_percent + 50) / 100
+// What's left of the stay after its late cancellations.
+pub spec fn worked(stay: SpecStay, verdicts: Verdicts) -> SpecStay {
+  SpecStay {
+    meetings: not_late(stay.meetings, verdicts),
+    canceled: stay.canceled + late(stay.meetings, verdicts),
+  }
 }
 
-pub spec fn in_pairs(classes: [Meeting]) -> [Meeting] {
-  classes.filter(meeting => meeting.people == 2)
+// A late cancellation is charged a share of the labor that it frees. Nobody travels to it. The
+// stay's `canceled` classes have already left, in time.
+pub spec fn one_person_owed(stay: SpecStay, verdicts: Verdicts, terms: StayTerms) -> Int {
+  opaque
+  left = held_labor(worked(stay, verdicts), terms)
+  freed = held_labor(stay, terms) - left
+  left
+    + trip(worked(stay, verdicts).meetings, terms.rates)
+    + (freed * terms.late_percent + 50) / 100
 }
 
 pub spec fn owed(booking: Booking, verdicts: Verdicts, quote: Quote) -> Int {
   opaque
   terms = terms_of(booking, quote)
-  (paired, paired_canceled) = (in_pairs(booking.meetings), in_pairs(booking.canceled))
-  one_person_owed(booking.meetings, booking.canceled, verdicts, terms)
-    + one_person_owed(paired, paired_canceled, verdicts, terms)
+  one_person_owed(first_stay(booking), verdicts, terms)
+    + one_person_owed(second_stay(booking), verdicts, terms)
 }
 
 pub spec fn not_in_time(classes: [Meeting], verdicts: Verdicts) -> [Meeting] {
@@ -235,21 +255,17 @@ pub spec fn in_time(classes: [Meeting], verdicts: Verdicts) -> [Meeting] {
   classes.filter(meeting => verdicts.get(meeting.course_id) == :in_time)
 }
 
-pub spec fn one_person_owed_for_rest(
-  classes: [Meeting],
-  verdicts: Verdicts,
-  terms: StayTerms,
-) -> Int {
-  (rest, canceled) = (not_in_time(classes, verdicts), in_time(classes, verdicts))
-  one_person_owed(rest, canceled, verdicts, terms)
+// The stay that's left of these classes after their timely cancellations.
+pub spec fn rest_of(classes: [Meeting], verdicts: Verdicts) -> SpecStay {
+  SpecStay { meetings: not_in_time(classes, verdicts), canceled: in_time(classes, verdicts) }
 }
 
 // What's owed for a booking once the classes that were canceled in time have left it.
 pub spec fn owed_for_rest(booking: Booking, verdicts: Verdicts, quote: Quote) -> Int {
   opaque
   terms = terms_of(booking, quote)
-  one_person_owed_for_rest(booking.meetings, verdicts, terms)
-    + one_person_owed_for_rest(in_pairs(booking.meetings), verdicts, terms)
+  one_person_owed(rest_of(booking.meetings, verdicts), verdicts, terms)
+    + one_person_owed(rest_of(in_pairs(booking.meetings), verdicts), verdicts, terms)
 }
 
 // Each class that's canceled `before` is canceled `after` too, with a verdict that's no worse.

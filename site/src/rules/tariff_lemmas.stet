@@ -5,20 +5,20 @@ import ./notice { Verdicts }
 import ./quote { Percent, Quote, Rates, Step }
 import ./stay_terms { StayTerms }
 import ./tariff {
-  billable, cancels_more, cents_above, cents_for, cents_for_stay, earliest, evening_minutes, extra,
-  full_price, held_labor, in_pairs, in_time, labor, labor_with, late, latest, minutes_outside,
-  not_in_time, not_late, one_person, one_person_owed, one_person_owed_for_rest, owed, owed_for_rest,
-  span, terms_of, trip, with_class,
+  SpecStay, billable, cancels_more, cents_above, cents_for, cents_for_stay, earliest,
+  evening_minutes, extra, first_stay, full_price, held_labor, in_pairs, in_time, labor, labor_with,
+  latest, minutes_outside, not_in_time, not_late, one_person, one_person_owed, owed, owed_for_rest,
+  preparation, rest_of, second_stay, span, terms_of, trip, with_class, worked,
 }
 
 pub proof fn canceling_late_never_adds(booking: Booking, verdicts: Verdicts, quote: Quote) {
   claim owed(booking, verdicts, quote) <= full_price(booking, quote)
 
   terms = terms_of(booking, quote)
-  fee_is_a_share(booking.meetings, booking.canceled, verdicts, terms)
+  fee_is_a_share(first_stay(booking), verdicts, terms)
 
   // The same goes for the second person.
-  fee_is_a_share(in_pairs(booking.meetings), in_pairs(booking.canceled), verdicts, terms)
+  fee_is_a_share(second_stay(booking), verdicts, terms)
 }
 
 pub proof fn leaving_never_adds(booking: Booking, rest: Booking, verdicts: Verdicts, quote: Quote) {
@@ -30,8 +30,8 @@ pub proof fn leaving_never_adds(booking: Booking, rest: Booking, verdicts: Verdi
 
   terms = terms_of(booking, quote)
   filters_commute(booking.meetings, verdicts)
-  owes_no_more(booking.meetings, booking.canceled, verdicts, terms)
-  owes_no_more(in_pairs(booking.meetings), in_pairs(booking.canceled), verdicts, terms)
+  owes_no_more(first_stay(booking), verdicts, terms)
+  owes_no_more(second_stay(booking), verdicts, terms)
 }
 
 pub proof fn canceling_more_never_adds_to_a_booking(
@@ -52,13 +52,11 @@ pub proof fn canceling_more_never_adds_to_a_booking(
 
 proof fn owes_less_after(classes: [Meeting], after: Verdicts, before: Verdicts, terms: StayTerms) {
   require cancels_more(after, before)
-  claim one_person_owed_for_rest(classes, after, terms)
-    <= one_person_owed_for_rest(classes, before, terms)
+  claim one_person_owed(rest_of(classes, after), after, terms)
+    <= one_person_owed(rest_of(classes, before), before, terms)
 
-  (part, whole) = (not_in_time(classes, after), not_in_time(classes, before))
-  (part_gone, whole_gone) = (in_time(classes, after), in_time(classes, before))
   fewer_are_left(classes, after, before)
-  shorter_owes_no_more(part, part_gone, after, whole, whole_gone, before, terms)
+  shorter_owes_no_more(rest_of(classes, after), after, rest_of(classes, before), before, terms)
 }
 
 proof fn fewer_are_left(classes: [Meeting], after: Verdicts, before: Verdicts) {
@@ -93,89 +91,71 @@ proof fn part_needs_no_more(part: [Meeting], whole: [Meeting]) {
   }
 }
 
-proof fn fee_is_a_share(
-  classes: [Meeting],
-  canceled: [Meeting],
-  verdicts: Verdicts,
-  terms: StayTerms,
-) {
-  claim 0 <= one_person_owed(classes, canceled, verdicts, terms) <= one_person(classes, terms)
+proof fn fee_is_a_share(stay: SpecStay, verdicts: Verdicts, terms: StayTerms) {
+  claim 0 <= one_person_owed(stay, verdicts, terms) <= one_person(stay.meetings, terms)
 
-  late_frees_labor(classes, canceled, verdicts, terms)
+  late_frees_labor(stay, verdicts, terms)
 }
 
-pub proof fn no_classes_cost_nothing(
-  classes: [Meeting],
-  canceled: [Meeting],
-  verdicts: Verdicts,
-  terms: StayTerms,
-) {
-  claim if classes.is_empty() { one_person_owed(classes, canceled, verdicts, terms) == 0 }
+pub proof fn no_classes_cost_nothing(stay: SpecStay, verdicts: Verdicts, terms: StayTerms) {
+  claim if stay.meetings.is_empty() { one_person_owed(stay, verdicts, terms) == 0 }
 
-  fee_is_a_share(classes, canceled, verdicts, terms)
+  fee_is_a_share(stay, verdicts, terms)
 }
 
 // So a late fee is never negative.
-pub proof fn late_frees_labor(
-  classes: [Meeting],
-  canceled: [Meeting],
-  verdicts: Verdicts,
-  terms: StayTerms,
-) {
-  spec worked = not_late(classes, verdicts)
-  spec gone = canceled + late(classes, verdicts)
-  claim 0 <= held_labor(worked, gone, terms) <= held_labor(classes, canceled, terms)
+pub proof fn late_frees_labor(stay: SpecStay, verdicts: Verdicts, terms: StayTerms) {
+  claim 0 <= held_labor(worked(stay, verdicts), terms) <= held_labor(stay, terms)
 
-  shorter_is_held_no_higher(worked, gone, classes, canceled, terms)
+  shorter_is_held_no_higher(worked(stay, verdicts), stay, terms)
 }
 
-proof fn owes_no_more(whole: [Meeting], canceled: [Meeting], verdicts: Verdicts, terms: StayTerms) {
-  require canceled.is_empty()
+proof fn owes_no_more(stay: SpecStay, verdicts: Verdicts, terms: StayTerms) {
+  require stay.canceled.is_empty()
   claim 0
-    <= one_person_owed_for_rest(whole, verdicts, terms)
-    <= one_person_owed(whole, canceled, verdicts, terms)
+    <= one_person_owed(rest_of(stay.meetings, verdicts), verdicts, terms)
+    <= one_person_owed(stay, verdicts, terms)
 
-  (part, gone) = (not_in_time(whole, verdicts), in_time(whole, verdicts))
-  shorter_owes_no_more(part, gone, verdicts, whole, canceled, verdicts, terms)
+  shorter_owes_no_more(rest_of(stay.meetings, verdicts), verdicts, stay, verdicts, terms)
 }
 
 // What's owed lies between the pay for the classes that were worked and the pay for them all.
 // Neither of those grows when a class leaves.
 proof fn shorter_owes_no_more(
-  part: [Meeting],
-  part_gone: [Meeting],
+  part: SpecStay,
   after: Verdicts,
-  whole: [Meeting],
-  whole_gone: [Meeting],
+  whole: SpecStay,
   before: Verdicts,
   terms: StayTerms,
 ) {
-  require is_part_of(part, whole) and is_part_of(not_late(part, after), not_late(whole, before))
-  require is_among(whole, part, part_gone) and is_among(whole_gone, part, part_gone)
-  claim 0
-    <= one_person_owed(part, part_gone, after, terms)
-    <= one_person_owed(whole, whole_gone, before, terms)
+  require is_cut_from(part, whole)
+  require is_part_of(worked(part, after).meetings, worked(whole, before).meetings)
+  claim 0 <= one_person_owed(part, after, terms) <= one_person_owed(whole, before, terms)
 
-  late_frees_labor(part, part_gone, after, terms)
-  late_frees_labor(whole, whole_gone, before, terms)
-  shorter_is_held_no_higher(part, part_gone, whole, whole_gone, terms)
-  part_needs_no_more(not_late(part, after), not_late(whole, before))
-  shorter_is_held_no_higher(
-    not_late(part, after),
-    part_gone + late(part, after),
-    not_late(whole, before),
-    whole_gone + late(whole, before),
-    terms,
-  )
-
-  prove 0 <= trip(not_late(part, after), terms.rates) <= trip(not_late(whole, before), terms.rates)
+  (part_worked, whole_worked) = (worked(part, after), worked(whole, before))
+  late_frees_labor(part, after, terms)
+  late_frees_labor(whole, before, terms)
+  shorter_is_held_no_higher(part, whole, terms)
+  part_needs_no_more(part_worked.meetings, whole_worked.meetings)
+  late_loses_no_class(part, after)
+  late_loses_no_class(whole, before)
+  shorter_is_held_no_higher(part_worked, whole_worked, terms)
+  prove 0 <= trip(part_worked.meetings, terms.rates) <= trip(whole_worked.meetings, terms.rates)
   shares_grow(
-    held_labor(not_late(part, after), part_gone + late(part, after), terms),
-    held_labor(part, part_gone, terms),
-    held_labor(not_late(whole, before), whole_gone + late(whole, before), terms),
-    held_labor(whole, whole_gone, terms),
+    held_labor(part_worked, terms),
+    held_labor(part, terms),
+    held_labor(whole_worked, terms),
+    held_labor(whole, terms),
     terms.late_percent,
   )
+}
+
+proof fn late_loses_no_class(stay: SpecStay, verdicts: Verdicts) {
+  spec left = worked(stay, verdicts)
+  claim every it: Meeting {
+    (left.meetings.has(it) or left.canceled.has(it))
+      == (stay.meetings.has(it) or stay.canceled.has(it))
+  }
 }
 
 pub proof fn shares_grow(left: Int, all: Int, more_left: Int, more: Int, percent: Percent) {
@@ -186,96 +166,82 @@ pub proof fn shares_grow(left: Int, all: Int, more_left: Int, more: Int, percent
 }
 
 // Each of the `wanted` classes is in the stay, or was until it was canceled.
-spec fn is_among(wanted: [Meeting], classes: [Meeting], canceled: [Meeting]) -> Bool {
-  every it in wanted { classes.has(it) or canceled.has(it) }
+spec fn is_among(wanted: [Meeting], stay: SpecStay) -> Bool {
+  every it in wanted { stay.meetings.has(it) or stay.canceled.has(it) }
+}
+
+// Canceling some of the classes of `whole` could leave `part`.
+spec fn is_cut_from(part: SpecStay, whole: SpecStay) -> Bool {
+  is_part_of(part.meetings, whole.meetings)
+    and is_among(whole.meetings, part)
+    and is_among(whole.canceled, part)
 }
 
 // Whichever classes give the longer stay its held amount, the shorter could have them back too.
-proof fn shorter_is_held_no_higher(
-  part: [Meeting],
-  part_gone: [Meeting],
-  whole: [Meeting],
-  whole_gone: [Meeting],
-  terms: StayTerms,
-) {
-  require is_part_of(part, whole)
-  require is_among(whole, part, part_gone) and is_among(whole_gone, part, part_gone)
-  claim 0 <= held_labor(part, part_gone, terms) <= held_labor(whole, whole_gone, terms)
+proof fn shorter_is_held_no_higher(part: SpecStay, whole: SpecStay, terms: StayTerms) {
+  require is_cut_from(part, whole)
+  claim 0 <= held_labor(part, terms) <= held_labor(whole, terms)
 
-  deduction_is_fair(part, part_gone, terms)
-  held_is_least(part, part_gone, whole, terms)
-  prove every first in whole_gone {
-    every last in whole_gone {
-      held_labor(part, part_gone, terms) <= labor_with(whole, first, last, terms)
+  deduction_is_fair(part, terms)
+  held_is_least(part, whole.meetings, terms)
+  prove every first in whole.canceled {
+    every last in whole.canceled {
+      held_labor(part, terms) <= labor_with(whole.meetings, first, last, terms)
     }
   } by {
-    held_is_least(part, part_gone, with_class(with_class(whole, first), last), terms)
+    held_is_least(part, with_class(with_class(whole.meetings, first), last), terms)
   }
 }
 
 // A held stay costs no more than it would with any of its canceled classes back, as in `restored`.
-pub proof fn held_is_least(
-  classes: [Meeting],
-  canceled: [Meeting],
-  restored: [Meeting],
-  terms: StayTerms,
-) {
-  require is_part_of(classes, restored) and is_among(restored, classes, canceled)
-  claim held_labor(classes, canceled, terms) <= labor(restored, terms)
+pub proof fn held_is_least(stay: SpecStay, restored: [Meeting], terms: StayTerms) {
+  require is_part_of(stay.meetings, restored) and is_among(restored, stay)
+  claim held_labor(stay, terms) <= labor(restored, terms)
 
   if earliest(restored) is some(first) and latest(restored) is some(last) {
     // Those two alone make the stay just as long, so it has the same rate.
-    ends = with_class(with_class(classes, first), last)
+    ends = with_class(with_class(stay.meetings, first), last)
     part_needs_no_more(ends, restored)
     prove span(ends) == span(restored)
     labor_grows(ends, restored, terms)
-    ends_are_tried(classes, canceled, first, last, terms)
+    ends_are_tried(stay, first, last, terms)
   }
 }
 
-proof fn ends_are_tried(
-  classes: [Meeting],
-  canceled: [Meeting],
-  first: Meeting,
-  last: Meeting,
-  terms: StayTerms,
-) {
-  require classes.has(first) or canceled.has(first)
-  require classes.has(last) or canceled.has(last)
-  claim held_labor(classes, canceled, terms)
-    <= labor(with_class(with_class(classes, first), last), terms)
+proof fn ends_are_tried(stay: SpecStay, first: Meeting, last: Meeting, terms: StayTerms) {
+  require stay.meetings.has(first) or stay.canceled.has(first)
+  require stay.meetings.has(last) or stay.canceled.has(last)
+  claim held_labor(stay, terms) <= labor(with_class(with_class(stay.meetings, first), last), terms)
 
-  if classes.has(first) and classes.has(last) { return }
-  one = if classes.has(first) { last } else { first }
-  other = if classes.has(last) { first } else { last }
-  prove with_class(with_class(classes, one), other) == with_class(with_class(classes, first), last)
-  prove held_labor(classes, canceled, terms) <= labor_with(classes, one, other, terms)
+  if stay.meetings.has(first) and stay.meetings.has(last) { return }
+  one = if stay.meetings.has(first) { last } else { first }
+  other = if stay.meetings.has(last) { first } else { last }
+  prove with_class(with_class(stay.meetings, one), other)
+    == with_class(with_class(stay.meetings, first), last)
+  prove held_labor(stay, terms) <= labor_with(stay.meetings, one, other, terms)
 }
 
 // Holding a stay takes nothing off its extra or its preparation, and nothing at all unless the
 // service has a long-stay rate.
-pub proof fn deduction_is_fair(classes: [Meeting], canceled: [Meeting], terms: StayTerms) {
-  spec held = held_labor(classes, canceled, terms)
-  claim 0 <= besides_time(classes, terms) <= held
-  claim if terms.rates.long_stay is none { held == labor(classes, terms) }
+pub proof fn deduction_is_fair(stay: SpecStay, terms: StayTerms) {
+  spec held = held_labor(stay, terms)
+  claim 0 <= besides_time(stay.meetings, terms) <= held
+  claim if terms.rates.long_stay is none { held == labor(stay.meetings, terms) }
 
-  prove every first in canceled {
-    every last in canceled {
-      besides_time(classes, terms) <= labor_with(classes, first, last, terms)
+  prove every first in stay.canceled {
+    every last in stay.canceled {
+      besides_time(stay.meetings, terms) <= labor_with(stay.meetings, first, last, terms)
         and if terms.rates.long_stay is none {
-          labor(classes, terms) <= labor_with(classes, first, last, terms)
+          labor(stay.meetings, terms) <= labor_with(stay.meetings, first, last, terms)
         }
     }
   } by {
-    labor_grows(classes, with_class(with_class(classes, first), last), terms)
+    labor_grows(stay.meetings, with_class(with_class(stay.meetings, first), last), terms)
   }
 }
 
 spec fn besides_time(classes: [Meeting], terms: StayTerms) -> Int {
-  extra(classes, terms) + cents_for(
-    terms.rates.preparation * classes.count(meeting => meeting.needs_preparation),
-    terms.rates,
-  )
+  extra(classes, terms) + preparation(classes, terms.rates)
 }
 
 // More classes can cost less only by making the stay long enough for the lower rate.
