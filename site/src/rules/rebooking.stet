@@ -1,4 +1,4 @@
-// A day's bookings, after its cancellations.
+// A day's bookings, after its cancellations. The words that the claims use are defined at the end.
 import ./bill { Bill }
 import ./booking { Booking, Meeting }
 import ./campus { Campus }
@@ -6,198 +6,14 @@ import ./joining { are_as_made, arrange, is_allowed, is_walkable, is_well_joined
 import ./money { Money }
 import ./notice { Verdicts }
 import ./quote { Quote }
-import ./tariff { full_price, full_price_apart, owed, owed_for_rest, cancels_more }
+import ./tariff { full_price, full_price_apart, owed, owed_for_rest }
 import ./tariff_lemmas
 
 // How many of a day's timely cancellations are tried in every combination. Each one doubles the
-// work, and five is a full day for one student.
+// work, and five is a full day for one student. The claims spell out 5 because that's what
+// README.md promises. If they used this name, lowering it would weaken them too, and no proof would
+// fail.
 const most_combined = 5
-
-pub fn is_needed(meeting: Meeting, verdicts: Verdicts) -> Bool {
-  verdicts.get(meeting.course_id) != :in_time
-}
-
-pub spec fn total_owed(bookings: [Booking], verdicts: Verdicts, quote: Quote) -> Int {
-  bookings.sum(booking => owed(booking, verdicts, quote))
-}
-
-// The agency's terms allow this booking, or would with some classes that were canceled in time back
-// in it, which are the ones that it lists. It isn't empty.
-pub spec fn was_allowed(
-  booking: Booking,
-  meetings: [Meeting],
-  verdicts: Verdicts,
-  quote: Quote,
-) -> Bool {
-  opaque
-  not booking.meetings.is_empty() and any made: Booking {
-    is_allowed(made, quote)
-      and made.meetings.all(meeting => meetings.has(meeting))
-      and booking.meetings == made.meetings.filter(meeting => is_needed(meeting, verdicts))
-      and booking.canceled == made.meetings.filter(meeting => not is_needed(meeting, verdicts))
-  }
-}
-
-// The classes that were canceled in time, in the order that they were recorded.
-pub fn timely_ids(verdicts: Verdicts) -> List<Int> {
-  claim result == verdicts.entry_list().filter(it => it.value == :in_time).map(it => it.key)
-  claim every id: Int { result.has(id) == (verdicts.get(id) == :in_time) }
-
-  var ids = List<Int>()
-  for id, verdict in verdicts {
-    if verdict == :in_time { ids.push(id) }
-  }
-
-  ids
-}
-
-// What would be owed now for the bookings that were made without the classes that have these ids.
-spec fn owed_if_kept(
-  ids: [Int],
-  meetings: [Meeting],
-  verdicts: Verdicts,
-  quote: Quote,
-  campus: Campus,
-) -> Int {
-  arrange(without(ids, meetings), quote, campus).sum(made => owed_for_rest(made, verdicts, quote))
-}
-
-// A day may be booked without any of the first five classes that were canceled in time. After
-// those, it's booked without all that had been canceled by then.
-spec fn may_leave_out(left_out: [Int], ids: [Int]) -> Bool {
-  left_out.all(id => ids[..min(ids.size, 5)].has(id))
-    or (left_out.size <= ids.size and left_out == ids[..left_out.size])
-}
-
-// Of the ways that the day may be booked, the cheapest costs `total`.
-pub spec fn is_cheapest_way(
-  total: Int,
-  meetings: [Meeting],
-  verdicts: Verdicts,
-  quote: Quote,
-  campus: Campus,
-) -> Bool {
-  opaque
-  ids = timely_ids(verdicts)
-  (any left_out: List<Int> {
-    may_leave_out(left_out, ids)
-      and total == owed_if_kept(left_out, meetings, verdicts, quote, campus)
-  })
-    and every left_out: List<Int> {
-      if may_leave_out(left_out, ids) {
-        total <= owed_if_kept(left_out, meetings, verdicts, quote, campus)
-      }
-    }
-}
-
-// Further cancellations leave each earlier way of booking the day open, and none of those dearer.
-pub proof fn canceling_more_never_adds_to_a_day(
-  total_after: Int,
-  after: Verdicts,
-  total_before: Int,
-  before: Verdicts,
-  meetings: [Meeting],
-  quote: Quote,
-  campus: Campus,
-) {
-  require is_cheapest_way(total_before, meetings, before, quote, campus)
-  require is_cheapest_way(total_after, meetings, after, quote, campus)
-  require cancels_more(after, before)
-  require timely_ids(before).size <= timely_ids(after).size
-    and timely_ids(after)[..timely_ids(before).size] == timely_ids(before)
-  claim total_after <= total_before
-
-  prove every made: Booking {
-    owed_for_rest(made, after, quote) <= owed_for_rest(made, before, quote)
-  } by {
-    tariff_lemmas.canceling_more_never_adds_to_a_booking(made, after, before, quote)
-  }
-
-  prove every left_out: List<Int> {
-    if may_leave_out(left_out, timely_ids(before)) {
-      total_after <= owed_if_kept(left_out, meetings, before, quote, campus)
-    }
-  } by {
-    prove may_leave_out(left_out, timely_ids(after))
-    prove total_after <= owed_if_kept(left_out, meetings, after, quote, campus)
-  }
-}
-
-// A timely cancellation costs nothing, whatever else is canceled that day. `total` is what the day
-// costs, and `total_without` is what it would if the classes in `gone` had never been planned.
-pub proof fn timely_cancellations_are_free(
-  total: Int,
-  verdicts: Verdicts,
-  total_without: Int,
-  others: Verdicts,
-  gone: [Int],
-  meetings: [Meeting],
-  quote: Quote,
-  campus: Campus,
-) {
-  require timely_ids(verdicts).size <= 5
-  require every id in gone { verdicts.get(id) == :in_time }
-  require cancels_more(verdicts, others)
-  require is_cheapest_way(total, meetings, verdicts, quote, campus)
-  require is_cheapest_way(total_without, without(gone, meetings), others, quote, campus)
-  claim total <= total_without
-
-  prove every made: Booking {
-    owed_for_rest(made, verdicts, quote) <= owed_for_rest(made, others, quote)
-  } by {
-    tariff_lemmas.canceling_more_never_adds_to_a_booking(made, verdicts, others, quote)
-  }
-
-  // Each way to book the day without those classes is also a way to book it with them canceled.
-  prove every left_out: List<Int> {
-    if may_leave_out(left_out, timely_ids(others)) {
-      total <= owed_if_kept(left_out, without(gone, meetings), others, quote, campus)
-    }
-  } by {
-    both = timely_ids(verdicts).filter(id => gone.has(id) or left_out.has(id))
-    prove every id in left_out { timely_ids(others).has(id) }
-    prove every id: Int { both.has(id) == (gone.has(id) or left_out.has(id)) }
-    leaving_out_twice(gone, left_out, both, meetings)
-    prove may_leave_out(both, timely_ids(verdicts))
-    prove total <= owed_if_kept(both, meetings, verdicts, quote, campus)
-  }
-}
-
-// The two sets of verdicts differ only in their order.
-pub proof fn reordering_verdicts_changes_nothing(
-  total: Int,
-  verdicts: Verdicts,
-  other_total: Int,
-  reordered: Verdicts,
-  meetings: [Meeting],
-  quote: Quote,
-  campus: Campus,
-) {
-  require timely_ids(verdicts).size <= 5 and timely_ids(reordered).size <= 5
-  require every id: Int { verdicts.get(id) == reordered.get(id) }
-  require is_cheapest_way(total, meetings, verdicts, quote, campus)
-  require is_cheapest_way(other_total, meetings, reordered, quote, campus)
-  claim total == other_total
-
-  // With no class gone, each total is at most the other.
-  gone = timely_ids(verdicts)[..0]
-  filter_all(meetings, meeting => not gone.has(meeting.course_id))
-  timely_cancellations_are_free(
-    total, verdicts, other_total, reordered, gone, meetings, quote, campus,
-  )
-  timely_cancellations_are_free(
-    other_total, reordered, total, verdicts, gone, meetings, quote, campus,
-  )
-}
-
-proof fn leaving_out_twice(first: [Int], second: [Int], both: [Int], meetings: [Meeting]) {
-  require every id: Int { both.has(id) == (first.has(id) or second.has(id)) }
-  claim identical(without(second, without(first, meetings)), without(both, meetings))
-
-  if meetings.size > 0 {
-    leaving_out_twice(first, second, both, meetings[..meetings.size - 1])
-  }
-}
 
 // A class that's canceled late stays in its booking, since there was no time to change that. One
 // that's canceled in time lets the day be booked afresh. But that can cost more, as when the class
@@ -292,6 +108,19 @@ pub fn book_day(
   bookings
 }
 
+// The classes that were canceled in time, in the order that they were recorded.
+pub fn timely_ids(verdicts: Verdicts) -> List<Int> {
+  claim result == verdicts.entry_list().filter(it => it.value == :in_time).map(it => it.key)
+  claim every id: Int { result.has(id) == (verdicts.get(id) == :in_time) }
+
+  var ids = List<Int>()
+  for id, verdict in verdicts {
+    if verdict == :in_time { ids.push(id) }
+  }
+
+  ids
+}
+
 // The choices run from none of the ids to all of them.
 fn choices_to_leave_out(ids: [Int]) -> List<List<Int>> {
   claim result.size > 0 and result[0].is_empty() and result[result.size - 1] == ids
@@ -363,8 +192,12 @@ fn booked_without(
   without_canceled(made, verdicts)
 }
 
-fn without(ids: [Int], meetings: [Meeting]) -> List<Meeting> {
+pub fn without(ids: [Int], meetings: [Meeting]) -> List<Meeting> {
   meetings.filter(meeting => not ids.has(meeting.course_id))
+}
+
+pub fn is_needed(meeting: Meeting, verdicts: Verdicts) -> Bool {
+  verdicts.get(meeting.course_id) != :in_time
 }
 
 pub fn still_needed(meetings: [Meeting], verdicts: Verdicts) -> List<Meeting> {
@@ -433,4 +266,64 @@ fn cost(bookings: [Booking], verdicts: Verdicts, quote: Quote) -> Money {
   claim result.units == total_owed(bookings, verdicts, quote)
 
   bookings.sum(booking => Bill.of(booking, verdicts, quote).total)
+}
+
+pub spec fn total_owed(bookings: [Booking], verdicts: Verdicts, quote: Quote) -> Int {
+  bookings.sum(booking => owed(booking, verdicts, quote))
+}
+
+// The agency's terms allow this booking, or would with some classes that were canceled in time back
+// in it, which are the ones that it lists. It isn't empty.
+pub spec fn was_allowed(
+  booking: Booking,
+  meetings: [Meeting],
+  verdicts: Verdicts,
+  quote: Quote,
+) -> Bool {
+  opaque
+  not booking.meetings.is_empty() and any made: Booking {
+    is_allowed(made, quote)
+      and made.meetings.all(meeting => meetings.has(meeting))
+      and booking.meetings == made.meetings.filter(meeting => is_needed(meeting, verdicts))
+      and booking.canceled == made.meetings.filter(meeting => not is_needed(meeting, verdicts))
+  }
+}
+
+// What would be owed now for the bookings that were made without the classes that have these ids.
+pub spec fn owed_if_kept(
+  ids: [Int],
+  meetings: [Meeting],
+  verdicts: Verdicts,
+  quote: Quote,
+  campus: Campus,
+) -> Int {
+  arrange(without(ids, meetings), quote, campus).sum(made => owed_for_rest(made, verdicts, quote))
+}
+
+// A day may be booked without any of the first five classes that were canceled in time. After
+// those, it's booked without all that had been canceled by then. See `most_combined` for the 5.
+pub spec fn may_leave_out(left_out: [Int], ids: [Int]) -> Bool {
+  left_out.all(id => ids[..min(ids.size, 5)].has(id))
+    or (left_out.size <= ids.size and left_out == ids[..left_out.size])
+}
+
+// Of the ways that the day may be booked, the cheapest costs `total`.
+pub spec fn is_cheapest_way(
+  total: Int,
+  meetings: [Meeting],
+  verdicts: Verdicts,
+  quote: Quote,
+  campus: Campus,
+) -> Bool {
+  opaque
+  ids = timely_ids(verdicts)
+  (any left_out: List<Int> {
+    may_leave_out(left_out, ids)
+      and total == owed_if_kept(left_out, meetings, verdicts, quote, campus)
+  })
+    and every left_out: List<Int> {
+      if may_leave_out(left_out, ids) {
+        total <= owed_if_kept(left_out, meetings, verdicts, quote, campus)
+      }
+    }
 }

@@ -1,7 +1,16 @@
 // Why one more cancellation leaves a day's earlier ones as they were, in the same order.
-part of what_if
+import time
+import ./booking { Meeting }
+import ./course { Minute }
+import ./plan { Cancellation, Plan }
+import ./promises { cancels_one_in_time, is_in_order_recorded, is_judged, is_timetable }
+import ./quote { Quote }
+import ./rebooking { is_cheapest_way }
+import ./rebooking_lemmas
+import ./schedule { BookedDay, timetable }
+import ./tariff { cancels_more }
 
-proof fn same_timetable(plan: Plan, other: Plan, quote: Quote, date: time.Date) {
+pub proof fn same_timetable(plan: Plan, other: Plan, quote: Quote, date: time.Date) {
   require identical(plan.term, other.term) and identical(plan.courses, other.courses)
   claim if timetable(plan, quote, date) returns one
       and timetable(other, quote, date) returns another {
@@ -40,7 +49,7 @@ spec fn is_same_day(
     and identical(after.campus, before.campus)
 }
 
-proof fn day_costs_no_more(
+pub proof fn day_costs_no_more(
   now: BookedDay,
   after: Plan,
   was: BookedDay,
@@ -57,7 +66,7 @@ proof fn day_costs_no_more(
   )
   claim now.cents() <= was.cents()
 
-  rebooking.canceling_more_never_adds_to_a_day(
+  rebooking_lemmas.canceling_more_never_adds_to_a_day(
     now.cents(),
     now.verdicts,
     was.cents(),
@@ -68,7 +77,7 @@ proof fn day_costs_no_more(
   )
 }
 
-proof fn others_keep_their_verdicts(
+pub proof fn others_keep_their_verdicts(
   cancellation: Cancellation,
   was: BookedDay,
   before: Plan,
@@ -114,7 +123,7 @@ proof fn telling_sooner_is_no_worse(
   prove later.verdict(start, quote) == was and sooner.verdict(start, quote) == now
 }
 
-proof fn own_verdict_is_no_worse(
+pub proof fn own_verdict_is_no_worse(
   cancellation: Cancellation,
   was: BookedDay,
   before: Plan,
@@ -140,7 +149,7 @@ proof fn own_verdict_is_no_worse(
   }
 }
 
-proof fn order_is_kept(
+pub proof fn order_is_kept(
   cancellation: Cancellation,
   was: BookedDay,
   before: Plan,
@@ -229,7 +238,13 @@ proof fn adding_keeps_order(
   }
 }
 
-proof fn same_verdicts(one: BookedDay, plan: Plan, another: BookedDay, other: Plan, quote: Quote) {
+pub proof fn same_verdicts(
+  one: BookedDay,
+  plan: Plan,
+  another: BookedDay,
+  other: Plan,
+  quote: Quote,
+) {
   require is_same_day(another, other, one, plan, quote)
   require every it in plan.cancellations { other.cancellations.has(it) }
   claim every id, verdict in one.verdicts { another.verdicts.get(id) == verdict }
