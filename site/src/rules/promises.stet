@@ -1,19 +1,17 @@
-// What schedule.stet promises of every day in the term. Nothing here runs.
+// What schedule.stet promises of every day in the term. Nothing here runs. The promises that
+// compare two days or two quotes are in the other files whose names end in _promises.
 import time
 import ./bill { Bill }
-import ./booking { Booking, Meeting }
+import ./booking { Meeting }
 import ./campus { Campus }
 import ./course { minute_of, weekday_of }
-import ./joining { arrange, is_walkable, is_well_joined, times_booked }
+import ./joining { arrange, is_walkable, is_well_joined }
 import ./notice { Verdicts }
 import ./plan { Cancellation, Plan }
-import ./quote { BusinessHours, Quote, Rates }
+import ./quote { Quote }
 import ./rebooking { is_cheapest_way, still_needed, total_owed, was_allowed }
-import ./schedule { BookedDay, book_date }
-import ./stay_terms { StayTerms }
-import ./tariff { SpecStay }
-
-part promises_lemmas
+import ./schedule { BookedDay }
+import ./tariff
 
 pub spec fn is_booked_rightly(day: BookedDay, plan: Plan, quote: Quote) -> Bool {
   is_timetable(day.meetings, day.date, plan, quote)
@@ -179,19 +177,4 @@ pub spec fn never_overpays(
       total <= total_owed(fresh, verdicts, quote)
     })
     and total <= tariff.full_price_apart(still_needed(meetings, verdicts), quote)
-}
-
-pub proof fn one_booking_brings_one_team(meeting: Meeting, bookings: [Booking], bills: [Bill]) {
-  require times_booked(meeting, bookings) <= 1 and bills.size == bookings.size
-  require every i in 0..bills.size {
-    bills[i].people.count(pay => pay.booked.meetings.has(meeting))
-      == if bookings[i].meetings.has(meeting) { meeting.people } else { 0 }
-  }
-
-  claim people_booked(meeting, bills)
-    == if times_booked(meeting, bookings) == 1 { meeting.people } else { 0 }
-
-  if bills.size > 0 {
-    one_booking_brings_one_team(meeting, bookings[1..], bills[1..])
-  }
 }

@@ -13,6 +13,7 @@ import ./promises {
 }
 import ./quote { Quote }
 import ./rebooking { book_day, is_needed, total_owed }
+import ./schedule_lemmas
 
 // `meetings` is the timetable, with any classes that were canceled.
 pub data BookedDay {
@@ -177,7 +178,7 @@ fn bill_day(meetings: [Meeting], verdicts: Verdicts, quote: Quote, campus: Campu
   prove every meeting in meetings {
     people_booked(meeting, bills) == if is_needed(meeting, verdicts) { meeting.people } else { 0 }
   } by {
-    promises.one_booking_brings_one_team(meeting, in_order, bills)
+    schedule_lemmas.one_booking_brings_one_team(meeting, in_order, bills)
   }
 
   // So no booking has a class that isn't needed.

@@ -1,22 +1,16 @@
-// Which days the evening and weekend rates can touch.
-part of promises
+// What README.md promises of evenings and weekends. Nothing here runs.
+import time
+import ./booking { Booking, Meeting }
+import ./course { minute_of, weekday_of }
+import ./notice { Verdicts }
+import ./plan { Plan }
+import ./promises { joins_by_the_terms, keeps_rules }
+import ./quote { BusinessHours, Quote, Rates }
+import ./schedule { book_date }
+import ./stay_terms { StayTerms }
+import ./tariff { SpecStay }
 
-spec fn is_within_hours(classes: [Meeting], hours: BusinessHours) -> Bool {
-  every it in classes {
-    minute_of(hours.start) <= it.start and it.end <= minute_of(hours.end)
-  }
-}
-
-spec fn without_extra(rates: Rates) -> Rates { Rates { ..rates, evening: none, weekend: none } }
-
-// `ordinary` is the quote with neither an evening nor a weekend rate.
-spec fn is_without_extra(ordinary: Quote, quote: Quote) -> Bool {
-  ordinary == Quote {
-    ..quote,
-    interpreting: without_extra(quote.interpreting),
-    captioning: without_extra(quote.captioning),
-  }
-}
+part extra_lemmas
 
 // A bill is priced as a weekend's just if its date is a Saturday or a Sunday.
 pub proof fn bills_follow_the_calendar(plan: Plan, quote: Quote, date: time.Date) {
@@ -83,43 +77,19 @@ pub proof fn business_hours_cost_no_more(
   same_for_one_person(tariff.second_stay(booking), verdicts, terms, plain)
 }
 
-proof fn same_for_one_person(
-  stay: SpecStay,
-  verdicts: Verdicts,
-  terms: StayTerms,
-  plain: StayTerms,
-) {
-  require not terms.is_weekend and plain == StayTerms { ..terms, rates: without_extra(terms.rates) }
-  require is_within_hours(stay.meetings, terms.business_hours)
-    and is_within_hours(stay.canceled, terms.business_hours)
-  claim tariff.one_person(stay.meetings, terms) == tariff.one_person(stay.meetings, plain)
-  claim tariff.one_person_owed(stay, verdicts, terms)
-    == tariff.one_person_owed(stay, verdicts, plain)
-
-  no_extra_within_hours(stay.meetings, terms)
-  held_the_same(stay, terms, plain)
-  held_the_same(tariff.worked(stay, verdicts), terms, plain)
-}
-
-proof fn held_the_same(stay: SpecStay, terms: StayTerms, plain: StayTerms) {
-  require not terms.is_weekend and plain == StayTerms { ..terms, rates: without_extra(terms.rates) }
-  require is_within_hours(stay.meetings, terms.business_hours)
-    and is_within_hours(stay.canceled, terms.business_hours)
-  claim tariff.held_labor(stay, terms) == tariff.held_labor(stay, plain)
-
-  no_extra_within_hours(stay.meetings, terms)
-  prove tariff.labor(stay.meetings, terms) == tariff.labor(stay.meetings, plain)
-  prove every first in stay.canceled {
-    every last in stay.canceled {
-      tariff.labor_with(stay.meetings, first, last, terms)
-        == tariff.labor_with(stay.meetings, first, last, plain)
-    }
-  } by {
-    no_extra_within_hours(tariff.with_class(tariff.with_class(stay.meetings, first), last), terms)
+spec fn is_within_hours(classes: [Meeting], hours: BusinessHours) -> Bool {
+  every it in classes {
+    minute_of(hours.start) <= it.start and it.end <= minute_of(hours.end)
   }
 }
 
-proof fn no_extra_within_hours(classes: [Meeting], terms: StayTerms) {
-  require not terms.is_weekend and is_within_hours(classes, terms.business_hours)
-  claim tariff.extra(classes, terms) == 0
+spec fn without_extra(rates: Rates) -> Rates { Rates { ..rates, evening: none, weekend: none } }
+
+// `ordinary` is the quote with neither an evening nor a weekend rate.
+spec fn is_without_extra(ordinary: Quote, quote: Quote) -> Bool {
+  ordinary == Quote {
+    ..quote,
+    interpreting: without_extra(quote.interpreting),
+    captioning: without_extra(quote.captioning),
+  }
 }
