@@ -14,7 +14,7 @@ import ./tariff { cancels_more, owed_for_rest }
 import ./tariff_lemmas
 import ./what_if_lemmas {
   day_costs_no_more, order_is_kept, others_keep_their_verdicts, own_verdict_is_no_worse,
-  same_timetable, same_verdicts,
+  same_verdicts,
 }
 
 // A timely cancellation costs nothing, whatever else is canceled that day. `total` is what the day
@@ -67,7 +67,6 @@ pub proof fn canceling_never_adds(cancellation: Cancellation, before: Plan, afte
     now.cents() <= was.cents()
   }
 
-  same_timetable(before, after, quote, cancellation.date)
   prove every was: BookedDay {
     every now: BookedDay {
       if is_booked_rightly(was, before, quote)
@@ -95,7 +94,6 @@ pub proof fn recording_order_never_matters(plan: Plan, other: Plan, quote: Quote
     if timely_ids(one.verdicts).size <= 5 { one.cents() == another.cents() }
   }
 
-  same_timetable(plan, other, quote, date)
   prove every one: BookedDay {
     every another: BookedDay {
       if is_booked_rightly(one, plan, quote)

@@ -213,9 +213,7 @@ proof fn opens_within_a_week(course: Course, term: Term, opening: time.Date) {
   next = time.Date.from_day_number(from.day_number() + wait)
   falls_in_its_week(from)
   time.epoch_day_is_monotonic(next, from)
-  time.epoch_day_is_monotonic(opening, from)
 
   // `next` is one of the class's weekdays, so the class has opened by then.
   prove weekday_of(next) == day
-  prove not next < opening
 }

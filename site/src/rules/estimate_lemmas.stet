@@ -24,9 +24,7 @@ pub proof fn months_share_out(days: [BookedDay], months: [Month], term: Term) {
   claim identical(months.flat_map(month => month.days), days)
   claim months.sum(month => total_billed(month.days)) == total_billed(days)
 
-  prove every day in days { term.first <= day.date <= term.last }
-
-  // So every day is in one of the months.
+  // Every day is in one of the months.
   prove every day in days { 0 <= month_of(day, term) < months.size }
 
   first_months(days, months, term)

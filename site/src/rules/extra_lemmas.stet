@@ -25,7 +25,6 @@ proof fn held_the_same(stay: SpecStay, terms: StayTerms, plain: StayTerms) {
     and is_within_hours(stay.canceled, terms.business_hours)
   claim tariff.held_labor(stay, terms) == tariff.held_labor(stay, plain)
 
-  no_extra_within_hours(stay.meetings, terms)
   prove tariff.labor(stay.meetings, terms) == tariff.labor(stay.meetings, plain)
   prove every first in stay.canceled {
     every last in stay.canceled {

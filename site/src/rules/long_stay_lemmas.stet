@@ -11,9 +11,7 @@ proof fn owed_is_no_more(stay: SpecStay, verdicts: Verdicts, lower: StayTerms, p
   claim one_person_owed(stay, verdicts, lower) <= one_person_owed(stay, verdicts, plain)
 
   held_is_no_more(stay, lower, plain)
-  held_is_no_more(worked(stay, verdicts), lower, plain)
   tariff_lemmas.late_frees_labor(stay, verdicts, lower)
-  tariff_lemmas.late_frees_labor(stay, verdicts, plain)
   tariff_lemmas.shares_grow(
     held_labor(worked(stay, verdicts), lower),
     held_labor(stay, lower),
@@ -32,8 +30,6 @@ proof fn held_is_no_more(stay: SpecStay, lower: StayTerms, plain: StayTerms) {
     every last in stay.canceled {
       labor_with(stay.meetings, first, last, lower) <= labor_with(stay.meetings, first, last, plain)
     }
-  } by {
-    labor_is_no_more(with_class(with_class(stay.meetings, first), last), lower, plain)
   }
 }
 

@@ -4,8 +4,8 @@ import ./notice { Verdicts }
 import ./quote { Quote, Rates }
 import ./stay_terms { StayTerms }
 import ./tariff {
-  SpecStay, billable, first_stay, full_price, held_labor, in_pairs, labor, labor_with,
-  one_person_owed, owed, second_stay, span, terms_of, with_class, worked,
+  SpecStay, billable, first_stay, full_price, held_labor, labor, labor_with, one_person_owed, owed,
+  second_stay, span, terms_of, worked,
 }
 import ./tariff_lemmas
 
@@ -24,8 +24,9 @@ pub proof fn a_long_stay_rate_never_adds(
 
   (lower, plain) = (terms_of(booking, after), terms_of(booking, before))
   labor_is_no_more(booking.meetings, lower, plain)
-  labor_is_no_more(in_pairs(booking.meetings), lower, plain)
   owed_is_no_more(first_stay(booking), verdicts, lower, plain)
+
+  // The same goes for the second person.
   owed_is_no_more(second_stay(booking), verdicts, lower, plain)
 }
 

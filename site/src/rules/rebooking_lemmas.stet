@@ -37,7 +37,6 @@ pub proof fn canceling_more_never_adds_to_a_day(
     }
   } by {
     prove may_leave_out(left_out, timely_ids(after))
-    prove total_after <= owed_if_kept(left_out, meetings, after, quote, campus)
   }
 }
 

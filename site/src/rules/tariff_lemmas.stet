@@ -183,7 +183,6 @@ proof fn shorter_is_held_no_higher(part: SpecStay, whole: SpecStay, terms: StayT
   claim 0 <= held_labor(part, terms) <= held_labor(whole, terms)
 
   deduction_is_fair(part, terms)
-  held_is_least(part, whole.meetings, terms)
   prove every first in whole.canceled {
     every last in whole.canceled {
       held_labor(part, terms) <= labor_with(whole.meetings, first, last, terms)

@@ -4,7 +4,7 @@ import ./plan { Plan }
 import ./promises { is_booked_rightly }
 import ./quote { Quote }
 import ./schedule { BookedDay, book_date }
-import ./what_if_lemmas { day_costs_no_more, same_timetable }
+import ./what_if_lemmas { day_costs_no_more }
 
 // The date as it would be if none of its classes had been canceled.
 pub fn as_planned(plan: Plan, quote: Quote, date: time.Date) -> BookedDay {
@@ -15,7 +15,6 @@ pub fn as_planned(plan: Plan, quote: Quote, date: time.Date) -> BookedDay {
 
   untouched = plan.without_cancellations()
   planned = book_date(untouched, quote, date)
-  proof same_timetable(plan, untouched, quote, date)
   prove planned.verdicts.is_empty()
   prove every day: BookedDay {
     if is_booked_rightly(day, plan, quote)

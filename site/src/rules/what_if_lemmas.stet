@@ -1,5 +1,4 @@
 // Why one more cancellation leaves a day's earlier ones as they were, in the same order.
-import time
 import ./booking { Meeting }
 import ./course { Minute }
 import ./plan { Cancellation, Plan }
@@ -7,16 +6,8 @@ import ./promises { cancels_one_in_time, is_in_order_recorded, is_judged, is_tim
 import ./quote { Quote }
 import ./rebooking { is_cheapest_way }
 import ./rebooking_lemmas
-import ./schedule { BookedDay, timetable }
+import ./schedule { BookedDay }
 import ./tariff { cancels_more }
-
-pub proof fn same_timetable(plan: Plan, other: Plan, quote: Quote, date: time.Date) {
-  require identical(plan.term, other.term) and identical(plan.courses, other.courses)
-  claim if timetable(plan, quote, date) returns one
-      and timetable(other, quote, date) returns another {
-    one == another
-  }
-}
 
 spec fn timely_ids_on_record(plan: Plan, day: BookedDay, quote: Quote) -> [Int] {
   plan.cancellations
