@@ -4,14 +4,13 @@ import locale
 import time
 import widgets/dialog
 import ../rules/booking { Meeting }
-import ../rules/course { minute_of }
 import ../rules/notice { Verdict, date_and_minute, deadline, instant }
 import ../rules/plan { Cancellation }
 import ../rules/schedule { BookedDay, book_date }
 import ../rules/term { Day }
 import ../state
-import ./controls { Field, FormButtons }
-import ./words { clock, dollars, short_day }
+import ./controls { Field, FormButtons, VerdictBadge }
+import ./words { agency_told, clock, dollars, short_day }
 
 data When { date: Day, told_on: Day, told_at: time.TimeOfDay }
 
@@ -128,16 +127,6 @@ table already_canceled(verdict: Verdict) -> Str {
   :in_time => "canceled in time"
   :late    => "canceled late"
   :no_show => "canceled, as a no-show"
-}
-
-pub fn agency_told(cancellation: Cancellation) -> Text {
-  "Agency told {short_day(cancellation.told_on)}, {clock(minute_of(cancellation.told_at))}"
-}
-
-pub view VerdictBadge(verdict: Verdict) {
-  <span class="badge" class.success={verdict == :in_time} class.danger={verdict != :in_time}>
-    {verdict.label}
-  </span>
 }
 
 fn When.cancellation(self, course_id: Int) -> Cancellation {

@@ -8,9 +8,10 @@ import ../rules/plan { Cancellation }
 import ../rules/schedule { BookedDay, book_date }
 import ../rules/what_if { as_planned }
 import ../state
-import ./cancel_form { CancelForm, VerdictBadge, agency_told }
+import ./cancel_form { CancelForm }
+import ./controls { VerdictBadge }
 import ./quote_terms { cancellation_terms, rebooking_note }
-import ./words { dollars, length, short_day }
+import ./words { agency_told, dollars, length, short_day }
 
 pub view Cancellations() {
   var is_adding = false

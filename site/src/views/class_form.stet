@@ -6,8 +6,8 @@ import widgets/dialog
 import ../rules/course { Course, Service, Weekday }
 import ../rules/routes { dropped_walks }
 import ../state
-import ./classes { staffing }
 import ./controls { Field, FormButtons, SuggestingField }
+import ./words { staffing }
 
 // With no `saved` class, it adds one.
 pub view ClassForm(saved: Course?, on.close) {
@@ -99,7 +99,7 @@ view Outcome(course: Course) {
     if @count == 0 {
       "This class never meets in the term. Check its days and dates."
     } else {
-      "{@count.with_noun("meeting", "meetings")}, with {staffing(course)} at each."
+      "{@count.with_noun("meeting", "meetings")}, with {staffing(course, state.quote)} at each."
     }
   </p>
 }

@@ -3,13 +3,12 @@ import fields
 import icons { Icon }
 import locale
 import extra/data_table
-import ../rules/booking { team_size }
 import ../rules/course { Course, Weekday, minute_of }
 import ../state
 import ./class_form { ClassForm }
 import ./controls { IconButton }
 import ./tables { all_rows, words_column }
-import ./words { team, times }
+import ./words { staffing, times }
 
 type Editing = nothing | new_class | saved(Course)
 
@@ -20,15 +19,13 @@ var editing = Editing.nothing
 
 pub fn add_class() { @editing = :new_class }
 
-pub fn staffing(course: Course) -> Text { team(team_size(course, state.quote), course.service) }
-
 fn Row.of(course: Course) -> Row {
   Row {
     id: course.id,
     name: course.name,
     student: course.student,
     building: course.building,
-    staffing: staffing(course),
+    staffing: staffing(course, state.quote),
     meetings: course.dates(state.plan.term).size,
   }
 }

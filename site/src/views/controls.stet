@@ -3,6 +3,7 @@ import icons { Icon }
 import locale
 import text_search
 import widgets/combobox
+import ../rules/notice { Verdict }
 
 pub view IconButton(icon: icons.Drawing, label: Str, ...button) {
   <button type="button" class="ghost icon" aria-label={label} data-tip={label} ...>
@@ -63,4 +64,10 @@ pub view Measure(label: Str, unit: Str, children: view()) {
     <span>{label}</span>
     <span class="input">children() <span class="muted">{unit}</span></span>
   </label>
+}
+
+pub view VerdictBadge(verdict: Verdict) {
+  <span class="badge" class.success={verdict == :in_time} class.danger={verdict != :in_time}>
+    {verdict.label}
+  </span>
 }

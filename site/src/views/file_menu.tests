@@ -1,5 +1,5 @@
 import json
-import test_tabs { BrowserTab, css, open_tab, role }
+import test_tabs { css, open_tab, role }
 import ../rules/helpers {
   canceled, day, evening_quote, full_morning, long_stay_quote, night_class, short_term, small_plan,
 }

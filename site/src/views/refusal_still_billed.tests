@@ -3,7 +3,7 @@ import test_tabs { BrowserTab, css, open_tab, role }
 import ../rules/example { example_plan }
 import ../rules/helpers { canceled, two_mondays }
 import ../rules/plan { Plan }
-import ./page_helpers { cancel_algebra, open_at, open_file, refusals, shown, term_total }
+import ./page_helpers { cancel_algebra, open_at, open_file, refusals, term_total }
 
 with test_tabs
 

@@ -3,7 +3,7 @@ import test_tabs { BrowserTab, role }
 import ../rules/course { Course }
 import ../rules/example { example_plan }
 import ../rules/helpers { canceled }
-import ./page_helpers { open_at, refusals, shown, term_total }
+import ./page_helpers { open_at, refusals, term_total }
 
 with test_tabs
 

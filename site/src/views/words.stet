@@ -1,8 +1,11 @@
-// How the page writes amounts, times and dates.
+// How the page writes amounts, times and dates, and the phrases that several views share.
 import locale
 import time
-import ../rules/course { Minute, Service }
+import ../rules/booking { team_size }
+import ../rules/course { Course, Minute, Service, minute_of }
 import ../rules/money { Money }
+import ../rules/plan { Cancellation }
+import ../rules/quote { Quote }
 
 pub fn dollars(amount: Money) -> Text { locale.money(amount, "USD") }
 
@@ -35,4 +38,10 @@ pub fn dates(first: time.Date, last: time.Date) -> Text {
 
 pub fn team(people: Int, service: Service) -> Text {
   people.with_noun(service.person, "{service.person}s")
+}
+
+pub fn staffing(course: Course, quote: Quote) -> Text { team(team_size(course, quote), course.service) }
+
+pub fn agency_told(cancellation: Cancellation) -> Text {
+  "Agency told {short_day(cancellation.told_on)}, {clock(minute_of(cancellation.told_at))}"
 }
