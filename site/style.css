@@ -1,5 +1,7 @@
 @import "stet/look";
 
+/* The page's frame, and the classes that several views share. A single view's rules are beside it. */
+
 @palette { color: #14706b; gray: warm }
 
 :root {
@@ -22,29 +24,7 @@ h2 { font: 600 1.5rem / 1.25 var(--font-heading); }
   color: var(--band-text);
 }
 
-.top-row {
-  display: flex;
-  gap: 0.5rem;
-  align-items: center;
-  justify-content: space-between;
-  min-height: 3.5rem;
-}
-
-.product {
-  display: flex;
-  gap: 0.5rem;
-  align-items: center;
-  margin: 0;
-  font-weight: 600;
-}
-
-.row-buttons { display: inline-flex; }
-.row-buttons button { margin-inline: 0; }
-
-.tools { display: flex; flex: none; }
-.tools > button { color: var(--band-text); }
-.tools > button:is(:hover, [aria-expanded="true"]) { background: #ffffff24; }
-.tools > :focus-visible, .band [role="tab"]:focus-visible { outline-color: var(--band-accent); }
+.band [role="tab"]:focus-visible { outline-color: var(--band-accent); }
 
 .band [role="tablist"] { gap: 0.125rem; border: 0; box-shadow: none; }
 
@@ -89,10 +69,6 @@ dialog.roomy { width: 42rem; max-width: calc(100vw - 1.5rem); }
 .trio { --least: 10rem; }
 .field { display: grid; gap: 0.25rem; }
 .whole-row { grid-column: 1 / -1; }
-.weekdays { display: flex; flex-flow: row wrap; gap: 0.5rem 1.25rem; }
-.weekdays .field-error { flex-basis: 100%; }
-
-.saved-record { flex-basis: 100%; padding-inline-start: 1.5rem; }
 
 .swatch {
   display: inline-block;
@@ -105,17 +81,8 @@ dialog.roomy { width: 42rem; max-width: calc(100vw - 1.5rem); }
 
 .two-lines { display: grid; justify-items: start; overflow-wrap: anywhere; }
 .two-lines small { color: var(--muted-foreground); font-weight: 400; }
-tr:has(.unbilled) { --row-background: var(--muted); }
 
-/* "Evening and weekend" is much wider than its amounts, and paper has no room to spare. */
-.dates th { white-space: normal; }
-
-dialog.widest { width: 48rem; }
 dialog .alert { max-width: none; }
-.dropped-walks { display: grid; gap: 0.25rem; overflow-wrap: anywhere; }
-.terms-grid { --least: 18rem; gap: 1.25rem 2.5rem; }
-.terms-grid fieldset { gap: 0.375rem; }
-.terms-grid legend { font-weight: 600; }
 
 .measure {
   display: grid;
@@ -125,12 +92,7 @@ dialog .alert { max-width: none; }
 }
 
 .measure > span { grid-column: auto; }
-.measure input, .short input { min-width: 0; text-align: end; }
-.input.short { width: 7.5rem; }
-
-.terms { display: grid; grid-template-columns: auto 1fr; gap: 0.625rem 1rem; margin: 0; }
-.terms dt { font-size: inherit; color: var(--muted-foreground); }
-.terms dd { margin: 0; }
+.measure input { min-width: 0; text-align: end; }
 
 .legend {
   display: flex;
@@ -141,28 +103,8 @@ dialog .alert { max-width: none; }
   font-size: 0.8125rem;
 }
 
-.invoice { grid-template-columns: auto 9rem; justify-content: end; }
-
-.invoice-row {
-  display: flex;
-  flex-wrap: wrap-reverse;
-  gap: 0.25rem 1.25rem;
-  align-items: center;
-  justify-content: end;
-}
-
-.invoice-refusal { display: block; margin: 0; padding: 0.25rem 0.5rem; text-align: end; overflow-wrap: anywhere; }
-
 @media screen {
   main > .flow > .print-only { display: none; }
-
-  /* Only the fields scroll, so the buttons stay in view. The padding is for focus rings. */
-  .long-form[open], .long-form form { display: flex; flex-direction: column; min-height: 0; }
-  .long-form .fields { --gap: 1.25rem; margin: -0.5rem; padding: 0.5rem; overflow-y: auto; scroll-padding: 2.5rem; }
-  .long-form footer { padding-top: 1rem; border-top: 1px solid var(--border); }
-
-  /* The last change's toast would cover them. */
-  .long-form .toasts { --toasts-inset: 1rem 1rem auto auto; }
 }
 
 @media print {
@@ -179,8 +121,5 @@ dialog .alert { max-width: none; }
 
   .screen-only { display: none !important; }
   .print-only { break-inside: avoid; }
-  .stats { grid-template-columns: repeat(4, 1fr); }
-  .terms { margin-bottom: 1rem; }
-  td .link { color: inherit; text-decoration: none; }
   main { padding-block: 0; }
 }

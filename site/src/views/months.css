@@ -42,6 +42,9 @@
 .bars .changed { background: var(--canceled); }
 .dates { padding-block: 0.25rem 1.5rem; }
 
+/* "Evening and weekend" is much wider than its amounts, and paper has no room to spare. */
+.dates :global(th) { white-space: normal; }
+
 @media print, (width < 60rem) {
   .bars { display: none; }
 }

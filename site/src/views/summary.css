@@ -30,3 +30,7 @@
 @media (width < 30rem) {
   .purposes { display: grid; grid-template-columns: 1fr 1fr; column-gap: 0.5rem; }
 }
+
+@media print {
+  .stats { grid-template-columns: repeat(4, 1fr); }
+}

@@ -1,0 +1,5 @@
+:global(tr):has(.unbilled) { --row-background: var(--muted); }
+
+@media print {
+  .link { color: inherit; text-decoration: none; }
+}
