@@ -1,7 +1,8 @@
 import json
 import test_tabs { BrowserTab, css, open_blank_tab, open_tab, role }
-import ./rules/helpers { small_plan }
-import ./views/page_helpers { term_total }
+import ./rules/helpers { day, small_plan }
+import ./rules/term { Term }
+import ./views/page_helpers { open_month, save_term, shown, term_total }
 
 with test_tabs
 
@@ -11,6 +12,50 @@ test "a first visit shows an example term, which can be kept as one's own" {
   tab.click("Keep this one")
   tab.reload()
   expect tab.texts(css("h1")) == ["Spring 2027"] and not tab.is_visible("This is a made-up term.")
+}
+
+fn add_class(tab: BrowserTab, name: Str, building: Str, days: [Str], start: Str, end: Str) {
+  tab.click("Add a class")
+  tab.type("Class name", name)
+  tab.type("Building", building)
+  for weekday in days { tab.click(weekday) }
+  tab.type("Starts", start)
+  tab.type("Ends", end)
+  tab.click("Save class")
+}
+
+test "README.md's example runs as it's shown" {
+  tab = open_tab("/")
+  tab.click("Start your own term")
+  save_term(tab, Term { name: "Winter", first: day("2027-01-18"), last: day("2027-01-29") })
+
+  tab.click(role(:tab, "Agency terms"))
+  expect shown(tab, ".card h3") == ["Sample rates"]
+  expect shown(tab, ".card dd")[0]
+    == "$72.00 an hour, with a minimum of 2 h. Two interpreters for a class over 1 h. Preparation is 15 min a class. Travel is $20.00 a trip."
+
+  tab.click(role(:tab, "Calendar"))
+  tab.type("Name", "Holiday")
+  tab.type("Date", "2027-01-18")
+  tab.click("Add to the calendar")
+
+  tab.click(role(:tab, "Classes"))
+  add_class(tab, "Algebra", "Hall", ["Mon", "Wed"], "09:00", "09:50")
+  add_class(tab, "Botany", "Barn", ["Mon"], "10:00", "10:50")
+  expect term_total(tab) == "$564.00"
+
+  tab.click(role(:tab, "Estimate"))
+  open_month(tab, "January 2027")
+  expect shown(tab, "tbody td:last-child") == ["$0.00", "$182.00", "$200.00", "$182.00"]
+  tab.click("Mon, Jan 25")
+  expect shown(tab, "dialog :is(h3, h4, dl div, .remark)") == [
+    "Algebra + Botany $200.00",
+    "One interpreter, 9:00 AM – 10:50 AM",
+    "1 h 50 min, raised to the minimum of 2 h at $72.00 $144.00",
+    "Preparation, 30 min $36.00",
+    "Travel, $20.00 a trip $20.00",
+    "Sharing one booking saves $164.00.",
+  ]
 }
 
 // A test can't kill its browser, so this looks in the one area that Stet puts back after a crash.
