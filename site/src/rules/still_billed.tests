@@ -8,7 +8,7 @@ import ./term { Day, Holiday, Term }
 
 fn snow_day() -> Holiday { Holiday { name: "Snow", first: day("2027-02-01") } }
 
-fn algebra_alone(agency: Text? = none) -> Refusal {
+fn algebra_still_billed(agency: Text? = none) -> Refusal {
   :still_billed(Loss { name: "Algebra", date: day("2027-02-01"), more: 0, agency })
 }
 
@@ -26,10 +26,10 @@ fn with_algebra_late() -> Plan {
 test "any quote can make a cancellation late, and it's named if the one in use doesn't" {
   var plan = with_algebra_late()
   plan.save_quote(Quote { ..plain_quote(), id: 2, notice_hours: 2 })
-  expect refusal_of(plan, it => it.add_holiday(snow_day())) == algebra_alone()
+  expect refusal_of(plan, it => it.add_holiday(snow_day())) == algebra_still_billed()
   plan.quote_id = 2
   expect refusal_of(plan, it => it.add_holiday(snow_day()))
-    == algebra_alone(agency: "Bridgeway Access")
+    == algebra_still_billed(agency: "Bridgeway Access")
   plan.remove_quote(1)
   expect refusal_of(plan, it => it.add_holiday(snow_day())) is none
 }
@@ -48,7 +48,7 @@ test "a class's times can change, but new ones that would be in time don't let i
   evening = Course { ..plan.courses[0], start: at("18:00"), end: at("18:50") }
   expect refusal_of(plan, it => it.add_or_update_course(evening)) is none
   expect refusal_of(plan, it => it.add_or_update_course(Course { ..evening, days: [:tuesday] }))
-    == algebra_alone()
+    == algebra_still_billed()
 }
 
 type Pattern { weekday: Upto2, alternates: Bool, skips_first: Upto2, skips_last: Upto2 }

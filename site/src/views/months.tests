@@ -136,10 +136,10 @@ test "a crowded month shows every row, and they add up to its total" {
   open_month(tab, "March 2027")
   rows = shown(tab, "tbody td:last-child")
   expect rows.size > 100  // That is several pages of an ordinary table.
-  expect rows.sum(text => cents(text)) == cents(shown(tab, ".month-total")[2])
+  expect rows.sum(text => read_cents(text)) == read_cents(shown(tab, ".month-total")[2])
 }
 
-fn cents(amount: Str) -> Int {
+fn read_cents(amount: Str) -> Int {
   amount.replace("$", "").replace(",", "").replace(".", "").to_int()
     else panic("that isn't an amount")
 }

@@ -40,7 +40,9 @@ pub fn team(people: Int, service: Service) -> Text {
   people.with_noun(service.person, "{service.person}s")
 }
 
-pub fn staffing(course: Course, quote: Quote) -> Text { team(team_size(course, quote), course.service) }
+pub fn staffing(course: Course, quote: Quote) -> Text {
+  team(team_size(course, quote), course.service)
+}
 
 pub fn agency_told(cancellation: Cancellation) -> Text {
   "Agency told {short_day(cancellation.told_on)}, {clock(minute_of(cancellation.told_at))}"
